@@ -1,0 +1,25 @@
+# Notes
+
+## Open questions about the spec
+- **Which names get mail?** A name with no MX record gets mail at its own address, so in theory
+  `www` does too. Protecting that would keep almost every old host "needed" for ever. So the names
+  that get mail are the zone's own name, every name with an MX record, and those that the plan lists
+  under `also_gets_mail`.
+- **What if the mail server is the old host?** Mail has to keep reaching it, so the site moves, and
+  the report says not to cancel. Moving mailboxes isn't part of this job.
+- **What was published before the move began?** The name service only shows today's records. If
+  their times were shortened recently, the plan has to say so with `earlier_ttl_seconds`. A lookup
+  service that shows a longer time is believed too. A record that someone adds and removes again
+  between two looks at the zone is never seen.
+- **What if someone edits a record during the move?** Their edit is kept, even by a revert, whose
+  report then gives the original value. Overwriting it could undo a deliberate change of mail server.
+- **Which services?** The spec names no provider, so the name service, the hosts and the lookup
+  services speak the small HTTP protocols in README.md, and demo/ has stand-ins for them.
+
+## Rules that must always hold
+1. I'm never told to cancel the old host while any computer could still remember an earlier record.
+2. I'm never told to cancel the old host while my mail, another name or a page still depends on it.
+3. My mail reaches the same server at every moment, whatever mix of records a sender remembers.
+4. Reverting puts my records back exactly as they were.
+5. Visitors aren't sent to the new host until every page is there, and are sent back if it fails.
+6. If the command is stopped at any point, running it again carries on, and these rules still hold.
