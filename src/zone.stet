@@ -1,0 +1,157 @@
+// A domain's name records, and what they answer when a name is looked up.
+import addr
+import json { Json }
+
+// For how many seconds an answer may be remembered. The limit is from RFC 2181.
+pub type Ttl = Int where 0 <= it <= 2_147_483_647
+
+// All the values of one type at one name, which are always published and remembered together.
+// They're spelled as the name service gave them, so that they can be put back exactly.
+pub data Record { name: Text, kind: Text, ttl: Ttl, values: List<Text> }
+pub Record is Json { kind as "type" }
+
+// The name is as `plain_name` gives it, and the kind is in capitals.
+pub data Key is Json { name: Text, kind: Text }
+
+pub data Zone is Json {
+  name: Text,
+  negative_ttl: Ttl,  // for how long "there's no such record" may be remembered
+  records: Map<Key, Record> = Map(),
+}
+
+pub const address_kinds: List<Text> = ["A", "AAAA"]
+
+// Names are the same whatever their case, and with or without a final dot.
+pub fn plain_name(name: Str) -> Text { name.trim_suffix(".").lower_ascii() }
+
+// Returns the name at the end of a value, such as the server in "10 mail.shop.example.".
+pub fn target_of(value: Str) -> Text { plain_name(value.words().last() else "") }
+
+// Returns one spelling for all the values that mean the same.
+pub fn plain_value(kind: Str, value: Str) -> Text {
+  match kind {
+    "A" | "AAAA" => if addr.parse(value) is some(address) { "{address}" } else { value }
+    "CNAME" | "MX" => plain_name(value.words().list().join(" "))
+    else => value
+  }
+}
+
+pub fn plain_values(kind: Str, values: [Text]) -> List<Text> {
+  values.map(value => plain_value(kind, value)).sorted()
+}
+
+pub fn Record.key(self) -> Key { Key { name: plain_name(@name), kind: @kind.upper_ascii() } }
+
+pub fn Record.plain_values(self) -> List<Text> { plain_values(@key().kind, @values) }
+
+pub fn Zone.put(edit self, take record: Record) {
+  key = record.key()
+  @records[key] = record
+}
+
+pub fn Zone.get(self, name: Str, kind: Str) -> read Record? { @records.get(Key { name, kind }) }
+
+pub fn Zone.alias_target(self, name: Str) -> Text? {
+  alias = try @get(name, "CNAME")
+  target_of(try alias.values.first())
+}
+
+fn is_at_or_below(name: Str, parent: Str) -> Bool {
+  rest = name.strip_suffix(parent) else return false
+  rest.is_empty() or rest.ends_with(".")
+}
+
+pub fn Zone.covers(self, name: Str) -> Bool { is_at_or_below(name, @name) }
+
+// A name exists if it has records, or a name below it has.
+pub fn Zone.has_name(self, name: Str) -> Bool {
+  ["A", "CNAME", "MX"].any(kind => @get(name, kind) is not none)
+    or @records.any((key, _) => is_at_or_below(key.name, name))
+}
+
+// Returns the name whose records answer for this one: itself, or else a wildcard (RFC 4592).
+pub fn Zone.source_of(self, name: Str) -> Text {
+  if not @covers(name) or @has_name(name) { return name }
+
+  var rest = name
+  while rest.cut('.').1 is some(parent) {
+    if @has_name(parent) { return "*.{parent}" }
+    rest = parent
+  }
+
+  name
+}
+
+// Whether someone else answers for the name, because it's in another domain or was delegated.
+pub fn Zone.is_outside(self, name: Str) -> Bool {
+  var rest = name
+  while rest != @name {
+    if @get(rest, "NS") is not none { return true }
+    rest = rest.cut('.').1 else return true
+  }
+
+  false
+}
+
+// Returns a name that's an alias and also has other records, which DNS doesn't allow.
+pub fn Zone.crowded_alias(self) -> Text? {
+  for key, _ in @records {
+    if key.kind != "CNAME" and @get(key.name, "CNAME") is not none { return key.name }
+  }
+
+  none
+}
+
+// How a lookup ends, once its aliases have been followed.
+pub type Answer =
+  | values(List<Text>)  // These are plain values, and there may be none.
+  | outside(Text)       // It leads to a name that someone else answers for.
+  | endless             // The aliases go round in a circle.
+
+// Returns each answer that a lookup could get, if each of its steps may come from any of these
+// versions of a zone, as it can from a computer that remembers some older records.
+pub fn possible_answers(versions: [Zone], name: Str, kind: Str) -> List<Answer> {
+  var answers = List<Answer>(), names: List<Text> = [name]
+  for _ in 0..=versions.sum(zone => zone.records.size) {
+    var targets = List<Text>()
+    for asked in names {
+      for zone in versions {
+        if zone.is_outside(asked) {
+          answers.push_unique(:outside(asked))
+          continue
+        }
+
+        source = zone.source_of(asked)
+        if zone.alias_target(source) is some(target) {
+          targets.push_unique(target)
+        } else {
+          answers.push_unique(:values(zone.get(source, kind)?.plain_values() else []))
+        }
+      }
+    }
+
+    if targets.is_empty() { return answers }
+    names = targets
+  }
+
+  // There have been more aliases than there are records.
+  answers + [:endless]
+}
+
+// Returns the name at the end of a chain of aliases, or none if they go round in a circle.
+pub fn Zone.end_of_aliases(self, name: Str) -> Text? {
+  var asked: Text = name
+  for _ in 0..=@records.size {
+    if @is_outside(asked) { return asked }
+    source = @source_of(asked)
+    asked = @alias_target(source) else return source
+  }
+
+  none
+}
+
+pub fn Zone.answer(self, name: Str, kind: Str) -> Answer {
+  end = @end_of_aliases(name) else return :endless
+  if @is_outside(end) { return :outside(end) }
+  :values(@get(end, kind)?.plain_values() else [])
+}
