@@ -155,3 +155,13 @@ pub fn Zone.answer(self, name: Str, kind: Str) -> Answer {
   if @is_outside(end) { return :outside(end) }
   :values(@get(end, kind)?.plain_values() else [])
 }
+
+// Returns the key of each record that's in only one of the zones, or differs between them.
+pub fn differences(before: Zone, after: Zone) -> List<Key> {
+  claim every key: Key {
+    result.has(key) == (before.records.get(key) != after.records.get(key))
+  }
+
+  before.records.keys().filter(key => before.records.get(key) != after.records.get(key))
+    + after.records.keys().filter(key => not before.records.has(key))
+}

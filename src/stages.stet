@@ -1,0 +1,226 @@
+// The five versions that a zone goes through. A move climbs them, and a revert comes back down.
+import addr { Addr }
+import json { Json }
+import ./mail
+import ./zone { Key, Record, Ttl, Zone, address_kinds }
+
+pub type Stage =
+  | original
+  | shortened  // The records that will change have short times, and mail's new names exist.
+  | mail_held  // Nothing that's staying behind points through a name that's moving.
+  | switched   // The site's names lead to the new host.
+  | settled    // The times are back to their usual length.
+
+pub Stage is Json
+
+// What's to be moved. The names and addresses are plain, as src/zone.stet spells them.
+pub data Goal is Json {
+  zone: Text,
+  names: List<Text>,
+  old_addresses: List<Text>,
+  new_addresses: List<Text>,
+  also_gets_mail: List<Text> = [],
+}
+
+pub data Stages is Json {
+  original: Zone,
+  shortened: Zone,
+  mail_held: Zone,
+  switched: Zone,
+  settled: Zone,
+}
+
+pub fn Stages.at(self, stage: Stage) -> read Zone {
+  match stage {
+    :original => @original
+    :shortened => @shortened
+    :mail_held => @mail_held
+    :switched => @switched
+    :settled => @settled
+  }
+}
+
+// Why a site can't be moved safely.
+pub type Obstacle =
+  | no_address(name: Text)
+  | not_at_old_host(name: Text, address: Text)
+  | mail_diverted(name: Text)
+
+fn check_is_at_old_host(original: Zone, goal: Goal, name: Str) {
+  if original.source_of(name) != name { fail Obstacle.no_address(name) }
+
+  var has_address = false
+  for kind in address_kinds {
+    match original.answer(name, kind) {
+      :values(addresses) => for address in addresses {
+        if not goal.old_addresses.has(address) { fail Obstacle.not_at_old_host(name, address) }
+        has_address = true
+      }
+      :outside(other) => has_address = other != name
+      :endless => {}
+    }
+  }
+
+  if not has_address { fail Obstacle.no_address(name) }
+}
+
+const pointing_kinds: List<Text> = ["A", "AAAA", "CNAME"]
+
+// These belong to the top of a zone, and would break any other name.
+const top_kinds: List<Text> = ["SOA", "NS", "DNSKEY", "CDS", "CDNSKEY", "NSEC3PARAM"]
+
+// Returns records for `name` that give the answers that `model` gives, without pointing through it.
+fn look_alike(records: Zone, model: Str, name: Str, ttl: Ttl) -> List<Record> {
+  end = records.end_of_aliases(model) else panic("the site's names were checked for circles")
+  if records.is_outside(end) { return [Record { name, kind: "CNAME", ttl, values: [end] }] }
+
+  records.records.filter_map((key, record) => {
+    if key.name == end and not top_kinds.has(key.kind) { Record { ..record, name } } else { none }
+  })
+}
+
+// Replaces an alias by the records that it leads to.
+fn unalias(edit records: Zone, name: Str) {
+  alias = copy records.get(name, "CNAME") else panic("only an alias is passed")
+  copies = look_alike(records, name, alias.name, alias.ttl)
+  _ = records.records.swap_remove(alias.key())
+  for record in copies { records.put(record) }
+}
+
+fn Goal.moves(self, records: Zone, name: Str) -> Bool { @names.has(records.source_of(name)) }
+
+// A name that's only pointed at is in use too, since creating it would change where that leads.
+fn unused_name(original: Zone, taken: [Text]) -> Text {
+  targets = original.records.values().flat_map(record => record.values.map(zone.target_of))
+  var name = "mail-stays.{original.name}", number = 1
+  while original.has_name(name) or targets.has(name) or taken.has(name) {
+    number += 1
+    name = "mail-stays-{number}.{original.name}"
+  }
+
+  name
+}
+
+// Gives a mail server that's known by a moving name another one.
+fn hold_server(edit records: Zone, server: Str, name: Str, ttl: Ttl) {
+  for record in look_alike(records, server, name, ttl) {
+    if pointing_kinds.has(record.key().kind) { records.put(record) }
+  }
+}
+
+// Returns the zone with nothing pointing through a moving name, and the names that this added.
+fn hold_in_place(original: Zone, goal: Goal) -> (Zone, List<Text>) {
+  var records = copy original, held = Map<Text, Text>()
+
+  // A moving name needs records of its own, unless it's an alias of another moving name.
+  for name in goal.names {
+    target = original.alias_target(name) else continue
+    if not goal.moves(original, target) { unalias(edit records, name) }
+  }
+
+  for name in mail.names(original, goal.also_gets_mail) {
+    end = records.end_of_aliases(name) else continue
+    if not goal.names.has(end) or records.get(end, "MX") is not none { continue }
+
+    // With no MX record, mail goes to the name's own address, so that has to be spelled out.
+    ttl = usual_ttl(records, end)
+    records.put(Record { name: end, kind: "MX", ttl, values: ["0 {end}"] })
+  }
+
+  for exchange in records.records.values().filter(record => record.key().kind == "MX") {
+    var values = List<Text>()
+    for value in exchange.values {
+      server = zone.target_of(value)
+      if not goal.moves(original, server) {
+        values.push(value)
+        continue
+      }
+
+      if not held.has(server) {
+        name = unused_name(original, held.values())
+        hold_server(edit records, server, name, exchange.ttl)
+        held[server] = name
+      }
+
+      values.push("{value.trim().cut(' ').0} {held[server]}")
+    }
+
+    records.put(Record { ..exchange, values })
+  }
+
+  // This comes last, so that the MX records that it copies are the new ones.
+  for key, _ in original.records {
+    if key.kind != "CNAME" or goal.names.has(key.name) { continue }
+    target = original.alias_target(key.name) else continue
+    if goal.moves(original, target) { unalias(edit records, key.name) }
+  }
+
+  (records, held.values())
+}
+
+fn usual_ttl(records: Zone, name: Str) -> Ttl {
+  times = pointing_kinds.filter_map(kind => records.get(name, kind)?.ttl)
+  times.max() else panic("each of the site's names was checked to have an address")
+}
+
+fn kind_of_address(address: Str) -> Text {
+  if addr.parse(address) is some(:v4(_)) { "A" } else { "AAAA" }
+}
+
+// An address of a kind that the new host doesn't have is removed, or some visitors would stay
+// behind.
+fn point_at_new_host(held: Zone, goal: Goal) -> Zone {
+  var records = copy held
+  for name in goal.names {
+    if held.alias_target(name) is some(target) and goal.moves(held, target) { continue }
+
+    for kind in pointing_kinds {
+      _ = records.records.swap_remove(Key { name, kind })
+      values = goal.new_addresses.filter(address => kind_of_address(address) == kind)
+      ttl = held.get(name, kind)?.ttl else usual_ttl(held, name)
+      if not values.is_empty() { records.put(Record { name, kind, ttl, values }) }
+    }
+  }
+
+  records
+}
+
+// Works out every stage of a move, or fails if one of them wouldn't be safe.
+pub fn prepare(original: Zone, goal: Goal, short_ttl: Ttl) -> Stages {
+  claim if succeeds { result.original == original }
+
+  for name in goal.names { check_is_at_old_host(original, goal, name) }
+
+  (held, new_names) = hold_in_place(original, goal)
+  settled = point_at_new_host(held, goal)
+  var announced = copy original
+  for key, record in held.records {
+    if new_names.has(key.name) { announced.put(record) }
+  }
+
+  changing = Set.of(zone.differences(original, held) + zone.differences(held, settled))
+  stages = Stages {
+    original,
+    shortened: shorten(announced, changing, short_ttl),
+    mail_held: shorten(held, changing, short_ttl),
+    switched: shorten(settled, changing, short_ttl),
+    settled,
+  }
+
+  for at in 1..Stage.all.size {
+    (before, after) = (stages.at(Stage.all[at - 1]), stages.at(Stage.all[at]))
+    if mail.diverted_name(before, after, goal.also_gets_mail) is some(name) {
+      fail Obstacle.mail_diverted(name)
+    }
+  }
+
+  stages
+}
+
+fn shorten(take records: Zone, keys: Set<Key>, short_ttl: Ttl) -> Zone {
+  for key in keys {
+    if edit records.records.get(key) is some(record) { record.ttl = min(record.ttl, short_ttl) }
+  }
+
+  records
+}

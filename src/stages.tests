@@ -1,0 +1,113 @@
+import ./samples { Entry, Name, domain, generated_zone, goal_of, new_address, shop, zone_of }
+
+fn stages_of(lines: [Str]) -> Stages { prepare(zone_of(lines), goal_of(["@", "www"]), 300) }
+
+test "only the address changes when mail is elsewhere" {
+  stages = prepare(zone_of(shop.map(line => line[..])), goal_of(["@", "www"]), 300)
+  rest = shop[1..].map(line => line[..])
+  expect stages.shortened == zone_of(["@ A 300 OLD"] + rest)
+  expect stages.mail_held == stages.shortened
+  expect stages.switched == zone_of(["@ A 300 NEW"] + rest)
+  expect stages.settled == zone_of(["@ A 86400 NEW"] + rest)
+}
+
+test "a mail server known by a moving name gets a name of its own, before it's used" {
+  stages = stages_of(["@ A 900 OLD", "www CNAME 900 @", "@ MX 7200 10 @, 20 mx.post.example."])
+  expect stages.shortened == zone_of([
+    "@ A 300 OLD",
+    "www CNAME 900 @",
+    "@ MX 300 10 @, 20 mx.post.example.",
+    "mail-stays A 300 OLD",
+  ])
+  expect stages.settled == zone_of([
+    "@ A 900 NEW",
+    "www CNAME 900 @",
+    "@ MX 7200 10 mail-stays, 20 mx.post.example.",
+    "mail-stays A 900 OLD",
+  ])
+}
+
+test "an alias that isn't moving keeps its name and its server" {
+  stages = stages_of(["@ A 900 OLD", "www CNAME 900 @", "@ MX 60 10 mail", "mail CNAME 60 www"])
+  expect stages.settled == zone_of([
+    "@ A 900 NEW",
+    "www CNAME 900 @",
+    "@ MX 60 10 mail",
+    "mail A 900 OLD",
+    "mail MX 60 10 mail",
+  ])
+}
+
+test "mail's new name is one that nothing uses or points at" {
+  stages =
+    stages_of(["@ A 60 OLD", "www A 60 OLD", each("x CNAME 60 mail-stays", "mail-stays TXT 60 hi")])
+  expect mail.servers(stages.settled, domain) == ["mail-stays-2.shop.example"]
+}
+
+test "mail's new name isn't one that a moving alias pointed at" {
+  stages = stages_of(["@ A 60 OLD", "www CNAME 60 mail-stays", "* A 60 OLD", "* MX 60 10 mail"])
+  expect mail.servers(stages.settled, domain) == ["mail-stays-2.shop.example"]
+}
+
+test "a domain with no MX record gets one" {
+  expect stages_of(["@ A 900 OLD", "www A 60 OLD"]).settled
+    == zone_of(["@ A 900 NEW", "www A 60 NEW", "@ MX 900 0 mail-stays", "mail-stays A 900 OLD"])
+}
+
+test "an IPv6 address and an alias of the old host's own name don't stay behind" {
+  stages = stages_of([
+    "@ A 900 OLD",
+    "@ AAAA 900 2001:DB8:0::1",
+    "www CNAME 60 web.oldhost.example.",
+    "@ MX 60 0 .",
+  ])
+  expect stages.settled == zone_of(["@ A 900 NEW", "www A 60 NEW", "@ MX 60 0 ."])
+}
+
+test "a name that isn't at the old host is refused" {
+  expect stages_of(["@ A 60 OLD", "www A 60 203.0.113.9"]) fails Obstacle.not_at_old_host(
+    "www.shop.example",
+    "203.0.113.9",
+  )
+  expect stages_of([
+    "@ A 60 OLD",
+    each("www TXT 60 hi", "www CNAME 60 www", "* A 60 OLD"),
+  ]) fails Obstacle.no_address("www.shop.example")
+}
+
+test "a move is refused if someone else decides where a moving name's mail goes" {
+  goal = Goal { ..goal_of(["www"]), also_gets_mail: ["www.shop.example"] }
+  expect prepare(
+    zone_of(["www CNAME 60 web.oldhost.example."]),
+    goal,
+    300,
+  ) fails Obstacle.mail_diverted("www.shop.example")
+}
+
+test "any zone's mail can be held, and only the listed names move" (
+  entries: List<(Name, Entry, u16)>,
+  names_choice: u8,
+) {
+  original = generated_zone(entries)
+  choices: List<List<Str>> = [["@", "www"], ["@"], ["www"], ["@", "www", "mail"], ["@", "www", "*"]]
+  goal = goal_of(choices[names_choice % 5])
+  stages = prepare(original, goal, 300) catch obstacle {
+    expect obstacle is not :mail_diverted(_)
+    return
+  }
+
+  for stage in Stage.all { expect stages.at(stage).crowded_alias() is none }
+  for name in Name.all.map(each => samples.full_name(each.text)) {
+    // If this name is free, the move may give it to the mail server.
+    if name == "mail-stays.{domain}" and not original.has_name(name) { continue }
+
+    if goal.moves(original, name) {
+      expect stages.settled.answer(name, "A") == :values([new_address])
+      expect stages.settled.answer(name, "AAAA") == :values([])
+    } else {
+      for kind in address_kinds {
+        expect stages.settled.answer(name, kind) == original.answer(name, kind)
+      }
+    }
+  }
+}
