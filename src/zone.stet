@@ -56,7 +56,7 @@ pub fn Zone.alias_target(self, name: Str) -> Text? {
   target_of(try alias.values.first())
 }
 
-fn is_at_or_below(name: Str, parent: Str) -> Bool {
+pub fn is_at_or_below(name: Str, parent: Str) -> Bool {
   rest = name.strip_suffix(parent) else return false
   rest.is_empty() or rest.ends_with(".")
 }

@@ -1,0 +1,69 @@
+// Everything that the owner reads, apart from progress lines.
+import ./mail
+import ./stages { Goal, Obstacle, Stages }
+import ./zone { Record, Zone }
+
+// Rounds up to two units, as in "1 hour 5 minutes", so that a wait never sounds shorter than it is.
+pub fn span(time: Duration) -> Text {
+  seconds = time.round_up(1s).seconds()
+  if seconds < 120 { return seconds.with_noun("second", "seconds") }
+
+  minutes = seconds.ceil_div(60)
+  var parts = List<Text>()
+  if minutes >= 60 { parts.push((minutes / 60).with_noun("hour", "hours")) }
+  if minutes % 60 > 0 { parts.push((minutes % 60).with_noun("minute", "minutes")) }
+  parts.join(" ")
+}
+
+pub fn obstacle(found: Obstacle) -> Text {
+  match found {
+    :no_address(name) => "{name} has no address record of its own to move"
+    :not_at_old_host(name, address) =>
+      "{name} leads to {address}, which the plan doesn't list for the old host"
+    :mail_diverted(name) => "mail for {name} could reach another server, so give it an MX record that doesn't depend on the site"
+  }
+}
+
+fn contents(record: read Record?, shows_ttl: Bool) -> Text {
+  found = record else return "(none)"
+  values = found.values.join(", ")
+  if shows_ttl { "{values} (remembered for {span(1s * found.ttl)})" } else { values }
+}
+
+// Returns a line for each record that differs.
+fn changes(before: Zone, after: Zone) -> List<Text> {
+  zone.differences(before, after).sorted_by(key => (key.name[..], key.kind[..])).map(key => {
+    was: read Record? = before.records.get(key)
+    now: read Record? = after.records.get(key)
+    shows_ttl = was is some(first) and now is some(second) and first.ttl != second.ttl
+    "  {key.name} {key.kind}: {contents(was, shows_ttl)} -> {contents(now, shows_ttl)}"
+  })
+}
+
+fn mail_lines(records: Zone, goal: Goal) -> List<Text> {
+  mail.names(records, goal.also_gets_mail).filter_map(name => {
+    servers = mail.servers(records, name)
+    is_alias = records.alias_target(name) is not none
+    if servers.is_empty() or is_alias { none } else { "  {name}: {servers.join(", ")}" }
+  })
+}
+
+fn section(title: Str, lines: [Text]) -> List<Text> {
+  if lines.is_empty() { [] } else { [title] + lines }
+}
+
+// Says what a move would do.
+pub fn preview(steps: Stages, goal: Goal) -> List<Text> {
+  ["Moving {goal.names.join(", ")} would take these steps. Nothing has been changed."]
+    + section("Shorten the times, and wait:", changes(steps.original, steps.shortened))
+    + section(
+      "Keep mail and other names where they are:",
+      changes(steps.shortened, steps.mail_held),
+    )
+    + section("Copy and check the pages, then switch:", changes(steps.mail_held, steps.switched))
+    + section("Watch the new site, then restore the times:", changes(steps.switched, steps.settled))
+    + section("Mail keeps reaching the same servers:", mail_lines(steps.settled, goal))
+}
+
+expect span(1s) == "1 second" and span(119.5s) == "2 minutes"
+expect span(24h) == "24 hours" and span(1h + 1s) == "1 hour 1 minute"
