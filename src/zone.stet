@@ -44,6 +44,9 @@ pub fn Record.key(self) -> Key { Key { name: plain_name(@name), kind: @kind.uppe
 
 pub fn Record.plain_values(self) -> List<Text> { plain_values(@key().kind, @values) }
 
+// Whether each of its values ends with the name of a server.
+pub fn Record.is_pointer(self) -> Bool { @key().kind is "CNAME" | "MX" | "NS" | "SRV" }
+
 pub fn Zone.put(edit self, take record: Record) {
   key = record.key()
   @records[key] = record

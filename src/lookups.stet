@@ -1,0 +1,103 @@
+// Asks the outside lookup services what they remember, and compares that with what's published.
+import json { Json }
+import tasks
+import web
+import ./mail
+import ./stages { Goal }
+import ./zone { Key, Ttl, Zone, address_kinds }
+
+// `via` has each name that an alias led to, in order, and `ttl` is the time that's left.
+data Reply is Json { values: List<Text>, via: List<Text>, ttl: Ttl }
+
+// Where a name that someone else answers for was seen to lead.
+pub data Lead { name: Text, via: List<Text>, addresses: List<Text> }
+
+pub data Survey {
+  objections: List<Text> = [],  // one for each service that's behind, or didn't answer
+  leads: List<Lead> = [],
+  unexplained_ttl: Ttl = 0,  // the longest time seen that the published records don't account for
+}
+
+// Returns the names outside the zone that its records point at.
+fn outside_names(records: Zone) -> List<Text> {
+  pointers = records.records.values().filter(record => record.is_pointer())
+  targets = pointers.flat_map(record => record.values.map(zone.target_of))
+  Set.of(targets.filter(name => not name.is_empty() and records.is_outside(name))).keys()
+}
+
+// Asks about every name that moves or has changed since `original`, and about mail.
+pub fn questions(published: Zone, original: Zone, goal: Goal) -> List<Key> {
+  mail_names = mail.names(published, goal.also_gets_mail)
+  changed = zone.differences(original, published).map(key => key.name)
+  servers = mail_names.flat_map(name => mail.servers(published, name))
+
+  var keys = Set.of(mail_names.map(name => Key { name, kind: "MX" }))
+  for name in goal.names + changed + servers + outside_names(published) {
+    for kind in address_kinds { keys.add(Key { name, kind }) }
+  }
+
+  keys.keys().filter(key => published.answer(key.name, key.kind) is not :endless)
+}
+
+// An alias that's still remembered counts as behind, even if it leads to the right values for now.
+fn is_current(published: Zone, question: Key, reply: Reply) -> Bool {
+  if published.is_outside(question.name) { return true }
+
+  first_alias = reply.via.first().map(name => zone.plain_name(name))
+  if first_alias != published.alias_target(published.source_of(question.name)) { return false }
+
+  match published.answer(question.name, question.kind) {
+    :values(values) => zone.plain_values(question.kind, reply.values) == values
+    :outside(_) | :endless => true
+  }
+}
+
+// Whether the reply will be remembered for longer than today's records allow.
+fn outlasts_records(published: Zone, question: Key, reply: Reply) -> Bool {
+  end = published.end_of_aliases(question.name) else return false
+  allowed = published.get(end, question.kind)?.ttl else published.negative_ttl
+  not published.is_outside(end) and reply.ttl > allowed
+}
+
+fn ask_one(service: web.Client, published: Zone, asked: [Key]) -> Survey {
+  var survey = Survey {}
+  for question in asked {
+    about = "the {question.kind} record of {question.name}"
+    reply = service.get_json<Reply>("/lookup?name={question.name}&type={question.kind}") catch e {
+      survey.objections = ["didn't answer about {about}: {e.operator_message()}"]
+      return survey
+    }
+
+    is_behind = not is_current(published, question, reply)
+    if is_behind and survey.objections.is_empty() {
+      survey.objections = ["doesn't see the latest version of {about}"]
+    }
+
+    if is_behind or outlasts_records(published, question, reply) {
+      survey.unexplained_ttl = max(survey.unexplained_ttl, reply.ttl)
+    }
+
+    if published.is_outside(question.name) and address_kinds.has(question.kind) {
+      addresses = zone.plain_values(question.kind, reply.values)
+      survey.leads.push(Lead {
+        name: question.name,
+        via: reply.via.map(zone.plain_name),
+        addresses,
+      })
+    }
+  }
+
+  survey
+}
+
+// Asks all of the services at once.
+pub fn poll(services: [web.Client], published: Zone, asked: [Key]) -> Survey {
+  var all = Survey {}
+  for index, survey in tasks.map(services, service => ask_one(service, published, asked)) {
+    all.objections.append(survey.objections.map(text => "lookup service {index + 1} {text}"))
+    all.leads.extend(survey.leads)
+    all.unexplained_ttl = max(all.unexplained_ttl, survey.unexplained_ttl)
+  }
+
+  all
+}

@@ -1,0 +1,51 @@
+import ./samples { domain, goal_of, new_address, old_address, zone_of }
+
+// Asks a service about one name's address, and has it give this reply.
+fn survey_of(lines: [Str], name: Str, reply: web.SendResult) -> Survey {
+  with Http = web.FakeHttp { replies: [reply] } {
+    service = web.Client { site: web.site("https://lookup.example") }
+    ask_one(service, zone_of(lines), [Key { name, kind: "A" }])
+  }
+}
+
+fn saying(address: Str, ttl: Int, via: List<Text> = []) -> web.SendResult {
+  web.reply(200, json.encode(Reply { values: [address], via, ttl }))
+}
+
+test "a service objects if it has an earlier address, or doesn't answer" {
+  expect survey_of(["@ A 300 NEW"], domain, saying(new_address, 300)) == Survey {}
+  expect survey_of(["@ A 300 NEW"], domain, saying(old_address, 20)) == Survey {
+    objections: ["doesn't see the latest version of the A record of shop.example"],
+    unexplained_ttl: 20,
+  }
+
+  expect survey_of(
+    ["@ A 300 NEW"],
+    domain,
+    each(web.reply(500), web.reply(200, "\{}")),
+  ).objections.size == 1
+}
+
+test "a remembered alias is an objection, even with the right address" {
+  reply = saying(old_address, 60, via: [domain])
+  expect survey_of(["@ A 60 OLD", "mail A 60 OLD"], "mail.shop.example", reply).objections.size == 1
+  expect survey_of(["@ A 60 OLD", "mail CNAME 60 @"], "mail.shop.example", reply) == Survey {}
+}
+
+test "a time that's longer than the record's own is noticed" {
+  expect survey_of(["@ A 300 OLD"], domain, saying(old_address, 80_000)).unexplained_ttl == 80_000
+}
+
+test "an outside mail server is asked about, to learn where it is" {
+  lines = ["@ A 300 OLD", "@ MX 60 10 mx.post.example."]
+  asked = questions(zone_of(lines), zone_of(lines), goal_of(["@"]))
+  expect asked.map(key => "{key.name} {key.kind}") == [
+    "shop.example MX",
+    "shop.example A",
+    "shop.example AAAA",
+    "mx.post.example A",
+    "mx.post.example AAAA",
+  ]
+  expect survey_of(lines, "mx.post.example", saying(old_address, 60)).leads
+    == [Lead { name: "mx.post.example", via: [], addresses: [old_address] }]
+}
