@@ -1,0 +1,115 @@
+// Copies the site's pages from one host to the other, and checks them.
+import codec
+import error
+import io
+import sha256
+import system
+import tasks
+import web
+
+// The SHA-256 of each page that was copied, by its name.
+pub type Digests = Map<Text, Text>
+
+pub type Trouble = old_host(Text) | new_host(Text)
+
+const pages_at_once = 8
+
+// An upload is given up on if it's slower than this.
+const slowest_bytes_per_second = 10_000
+
+fn digest_of(contents: [u8]) -> Text { codec.hex(sha256.sha256(contents)) }
+
+fn path_of(name: Str) -> Url {
+  web.object_path("/pages/", name) else fail error.other("that isn't a usable name for a page")
+}
+
+pub fn list(host: web.Client) -> List<Text> {
+  names = host.get_json<List<Text>>("/pages")
+  if names.is_empty() { fail error.other("it lists no pages") }
+  Set.of(names).keys()
+}
+
+// A page may take any time to arrive, as long as it doesn't stall.
+fn fetch(host: web.Client, name: Str) -> List<u8>? {
+  request = web.Request { max_body: system.no_limit }
+  {
+    var call = host.open(path_of(name), request)
+    var contents = List<u8>(), piece = List<u8>()
+    while call.next(edit piece) { contents.extend(piece) }
+    return contents
+  } catch web.SendResult(result) {
+    if result is :response(web.Response { status: 404, .. }) { return none }
+    fail error.other("{system.unquoted_line(result.describe())}")
+  }
+}
+
+fn fetch_listed(host: web.Client, name: Str) -> List<u8> {
+  fetch(host, name) else fail error.other("it's missing")
+}
+
+// The host refuses this if the page is no longer `replacing`, so a new order can't be overwritten.
+fn store(host: web.Client, name: Str, contents: [u8], replacing: Text?) {
+  condition: (Str, Text) = if replacing is some(digest) {
+    ("if-match", "\"{digest}\"")
+  } else {
+    ("if-none-match", "*")
+  }
+
+  _ = host.request(path_of(name), web.Request {
+    method: "PUT",
+    headers: [(condition.0, condition.1)],
+    body: :bytes("application/octet-stream", contents),
+    timeout: web.default_timeout + 1s * (contents.size / slowest_bytes_per_second),
+  })
+}
+
+fn check_page(host: web.Client, name: Str, digest: Str) {
+  contents = fetch_listed(host, name)
+  if digest_of(contents) != digest { fail error.other("it isn't the page that was copied") }
+}
+
+fn at_old_host<T>(subject: Str, work: fn() -> T fails error.Error) -> T {
+  work() catch e { fail Trouble.old_host("{subject}: {e.operator_message()}") }
+}
+
+fn at_new_host<T>(subject: Str, work: fn() -> T fails error.Error) -> T {
+  work() catch e { fail Trouble.new_host("{subject}: {e.operator_message()}") }
+}
+
+// What's overwritten may be an order that the new host took during a move that was reverted.
+fn keep_replaced(name: Str, contents: [u8]) {
+  io.make_folders("saved/replaced")
+  file = "{digest_of(contents).first_bytes(16)}-{name.replace("/", "-").last_bytes(100)}"
+  io.save("saved/replaced/{file}", contents)
+}
+
+// Returns the page's digest.
+fn copy_page(old_host: web.Client, new_host: web.Client, name: Str) -> Text {
+  contents = at_old_host(name, () => fetch_listed(old_host, name))
+  existing = at_new_host(name, () => fetch(new_host, name))
+  digest = digest_of(contents)
+  if existing == contents { return digest }
+
+  if existing is some(replaced) { keep_replaced(name, replaced) }
+  at_new_host(name, () => {
+    store(new_host, name, contents, existing.map(replaced => digest_of(replaced)))
+    check_page(new_host, name, digest)
+  })
+
+  digest
+}
+
+// Succeeds only once the new host has served every page back, byte for byte.
+pub fn copy_all(old_host: web.Client, new_host: web.Client) -> Digests {
+  names = at_old_host("the list of pages", () => list(old_host))
+  Map.of_pairs(tasks.map(names, max_tasks: pages_at_once, name => {
+    (copy name, copy_page(old_host, new_host, name))
+  }))
+}
+
+// Fails unless the new host still serves every page that was copied.
+pub fn check_all(new_host: web.Client, copied: Digests) {
+  _ = tasks.map(copied.entry_list(), max_tasks: pages_at_once, page => {
+    at_new_host(page.key, () => check_page(new_host, page.key, page.value))
+  })
+}
