@@ -70,3 +70,10 @@ pub fn servers(records: Zone, name: Str) -> List<Text> {
     :endless => []
   }
 }
+
+// Returns the name of every mail server, once the zone's own aliases have been followed.
+pub fn final_server_names(records: Zone, listed: [Text]) -> List<Text> {
+  names(records, listed)
+    .flat_map(name => servers(records, name))
+    .filter_map(server => records.end_of_aliases(server))
+}
