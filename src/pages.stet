@@ -113,3 +113,50 @@ pub fn check_all(new_host: web.Client, copied: Digests) {
     at_new_host(page.key, () => check_page(new_host, page.key, page.value))
   })
 }
+
+// What the old host gained while some visitors were still reaching it, such as late orders.
+pub data Sweep {
+  carried: Digests = Map(),
+  clashes: List<Text> = [],  // The new host has its own version of these, which is left alone.
+}
+
+type Swept = unchanged | carried(digest: Text) | clash
+
+fn sweep_page(old_host: web.Client, new_host: web.Client, name: Str, copied: Digests) -> Swept {
+  contents = at_old_host(name, () => fetch_listed(old_host, name))
+  digest = digest_of(contents)
+  if copied.get(name) == digest { return :unchanged }
+
+  existing = at_new_host(name, () => fetch(new_host, name)).map(page => digest_of(page))
+  if existing == digest { return :carried(digest) }
+  if existing is not none and existing != copied.get(name) { return :clash }
+
+  at_new_host(name, () => {
+    store(new_host, name, contents, existing)
+    check_page(new_host, name, digest)
+  })
+
+  :carried(digest)
+}
+
+// Brings across every page that has appeared or changed at the old host since the copy.
+pub fn sweep(old_host: web.Client, new_host: web.Client, copied: Digests) -> Sweep {
+  // Even if there's nothing to bring, the old host isn't given up while the new one is down.
+  _ = at_new_host("the list of pages", () => list(new_host))
+
+  names = at_old_host("the list of pages", () => list(old_host))
+  results = tasks.map(names, max_tasks: pages_at_once, name => {
+    sweep_page(old_host, new_host, name, copied)
+  })
+
+  var found = Sweep {}
+  for at, swept in results {
+    match swept {
+      :unchanged => {}
+      :carried(digest) => found.carried[names[at]] = digest
+      :clash => found.clashes.push(names[at])
+    }
+  }
+
+  found
+}

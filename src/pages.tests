@@ -5,7 +5,9 @@ import ./world { World, site }
 with Peers = World {}
 
 fn host_at(variable: Literal) -> web.Client {
-  web.Client { site: web.site(settings.url(variable) else panic("the test sets it")) }
+  (web.Client { site: web.site(settings.url(variable) else panic("the test sets it")) }) catch _ {
+    panic("the test's address is valid")
+  }
 }
 
 fn copy_and_check() -> u8 {
@@ -20,14 +22,14 @@ fn copy_and_check() -> u8 {
   0
 }
 
-fn with_hosts(story: fn()) {
+fn with_hosts(program: concurrent fn() -> u8, story: fn()) {
   addresses: [Str] = ["OLD={peer_address("old")}", "NEW={peer_address("new")}"]
-  scenarios.run(() => copy_and_check() catch _ { 1 }, autostart: false, settings: addresses, story)
+  scenarios.run(program, autostart: false, settings: addresses, story)
 }
 
 test "every page is copied, and what's overwritten is kept" with scenarios {
   Peers.new_host.pages["index.html"] = "Coming soon"
-  with_hosts(() => {
+  with_hosts(copy_and_check, () => {
     expect run_command("") == CommandResult {}
     expect Peers.new_host.pages == site()
     expect read_file("saved/replaced/{digest_of("Coming soon")[..16]}-index.html") == "Coming soon"
@@ -36,14 +38,41 @@ test "every page is copied, and what's overwritten is kept" with scenarios {
 
 test "a page that doesn't come back whole is the new host's fault" with scenarios {
   Peers.new_host.garbles = true
-  with_hosts(() => { expect run_command("").stdout.starts_with("new host: ") })
+  with_hosts(copy_and_check, () => { expect run_command("").stdout.starts_with("new host: ") })
 }
 
 test "an empty site, or a name that climbs out of it, is the old host's fault" with scenarios {
   Peers.old_host.pages.clear()
-  with_hosts(() => {
+  with_hosts(copy_and_check, () => {
     expect run_command("").stdout == "old host: the list of pages: it lists no pages\n"
     Peers.old_host.pages["../secret"] = "x"
     expect run_command("").stdout == "old host: ../secret: that isn't a usable name for a page\n"
   })
+}
+
+fn sweep_after_copy() -> u8 {
+  copied = Map.of(site().entry_list(), page => (page.key, digest_of(page.value)))
+  found = sweep(host_at("OLD"), host_at("NEW"), copied) catch _ { return 1 }
+  Console.print("{found.carried.keys().join(" ")}; {found.clashes.join(" ")}")
+  0
+}
+
+test "a sweep brings late changes across, but never over the new host's own" with scenarios {
+  Peers.new_host.pages = site()
+  for name in ["index.html", "order-1", "order-2"] {
+    Peers.old_host.pages[name] = "at the old host"
+  }
+
+  for name in ["jam/café 50%.html", "order-2"] { Peers.new_host.pages[name] = "at the new host" }
+
+  with_hosts(sweep_after_copy, () => {
+    expect run_command("").stdout == "index.html order-1; order-2\n"
+  })
+
+  expect Peers.new_host.pages == Map.of_pairs([
+    ("index.html", "at the old host"),
+    ("order-1", "at the old host"),
+    ("order-2", "at the new host"),
+    ("jam/café 50%.html", "at the new host"),
+  ])
 }
