@@ -20,6 +20,8 @@ pub fn obstacle(found: Obstacle) -> Text {
     :no_address(name) => "{name} has no address record of its own to move"
     :not_at_old_host(name, address) =>
       "{name} leads to {address}, which the plan doesn't list for the old host"
+    :edited(name) =>
+      "someone has edited the records of {name}, so undo that edit, or revert and start again"
     :mail_diverted(name) => "mail for {name} could reach another server, so give it an MX record that doesn't depend on the site"
   }
 }

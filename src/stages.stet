@@ -45,6 +45,7 @@ pub type Obstacle =
   | no_address(name: Text)
   | not_at_old_host(name: Text, address: Text)
   | mail_diverted(name: Text)
+  | edited(name: Text)  // Someone else's edit doesn't fit with the move's next step.
 
 fn check_is_at_old_host(original: Zone, goal: Goal, name: Str) {
   if original.source_of(name) != name { fail Obstacle.no_address(name) }
@@ -167,6 +168,10 @@ fn kind_of_address(address: Str) -> Text {
   if addr.parse(address) is some(:v4(_)) { "A" } else { "AAAA" }
 }
 
+fn Goal.new_addresses_of(self, kind: Str) -> List<Text> {
+  @new_addresses.filter(address => kind_of_address(address) == kind).sorted()
+}
+
 // An address of a kind that the new host doesn't have is removed, or some visitors would stay
 // behind.
 fn point_at_new_host(held: Zone, goal: Goal) -> Zone {
@@ -176,13 +181,20 @@ fn point_at_new_host(held: Zone, goal: Goal) -> Zone {
 
     for kind in pointing_kinds {
       _ = records.records.swap_remove(Key { name, kind })
-      values = goal.new_addresses.filter(address => kind_of_address(address) == kind)
+      values = goal.new_addresses_of(kind)
       ttl = held.get(name, kind)?.ttl else usual_ttl(held, name)
       if not values.is_empty() { records.put(Record { name, kind, ttl, values }) }
     }
   }
 
   records
+}
+
+// Returns one of the site's names that leads anywhere but to the new host.
+pub fn Goal.name_left_behind(self, records: Zone) -> Text? {
+  @names.first_where(name => {
+    address_kinds.any(kind => records.answer(name, kind) != :values(@new_addresses_of(kind)))
+  })
 }
 
 // Works out every stage of a move, or fails if one of them wouldn't be safe.

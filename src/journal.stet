@@ -1,0 +1,228 @@
+// The state of a move, and the rules for what it may do next. It's saved before each change of
+// records, so that a later run can carry on.
+import json { Json }
+import ./lookups { Lead }
+import ./mail
+import ./memory { Memory }
+import ./name_service { Snapshot }
+import ./needs { Need }
+import ./pages { Digests }
+import ./patch
+import ./stages { Goal, Obstacle, Stage, Stages }
+import ./zone { Zone }
+
+pub type Reason = asked | new_host_failed(Text)
+pub Reason is Json
+
+// The old host can be canceled if nothing needs it.
+pub data Verdict is Json { at: Moment, needs: List<Need> }
+
+pub type Course =
+  | moving
+  | watched  // The new site passed its watch, so from here on the owner may edit it.
+  | moved(Verdict)
+  | reverting(Reason)
+  | reverted(Reason)
+
+pub Course is Json
+
+// A change that may have been sent. It can take effect for as long as the zone is at this version.
+pub data Pending is Json { stage: Stage, version: Int, zone: Zone }
+
+pub type Journal {
+  pub readonly goal: Goal,
+  pub readonly stages: Stages,
+  pub readonly memory: Memory,
+  pub readonly course: Course = :moving,
+  pub readonly stage: Stage = :original,
+  pub readonly pending: Pending? = none,
+  pub readonly has_tried_to_hold_mail: Bool = false,
+  pub readonly switched_at: Moment? = none,
+  pub readonly copied: Digests = Map(),
+}
+  // There's no verdict while an earlier record could be remembered, or a change is in doubt.
+  claim if @course is :moved(verdict) {
+    verdict.at >= @memory.forgotten_at and @stage is :settled and @pending is none
+  }
+
+  claim if @course is :reverted(_) { @stage is :original and @pending is none }
+
+  // A wait is never cut short, and the original records are never forgotten.
+  claim every method {
+    @memory.forgotten_at >= old @memory.forgotten_at and identical(@stages, old @stages)
+  }
+
+pub Journal is Json { is_saved = true }
+
+// Until `forgotten_at`, records from before this move may still be remembered.
+pub fn Journal.new(take goal: Goal, take stages: Stages, forgotten_at: Moment) -> Journal {
+  Journal { goal, memory: Memory(stages.original, forgotten_at), stages }
+}
+
+// What this round has found out. It all comes from after the time that's passed with it.
+pub data Evidence { lookups_agree: Bool, pages_are_good: Bool }
+
+pub type Step = wait | publish(Stage) | end_watch | conclude | finish_revert
+
+// Returns the time before which the next step can't be taken, unless it's one that needn't wait.
+pub fn Journal.due_at(self, watch: Duration) -> Moment {
+  if @course is :moving and @switched_at is some(switched_at) {
+    return max(@memory.forgotten_at, switched_at + watch)
+  }
+
+  @memory.forgotten_at
+}
+
+pub fn Journal.next_step(self, now: Moment, watch: Duration, evidence: Evidence) -> Step {
+  spec is_forgotten = now >= @memory.forgotten_at and evidence.lookups_agree and @pending is none
+
+  // A verdict, a switch or a change to mail's records waits for all that came before.
+  claim if result is :conclude | :publish(:switched) { is_forgotten and evidence.pages_are_good }
+  claim if result is :publish(:mail_held) and @stage is not :switched | :settled { is_forgotten }
+  claim if result is :publish(:shortened) and @stage is not :original { is_forgotten }
+  claim if result is :publish(:switched) { @course is :moving and @stage is :mail_held }
+  claim if result is :conclude { @stage is :settled and @course is :watched }
+  claim if result is :finish_revert { @stage is :original and @pending is none }
+
+  // A revert sends visitors back at once, whatever is remembered and whoever is down.
+  claim if @course is :reverting(_) and @stage is :switched | :settled and @pending is none {
+    result == :publish(:mail_held)
+  }
+
+  // A move never waits for nothing.
+  claim if @course is :moving
+      and is_forgotten
+      and evidence.pages_are_good
+      and now >= @due_at(watch) {
+    result is not :wait
+  }
+
+  if @pending is not none { return :wait }
+
+  is_due = now >= @due_at(watch) and evidence.lookups_agree
+  is_ready = is_due and evidence.pages_are_good
+  match (@course, @stage) {
+    (:moving, :original) if evidence.lookups_agree => :publish(:shortened)
+    (:moving, :shortened) if is_due => :publish(:mail_held)
+    (:moving, :mail_held) if is_ready => :publish(:switched)
+    (:moving, :switched) if is_ready => :publish(:settled)
+    (:moving, :settled) if is_ready => :end_watch
+    (:watched, :settled) if is_ready => :conclude
+    (:reverting(_), :switched | :settled) => :publish(:mail_held)
+    (:reverting(_), :mail_held) if is_due => :publish(:shortened)
+    (:reverting(_), :shortened) if is_due or not @has_tried_to_hold_mail => :publish(:original)
+    (:reverting(_), :original) => :finish_revert
+    else => :wait
+  }
+}
+
+pub type PageJob = nothing | copy_all | check_all | sweep
+
+// The pages are copied during the long first wait, and again just before the switch.
+pub fn Journal.page_job(self, now: Moment) -> PageJob {
+  is_forgotten = now >= @memory.forgotten_at
+  match (@course, @stage) {
+    (:moving, :shortened) if @copied.is_empty() => :copy_all
+    (:moving, :mail_held) if is_forgotten => :copy_all
+    (:moving, :switched | :settled) => :check_all
+    (:watched, _) if is_forgotten => :sweep
+    else => :nothing
+  }
+}
+
+fn Journal.records_for(self, target: Stage, live: Zone) -> Zone {
+  patch.apply(live, @stages.at(@stage), @stages.at(target))
+}
+
+// Notes that a stage is about to be published, and returns the records to send. The zone may have
+// been edited since the stages were worked out, so this checks the change again.
+pub fn Journal.intend(edit self, target: Stage, version: Int) -> Zone {
+  require @course is :moving | :reverting(_)
+  claim if succeeds {
+    mail.diverted_name(@memory.published, result, @goal.also_gets_mail) is none
+      and @pending is some(pending)
+      and pending.zone == result
+  }
+
+  records = @records_for(target, @memory.published)
+  if mail.diverted_name(@memory.published, records, @goal.also_gets_mail) is some(name) {
+    fail Obstacle.mail_diverted(name)
+  }
+
+  if records.crowded_alias() is some(name) { fail Obstacle.edited(name) }
+  if target is :switched and @goal.name_left_behind(records) is some(name) {
+    fail Obstacle.edited(name)
+  }
+
+  @pending = Pending { stage: target, version, zone: records }
+  if target is :mail_held { @has_tried_to_hold_mail = true }
+  records
+}
+
+// Notes that the pending change didn't take effect, and now never can.
+pub fn Journal.withdraw(edit self) { @pending = none }
+
+// Notes that the pending change took effect.
+pub fn Journal.confirm(edit self, live: Snapshot, margin: Duration) {
+  pending = copy @pending else panic("only a change that was intended is confirmed")
+  @memory.observe(pending.zone, live.time + margin)
+  @memory.observe(live.zone, live.time + margin)
+  @stage = pending.stage
+  if pending.stage is :switched { @switched_at = live.time }
+  @pending = none
+}
+
+// Takes in the zone as it's been found. That settles a change in doubt if the version has moved on,
+// and any edit by someone else is waited out like one of ours.
+pub fn Journal.observe(edit self, live: Snapshot, margin: Duration) {
+  claim identical(@memory.published, live.zone)
+
+  if @course is :moved(_) { @course = :watched }
+
+  if copy @pending is some(pending) and pending.version != live.version {
+    if @records_for(pending.stage, live.zone) == live.zone { return @confirm(live, margin) }
+
+    // It may have been published for a while, and then edited.
+    @memory.observe(pending.zone, live.time + margin)
+    @pending = none
+  }
+
+  @memory.observe(live.zone, live.time + margin)
+}
+
+// Allows for a record from before the move, which a lookup service was found to have.
+pub fn Journal.allow_for_earlier(edit self, since: Moment, ttl: Int) {
+  if @course is :moving and @stage is :original and ttl > 0 { @memory.allow_for(since, ttl) }
+}
+
+pub fn Journal.note_copy(edit self, take copied: Digests) { @copied = copied }
+
+pub fn Journal.note_carried(edit self, carried: Digests) {
+  for name, digest in carried { @copied[name] = digest }
+}
+
+pub fn Journal.end_watch(edit self) { @course = :watched }
+
+pub fn Journal.conclude(edit self, now: Moment, leads: [Lead], clashing_pages: [Text]) {
+  require now >= @memory.forgotten_at and @stage is :settled and @pending is none
+  claim @course is :moved(verdict)
+    and verdict.at == now
+    and if verdict.needs.is_empty() {
+      needs.names_at_old_host(@memory.published, @goal.old_addresses, leads).is_empty()
+        and clashing_pages.is_empty()
+    }
+
+  found = needs.find(@memory.published, @goal, leads, clashing_pages)
+  @course = :moved(Verdict { at: now, needs: found })
+}
+
+// A revert that has already begun keeps its reason.
+pub fn Journal.begin_revert(edit self, take reason: Reason) {
+  if @course is :moving | :watched | :moved(_) { @course = :reverting(reason) }
+}
+
+pub fn Journal.finish_revert(edit self) {
+  require @stage is :original and @pending is none
+
+  if @course is :reverting(reason) { @course = :reverted(reason) }
+}

@@ -1,0 +1,81 @@
+import ./samples { goal_of, record_of, zone_of }
+
+const start = Moment.from_seconds(1_800_000_000)
+const all_is_well = Evidence { lookups_agree: true, pages_are_good: true }
+
+fn new_journal() -> Journal {
+  goal = goal_of(["@"])
+  Journal(goal, stages.prepare(zone_of(["@ A 7200 OLD", "@ MX 3600 10 @"]), goal, 300), start)
+}
+
+// Takes each step as soon as it's allowed, and returns the minute at which it was taken.
+fn Journal.run(edit self, from: Moment, step_count: Int) -> List<(Int, Step)> {
+  var taken = List<(Int, Step)>(), now = from
+  while taken.size < step_count {
+    step = @next_step(now, 30m, all_is_well)
+    match step {
+      :wait => now += 1m
+      :publish(stage) => @confirm(Snapshot { zone: @intend(stage, 1), version: 2, time: now }, 1m)
+      :end_watch => @end_watch()
+      :conclude => @conclude(now, [], [])
+      :finish_revert => @finish_revert()
+    }
+
+    if step is not :wait { taken.push(((now - from) / 1m, step)) }
+  }
+
+  taken
+}
+
+test "a move waits out each stage, and a revert from its end restores the records" {
+  var journal = new_journal()
+  expect journal.run(start, 6) == [
+    (0, :publish(:shortened)),
+    (121, :publish(:mail_held)),
+    (127, :publish(:switched)),
+    (157, :publish(:settled)),
+    (163, :end_watch),
+    (163, :conclude),
+  ]
+  expect journal.course is :moved(verdict) and verdict.needs == [:mail("mail-stays.shop.example")]
+
+  journal.begin_revert(:asked)
+  expect journal.run(start + 24h, 4) == [
+    (0, :publish(:mail_held)),
+    (121, :publish(:shortened)),
+    (127, :publish(:original)),
+    (127, :finish_revert),
+  ]
+  expect journal.memory.published == journal.stages.original
+}
+
+test "a revert during the first wait is immediate" {
+  var journal = new_journal()
+  _ = journal.run(start, 1)
+  journal.begin_revert(:asked)
+  expect journal.run(start, 2) == [(0, :publish(:original)), (0, :finish_revert)]
+}
+
+test "a change in doubt is timed from when it's seen, and blocks every step until then" {
+  var journal = new_journal()
+  sent = journal.intend(:shortened, 1)
+  journal.observe(Snapshot { zone: journal.stages.original, version: 1, time: start }, 0s)
+  expect journal.next_step(start + 24h, 0s, all_is_well) == :wait
+
+  journal.observe(Snapshot { zone: sent, version: 2, time: start + 24h }, 0s)
+  expect journal.stage == :shortened and journal.memory.forgotten_at == start + 26h
+}
+
+test "someone else's edit stops a switch that would divert mail, or leave a name behind" {
+  (line, obstacle) = each(
+    ("news MX 60 10 @", Obstacle.mail_diverted("news.shop.example")),
+    ("@ AAAA 60 2001:db8::1", Obstacle.edited("shop.example")),
+  )
+  var journal = new_journal()
+  _ = journal.run(start, 2)
+  var live = copy journal.memory.published
+  live.put(record_of(line))
+  journal.observe(Snapshot { zone: live, version: 9, time: start + 3h }, 0s)
+  expect (journal.intend(:switched, 9).name catch found { "{found}" }) == "{obstacle}"
+  expect journal.pending is none
+}
