@@ -31,3 +31,13 @@ fn snapshot_of(response: web.Response, domain: Str) -> Snapshot {
 pub fn read(service: web.Client, domain: Str) -> Snapshot {
   snapshot_of(service.get("/zones/{domain}"), domain)
 }
+
+data Change is Json { version: Int, records: List<Record> }
+
+// The service refuses this unless the zone is still at `version`, and raises the version if it
+// accepts. So a request that arrives late can't undo a later one.
+pub fn replace(service: web.Client, version: Int, records: Zone) -> Snapshot {
+  body = json.encode(Change { version, records: records.records.values() })
+  request = web.Request { method: "PUT", body: :json(body), effect: :once }
+  snapshot_of(service.request("/zones/{records.name}", request), records.name)
+}

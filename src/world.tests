@@ -36,11 +36,21 @@ pub fn site() -> Map<Text, Text> {
   Map.of_pairs([("index.html", "Welcome"), ("jam/café 50%.html", "Quince")])
 }
 
+// A version of the zone that's been replaced.
+pub data Past { records: List<Record>, replaced_at: Moment }
+
 pub shared type World {
   pub records: List<Record> = [],
   pub version: Int = 1,
   pub old_host: Host = Host { pages: site() },
   pub new_host: Host = Host {},
+  pub outside: List<Record> = [],  // other people's records
+
+  // If this is set, the far lookup service keeps each record for its whole time, and this much
+  // more. Otherwise both are always up to date, and only the clock can make the program wait.
+  pub far_lag: Duration? = none,
+  pub was_switched: Bool = false,
+  pub past: List<Past> = [],
 }
 
 const negative_ttl = 600
@@ -54,19 +64,117 @@ pub fn World.start_with(edit self, lines: [Text]) {
   @records = lines.map(line => samples.record_of(line))
 }
 
+pub fn World.publish(edit self, take records: List<Record>) {
+  @past.push(Past { records: replace(edit @records, records), replaced_at: now() })
+  @version += 1
+}
+
+// What follows is a model of remembered lookups that shares no logic with the program.
+
+fn find(records: [Record], name: Str, kind: Str) -> Record {
+  found =
+    records.first_where(each => each.name == name and (each.kind == kind or each.kind == "CNAME"))
+  copy found else Record { name, kind, ttl: negative_ttl, values: [] }
+}
+
+// Returns every version of a record that some computer could be using, oldest first.
+fn World.remembered(self, name: Str, kind: Str, lag: Duration = 0s) -> List<Record> {
+  if not name.ends_with(samples.domain) { return [find(@outside, name, kind)] }
+
+  @past.filter_map(past => {
+    record = find(past.records, name, kind)
+    if now() < past.replaced_at + 1s * record.ttl + lag { record } else { none }
+  }) + [find(@records, name, kind)]
+}
+
+fn World.possible_values(self, name: Str, kind: Str) -> Set<List<Text>> {
+  var found = Set<List<Text>>()
+  for record in @remembered(name, kind) {
+    if record.kind == kind {
+      found.add(record.values)
+    } else {
+      found.add_all(@possible_values(record.values[0].trim_suffix("."), kind))
+    }
+  }
+
+  found
+}
+
+// Returns every address at which the domain's mail could arrive.
+fn World.mail_addresses(self) -> Set<List<Text>> {
+  var found = Set<List<Text>>()
+  for values in @possible_values(samples.domain, "MX") {
+    for value in if values.is_empty() { ["0 {samples.domain}"] } else { copy values } {
+      found.add_all(@possible_values(value.words().list()[1].trim_suffix("."), "A"))
+    }
+  }
+
+  found
+}
+
+// Whether any record that's no longer published could still be remembered.
+pub fn World.remembers_the_past(self) -> Bool {
+  @past.any(past => past.records.any(record => {
+    @remembered(record.name, record.kind).any(each => not @records.has(each))
+  }))
+}
+
+data LookupReply is Json { values: List<Text> = [], via: List<Text> = [], ttl: Int }
+
+fn World.look_up(self, request: PeerRequest) -> FakeResponse {
+  var name = request.query["name"], via = List<Text>()
+  loop {
+    versions = @remembered(name, request.query["type"], @far_lag else 0s)
+    is_slow = request.peer == "far" and @far_lag is not none
+    record = versions[if is_slow { 0 } else { versions.size - 1 }]
+    if record.kind != "CNAME" {
+      return FakeResponse {
+        body: json.encode(LookupReply { values: record.values, via, ttl: record.ttl }),
+      }
+    }
+
+    name = record.values[0].trim_suffix(".")
+    via.push(name)
+  }
+}
+
 data ZoneReply is Json { version: Int, time: Moment, negative_ttl: Int, records: List<Record> }
+data ZoneChange is Json { version: Int, records: List<Record> }
 
 fn World.zone_reply(self) -> FakeResponse {
   reply = ZoneReply { version: @version, time: now(), negative_ttl, records: @records }
   FakeResponse { body: json.encode(reply) }
 }
 
+pub fn World.is_switched(self) -> Bool {
+  @records.any(record => record.values.has(samples.new_address))
+}
+
+// The rules are checked here, at every change that the program makes.
+fn World.change_zone(edit self, request: PeerRequest) -> FakeResponse {
+  change = json.try_decode<ZoneChange>(request.body) else return FakeResponse { status: 400 }
+  if change.version != @version { return FakeResponse { status: 409 } }
+
+  (mail_before, was_at_new_host) = (@mail_addresses(), @is_switched())
+  @publish(change.records)
+  expect @mail_addresses() == mail_before
+
+  if @is_switched() and not was_at_new_host {
+    expect @old_host.pages.all((name, page) => @new_host.pages.get(name) == page)
+    @was_switched = true
+  }
+
+  @zone_reply()
+}
+
 pub World is Peers {
   fn respond(edit self, request: PeerRequest) -> FakeResponse {
     match (request.peer[..], request.route) {
       ("names", ["GET", "zones", "shop.example"]) => @zone_reply()
+      ("names", ["PUT", "zones", "shop.example"]) => @change_zone(request)
       ("old", ["GET", "pages", ..]) => @old_host.respond(request)
       ("new", [_, "pages", ..]) => @new_host.respond(request)
+      ("near" | "far", ["GET", "lookup"]) => @look_up(request)
       else => FakeResponse { status: 404 }
     }
   }
