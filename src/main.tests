@@ -1,6 +1,9 @@
 // These tests run the real main on a simulated machine, against the fakes in src/world.tests.
-import server/scenarios { CommandResult, Peers, peer_address, run_command, set_peer, write_file }
-import ./samples { shop }
+import server/scenarios {
+  CommandResult, HostProcess, Peers, peer_address, run_command, set_peer, start_command, wait,
+  wait_for, write_file,
+}
+import ./samples { record_of, shop }
 import ./world { World, plan_text }
 
 with Peers = World {}
@@ -70,5 +73,163 @@ test "a name service that's down, or lists a record twice, is reported" with sce
     expect run_command("plan").stderr.contains("lists the a record of shop.example twice")
     set_peer("names", :down)
     expect run_command("plan").exit_code == 3
+  })
+}
+
+// Waits for a command, and checks its advice against the fakes' own account of the world.
+fn finish(process: HostProcess) -> CommandResult {
+  exit_code = process.wait_for_exit(72h) else panic("the command didn't end")
+  if process.stdout().contains("can be canceled") {
+    expect not Peers.remembers_the_past() and Peers.is_switched()
+    expect Peers.old_host.pages.all((name, page) => Peers.new_host.pages.get(name) == page)
+  }
+
+  CommandResult { exit_code, stdout: process.stdout(), stderr: process.stderr() }
+}
+
+fn run_checked(command: Str) -> CommandResult { finish(start_command(command)) }
+
+test "a shop whose mail is elsewhere moves, and can then cancel the old host" with scenarios {
+  with_shop(shop, story: () => {
+    started = world.now()
+    result = run_checked("move")
+    expect result.exit_code == 0 and result.stdout.contains("The old host can be canceled.")
+    expect 24h + 30m < world.now() - started < 24h + 45m
+    expect Peers.records == (["@ A 86400 NEW"] + shop[1..]).map(line => record_of(line))
+
+    // The answer stays the same once the old host is gone.
+    set_peer("old", :down, optional: true)
+    expect result.stdout.ends_with(run_command(each("move", "status")).stdout)
+  })
+}
+
+test "mail on the old host stays there, and the old host is still needed" with scenarios {
+  mail_records: List<Text> = each(
+    ["@ MX 3600 10 @"],
+    ["@ MX 9000 10 mail", "mail CNAME 20000 www"],
+    ["@ TXT 60 there's no MX record"],
+    ["@ MX 60 10 mx.oldhost.example."],
+  )
+  Peers.outside = [record_of("mx.oldhost.example. A 60 OLD")]
+  Peers.far_lag = each(none, 20m)
+  with_shop(["@ A 1800 OLD", "www CNAME 1800 @"] + mail_records, story: () => {
+    result = run_checked("move")
+    expect result.exit_code == 4 and result.stdout.contains("  Your mail server, ")
+    expect Peers.is_switched() and not result.stdout.contains("can be canceled")
+  })
+}
+
+// Shorter times than a real shop's keep these tests quick.
+const quick_shop: List<Text> = ["@ A 1800 OLD", "www CNAME 1800 @", "@ MX 60 10 mx.post.example."]
+
+// Starts a move, and lets it run until the site's names lead to the new host.
+fn move_until_switched() -> HostProcess {
+  process = start_command("move")
+  while not Peers.is_switched() {
+    expect process.exit_code() is none
+    wait(20s)
+  }
+
+  process
+}
+
+test "a lookup service that keeps records too long holds up the verdict" with scenarios {
+  Peers.far_lag = 50m
+  with_shop(quick_shop, story: () => {
+    process = move_until_switched()
+    wait(54m)
+    expect process.exit_code() is none
+    expect process.stdout().contains("lookup service 2 doesn't see the latest version")
+    expect finish(process).exit_code == 0
+  })
+}
+
+test "a lookup service that's down pauses the move, and a later run finishes it" with scenarios {
+  with_shop(quick_shop, story: () => {
+    process = move_until_switched()
+    set_peer("far", :down)
+    result = finish(process)
+    expect result.exit_code == 3 and result.stderr.contains("lookup service 2 didn't answer")
+    expect run_command("status").stdout.contains("Keep the old host.")
+
+    set_peer("far", :ok)
+    expect run_checked("move").exit_code == 0
+  })
+}
+
+test "times that were shortened just before the move are still waited out" with scenarios {
+  // Either the plan says so, or a lookup service still has the earlier record.
+  is_in_plan = each(true, false)
+  Peers.far_lag = if is_in_plan { none } else { 0s }
+  more_plan = if is_in_plan { `"earlier_ttl_seconds": 20000,` } else { "" }
+  with_shop(["@ A 20000 OLD"] + quick_shop[1..], more_plan, () => {
+    Peers.publish(quick_shop.map(line => record_of(line)))
+    expect run_checked("move").exit_code == 0
+  })
+}
+
+test "this computer's clock can't cut a wait short" with scenarios {
+  with_shop(["@ A 20000 OLD"] + quick_shop[1..], story: () => {
+    process = start_command("move")
+    wait(1m)
+    scenarios.move_clock(48h)
+    expect finish(process).exit_code == 0
+  })
+}
+
+test "a page edited during the wait is copied again, and a late order is swept up" with scenarios {
+  with_shop(quick_shop, story: () => {
+    process = start_command("move")
+    wait(10m)
+    Peers.old_host.pages["index.html"] = "Sale"
+    wait(25m)
+    expect Peers.is_switched()
+    Peers.old_host.pages["orders/17"] = "two jars"
+    result = finish(process)
+    expect result.exit_code == 0 and result.stdout.contains("Brought across orders/17")
+  })
+}
+
+test "two orders with one number keep the old host until they're merged" with scenarios {
+  with_shop(quick_shop, story: () => {
+    process = move_until_switched()
+    Peers.old_host.pages["orders/17"] = "two jars"
+    Peers.new_host.pages["orders/17"] = "one jar"
+    result = finish(process)
+    expect result.exit_code == 4 and result.stdout.contains("orders/17 has changed at both hosts")
+    expect Peers.new_host.pages["orders/17"] == "one jar"
+
+    _ = Peers.old_host.pages.swap_remove("orders/17")
+    expect run_checked("move").exit_code == 0
+  })
+}
+
+test "once the owner has moved her mail, that's waited out too" with scenarios {
+  with_shop(shop_with_mail, story: () => {
+    expect run_checked("move").exit_code == 4
+    edited = ["@ A 7200 NEW", "www CNAME 7200 @", "@ MX 60 10 mx.post.example."]
+    Peers.publish(edited.map(line => record_of(line)))
+    expect run_checked("move").exit_code == 0
+  })
+}
+
+test "a mail server that's an outside alias of the site stops the move" with scenarios {
+  Peers.outside = [record_of("mx.post.example. CNAME 60 www")]
+  with_shop(quick_shop, story: () => {
+    result = run_checked("move")
+    expect result.exit_code == 2
+      and result.stderr.contains("mx.post.example is an alias of the site")
+    expect Peers.version == 1
+  })
+}
+
+test "a changed plan or a damaged journal is refused" with scenarios {
+  with_shop(quick_shop, story: () => {
+    expect run_command("status").stderr == "moving-day: no move has begun in this folder\n"
+    move_until_switched().signal(:kill)
+    write_file("plan.json", plan_text().replace("100.7", "100.8"))
+    expect run_command("move").stderr.contains("have changed since the move began")
+    write_file("saved/journal.json", "\{")
+    expect run_command("move").stderr.contains("saved/journal.json is damaged")
   })
 }

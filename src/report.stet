@@ -1,7 +1,20 @@
-// Everything that the owner reads, apart from progress lines.
+// What the owner reads.
+import printf
+import ./journal { Journal }
+import ./needs { Need }
 import ./mail
 import ./stages { Goal, Obstacle, Stages }
 import ./zone { Record, Zone }
+
+// Records and page names are other people's text, so they mustn't control the terminal.
+pub fn print_lines(lines: [Text]) {
+  for line in lines { Console.print(printf.replace_control_chars(line)) }
+}
+
+// Rounds up to a second, as in "2027-01-07 20:34:00 UTC".
+pub fn time(moment: Moment) -> Text {
+  "{"{moment.round_up(1s)}".first_bytes(19).replace("T", " ")} UTC"
+}
 
 // Rounds up to two units, as in "1 hour 5 minutes", so that a wait never sounds shorter than it is.
 pub fn span(time: Duration) -> Text {
@@ -20,6 +33,7 @@ pub fn obstacle(found: Obstacle) -> Text {
     :no_address(name) => "{name} has no address record of its own to move"
     :not_at_old_host(name, address) =>
       "{name} leads to {address}, which the plan doesn't list for the old host"
+    :outside_alias(server) => "the mail server {server} is an alias of the site, so point its MX record at a name that isn't"
     :edited(name) =>
       "someone has edited the records of {name}, so undo that edit, or revert and start again"
     :mail_diverted(name) => "mail for {name} could reach another server, so give it an MX record that doesn't depend on the site"
@@ -65,6 +79,61 @@ pub fn preview(steps: Stages, goal: Goal) -> List<Text> {
     + section("Copy and check the pages, then switch:", changes(steps.mail_held, steps.switched))
     + section("Watch the new site, then restore the times:", changes(steps.switched, steps.settled))
     + section("Mail keeps reaching the same servers:", mail_lines(steps.settled, goal))
+}
+
+pub fn progress(state: Journal) -> Text {
+  match state.stage {
+    :original => "No record has been changed yet."
+    :shortened => "The records' times are shortened. Visitors still go to the old host."
+    :mail_held => "Mail doesn't depend on the site's names. Visitors still go to the old host."
+    :switched => "The site's names now lead to the new host."
+    :settled => "The site's names lead to the new host, and their times are back to normal."
+  }
+}
+
+pub fn waiting(until: Moment, is_watching: Bool) -> Text {
+  if is_watching { return "Watching the new site until {time(until)}." }
+  "Waiting until {time(until)}, for earlier records to be forgotten."
+}
+
+fn need_line(need: Need) -> Text {
+  match need {
+    :mail(server) => "  Your mail server, {server}, is on it. Move your mail first."
+    :name(name) => "  {name} still leads to it."
+    :page(page) => "  {page} has changed at both hosts. Merge the two, and remove the old host's."
+  }
+}
+
+fn moved(state: Journal, verdict: journal.Verdict) -> List<Text> {
+  (goal, published) = (state.goal, state.memory.published)
+  advice: List<Text> = if verdict.needs.is_empty() {
+    [
+      "The old host can be canceled. Every earlier record was forgotten by {time(verdict.at)}.",
+      "If your mail or your domain is on the same bill, cancel only the web hosting.",
+    ]
+  } else {
+    section("Don't cancel the old host yet:", verdict.needs.map(need_line))
+      + ["When you've dealt with that, run `moving-day move` again."]
+  }
+
+  ["Moved {goal.names.join(", ")}, with {state.copied.size.with_noun("page", "pages")}."]
+    + section("Records that changed:", changes(state.stages.original, published))
+    + section("Mail goes to:", mail_lines(published, goal))
+    + advice
+}
+
+// Says what has moved, and whether the old host can be canceled.
+pub fn summary(state: Journal) -> List<Text> {
+  if state.course is :moved(verdict) { return moved(state, verdict) }
+
+  [progress(state)]
+    + section(
+      "Records that have changed so far:",
+      changes(state.stages.original, state.memory.published),
+    )
+    + [
+      "Keep the old host. Earlier records can be remembered until {time(state.memory.forgotten_at)}.",
+    ]
 }
 
 expect span(1s) == "1 second" and span(119.5s) == "2 minutes"

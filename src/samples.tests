@@ -23,7 +23,7 @@ fn full_value(kind: Str, value: Str) -> Text {
 pub fn record_of(line: Str) -> Record {
   words = line.words().list()
   Record {
-    name: full_name(words[0]),
+    name: full_name(words[0]).trim_suffix("."),
     kind: words[1],
     ttl: words[2].to_int() else panic("a sample's third word is its time"),
     values: words[3..].join(" ").split(',').map(value => full_value(words[1], value.trim())),

@@ -45,7 +45,8 @@ pub type Obstacle =
   | no_address(name: Text)
   | not_at_old_host(name: Text, address: Text)
   | mail_diverted(name: Text)
-  | edited(name: Text)  // Someone else's edit doesn't fit with the move's next step.
+  | outside_alias(server: Text)  // It's a mail server's name, and leads back to the site.
+  | edited(name: Text)           // Someone else's edit doesn't fit with the move's next step.
 
 fn check_is_at_old_host(original: Zone, goal: Goal, name: Str) {
   if original.source_of(name) != name { fail Obstacle.no_address(name) }
@@ -88,7 +89,7 @@ fn unalias(edit records: Zone, name: Str) {
   for record in copies { records.put(record) }
 }
 
-fn Goal.moves(self, records: Zone, name: Str) -> Bool { @names.has(records.source_of(name)) }
+pub fn Goal.moves(self, records: Zone, name: Str) -> Bool { @names.has(records.source_of(name)) }
 
 // A name that's only pointed at is in use too, since creating it would change where that leads.
 fn unused_name(original: Zone, taken: [Text]) -> Text {

@@ -115,7 +115,8 @@ fn World.mail_addresses(self) -> Set<List<Text>> {
 // Whether any record that's no longer published could still be remembered.
 pub fn World.remembers_the_past(self) -> Bool {
   @past.any(past => past.records.any(record => {
-    @remembered(record.name, record.kind).any(each => not @records.has(each))
+    current = find(@records, record.name, record.kind)
+    @remembered(record.name, record.kind).any(each => each != current)
   }))
 }
 

@@ -1,0 +1,184 @@
+// Carries out a move in rounds. Each reads the zone, then polls the lookup services and works on
+// the pages at the same time, and then takes the step that the journal allows.
+import tasks
+import ./journal { Evidence, Journal, PageJob }
+import ./lookups { Survey }
+import ./mail
+import ./name_service { Snapshot }
+import ./pages { Digests, Sweep, Trouble }
+import ./plan { Plan }
+import ./report
+import ./saving
+import ./stages { Obstacle, Stage }
+
+// Something has been in the way for as long as the plan allows. A later run can carry on.
+pub data Paused { reason: Text }
+
+// A service is in the way, and may not be by the next round.
+data Hindrance { reason: Text }
+
+// A sleep doesn't count the time that a laptop is closed, so a long wait is made in pieces.
+const longest_sleep = 15m
+
+type Worker { plan: Plan, journal: Journal, last_said: Text = "" }
+
+// Prints a line of progress, unless it's the same as the one before.
+fn Worker.say(edit self, message: Str) {
+  if message != @last_said {
+    report.print_lines(["{report.time(Clock.now())}  {message}"])
+  }
+
+  @last_said = message
+}
+
+// Reads the zone, and makes sure that no earlier change can still arrive.
+fn Worker.read_zone(edit self) -> Snapshot {
+  var live = name_service.read(@plan.name_service, @plan.goal.zone) catch e {
+    fail Hindrance { reason: "can't read the name records: {e.operator_message()}" }
+  }
+
+  @journal.observe(live, @plan.timing.margin)
+
+  if @journal.pending is not none {
+    // Publishing the same records again raises the version, so the change in doubt will be refused.
+    live = name_service.replace(@plan.name_service, live.version, live.zone) catch e {
+      fail Hindrance { reason: "can't change the name records: {e.operator_message()}" }
+    }
+
+    @journal.withdraw()
+    @journal.observe(live, @plan.timing.margin)
+  }
+
+  live
+}
+
+fn Worker.publish(edit self, target: Stage, version: Int) {
+  // Nothing is sent that a later run wouldn't know about, or that hasn't been checked.
+  claim before name_service.replace(_, _, records) {
+    saving.save returned _ and last Journal.intend returned checked and checked == records
+  }
+
+  records = @journal.intend(target, version)
+  saving.save(@journal)
+  live = name_service.replace(@plan.name_service, version, records) catch e {
+    if e.had_no_effect() { @journal.withdraw() }
+    fail Hindrance { reason: "can't change the name records: {e.operator_message()}" }
+  }
+
+  @journal.confirm(live, @plan.timing.margin)
+  @say(report.progress(@journal))
+}
+
+type PageResult = skipped | copied(Digests) | checked | swept(Sweep) | failed(Trouble)
+
+fn work_on_pages(given: Plan, job: PageJob, copied: Digests) -> PageResult {
+  match job {
+    :nothing => :skipped
+    :copy_all => :copied(pages.copy_all(given.old_host, given.new_host))
+    :check_all => {
+      pages.check_all(given.new_host, copied)
+      :checked
+    }
+    :sweep => :swept(pages.sweep(given.old_host, given.new_host, copied))
+  }
+}
+
+fn Worker.note_pages(edit self, result: PageResult) {
+  match result {
+    :skipped | :checked => {}
+    :copied(digests) => {
+      @journal.note_copy(digests)
+      @say("Copied {digests.size.with_noun("page", "pages")} to the new host, and checked each.")
+    }
+    :swept(sweep) => {
+      @journal.note_carried(sweep.carried)
+      for name, _ in sweep.carried {
+        @say("Brought across {name}, which changed at the old host.")
+      }
+    }
+    :failed(:old_host(reason)) => fail Hindrance { reason: "at the old host, {reason}" }
+    :failed(:new_host(reason)) => fail Hindrance { reason: "at the new host, {reason}" }
+  }
+}
+
+// A mail server's name in someone else's zone may be an alias of the site, and can't be held.
+fn Worker.check_outside_mail(self, survey: Survey) {
+  servers = mail.final_server_names(@journal.memory.published, @plan.goal.also_gets_mail)
+  for lead in survey.leads {
+    leads_back = lead.via.any(name => @plan.goal.moves(@journal.memory.published, name))
+    if leads_back and servers.has(lead.name) { fail Obstacle.outside_alias(lead.name) }
+  }
+}
+
+// Returns how long to wait before the next round, unless a step is overdue.
+fn Worker.wait(edit self, now: Moment, survey: Survey) -> Duration {
+  due_at = @journal.due_at(@plan.timing.watch)
+  is_first_step = @journal.course is :moving and @journal.stage is :original
+  if survey.objections.first() is some(reason) and (now >= due_at or is_first_step) {
+    fail Hindrance { reason }
+  }
+
+  is_watching = @journal.page_job(now) is :check_all
+  @say(report.waiting(due_at, is_watching))
+  (due_at - now).clamp(0s, if is_watching { @plan.timing.poll } else { longest_sleep })
+}
+
+// Returns how long to wait before the next round.
+fn Worker.round(edit self) -> Duration {
+  live = @read_zone()
+  asked = lookups.questions(live.zone, @journal.stages.original, @plan.goal)
+  job = @journal.page_job(live.time)
+  (survey, result) = tasks.all(
+    () => lookups.poll(@plan.lookups, live.zone, asked),
+    () => work_on_pages(@plan, job, @journal.copied) catch Trouble(trouble) { :failed(trouble) },
+  )
+
+  @journal.allow_for_earlier(live.time + @plan.timing.margin, survey.unexplained_ttl)
+  @note_pages(result)
+  evidence = Evidence {
+    lookups_agree: survey.objections.is_empty(),
+    pages_are_good: result is :copied(_) | :checked | :swept(_),
+  }
+
+  match @journal.next_step(live.time, @plan.timing.watch, evidence) {
+    :wait => return @wait(live.time, survey)
+    :publish(target) => {
+      if @journal.course is :moving and target is not :settled { @check_outside_mail(survey) }
+      @publish(target, live.version)
+    }
+    :end_watch => @journal.end_watch()
+    :conclude => {
+      :swept(sweep) = result else panic("once the watch is over, the only job is the sweep")
+      @journal.conclude(live.time, survey.leads, sweep.clashes)
+    }
+    :finish_revert => @journal.finish_revert()
+  }
+
+  0s
+}
+
+// Works until the move or its revert is over, and returns the journal as it was last saved.
+pub fn run(take given: Plan, take state: Journal) -> Journal {
+  var worker = Worker { plan: given, journal: state }
+  var hindered_since: MonotonicTime? = none
+  loop {
+    var obstacle: Text? = none
+    pause = worker.round() catch Hindrance(hindrance) {
+      obstacle = hindrance.reason
+      worker.plan.timing.poll
+    }
+
+    saving.save(worker.journal)
+    if obstacle is some(reason) {
+      since = hindered_since else Clock.monotonic()
+      if Clock.monotonic() - since >= worker.plan.timing.patience { fail Paused { reason } }
+      hindered_since = since
+      worker.say("Will try again: {reason}.")
+    } else {
+      if worker.journal.course is :moved(_) | :reverted(_) { return worker.journal }
+      hindered_since = none
+    }
+
+    if tasks.sleep(pause) is not :woke { fail Paused { reason: "it was interrupted" } }
+  }
+}
