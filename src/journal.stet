@@ -216,6 +216,11 @@ pub fn Journal.conclude(edit self, now: Moment, leads: [Lead], clashing_pages: [
   @course = :moved(Verdict { at: now, needs: found })
 }
 
+// Whether the published records may send visitors to the new host.
+pub fn Journal.may_be_switched(self) -> Bool {
+  @stage is :switched | :settled or (@pending is some(pending) and pending.stage is :switched)
+}
+
 // A revert that has already begun keeps its reason.
 pub fn Journal.begin_revert(edit self, take reason: Reason) {
   if @course is :moving | :watched | :moved(_) { @course = :reverting(reason) }

@@ -12,18 +12,20 @@ import ./plan { Plan }
 import ./report
 import ./saving
 import ./stages { Obstacle }
-import ./worker { Paused }
+import ./worker { Hindrance, Paused }
 
 // Moves a small website to a new host, as plan.json in this folder describes.
 type Command =
   | plan    // show what a move would change, and change nothing
   | move    // move the site, or carry on with a move that was stopped
+  | revert  // put the original records back
   | status  // say how far the move has got
 
 Command is cli.Cli
 
 table Exit        | code: u8 {
   done            | 0
+  reverted        | 1
   refused         | 2
   paused          | 3
   needs_attention | 4
@@ -35,14 +37,21 @@ fn load_plan() -> Plan {
   plan.load() catch e { fail Stop { exit: :refused, message: "{e}" } }
 }
 
-// Works out a move from the zone as it is now.
-fn begin(given: Plan) -> Journal {
+// Works out a move from the zone as it is now. An earlier attempt's records are waited out too.
+fn begin(given: Plan, earlier: Journal? = none) -> Journal {
   live = name_service.read(given.name_service, given.goal.zone) catch e {
     fail Stop { exit: :paused, message: "can't read the name records: {e.operator_message()}" }
   }
 
   steps = stages.prepare(live.zone, given.goal, given.timing.short_ttl)
-  Journal(given.goal, steps, live.time + given.timing.margin + 1s * given.timing.earlier_ttl)
+  var forgotten_at = live.time + given.timing.margin + 1s * given.timing.earlier_ttl
+  if earlier is some(attempt) {
+    var remembered = copy attempt.memory
+    remembered.observe(live.zone, live.time + given.timing.margin)
+    forgotten_at = max(forgotten_at, remembered.forgotten_at)
+  }
+
+  Journal(given.goal, steps, forgotten_at)
 }
 
 fn preview() -> Exit {
@@ -74,19 +83,36 @@ fn move_site() -> Exit {
   given = load_plan()
   _lock = lock()
   var state = saving.load() else begin(given)
+  if state.course is :reverted(_) { state = begin(given, state) }
   check_same_goal(given, state)
 
   // The old host may be gone by now, so a move that's complete is only reported again.
   if not is_free_of_old_host(state) { state = worker.run(given, state) }
 
   report.print_lines(report.summary(state))
+  if state.course is :reverted(_) { return :reverted }
   if is_free_of_old_host(state) { :done } else { :needs_attention }
 }
 
-fn show_status() -> Exit {
-  state = saving.load()
-    else fail Stop { exit: :refused, message: "no move has begun in this folder" }
+fn load_journal() -> Journal {
+  saving.load() else fail Stop { exit: :refused, message: "no move has begun in this folder" }
+}
+
+fn revert() -> Exit {
+  given = load_plan()
+  _lock = lock()
+  var state = load_journal()
+  if state.course is not :reverted(_) {
+    worker.begin_revert(given, edit state, :asked)
+    state = worker.run(given, state)
+  }
+
   report.print_lines(report.summary(state))
+  :done
+}
+
+fn show_status() -> Exit {
+  report.print_lines(report.summary(load_journal()))
   :done
 }
 
@@ -95,6 +121,7 @@ fn run(command: Command) -> Exit {
     match command {
       :plan => preview()
       :move => move_site()
+      :revert => revert()
       :status => show_status()
     }
   }
@@ -110,6 +137,7 @@ fn main() -> u8 {
     stop = match failure {
       Stop(stop) => stop
       Obstacle(obstacle) => Stop { exit: :refused, message: report.obstacle(obstacle) }
+      Hindrance(hindrance) => paused(hindrance.reason)
       Paused(pause) => paused(pause.reason)
       io.Error(e) => paused(e.unquoted())
       error.Error(e) => Stop { exit: :refused, message: e.operator_message() }

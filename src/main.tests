@@ -233,3 +233,91 @@ test "a changed plan or a damaged journal is refused" with scenarios {
     expect run_command("move").stderr.contains("saved/journal.json is damaged")
   })
 }
+
+// Its values are spelled and ordered oddly, so that tidying them would be noticed.
+const untidy_shop: List<Text> = [
+  "@ A 1800 OLD",
+  "@ AAAA 77 2001:DB8:0::1",
+  "www CNAME 1800 shop.example.",
+  "@ MX 900 20 mail, 10 shop.example.",
+  "mail CNAME 1200 www",
+]
+
+fn has_records(lines: [Text]) -> Bool {
+  Peers.records.size == lines.size and lines.all(line => Peers.records.has(record_of(line)))
+}
+
+test "a new site that fails after the switch is left within minutes" with scenarios {
+  Peers.far_lag = each(none, 10m)
+  with_shop(untidy_shop, story: () => {
+    process = move_until_switched()
+    if each(true, false) { set_peer("new", :down) } else { Peers.new_host.garbles = true }
+    wait(4m)
+    expect not Peers.is_switched()
+
+    result = finish(process)
+    expect result.exit_code == 1 and has_records(untidy_shop)
+    expect result.stdout.contains("Every record is exactly as it was.")
+    expect result.stdout.contains("look there for orders")
+  })
+}
+
+test "one bad round is forgiven, but a site that keeps flickering isn't" with scenarios {
+  (bad_rounds, exit_code) = each((1, 0), (3, 1))
+  with_shop(quick_shop, story: () => {
+    process = move_until_switched()
+    wait(30s)
+    for _ in 0..bad_rounds {
+      Peers.new_host.garbles = true
+      wait(1m)
+      Peers.new_host.garbles = false
+      wait(2m)
+    }
+
+    expect finish(process).exit_code == exit_code
+  })
+}
+
+test "a new host that never works gets no visitors, and a second attempt can work" with scenarios {
+  Peers.new_host.garbles = true
+  with_shop(quick_shop, story: () => {
+    expect run_checked("move").exit_code == 1
+    expect not Peers.was_switched and has_records(quick_shop)
+
+    Peers.new_host.garbles = false
+    expect run_checked("move").exit_code == 0
+  })
+}
+
+test "the owner can revert at any point" with scenarios {
+  with_shop(untidy_shop, story: () => {
+    process = start_command("move")
+    wait(each(10m, 33m, 40m, 70m, 2h))
+    if process.exit_code() is none {
+      expect run_command("revert").stderr.contains("already running")
+      process.signal(:int)
+      _ = finish(process)
+    }
+
+    expect run_checked("revert").exit_code == 0 and has_records(untidy_shop)
+    expect run_command("status").stdout.starts_with("The move was reverted, as you asked.")
+  })
+}
+
+test "a revert keeps someone else's edits, and lists them" with scenarios {
+  with_shop(quick_shop, story: () => {
+    process = move_until_switched()
+    Peers.publish(Peers.records + [record_of("@ TXT 60 verified")])
+    set_peer("new", :down)
+    expect finish(process).stdout.contains("else:\n  shop.example TXT: (none) -> verified\n")
+    expect has_records(quick_shop + ["@ TXT 60 verified"])
+  })
+}
+
+test "visitors aren't sent back to an old host that's gone" with scenarios {
+  with_shop(quick_shop, story: () => {
+    expect run_checked("move").exit_code == 0
+    set_peer("old", :down)
+    expect run_checked("revert").exit_code == 3 and Peers.is_switched()
+  })
+}

@@ -82,6 +82,15 @@ pub fn preview(steps: Stages, goal: Goal) -> List<Text> {
 }
 
 pub fn progress(state: Journal) -> Text {
+  if state.course is :reverting(_) {
+    return match state.stage {
+      :switched | :settled => "Reverting. The site's names still lead to the new host."
+      :mail_held => "Reverting. The site's names lead to the old host."
+      :shortened => "Reverting. Only the records' times and mail's spare names are left to undo."
+      :original => "Reverting. The last change has been undone."
+    }
+  }
+
   match state.stage {
     :original => "No record has been changed yet."
     :shortened => "The records' times are shortened. Visitors still go to the old host."
@@ -122,9 +131,28 @@ fn moved(state: Journal, verdict: journal.Verdict) -> List<Text> {
     + advice
 }
 
+fn reverted(state: Journal, reason: journal.Reason) -> List<Text> {
+  var lines: List<Text> = [
+    match reason {
+      :asked => "The move was reverted, as you asked."
+      :new_host_failed(failure) => "The move was reverted, because the new host failed: {failure}."
+    },
+  ]
+
+  edits = changes(state.stages.original, state.memory.published)
+  if edits.is_empty() { lines.push("Every record is exactly as it was.") }
+  lines.append(section("Every record is as it was, but for these edits by someone else:", edits))
+  if state.switched_at is some(since) {
+    lines.push("Visitors reached the new host from {time(since)}, so look there for orders.")
+  }
+
+  lines + ["Keep the old host."]
+}
+
 // Says what has moved, and whether the old host can be canceled.
 pub fn summary(state: Journal) -> List<Text> {
   if state.course is :moved(verdict) { return moved(state, verdict) }
+  if state.course is :reverted(reason) { return reverted(state, reason) }
 
   [progress(state)]
     + section(

@@ -1,7 +1,7 @@
 // Carries out a move in rounds. Each reads the zone, then polls the lookup services and works on
 // the pages at the same time, and then takes the step that the journal allows.
 import tasks
-import ./journal { Evidence, Journal, PageJob }
+import ./journal { Evidence, Journal, PageJob, Reason }
 import ./lookups { Survey }
 import ./mail
 import ./name_service { Snapshot }
@@ -15,12 +15,15 @@ import ./stages { Obstacle, Stage }
 pub data Paused { reason: Text }
 
 // A service is in the way, and may not be by the next round.
-data Hindrance { reason: Text }
+pub data Hindrance { reason: Text }
 
 // A sleep doesn't count the time that a laptop is closed, so a long wait is made in pieces.
 const longest_sleep = 15m
 
-type Worker { plan: Plan, journal: Journal, last_said: Text = "" }
+// The failed rounds needn't be in a row, but the count starts again at the switch.
+const failures_to_revert = 3
+
+type Worker { plan: Plan, journal: Journal, failures: Int = 0, last_said: Text = "" }
 
 // Prints a line of progress, unless it's the same as the one before.
 fn Worker.say(edit self, message: Str) {
@@ -33,7 +36,7 @@ fn Worker.say(edit self, message: Str) {
 
 // Reads the zone, and makes sure that no earlier change can still arrive.
 fn Worker.read_zone(edit self) -> Snapshot {
-  var live = name_service.read(@plan.name_service, @plan.goal.zone) catch e {
+  var live = name_service.read(@plan.name_service, @journal.goal.zone) catch e {
     fail Hindrance { reason: "can't read the name records: {e.operator_message()}" }
   }
 
@@ -66,6 +69,7 @@ fn Worker.publish(edit self, target: Stage, version: Int) {
   }
 
   @journal.confirm(live, @plan.timing.margin)
+  if target is :switched { @failures = 0 }
   @say(report.progress(@journal))
 }
 
@@ -101,11 +105,38 @@ fn Worker.note_pages(edit self, result: PageResult) {
   }
 }
 
+// Turns the move around, unless that would send visitors to an old host that's gone.
+pub fn begin_revert(given: Plan, edit state: Journal, take reason: Reason) {
+  if state.may_be_switched() {
+    _ = pages.list(given.old_host) catch e {
+      fail Hindrance {
+        reason: "can't go back, as the old host isn't serving: {e.operator_message()}",
+      }
+    }
+  }
+
+  state.begin_revert(reason)
+  saving.save(state)
+}
+
+// Returns how long to wait before the next round.
+fn Worker.note_failure(edit self, reason: Str) -> Duration {
+  @failures += 1
+  if @failures < failures_to_revert {
+    @say("The new host failed a check ({@failures} of {failures_to_revert}): {reason}.")
+    return @plan.timing.poll
+  }
+
+  begin_revert(@plan, edit @journal, :new_host_failed(reason))
+  @say("The new host failed again, so the move is being reverted: {reason}.")
+  0s
+}
+
 // A mail server's name in someone else's zone may be an alias of the site, and can't be held.
 fn Worker.check_outside_mail(self, survey: Survey) {
-  servers = mail.final_server_names(@journal.memory.published, @plan.goal.also_gets_mail)
+  servers = mail.final_server_names(@journal.memory.published, @journal.goal.also_gets_mail)
   for lead in survey.leads {
-    leads_back = lead.via.any(name => @plan.goal.moves(@journal.memory.published, name))
+    leads_back = lead.via.any(name => @journal.goal.moves(@journal.memory.published, name))
     if leads_back and servers.has(lead.name) { fail Obstacle.outside_alias(lead.name) }
   }
 }
@@ -126,7 +157,7 @@ fn Worker.wait(edit self, now: Moment, survey: Survey) -> Duration {
 // Returns how long to wait before the next round.
 fn Worker.round(edit self) -> Duration {
   live = @read_zone()
-  asked = lookups.questions(live.zone, @journal.stages.original, @plan.goal)
+  asked = lookups.questions(live.zone, @journal.stages.original, @journal.goal)
   job = @journal.page_job(live.time)
   (survey, result) = tasks.all(
     () => lookups.poll(@plan.lookups, live.zone, asked),
@@ -134,6 +165,10 @@ fn Worker.round(edit self) -> Duration {
   )
 
   @journal.allow_for_earlier(live.time + @plan.timing.margin, survey.unexplained_ttl)
+  if @journal.course is :moving and result is :failed(:new_host(reason)) {
+    return @note_failure(reason)
+  }
+
   @note_pages(result)
   evidence = Evidence {
     lookups_agree: survey.objections.is_empty(),
