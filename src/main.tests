@@ -3,6 +3,7 @@ import server/scenarios {
   CommandResult, HostProcess, Peers, peer_address, run_command, set_peer, start_command, wait,
   wait_for, write_file,
 }
+import tasks
 import ./samples { record_of, shop }
 import ./world { World, plan_text }
 
@@ -319,5 +320,58 @@ test "visitors aren't sent back to an old host that's gone" with scenarios {
     expect run_checked("move").exit_code == 0
     set_peer("old", :down)
     expect run_checked("revert").exit_code == 3 and Peers.is_switched()
+  })
+}
+
+// With these, a whole move takes few enough calls for a simulation to try a fault at each.
+const brief_plan =
+  `"short_ttl_seconds": 100, "margin_seconds": 0, "watch_seconds": 0, "poll_seconds": 700,`
+
+const brief_shop: List<Text> = ["@ A 1000 OLD", "www CNAME 1000 @", "@ MX 800 10 mx.post.example."]
+const brief_shop_with_mail: List<Text> = ["@ A 1000 OLD", "www CNAME 1000 @", "@ MX 800 10 @"]
+
+test "whatever fails, a move can be finished, and keeps the rules" with scenarios {
+  set_time_limit(240s)
+  (records, exit_code) = each((brief_shop, 0), (brief_shop_with_mail, 4))
+  with_shop(records, brief_plan, () => {
+    _ = simulate(() => run_checked("move"))
+    expect run_checked("move").exit_code == exit_code
+    expect Peers.records.has(record_of("@ A 1000 NEW"))
+  })
+}
+
+test "whatever fails, a revert can be finished, and nothing changes afterward" with scenarios {
+  set_time_limit(240s)
+  with_shop(brief_shop_with_mail, brief_plan, () => {
+    expect run_checked("move").exit_code == 4
+    _ = simulate(() => run_checked("revert"))
+    expect run_checked("revert").exit_code == 0
+    wait(5m)
+    expect has_records(brief_shop_with_mail)
+  })
+}
+
+test "a switch that arrives late can't undo a revert" with scenarios {
+  with_shop(brief_shop, brief_plan, () => {
+    process = start_command("move")
+    wait(10m)
+    Peers.version_to_hold = 3
+    while Peers.held_change is none { wait(20s) }
+    process.signal(:kill)
+    _ = finish(process)
+
+    // The late change arrives just after the revert's first look at the zone, or after its end.
+    Peers.releases_on_read = each(true, false)
+    expect run_checked("revert").exit_code == 0
+    Peers.release_change()
+    expect has_records(brief_shop) and Peers.was_switched == Peers.releases_on_read
+  })
+}
+
+test "of two moves started together, one does the work and the other is refused" with scenarios {
+  with_shop(brief_shop, brief_plan, () => {
+    results = simulate(only: [], () => tasks.map_index(2, _ => run_checked("move")))
+    expect results.map(result => result.exit_code).sorted() == [0, 2]
+    expect Peers.version == 5
   })
 }

@@ -51,6 +51,11 @@ pub shared type World {
   pub far_lag: Duration? = none,
   pub was_switched: Bool = false,
   pub past: List<Past> = [],
+
+  // The first change to this version gets an error, and is held until it's released.
+  pub version_to_hold: Int? = none,
+  pub held_change: PeerRequest? = none,
+  pub releases_on_read: Bool = false,
 }
 
 const negative_ttl = 600
@@ -155,6 +160,11 @@ pub fn World.is_switched(self) -> Bool {
 fn World.change_zone(edit self, request: PeerRequest) -> FakeResponse {
   change = json.try_decode<ZoneChange>(request.body) else return FakeResponse { status: 400 }
   if change.version != @version { return FakeResponse { status: 409 } }
+  if @version_to_hold == @version {
+    @version_to_hold = none
+    @held_change = request
+    return FakeResponse { status: 500 }
+  }
 
   (mail_before, was_at_new_host) = (@mail_addresses(), @is_switched())
   @publish(change.records)
@@ -168,10 +178,20 @@ fn World.change_zone(edit self, request: PeerRequest) -> FakeResponse {
   @zone_reply()
 }
 
+pub fn World.release_change(edit self) {
+  if @held_change.take() is some(request) { _ = @change_zone(request) }
+}
+
+fn World.read_zone(edit self) -> FakeResponse {
+  reply = @zone_reply()
+  if @releases_on_read { @release_change() }
+  reply
+}
+
 pub World is Peers {
   fn respond(edit self, request: PeerRequest) -> FakeResponse {
     match (request.peer[..], request.route) {
-      ("names", ["GET", "zones", "shop.example"]) => @zone_reply()
+      ("names", ["GET", "zones", "shop.example"]) => @read_zone()
       ("names", ["PUT", "zones", "shop.example"]) => @change_zone(request)
       ("old", ["GET", "pages", ..]) => @old_host.respond(request)
       ("new", [_, "pages", ..]) => @new_host.respond(request)
