@@ -56,7 +56,7 @@ fn begin(given: Plan, earlier: Journal? = none) -> Journal {
 
 fn preview() -> Exit {
   given = load_plan()
-  report.print_lines(report.preview(begin(given).stages, given.goal))
+  report.print_lines(report.preview(begin(given).stages, given.goal, given.timing))
   :done
 }
 

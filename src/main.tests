@@ -36,6 +36,9 @@ test "plan shows each step, and changes nothing" with scenarios {
           shop.example MX: 10 mail-stays.shop.example (remembered for 5 minutes) -> 10 mail-stays.shop.example (remembered for 1 hour)
         Mail keeps reaching the same servers:
           shop.example: mail-stays.shop.example
+        The old host will still be needed:
+          Your mail server, mail-stays.shop.example, is on it.
+        The move takes at least 2 hours 43 minutes.
 
         """,
     }

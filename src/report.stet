@@ -1,9 +1,11 @@
 // What the owner reads.
 import printf
 import ./journal { Journal }
+import ./memory { Memory }
 import ./needs { Need }
 import ./mail
-import ./stages { Goal, Obstacle, Stages }
+import ./plan { Timing }
+import ./stages { Goal, Obstacle, Stage, Stages }
 import ./zone { Record, Zone }
 
 // Records and page names are other people's text, so they mustn't control the terminal.
@@ -68,8 +70,21 @@ fn section(title: Str, lines: [Text]) -> List<Text> {
   if lines.is_empty() { [] } else { [title] + lines }
 }
 
+// Returns how long a move takes if nothing holds it up.
+fn least_time(steps: Stages, timing: Timing) -> Duration {
+  start = Moment.epoch()
+  var remembered = Memory(steps.original, start + timing.margin + 1s * timing.earlier_ttl)
+  var now = start
+  for stage in Stage.all[1..] {
+    remembered.observe(steps.at(stage), now + timing.margin)
+    now = max(remembered.forgotten_at, if stage is :switched { now + timing.watch } else { now })
+  }
+
+  now - start
+}
+
 // Says what a move would do.
-pub fn preview(steps: Stages, goal: Goal) -> List<Text> {
+pub fn preview(steps: Stages, goal: Goal, timing: Timing) -> List<Text> {
   ["Moving {goal.names.join(", ")} would take these steps. Nothing has been changed."]
     + section("Shorten the times, and wait:", changes(steps.original, steps.shortened))
     + section(
@@ -79,6 +94,11 @@ pub fn preview(steps: Stages, goal: Goal) -> List<Text> {
     + section("Copy and check the pages, then switch:", changes(steps.mail_held, steps.switched))
     + section("Watch the new site, then restore the times:", changes(steps.switched, steps.settled))
     + section("Mail keeps reaching the same servers:", mail_lines(steps.settled, goal))
+    + section(
+      "The old host will still be needed:",
+      needs.find(steps.settled, goal, [], []).map(need_line),
+    )
+    + ["The move takes at least {span(least_time(steps, timing))}."]
 }
 
 pub fn progress(state: Journal) -> Text {
@@ -107,7 +127,7 @@ pub fn waiting(until: Moment, is_watching: Bool) -> Text {
 
 fn need_line(need: Need) -> Text {
   match need {
-    :mail(server) => "  Your mail server, {server}, is on it. Move your mail first."
+    :mail(server) => "  Your mail server, {server}, is on it."
     :name(name) => "  {name} still leads to it."
     :page(page) => "  {page} has changed at both hosts. Merge the two, and remove the old host's."
   }
