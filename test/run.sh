@@ -1,10 +1,68 @@
 #!/bin/sh
-# Tries the built program, $PROGRAM, in an empty folder.
+# Runs the built program, $PROGRAM, against the demo's stand-ins, in real time.
 set -e
+stand_ins=$(cd "$(dirname "$0")/../demo" && pwd)/stand_ins.py
 
-"$PROGRAM" --help | grep -q usage
+# Runs a command, saves what it prints in the file out, and checks its exit code.
+expect_exit() {
+  code=0
+  "$PROGRAM" "$2" > out 2>&1 || code=$?
+  [ "$code" = "$1" ] || { echo "$2: expected exit code $1, but got $code: $(cat out)"; exit 1; }
+}
 
-code=0
-"$PROGRAM" plan 2> err || code=$?
-test "$code" = 2
-grep -q plan.json err
+expect_text() {
+  grep -qF -- "$1" out || { echo "expected '$1', but got: $(cat out)"; exit 1; }
+}
+
+# Runs a case in a folder of its own, beside stand-ins that are started with the other arguments.
+with_stand_ins() (
+  case_name=$1
+  shift
+  mkdir "$case_name"
+  cd "$case_name"
+  python3 "$stand_ins" "$@" &
+  server=$!
+  trap 'kill $server' EXIT
+  until [ -s plan.json ]; do
+    kill -0 $server
+    sleep 0.1
+  done
+  "$case_name"
+)
+
+large_site() {
+  expect_exit 0 move
+  expect_text 'with 2,003 pages'
+  expect_text 'The old host can be canceled.'
+}
+
+mail_stays_and_revert() {
+  expect_exit 0 plan
+  expect_text 'shop.example MX: 10 shop.example -> 10 mail-stays.shop.example'
+  expect_exit 4 move
+  expect_text "Don't cancel the old host yet:"
+  expect_exit 0 revert
+  expect_text 'Every record is exactly as it was.'
+}
+
+broken_new_host() {
+  expect_exit 1 move
+  expect_text 'The move was reverted, because the new host failed'
+  expect_text 'Every record is exactly as it was.'
+}
+
+expect_exit 0 --help
+expect_text usage
+expect_exit 2 plan
+expect_text plan.json
+
+with_stand_ins large_site --more-pages 2000 --video-megabytes 40 &
+first=$!
+with_stand_ins mail_stays_and_revert --mail-on-old-host &
+second=$!
+with_stand_ins broken_new_host --break-new-host &
+third=$!
+
+status=0
+for job in $first $second $third; do wait "$job" || status=1; done
+exit $status
