@@ -102,6 +102,8 @@ class World:
         match [unquote(part) for part in url.path.split("/")[1:]]:
             case ["names", "zones", domain] if domain == DOMAIN:
                 return self.zone(method, body)
+            case ["new", "addresses"]:
+                return 200, [NEW_ADDRESS]
             case ["old" | "new" as host, "pages", *name]:
                 return self.page(host, method, "/".join(name), headers, body)
             case [service, "lookup"] if service in LOOKUPS:

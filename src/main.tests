@@ -378,3 +378,14 @@ test "of two moves started together, one does the work and the other is refused"
     expect Peers.version == 5
   })
 }
+
+test "a mistyped address for the new host is never published" with scenarios {
+  with_shop(quick_shop, story: () => {
+    write_file("plan.json", plan_text().replace("100.7", "100.8"))
+    result = run_checked("move")
+    expect result.exit_code == 1
+      and result.stdout.contains("198.51.100.8 is in the plan, but isn't")
+    expect Peers.past.all(past => past.records.all(record => not record.values.has("198.51.100.8")))
+    expect has_records(quick_shop)
+  })
+}

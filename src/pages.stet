@@ -1,4 +1,5 @@
 // Copies the site's pages from one host to the other, and checks them.
+import addr { Addr }
 import codec
 import error
 import io
@@ -105,6 +106,17 @@ pub fn copy_all(old_host: web.Client, new_host: web.Client) -> Digests {
   Map.of_pairs(tasks.map(names, max_tasks: pages_at_once, name => {
     (copy name, copy_page(old_host, new_host, name))
   }))
+}
+
+// Pages are checked at the host's url, but visitors are sent to its addresses. So a mistyped
+// address would pass every other check.
+pub fn check_addresses(new_host: web.Client, planned: [Text]) {
+  served = at_new_host("its addresses", () => new_host.get_json<List<Addr>>("/addresses"))
+  for address in planned {
+    if not served.any(each => "{each}" == address) {
+      fail Trouble.new_host("{address} is in the plan, but isn't one of its addresses")
+    }
+  }
 }
 
 // Fails unless the new host still serves every page that was copied.

@@ -75,15 +75,19 @@ fn Worker.publish(edit self, target: Stage, version: Int) {
 
 type PageResult = skipped | copied(Digests) | checked | swept(Sweep) | failed(Trouble)
 
-fn work_on_pages(given: Plan, job: PageJob, copied: Digests) -> PageResult {
+fn work_on_pages(given: Plan, job: PageJob, state: Journal) -> PageResult {
+  if job is :copy_all | :check_all {
+    pages.check_addresses(given.new_host, state.goal.new_addresses)
+  }
+
   match job {
     :nothing => :skipped
     :copy_all => :copied(pages.copy_all(given.old_host, given.new_host))
     :check_all => {
-      pages.check_all(given.new_host, copied)
+      pages.check_all(given.new_host, state.copied)
       :checked
     }
-    :sweep => :swept(pages.sweep(given.old_host, given.new_host, copied))
+    :sweep => :swept(pages.sweep(given.old_host, given.new_host, state.copied))
   }
 }
 
@@ -161,7 +165,7 @@ fn Worker.round(edit self) -> Duration {
   job = @journal.page_job(live.time)
   (survey, result) = tasks.all(
     () => lookups.poll(@plan.lookups, live.zone, asked),
-    () => work_on_pages(@plan, job, @journal.copied) catch Trouble(trouble) { :failed(trouble) },
+    () => work_on_pages(@plan, job, @journal) catch Trouble(trouble) { :failed(trouble) },
   )
 
   @journal.allow_for_earlier(live.time + @plan.timing.margin, survey.unexplained_ttl)

@@ -194,6 +194,7 @@ pub World is Peers {
       ("names", ["GET", "zones", "shop.example"]) => @read_zone()
       ("names", ["PUT", "zones", "shop.example"]) => @change_zone(request)
       ("old", ["GET", "pages", ..]) => @old_host.respond(request)
+      ("new", ["GET", "addresses"]) => FakeResponse { body: "[\"{samples.new_address}\"]" }
       ("new", [_, "pages", ..]) => @new_host.respond(request)
       ("near" | "far", ["GET", "lookup"]) => @look_up(request)
       else => FakeResponse { status: 404 }
