@@ -111,3 +111,61 @@ test "any zone's mail can be held, and only the listed names move" (
     }
   }
 }
+
+// A model of a sender, which shares no logic with the program. Each bit of `choices` says whether
+// one step of a lookup is answered from before a change or after it.
+data Sender { before: Zone, after: Zone, choices: u64 = 0 }
+
+fn Sender.look_up(edit self, name: Str, kind: Str) -> List<Text> {
+  var asked: Text = name.trim_suffix(".")
+  for _ in 0..10 {
+    if not asked.ends_with(domain) { return ["outside {asked}"] }
+
+    all = if @choices % 2 == 0 { @before.records.values() } else { @after.records.values() }
+    @choices /= 2
+    owner = if all.any(record => record.name == asked) { copy asked } else { "*.{domain}" }
+    records = all.filter(record => record.name == owner)
+    alias = records.first_where(record => record.kind == "CNAME")
+      else return records
+        .filter(record => record.kind == kind)
+        .flat_map(record => copy record.values)
+
+    asked = alias.values[0].trim_suffix(".")
+  }
+
+  ["endless"]
+}
+
+fn Sender.destinations(edit self, name: Str) -> List<Text> {
+  var exchanges = @look_up(name, "MX"), found = List<Text>()
+  if exchanges.is_empty() { exchanges = ["0 {name}"] }
+  for exchange in exchanges {
+    [preference, server] = exchange.words().list() else return copy exchanges
+    found.push("{preference} {@look_up(server, "A")} {@look_up(server, "AAAA")}")
+  }
+
+  found
+}
+
+test "a sender with any mix of two neighboring stages reaches the original servers" (
+  entries: List<(Name, Entry, u16)>,
+  choices: u64,
+) {
+  original = generated_zone(entries)
+  goal = Goal { ..goal_of(["@", "www"]), also_gets_mail: ["www.{domain}", "mail.{domain}"] }
+  steps = prepare(original, goal, 300) catch _ { return }
+
+  for name in [domain] + goal.also_gets_mail {
+    var untouched = Sender { before: original, after: original }
+    expected = untouched.destinations(name)
+    for at in 1..Stage.all.size {
+      var sender = Sender {
+        before: steps.at(Stage.all[at - 1]),
+        after: steps.at(Stage.all[at]),
+        choices,
+      }
+
+      expect sender.destinations(name) == expected
+    }
+  }
+}
