@@ -233,8 +233,8 @@ test "a changed plan or a damaged journal is refused" with scenarios {
     move_until_switched().signal(:kill)
     write_file("plan.json", plan_text().replace("100.7", "100.8"))
     expect run_command("move").stderr.contains("have changed since the move began")
-    write_file("saved/journal.json", "\{")
-    expect run_command("move").stderr.contains("saved/journal.json is damaged")
+    write_file("progress/journal.json", "\{")
+    expect run_command("move").stderr.contains("progress/journal.json is damaged")
   })
 }
 

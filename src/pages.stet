@@ -79,9 +79,9 @@ fn at_new_host<T>(subject: Str, work: fn() -> T fails error.Error) -> T {
 
 // What's overwritten may be an order that the new host took during a move that was reverted.
 fn keep_replaced(name: Str, contents: [u8]) {
-  io.make_folders("saved/replaced")
+  io.make_folders("progress/replaced")
   file = "{digest_of(contents).first_bytes(16)}-{name.replace("/", "-").last_bytes(100)}"
-  io.save("saved/replaced/{file}", contents)
+  io.save("progress/replaced/{file}", contents)
 }
 
 // Returns the page's digest.

@@ -32,7 +32,8 @@ test "every page is copied, and what's overwritten is kept" with scenarios {
   with_hosts(copy_and_check, () => {
     expect run_command("") == CommandResult {}
     expect Peers.new_host.pages == site()
-    expect read_file("saved/replaced/{digest_of("Coming soon")[..16]}-index.html") == "Coming soon"
+    expect read_file("progress/replaced/{digest_of("Coming soon")[..16]}-index.html")
+      == "Coming soon"
   })
 }
 
