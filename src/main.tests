@@ -363,6 +363,8 @@ test "a switch that arrives late can't undo a revert" with scenarios {
     process.signal(:kill)
     _ = finish(process)
 
+    expect run_command("status").stdout.contains("The next change may have been made too")
+
     // The late change arrives just after the revert's first look at the zone, or after its end.
     Peers.releases_on_read = each(true, false)
     expect run_checked("revert").exit_code == 0

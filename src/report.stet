@@ -174,7 +174,12 @@ pub fn summary(state: Journal) -> List<Text> {
   if state.course is :moved(verdict) { return moved(state, verdict) }
   if state.course is :reverted(reason) { return reverted(state, reason) }
 
-  [progress(state)]
+  var lines: List<Text> = [progress(state)]
+  if state.pending is not none {
+    lines.push("The next change may have been made too, as the name service hasn't confirmed it.")
+  }
+
+  lines
     + section(
       "Records that have changed so far:",
       changes(state.stages.original, state.memory.published),
