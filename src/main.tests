@@ -391,3 +391,16 @@ test "a mistyped address for the new host is never published" with scenarios {
     expect has_records(quick_shop)
   })
 }
+
+test "each token goes only to its own service" with scenarios {
+  with_shop(brief_shop, brief_plan, () => {
+    expect run_checked("NAME_SERVICE_TOKEN=a OLD_HOST_TOKEN=b NEW_HOST_TOKEN=c move").exit_code == 0
+    expect Peers.tokens_seen == Set.of<(Text, Text?)>([
+      ("names", "Bearer a"),
+      ("old", "Bearer b"),
+      ("new", "Bearer c"),
+      ("near", none),
+      ("far", none),
+    ])
+  })
+}

@@ -49,6 +49,7 @@ pub shared type World {
   // If this is set, the far lookup service keeps each record for its whole time, and this much
   // more. Otherwise both are always up to date, and only the clock can make the program wait.
   pub far_lag: Duration? = none,
+  pub tokens_seen: Set<(Text, Text?)> = Set(),
   pub was_switched: Bool = false,
   pub past: List<Past> = [],
 
@@ -190,6 +191,7 @@ fn World.read_zone(edit self) -> FakeResponse {
 
 pub World is Peers {
   fn respond(edit self, request: PeerRequest) -> FakeResponse {
+    @tokens_seen.add((request.peer, request.header("authorization")))
     match (request.peer[..], request.route) {
       ("names", ["GET", "zones", "shop.example"]) => @read_zone()
       ("names", ["PUT", "zones", "shop.example"]) => @change_zone(request)

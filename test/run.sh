@@ -2,6 +2,7 @@
 # Runs the built program, $PROGRAM, against the demo's stand-ins, in real time.
 set -e
 stand_ins=$(cd "$(dirname "$0")/../demo" && pwd)/stand_ins.py
+export NAME_SERVICE_TOKEN=a OLD_HOST_TOKEN=b NEW_HOST_TOKEN=c
 
 # Runs a command, saves what it prints in the file out, and checks its exit code.
 expect_exit() {
