@@ -80,6 +80,7 @@ pub fn Journal.next_step(self, now: Moment, watch: Duration, evidence: Evidence)
   claim if result is :conclude | :publish(:switched) { is_forgotten and evidence.pages_are_good }
   claim if result is :publish(:mail_held) and @stage is not :switched | :settled { is_forgotten }
   claim if result is :publish(:shortened) and @stage is not :original { is_forgotten }
+  claim if result is :publish(:original) and @has_tried_to_hold_mail { is_forgotten }
   claim if result is :publish(:switched) { @course is :moving and @stage is :mail_held }
   claim if result is :conclude { @stage is :settled and @course is :watched }
   claim if result is :finish_revert { @stage is :original and @pending is none }
@@ -162,8 +163,20 @@ pub fn Journal.intend(edit self, target: Stage, version: Int) -> Zone {
 // Notes that the pending change didn't take effect, and now never can.
 pub fn Journal.withdraw(edit self) { @pending = none }
 
+// Whether each record that's gone from `before` is waited for, from the time that it was seen to
+// be.
+spec fn is_waited_for(before: Zone, live: Snapshot, margin: Duration, until: Moment) -> Bool {
+  every key, record in before.records {
+    live.zone.records.get(key) == record
+      or until >= live.time + margin + Duration.from_seconds(record.ttl)
+  }
+}
+
 // Notes that the pending change took effect.
 pub fn Journal.confirm(edit self, live: Snapshot, margin: Duration) {
+  claim identical(@memory.published, live.zone)
+  claim is_waited_for(old @memory.published, live, margin, @memory.forgotten_at)
+
   pending = copy @pending else panic("only a change that was intended is confirmed")
   @memory.observe(pending.zone, live.time + margin)
   @memory.observe(live.zone, live.time + margin)
@@ -176,6 +189,7 @@ pub fn Journal.confirm(edit self, live: Snapshot, margin: Duration) {
 // and any edit by someone else is waited out like one of ours.
 pub fn Journal.observe(edit self, live: Snapshot, margin: Duration) {
   claim identical(@memory.published, live.zone)
+  claim is_waited_for(old @memory.published, live, margin, @memory.forgotten_at)
 
   if @course is :moved(_) { @course = :watched }
 
