@@ -70,7 +70,7 @@ fn check_same_goal(given: Plan, state: Journal) {
   if given.goal != state.goal {
     fail Stop {
       exit: :refused,
-      message: "the plan's names or addresses have changed since the move began, so put them back",
+      message: "the plan's names or addresses have changed since the move began, so put them back, or use a new folder for a new move",
     }
   }
 }
