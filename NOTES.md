@@ -23,3 +23,23 @@
 4. Reverting puts my records back exactly as they were.
 5. Visitors aren't sent to the new host until every page is there, and are sent back if it fails.
 6. If the command is stopped at any point, running it again carries on, and these rules still hold.
+
+## Other rules
+- Only the listed names move. An alias of one that isn't listed gets a copy of that name's records,
+  so it stays at the old host, and keeps it needed.
+- A mail server that's known by a moving name gets the name `mail-stays`, with a number if that's taken.
+- A move is refused if a listed name has no address of its own, or one that isn't the old host's, or
+  if a mail server's outside name is an alias of the site.
+- The site loses its IPv6 address if the new host has none.
+- Waits go by the name service's clock, and every lookup service has to answer and agree.
+- The three failed checks needn't be in a row. The count starts again at the switch and in each run.
+  Three before the switch revert the move too.
+- A revert sends visitors back at once, but not to an old host that can't list its pages. It then
+  waits before it undoes mail's records, and leaves the new host's pages where they are.
+- `move` finishes a revert that has begun. After a finished one, it begins a new attempt.
+- Once it has said that the old host can be canceled, `move` only repeats that report.
+- The plan's names and addresses can't change during a move, but its services and times can.
+- A page that the copy overwrites at the new host is first saved in progress/replaced/. No page is
+  ever removed from either host.
+- A page that has changed at both hosts since the copy is left for the owner to merge.
+- An old host that lists no pages counts as down.
