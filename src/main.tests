@@ -4,7 +4,7 @@ import server/scenarios {
   wait_for, write_file,
 }
 import tasks
-import ./samples { record_of, shop }
+import ./samples { Entry, Name, generated_zone, record_of, shop }
 import ./world { World, plan_text }
 
 with Peers = World {}
@@ -351,6 +351,44 @@ test "whatever fails, a revert can be finished, and nothing changes afterward" w
     expect run_checked("revert").exit_code == 0
     wait(5m)
     expect has_records(brief_shop_with_mail)
+  })
+}
+
+// Times of up to 17 minutes fall on both sides of the shortened time, and of an absence's.
+type ShortEntries = List<(Name, Entry, u8)> where it.size <= 8
+type ChangeCount = Int where 1 <= it <= 5
+
+test "any zone is moved and put back, with its mail watched at every change" (
+  entries: ShortEntries,
+  changes_before_revert: ChangeCount,
+) with scenarios {
+  set_time_limit(240s)
+  original = generated_zone(entries.map(((name, entry, time)) => (name, entry, u16(time) * 4)))
+  Peers.records = original.records.values()
+  Peers.also_gets_mail = ["mail.shop.example"]
+  plan = plan_text(brief_plan + `"also_gets_mail": ["mail.shop.example"],`)
+  scenarios.run(main, autostart: false, files: [("plan.json", plan)], () => {
+    if run_command("plan").exit_code == 2 {
+      expect run_checked("move").exit_code == 2 and Peers.version == 1
+      return
+    }
+
+    // A move makes four changes, so with five it runs to its end.
+    process = start_command("move")
+    while process.exit_code() is none and Peers.version <= changes_before_revert { wait(20s) }
+    if changes_before_revert == 5 {
+      is_needed = Peers.records.any(record => {
+        record.values.any(value => value is "192.0.2.1" | "2001:DB8:0::1")
+      })
+
+      expect finish(process).exit_code == if is_needed { 4 } else { 0 }
+    } else if process.exit_code() is none {
+      process.signal(:kill)
+      _ = finish(process)
+    }
+
+    expect run_checked("revert").exit_code == 0
+    expect Set.of(Peers.records) == Set.of(original.records.values())
   })
 }
 

@@ -3,6 +3,7 @@ import codec
 import json { Json }
 import sha256
 import server/scenarios { FakeResponse, PeerRequest, Peers, peer_address }
+import ./internet { Internet, Past, negative_ttl }
 import ./samples
 import ./zone { Record }
 
@@ -36,15 +37,13 @@ pub fn site() -> Map<Text, Text> {
   Map.of_pairs([("index.html", "Welcome"), ("jam/café 50%.html", "Quince")])
 }
 
-// A version of the zone that's been replaced.
-pub data Past { records: List<Record>, replaced_at: Moment }
-
 pub shared type World {
   pub records: List<Record> = [],
   pub version: Int = 1,
   pub old_host: Host = Host { pages: site() },
   pub new_host: Host = Host {},
   pub outside: List<Record> = [],  // other people's records
+  pub also_gets_mail: List<Text> = [],
 
   // If this is set, the far lookup service keeps each record for its whole time, and this much
   // more. Otherwise both are always up to date, and only the clock can make the program wait.
@@ -58,8 +57,6 @@ pub shared type World {
   pub held_change: PeerRequest? = none,
   pub releases_on_read: Bool = false,
 }
-
-const negative_ttl = 600
 
 // The world's time can't jump, whatever happens to the program's clock.
 pub fn now() -> Moment {
@@ -75,63 +72,18 @@ pub fn World.publish(edit self, take records: List<Record>) {
   @version += 1
 }
 
-// What follows is a model of remembered lookups that shares no logic with the program.
-
-fn find(records: [Record], name: Str, kind: Str) -> Record {
-  found =
-    records.first_where(each => each.name == name and (each.kind == kind or each.kind == "CNAME"))
-  copy found else Record { name, kind, ttl: negative_ttl, values: [] }
+fn World.internet(self) -> Internet {
+  Internet { records: @records, past: @past, outside: @outside, now: now() }
 }
 
-// Returns every version of a record that some computer could be using, oldest first.
-fn World.remembered(self, name: Str, kind: Str, lag: Duration = 0s) -> List<Record> {
-  if not name.ends_with(samples.domain) { return [find(@outside, name, kind)] }
-
-  @past.filter_map(past => {
-    record = find(past.records, name, kind)
-    if now() < past.replaced_at + 1s * record.ttl + lag { record } else { none }
-  }) + [find(@records, name, kind)]
-}
-
-fn World.possible_values(self, name: Str, kind: Str) -> Set<List<Text>> {
-  var found = Set<List<Text>>()
-  for record in @remembered(name, kind) {
-    if record.kind == kind {
-      found.add(record.values)
-    } else {
-      found.add_all(@possible_values(record.values[0].trim_suffix("."), kind))
-    }
-  }
-
-  found
-}
-
-// Returns every address at which the domain's mail could arrive.
-fn World.mail_addresses(self) -> Set<List<Text>> {
-  var found = Set<List<Text>>()
-  for values in @possible_values(samples.domain, "MX") {
-    for value in if values.is_empty() { ["0 {samples.domain}"] } else { copy values } {
-      found.add_all(@possible_values(value.words().list()[1].trim_suffix("."), "A"))
-    }
-  }
-
-  found
-}
-
-// Whether any record that's no longer published could still be remembered.
-pub fn World.remembers_the_past(self) -> Bool {
-  @past.any(past => past.records.any(record => {
-    current = find(@records, record.name, record.kind)
-    @remembered(record.name, record.kind).any(each => each != current)
-  }))
-}
+pub fn World.remembers_the_past(self) -> Bool { @internet().remembers_the_past() }
 
 data LookupReply is Json { values: List<Text> = [], via: List<Text> = [], ttl: Int }
 
 fn World.look_up(self, request: PeerRequest) -> FakeResponse {
   var name = request.query["name"], via = List<Text>()
   loop {
-    versions = @remembered(name, request.query["type"], @far_lag else 0s)
+    versions = @internet().remembered(name, request.query["type"], @far_lag else 0s)
     is_slow = request.peer == "far" and @far_lag is not none
     record = versions[if is_slow { 0 } else { versions.size - 1 }]
     if record.kind != "CNAME" {
@@ -167,9 +119,12 @@ fn World.change_zone(edit self, request: PeerRequest) -> FakeResponse {
     return FakeResponse { status: 500 }
   }
 
-  (mail_before, was_at_new_host) = (@mail_addresses(), @is_switched())
+  (before, was_at_new_host) = (@internet(), @is_switched())
   @publish(change.records)
-  expect @mail_addresses() == mail_before
+  after = @internet()
+  for name in before.mail_names() + @also_gets_mail {
+    expect after.routes(name) == before.routes(name)
+  }
 
   if @is_switched() and not was_at_new_host {
     expect @old_host.pages.all((name, page) => @new_host.pages.get(name) == page)
