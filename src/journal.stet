@@ -163,19 +163,23 @@ pub fn Journal.intend(edit self, target: Stage, version: Int) -> Zone {
 // Notes that the pending change didn't take effect, and now never can.
 pub fn Journal.withdraw(edit self) { @pending = none }
 
-// Whether each record that's gone from `before` is waited for, from the time that it was seen to
-// be.
-spec fn is_waited_for(before: Zone, live: Snapshot, margin: Duration, until: Moment) -> Bool {
-  every key, record in before.records {
-    live.zone.records.get(key) == record
-      or until >= live.time + margin + Duration.from_seconds(record.ttl)
-  }
+// Whether all that's been replaced is waited for, from the time that it was seen to be. A change
+// that was sent may have been published for a while, so the wait covers what it said too.
+spec fn Journal.waits_out(self, before: Zone, sent: Pending?, live: Zone, since: Moment) -> Bool {
+  until = @memory.forgotten_at
+  memory.outlasts_records(before, live, since, until)
+    and if sent is some(change) {
+      memory.is_waited_for(before, change.zone, since, until)
+        and memory.is_waited_for(change.zone, live, since, until)
+    } else {
+      memory.is_waited_for(before, live, since, until)
+    }
 }
 
 // Notes that the pending change took effect.
 pub fn Journal.confirm(edit self, live: Snapshot, margin: Duration) {
   claim identical(@memory.published, live.zone)
-  claim is_waited_for(old @memory.published, live, margin, @memory.forgotten_at)
+  claim @waits_out(old @memory.published, old @pending, live.zone, live.time + margin)
 
   pending = copy @pending else panic("only a change that was intended is confirmed")
   @memory.observe(pending.zone, live.time + margin)
@@ -189,7 +193,15 @@ pub fn Journal.confirm(edit self, live: Snapshot, margin: Duration) {
 // and any edit by someone else is waited out like one of ours.
 pub fn Journal.observe(edit self, live: Snapshot, margin: Duration) {
   claim identical(@memory.published, live.zone)
-  claim is_waited_for(old @memory.published, live, margin, @memory.forgotten_at)
+
+  // A change stays in doubt for as long as it could still arrive, and is waited for after that.
+  claim if (old @pending)?.version == live.version {
+    identical(@pending, old @pending)
+      and @waits_out(old @memory.published, none, live.zone, live.time + margin)
+  } else {
+    @pending is none
+      and @waits_out(old @memory.published, old @pending, live.zone, live.time + margin)
+  }
 
   if @course is :moved(_) { @course = :watched }
 
@@ -206,6 +218,10 @@ pub fn Journal.observe(edit self, live: Snapshot, margin: Duration) {
 
 // Allows for a record from before the move, which a lookup service was found to have.
 pub fn Journal.allow_for_earlier(edit self, since: Moment, ttl: Int) {
+  claim if @course is :moving and @stage is :original and ttl > 0 {
+    @memory.forgotten_at >= since + Duration.from_seconds(ttl)
+  }
+
   if @course is :moving and @stage is :original and ttl > 0 { @memory.allow_for(since, ttl) }
 }
 

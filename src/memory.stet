@@ -1,6 +1,6 @@
 // What's published now, and for how long anything that it replaced may still be remembered.
 import json { Json }
-import ./zone { Zone }
+import ./zone { Key, Zone }
 
 pub type Memory {
   pub readonly published: Zone,
@@ -23,23 +23,65 @@ pub fn Memory.allow_for(edit self, since: Moment, ttl: Int) {
   @forgotten_at = max(@forgotten_at, since + Duration.from_seconds(ttl))
 }
 
+// Whether each record that's changed or gone is waited for, by the time that it had.
+pub spec fn outlasts_records(before: Zone, after: Zone, since: Moment, until: Moment) -> Bool {
+  every key, record in before.records {
+    after.records.get(key) == record or until >= since + Duration.from_seconds(record.ttl)
+  }
+}
+
+// Whether a name server looks under this key to answer the question.
+spec fn answers(records: Zone, question: Key, key: Key) -> Bool {
+  key.kind == question.kind and key.name == zone.source(records, question.name)
+}
+
+// Whether the wait lasts until no computer can remember anything that `before` said and `after`
+// doesn't, if it was last said at `since`.
+pub spec fn is_waited_for(before: Zone, after: Zone, since: Moment, until: Moment) -> Bool {
+  absence_ends = since + Duration.from_seconds(before.negative_ttl)
+  outlasts_records(before, after, since, until)
+    // The absence of a record that's been added, or one that was given a different time.
+    and (every key, _ in after.records { before.records.has(key) or until >= absence_ends })
+    and (before.negative_ttl == after.negative_ttl or until >= absence_ends)
+    // Any answer that's changed, whether it came from the name, a wildcard or nowhere.
+    and every question: Key, was: Key, now: Key {
+      if before.name == after.name
+          and answers(before, question, was)
+          and answers(after, question, now)
+          and before.records.get(was) != after.records.get(now) {
+        until
+          >= since + Duration.from_seconds(before.records.get(was)?.ttl else before.negative_ttl)
+      }
+    }
+}
+
 // Notes that `live` is what's published. Nothing else has been handed out after `since`.
 pub fn Memory.observe(edit self, live: Zone, since: Moment) {
   claim identical(@published, live)
+  claim is_waited_for(old @published, live, since, @forgotten_at)
 
-  // Each record that was changed or removed is waited for, by the time that it had.
-  claim every key, record in (old @published).records {
-    live.records.get(key) == record or @forgotten_at >= since + Duration.from_seconds(record.ttl)
-  }
-
-  // So is the absence of each record that was added.
-  claim every key, _ in live.records {
-    (old @published).records.has(key)
-      or @forgotten_at >= since + Duration.from_seconds((old @published).negative_ttl)
+  prove every question: Key {
+    if zone.has_same_names(@published, live) and @published.name == live.name {
+      zone.source(@published, question.name) == zone.source(live, question.name)
+    }
+  } by {
+    zone.same_names_same_source(@published, live, question.name)
   }
 
   if longest_outdated_ttl(@published, live) is some(ttl) { @allow_for(since, ttl) }
   @published = live
+}
+
+// Whether a record has been added, or a name has lost its last one. Either can change the answer
+// for a name whose own records haven't changed.
+fn has_new_shape(before: Zone, after: Zone) -> Bool {
+  claim if not result {
+    zone.has_same_names(before, after) and every key, _ in after.records { before.records.has(key) }
+  }
+
+  after.records.any((key, _) => not before.records.has(key)) or before.records.any((key, _) => {
+    not after.records.has(key) and not after.records.any((other, _) => other.name == key.name)
+  })
 }
 
 // Returns the longest time of any answer that `before` gave and `after` doesn't, if there's one.
@@ -48,17 +90,22 @@ fn longest_outdated_ttl(before: Zone, after: Zone) -> Int? {
     after.records.get(key) == record or (result is some(ttl) and ttl >= record.ttl)
   }
 
-  claim every key, _ in after.records {
-    before.records.has(key) or (result is some(ttl) and ttl >= before.negative_ttl)
+  claim before.negative_ttl == after.negative_ttl
+    or (result is some(ttl) and ttl >= before.negative_ttl)
+
+  claim if has_new_shape(before, after) {
+    result is some(ttl)
+      and ttl >= before.negative_ttl
+      and every key, record in before.records { not key.name.starts_with("*") or ttl >= record.ttl }
   }
 
-  has_additions = after.records.any((key, _) => not before.records.has(key))
+  is_reshaped = has_new_shape(before, after)
   var longest: Int? = none
-  if has_additions or before.negative_ttl != after.negative_ttl { longest = before.negative_ttl }
+  if is_reshaped or before.negative_ttl != after.negative_ttl { longest = before.negative_ttl }
 
   for key, record in before.records {
     // A wildcard may have been answering for a name that's been added.
-    is_outdated = after.records.get(key) != record or (has_additions and key.name.starts_with("*"))
+    is_outdated = after.records.get(key) != record or (is_reshaped and key.name.starts_with("*"))
     if is_outdated { longest = max(longest else 0, record.ttl) }
   }
 

@@ -59,7 +59,13 @@ pub fn Zone.alias_target(self, name: Str) -> Text? {
   target_of(try alias.values.first())
 }
 
+pub spec fn is_within(name: [u8], parent: [u8]) -> Bool {
+  name == parent or name.ends_with(".".bytes + parent)
+}
+
 pub fn is_at_or_below(name: Str, parent: Str) -> Bool {
+  claim result == is_within(name, parent)
+
   rest = name.strip_suffix(parent) else return false
   rest.is_empty() or rest.ends_with(".")
 }
@@ -67,17 +73,40 @@ pub fn is_at_or_below(name: Str, parent: Str) -> Bool {
 pub fn Zone.covers(self, name: Str) -> Bool { is_at_or_below(name, @name) }
 
 // A name exists if it has records, or a name below it has.
+pub spec fn exists(records: Zone, name: [u8]) -> Bool {
+  any key, _ in records.records { is_within(key.name, name) }
+}
+
 pub fn Zone.has_name(self, name: Str) -> Bool {
+  claim result == exists(self, name)
+
   ["A", "CNAME", "MX"].any(kind => @get(name, kind) is not none)
     or @records.any((key, _) => is_at_or_below(key.name, name))
 }
 
-// Returns the name whose records answer for this one: itself, or else a wildcard (RFC 4592).
+// The nearest name above this one that exists.
+pub spec fn encloser(records: Zone, name: [u8]) -> [u8]? {
+  decreases name.size
+
+  parent = try name.cut('.').1
+  if exists(records, parent) { parent } else { encloser(records, parent) }
+}
+
+// The name whose records answer for this one: itself, or else a wildcard (RFC 4592).
+pub spec fn source(records: Zone, name: [u8]) -> [u8] {
+  if not is_within(name, records.name) or exists(records, name) { return name }
+  if encloser(records, name) is some(parent) { "*.".bytes + parent } else { name }
+}
+
 pub fn Zone.source_of(self, name: Str) -> Text {
+  claim result == source(self, name)
+
   if not @covers(name) or @has_name(name) { return name }
 
   var rest = name
   while rest.cut('.').1 is some(parent) {
+    invariant encloser(self, rest) == encloser(self, name)
+
     if @has_name(parent) { return "*.{parent}" }
     rest = parent
   }
@@ -124,11 +153,11 @@ pub fn possible_answers(versions: [Zone], name: Str, kind: Str) -> List<Answer> 
           continue
         }
 
-        source = zone.source_of(asked)
-        if zone.alias_target(source) is some(target) {
+        owner = zone.source_of(asked)
+        if zone.alias_target(owner) is some(target) {
           targets.push_unique(target)
         } else {
-          answers.push_unique(:values(zone.get(source, kind)?.plain_values() else []))
+          answers.push_unique(:values(zone.get(owner, kind)?.plain_values() else []))
         }
       }
     }
@@ -146,8 +175,8 @@ pub fn Zone.end_of_aliases(self, name: Str) -> Text? {
   var asked: Text = name
   for _ in 0..=@records.size {
     if @is_outside(asked) { return asked }
-    source = @source_of(asked)
-    asked = @alias_target(source) else return source
+    owner = @source_of(asked)
+    asked = @alias_target(owner) else return owner
   }
 
   none
@@ -157,6 +186,25 @@ pub fn Zone.answer(self, name: Str, kind: Str) -> Answer {
   end = @end_of_aliases(name) else return :endless
   if @is_outside(end) { return :outside(end) }
   :values(@get(end, kind)?.plain_values() else [])
+}
+
+pub spec fn has_same_names(first: Zone, second: Zone) -> Bool {
+  (every key, _ in first.records {
+    any other, _ in second.records { other.name == key.name }
+  })
+    and every key, _ in second.records {
+      any other, _ in first.records { other.name == key.name }
+    }
+}
+
+// Which wildcard answers for a name depends only on which names have records.
+pub proof fn same_names_same_source(first: Zone, second: Zone, name: [u8]) {
+  require has_same_names(first, second)
+  claim exists(first, name) == exists(second, name)
+  claim encloser(first, name) == encloser(second, name)
+  decreases name.size
+
+  if name.cut('.').1 is some(parent) { same_names_same_source(first, second, parent) }
 }
 
 // Returns the key of each record that's in only one of the zones, or differs between them.
