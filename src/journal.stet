@@ -9,7 +9,7 @@ import ./needs { Need }
 import ./pages { Digests }
 import ./patch
 import ./stages { Goal, Obstacle, Stage, Stages }
-import ./zone { Zone }
+import ./zone { Ttl, Zone }
 
 pub type Reason = asked | new_host_failed(Text)
 pub Reason is Json
@@ -54,9 +54,26 @@ pub type Journal {
 
 pub Journal is Json { is_saved = true }
 
-// Until `forgotten_at`, records from before this move may still be remembered.
-pub fn Journal.new(take goal: Goal, take stages: Stages, forgotten_at: Moment) -> Journal {
-  Journal { goal, memory: Memory(stages.original, forgotten_at), stages }
+// Begins a move. Whatever was replaced before it was last handed out at `since`. That's either
+// known from an earlier attempt, or has a time of at most `earlier_ttl`.
+pub fn Journal.new(
+  take goal: Goal,
+  take stages: Stages,
+  since: Moment,
+  earlier_ttl: Ttl = 0,
+  attempt: Journal? = none,
+) -> Journal {
+  claim identical(result.memory.published, stages.original) and identical(result.stages, stages)
+  claim result.memory.forgotten_at >= since + Duration.from_seconds(earlier_ttl)
+  claim if attempt is some(earlier) {
+    result.memory.forgotten_at >= earlier.memory.forgotten_at
+      and result.waits_out(earlier.memory.published, none, stages.original, since)
+  }
+
+  var remembered = copy attempt?.memory else Memory(stages.original, since)
+  remembered.observe(stages.original, since)
+  remembered.allow_for(since, earlier_ttl)
+  Journal { goal, stages, memory: remembered }
 }
 
 // What this round has found out. It all comes from after the time that's passed with it.
@@ -165,7 +182,13 @@ pub fn Journal.withdraw(edit self) { @pending = none }
 
 // Whether all that's been replaced is waited for, from the time that it was seen to be. A change
 // that was sent may have been published for a while, so the wait covers what it said too.
-spec fn Journal.waits_out(self, before: Zone, sent: Pending?, live: Zone, since: Moment) -> Bool {
+pub spec fn Journal.waits_out(
+  self,
+  before: Zone,
+  sent: Pending?,
+  live: Zone,
+  since: Moment,
+) -> Bool {
   until = @memory.forgotten_at
   memory.outlasts_records(before, live, since, until)
     and if sent is some(change) {

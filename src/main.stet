@@ -14,6 +14,17 @@ import ./saving
 import ./stages { Obstacle }
 import ./worker { Hindrance, Paused }
 
+// No run, and no new attempt, saves a shorter wait than the one that it found. The original records
+// are only replaced once they've been put back.
+claim before saving.save(state) {
+  saving.lock returned _
+    and last saving.load returned found
+    and if found is some(saved) {
+      state.memory.forgotten_at >= saved.memory.forgotten_at
+        and (saved.course is :reverted(_) or identical(state.stages, saved.stages))
+    }
+}
+
 // Moves a small website to a new host, as plan.json in this folder describes.
 type Command =
   | plan    // show what a move would change, and change nothing
@@ -39,19 +50,29 @@ fn load_plan() -> Plan {
 
 // Works out a move from the zone as it is now. An earlier attempt's records are waited out too.
 fn begin(given: Plan, earlier: Journal? = none) -> Journal {
+  // The original records are the ones that were read, and the waits start when they were.
+  claim if succeeds {
+    last name_service.read returned live
+      and result.stages.original == live.zone
+      and result.memory.forgotten_at
+        >= live.time + given.timing.margin + Duration.from_seconds(given.timing.earlier_ttl)
+      and if earlier is some(attempt) {
+        result.memory.forgotten_at >= attempt.memory.forgotten_at
+          and result.waits_out(
+            attempt.memory.published,
+            none,
+            result.stages.original,
+            live.time + given.timing.margin,
+          )
+      }
+  }
+
   live = name_service.read(given.name_service, given.goal.zone) catch e {
     fail Stop { exit: :paused, message: "can't read the name records: {e.operator_message()}" }
   }
 
   steps = stages.prepare(live.zone, given.goal, given.timing.short_ttl)
-  var forgotten_at = live.time + given.timing.margin + 1s * given.timing.earlier_ttl
-  if earlier is some(attempt) {
-    var remembered = copy attempt.memory
-    remembered.observe(live.zone, live.time + given.timing.margin)
-    forgotten_at = max(forgotten_at, remembered.forgotten_at)
-  }
-
-  Journal(given.goal, steps, forgotten_at)
+  Journal(given.goal, steps, live.time + given.timing.margin, given.timing.earlier_ttl, earlier)
 }
 
 fn preview() -> Exit {

@@ -293,6 +293,21 @@ test "a new host that never works gets no visitors, and a second attempt can wor
   })
 }
 
+test "a second attempt waits for what the first one left behind" with scenarios {
+  with_shop(["@ A 20000 OLD"] + quick_shop[1..], story: () => {
+    process = start_command("move")
+    wait(1m)
+    process.signal(:kill)
+    _ = finish(process)
+
+    // The owner shortens the time herself, so nothing that's published now shows the long one.
+    shortened = (["@ A 60 OLD"] + quick_shop[1..]).map(line => record_of(line))
+    expect run_checked("revert").exit_code == 0
+    Peers.publish(shortened)
+    expect run_checked("move").exit_code == 0
+  })
+}
+
 test "the owner can revert at any point" with scenarios {
   with_shop(untidy_shop, story: () => {
     process = start_command("move")
