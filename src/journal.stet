@@ -162,6 +162,15 @@ pub fn Journal.intend(edit self, target: Stage, version: Int) -> Zone {
       and pending.zone == result
   }
 
+  // Mail reaches the same servers from any mix of the records before and after the change.
+  claim if succeeds {
+    every name: Text {
+      if mail.gets_mail(@memory.published, @goal.also_gets_mail, name) {
+        mail.senders_agree([@memory.published, result], name)
+      }
+    }
+  }
+
   records = @records_for(target, @memory.published)
   if mail.diverted_name(@memory.published, records, @goal.also_gets_mail) is some(name) {
     fail Obstacle.mail_diverted(name)

@@ -140,40 +140,136 @@ pub type Answer =
   | outside(Text)       // It leads to a name that someone else answers for.
   | endless             // The aliases go round in a circle.
 
-// Returns each answer that a lookup could get, if each of its steps may come from any of these
-// versions of a zone, as it can from a computer that remembers some older records.
-pub fn possible_answers(versions: [Zone], name: Str, kind: Str) -> List<Answer> {
-  var answers = List<Answer>(), names: List<Text> = [name]
-  for _ in 0..=versions.sum(zone => zone.records.size) {
-    var targets = List<Text>()
-    for asked in names {
-      for zone in versions {
-        if zone.is_outside(asked) {
-          answers.push_unique(:outside(asked))
-          continue
-        }
+// What one question to a name server gives: the lookup's answer, or another name to ask about.
+pub type Hop = ends(Answer) | alias(Text)
 
-        owner = zone.source_of(asked)
-        if zone.alias_target(owner) is some(target) {
-          targets.push_unique(target)
-        } else {
-          answers.push_unique(:values(zone.get(owner, kind)?.plain_values() else []))
-        }
-      }
+pub fn Zone.hop(self, name: Str, kind: Str) -> Hop {
+  if @is_outside(name) { return :ends(:outside(name)) }
+
+  owner = @source_of(name)
+  if @alias_target(owner) is some(target) { return :alias(target) }
+  :ends(:values(@get(owner, kind)?.plain_values() else []))
+}
+
+pub spec fn gives(version: Zone, name: Text, kind: Text, hop: Hop) -> Bool {
+  opaque
+  version.hop(name, kind) returns _ and version.hop(name, kind) == hop
+}
+
+// Whether a lookup that gives up after so many hops can end with this answer, if each hop may come
+// from any of these versions of a zone, as it can at a computer that remembers some older records.
+pub spec fn can_end(versions: [Zone], name: Text, kind: Text, answer: Answer, hops: Int) -> Bool {
+  decreases hops
+
+  if hops <= 0 { return answer is :endless }
+
+  any version in versions {
+    gives(version, name, kind, :ends(answer)) or any target: Text {
+      gives(version, name, kind, :alias(target))
+        and can_end(versions, target, kind, answer, hops - 1)
+    }
+  }
+}
+
+// A lookup only gives up once it has followed more aliases than there are records.
+pub spec fn can_get(versions: [Zone], name: Text, kind: Text, answer: Answer) -> Bool {
+  can_end(versions, name, kind, answer, versions.sum(version => version.records.size) + 1)
+}
+
+pub fn possible_answers(versions: [Zone], name: Text, kind: Text) -> List<Answer> {
+  claim every answer: Answer { result.has(answer) == can_get(versions, name, kind, answer) }
+
+  var answers = List<Answer>(), names: List<Text> = [name]
+  limit = versions.sum(version => version.records.size) + 1
+  for done in 0..limit {
+    invariant not names.is_empty()
+    invariant every answer: Answer {
+      can_end(versions, name, kind, answer, limit)
+        == (answers.has(answer)
+          or any asked in names { can_end(versions, asked, kind, answer, limit - done) })
+    }
+
+    targets = follow(versions, names, kind, edit answers)
+    prove every answer: Answer {
+      (any asked in names { can_end(versions, asked, kind, answer, limit - done) })
+        == (can_hop(versions, names, kind, :ends(answer))
+          or any target in targets { can_end(versions, target, kind, answer, limit - done - 1) })
+    } by {
+      one_hop_on(versions, names, kind, targets, answer, limit - done)
     }
 
     if targets.is_empty() { return answers }
     names = targets
   }
 
-  // There have been more aliases than there are records.
   answers + [:endless]
+}
+
+spec fn can_hop(versions: [Zone], names: [Text], kind: Text, hop: Hop) -> Bool {
+  any name in names {
+    any version in versions {
+      version.hop(name, kind) returns _ and version.hop(name, kind) == hop
+    }
+  }
+}
+
+// Asks each version about each name. It adds the answers, and returns the aliases' targets.
+fn follow(versions: [Zone], names: [Text], kind: Text, edit answers: List<Answer>) -> List<Text> {
+  claim every target: Text {
+    result.has(target) == can_hop(versions, names, kind, :alias(target))
+  }
+
+  claim every answer: Answer {
+    answers.has(answer)
+      == ((old answers).has(answer) or can_hop(versions, names, kind, :ends(answer)))
+  }
+
+  hops = names.flat_map(name => versions.map(version => version.hop(name, kind)))
+  prove every hop: Hop { hops.has(hop) == can_hop(versions, names, kind, hop) }
+
+  var targets = List<Text>()
+  for at, hop in hops {
+    invariant every target: Text { targets.has(target) == hops[..at].has(:alias(target)) }
+    invariant every answer: Answer {
+      answers.has(answer) == ((old answers).has(answer) or hops[..at].has(:ends(answer)))
+    }
+
+    match hop {
+      :ends(answer) => answers.push_unique(answer)
+      :alias(target) => targets.push_unique(target)
+    }
+  }
+
+  targets
+}
+
+proof fn one_hop_on(
+  versions: [Zone],
+  names: [Text],
+  kind: Text,
+  targets: [Text],
+  answer: Answer,
+  hops: Int,
+) {
+  require hops > 0
+  require every target: Text {
+    targets.has(target) == can_hop(versions, names, kind, :alias(target))
+  }
+
+  claim (any asked in names { can_end(versions, asked, kind, answer, hops) })
+    == (can_hop(versions, names, kind, :ends(answer))
+      or any target in targets { can_end(versions, target, kind, answer, hops - 1) })
 }
 
 // Returns the name at the end of a chain of aliases, or none if they go round in a circle.
 pub fn Zone.end_of_aliases(self, name: Str) -> Text? {
+  spec is_own = exists(self, name) and @get(name, "CNAME") is none
+  claim if is_own { result == name }
+
   var asked: Text = name
-  for _ in 0..=@records.size {
+  for done in 0..@records.size + 1 {
+    invariant if is_own { done == 0 and asked == name }
+
     if @is_outside(asked) { return asked }
     owner = @source_of(asked)
     asked = @alias_target(owner) else return owner
@@ -183,6 +279,13 @@ pub fn Zone.end_of_aliases(self, name: Str) -> Text? {
 }
 
 pub fn Zone.answer(self, name: Str, kind: Str) -> Answer {
+  // A name's own record is the answer.
+  claim if @get(name, kind) is some(record)
+      and @get(name, "CNAME") is none
+      and not @is_outside(name) {
+    result is :values(values) and values.size == record.values.size
+  }
+
   end = @end_of_aliases(name) else return :endless
   if @is_outside(end) { return :outside(end) }
   :values(@get(end, kind)?.plain_values() else [])
