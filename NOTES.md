@@ -13,6 +13,9 @@
   between two looks at the zone is never seen.
 - **What if someone edits a record during the move?** Their edit is kept, even by a revert, whose
   report then gives the original value. Overwriting it could undo a deliberate change of mail server.
+- **What if going back would divert mail?** That takes an edit that points mail at the moved site.
+  Mail comes first, even if the new site is down. The revert is refused while the edit is published,
+  and waits while it could still be remembered.
 - **Which services?** The spec names no provider, so the name service, the hosts and the lookup
   services speak the small HTTP protocols in README.md, and demo/ has stand-ins for them.
 

@@ -52,6 +52,11 @@ pub type Journal {
     @memory.forgotten_at >= old @memory.forgotten_at and identical(@stages, old @stages)
   }
 
+  // Only a look at the name service's clock lets a replaced version be forgotten.
+  claim every method except [observe] {
+    every version in (old @memory).replaced { @memory.keeps(version) }
+  }
+
 pub Journal is Json { is_saved = true }
 
 // Begins a move. Whatever was replaced before it was last handed out at `since`. That's either
@@ -68,6 +73,7 @@ pub fn Journal.new(
   claim if attempt is some(earlier) {
     result.memory.forgotten_at >= earlier.memory.forgotten_at
       and result.waits_out(earlier.memory.published, none, stages.original, since)
+      and every version in earlier.memory.replaced { result.memory.keeps(version) }
   }
 
   var remembered = copy attempt?.memory else Memory(stages.original, since)
@@ -152,6 +158,9 @@ fn Journal.records_for(self, target: Stage, live: Zone) -> Zone {
   patch.apply(live, @stages.at(@stage), @stages.at(target))
 }
 
+// A change has to wait, as it could divert this name's mail until an earlier record is forgotten.
+pub data TooSoon { mail_name: Text }
+
 // Notes that a stage is about to be published, and returns the records to send. The zone may have
 // been edited since the stages were worked out, so this checks the change again.
 pub fn Journal.intend(edit self, target: Stage, version: Int) -> Zone {
@@ -171,6 +180,18 @@ pub fn Journal.intend(edit self, target: Stage, version: Int) -> Zone {
     }
   }
 
+  // If other versions may still be remembered, the change makes no difference to any sender.
+  claim if succeeds and not @memory.replaced.is_empty() {
+    versions = @memory.versions()
+    every remembered in versions {
+      every name: Text {
+        if mail.gets_mail(remembered, @goal.also_gets_mail, name) {
+          mail.senders_see_no_change(versions, @memory.published, result, name)
+        }
+      }
+    }
+  }
+
   records = @records_for(target, @memory.published)
   if mail.diverted_name(@memory.published, records, @goal.also_gets_mail) is some(name) {
     fail Obstacle.mail_diverted(name)
@@ -179,6 +200,12 @@ pub fn Journal.intend(edit self, target: Stage, version: Int) -> Zone {
   if records.crowded_alias() is some(name) { fail Obstacle.edited(name) }
   if target is :switched and @goal.name_left_behind(records) is some(name) {
     fail Obstacle.edited(name)
+  }
+
+  if not @memory.replaced.is_empty()
+      and mail.affected_name(@memory.versions(), @memory.published, records, @goal.also_gets_mail)
+        is some(mail_name) {
+    fail TooSoon { mail_name }
   }
 
   @pending = Pending { stage: target, version, zone: records }
@@ -235,7 +262,12 @@ pub fn Journal.observe(edit self, live: Snapshot, margin: Duration) {
       and @waits_out(old @memory.published, old @pending, live.zone, live.time + margin)
   }
 
+  claim every version in (old @memory).replaced {
+    live.time >= version.until or @memory.keeps(version)
+  }
+
   if @course is :moved(_) { @course = :watched }
+  @memory.forget(live.time)
 
   if copy @pending is some(pending) and pending.version != live.version {
     if @records_for(pending.stage, live.zone) == live.zone { return @confirm(live, margin) }

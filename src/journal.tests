@@ -12,6 +12,7 @@ fn new_journal() -> Journal {
 fn Journal.run(edit self, from: Moment, step_count: Int) -> List<(Int, Step)> {
   var taken = List<(Int, Step)>(), now = from
   while taken.size < step_count {
+    @observe(Snapshot { zone: @memory.published, version: 1, time: now }, 1m)
     step = @next_step(now, 30m, all_is_well)
     match step {
       :wait => now += 1m

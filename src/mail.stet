@@ -185,6 +185,77 @@ pub fn diverted_name(before: Zone, after: Zone, listed: [Text]) -> Text? {
   names(before, listed).first_where(name => not has_one_route(versions, name))
 }
 
+// Whether a change makes no difference to any sender, whichever of these versions it remembers.
+pub spec fn senders_see_no_change(versions: [Zone], before: Zone, after: Zone, name: Text) -> Bool {
+  zone.looks_the_same(versions, before, after, name, "MX") and every answer: Answer, value: Text {
+    if can_get(versions, name, "MX", answer)
+        and answer is :values(values)
+        and is_tried(name, values, value) {
+      server_looks_the_same(versions, before, after, value)
+    }
+  }
+}
+
+pub spec fn server_looks_the_same(
+  versions: [Zone],
+  before: Zone,
+  after: Zone,
+  value: Text,
+) -> Bool {
+  opaque
+  zone.looks_the_same(versions, before, after, zone.target_of(value), "A")
+    and zone.looks_the_same(versions, before, after, zone.target_of(value), "AAAA")
+}
+
+fn alters_server(versions: [Zone], before: Zone, after: Zone, value: Text) -> Bool {
+  claim if not result { server_looks_the_same(versions, before, after, value) }
+
+  server = zone.target_of(value)
+  zone.alters_lookup(versions, before, after, server, "A")
+    or zone.alters_lookup(versions, before, after, server, "AAAA")
+}
+
+fn alters_route(versions: [Zone], before: Zone, after: Zone, name: Text) -> Bool {
+  claim if not result { senders_see_no_change(versions, before, after, name) }
+
+  if zone.alters_lookup(versions, before, after, name, "MX") { return true }
+
+  answers = zone.possible_answers(versions, name, "MX")
+  for at, answer in answers {
+    invariant every done in answers[..at] {
+      every value: Text {
+        if done is :values(values) and is_tried(name, values, value) {
+          server_looks_the_same(versions, before, after, value)
+        }
+      }
+    }
+
+    :values(values) = answer else continue
+    if exchangers(name, values).any(value => alters_server(versions, before, after, value)) {
+      return true
+    }
+  }
+
+  false
+}
+
+// Returns a name whose mail depends on something that this change alters, for a sender that
+// remembers any mix of these versions. They may disagree with each other, if someone else has
+// edited the zone, so `diverted_name` can't be asked of them.
+pub fn affected_name(versions: [Zone], before: Zone, after: Zone, listed: [Text]) -> Text? {
+  claim if result is none {
+    every version in versions {
+      every name: Text {
+        if gets_mail(version, listed, name) { senders_see_no_change(versions, before, after, name) }
+      }
+    }
+  }
+
+  Set.of(versions.flat_map(version => names(version, listed)))
+    .keys()
+    .first_where(name => alters_route(versions, before, after, name))
+}
+
 // Returns the names of the servers that take this name's mail.
 pub fn servers(records: Zone, name: Str) -> List<Text> {
   match records.answer(name, "MX") {

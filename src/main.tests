@@ -333,6 +333,39 @@ test "a revert keeps someone else's edits, and lists them" with scenarios {
   })
 }
 
+// Publishes the zone with this record in place of any that has its name and type.
+fn edit_record(line: Str) {
+  record = record_of(line)
+  Peers.publish(Peers.records.filter(each => each.key() != record.key()) + [record])
+}
+
+test "a revert waits while a remembered MX record would carry mail along with the site"
+    with scenarios {
+  with_shop(quick_shop, story: () => {
+    process = move_until_switched()
+    wait(10m)
+    edit_record("news MX 3000 10 @")
+    wait(2m)
+    edit_record("news MX 60 10 mx.post.example.")
+    set_peer("new", :down)
+    wait(49m)
+    expect Peers.is_switched() and process.stdout().contains("mail for news.shop.example")
+    wait(5m)
+    expect not Peers.is_switched() and finish(process).exit_code == 1
+  })
+}
+
+test "a change of mail server that doesn't involve the site doesn't hold up a revert"
+    with scenarios {
+  with_shop(["@ MX 3000 10 mx.post.example."] + quick_shop[..2], story: () => {
+    process = move_until_switched()
+    edit_record("@ MX 3000 10 mx.other.example.")
+    set_peer("new", :down)
+    wait(4m)
+    expect not Peers.is_switched() and finish(process).exit_code == 1
+  })
+}
+
 test "visitors aren't sent back to an old host that's gone" with scenarios {
   with_shop(quick_shop, story: () => {
     expect run_checked("move").exit_code == 0

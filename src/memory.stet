@@ -2,10 +2,16 @@
 import json { Json }
 import ./zone { Key, Zone }
 
+// A version of the zone that's been replaced, and when the last of what it said is forgotten.
+pub data Replaced is Json { zone: Zone, until: Moment }
+
 pub type Memory {
   pub readonly published: Zone,
+  pub readonly replaced: List<Replaced> = [],
   pub readonly forgotten_at: Moment,  // From this time on, only `published` can be remembered.
 }
+  claim every version in @replaced { version.until <= @forgotten_at }
+
   // A wait is never cut short.
   claim every method { @forgotten_at >= old @forgotten_at }
 
@@ -18,9 +24,28 @@ pub fn Memory.new(take published: Zone, forgotten_at: Moment) -> Memory {
 // Notes that something which is no longer published may be remembered for this long.
 pub fn Memory.allow_for(edit self, since: Moment, ttl: Int) {
   claim @forgotten_at == max(old @forgotten_at, since + Duration.from_seconds(ttl))
-  claim identical(@published, old @published)
+  claim identical(@published, old @published) and identical(@replaced, old @replaced)
 
   @forgotten_at = max(@forgotten_at, since + Duration.from_seconds(ttl))
+}
+
+pub spec fn Memory.keeps(self, version: Replaced) -> Bool {
+  any kept in @replaced { identical(kept, version) }
+}
+
+// Drops the versions that no computer can remember any more.
+pub fn Memory.forget(edit self, now: Moment) {
+  claim identical(@replaced, (old @replaced).filter(version => now < version.until))
+  claim identical(@published, old @published) and @forgotten_at == old @forgotten_at
+
+  @replaced.retain(version => now < version.until)
+}
+
+// Returns every version that may be remembered, ending with the one that's published.
+pub fn Memory.versions(self) -> List<Zone> {
+  claim identical(result, @replaced.map(version => version.zone) + [@published])
+
+  @replaced.map(version => copy version.zone) + [@published]
 }
 
 // Whether each record that's changed or gone is waited for, by the time that it had.
@@ -60,6 +85,16 @@ pub fn Memory.observe(edit self, live: Zone, since: Moment) {
   claim identical(@published, live)
   claim is_waited_for(old @published, live, since, @forgotten_at)
 
+  // A version that's replaced is kept until all that it said has been forgotten.
+  claim if identical(@replaced, old @replaced) {
+    every key: Key { live.records.get(key) == (old @published).records.get(key) }
+  } else {
+    @replaced.last() is some(version)
+      and identical(@replaced, old @replaced + [version])
+      and identical(version.zone, old @published)
+      and is_waited_for(version.zone, live, since, version.until)
+  }
+
   prove every question: Key {
     if zone.has_same_names(@published, live) and @published.name == live.name {
       zone.source(@published, question.name) == zone.source(live, question.name)
@@ -68,7 +103,11 @@ pub fn Memory.observe(edit self, live: Zone, since: Moment) {
     zone.same_names_same_source(@published, live, question.name)
   }
 
-  if longest_outdated_ttl(@published, live) is some(ttl) { @allow_for(since, ttl) }
+  if longest_outdated_ttl(@published, live) is some(ttl) {
+    @allow_for(since, ttl)
+    @replaced.push(Replaced { zone: @published, until: since + Duration.from_seconds(ttl) })
+  }
+
   @published = live
 }
 

@@ -1,7 +1,7 @@
 // Carries out a move in rounds. Each reads the zone, then polls the lookup services and works on
 // the pages at the same time, and then takes the step that the journal allows.
 import tasks
-import ./journal { Evidence, Journal, PageJob, Reason }
+import ./journal { Evidence, Journal, PageJob, Reason, TooSoon }
 import ./lookups { Survey }
 import ./mail
 import ./name_service { Snapshot }
@@ -24,6 +24,10 @@ const longest_sleep = 15m
 const failures_to_revert = 3
 
 type Worker { plan: Plan, journal: Journal, failures: Int = 0, last_said: Text = "" }
+  claim every method {
+    @journal.memory.forgotten_at >= old @journal.memory.forgotten_at
+      and identical(@journal.stages, old @journal.stages)
+  }
 
 // Prints a line of progress, unless it's the same as the one before.
 fn Worker.say(edit self, message: Str) {
@@ -61,7 +65,12 @@ fn Worker.publish(edit self, target: Stage, version: Int) {
     saving.save returned _ and last Journal.intend returned checked and checked == records
   }
 
-  records = @journal.intend(target, version)
+  records = @journal.intend(target, version) catch TooSoon(early) {
+    fail Hindrance {
+      reason: "mail for {early.mail_name} could reach another server until an earlier record is forgotten",
+    }
+  }
+
   saving.save(@journal)
   live = name_service.replace(@plan.name_service, version, records) catch e {
     if e.had_no_effect() { @journal.withdraw() }

@@ -261,6 +261,105 @@ proof fn one_hop_on(
       or any target in targets { can_end(versions, target, kind, answer, hops - 1) })
 }
 
+// Returns the name, and each one that aliases could lead to from it.
+fn names_on_the_way(versions: [Zone], name: Text, kind: Text) -> List<Text> {
+  claim result.has(name)
+  claim every target: Text {
+    if can_hop(versions, result, kind, :alias(target)) { result.has(target) }
+  }
+
+  var names: List<Text> = [name], answers = List<Answer>()
+  loop {
+    invariant names.has(name)
+
+    more = follow(versions, names, kind, edit answers).filter(target => not names.has(target))
+    if more.is_empty() { return names }
+    names.append(more)
+  }
+}
+
+// Whether a lookup can't tell `after` from `before`, whichever of `versions` it also remembers.
+pub spec fn looks_the_same(
+  versions: [Zone],
+  before: Zone,
+  after: Zone,
+  name: Text,
+  kind: Text,
+) -> Bool {
+  opaque
+  every mix: List<Zone>, answer: Answer, hops: Int {
+    if is_among(mix + [before], versions) {
+      can_end(mix + [after], name, kind, answer, hops)
+        == can_end(mix + [before], name, kind, answer, hops)
+    }
+  }
+}
+
+pub spec fn is_among(mix: [Zone], versions: [Zone]) -> Bool {
+  every each in mix {
+    any version in versions { identical(each, version) }
+  }
+}
+
+// Whether a change alters any record that this lookup could use. `versions` has `before` in it.
+pub fn alters_lookup(versions: [Zone], before: Zone, after: Zone, name: Text, kind: Text) -> Bool {
+  claim if not result { looks_the_same(versions, before, after, name, kind) }
+
+  names = names_on_the_way(versions, name, kind)
+  is_altered = names.any(asked => before.hop(asked, kind) != after.hop(asked, kind))
+  prove if not is_altered {
+    every asked in names {
+      every hop: Hop {
+        gives(before, asked, kind, hop) == gives(after, asked, kind, hop)
+      }
+    }
+  }
+
+  prove every mix: List<Zone>, answer: Answer, hops: Int {
+    if not is_altered and is_among(mix + [before], versions) {
+      can_end(mix + [after], name, kind, answer, hops)
+        == can_end(mix + [before], name, kind, answer, hops)
+    }
+  } by {
+    same_hops_same_ends(versions, mix, before, after, names, kind, answer, hops)
+  }
+
+  is_altered
+}
+
+proof fn same_hops_same_ends(
+  versions: [Zone],
+  mix: [Zone],
+  before: Zone,
+  after: Zone,
+  names: [Text],
+  kind: Text,
+  answer: Answer,
+  hops: Int,
+) {
+  require is_among(mix + [before], versions)
+  require every target: Text {
+    if can_hop(versions, names, kind, :alias(target)) { names.has(target) }
+  }
+
+  require every asked in names {
+    every hop: Hop {
+      gives(before, asked, kind, hop) == gives(after, asked, kind, hop)
+    }
+  }
+
+  claim every name in names {
+    can_end(mix + [after], name, kind, answer, hops)
+      == can_end(mix + [before], name, kind, answer, hops)
+  }
+
+  decreases hops
+
+  if hops > 0 {
+    same_hops_same_ends(versions, mix, before, after, names, kind, answer, hops - 1)
+  }
+}
+
 // Returns the name at the end of a chain of aliases, or none if they go round in a circle.
 pub fn Zone.end_of_aliases(self, name: Str) -> Text? {
   spec is_own = exists(self, name) and @get(name, "CNAME") is none
