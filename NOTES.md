@@ -39,6 +39,8 @@
   Three before the switch revert the move too.
 - A revert sends visitors back at once, but not to an old host that can't list its pages. It then
   waits before it undoes mail's records, and leaves the new host's pages where they are.
+- If a change was never confirmed, and someone has since edited one of its records, `move` makes the
+  change again and a revert undoes it.
 - `move` finishes a revert that has begun. After a finished one, it begins a new attempt.
 - Once it has said that the old host can be canceled, `move` only repeats that report.
 - The plan's names and addresses can't change during a move, but its services and times can.

@@ -9,7 +9,7 @@ import ./needs { Need }
 import ./pages { Digests }
 import ./patch
 import ./stages { Goal, Obstacle, Stage, Stages }
-import ./zone { Ttl, Zone }
+import ./zone { Key, Ttl, Zone }
 
 pub type Reason = asked | new_host_failed(Text)
 pub Reason is Json
@@ -36,6 +36,9 @@ pub type Journal {
   pub readonly course: Course = :moving,
   pub readonly stage: Stage = :original,
   pub readonly pending: Pending? = none,
+  // A stage whose change was in doubt, and was then found in part because someone had edited the
+  // zone. A move makes that change again, and a revert undoes it.
+  pub readonly partly_reached: Stage = :original,
   pub readonly has_tried_to_hold_mail: Bool = false,
   pub readonly switched_at: Moment? = none,
   pub readonly copied: Digests = Map(),
@@ -46,6 +49,15 @@ pub type Journal {
   }
 
   claim if @course is :reverted(_) { @stage is :original and @pending is none }
+  claim if @course is :reverting(_) | :reverted(_) { @partly_reached is :original }
+
+  // Only someone else's edit can take a record out of a revert's reach. The two methods that are
+  // told what's published have claims of their own.
+  claim every method except [observe, confirm] {
+    every key: Key {
+      if (old self).can_restore(key) { @can_restore(key) }
+    }
+  }
 
   // A wait is never cut short, and the original records are never forgotten.
   claim every method {
@@ -59,6 +71,20 @@ pub type Journal {
 
 pub Journal is Json { is_saved = true }
 
+fn Journal.furthest(self) -> Stage { stages.later(@stage, @partly_reached) }
+
+// Whether this record, or its absence, comes from a stage that a revert would undo or restore.
+pub spec fn Journal.can_restore(self, key: Key) -> Bool {
+  @stages.accounts_for(@memory.published, key, @furthest())
+    and if @pending is some(pending) { @stages.accounts_for(pending.zone, key, pending.stage) }
+}
+
+// When a revert is over, each record that nobody else has edited is exactly as it was.
+pub proof fn reverted_means_restored(state: Journal, key: Key) {
+  require state.course is :reverted(_) and state.can_restore(key)
+  claim state.memory.published.records.get(key) == state.stages.original.records.get(key)
+}
+
 // Begins a move. Whatever was replaced before it was last handed out at `since`. That's either
 // known from an earlier attempt, or has a time of at most `earlier_ttl`.
 pub fn Journal.new(
@@ -69,6 +95,7 @@ pub fn Journal.new(
   attempt: Journal? = none,
 ) -> Journal {
   claim identical(result.memory.published, stages.original) and identical(result.stages, stages)
+  claim every key: Key { result.can_restore(key) }
   claim result.memory.forgotten_at >= since + Duration.from_seconds(earlier_ttl)
   claim if attempt is some(earlier) {
     result.memory.forgotten_at >= earlier.memory.forgotten_at
@@ -89,7 +116,7 @@ pub type Step = wait | publish(Stage) | end_watch | conclude | finish_revert
 
 // Returns the time before which the next step can't be taken, unless it's one that needn't wait.
 pub fn Journal.due_at(self, watch: Duration) -> Moment {
-  if @course is :moving and @switched_at is some(switched_at) {
+  if @course is :moving and @stage is :switched | :settled and @switched_at is some(switched_at) {
     return max(@memory.forgotten_at, switched_at + watch)
   }
 
@@ -119,6 +146,11 @@ pub fn Journal.next_step(self, now: Moment, watch: Duration, evidence: Evidence)
       and evidence.pages_are_good
       and now >= @due_at(watch) {
     result is not :wait
+  }
+
+  // Nor does a revert, and each of its steps goes back.
+  claim if @course is :reverting(_) and is_forgotten {
+    result is :finish_revert or (result is :publish(target) and Int(target) < Int(@stage))
   }
 
   if @pending is not none { return :wait }
@@ -155,6 +187,13 @@ pub fn Journal.page_job(self, now: Moment) -> PageJob {
 }
 
 fn Journal.records_for(self, target: Stage, live: Zone) -> Zone {
+  claim every key: Key {
+    if @stages.accounts_for(live, key, stages.later(@furthest(), target)) {
+      @stages.accounts_for(result, key, target)
+    }
+  }
+
+  if Int(target) < Int(@furthest()) { return @stages.undo(live, @furthest(), target) }
   patch.apply(live, @stages.at(@stage), @stages.at(target))
 }
 
@@ -240,12 +279,41 @@ pub fn Journal.confirm(edit self, live: Snapshot, margin: Duration) {
   claim identical(@memory.published, live.zone)
   claim @waits_out(old @memory.published, old @pending, live.zone, live.time + margin)
 
+  claim every key: Key {
+    if old @pending is some(sent) and @stages.accounts_for(live.zone, key, sent.stage) {
+      @can_restore(key)
+    }
+  }
+
   pending = copy @pending else panic("only a change that was intended is confirmed")
   @memory.observe(pending.zone, live.time + margin)
   @memory.observe(live.zone, live.time + margin)
   @stage = pending.stage
+  @partly_reached = :original
   if pending.stage is :switched { @switched_at = live.time }
   @pending = none
+}
+
+// Whether this record is as it was last seen, or as a change that's no longer in doubt would have
+// it.
+pub spec fn Journal.is_unedited(self, live: Snapshot, key: Key) -> Bool {
+  record = live.zone.records.get(key)
+  record == @memory.published.records.get(key)
+    or (@pending is some(sent)
+      and sent.version != live.version
+      and record == sent.zone.records.get(key))
+}
+
+// Whether any record that a change is about is no longer as it was before the change.
+fn has_any_of(live: Zone, before: Zone, sent: Zone) -> Bool {
+  claim if not result {
+    every key: Key {
+      before.records.get(key) == sent.records.get(key)
+        or before.records.get(key) == live.records.get(key)
+    }
+  }
+
+  zone.differences(before, sent).any(key => live.records.get(key) != before.records.get(key))
 }
 
 // Takes in the zone as it's been found. That settles a change in doubt if the version has moved on,
@@ -266,6 +334,10 @@ pub fn Journal.observe(edit self, live: Snapshot, margin: Duration) {
     live.time >= version.until or @memory.keeps(version)
   }
 
+  claim every key: Key {
+    if (old self).can_restore(key) and (old self).is_unedited(live, key) { @can_restore(key) }
+  }
+
   if @course is :moved(_) { @course = :watched }
   @memory.forget(live.time)
 
@@ -273,6 +345,12 @@ pub fn Journal.observe(edit self, live: Snapshot, margin: Duration) {
     if @records_for(pending.stage, live.zone) == live.zone { return @confirm(live, margin) }
 
     // It may have been published for a while, and then edited.
+    if has_any_of(live.zone, @memory.published, pending.zone) {
+      reached = stages.later(@furthest(), pending.stage)
+      if @course is :reverting(_) { @stage = reached } else { @partly_reached = reached }
+      if pending.stage is :switched { @switched_at = live.time }
+    }
+
     @memory.observe(pending.zone, live.time + margin)
     @pending = none
   }
@@ -312,12 +390,16 @@ pub fn Journal.conclude(edit self, now: Moment, leads: [Lead], clashing_pages: [
 
 // Whether the published records may send visitors to the new host.
 pub fn Journal.may_be_switched(self) -> Bool {
-  @stage is :switched | :settled or (@pending is some(pending) and pending.stage is :switched)
+  @furthest() is :switched | :settled or (@pending is some(pending) and pending.stage is :switched)
 }
 
 // A revert that has already begun keeps its reason.
 pub fn Journal.begin_revert(edit self, take reason: Reason) {
-  if @course is :moving | :watched | :moved(_) { @course = :reverting(reason) }
+  if @course is :moving | :watched | :moved(_) {
+    @stage = @furthest()
+    @partly_reached = :original
+    @course = :reverting(reason)
+  }
 }
 
 pub fn Journal.finish_revert(edit self) {

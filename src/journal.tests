@@ -80,3 +80,10 @@ test "someone else's edit stops a switch that would divert mail, or leave a name
   expect (journal.intend(:switched, 9).name catch found { "{found}" }) == "{obstacle}"
   expect journal.pending is none
 }
+
+test "a journal that was saved before it kept replaced versions is still read" {
+  saved = json.encode(new_journal())
+  earlier = saved.replace(`"replaced":[],`, "").replace(`"partly_reached":"original",`, "")
+  expect not earlier.contains("replaced") and not earlier.contains("partly_reached")
+  expect json.decode_saved<Journal>(earlier) == new_journal()
+}

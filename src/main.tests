@@ -459,6 +459,36 @@ test "a switch that arrives late can't undo a revert" with scenarios {
   })
 }
 
+test "a switch that was never confirmed, and then partly edited, is finished or undone"
+    with scenarios {
+  records: List<Text> = ["@ A 1000 OLD", "www A 1000 OLD", "@ MX 800 10 mx.post.example."]
+  with_shop(records, brief_plan, () => {
+    process = start_command("move")
+    wait(10m)
+    Peers.version_to_hold = 3
+    while Peers.held_change is none { wait(20s) }
+    process.signal(:kill)
+    _ = finish(process)
+    Peers.release_change()
+    edit_record(each("www A 100 OLD", "www A 7 NEW"))
+
+    // A run in between finds the change, but gets no further.
+    if each(true, false) {
+      set_peer("far", :down)
+      expect run_checked("move").exit_code == 3
+      set_peer("far", :ok)
+    }
+
+    if each(true, false) {
+      expect run_checked("move").exit_code == 0
+    } else {
+      result = run_checked("revert")
+      expect result.exit_code == 0 and has_records(records)
+      expect result.stdout.contains("look there for orders")
+    }
+  })
+}
+
 test "of two moves started together, one does the work and the other is refused" with scenarios {
   with_shop(brief_shop, brief_plan, () => {
     results = simulate(only: [], () => tasks.map_index(2, _ => run_checked("move")))

@@ -26,13 +26,20 @@ pub fn apply(live: Zone, from: Zone, to: Zone) -> Zone {
     }
   }
 
+  // Nothing is made up.
+  claim every key: Key {
+    result.records.get(key) == live.records.get(key)
+      or result.records.get(key) == to.records.get(key)
+  }
+
   var patched = copy live
   changed = zone.differences(from, to)
   for at, key in changed {
     invariant every each: Key {
       is_done = changed[..at].has(each) and live.records.get(each) == from.records.get(each)
       (if is_done { patched.records.get(each) == to.records.get(each) })
-        and (changed.has(each) or patched.records.get(each) == live.records.get(each))
+        and (patched.records.get(each) == live.records.get(each)
+          or (changed.has(each) and patched.records.get(each) == to.records.get(each)))
     }
 
     if is_someone_elses(live, from, to, key) { continue }

@@ -2,6 +2,7 @@
 import addr { Addr }
 import json { Json }
 import ./mail
+import ./patch
 import ./zone { Key, Record, Ttl, Zone, address_kinds }
 
 pub type Stage =
@@ -38,6 +39,38 @@ pub fn Stages.at(self, stage: Stage) -> read Zone {
     :switched => @switched
     :settled => @settled
   }
+}
+
+pub fn later(first: Stage, second: Stage) -> Stage {
+  if Int(first) >= Int(second) { first } else { second }
+}
+
+// Whether what a zone has under this key is exactly what some stage has, up to and including
+// `last`.
+pub spec fn Stages.accounts_for(self, records: Zone, key: Key, last: Stage) -> Bool {
+  any stage: Stage {
+    Int(stage) <= Int(last) and records.records.get(key) == @at(stage).records.get(key)
+  }
+}
+
+// Returns `live` with each stage after `target` undone, starting at `from`.
+pub fn Stages.undo(self, live: Zone, from: Stage, target: Stage) -> Zone {
+  claim every key: Key {
+    if @accounts_for(live, key, from) { @accounts_for(result, key, target) }
+  }
+
+  var records = copy live, stage = from
+  while Int(stage) > Int(target) {
+    invariant every key: Key {
+      if @accounts_for(live, key, from) { @accounts_for(records, key, stage) }
+    }
+
+    below = Stage.all[Int(stage) - 1]
+    records = patch.apply(records, @at(stage), @at(below))
+    stage = below
+  }
+
+  records
 }
 
 // Why a site can't be moved safely.
