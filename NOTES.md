@@ -4,7 +4,8 @@
 - **Which names get mail?** A name with no MX record gets mail at its own address, so in theory
   `www` does too. Protecting that would keep almost every old host "needed" for ever. So the names
   that get mail are the zone's own name, every name with an MX record, and those that the plan lists
-  under `also_gets_mail`.
+  under `also_gets_mail`. A wildcard's MX record is protected, but stops applying to a name that the
+  move creates, such as `mail-stays`.
 - **What if the mail server is the old host?** Mail has to keep reaching it, so the site moves, and
   the report says not to cancel. Moving mailboxes isn't part of this job.
 - **What was published before the move began?** The name service only shows today's records. If

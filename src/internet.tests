@@ -80,11 +80,23 @@ fn Internet.every_name(self) -> List<Text> {
   Set.of([domain] + @every_record().map(record => copy record.name)).keys()
 }
 
-// Returns the domain, and each name for which a sender could find one of the zone's MX records.
+fn Internet.can_find_exchanger(self, name: Str) -> Bool {
+  @possible_values(name, "MX").any(values => {
+    @every_record().any(record => record.kind == "MX" and record.values == values)
+  })
+}
+
+// Returns the domain, and each name whose own MX record or alias a sender could be using to find
+// mail servers. A wildcard is one such name, and stands for those that have no records.
 pub fn Internet.mail_names(self) -> List<Text> {
-  inside = @every_record().filter(record => record.kind == "MX").map(record => copy record.values)
+  own = @past.flat_map(past => {
+    past.records.filter(record => @now < past.replaced_at + 1s * record.ttl)
+  }) + @records
+
   @every_name().filter(name => {
-    name == domain or @possible_values(name, "MX").any(values => inside.has(values))
+    name == domain
+      or (@can_find_exchanger(name)
+        and own.any(record => { record.name == name and record.kind is "MX" | "CNAME" }))
   })
 }
 

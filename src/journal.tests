@@ -1,4 +1,5 @@
-import ./samples { goal_of, record_of, zone_of }
+import ./internet { Internet, Past }
+import ./samples { Entry, Name, generated_zone, goal_of, put_entry, record_of, zone_of }
 
 const start = Moment.from_seconds(1_800_000_000)
 const all_is_well = Evidence { lookups_agree: true, pages_are_good: true }
@@ -86,4 +87,110 @@ test "a journal that was saved before it kept replaced versions is still read" {
   earlier = saved.replace(`"replaced":[],`, "").replace(`"partly_reached":"original",`, "")
   expect not earlier.contains("replaced") and not earlier.contains("partly_reached")
   expect json.decode_saved<Journal>(earlier) == new_journal()
+}
+
+// What happens to a change of records on its way.
+type Delivery = confirmed | reply_lost | request_lost
+
+// What the owner does between two rounds.
+type Meddling = nothing | put(Name, Entry, u8) | remove(Name) | revert
+
+// A journal, and the world that it works in.
+data Story {
+  journal: Journal,
+  live: Zone,
+  version: Int = 1,
+  model: Internet,
+  edited: Set<Key> = Set(),
+}
+
+fn Story.publish(edit self, take records: Zone) {
+  @model.past.push(Past { records: @model.records, replaced_at: @model.now })
+  @model.records = records.records.values()
+  @live = records
+  @version += 1
+}
+
+fn Story.snapshot(self) -> Snapshot {
+  Snapshot { zone: @live, version: @version, time: @model.now }
+}
+
+fn Story.meddle(edit self, meddling: Meddling) {
+  var records = copy @live
+  match meddling {
+    :nothing => return
+    :revert => return @journal.begin_revert(:asked)
+    :put(name, entry, time) => put_entry(edit records, name, entry, Int(time) * 4)
+    :remove(name) => records.records.retain((key, _) => key.name != samples.full_name(name.text))
+  }
+
+  @edited.extend(zone.differences(@live, records))
+  @publish(records)
+}
+
+// Does what a round of the worker does with the zone, and checks the rules against the model.
+fn Story.round(edit self, delivery: Delivery) {
+  @journal.observe(@snapshot(), 0s)
+  if @journal.pending is not none {
+    @version += 1
+    @journal.withdraw()
+  }
+
+  match @journal.next_step(@model.now, 0s, all_is_well) {
+    :wait => {}
+    :publish(stage) => {
+      records = @journal.intend(stage, @version) catch _ { return }
+      if delivery is :request_lost { return }
+
+      before = copy @model
+      @publish(records)
+      for name in before.mail_names() { expect @model.routes(name) == before.routes(name) }
+      if delivery is :confirmed { @journal.confirm(@snapshot(), 0s) }
+    }
+    :end_watch => @journal.end_watch()
+    :conclude => {
+      @journal.conclude(@model.now, [], [])
+      expect not @model.remembers_the_past()
+    }
+    :finish_revert => {
+      @journal.finish_revert()
+      expect zone.differences(@journal.stages.original, @live).all(key => @edited.has(key))
+    }
+  }
+}
+
+type Entries = List<(Name, Entry, u16)> where it.size <= 5
+type Rounds = List<(Delivery, Meddling, u8?)> where it.size <= 12
+
+test "the rules hold whatever is lost, and whatever the owner edits on the way" (
+  entries: Entries,
+  quiet_rounds: u8,
+  rounds: Rounds,
+) {
+  original = generated_zone(entries)
+  goal = goal_of(["@", "www"])
+  steps = stages.prepare(original, goal, 300) catch _ { return }
+  var story = Story {
+    journal: Journal(goal, steps, start),
+    live: original,
+    model: Internet { records: original.records.values(), now: start },
+  }
+
+  // A round comes after the pause that it names, or else as soon as the journal's wait is over.
+  quiet: (Delivery, Meddling, u8?) = (:confirmed, :nothing, none)
+  script = List.filled(quiet_rounds % 6, quiet) + rounds + List.filled(6, quiet)
+  for (delivery, meddling, pause) in script
+      + [(:confirmed, :revert, none)]
+      + List.filled(5, quiet) {
+    story.round(delivery)
+    story.meddle(meddling)
+    story.model.now = if pause is some(seconds) {
+      story.model.now + 1s * seconds
+    } else {
+      max(story.model.now, story.journal.memory.forgotten_at)
+    }
+  }
+
+  // Only an edit can stand in a revert's way.
+  expect story.journal.course is :reverted(_) or not story.edited.is_empty()
 }

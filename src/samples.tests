@@ -66,26 +66,28 @@ pub table Name | text: Str {
 
 pub type Entry = old_host | old_host_by_ipv6 | third_host | alias(Name) | exchanger(Name, Name)
 
+// Puts the entry in the zone, unless it's for a name that can't have it.
+pub fn put_entry(edit sample: Zone, name: Name, entry: Entry, ttl: Int) {
+  if name is :outside | :unlisted or (name is :top and entry is :alias(_)) { return }
+
+  record = record_of(match entry {
+    :old_host => "{name.text} A {ttl} OLD"
+    :old_host_by_ipv6 => "{name.text} AAAA {ttl} 2001:DB8:0::1"
+    :third_host => "{name.text} A {ttl} 203.0.113.9"
+    :alias(target) => "{name.text} CNAME {ttl} {target.text}"
+    :exchanger(first, second) => "{name.text} MX {ttl} 20 {second.text}, 10 {first.text}"
+  })
+
+  // An alias can't share its name.
+  sample.records.retain((key, _) => {
+    key.name != record.name or (key.kind != "CNAME" and record.kind != "CNAME")
+  })
+
+  sample.put(record)
+}
+
 pub fn generated_zone(entries: [(Name, Entry, u16)]) -> Zone {
   var sample = zone_of(["@ A 7200 OLD", "www CNAME 900 @"])
-  for (name, entry, ttl) in entries {
-    if name is :outside | :unlisted or (name is :top and entry is :alias(_)) { continue }
-
-    record = record_of(match entry {
-      :old_host => "{name.text} A {ttl} OLD"
-      :old_host_by_ipv6 => "{name.text} AAAA {ttl} 2001:DB8:0::1"
-      :third_host => "{name.text} A {ttl} 203.0.113.9"
-      :alias(target) => "{name.text} CNAME {ttl} {target.text}"
-      :exchanger(first, second) => "{name.text} MX {ttl} 20 {second.text}, 10 {first.text}"
-    })
-
-    // An alias can't share its name.
-    sample.records.retain((key, _) => {
-      key.name != record.name or (key.kind != "CNAME" and record.kind != "CNAME")
-    })
-
-    sample.put(record)
-  }
-
+  for (name, entry, ttl) in entries { put_entry(edit sample, name, entry, ttl) }
   sample
 }
