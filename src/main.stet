@@ -25,6 +25,14 @@ claim before saving.save(state) {
     }
 }
 
+// Records are only changed, and a verdict is only reached, under the claims in src/worker.stet.
+claim never uses name_service.replace except [worker.Worker.read_zone, worker.Worker.publish]
+claim never uses Journal.observe except [worker.Worker.read_zone]
+claim never uses Journal.confirm except [worker.Worker.read_zone, worker.Worker.publish]
+claim never uses Journal.withdraw except [worker.Worker.read_zone, worker.Worker.publish]
+claim never uses worker.Worker.publish except [worker.Worker.round]
+claim never uses Journal.conclude except [worker.Worker.round]
+
 // Moves a small website to a new host, as plan.json in this folder describes.
 type Command =
   | plan    // show what a move would change, and change nothing

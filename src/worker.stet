@@ -38,8 +38,33 @@ fn Worker.say(edit self, message: Str) {
   @last_said = message
 }
 
+spec fn is_latest_reply(live: Snapshot) -> Bool {
+  if name_service.replace called {
+    last name_service.replace returned reply and identical(reply, live)
+  } else {
+    last name_service.read returned reply and identical(reply, live)
+  }
+}
+
 // Reads the zone, and makes sure that no earlier change can still arrive.
 fn Worker.read_zone(edit self) -> Snapshot {
+  claim if succeeds {
+    identical(@journal.memory.published, result.zone) and @journal.pending is none
+  }
+
+  claim if succeeds { is_latest_reply(result) }
+  claim before Journal.observe(_, seen, margin) {
+    is_latest_reply(seen) and margin == (old self).plan.timing.margin
+  }
+
+  // A change in doubt is only given up once the version has been raised, which changes no record.
+  claim before Journal.withdraw(_) { name_service.replace returned _ }
+  claim before name_service.replace(_, version, records) {
+    last name_service.read returned found
+      and version == found.version
+      and identical(records, found.zone)
+  }
+
   var live = name_service.read(@plan.name_service, @journal.goal.zone) catch e {
     fail Hindrance { reason: "can't read the name records: {e.operator_message()}" }
   }
@@ -61,8 +86,22 @@ fn Worker.read_zone(edit self) -> Snapshot {
 
 fn Worker.publish(edit self, target: Stage, version: Int) {
   // Nothing is sent that a later run wouldn't know about, or that hasn't been checked.
-  claim before name_service.replace(_, _, records) {
-    saving.save returned _ and last Journal.intend returned checked and checked == records
+  claim before name_service.replace(_, sent_version, records) {
+    last Journal.intend returned checked
+      and checked == records
+      and sent_version == version
+      and any saving.save(saved) returned _ {
+        saved.pending is some(change) and change.zone == records and change.version == version
+      }
+  }
+
+  // The journal is told what the name service said, and only drops a change that it refused.
+  claim before Journal.confirm(_, seen, margin) {
+    is_latest_reply(seen) and margin == (old self).plan.timing.margin
+  }
+
+  claim before Journal.withdraw(_) {
+    any name_service.replace failed refusal { refusal.had_no_effect() }
   }
 
   records = @journal.intend(target, version) catch TooSoon(early) {
@@ -167,8 +206,68 @@ fn Worker.wait(edit self, now: Moment, survey: Survey) -> Duration {
   (due_at - now).clamp(0s, if is_watching { @plan.timing.poll } else { longest_sleep })
 }
 
+// Whether the lookup services were asked about this zone, and none of them objected.
+spec fn lookups_confirmed(live: Snapshot) -> Bool {
+  any lookups.poll(_, published, _) returned survey {
+    identical(published, live.zone) and survey.objections.is_empty()
+  }
+}
+
 // Returns how long to wait before the next round.
 fn Worker.round(edit self) -> Duration {
+  // The evidence for a step is what this round found, and is gathered after its time was read.
+  claim before lookups.poll(services, _, _) {
+    Worker.read_zone returned _ and identical(services, (old self).plan.lookups)
+  }
+
+  claim before Journal.next_step(_, now, _, evidence) {
+    last Worker.read_zone returned live
+      and now == live.time
+      and (not evidence.lookups_agree or lookups_confirmed(live))
+      and (not evidence.pages_are_good
+        or pages.copy_all returned _
+        or pages.check_all returned _
+        or pages.sweep returned _)
+  }
+
+  // A change is the step that the journal chose, and is made to the zone that it was checked
+  // against.
+  claim before Worker.publish(worker, target, version) {
+    last Worker.read_zone returned live
+      and version == live.version
+      and identical(worker.journal.memory.published, live.zone)
+      and last Journal.next_step returned step
+      and step == :publish(target)
+  }
+
+  // Visitors are only switched just after the pages have been copied and the addresses checked.
+  claim before Worker.publish(worker, target, _) {
+    if target is :switched {
+      last Worker.read_zone returned live
+        and live.time >= worker.journal.memory.forgotten_at
+        and lookups_confirmed(live)
+        and pages.check_addresses returned _
+        and pages.copy_all returned _
+    }
+  }
+
+  // Late orders are swept up only once no visitor can still be sent to the old host.
+  claim before work_on_pages(_, job, state) {
+    job is not :sweep
+      or (last Worker.read_zone returned live and live.time >= state.memory.forgotten_at)
+  }
+
+  // The verdict is about the zone that was just read, and all that this round found.
+  claim before Journal.conclude(state, now, leads, clashes) {
+    last Worker.read_zone returned live
+      and now == live.time
+      and identical(state.memory.published, live.zone)
+      and (any lookups.poll(_, published, _) returned survey {
+        identical(published, live.zone) and survey.objections.is_empty() and survey.leads == leads
+      })
+      and any pages.sweep returned sweep { sweep.clashes == clashes }
+  }
+
   live = @read_zone()
   asked = lookups.questions(live.zone, @journal.stages.original, @journal.goal)
   job = @journal.page_job(live.time)
