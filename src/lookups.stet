@@ -27,13 +27,25 @@ fn outside_names(records: Zone) -> List<Text> {
 
 // Asks about every name that moves or has changed since `original`, and about mail.
 pub fn questions(published: Zone, original: Zone, goal: Goal) -> List<Key> {
+  claim every name in goal.names {
+    every kind in address_kinds {
+      published.answer(name, kind) is :endless or result.has(Key { name, kind })
+    }
+  }
+
   mail_names = mail.names(published, goal.also_gets_mail)
   changed = zone.differences(original, published).map(key => key.name)
   servers = mail_names.flat_map(name => mail.servers(published, name))
 
   var keys = Set.of(mail_names.map(name => Key { name, kind: "MX" }))
-  for name in goal.names + changed + servers + outside_names(published) {
-    for kind in address_kinds { keys.add(Key { name, kind }) }
+  names = goal.names + changed + servers + outside_names(published)
+  for at, name in names {
+    invariant every done in names[..at] {
+      every kind in address_kinds { keys.has(Key { name: done, kind }) }
+    }
+
+    keys.add(Key { name, kind: "A" })
+    keys.add(Key { name, kind: "AAAA" })
   }
 
   keys.keys().filter(key => published.answer(key.name, key.kind) is not :endless)
@@ -41,6 +53,12 @@ pub fn questions(published: Zone, original: Zone, goal: Goal) -> List<Key> {
 
 // An alias that's still remembered counts as behind, even if it leads to the right values for now.
 fn is_current(published: Zone, question: Key, reply: Reply) -> Bool {
+  claim if result
+      and not published.is_outside(question.name)
+      and published.answer(question.name, question.kind) is :values(values) {
+    zone.plain_values(question.kind, reply.values) == values
+  }
+
   if published.is_outside(question.name) { return true }
 
   first_alias = reply.via.first().map(name => zone.plain_name(name))
@@ -59,11 +77,22 @@ fn outlasts_records(published: Zone, question: Key, reply: Reply) -> Bool {
   not published.is_outside(end) and reply.ttl > allowed
 }
 
+fn look_up(service: web.Client, question: Key) -> Reply {
+  service.get_json<Reply>("/lookup?name={question.name}&type={question.kind}")
+}
+
 fn ask_one(service: web.Client, published: Zone, asked: [Key]) -> Survey {
+  // A service only has no objection if it answered every question, and each answer was current.
+  claim if result.objections.is_empty() {
+    look_up never failed
+      and look_up.calls.size == asked.size
+      and every look_up(_, question) returned reply { is_current(published, question, reply) }
+  }
+
   var survey = Survey {}
   for question in asked {
     about = "the {question.kind} record of {question.name}"
-    reply = service.get_json<Reply>("/lookup?name={question.name}&type={question.kind}") catch e {
+    reply = look_up(service, question) catch e {
       survey.objections = ["didn't answer about {about}: {e.operator_message()}"]
       return survey
     }
@@ -90,14 +119,27 @@ fn ask_one(service: web.Client, published: Zone, asked: [Key]) -> Survey {
   survey
 }
 
-// Asks all of the services at once.
-pub fn poll(services: [web.Client], published: Zone, asked: [Key]) -> Survey {
+fn combine(surveys: [Survey]) -> Survey {
+  // Nothing that a service reported is lost.
+  claim result.objections.is_empty() == surveys.all(survey => survey.objections.is_empty())
+  claim result.leads == surveys.flat_map(survey => survey.leads)
+  claim every survey in surveys { result.unexplained_ttl >= survey.unexplained_ttl }
+
   var all = Survey {}
-  for index, survey in tasks.map(services, service => ask_one(service, published, asked)) {
+  for index, survey in surveys {
     all.objections.append(survey.objections.map(text => "lookup service {index + 1} {text}"))
     all.leads.extend(survey.leads)
     all.unexplained_ttl = max(all.unexplained_ttl, survey.unexplained_ttl)
   }
 
   all
+}
+
+// Asks all of the services at once.
+pub fn poll(services: [web.Client], published: Zone, asked: [Key]) -> Survey {
+  claim any combine(surveys) returned all {
+    surveys.size == services.size and identical(all, result)
+  }
+
+  combine(tasks.map(services, service => ask_one(service, published, asked)))
 }

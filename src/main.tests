@@ -151,12 +151,13 @@ test "a lookup service that keeps records too long holds up the verdict" with sc
 test "a lookup service that's down pauses the move, and a later run finishes it" with scenarios {
   with_shop(quick_shop, story: () => {
     process = move_until_switched()
-    set_peer("far", :down)
+    (peer, number) = each(("near", 1), ("far", 2))
+    set_peer(peer, :down)
     result = finish(process)
-    expect result.exit_code == 3 and result.stderr.contains("lookup service 2 didn't answer")
+    expect result.exit_code == 3 and result.stderr.contains("lookup service {number} didn't answer")
     expect run_command("status").stdout.contains("Keep the old host.")
 
-    set_peer("far", :ok)
+    set_peer(peer, :ok)
     expect run_checked("move").exit_code == 0
   })
 }
