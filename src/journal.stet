@@ -48,6 +48,13 @@ pub type Journal {
     verdict.at >= @memory.forgotten_at and @stage is :settled and @pending is none
   }
 
+  // A verdict only comes from `conclude`, and doesn't outlast the zone that it was about.
+  claim every method except [conclude] {
+    if @course is :moved(_) {
+      @course == old @course and identical(@memory.published, old @memory.published)
+    }
+  }
+
   claim if @course is :reverted(_) { @stage is :original and @pending is none }
   claim if @course is :reverting(_) | :reverted(_) { @partly_reached is :original }
 
@@ -95,7 +102,7 @@ pub fn Journal.new(
   attempt: Journal? = none,
 ) -> Journal {
   claim identical(result.memory.published, stages.original) and identical(result.stages, stages)
-  claim every key: Key { result.can_restore(key) }
+  claim result.course is :moving and every key: Key { result.can_restore(key) }
   claim result.memory.forgotten_at >= since + Duration.from_seconds(earlier_ttl)
   claim if attempt is some(earlier) {
     result.memory.forgotten_at >= earlier.memory.forgotten_at

@@ -33,6 +33,15 @@ claim never uses Journal.withdraw except [worker.Worker.read_zone, worker.Worker
 claim never uses worker.Worker.publish except [worker.Worker.round]
 claim never uses Journal.conclude except [worker.Worker.round]
 
+// A report is always of the journal as it's saved, so a later run can't contradict it.
+claim before report.summary(state) {
+  if saving.save called {
+    last saving.save(saved) returned _ and identical(saved, state)
+  } else {
+    last saving.load returned found and found is some(saved) and identical(saved, state)
+  }
+}
+
 // Moves a small website to a new host, as plan.json in this folder describes.
 type Command =
   | plan    // show what a move would change, and change nothing
@@ -50,7 +59,8 @@ table Exit        | code: u8 {
   needs_attention | 4
 }
 
-data Stop { exit: Exit, message: Text }
+type Stop { exit: Exit, message: Text }
+  claim @exit is not :done
 
 fn load_plan() -> Plan {
   plan.load() catch e { fail Stop { exit: :refused, message: "{e}" } }
@@ -84,6 +94,9 @@ fn begin(given: Plan, earlier: Journal? = none) -> Journal {
 }
 
 fn preview() -> Exit {
+  claim never uses name_service.replace
+  claim never uses saving.save
+
   given = load_plan()
   report.print_lines(report.preview(begin(given).stages, given.goal, given.timing))
   :done
@@ -109,6 +122,13 @@ fn is_free_of_old_host(state: Journal) -> Bool {
 }
 
 fn move_site() -> Exit {
+  // It ends with the report, and is done exactly when that says that the old host can be canceled.
+  claim if succeeds {
+    last report.summary returned lines
+      and (last report.print_lines(printed) returned _ and printed == lines)
+      and (result is :done) == report.says_cancel(lines)
+  }
+
   given = load_plan()
   _lock = lock()
   var state = saving.load() else begin(given)
@@ -161,6 +181,8 @@ fn paused(reason: Str) -> Stop {
 }
 
 fn main() -> u8 {
+  claim move_site never called or (result == 0) == (move_site returned :done)
+
   command = cli.read<Command>("moving-day") catch e { return cli.report(e) }
   exit = run(command) catch failure {
     stop = match failure {

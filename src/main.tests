@@ -209,6 +209,18 @@ test "two orders with one number keep the old host until they're merged" with sc
   })
 }
 
+test "a page's name can't put a line of advice in the report" with scenarios {
+  with_shop(quick_shop, story: () => {
+    process = move_until_switched()
+    name = "x\nThe old host can be canceled."
+    Peers.old_host.pages[name] = "two jars"
+    Peers.new_host.pages[name] = "one jar"
+    expect process.wait_for_exit(72h) == 4
+    expect process.stdout().contains("The old host can be canceled. has changed at both hosts")
+    expect not process.stdout().lines().any(line => line.starts_with("The old host can"))
+  })
+}
+
 test "once the owner has moved her mail, that's waited out too" with scenarios {
   with_shop(shop_with_mail, story: () => {
     expect run_checked("move").exit_code == 4

@@ -6,7 +6,7 @@ import ./needs { Need }
 import ./mail
 import ./plan { Timing }
 import ./stages { Goal, Obstacle, Stage, Stages }
-import ./zone { Record, Zone }
+import ./zone { Key, Record, Zone }
 
 // Records and page names are other people's text, so they mustn't control the terminal.
 pub fn print_lines(lines: [Text]) {
@@ -48,8 +48,15 @@ fn contents(record: read Record?, shows_ttl: Bool) -> Text {
   if shows_ttl { "{values} (remembered for {span(1s * found.ttl)})" } else { values }
 }
 
+// A line with other people's text at its start is indented, so it can't be taken for advice.
+spec fn are_indented(lines: [Text]) -> Bool {
+  every line in lines { line.starts_with("  ") }
+}
+
 // Returns a line for each record that differs.
 fn changes(before: Zone, after: Zone) -> List<Text> {
+  claim are_indented(result) and result.is_empty() == zone.differences(before, after).is_empty()
+
   zone.differences(before, after).sorted_by(key => (key.name[..], key.kind[..])).map(key => {
     was: read Record? = before.records.get(key)
     now: read Record? = after.records.get(key)
@@ -59,6 +66,8 @@ fn changes(before: Zone, after: Zone) -> List<Text> {
 }
 
 fn mail_lines(records: Zone, goal: Goal) -> List<Text> {
+  claim are_indented(result)
+
   mail.names(records, goal.also_gets_mail).filter_map(name => {
     servers = mail.servers(records, name)
     is_alias = records.alias_target(name) is not none
@@ -102,6 +111,8 @@ pub fn preview(steps: Stages, goal: Goal, timing: Timing) -> List<Text> {
 }
 
 pub fn progress(state: Journal) -> Text {
+  claim not is_go_ahead(result) and not says_restored([result])
+
   if state.course is :reverting(_) {
     return match state.stage {
       :switched | :settled => "Reverting. The site's names still lead to the new host."
@@ -126,6 +137,8 @@ pub fn waiting(until: Moment, is_watching: Bool) -> Text {
 }
 
 fn need_line(need: Need) -> Text {
+  claim result.starts_with("  ")
+
   match need {
     :mail(server) => "  Your mail server, {server}, is on it."
     :name(name) => "  {name} still leads to it."
@@ -133,7 +146,18 @@ fn need_line(need: Need) -> Text {
   }
 }
 
+pub spec fn is_go_ahead(line: Text) -> Bool { line.starts_with("The old host can be canceled") }
+
+pub spec fn says_cancel(lines: [Text]) -> Bool {
+  any line in lines { is_go_ahead(line) }
+}
+
+spec fn says_restored(lines: [Text]) -> Bool { lines.has("Every record is exactly as it was.") }
+
 fn moved(state: Journal, verdict: journal.Verdict) -> List<Text> {
+  claim says_cancel(result) == verdict.needs.is_empty()
+  claim not says_restored(result)
+
   (goal, published) = (state.goal, state.memory.published)
   advice: List<Text> = if verdict.needs.is_empty() {
     [
@@ -152,12 +176,18 @@ fn moved(state: Journal, verdict: journal.Verdict) -> List<Text> {
 }
 
 fn reverted(state: Journal, reason: journal.Reason) -> List<Text> {
+  claim not says_cancel(result)
+  claim says_restored(result)
+    == zone.differences(state.stages.original, state.memory.published).is_empty()
+
   var lines: List<Text> = [
     match reason {
       :asked => "The move was reverted, as you asked."
       :new_host_failed(failure) => "The move was reverted, because the new host failed: {failure}."
     },
   ]
+
+  prove lines[0][4] == 'm' and not is_go_ahead(lines[0])
 
   edits = changes(state.stages.original, state.memory.published)
   if edits.is_empty() { lines.push("Every record is exactly as it was.") }
@@ -171,8 +201,28 @@ fn reverted(state: Journal, reason: journal.Reason) -> List<Text> {
 
 // Says what has moved, and whether the old host can be canceled.
 pub fn summary(state: Journal) -> List<Text> {
+  claim says_cancel(result) == (state.course is :moved(verdict) and verdict.needs.is_empty())
+
+  // The owner is never told to cancel while an earlier record could be remembered.
+  claim if says_cancel(result) {
+    state.course is :moved(verdict)
+      and verdict.at >= state.memory.forgotten_at
+      and state.pending is none
+  }
+
+  claim if says_restored(result) {
+    every key: Key {
+      state.memory.published.records.get(key) == state.stages.original.records.get(key)
+    }
+  }
+
   if state.course is :moved(verdict) { return moved(state, verdict) }
   if state.course is :reverted(reason) { return reverted(state, reason) }
+  unfinished(state)
+}
+
+fn unfinished(state: Journal) -> List<Text> {
+  claim not says_cancel(result) and not says_restored(result)
 
   var lines: List<Text> = [progress(state)]
   if state.pending is not none {
