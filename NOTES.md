@@ -31,6 +31,8 @@
 ## Other rules
 - Only the listed names move. An alias of one that isn't listed gets a copy of that name's records,
   so it stays at the old host, and keeps it needed.
+- An outside name that leads to the old host keeps it needed, if a CNAME, MX, NS, SRV, HTTPS, SVCB,
+  ALIAS, ANAME or DNAME record points at it.
 - A mail server that's known by a moving name gets the name `mail-stays`, with a number if that's taken.
 - A move is refused if a listed name has no address of its own, or one that isn't the old host's, or
   if a mail server's outside name is an alias of the site.

@@ -20,9 +20,8 @@ pub data Survey {
 
 // Returns the names outside the zone that its records point at.
 fn outside_names(records: Zone) -> List<Text> {
-  pointers = records.records.values().filter(record => record.is_pointer())
-  targets = pointers.flat_map(record => record.values.map(zone.target_of))
-  Set.of(targets.filter(name => not name.is_empty() and records.is_outside(name))).keys()
+  targets = records.records.values().flat_map(record => record.targets())
+  Set.of(targets.filter(name => records.is_outside(name))).keys()
 }
 
 // Asks about every name that moves or has changed since `original`, and about mail.

@@ -123,6 +123,23 @@ test "mail on the old host stays there, and the old host is still needed" with s
   })
 }
 
+test "a record that names the old host, and not its address, keeps it needed" with scenarios {
+  line = each(
+    "blog CNAME 60 web.oldhost.example.",
+    "_sip._tcp SRV 60 0 5 5060 web.oldhost.example.",
+    "@ HTTPS 60 0 web.oldhost.example.",
+    "@ HTTPS 60 1 Web.OldHost.example. alpn=h2",
+    "_api SVCB 60 1 web.oldhost.example. port=8443",
+    "blog ALIAS 60 web.oldhost.example.",
+  )
+  Peers.outside = [record_of("web.oldhost.example. A 60 OLD")]
+  with_shop(brief_shop + [line], brief_plan, () => {
+    result = run_checked("move")
+    expect result.exit_code == 4
+      and result.stdout.contains("  web.oldhost.example still leads to it.")
+  })
+}
+
 // Shorter times than a real shop's keep these tests quick.
 const quick_shop: List<Text> = ["@ A 1800 OLD", "www CNAME 1800 @", "@ MX 60 10 mx.post.example."]
 

@@ -44,8 +44,17 @@ pub fn Record.key(self) -> Key { Key { name: plain_name(@name), kind: @kind.uppe
 
 pub fn Record.plain_values(self) -> List<Text> { plain_values(@key().kind, @values) }
 
-// Whether each of its values ends with the name of a server.
-pub fn Record.is_pointer(self) -> Bool { @key().kind is "CNAME" | "MX" | "NS" | "SRV" }
+// Returns the names of the servers that it points at.
+pub fn Record.targets(self) -> List<Text> {
+  names: List<Text> = match @key().kind {
+    "CNAME" | "MX" | "NS" | "SRV" | "ALIAS" | "ANAME" | "DNAME" => @values.map(target_of)
+    // The name comes after the priority, and before any parameters (RFC 9460).
+    "HTTPS" | "SVCB" => @values.map(value => plain_name(value.words().get(1) else ""))
+    else => []
+  }
+
+  names.filter(name => not name.is_empty())
+}
 
 pub fn Zone.put(edit self, take record: Record) {
   key = record.key()
