@@ -65,6 +65,10 @@ fn store(host: web.Client, name: Str, contents: [u8], replacing: Text?) {
 }
 
 fn check_page(host: web.Client, name: Str, digest: Str) {
+  claim if succeeds {
+    any fetch_listed(_, asked) returned served { asked == name and digest_of(served) == digest }
+  }
+
   contents = fetch_listed(host, name)
   if digest_of(contents) != digest { fail error.other("it isn't the page that was copied") }
 }
@@ -86,6 +90,18 @@ fn keep_replaced(name: Str, contents: [u8]) {
 
 // Returns the page's digest.
 fn copy_page(old_host: web.Client, new_host: web.Client, name: Str) -> Text {
+  // A page is only overwritten once it's been saved, and what's stored is always read back.
+  claim before store(_, _, _, replacing) {
+    if replacing is some(expected) {
+      any keep_replaced(_, kept) returned _ { digest_of(kept) == expected }
+    }
+  }
+
+  claim if succeeds {
+    store never called
+      or any check_page(_, checked, expected) returned _ { checked == name and expected == result }
+  }
+
   contents = at_old_host(name, () => fetch_listed(old_host, name))
   existing = at_new_host(name, () => fetch(new_host, name))
   digest = digest_of(contents)
@@ -135,6 +151,11 @@ pub data Sweep {
 type Swept = unchanged | carried(digest: Text) | clash
 
 fn sweep_page(old_host: web.Client, new_host: web.Client, name: Str, copied: Digests) -> Swept {
+  // The only page that's ever overwritten is the one that was copied, so no new order is lost.
+  claim before store(_, stored, _, replacing) {
+    stored == name and (replacing is none or replacing == copied.get(name))
+  }
+
   contents = at_old_host(name, () => fetch_listed(old_host, name))
   digest = digest_of(contents)
   if copied.get(name) == digest { return :unchanged }
@@ -160,6 +181,13 @@ pub fn sweep(old_host: web.Client, new_host: web.Client, copied: Digests) -> Swe
   results = tasks.map(names, max_tasks: pages_at_once, name => {
     sweep_page(old_host, new_host, name, copied)
   })
+
+  gather(names, results)
+}
+
+fn gather(names: [Text], results: [Swept]) -> Sweep {
+  require names.size == results.size
+  claim every at, swept in results { swept is not :clash or result.clashes.has(names[at]) }
 
   var found = Sweep {}
   for at, swept in results {
