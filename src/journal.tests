@@ -130,6 +130,9 @@ fn Story.meddle(edit self, meddling: Meddling) {
 
 // Does what a round of the worker does with the zone, and checks the rules against the model.
 fn Story.round(edit self, delivery: Delivery) {
+  // The command may be stopped between any two rounds.
+  expect json.decode_saved<Journal>(json.encode(@journal)) == @journal
+
   @journal.observe(@snapshot(), 0s)
   if @journal.pending is not none {
     @version += 1
@@ -173,7 +176,7 @@ test "the rules hold whatever is lost, and whatever the owner edits on the way" 
   var story = Story {
     journal: Journal(goal, steps, start),
     live: original,
-    model: Internet { records: original.records.values(), now: start },
+    model: Internet { records: original.records.values(), now: start + 999_999us },
   }
 
   // A round comes after the pause that it names, or else as soon as the journal's wait is over.
