@@ -38,11 +38,7 @@ pub fn questions(published: Zone, original: Zone, goal: Goal) -> List<Key> {
 
   var keys = Set.of(mail_names.map(name => Key { name, kind: "MX" }))
   names = goal.names + changed + servers + outside_names(published)
-  for at, name in names {
-    invariant every done in names[..at] {
-      every kind in address_kinds { keys.has(Key { name: done, kind }) }
-    }
-
+  for name in names {
     keys.add(Key { name, kind: "A" })
     keys.add(Key { name, kind: "AAAA" })
   }

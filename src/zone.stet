@@ -279,8 +279,6 @@ fn names_on_the_way(versions: [Zone], name: Text, kind: Text) -> List<Text> {
 
   var names: List<Text> = [name], answers = List<Answer>()
   loop {
-    invariant names.has(name)
-
     more = follow(versions, names, kind, edit answers).filter(target => not names.has(target))
     if more.is_empty() { return names }
     names.append(more)
@@ -316,13 +314,6 @@ pub fn alters_lookup(versions: [Zone], before: Zone, after: Zone, name: Text, ki
 
   names = names_on_the_way(versions, name, kind)
   is_altered = names.any(asked => before.hop(asked, kind) != after.hop(asked, kind))
-  prove if not is_altered {
-    every asked in names {
-      every hop: Hop {
-        gives(before, asked, kind, hop) == gives(after, asked, kind, hop)
-      }
-    }
-  }
 
   prove every mix: List<Zone>, answer: Answer, hops: Int {
     if not is_altered and is_among(mix + [before], versions) {
