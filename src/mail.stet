@@ -1,5 +1,6 @@
 // Where a domain's mail goes, and whether a change of records could send it anywhere else.
-import ./zone { Answer, Key, Zone, can_get }
+import ./zone { Answer, Key, Zone }
+import ./mixes
 
 // A server that a sender may try. It's known by its addresses, since its name may change.
 data Server { preference: Text, ipv4: Answer, ipv6: Answer }
@@ -33,8 +34,8 @@ pub spec fn is_tried(name: Text, values: [Text], value: Text) -> Bool {
 pub spec fn is_same_server(versions: [Zone], first: Text, second: Text) -> Bool {
   first.cut(' ').0 == second.cut(' ').0 and every kind in zone.address_kinds {
     every one: Answer, other: Answer {
-      if can_get(versions, zone.target_of(first), kind, one)
-          and can_get(versions, zone.target_of(second), kind, other) {
+      if mixes.can_get(versions, zone.target_of(first), kind, one)
+          and mixes.can_get(versions, zone.target_of(second), kind, other) {
         one == other
       }
     }
@@ -44,7 +45,7 @@ pub spec fn is_same_server(versions: [Zone], first: Text, second: Text) -> Bool 
 // Whether any two senders try the same servers, whatever mix of these versions each remembers.
 pub spec fn senders_agree(versions: [Zone], name: Text) -> Bool {
   every one: Answer, other: Answer {
-    if can_get(versions, name, "MX", one) and can_get(versions, name, "MX", other) {
+    if mixes.can_get(versions, name, "MX", one) and mixes.can_get(versions, name, "MX", other) {
       is_covered_by(versions, name, one, other)
     }
   }
@@ -75,8 +76,8 @@ fn exchangers(name: Text, values: [Text]) -> List<Text> {
 // Whether an MX value leads to this server, whichever versions are remembered.
 spec fn leads_to(versions: [Zone], value: Text, server: Server) -> Bool {
   server.preference == value.cut(' ').0 and every answer: Answer {
-    can_get(versions, zone.target_of(value), "A", answer) == (answer == server.ipv4)
-      and can_get(versions, zone.target_of(value), "AAAA", answer) == (answer == server.ipv6)
+    mixes.can_get(versions, zone.target_of(value), "A", answer) == (answer == server.ipv4)
+      and mixes.can_get(versions, zone.target_of(value), "AAAA", answer) == (answer == server.ipv6)
   }
 }
 
@@ -85,8 +86,8 @@ fn server_of(versions: [Zone], value: Text) -> Server? {
   claim if result is some(server) { leads_to(versions, value, server) }
 
   name = zone.target_of(value)
-  [ipv4] = zone.possible_answers(versions, name, "A") else return none
-  [ipv6] = zone.possible_answers(versions, name, "AAAA") else return none
+  [ipv4] = mixes.possible_answers(versions, name, "A") else return none
+  [ipv6] = mixes.possible_answers(versions, name, "AAAA") else return none
   Server { preference: value.cut(' ').0, ipv4, ipv6 }
 }
 
@@ -137,7 +138,7 @@ proof fn same_route_same_servers(versions: [Zone], name: Text, one: Answer, othe
 fn has_one_route(versions: [Zone], name: Text) -> Bool {
   claim if result { senders_agree(versions, name) }
 
-  answers = zone.possible_answers(versions, name, "MX")
+  answers = mixes.possible_answers(versions, name, "MX")
   routes = answers.map(answer => route_of(versions, name, answer))
   is_one = routes.all(route => route is not none and route == routes[0])
   prove every one: Answer, other: Answer {
@@ -187,8 +188,8 @@ pub fn diverted_name(before: Zone, after: Zone, listed: [Text]) -> Text? {
 
 // Whether a change makes no difference to any sender, whichever of these versions it remembers.
 pub spec fn senders_see_no_change(versions: [Zone], before: Zone, after: Zone, name: Text) -> Bool {
-  zone.looks_the_same(versions, before, after, name, "MX") and every answer: Answer, value: Text {
-    if can_get(versions, name, "MX", answer)
+  mixes.looks_the_same(versions, before, after, name, "MX") and every answer: Answer, value: Text {
+    if mixes.can_get(versions, name, "MX", answer)
         and answer is :values(values)
         and is_tried(name, values, value) {
       server_looks_the_same(versions, before, after, value)
@@ -203,24 +204,24 @@ pub spec fn server_looks_the_same(
   value: Text,
 ) -> Bool {
   opaque
-  zone.looks_the_same(versions, before, after, zone.target_of(value), "A")
-    and zone.looks_the_same(versions, before, after, zone.target_of(value), "AAAA")
+  mixes.looks_the_same(versions, before, after, zone.target_of(value), "A")
+    and mixes.looks_the_same(versions, before, after, zone.target_of(value), "AAAA")
 }
 
 fn alters_server(versions: [Zone], before: Zone, after: Zone, value: Text) -> Bool {
   claim if not result { server_looks_the_same(versions, before, after, value) }
 
   server = zone.target_of(value)
-  zone.alters_lookup(versions, before, after, server, "A")
-    or zone.alters_lookup(versions, before, after, server, "AAAA")
+  mixes.alters_lookup(versions, before, after, server, "A")
+    or mixes.alters_lookup(versions, before, after, server, "AAAA")
 }
 
 fn alters_route(versions: [Zone], before: Zone, after: Zone, name: Text) -> Bool {
   claim if not result { senders_see_no_change(versions, before, after, name) }
 
-  if zone.alters_lookup(versions, before, after, name, "MX") { return true }
+  if mixes.alters_lookup(versions, before, after, name, "MX") { return true }
 
-  answers = zone.possible_answers(versions, name, "MX")
+  answers = mixes.possible_answers(versions, name, "MX")
   for at, answer in answers {
     invariant every done in answers[..at] {
       every value: Text {

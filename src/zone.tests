@@ -1,4 +1,5 @@
 import ./samples { old_address, new_address, zone_of }
+import ./mixes
 
 test "a lookup follows aliases, however they're spelled" {
   shop = zone_of(["@ A 60 OLD", "WWW CNAME 60 Shop.Example.", "m CNAME 60 www"])
@@ -27,13 +28,13 @@ test "a lookup can leave the zone, or never end" {
   expect shop.answer("www.shop.example", "A") == :outside("myshop.example")
   expect shop.answer("x.lab.shop.example", "A") == :outside("x.lab.shop.example")
   expect shop.answer("a.shop.example", "A") == :endless
-  expect possible_answers([shop], "a.shop.example", "A") == [:endless]
+  expect mixes.possible_answers([shop], "a.shop.example", "A") == [:endless]
 }
 
 test "an old alias and a new address give an answer that neither version does" {
   before = zone_of(["@ A 60 OLD", "mail CNAME 60 @"])
   after = zone_of(["@ A 60 NEW", "mail A 60 OLD"])
-  expect possible_answers([before, after], "mail.shop.example", "A")
+  expect mixes.possible_answers([before, after], "mail.shop.example", "A")
     == [:values([old_address]), :values([new_address])]
 }
 
