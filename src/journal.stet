@@ -271,13 +271,12 @@ pub spec fn Journal.waits_out(
   live: Zone,
   since: Moment,
 ) -> Bool {
-  until = @memory.forgotten_at
-  memory.outlasts_records(before, live, since, until)
+  memory.outlasts_records(before, live, since, @memory.forgotten_at)
     and if sent is some(change) {
-      memory.is_waited_for(before, change.zone, since, until)
-        and memory.is_waited_for(change.zone, live, since, until)
+      @memory.allows_for(before, change.zone, since)
+        and @memory.allows_for(change.zone, live, since)
     } else {
-      memory.is_waited_for(before, live, since, until)
+      @memory.allows_for(before, live, since)
     }
 }
 

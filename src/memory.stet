@@ -80,20 +80,20 @@ pub spec fn is_waited_for(before: Zone, after: Zone, since: Moment, until: Momen
     }
 }
 
+// Whether the wait covers all that `before` said, and that version is kept for as long.
+pub spec fn Memory.allows_for(self, before: Zone, after: Zone, since: Moment) -> Bool {
+  is_waited_for(before, after, since, @forgotten_at)
+    and ((every key: Key { before.records.get(key) == after.records.get(key) })
+      or any kept in @replaced {
+        identical(kept.zone, before) and is_waited_for(before, after, since, kept.until)
+      })
+}
+
 // Notes that `live` is what's published. Nothing else has been handed out after `since`.
 pub fn Memory.observe(edit self, live: Zone, since: Moment) {
   claim identical(@published, live)
-  claim is_waited_for(old @published, live, since, @forgotten_at)
-
-  // A version that's replaced is kept until all that it said has been forgotten.
-  claim if identical(@replaced, old @replaced) {
-    every key: Key { live.records.get(key) == (old @published).records.get(key) }
-  } else {
-    @replaced.last() is some(version)
-      and identical(@replaced, old @replaced + [version])
-      and identical(version.zone, old @published)
-      and is_waited_for(version.zone, live, since, version.until)
-  }
+  claim @allows_for(old @published, live, since)
+  claim every version in old @replaced { @keeps(version) }
 
   prove every question: Key {
     if zone.has_same_names(@published, live) and @published.name == live.name {
