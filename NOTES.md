@@ -40,8 +40,8 @@
 - Waits go by the name service's clock, and every lookup service has to answer and agree.
 - The three failed checks needn't be in a row. The count starts again at the switch and in each run.
   Three before the switch revert the move too.
-- A revert sends visitors back at once, but not to an old host that can't list its pages. It then
-  waits before it undoes mail's records, and leaves the new host's pages where they are.
+- A revert sends visitors back at once, unless that could divert mail or the old host can't list its
+  pages. It then waits before it undoes mail's records, and leaves the new host's pages where they are.
 - If a change was never confirmed, and someone has since edited one of its records, `move` makes the
   change again and a revert undoes it.
 - `move` finishes a revert that has begun. After a finished one, it begins a new attempt.

@@ -89,25 +89,63 @@ These are stand-in protocols, so a real provider needs an adapter. demo/stand_in
 | Lookup service | `GET /lookup?name=NAME&type=TYPE` | `{"values", "via", "ttl"}`: the values, the names that aliases led to, and the seconds left |
 
 ## What's proved, and what isn't
-**Proved, for every input:**
-- Each record that's seen to change or go is waited for, by its full time plus the margin. A later
-  change never shortens that wait, and the saved state can't hold a verdict from before its end.
-- A switch or a verdict is only chosen once that wait is over, the lookup services agree and the
-  pages are good. Finding out whether they agree, and whether the pages are good, is only tested.
-- The verdict is "can be canceled" only if no address record, outside server or clashing page was
-  found to need the old host. Comparing addresses, finding those servers and pages, and wording
-  the report are only tested.
-- A revert's changes, made in order, give exactly the original records if nobody else edited them.
-  That the command makes them all is only tested.
+The proofs hold for every input. They start from the services' replies once those have been read,
+and assume that the services keep to the protocols above.
 
-**Checked before every change of records:** that mail reaches the same servers from any mix of the
-records before and after it. The check itself is tested, and its moves are compared with a separate
-model of a sender on generated zones.
+**Waiting**
+- Proved: each answer that's seen to change is waited for, by its full time plus the margin, whether
+  it was a name's own record, a wildcard's, or "there's no such record". So is a change whose reply
+  was lost, and `earlier_ttl_seconds`. No later change, run or attempt shortens a wait, and the saved
+  state can't hold a verdict from before its end.
+- Only tested: noticing that a lookup service has a longer time from before the move.
 
-**Only tested:** everything else. Whole moves and reverts run against fakes that track what could
-still be remembered, with kills, power cuts, lost replies, late changes and two runs at once.
-test/run.sh runs the built program, with a site of 2,003 pages.
+**Switching, and the verdict**
+- Proved: either one needs a round that began after the wait was over, and in which the poll of the
+  lookup services raised no objection. Before a switch, that round has copied the pages and checked
+  the new host's addresses. Before a verdict, it has swept up late pages.
+- Proved: a lookup service objects unless it answers every question, with the published values
+  wherever the zone itself has the answer. The questions include each moving name's addresses.
+- Proved: the verdict is "can be canceled" only if no address record, outside server or clashing page
+  was found to need the old host. The report has that line exactly when the saved verdict says so,
+  and `move` exits with 0 exactly when it has ended with such a report.
+- Proved: a copy only overwrites a page that it has saved, and reads back what it stores. A sweep
+  only asks to overwrite the page that was copied.
+- Only tested: that the poll reaches each service and that the copy, the check and the sweep reach
+  each page; comparing addresses; finding outside servers and clashing pages; counting the new
+  site's failures; and the lines that show progress.
+
+**Mail** is checked before every change of records, and a change that fails the check isn't made.
+- Proved: every change gets that check, against the zone that it replaces. The only exception is
+  publishing the same records again, to shut out a change that's in doubt.
+- Proved: if the check passes, any two senders try servers with the same preferences and the same
+  IPv4 and IPv6 addresses, whatever mix of the records before and after the change each remembers.
+  That's for the zone's own name, each name with an MX record, and `also_gets_mail`. A server outside
+  the zone is compared by its name.
+- Proved: every version that's seen to be replaced is kept until it's been forgotten. While there's
+  one, a change passes only if it makes no difference to a sender that remembers any of them.
+- Only tested: that the check lets a safe move through; noticing an outside server that's an alias
+  of the site; and one step of a lookup (`Zone.hop`, with delegations and the spelling of names and
+  values), which the check shares with its claims. The tests compare it with two separate models.
+
+**Reverting**
+- Proved: when the journal says that a revert is over, each record that nobody else edited is exactly
+  as it was, with its time and its spelling, and each one that the move added is gone. That holds
+  through lost replies and edits to other records. It's proved of each of the journal's steps, and
+  that they add up across runs relies on the journal reading back as it was saved, which is tested.
+- Proved: the report only says "Every record is exactly as it was" if that's so of the zone that was
+  last seen. The saved original records are never replaced until a revert is over.
+- Only tested: that a revert gets to its end. It's proved to choose a step back whenever its wait is
+  over, no change is in doubt and the lookup services agree, but the check on mail can refuse that step.
+
+**Stopping:** it's proved that a change is saved before it's sent, and that the lock is taken before
+the journal is saved. That a later run then finishes the job is only tested.
+
+**The tests** cover everything else. Whole moves and reverts run against fakes that track what could
+still be remembered and where each name's mail could go, with generated zones, kills, power cuts,
+lost replies, late changes and two runs at once. The journal also runs through generated stories in
+which the owner edits records. test/run.sh runs the built program, with a site of 2,003 pages.
 
 **Not covered:** a computer that keeps a record past its time, unless it's one of the lookup
-services; databases and programs behind the pages; certificates; and the SPF record for mail that
-the site sends.
+services; records that were replaced before the move, which are waited for but can't be checked for
+mail; the times of records in a delegated zone, or hidden by a new delegation; databases and programs
+behind the pages; certificates; and the SPF record for mail that the site sends.
