@@ -89,8 +89,8 @@ These are stand-in protocols, so a real provider needs an adapter. demo/stand_in
 | Lookup service | `GET /lookup?name=NAME&type=TYPE` | `{"values", "via", "ttl"}`: the values, the names that aliases led to, and the seconds left |
 
 ## What's proved, and what isn't
-The proofs hold for every input. They start from the services' replies once those have been read,
-and assume that the services keep to the protocols above.
+The proofs hold for every input. They begin once a service's reply has been read, and end at the call
+that sends a request or prints a line. They assume that the services keep to the protocols above.
 
 **Waiting**
 - Proved: each answer that's seen to change is waited for, by its full time plus the margin, whether
@@ -104,7 +104,8 @@ and assume that the services keep to the protocols above.
   lookup services raised no objection. Before a switch, that round has copied the pages and checked
   the new host's addresses. Before a verdict, it has swept up late pages.
 - Proved: a lookup service objects unless it answers every question, with the published values
-  wherever the zone itself has the answer. The questions include each moving name's addresses.
+  wherever the zone itself has the answer. The questions include each moving name's addresses,
+  unless its aliases go round in a circle.
 - Proved: the verdict is "can be canceled" only if no address record, outside server or clashing page
   was found to need the old host. The report has that line exactly when the saved verdict says so,
   and `move` exits with 0 exactly when it has ended with such a report.

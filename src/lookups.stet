@@ -80,7 +80,7 @@ fn ask_one(service: web.Client, published: Zone, asked: [Key]) -> Survey {
   // A service only has no objection if it answered every question, and each answer was current.
   claim if result.objections.is_empty() {
     look_up never failed
-      and look_up.calls.size == asked.size
+      and (every each in asked { look_up(question: each) returned _ })
       and every look_up(_, question) returned reply { is_current(published, question, reply) }
   }
 

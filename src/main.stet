@@ -166,6 +166,8 @@ fn show_status() -> Exit {
 }
 
 fn run(command: Command) -> Exit {
+  claim if command is :move { move_site called }
+
   with Http = client.new_pool(quiet: true) {
     match command {
       :plan => preview()

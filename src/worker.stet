@@ -216,8 +216,12 @@ spec fn lookups_confirmed(live: Snapshot) -> Bool {
 // Returns how long to wait before the next round.
 fn Worker.round(edit self) -> Duration {
   // The evidence for a step is what this round found, and is gathered after its time was read.
-  claim before lookups.poll(services, _, _) {
-    Worker.read_zone returned _ and identical(services, (old self).plan.lookups)
+  claim before lookups.poll(services, published, questions) {
+    Worker.read_zone returned _
+      and identical(services, (old self).plan.lookups)
+      and any lookups.questions(about, _, goal) returned keys {
+        identical(about, published) and goal == (old self).journal.goal and keys == questions
+      }
   }
 
   claim before Journal.next_step(_, now, _, evidence) {
