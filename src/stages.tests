@@ -27,6 +27,13 @@ test "a mail server known by a moving name gets a name of its own, before it's u
   ])
 }
 
+test "an MX value with a tab in it is held like any other" {
+  var original = zone_of(["@ A 900 OLD"])
+  original.put(Record { name: domain, kind: "MX", ttl: 900, values: ["10\t{domain}"] })
+  expect prepare(original, goal_of(["@"]), 300).settled.get(domain, "MX")?.values
+    == ["10 mail-stays.{domain}"]
+}
+
 test "an alias that isn't moving keeps its name and its server" {
   stages = stages_of(["@ A 900 OLD", "www CNAME 900 @", "@ MX 60 10 mail", "mail CNAME 60 www"])
   expect stages.settled == zone_of([
