@@ -119,6 +119,45 @@ test "any zone's mail can be held, and only the listed names move" (
   }
 }
 
+data Spelling { gap: Gap, is_padded: Bool, is_in_capitals: Bool, has_final_dot: Bool }
+
+table Gap | text: Str {
+  space   | " "
+  spaces  | "   "
+  tab     | "\t"
+  both    | "\t "
+}
+
+fn Spelling.of(self, value: Str) -> Text {
+  var spelled = value.trim_suffix(".").words().list().join(@gap.text)
+  if @is_in_capitals { spelled = spelled.upper_ascii() }
+  if @has_final_dot { spelled += "." }
+  if @is_padded { "{@gap.text}{spelled}{@gap.text}" } else { spelled }
+}
+
+// Returns what each stage of a move means, or none if the move is refused.
+fn meaning_of_move(original: Zone) -> List<Map<Key, List<Text>>>? {
+  steps = prepare(original, goal_of(["@", "www"]), 300) catch _ { return none }
+  Stage.all.map(stage => {
+    Map.of(steps.at(stage).records.values(), record => (record.key(), record.plain_values()))
+  })
+}
+
+test "how a value is spelled makes no difference to any stage" (
+  entries: List<(Name, Entry, u16)>,
+  spelling: Spelling,
+) {
+  tidy = generated_zone(entries)
+  var untidy = copy tidy
+  for key, record in tidy.records {
+    if key.kind is "CNAME" | "MX" {
+      untidy.put(Record { ..record, values: record.values.map(value => spelling.of(value)) })
+    }
+  }
+
+  expect meaning_of_move(untidy) == meaning_of_move(tidy)
+}
+
 // A model of a sender, which shares no logic with the program. Each bit of `choices` says whether
 // one step of a lookup is answered from before a change or after it.
 data Sender { before: Zone, after: Zone, choices: u64 = 0 }
