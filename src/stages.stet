@@ -177,7 +177,7 @@ fn hold_in_place(original: Zone, goal: Goal) -> (Zone, List<Text>) {
         held[server] = name
       }
 
-      values.push("{value.trim().cut(' ').0} {held[server]}")
+      values.push("{value.words().first() else ""} {held[server]}")
     }
 
     records.put(Record { ..exchange, values })
