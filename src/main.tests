@@ -140,6 +140,15 @@ test "a record that names the old host, and not its address, keeps it needed" wi
   })
 }
 
+test "a mailbox that's found by an SRV record stays at the old host, and keeps it needed"
+    with scenarios {
+  with_shop(brief_shop + ["_imaps._tcp SRV 900 0 1 993 shop.example."], brief_plan, () => {
+    expect run_checked("move").exit_code == 4
+    expect Peers.records.has(record_of("_imaps._tcp SRV 900 0 1 993 mail-stays.shop.example"))
+    expect Peers.records.has(record_of("mail-stays A 1000 OLD"))
+  })
+}
+
 // Shorter times than a real shop's keep these tests quick.
 const quick_shop: List<Text> = ["@ A 1800 OLD", "www CNAME 1800 @", "@ MX 60 10 mx.post.example."]
 
