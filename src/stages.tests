@@ -119,6 +119,59 @@ test "any zone's mail can be held, and only the listed names move" (
   }
 }
 
+// The kinds of record that name a server, with what comes before and after the name.
+table Pointer | kind: Str | before: Str | after: Str {
+  service     | "SRV"     | "0 1 993 "  | ""
+  name_server | "NS"      | ""          | ""
+  https       | "HTTPS"   | "1 "        | " alpn=h2"
+  binding     | "SVCB"    | "0 "        | ""
+  alias       | "ALIAS"   | ""          | ""
+  aname       | "ANAME"   | ""          | ""
+}
+
+type FewEntries = List<(Name, Entry, u16)> where it.size <= 5
+
+test "a record of any kind that isn't the site's keeps leading to the same addresses" (
+  entries: FewEntries,
+  pointer: Pointer,
+  target: Name,
+  is_at_top: Bool,
+) {
+  var original = generated_zone(entries)
+  goal = goal_of(["@", "www"])
+  _ = prepare(original, goal, 300) catch _ { return }
+
+  (name, server) =
+    (samples.full_name(if is_at_top { "@" } else { "x" }), samples.full_name(target.text))
+  value = "{pointer.before}{server}{pointer.after}"
+  original.put(Record { name, kind: pointer.kind, ttl: 900, values: [value] })
+  steps = prepare(original, goal, 300) catch _ {
+    // The name service looks these up itself, so they can't be held.
+    expect pointer is :alias | :aname and goal.moves(original, server)
+    return
+  }
+
+  for stage in Stage.all {
+    for key, record in steps.at(stage).records {
+      if key.kind != pointer.kind { continue }
+
+      // These say where the site itself is.
+      if pointer is :https | :binding and goal.names.has(key.name) {
+        expect record.values == [value]
+        continue
+      }
+
+      expect record.values[0].starts_with(pointer.before)
+        and record.values[0].ends_with(pointer.after)
+      held = record.values[0].trim_prefix(pointer.before).trim_suffix(pointer.after)
+      for kind in address_kinds {
+        expect steps.at(stage).answer(zone.plain_name(held), kind)
+          == original.answer(zone.plain_name(server), kind)
+      }
+    }
+  }
+}
+
 data Spelling { gap: Gap, is_padded: Bool, is_in_capitals: Bool, has_final_dot: Bool }
 
 table Gap | text: Str {
