@@ -33,9 +33,10 @@
   so it stays at the old host, and keeps it needed.
 - An outside name that leads to the old host keeps it needed, if a CNAME, MX, NS, SRV, HTTPS, SVCB,
   ALIAS, ANAME or DNAME record points at it.
-- A mail server that's known by a moving name gets the name `mail-stays`, with a number if that's taken.
+- A server that's known by a moving name gets the name `mail-stays`, with a number if that's taken.
+  That's for MX, SRV and NS records, and for the HTTPS and SVCB records of names that aren't listed.
 - A move is refused if a listed name has no address of its own, or one that isn't the old host's, or
-  if a mail server's outside name is an alias of the site.
+  if a mail server's outside name is an alias of the site, or an ALIAS or ANAME record points at it.
 - The site loses its IPv6 address if the new host has none.
 - Waits go by the name service's clock, and every lookup service has to answer and agree.
 - The three failed checks needn't be in a row. The count starts again at the switch and in each run.

@@ -36,6 +36,8 @@ pub fn obstacle(found: Obstacle) -> Text {
     :not_at_old_host(name, address) =>
       "{name} leads to {address}, which the plan doesn't list for the old host"
     :outside_alias(server) => "the mail server {server} is an alias of the site, so point its MX record at a name that isn't"
+    :flattened(name, kind) =>
+      "the {kind} record of {name} would follow the site, so replace it by a CNAME or an address"
     :edited(name) =>
       "someone has edited the records of {name}, so undo that edit, or revert and start again"
     :mail_diverted(name) => "mail for {name} could reach another server, so give it an MX record that doesn't depend on the site"

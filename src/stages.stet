@@ -78,8 +78,9 @@ pub type Obstacle =
   | no_address(name: Text)
   | not_at_old_host(name: Text, address: Text)
   | mail_diverted(name: Text)
-  | outside_alias(server: Text)  // It's a mail server's name, and leads back to the site.
-  | edited(name: Text)           // Someone else's edit doesn't fit with the move's next step.
+  | outside_alias(server: Text)        // It's a mail server's name, and leads back to the site.
+  | flattened(name: Text, kind: Text)  // The name service fills in its addresses from the site's.
+  | edited(name: Text)                 // Someone else's edit doesn't fit with the move's next step.
 
 fn check_is_at_old_host(original: Zone, goal: Goal, name: Str) {
   if original.source_of(name) != name { fail Obstacle.no_address(name) }
@@ -97,6 +98,15 @@ fn check_is_at_old_host(original: Zone, goal: Goal, name: Str) {
   }
 
   if not has_address { fail Obstacle.no_address(name) }
+}
+
+// The zone doesn't show what such a record answers, so it can be neither held nor waited out.
+fn check_not_flattened(original: Zone, goal: Goal) {
+  for key, record in original.records {
+    if key.kind is "ALIAS" | "ANAME" and record.targets().any(name => goal.moves(original, name)) {
+      fail Obstacle.flattened(key.name, key.kind)
+    }
+  }
 }
 
 const pointing_kinds: List<Text> = ["A", "AAAA", "CNAME"]
@@ -126,7 +136,7 @@ pub fn Goal.moves(self, records: Zone, name: Str) -> Bool { @names.has(records.s
 
 // A name that's only pointed at is in use too, since creating it would change where that leads.
 fn unused_name(original: Zone, taken: [Text]) -> Text {
-  targets = original.records.values().flat_map(record => record.values.map(zone.target_of))
+  targets = original.records.values().flat_map(record => record.targets())
   var name = "mail-stays.{original.name}", number = 1
   while original.has_name(name) or targets.has(name) or taken.has(name) {
     number += 1
@@ -136,10 +146,19 @@ fn unused_name(original: Zone, taken: [Text]) -> Text {
   name
 }
 
-// Gives a mail server that's known by a moving name another one.
+// Gives a server that's known by a moving name another one.
 fn hold_server(edit records: Zone, server: Str, name: Str, ttl: Ttl) {
   for record in look_alike(records, server, name, ttl) {
     if pointing_kinds.has(record.key().kind) { records.put(record) }
+  }
+}
+
+// Whether the servers that this record names aren't the site, and so have to stay where they are.
+fn Goal.leaves_behind(self, key: Key) -> Bool {
+  match key.kind {
+    "MX" | "SRV" | "NS" => true
+    "HTTPS" | "SVCB" => not @names.has(key.name)
+    else => false
   }
 }
 
@@ -162,32 +181,30 @@ fn hold_in_place(original: Zone, goal: Goal) -> (Zone, List<Text>) {
     records.put(Record { name: end, kind: "MX", ttl, values: ["0 {end}"] })
   }
 
-  for exchange in records.records.values().filter(record => record.key().kind == "MX") {
-    var values = List<Text>()
-    for value in exchange.values {
-      server = zone.target_of(value)
-      if not goal.moves(original, server) {
-        values.push(value)
-        continue
-      }
-
-      if not held.has(server) {
-        name = unused_name(original, held.values())
-        hold_server(edit records, server, name, exchange.ttl)
-        held[server] = name
-      }
-
-      values.push("{value.words().first() else ""} {held[server]}")
-    }
-
-    records.put(Record { ..exchange, values })
-  }
-
-  // This comes last, so that the MX records that it copies are the new ones.
   for key, _ in original.records {
     if key.kind != "CNAME" or goal.names.has(key.name) { continue }
     target = original.alias_target(key.name) else continue
     if goal.moves(original, target) { unalias(edit records, key.name) }
+  }
+
+  // This comes last, so that it covers the records that an alias was replaced by.
+  for pointer in records.records.values().filter(record => goal.leaves_behind(record.key())) {
+    var values = List<Text>()
+    for value in pointer.values {
+      if pointer.target_in(value) is some(server) and goal.moves(original, server) {
+        if not held.has(server) {
+          name = unused_name(original, held.values())
+          hold_server(edit records, server, name, pointer.ttl)
+          held[server] = name
+        }
+
+        values.push(pointer.retarget(value, held[server]))
+      } else {
+        values.push(value)
+      }
+    }
+
+    records.put(Record { ..pointer, values })
   }
 
   (records, held.values())
@@ -236,6 +253,7 @@ pub fn prepare(original: Zone, goal: Goal, short_ttl: Ttl) -> Stages {
   claim if succeeds { result.original == original }
 
   for name in goal.names { check_is_at_old_host(original, goal, name) }
+  check_not_flattened(original, goal)
 
   (held, new_names) = hold_in_place(original, goal)
   settled = point_at_new_host(held, goal)

@@ -44,16 +44,31 @@ pub fn Record.key(self) -> Key { Key { name: plain_name(@name), kind: @kind.uppe
 
 pub fn Record.plain_values(self) -> List<Text> { plain_values(@key().kind, @values) }
 
-// Returns the names of the servers that it points at.
-pub fn Record.targets(self) -> List<Text> {
-  names: List<Text> = match @key().kind {
-    "CNAME" | "MX" | "NS" | "SRV" | "ALIAS" | "ANAME" | "DNAME" => @values.map(target_of)
+// Returns which word of a value is a server's name, if this kind of record has one.
+fn target_position(kind: Str, word_count: Size) -> Int? {
+  match kind {
+    "CNAME" | "MX" | "NS" | "SRV" | "ALIAS" | "ANAME" | "DNAME" => word_count - 1
     // The name comes after the priority, and before any parameters (RFC 9460).
-    "HTTPS" | "SVCB" => @values.map(value => plain_name(value.words().get(1) else ""))
-    else => []
+    "HTTPS" | "SVCB" => 1
+    else => none
   }
+}
 
-  names.filter(name => not name.is_empty())
+// Returns the name of the server that one of its values points at.
+pub fn Record.target_in(self, value: Str) -> Text? {
+  words = value.words().list()
+  name = plain_name(try words.get(try target_position(@key().kind, words.size)))
+  if name.is_empty() { none } else { name }
+}
+
+pub fn Record.targets(self) -> List<Text> { @values.filter_map(value => @target_in(value)) }
+
+// Returns one of its values, pointed at another server.
+pub fn Record.retarget(self, value: Str, server: Str) -> Text {
+  var words = value.words().map(word => Text(word))
+  at = target_position(@key().kind, words.size) else panic("only a value with a target is passed")
+  words[at] = server
+  words.join(" ")
 }
 
 pub fn Zone.put(edit self, take record: Record) {
