@@ -378,6 +378,24 @@ fn edit_record(line: Str) {
   Peers.publish(Peers.records.filter(each => each.key() != record.key()) + [record])
 }
 
+test "an alias with a signature beside it doesn't keep visitors at a failing host" with scenarios {
+  with_shop(quick_shop, story: () => {
+    process = move_until_switched()
+    edit_record("x CNAME 60 other.example.")
+    edit_record("x RRSIG 60 signature")
+    set_peer("new", :down)
+    expect finish(process).exit_code == 1 and not Peers.is_switched()
+  })
+}
+
+test "an alias that shared its name from the start isn't blamed on an edit" with scenarios {
+  with_shop(quick_shop + ["www TXT 60 hello"], story: () => {
+    refusal = run_checked(each("plan", "move"))
+    expect refusal.exit_code == 2
+      and refusal.stderr.contains("www.shop.example has other records beside its CNAME")
+  })
+}
+
 test "a revert waits while a remembered MX record would carry mail along with the site"
     with scenarios {
   with_shop(quick_shop, story: () => {
