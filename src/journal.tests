@@ -82,6 +82,31 @@ test "someone else's edit stops a switch that would divert mail, or leave a name
   expect journal.pending is none
 }
 
+table Kind  | line: Str {
+  address   | "A 60 203.0.113.9"
+  alias     | "CNAME 60 other.example."
+  exchanger | "MX 60 10 mx.post.example."
+  note      | "TXT 60 hello"
+  signature | "RRSIG 60 signature"
+}
+
+test "no records at an unrelated name can stop a move or its revert" (
+  kinds: List<Kind>,
+  steps_before_edit: u8,
+) {
+  var journal = new_journal()
+  _ = journal.run(start, steps_before_edit % 5)
+  var live = copy journal.memory.published
+  for kind in kinds { live.put(record_of("x {kind.line}")) }
+  journal.observe(Snapshot { zone: live, version: 9, time: start + 24h }, 0s)
+
+  _ = journal.run(start + 48h, 6 - steps_before_edit % 5)
+  expect journal.course is :moved(_)
+  journal.begin_revert(:asked)
+  _ = journal.run(start + 72h, 4)
+  expect journal.course is :reverted(_)
+}
+
 test "a journal that was saved before it kept replaced versions is still read" {
   saved = json.encode(new_journal())
   earlier = saved.replace(`"replaced":[],`, "").replace(`"partly_reached":"original",`, "")
