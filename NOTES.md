@@ -37,6 +37,8 @@
   That's for MX, SRV and NS records, and for the HTTPS and SVCB records of names that aren't listed.
 - A move is refused if a listed name has no address of its own, or one that isn't the old host's, or
   if a mail server's outside name is an alias of the site, or an ALIAS or ANAME record points at it.
+- A move is refused if any name has other records beside its CNAME. If that comes from a later edit,
+  it only stops a change to that name.
 - The site loses its IPv6 address if the new host has none.
 - Waits go by the name service's clock, and every lookup service has to answer and agree.
 - The three failed checks needn't be in a row. The count starts again at the switch and in each run.

@@ -243,7 +243,11 @@ pub fn Journal.intend(edit self, target: Stage, version: Int) -> Zone {
     fail Obstacle.mail_diverted(name)
   }
 
-  if records.crowded_alias() is some(name) { fail Obstacle.edited(name) }
+  changed = zone.differences(@memory.published, records).map(key => key.name)
+  if records.crowded_aliases().first_where(name => changed.has(name)) is some(name) {
+    fail Obstacle.edited(name)
+  }
+
   if target is :switched and @goal.name_left_behind(records) is some(name) {
     fail Obstacle.edited(name)
   }

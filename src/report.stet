@@ -36,6 +36,7 @@ pub fn obstacle(found: Obstacle) -> Text {
     :not_at_old_host(name, address) =>
       "{name} leads to {address}, which the plan doesn't list for the old host"
     :outside_alias(server) => "the mail server {server} is an alias of the site, so point its MX record at a name that isn't"
+    :crowded_alias(name) => "{name} has other records beside its CNAME, so remove it or them"
     :flattened(name, kind) =>
       "the {kind} record of {name} would follow the site, so replace it by a CNAME or an address"
     :edited(name) =>

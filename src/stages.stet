@@ -77,6 +77,7 @@ pub fn Stages.undo(self, live: Zone, from: Stage, target: Stage) -> Zone {
 pub type Obstacle =
   | no_address(name: Text)
   | not_at_old_host(name: Text, address: Text)
+  | crowded_alias(name: Text)
   | mail_diverted(name: Text)
   | outside_alias(server: Text)        // It's a mail server's name, and leads back to the site.
   | flattened(name: Text, kind: Text)  // The name service fills in its addresses from the site's.
@@ -252,6 +253,7 @@ pub fn Goal.name_left_behind(self, records: Zone) -> Text? {
 pub fn prepare(original: Zone, goal: Goal, short_ttl: Ttl) -> Stages {
   claim if succeeds { result.original == original }
 
+  if original.crowded_aliases().first() is some(name) { fail Obstacle.crowded_alias(name) }
   for name in goal.names { check_is_at_old_host(original, goal, name) }
   check_not_flattened(original, goal)
 

@@ -103,7 +103,7 @@ test "any zone's mail can be held, and only the listed names move" (
     return
   }
 
-  for stage in Stage.all { expect stages.at(stage).crowded_alias() is none }
+  for stage in Stage.all { expect stages.at(stage).crowded_aliases().is_empty() }
   for name in Name.all.map(each => samples.full_name(each.text)) {
     // If this name is free, the move may give it to the mail server.
     if name == "mail-stays.{domain}" and not original.has_name(name) { continue }

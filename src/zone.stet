@@ -149,13 +149,11 @@ pub fn Zone.is_outside(self, name: Str) -> Bool {
   false
 }
 
-// Returns a name that's an alias and also has other records, which DNS doesn't allow.
-pub fn Zone.crowded_alias(self) -> Text? {
-  for key, _ in @records {
-    if key.kind != "CNAME" and @get(key.name, "CNAME") is not none { return key.name }
-  }
-
-  none
+// Returns each name that's an alias and also has other records, which makes its answers uncertain.
+pub fn Zone.crowded_aliases(self) -> List<Text> {
+  @records.keys().filter_map(key => {
+    if key.kind != "CNAME" and @get(key.name, "CNAME") is not none { key.name } else { none }
+  })
 }
 
 // How a lookup ends, once its aliases have been followed.

@@ -38,5 +38,5 @@ test "an old alias and a new address give an answer that neither version does" {
     == [:values([old_address]), :values([new_address])]
 }
 
-expect zone_of(["www CNAME 60 @", "www TXT 60 hello"]).crowded_alias() == "www.shop.example"
-expect zone_of(["www CNAME 60 @", "@ TXT 60 hello"]).crowded_alias() is none
+expect zone_of(["www CNAME 60 @", "www TXT 60 hello"]).crowded_aliases() == ["www.shop.example"]
+expect zone_of(["www CNAME 60 @", "@ TXT 60 hello"]).crowded_aliases().is_empty()
