@@ -321,6 +321,30 @@ test "one bad round is forgiven, but a site that keeps flickering isn't" with sc
   })
 }
 
+// Has the new host fail this many rounds in a row, if the next one is within a minute.
+fn garble_rounds(count: Int) {
+  Peers.new_host.garbles = true
+  wait(1m * count)
+  Peers.new_host.garbles = false
+}
+
+test "the count of failures starts again at the switch, however that's confirmed" with scenarios {
+  (before, is_reply_lost, after) = (2, true, 1)
+  if is_reply_lost { Peers.version_to_hold = 3 }
+  Peers.releases_on_read = true
+  with_shop(quick_shop, story: () => {
+    process = start_command("move")
+    wait(30m + 30s)
+    garble_rounds(before)
+    wait(5m)
+    expect Peers.is_switched()
+    garble_rounds(after)
+    result = finish(process)
+    expect result.stdout.count("failed a check") == before + min(after, 2)
+    expect result.exit_code == if after < 3 { 0 } else { 1 }
+  })
+}
+
 test "a new host that never works gets no visitors, and a second attempt can work" with scenarios {
   Peers.new_host.garbles = true
   with_shop(quick_shop, story: () => {
