@@ -329,7 +329,7 @@ fn garble_rounds(count: Int) {
 }
 
 test "the count of failures starts again at the switch, however that's confirmed" with scenarios {
-  (before, is_reply_lost, after) = (2, true, 1)
+  (before, is_reply_lost, after) = (each(0..3), each(false, true), each(0..4))
   if is_reply_lost { Peers.version_to_hold = 3 }
   Peers.releases_on_read = true
   with_shop(quick_shop, story: () => {
