@@ -23,7 +23,13 @@ const longest_sleep = 15m
 // The failed rounds needn't be in a row, but the count starts again at the switch.
 const failures_to_revert = 3
 
-type Worker { plan: Plan, journal: Journal, failures: Int = 0, last_said: Text = "" }
+type Worker {
+  plan: Plan,
+  journal: Journal,
+  failures: Int = 0,
+  counted_from: Moment? = none,  // the switch that those failures came after
+  last_said: Text = "",
+}
   claim every method {
     @journal.memory.forgotten_at >= old @journal.memory.forgotten_at
       and identical(@journal.stages, old @journal.stages)
@@ -117,7 +123,6 @@ fn Worker.publish(edit self, target: Stage, version: Int) {
   }
 
   @journal.confirm(live, @plan.timing.margin)
-  if target is :switched { @failures = 0 }
   @say(report.progress(@journal))
 }
 
@@ -173,6 +178,8 @@ pub fn begin_revert(given: Plan, edit state: Journal, take reason: Reason) {
 
 // Returns how long to wait before the next round.
 fn Worker.note_failure(edit self, reason: Str) -> Duration {
+  if @counted_from != @journal.switched_at { @failures = 0 }
+  @counted_from = @journal.switched_at
   @failures += 1
   if @failures < failures_to_revert {
     @say("The new host failed a check ({@failures} of {failures_to_revert}): {reason}.")
