@@ -277,6 +277,23 @@ test "a changed plan or a damaged journal is refused" with scenarios {
   })
 }
 
+test "the advice about a changed plan is safe to follow" with scenarios {
+  changes_made = 1
+  with_shop(["@ A 20000 OLD"] + quick_shop[1..], story: () => {
+    process = start_command("move")
+    while Peers.version <= changes_made { wait(20s) }
+    process.signal(:kill)
+    _ = finish(process)
+
+    write_file("plan.json", plan_text(`"also_gets_mail": ["news.shop.example"],`))
+    advice = run_command("move").stderr
+    expect advice.contains("have changed since the move began")
+    if advice.contains("new folder") { scenarios.remove_file("progress/journal.json") }
+    if advice.contains("revert") { expect run_checked("revert").exit_code == 0 }
+    expect run_checked("move").exit_code == 0 and Peers.records.has(record_of("@ A 20000 NEW"))
+  })
+}
+
 // Its values are spelled and ordered oddly, so that tidying them would be noticed.
 const untidy_shop: List<Text> = [
   "@ A 1800 OLD",
