@@ -277,8 +277,8 @@ test "a changed plan or a damaged journal is refused" with scenarios {
   })
 }
 
-test "the advice about a changed plan is safe to follow" with scenarios {
-  changes_made = 1
+test "the advice about a changed plan is safe to follow at any stage" with scenarios {
+  changes_made = each(1..5)
   with_shop(["@ A 20000 OLD"] + quick_shop[1..], story: () => {
     process = start_command("move")
     while Peers.version <= changes_made { wait(20s) }
