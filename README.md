@@ -47,8 +47,9 @@ Give each move a folder of its own, with a plan.json, and run these there.
 The exit code is 0 when it's done, 1 if `move` ended in a revert, 2 if it refused, 3 if it paused and
 should be run again, and 4 if the site has moved but the old host is still needed.
 
-Keep the folder progress/, which has the original records. Don't edit the new host's pages until
-the move is over, since a page that differs counts as a failure.
+Keep the folder progress/, which has the original records and knows what's still remembered. To
+change the names or addresses of a move that has begun, revert it and start again in the same folder.
+Don't edit the new host's pages until the move is over, since a page that differs counts as a failure.
 
 ## The plan
 ```json

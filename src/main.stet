@@ -109,11 +109,18 @@ fn lock() -> io.Lock {
 }
 
 fn check_same_goal(given: Plan, state: Journal) {
-  if given.goal != state.goal {
-    fail Stop {
-      exit: :refused,
-      message: "the plan's names or addresses have changed since the move began, so put them back, or use a new folder for a new move",
-    }
+  if given.goal == state.goal { return }
+
+  // Until the move is over, only this folder knows what's remembered, and the original times.
+  way_on: Str = if state.course is :moved(_) {
+    "use a new folder for a new move"
+  } else {
+    "revert and start again in this folder"
+  }
+
+  fail Stop {
+    exit: :refused,
+    message: "the plan's names or addresses have changed since the move began, so put them back, or {way_on}",
   }
 }
 
