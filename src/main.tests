@@ -199,6 +199,19 @@ test "times that were shortened just before the move are still waited out" with 
   })
 }
 
+test "an earlier time that's added to the plan during the move is waited out" with scenarios {
+  with_shop(["@ A 20000 OLD"] + quick_shop[1..], story: () => {
+    Peers.publish(quick_shop.map(line => record_of(line)))
+    process = start_command("move")
+    wait(1m)
+    process.signal(:kill)
+    _ = finish(process)
+
+    write_file("plan.json", plan_text(`"earlier_ttl_seconds": 20000,`))
+    expect run_checked("move").exit_code == 0
+  })
+}
+
 test "this computer's clock can't cut a wait short" with scenarios {
   with_shop(["@ A 20000 OLD"] + quick_shop[1..], story: () => {
     process = start_command("move")
