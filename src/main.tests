@@ -199,16 +199,20 @@ test "times that were shortened just before the move are still waited out" with 
   })
 }
 
-test "an earlier time that's added to the plan during the move is waited out" with scenarios {
+test "an earlier time that's added to the plan at any point is waited out" with scenarios {
   with_shop(["@ A 20000 OLD"] + quick_shop[1..], story: () => {
     Peers.publish(quick_shop.map(line => record_of(line)))
     process = start_command("move")
-    wait(1m)
-    process.signal(:kill)
-    _ = finish(process)
+    started = world.now()
+    wait(each(1m, 33m, 50m, 63m, 2h))
+    if process.exit_code() is none { process.signal(:kill) }
+    _ = process.wait_for_exit(1m)
 
     write_file("plan.json", plan_text(`"earlier_ttl_seconds": 20000,`))
     expect run_checked("move").exit_code == 0
+
+    // It's counted from the start of the move, and not from when the plan was changed.
+    expect world.now() - started < 20000s + 45m
   })
 }
 
