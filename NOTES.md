@@ -48,8 +48,11 @@
 - If a change was never confirmed, and someone has since edited one of its records, `move` makes the
   change again and a revert undoes it.
 - `move` finishes a revert that has begun. After a finished one, it begins a new attempt.
-- Once it has said that the old host can be canceled, `move` only repeats that report.
+- Once it has said that the old host can be canceled, `move` only repeats that report, unless a
+  longer `earlier_ttl_seconds` shows that it was too soon.
 - The plan's names and addresses can't change during a move, but its services and times can.
+  `earlier_ttl_seconds` counts from the start of the move, a new margin only applies to later
+  changes, and a new `short_ttl_seconds` only to a new attempt.
 - A page that the copy overwrites at the new host is first saved in progress/replaced/. No page is
   ever removed from either host.
 - A page that has changed at both hosts since the copy is left for the owner to merge.

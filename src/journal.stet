@@ -33,6 +33,8 @@ pub type Journal {
   pub readonly goal: Goal,
   pub readonly stages: Stages,
   pub readonly memory: Memory,
+  // When a record from before the move was last handed out. An old journal doesn't say.
+  pub readonly began_at: Moment = Moment.epoch(),
   pub readonly course: Course = :moving,
   pub readonly stage: Stage = :original,
   pub readonly pending: Pending? = none,
@@ -68,7 +70,9 @@ pub type Journal {
 
   // A wait is never cut short, and the original records are never forgotten.
   claim every method {
-    @memory.forgotten_at >= old @memory.forgotten_at and identical(@stages, old @stages)
+    @memory.forgotten_at >= old @memory.forgotten_at
+      and @began_at == old @began_at
+      and identical(@stages, old @stages)
   }
 
   // Only a look at the name service's clock lets a replaced version be forgotten.
@@ -103,6 +107,7 @@ pub fn Journal.new(
 ) -> Journal {
   claim identical(result.memory.published, stages.original) and identical(result.stages, stages)
   claim result.course is :moving and every key: Key { result.can_restore(key) }
+  claim result.began_at == since
   claim result.memory.forgotten_at >= since + Duration.from_seconds(earlier_ttl)
   claim if attempt is some(earlier) {
     result.memory.forgotten_at >= earlier.memory.forgotten_at
@@ -113,7 +118,7 @@ pub fn Journal.new(
   var remembered = copy attempt?.memory else Memory(stages.original, since)
   remembered.observe(stages.original, since)
   remembered.allow_for(since, earlier_ttl)
-  Journal { goal, stages, memory: remembered }
+  Journal { goal, stages, memory: remembered, began_at: since }
 }
 
 // What this round has found out. It all comes from after the time that's passed with it.
@@ -366,6 +371,17 @@ pub fn Journal.observe(edit self, live: Snapshot, margin: Duration) {
   }
 
   @memory.observe(live.zone, live.time + margin)
+}
+
+// Allows for a record from before the move that the plan didn't tell of at first. If that makes
+// the wait longer, it takes back any verdict.
+pub fn Journal.lengthen_earlier(edit self, ttl: Ttl) {
+  claim @memory.forgotten_at >= @began_at + Duration.from_seconds(ttl)
+  claim @course is not :moved(_) or identical(self, old self)
+
+  if @memory.forgotten_at >= @began_at + Duration.from_seconds(ttl) { return }
+  if @course is :moved(_) { @course = :watched }
+  @memory.allow_for(@began_at, ttl)
 }
 
 // Allows for a record from before the move, which a lookup service was found to have.

@@ -114,6 +114,14 @@ test "a journal that was saved before it kept replaced versions is still read" {
   expect json.decode_saved<Journal>(earlier) == new_journal()
 }
 
+test "a journal that doesn't say when it began is still read, and keeps its wait" {
+  earlier = json.encode(new_journal()).replace("\"began_at\":{json.encode(start)},", "")
+  expect not earlier.contains("began_at")
+  var journal = json.decode_saved<Journal>(earlier)
+  journal.lengthen_earlier(86400)
+  expect journal.memory == new_journal().memory
+}
+
 // What happens to a change of records on its way.
 type Delivery = confirmed | reply_lost | request_lost
 

@@ -72,6 +72,7 @@ fn begin(given: Plan, earlier: Journal? = none) -> Journal {
   claim if succeeds {
     last name_service.read returned live
       and result.stages.original == live.zone
+      and result.began_at == live.time + given.timing.margin
       and result.memory.forgotten_at
         >= live.time + given.timing.margin + Duration.from_seconds(given.timing.earlier_ttl)
       and if earlier is some(attempt) {
@@ -136,11 +137,20 @@ fn move_site() -> Exit {
       and (result is :done) == report.says_cancel(lines)
   }
 
+  // The plan is obeyed as it is now, even if it's been changed since the move began.
+  claim if succeeds {
+    last load_plan returned latest
+      and last report.summary(reported) returned _
+      and reported.memory.forgotten_at
+        >= reported.began_at + Duration.from_seconds(latest.timing.earlier_ttl)
+  }
+
   given = load_plan()
   _lock = lock()
   var state = saving.load() else begin(given)
   if state.course is :reverted(_) { state = begin(given, state) }
   check_same_goal(given, state)
+  state.lengthen_earlier(given.timing.earlier_ttl)
 
   // The old host may be gone by now, so a move that's complete is only reported again.
   if not is_free_of_old_host(state) { state = worker.run(given, state) }

@@ -32,6 +32,7 @@ type Worker {
 }
   claim every method {
     @journal.memory.forgotten_at >= old @journal.memory.forgotten_at
+      and @journal.began_at == old @journal.began_at
       and identical(@journal.stages, old @journal.stages)
   }
 
@@ -317,6 +318,10 @@ fn Worker.round(edit self) -> Duration {
 
 // Works until the move or its revert is over, and returns the journal as it was last saved.
 pub fn run(take given: Plan, take state: Journal) -> Journal {
+  claim if succeeds {
+    result.began_at == state.began_at and result.memory.forgotten_at >= state.memory.forgotten_at
+  }
+
   var worker = Worker { plan: given, journal: state }
   var hindered_since: MonotonicTime? = none
   loop {
