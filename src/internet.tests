@@ -27,13 +27,27 @@ fn find(records: [Record], name: Str, kind: Str) -> Record {
 }
 
 // Returns every version of a record that some computer could be using, oldest first.
-pub fn Internet.remembered(self, name: Str, kind: Str, lag: Duration = 0s) -> List<Record> {
+pub fn Internet.remembered(self, name: Str, kind: Str) -> List<Record> {
   if not name.ends_with(domain) { return [find(@outside, name, kind)] }
 
   @past.filter_map(past => {
     record = find(past.records, name, kind)
-    if @now < past.replaced_at + 1s * record.ttl + lag { record } else { none }
+    if @now < past.replaced_at + 1s * record.ttl { record } else { none }
   }) + [find(@records, name, kind)]
+}
+
+// Returns the oldest version of a record that some computer could be using, with the time that it
+// has left.
+pub fn Internet.oldest(self, name: Str, kind: Str, lag: Duration) -> Record {
+  if not name.ends_with(domain) { return find(@outside, name, kind) }
+
+  for past in @past {
+    record = find(past.records, name, kind)
+    left = past.replaced_at + 1s * record.ttl - @now
+    if left + lag > 0s { return Record { ..record, ttl: max(left.seconds(), 0) } }
+  }
+
+  find(@records, name, kind)
 }
 
 // Returns each list of values that a lookup could end with. An outside name that the test has given

@@ -199,6 +199,14 @@ test "times that were shortened just before the move are still waited out" with 
   })
 }
 
+test "a long time that a lookup service shows only once is waited out" with scenarios {
+  Peers.version_to_lag_once = 5
+  with_shop(["@ A 20000 OLD"] + quick_shop[1..], story: () => {
+    Peers.publish(quick_shop.map(line => record_of(line)))
+    expect run_checked("move").exit_code == 0 and Peers.version_to_lag_once is none
+  })
+}
+
 test "an earlier time that's added to the plan at any point is waited out" with scenarios {
   with_shop(["@ A 20000 OLD"] + quick_shop[1..], story: () => {
     Peers.publish(quick_shop.map(line => record_of(line)))

@@ -48,6 +48,9 @@ pub shared type World {
   // If this is set, the far lookup service keeps each record for its whole time, and this much
   // more. Otherwise both are always up to date, and only the clock can make the program wait.
   pub far_lag: Duration? = none,
+
+  // At this version, one question about an address reaches a server that still has an old answer.
+  pub version_to_lag_once: Int? = none,
   pub tokens_seen: Set<(Text, Text?)> = Set(),
   pub was_switched: Bool = false,
   pub past: List<Past> = [],
@@ -80,12 +83,25 @@ pub fn World.remembers_the_past(self) -> Bool { @internet().remembers_the_past()
 
 data LookupReply is Json { values: List<Text> = [], via: List<Text> = [], ttl: Int }
 
-fn World.look_up(self, request: PeerRequest) -> FakeResponse {
+// Returns none if this question gets the latest answer.
+fn World.lag_of(edit self, request: PeerRequest) -> Duration? {
+  if request.peer != "far" { return none }
+  if @version_to_lag_once != @version or request.query["type"] != "A" { return @far_lag }
+
+  @version_to_lag_once = none
+  0s
+}
+
+fn World.look_up(edit self, request: PeerRequest) -> FakeResponse {
+  (kind, lag) = (request.query["type"], @lag_of(request))
   var name = request.query["name"], via = List<Text>()
   loop {
-    versions = @internet().remembered(name, request.query["type"], @far_lag else 0s)
-    is_slow = request.peer == "far" and @far_lag is not none
-    record = versions[if is_slow { 0 } else { versions.size - 1 }]
+    record = if lag is some(more) {
+      @internet().oldest(name, kind, more)
+    } else {
+      @internet().remembered(name, kind).last() else panic("the last is the one that's published")
+    }
+
     if record.kind != "CNAME" {
       return FakeResponse {
         body: json.encode(LookupReply { values: record.values, via, ttl: record.ttl }),
