@@ -199,8 +199,9 @@ test "times that were shortened just before the move are still waited out" with 
   })
 }
 
-test "a long time that a lookup service shows only once is waited out" with scenarios {
-  Peers.version_to_lag_once = 5
+test "a long time that a lookup service shows once, at any stage, is waited out" with scenarios {
+  // The owner's own change makes version 2, and the move makes four more.
+  Peers.version_to_lag_once = each(2..=6)
   with_shop(["@ A 20000 OLD"] + quick_shop[1..], story: () => {
     Peers.publish(quick_shop.map(line => record_of(line)))
     expect run_checked("move").exit_code == 0 and Peers.version_to_lag_once is none
