@@ -41,6 +41,8 @@
   it only stops a change to that name.
 - The site loses its IPv6 address if the new host has none.
 - Waits go by the name service's clock, and every lookup service has to answer and agree.
+- An outdated answer that a lookup service shows is waited out, even if its next one is current. A
+  current answer with too long a time is waited out after the next change of records.
 - The three failed checks needn't be in a row. The count starts again at the switch and in each run.
   Three before the switch revert the move too.
 - A revert sends visitors back at once, unless that could divert mail or the old host can't list its

@@ -1,7 +1,7 @@
 // The state of a move, and the rules for what it may do next. It's saved before each change of
 // records, so that a later run can carry on.
 import json { Json }
-import ./lookups { Lead }
+import ./lookups { Lead, Survey }
 import ./mail
 import ./memory { Memory }
 import ./name_service { Snapshot }
@@ -384,13 +384,25 @@ pub fn Journal.lengthen_earlier(edit self, ttl: Ttl) {
   @memory.allow_for(@began_at, ttl)
 }
 
-// Allows for a record from before the move, which a lookup service was found to have.
-pub fn Journal.allow_for_earlier(edit self, since: Moment, ttl: Int) {
-  claim if @course is :moving and @stage is :original and ttl > 0 {
-    @memory.forgotten_at >= since + Duration.from_seconds(ttl)
+// Believes the times that the lookup services showed, where they're longer than the zone's.
+pub fn Journal.allow_for_lookups(edit self, since: Moment, survey: Survey) {
+  require @course is not :moved(_)
+  claim if survey.outdated_ttl > 0 {
+    @memory.forgotten_at >= since + Duration.from_seconds(survey.outdated_ttl)
   }
 
-  if @course is :moving and @stage is :original and ttl > 0 { @memory.allow_for(since, ttl) }
+  // Before the first change, even the right answer with a long time tells of an earlier record.
+  claim if survey.unexplained_ttl > 0 {
+    until = since + Duration.from_seconds(survey.unexplained_ttl)
+    @memory.shown_until >= until
+      and if @course is :moving and @stage is :original { @memory.forgotten_at >= until }
+  }
+
+  if survey.outdated_ttl > 0 { @memory.allow_for(since, survey.outdated_ttl) }
+  if survey.unexplained_ttl == 0 { return }
+
+  @memory.note_shown(since, survey.unexplained_ttl)
+  if @course is :moving and @stage is :original { @memory.allow_for(since, survey.unexplained_ttl) }
 }
 
 pub fn Journal.note_copy(edit self, take copied: Digests) { @copied = copied }

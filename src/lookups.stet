@@ -16,6 +16,7 @@ pub data Survey {
   objections: List<Text> = [],  // one for each service that's behind, or didn't answer
   leads: List<Lead> = [],
   unexplained_ttl: Ttl = 0,  // the longest time seen that the published records don't account for
+  outdated_ttl: Ttl = 0,     // the longest of those whose answer is no longer the published one
 }
 
 // Returns the names outside the zone that its records point at.
@@ -84,6 +85,11 @@ fn ask_one(service: web.Client, published: Zone, asked: [Key]) -> Survey {
       and every look_up(_, question) returned reply { is_current(published, question, reply) }
   }
 
+  // The time that's left on an outdated answer is always reported.
+  claim every look_up(_, question) returned reply {
+    is_current(published, question, reply) or result.outdated_ttl >= reply.ttl
+  }
+
   var survey = Survey {}
   for question in asked {
     about = "the {question.kind} record of {question.name}"
@@ -97,6 +103,7 @@ fn ask_one(service: web.Client, published: Zone, asked: [Key]) -> Survey {
       survey.objections = ["doesn't see the latest version of {about}"]
     }
 
+    if is_behind { survey.outdated_ttl = max(survey.outdated_ttl, reply.ttl) }
     if is_behind or outlasts_records(published, question, reply) {
       survey.unexplained_ttl = max(survey.unexplained_ttl, reply.ttl)
     }
@@ -118,13 +125,16 @@ fn combine(surveys: [Survey]) -> Survey {
   // Nothing that a service reported is lost.
   claim result.objections.is_empty() == surveys.all(survey => survey.objections.is_empty())
   claim result.leads == surveys.flat_map(survey => survey.leads)
-  claim every survey in surveys { result.unexplained_ttl >= survey.unexplained_ttl }
+  claim every survey in surveys {
+    result.unexplained_ttl >= survey.unexplained_ttl and result.outdated_ttl >= survey.outdated_ttl
+  }
 
   var all = Survey {}
   for index, survey in surveys {
     all.objections.append(survey.objections.map(text => "lookup service {index + 1} {text}"))
     all.leads.extend(survey.leads)
     all.unexplained_ttl = max(all.unexplained_ttl, survey.unexplained_ttl)
+    all.outdated_ttl = max(all.outdated_ttl, survey.outdated_ttl)
   }
 
   all

@@ -17,6 +17,7 @@ test "a service objects if it has an earlier address, or doesn't answer" {
   expect survey_of(["@ A 300 NEW"], domain, saying(old_address, 20)) == Survey {
     objections: ["doesn't see the latest version of the A record of shop.example"],
     unexplained_ttl: 20,
+    outdated_ttl: 20,
   }
 
   expect survey_of(

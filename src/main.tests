@@ -208,6 +208,17 @@ test "a long time that a lookup service shows once, at any stage, is waited out"
   })
 }
 
+test "a lookup service that always shows a long time can't make a run go on for ever"
+    with scenarios {
+  (lag, exit_code) = each((0s, 0), (1000h, 3))
+  Peers.far_lag = lag
+  Peers.far_least_ttl = each(30, 3600)
+  with_shop(quick_shop, story: () => {
+    started = world.now()
+    expect run_checked("move").exit_code == exit_code and world.now() - started < 5h
+  })
+}
+
 test "an earlier time that's added to the plan at any point is waited out" with scenarios {
   with_shop(["@ A 20000 OLD"] + quick_shop[1..], story: () => {
     Peers.publish(quick_shop.map(line => record_of(line)))

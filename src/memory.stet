@@ -9,11 +9,17 @@ pub type Memory {
   pub readonly published: Zone,
   pub readonly replaced: List<Replaced> = [],
   pub readonly forgotten_at: Moment,  // From this time on, only `published` can be remembered.
+
+  // A lookup service was seen to keep a published answer until then. That only matters once the
+  // answer is replaced, and waiting for it sooner might never end, as a service can renew it.
+  pub readonly shown_until: Moment = Moment.epoch(),
 }
   claim every version in @replaced { version.until <= @forgotten_at }
 
   // A wait is never cut short.
-  claim every method { @forgotten_at >= old @forgotten_at }
+  claim every method {
+    @forgotten_at >= old @forgotten_at and @shown_until >= old @shown_until
+  }
 
 pub Memory is Json
 
@@ -27,6 +33,14 @@ pub fn Memory.allow_for(edit self, since: Moment, ttl: Int) {
   claim identical(@published, old @published) and identical(@replaced, old @replaced)
 
   @forgotten_at = max(@forgotten_at, since + Duration.from_seconds(ttl))
+}
+
+// Notes that something which is still published may be remembered for this long.
+pub fn Memory.note_shown(edit self, since: Moment, ttl: Int) {
+  claim @shown_until >= since + Duration.from_seconds(ttl) and @forgotten_at == old @forgotten_at
+  claim identical(@published, old @published) and identical(@replaced, old @replaced)
+
+  @shown_until = max(@shown_until, since + Duration.from_seconds(ttl))
 }
 
 pub spec fn Memory.keeps(self, version: Replaced) -> Bool {
@@ -94,6 +108,9 @@ pub fn Memory.observe(edit self, live: Zone, since: Moment) {
   claim identical(@published, live)
   claim @allows_for(old @published, live, since)
   claim every version in old @replaced { @keeps(version) }
+  claim every key: Key {
+    (old @published).records.get(key) == live.records.get(key) or @forgotten_at >= old @shown_until
+  }
 
   prove every question: Key {
     if zone.has_same_names(@published, live) and @published.name == live.name {
@@ -105,6 +122,7 @@ pub fn Memory.observe(edit self, live: Zone, since: Moment) {
 
   if longest_outdated_ttl(@published, live) is some(ttl) {
     @allow_for(since, ttl)
+    @forgotten_at = max(@forgotten_at, @shown_until)
     @replaced.push(Replaced { zone: @published, until: since + Duration.from_seconds(ttl) })
   }
 

@@ -27,7 +27,8 @@ type Worker {
   plan: Plan,
   journal: Journal,
   failures: Int = 0,
-  counted_from: Moment? = none,  // the switch that those failures came after
+  counted_from: Moment? = none,   // the switch that those failures came after
+  catches_up_at: Moment? = none,  // when the services that are behind were first expected to agree
   last_said: Text = "",
 }
   claim every method {
@@ -201,11 +202,22 @@ fn Worker.check_outside_mail(self, survey: Survey) {
   }
 }
 
+// A service that's stuck makes the wait longer in every round, so it's held to the first time.
+fn Worker.note_lookups(edit self, now: Moment, survey: Survey) {
+  @journal.allow_for_lookups(now + @plan.timing.margin, survey)
+  @catches_up_at = if survey.outdated_ttl == 0 {
+    none
+  } else {
+    @catches_up_at else @journal.due_at(@plan.timing.watch)
+  }
+}
+
 // Returns how long to wait before the next round, unless a step is overdue.
 fn Worker.wait(edit self, now: Moment, survey: Survey) -> Duration {
   due_at = @journal.due_at(@plan.timing.watch)
   is_first_step = @journal.course is :moving and @journal.stage is :original
-  if survey.objections.first() is some(reason) and (now >= due_at or is_first_step) {
+  if survey.objections.first() is some(reason)
+      and (now >= (@catches_up_at else due_at) or is_first_step) {
     fail Hindrance { reason }
   }
 
@@ -240,6 +252,15 @@ fn Worker.round(edit self) -> Duration {
         or pages.copy_all returned _
         or pages.check_all returned _
         or pages.sweep returned _)
+  }
+
+  // No step is chosen without waiting for an outdated answer that a service has just shown.
+  claim before Journal.next_step(state, now, _, _) {
+    every lookups.poll returned survey {
+      survey.outdated_ttl == 0
+        or state.memory.forgotten_at
+          >= now + (old self).plan.timing.margin + Duration.from_seconds(survey.outdated_ttl)
+    }
   }
 
   // A change is the step that the journal chose, and is made to the zone that it was checked
@@ -288,7 +309,7 @@ fn Worker.round(edit self) -> Duration {
     () => work_on_pages(@plan, job, @journal) catch Trouble(trouble) { :failed(trouble) },
   )
 
-  @journal.allow_for_earlier(live.time + @plan.timing.margin, survey.unexplained_ttl)
+  @note_lookups(live.time, survey)
   if @journal.course is :moving and result is :failed(:new_host(reason)) {
     return @note_failure(reason)
   }

@@ -48,6 +48,7 @@ pub shared type World {
   // If this is set, the far lookup service keeps each record for its whole time, and this much
   // more. Otherwise both are always up to date, and only the clock can make the program wait.
   pub far_lag: Duration? = none,
+  pub far_least_ttl: Int = 0,  // It never shows less time left than this.
 
   // At this version, one question about an address reaches a server that still has an old answer.
   pub version_to_lag_once: Int? = none,
@@ -103,9 +104,8 @@ fn World.look_up(edit self, request: PeerRequest) -> FakeResponse {
     }
 
     if record.kind != "CNAME" {
-      return FakeResponse {
-        body: json.encode(LookupReply { values: record.values, via, ttl: record.ttl }),
-      }
+      ttl = max(record.ttl, if request.peer == "far" { @far_least_ttl } else { 0 })
+      return FakeResponse { body: json.encode(LookupReply { values: record.values, via, ttl }) }
     }
 
     name = record.values[0].trim_suffix(".")
