@@ -72,6 +72,14 @@ test "one lookup service listed twice isn't several viewpoints" with scenarios {
   })
 }
 
+test "an old host that's reached by the site's own name is refused" with scenarios {
+  with_shop(shop, story: () => {
+    write_file("plan.json", plan_text().replace(peer_address("old"), "https://shop.example/api"))
+    refusal = run_command("plan")
+    expect refusal.exit_code == 2 and refusal.stderr.contains("is one of the names that move")
+  })
+}
+
 test "a name service that's down, or lists a record twice, is reported" with scenarios {
   with_shop(shop + ["@ a 60 OLD"], story: () => {
     expect run_command("plan").stderr.contains("lists the a record of shop.example twice")
