@@ -80,6 +80,26 @@ test "an old host that's reached by the site's own name is refused" with scenari
   })
 }
 
+test "no service may be reached by a name that moves" with scenarios {
+  peer = each("names", "old", "new", "near", "far")
+  (url, moves) = each(
+    ("https://shop.example/api", true),
+    ("https://WWW.Shop.Example.:8443", true),
+    ("https://a.b.stores.shop.example", true),
+    ("https://panel.shop.example", false),
+    ("https://myshop.example/shop.example", false),
+  )
+  with_shop(shop, story: () => {
+    plan = plan_text().replace(`"names": [`, `"names": ["*.stores.shop.example", `)
+    write_file("plan.json", plan.replace(peer_address(peer), url))
+
+    // Every command loads the plan in the same way, and this one then calls nothing.
+    refusal = run_command("revert")
+    expect refusal.exit_code == 2 and refusal.stderr.contains("one of the names that move") == moves
+    expect refusal.stderr.contains("no move has begun") == not moves
+  })
+}
+
 test "a name service that's down, or lists a record twice, is reported" with scenarios {
   with_shop(shop + ["@ a 60 OLD"], story: () => {
     expect run_command("plan").stderr.contains("lists the a record of shop.example twice")
