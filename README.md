@@ -62,7 +62,8 @@ Don't edit the new host's pages until the move is over, since a page that differ
   "lookups": ["https://lisbon.example", "https://osaka.example"]
 }
 ```
-List all of the old host's addresses, and at least two lookup services. These fields are optional:
+List all of the old host's addresses, and at least two lookup services. No url may use a name that's
+moving, since that would lead to the new host after the switch. These fields are optional:
 
 | Field | Default | Meaning |
 |-|-|-|

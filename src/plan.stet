@@ -93,12 +93,25 @@ fn PlanFile.timing(self) -> Timing {
   }
 }
 
-fn url_of(setting: Setting) -> Url {
-  settings.parse_url(setting) else refuse("{setting} isn't an http or https address")
+// The zone hasn't been read yet, so a wildcard is taken to answer for every name below it.
+fn may_move(goal: Goal, host: Str) -> Bool {
+  goal.names.any(name => {
+    name == host or (name.strip_prefix("*") is some(ending) and host.ends_with(ending))
+  })
 }
 
-fn client_of(setting: Setting, token: Literal) -> web.Client {
-  url = url_of(setting)
+// A service that's reached by a moving name would turn into the new host at the switch.
+fn url_of(setting: Setting, goal: Goal) -> Url {
+  url = settings.parse_url(setting) else refuse("{setting} isn't an http or https address")
+  if Url.raw_parts(url)?.host is some(host) and may_move(goal, zone.plain_name(host)) {
+    refuse("{host} is one of the names that move, so reach that service by a name of its own")
+  }
+
+  url
+}
+
+fn client_of(setting: Setting, goal: Goal, token: Literal) -> web.Client {
+  url = url_of(setting, goal)
   auth = if settings.has(token) { web.bearer_from_env(token, url) } else { none }
   web.Client { site: web.site(url), auth }
 }
@@ -111,12 +124,13 @@ pub fn load() -> Plan {
     refuse("both hosts have the same url")
   }
 
+  goal = file.goal()
   Plan {
-    goal: file.goal(),
+    goal,
     timing: file.timing(),
-    name_service: client_of(file.name_service, "NAME_SERVICE_TOKEN"),
-    old_host: client_of(file.old_host.url, "OLD_HOST_TOKEN"),
-    new_host: client_of(file.new_host.url, "NEW_HOST_TOKEN"),
-    lookups: file.lookups.map(lookup => web.Client { site: web.site(url_of(lookup)) }),
+    name_service: client_of(file.name_service, goal, "NAME_SERVICE_TOKEN"),
+    old_host: client_of(file.old_host.url, goal, "OLD_HOST_TOKEN"),
+    new_host: client_of(file.new_host.url, goal, "NEW_HOST_TOKEN"),
+    lookups: file.lookups.map(lookup => web.Client { site: web.site(url_of(lookup, goal)) }),
   }
 }
