@@ -331,6 +331,16 @@ test "a mail server that's an outside alias of the site stops the move" with sce
   })
 }
 
+test "an outside alias can't hide an address that the plan doesn't list" with scenarios {
+  Peers.outside = [record_of("web.oldhost.example. A 60 192.0.2.9")]
+  aliases: List<Text> = ["www CNAME 60 web.oldhost.example.", "blog CNAME 60 web.oldhost.example."]
+  with_shop(["@ A 1000 OLD", "@ MX 800 10 mx.post.example."] + aliases, brief_plan, () => {
+    result = run_checked("move")
+    expect result.exit_code == 2 and result.stderr.contains("www.shop.example leads to 192.0.2.9")
+    expect Peers.version == 1
+  })
+}
+
 test "a changed plan or a damaged journal is refused" with scenarios {
   with_shop(quick_shop, story: () => {
     expect run_command("status").stderr == "moving-day: no move has begun in this folder\n"
