@@ -4,7 +4,7 @@ import server/scenarios {
   wait_for, write_file,
 }
 import tasks
-import ./samples { Entry, Name, generated_zone, record_of, shop }
+import ./samples { Entry, Name, domain, generated_zone, record_of, shop }
 import ./world { World, plan_text }
 
 with Peers = World {}
@@ -338,6 +338,30 @@ test "an outside alias can't hide an address that the plan doesn't list" with sc
     result = run_checked("move")
     expect result.exit_code == 2 and result.stderr.contains("www.shop.example leads to 192.0.2.9")
     expect Peers.version == 1
+  })
+}
+
+test "a name only moves if the plan lists its address, however it gets it" with scenarios {
+  (aliases, owner): (List<Text>, Text) = each(
+    ([], "www"),
+    (["www CNAME 60 box"], "box"),
+    (["www CNAME 60 web.oldhost.example."], "web.oldhost.example."),
+    (["www CNAME 60 box", "box CNAME 60 web.oldhost.example."], "web.oldhost.example."),
+    (["www CNAME 60 edge.example.", "edge.example. CNAME 60 web.example."], "web.example."),
+  )
+  (address, is_listed) = each(
+    ("A 60 OLD", true),
+    ("A 60 192.0.2.9", false),
+    ("AAAA 60 2001:DB8:0::1", true),
+    ("AAAA 60 2001:db8::9", false),
+  )
+  lines = brief_shop.filter(line => not line.starts_with("www")) + aliases + ["{owner} {address}"]
+  Peers.outside =
+    lines.map(line => record_of(line)).filter(record => not record.name.ends_with(domain))
+  with_shop(lines.filter(line => record_of(line).name.ends_with(domain)), brief_plan, () => {
+    result = run_checked("move")
+    expect Peers.is_switched() == is_listed
+    expect result.stderr.contains("which the plan doesn't list") == not is_listed
   })
 }
 
