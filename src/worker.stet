@@ -202,6 +202,18 @@ fn Worker.check_outside_mail(self, survey: Survey) {
   }
 }
 
+// The zone doesn't show the addresses of a name that's an outside alias, but the lookups do.
+fn Worker.check_outside_addresses(self, survey: Survey) {
+  for name in @journal.goal.names {
+    end = @journal.memory.published.end_of_aliases(name) else continue
+    for address in survey.leads.filter(lead => lead.name == end).flat_map(lead => lead.addresses) {
+      if not @journal.goal.old_addresses.has(address) {
+        fail Obstacle.not_at_old_host(name, address)
+      }
+    }
+  }
+}
+
 // A service that's stuck makes the wait longer in every round, so it's held to the first time.
 fn Worker.note_lookups(edit self, now: Moment, survey: Survey) {
   @journal.allow_for_lookups(now + @plan.timing.margin, survey)
@@ -324,6 +336,7 @@ fn Worker.round(edit self) -> Duration {
     :wait => return @wait(live.time, survey)
     :publish(target) => {
       if @journal.course is :moving and target is not :settled { @check_outside_mail(survey) }
+      if @journal.course is :moving and target is :shortened { @check_outside_addresses(survey) }
       @publish(target, live.version)
     }
     :end_watch => @journal.end_watch()
