@@ -331,6 +331,17 @@ test "a mail server that's an outside alias of the site stops the move" with sce
   })
 }
 
+test "an MX record in someone else's zone that points at the site stops the move" with scenarios {
+  Peers.outside = [record_of("lists.example. MX 60 10 @")]
+  Peers.also_gets_mail = ["news.shop.example"]
+  plan = brief_plan + `"also_gets_mail": ["news.shop.example"],`
+  with_shop(brief_shop + ["news CNAME 60 lists.example."], plan, () => {
+    result = run_checked("move")
+    expect result.exit_code == 2 and result.stderr.contains("mail for news.shop.example could")
+    expect Peers.version == 1
+  })
+}
+
 test "an outside alias can't hide an address that the plan doesn't list" with scenarios {
   Peers.outside = [record_of("web.oldhost.example. A 60 192.0.2.9")]
   aliases: List<Text> = ["www CNAME 60 web.oldhost.example.", "blog CNAME 60 web.oldhost.example."]
