@@ -342,6 +342,27 @@ test "an MX record in someone else's zone that points at the site stops the move
   })
 }
 
+test "a name whose MX record is elsewhere only stops a move that would divert its mail"
+    with scenarios {
+  route: List<Text> = each(
+    ["news CNAME 60 lists.example."],
+    ["news CNAME 60 letters", "letters CNAME 60 lists.example."],
+  )
+  (servers, exit_code) = each(
+    ("10 @", 2),
+    ("10 mx.post.example., 20 www", 2),
+    ("10 mx.post.example.", 0),
+    ("10 mail", 4),
+  )
+  Peers.outside = [record_of("lists.example. MX 60 {servers}")]
+  Peers.also_gets_mail = ["news.shop.example"]
+  alias: List<Text> = if servers == "10 mail" { ["mail CNAME 60 @"] } else { [] }
+  plan = brief_plan + `"also_gets_mail": ["news.shop.example"],`
+  with_shop(brief_shop + route + alias, plan, () => {
+    expect run_checked("move").exit_code == exit_code
+  })
+}
+
 test "an outside alias can't hide an address that the plan doesn't list" with scenarios {
   Peers.outside = [record_of("web.oldhost.example. A 60 192.0.2.9")]
   aliases: List<Text> = ["www CNAME 60 web.oldhost.example.", "blog CNAME 60 web.oldhost.example."]
