@@ -36,7 +36,8 @@
 - A server that's known by a moving name gets the name `mail-stays`, with a number if that's taken.
   That's for MX, SRV and NS records, and for the HTTPS and SVCB records of names that aren't listed.
 - A move is refused if a listed name has no address of its own, or one that isn't the old host's, or
-  if a mail server's outside name is an alias of the site, or an ALIAS or ANAME record points at it.
+  if an ALIAS or ANAME record points at the site, or if mail reaches the site by an alias or an MX
+  record in someone else's zone. Only `move` looks outside the zone, so `plan` doesn't see those.
 - A move is refused if any name has other records beside its CNAME. If that comes from a later edit,
   it only stops a change to that name.
 - The site loses its IPv6 address if the new host has none.

@@ -10,7 +10,7 @@ import ./zone { Key, Ttl, Zone, address_kinds }
 data Reply is Json { values: List<Text>, via: List<Text>, ttl: Ttl }
 
 // Where a name that someone else answers for was seen to lead.
-pub data Lead { name: Text, via: List<Text>, addresses: List<Text> }
+pub data Lead { name: Text, via: List<Text>, addresses: List<Text>, mail_servers: List<Text> = [] }
 
 pub data Survey {
   objections: List<Text> = [],  // one for each service that's behind, or didn't answer
@@ -115,6 +115,11 @@ fn ask_one(service: web.Client, published: Zone, asked: [Key]) -> Survey {
         via: reply.via.map(zone.plain_name),
         addresses,
       })
+    }
+
+    if question.kind == "MX" and published.answer(question.name, "MX") is :outside(_) {
+      mail_servers = reply.values.map(zone.target_of)
+      survey.leads.push(Lead { name: question.name, via: [], addresses: [], mail_servers })
     }
   }
 

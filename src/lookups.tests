@@ -37,6 +37,15 @@ test "a time that's longer than the record's own is noticed" {
   expect survey_of(["@ A 300 OLD"], domain, saying(old_address, 80_000)).unexplained_ttl == 80_000
 }
 
+test "a delegated name's mail servers are noted" {
+  with Http = web.FakeHttp { replies: [saying("10 Shop.Example.", 60)] } {
+    service = web.Client { site: web.site("https://lookup.example") }
+    asked = [Key { name: "lab.shop.example", kind: "MX" }]
+    expect ask_one(service, zone_of(["lab NS 60 ns.example."]), asked).leads
+      == [Lead { name: "lab.shop.example", via: [], addresses: [], mail_servers: [domain] }]
+  }
+}
+
 test "an outside mail server is asked about, to learn where it is" {
   lines = ["@ A 300 OLD", "@ MX 60 10 mx.post.example."]
   asked = questions(zone_of(lines), zone_of(lines), goal_of(["@"]))

@@ -193,12 +193,15 @@ fn Worker.note_failure(edit self, reason: Str) -> Duration {
   0s
 }
 
-// A mail server's name in someone else's zone may be an alias of the site, and can't be held.
+// An alias or an MX record in someone else's zone may lead mail to the site, and can't be held.
 fn Worker.check_outside_mail(self, survey: Survey) {
   servers = mail.final_server_names(@journal.memory.published, @journal.goal.also_gets_mail)
   for lead in survey.leads {
     leads_back = lead.via.any(name => @journal.goal.moves(@journal.memory.published, name))
     if leads_back and servers.has(lead.name) { fail Obstacle.outside_alias(lead.name) }
+    if lead.mail_servers.any(name => @journal.goal.moves(@journal.memory.published, name)) {
+      fail Obstacle.mail_diverted(lead.name)
+    }
   }
 }
 
