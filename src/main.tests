@@ -321,6 +321,24 @@ test "once the owner has moved her mail, that's waited out too" with scenarios {
   })
 }
 
+test "a page that the new host has lost since the watch keeps the old host needed" with scenarios {
+  with_shop(brief_shop + ["blog A 60 OLD"], brief_plan, () => {
+    expect run_checked("move").exit_code == 4
+    Peers.publish(Peers.records.filter(record => record.name != "blog.shop.example"))
+    _ = Peers.new_host.pages.swap_remove("index.html")
+    result = run_checked("move")
+    expect result.exit_code == 4 and result.stdout.contains("  index.html is missing")
+
+    if each(true, false) {
+      Peers.new_host.pages["index.html"] = "Welcome"
+    } else {
+      _ = Peers.old_host.pages.swap_remove("index.html")
+    }
+
+    expect run_checked("move").exit_code == 0
+  })
+}
+
 test "a mail server that's an outside alias of the site stops the move" with scenarios {
   Peers.outside = [record_of("mx.post.example. CNAME 60 www")]
   with_shop(quick_shop, story: () => {
