@@ -156,6 +156,13 @@ fn sweep_page(old_host: web.Client, new_host: web.Client, name: Str, copied: Dig
     stored == name and (replacing is none or replacing == copied.get(name))
   }
 
+  // The old host's page is only let go once the new host has been seen to serve one by its name.
+  claim if succeeds and result is :unchanged | :carried(_) {
+    any fetch(host, asked) returned page {
+      identical(host, new_host) and asked == name and page is not none
+    }
+  }
+
   contents = at_old_host(name, () => fetch_listed(old_host, name))
   digest = digest_of(contents)
   if copied.get(name) == digest { return :unchanged }
