@@ -59,4 +59,6 @@
 - A page that the copy overwrites at the new host is first saved in progress/replaced/. No page is
   ever removed from either host.
 - A page that has changed at both hosts since the copy is left for the owner to merge.
+- A copied page that has gone from the new host after the watch isn't put back, since the owner may
+  have removed it. It keeps the old host needed.
 - An old host that lists no pages counts as down.

@@ -6,7 +6,7 @@ import ./mail
 import ./memory { Memory }
 import ./name_service { Snapshot }
 import ./needs { Need }
-import ./pages { Digests }
+import ./pages { Digests, Sweep }
 import ./patch
 import ./stages { Goal, Obstacle, Stage, Stages }
 import ./zone { Key, Ttl, Zone }
@@ -413,16 +413,17 @@ pub fn Journal.note_carried(edit self, carried: Digests) {
 
 pub fn Journal.end_watch(edit self) { @course = :watched }
 
-pub fn Journal.conclude(edit self, now: Moment, leads: [Lead], clashing_pages: [Text]) {
+pub fn Journal.conclude(edit self, now: Moment, leads: [Lead], sweep: Sweep) {
   require now >= @memory.forgotten_at and @stage is :settled and @pending is none
   claim @course is :moved(verdict)
     and verdict.at == now
     and if verdict.needs.is_empty() {
       needs.names_at_old_host(@memory.published, @goal.old_addresses, leads).is_empty()
-        and clashing_pages.is_empty()
+        and sweep.clashes.is_empty()
+        and sweep.missing.is_empty()
     }
 
-  found = needs.find(@memory.published, @goal, leads, clashing_pages)
+  found = needs.find(@memory.published, @goal, leads, sweep)
   @course = :moved(Verdict { at: now, needs: found })
 }
 

@@ -2,6 +2,7 @@
 import json { Json }
 import ./lookups { Lead }
 import ./mail
+import ./pages { Sweep }
 import ./stages { Goal }
 import ./zone { Record, Zone }
 
@@ -9,6 +10,7 @@ pub type Need =
   | mail(server: Text)
   | name(Text)
   | page(Text)  // Both hosts have changed it, so only the owner can merge them.
+  | missing_page(Text)
 
 pub Need is Json
 
@@ -43,12 +45,15 @@ pub fn names_at_old_host(published: Zone, old_addresses: [Text], leads: [Lead]) 
   names
 }
 
-pub fn find(published: Zone, goal: Goal, leads: [Lead], clashing_pages: [Text]) -> List<Need> {
+pub fn find(published: Zone, goal: Goal, leads: [Lead], sweep: Sweep) -> List<Need> {
   claim result.size
-    == names_at_old_host(published, goal.old_addresses, leads).size + clashing_pages.size
+    == names_at_old_host(published, goal.old_addresses, leads).size
+      + sweep.clashes.size
+      + sweep.missing.size
 
   servers = mail.final_server_names(published, goal.also_gets_mail)
   names = names_at_old_host(published, goal.old_addresses, leads)
   names.map(name => if servers.has(name) { Need.mail(name) } else { Need.name(name) })
-    + clashing_pages.map(page => Need.page(page))
+    + sweep.clashes.map(page => Need.page(page))
+    + sweep.missing.map(page => Need.missing_page(page))
 }

@@ -146,9 +146,10 @@ pub fn check_all(new_host: web.Client, copied: Digests) {
 pub data Sweep {
   carried: Digests = Map(),
   clashes: List<Text> = [],  // The new host has its own version of these, which is left alone.
+  missing: List<Text> = [],  // These were copied, but the new host no longer has them.
 }
 
-type Swept = unchanged | carried(digest: Text) | clash
+type Swept = unchanged | carried(digest: Text) | clash | missing
 
 fn sweep_page(old_host: web.Client, new_host: web.Client, name: Str, copied: Digests) -> Swept {
   // The only page that's ever overwritten is the one that was copied, so no new order is lost.
@@ -165,9 +166,13 @@ fn sweep_page(old_host: web.Client, new_host: web.Client, name: Str, copied: Dig
 
   contents = at_old_host(name, () => fetch_listed(old_host, name))
   digest = digest_of(contents)
-  if copied.get(name) == digest { return :unchanged }
-
   existing = at_new_host(name, () => fetch(new_host, name)).map(page => digest_of(page))
+
+  // The owner may have removed it on purpose, so it isn't put back.
+  if copied.get(name) == digest {
+    return if existing is none { :missing } else { :unchanged }
+  }
+
   if existing == digest { return :carried(digest) }
   if existing is not none and existing != copied.get(name) { return :clash }
 
@@ -195,6 +200,7 @@ pub fn sweep(old_host: web.Client, new_host: web.Client, copied: Digests) -> Swe
 fn gather(names: [Text], results: [Swept]) -> Sweep {
   require names.size == results.size
   claim every at, swept in results { swept is not :clash or result.clashes.has(names[at]) }
+  claim every at, swept in results { swept is not :missing or result.missing.has(names[at]) }
 
   var found = Sweep {}
   for at, swept in results {
@@ -202,6 +208,7 @@ fn gather(names: [Text], results: [Swept]) -> Sweep {
       :unchanged => {}
       :carried(digest) => found.carried[names[at]] = digest
       :clash => found.clashes.push(names[at])
+      :missing => found.missing.push(names[at])
     }
   }
 

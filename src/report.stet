@@ -4,6 +4,7 @@ import ./journal { Journal }
 import ./memory { Memory }
 import ./needs { Need }
 import ./mail
+import ./pages { Sweep }
 import ./plan { Timing }
 import ./stages { Goal, Obstacle, Stage, Stages }
 import ./zone { Key, Record, Zone }
@@ -108,7 +109,7 @@ pub fn preview(steps: Stages, goal: Goal, timing: Timing) -> List<Text> {
     + section("Mail keeps reaching the same servers:", mail_lines(steps.settled, goal))
     + section(
       "The old host will still be needed:",
-      needs.find(steps.settled, goal, [], []).map(need_line),
+      needs.find(steps.settled, goal, [], Sweep {}).map(need_line),
     )
     + ["The move takes at least {span(least_time(steps, timing))}."]
 }
@@ -146,6 +147,8 @@ fn need_line(need: Need) -> Text {
     :mail(server) => "  Your mail server, {server}, is on it."
     :name(name) => "  {name} still leads to it."
     :page(page) => "  {page} has changed at both hosts. Merge the two, and remove the old host's."
+    :missing_page(page) =>
+      "  {page} is missing from the new host. Put it back, or remove the old host's."
   }
 }
 

@@ -306,14 +306,14 @@ fn Worker.round(edit self) -> Duration {
   }
 
   // The verdict is about the zone that was just read, and all that this round found.
-  claim before Journal.conclude(state, now, leads, clashes) {
+  claim before Journal.conclude(state, now, leads, swept) {
     last Worker.read_zone returned live
       and now == live.time
       and identical(state.memory.published, live.zone)
       and (any lookups.poll(_, published, _) returned survey {
         identical(published, live.zone) and survey.objections.is_empty() and survey.leads == leads
       })
-      and any pages.sweep returned sweep { sweep.clashes == clashes }
+      and any pages.sweep returned sweep { identical(sweep, swept) }
   }
 
   live = @read_zone()
@@ -345,7 +345,7 @@ fn Worker.round(edit self) -> Duration {
     :end_watch => @journal.end_watch()
     :conclude => {
       :swept(sweep) = result else panic("once the watch is over, the only job is the sweep")
-      @journal.conclude(live.time, survey.leads, sweep.clashes)
+      @journal.conclude(live.time, survey.leads, sweep)
     }
     :finish_revert => @journal.finish_revert()
   }
