@@ -1,7 +1,7 @@
 // These tests run the real main on a simulated machine, against the fakes in src/world.tests.
 import server/scenarios {
-  CommandResult, HostProcess, Peers, peer_address, run_command, set_peer, start_command, wait,
-  wait_for, write_file,
+  Behavior, CommandResult, HostProcess, Peers, peer_address, run_command, set_peer,
+  set_peer_behavior, start_command, wait, wait_for, write_file,
 }
 import tasks
 import ./samples { Entry, Name, domain, generated_zone, record_of, shop }
@@ -468,6 +468,18 @@ test "a new site that fails after the switch is left within minutes" with scenar
     expect result.exit_code == 1 and has_records(untidy_shop)
     expect result.stdout.contains("Every record is exactly as it was.")
     expect result.stdout.contains("look there for orders")
+  })
+}
+
+test "a new site that only trickles is left within minutes" with scenarios {
+  page = "Welcome. ".repeat(300)
+  Peers.old_host.pages["index.html"] = page
+  with_shop(quick_shop, story: () => {
+    process = move_until_switched()
+    trickle = Behavior { path: "/pages/index.html", body: page, send_duration: 90s }
+    set_peer_behavior("new", trickle)
+    wait(10m)
+    expect not Peers.is_switched() and finish(process).exit_code == 1
   })
 }
 
