@@ -471,13 +471,22 @@ test "a new site that fails after the switch is left within minutes" with scenar
   })
 }
 
-test "a new site that only trickles is left within minutes" with scenarios {
+test "however one page fails to arrive, the new site is left within minutes" with scenarios {
   page = "Welcome. ".repeat(300)
   Peers.old_host.pages["index.html"] = page
   with_shop(quick_shop, story: () => {
     process = move_until_switched()
-    trickle = Behavior { path: "/pages/index.html", body: page, send_duration: 90s }
-    set_peer_behavior("new", trickle)
+    failure = each(
+      Behavior { response: :status(404) },
+      Behavior { response: :status(500) },
+      Behavior { response: :drop },
+      Behavior { response: :stall },
+      Behavior { body: "Coming soon" },
+      Behavior { body: page, delay: 90s },
+      Behavior { body: page, send_duration: 90s },
+      Behavior { body: page, send_duration: 1h },
+    )
+    set_peer_behavior("new", Behavior { ..failure, path: "/pages/index.html" })
     wait(10m)
     expect not Peers.is_switched() and finish(process).exit_code == 1
   })
