@@ -61,4 +61,5 @@
 - A page that has changed at both hosts since the copy is left for the owner to merge.
 - A copied page that has gone from the new host after the watch isn't put back, since the owner may
   have removed it. It keeps the old host needed.
+- A page fails if it's sent or arrives at less than 10 kB a second, after a first ten seconds.
 - An old host that lists no pages counts as down.

@@ -15,8 +15,12 @@ pub type Trouble = old_host(Text) | new_host(Text)
 
 const pages_at_once = 8
 
-// An upload is given up on if it's slower than this.
+// A page is given up on if it travels slower than this, in either direction.
 const slowest_bytes_per_second = 10_000
+
+fn time_allowed(size: Size) -> Duration {
+  web.default_timeout + 1s * (size / slowest_bytes_per_second)
+}
 
 fn digest_of(contents: [u8]) -> Text { codec.hex(sha256.sha256(contents)) }
 
@@ -30,13 +34,19 @@ pub fn list(host: web.Client) -> List<Text> {
   Set.of(names).keys()
 }
 
-// A page may take any time to arrive, as long as it doesn't stall.
 fn fetch(host: web.Client, name: Str) -> List<u8>? {
   request = web.Request { max_body: system.no_limit }
   {
     var call = host.open(path_of(name), request)
+    started = Clock.monotonic()
     var contents = List<u8>(), piece = List<u8>()
-    while call.next(edit piece) { contents.extend(piece) }
+    while call.next(edit piece) {
+      contents.extend(piece)
+      if Clock.monotonic() - started > time_allowed(contents.size) {
+        fail error.other("it's arriving too slowly")
+      }
+    }
+
     return contents
   } catch web.SendResult(result) {
     if result is :response(web.Response { status: 404, .. }) { return none }
@@ -60,7 +70,7 @@ fn store(host: web.Client, name: Str, contents: [u8], replacing: Text?) {
     method: "PUT",
     headers: [(condition.0, condition.1)],
     body: :bytes("application/octet-stream", contents),
-    timeout: web.default_timeout + 1s * (contents.size / slowest_bytes_per_second),
+    timeout: time_allowed(contents.size),
   })
 }
 

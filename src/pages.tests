@@ -51,6 +51,17 @@ test "an empty site, or a name that climbs out of it, is the old host's fault" w
   })
 }
 
+test "a large page may take long to arrive, if it keeps coming" with scenarios {
+  page = "x".repeat(1_000_000)
+  Peers.new_host.pages["index.html"] = page
+  with_hosts(copy_and_check, () => {
+    slow = scenarios.Behavior { path: "/pages/index.html", body: page, send_duration: 90s }
+    scenarios.set_peer_behavior("old", slow)
+    process = scenarios.start_command("")
+    expect process.wait_for_exit(5m) == 0 and process.stdout() == ""
+  })
+}
+
 fn sweep_after_copy() -> u8 {
   copied = Map.of(site().entry_list(), page => (page.key, digest_of(page.value)))
   found = sweep(host_at("OLD"), host_at("NEW"), copied) catch _ { return 1 }
