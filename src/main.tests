@@ -543,6 +543,19 @@ test "a new host that never works gets no visitors, and a second attempt can wor
   })
 }
 
+test "the owner is told where to find an order that a second attempt overwrote" with scenarios {
+  Peers.old_host.pages["orders.csv"] = "1: two jars"
+  with_shop(brief_shop, brief_plan, () => {
+    expect run_checked("move").exit_code == 0
+    Peers.new_host.pages["orders.csv"] += ", 2: one jar"
+    expect run_checked("revert").exit_code == 0
+
+    result = run_checked("move")
+    expect result.exit_code == 0 and result.stdout.contains("progress/replaced/")
+    expect scenarios.count_files_containing("2: one jar") == 1
+  })
+}
+
 test "a second attempt waits for what the first one left behind" with scenarios {
   with_shop(["@ A 20000 OLD"] + quick_shop[1..], story: () => {
     process = start_command("move")
