@@ -556,6 +556,23 @@ test "the owner is told where to find an order that a second attempt overwrote" 
   })
 }
 
+test "a move's last run tells of saved pages exactly when any run overwrote one" with scenarios {
+  (name, is_overwritten) = each(("index.html", true), ("orders/17", false))
+  Peers.new_host.pages[name] = "one jar"
+  (more_records, exit_code): (List<Text>, Int) = each(([], 0), (["blog A 60 OLD"], 4))
+  with_shop(brief_shop + more_records, brief_plan, () => {
+    process = start_command("move")
+    wait(each(1m, 2h))
+    if process.exit_code() is none { process.signal(:kill) }
+    _ = finish(process)
+
+    result = run_checked("move")
+    expect result.exit_code == exit_code
+    expect result.stdout.contains("progress/replaced/") == is_overwritten
+    expect (Peers.new_host.pages[name] == "one jar") == not is_overwritten
+  })
+}
+
 test "a second attempt waits for what the first one left behind" with scenarios {
   with_shop(["@ A 20000 OLD"] + quick_shop[1..], story: () => {
     process = start_command("move")
