@@ -56,8 +56,8 @@
 - The plan's names and addresses can't change during a move, but its services and times can.
   `earlier_ttl_seconds` counts from the start of the move, a new margin only applies to later
   changes, and a new `short_ttl_seconds` only to a new attempt.
-- A page that the copy overwrites at the new host is first saved in progress/replaced/. No page is
-  ever removed from either host.
+- A page that the copy overwrites at the new host is first saved in progress/replaced/, and `move`
+  says so above its report. No page is ever removed from either host.
 - A page that has changed at both hosts since the copy is left for the owner to merge.
 - A copied page that has gone from the new host after the watch isn't put back, since the owner may
   have removed it. It keeps the old host needed.

@@ -8,6 +8,7 @@ import io
 import system
 import ./journal { Journal }
 import ./name_service
+import ./pages
 import ./plan { Plan }
 import ./report
 import ./saving
@@ -155,6 +156,7 @@ fn move_site() -> Exit {
   // The old host may be gone by now, so a move that's complete is only reported again.
   if not is_free_of_old_host(state) { state = worker.run(given, state) }
 
+  if pages.has_replaced_any() { report.print_lines([report.replaced_pages]) }
   report.print_lines(report.summary(state))
   if state.course is :reverted(_) { return :reverted }
   if is_free_of_old_host(state) { :done } else { :needs_attention }

@@ -98,6 +98,8 @@ fn keep_replaced(name: Str, contents: [u8]) {
   io.save("progress/replaced/{file}", contents)
 }
 
+pub fn has_replaced_any() -> Bool { io.stat("progress/replaced") is not none }
+
 // Returns the page's digest.
 fn copy_page(old_host: web.Client, new_host: web.Client, name: Str) -> Text {
   // A page is only overwritten once it's been saved, and what's stored is always read back.

@@ -140,6 +140,9 @@ pub fn waiting(until: Moment, is_watching: Bool) -> Text {
   "Waiting until {time(until)}, for earlier records to be forgotten."
 }
 
+pub const replaced_pages: Text =
+  "Pages that were overwritten at the new host are in progress/replaced/, so look there for orders."
+
 fn need_line(need: Need) -> Text {
   claim result.starts_with("  ")
 
