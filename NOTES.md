@@ -14,9 +14,21 @@
   between two looks at the zone is never seen.
 - **What if someone edits a record during the move?** Their edit is kept, even by a revert, whose
   report then gives the original value. Overwriting it could undo a deliberate change of mail server.
+  But if only the time is edited, a step that changes that record overwrites it.
 - **What if going back would divert mail?** That takes an edit that points mail at the moved site.
   Mail comes first, even if the new site is down. The revert is refused while the edit is published,
   and waits while it could still be remembered.
+- **Does mail's new name need more than an address?** A sender that checks the server's certificate,
+  as under MTA-STS, refuses `mail-stays` until the certificate and the policy name it. The move goes
+  ahead. It could instead refuse a zone that has an `_mta-sts` record.
+- **Does the watch count while the command is stopped?** It does, so a run that's resumed late checks
+  the site only a few times. It could instead start the watch again in each run.
+- **May the new site change its own pages during the watch?** An order that's added to a copied page
+  makes it differ, so it counts as a failure, and the move is reverted. Passing any page that's served
+  would also pass an error page.
+- **What if a record never stops changing?** Each edit is waited out, even one that has nothing to do
+  with the site, so the move neither ends nor pauses. It could instead wait only for the records that
+  lead to the site or to mail.
 - **Which services?** The spec names no provider, so the name service, the hosts and the lookup
   services speak the small HTTP protocols in README.md, and demo/ has stand-ins for them.
 

@@ -71,7 +71,7 @@ moving, since that would lead to the new host after the switch. These fields are
 | `earlier_ttl_seconds` | 0 | If you've just changed or shortened a record, the time that it had before |
 | `short_ttl_seconds` | 300 | The shortened time |
 | `margin_seconds` | 60 | Added to each wait, for name servers that are slow to catch up |
-| `watch_seconds` | 1800 | The least time for which the new site is watched |
+| `watch_seconds` | 1800 | The least time from the switch to the end of the watch |
 | `poll_seconds` | 60 | The time between checks |
 | `patience_seconds` | 3600 | How long to keep trying a service that's down or behind, before pausing |
 
@@ -97,9 +97,12 @@ that sends a request or prints a line. They assume that the services keep to the
 **Waiting**
 - Proved: each answer that's seen to change is waited for, by its full time plus the margin, whether
   it was a name's own record, a wildcard's, or "there's no such record". So is a change whose reply
-  was lost, and `earlier_ttl_seconds`. No later change, run or attempt shortens a wait, and the saved
-  state can't hold a verdict from before its end.
-- Only tested: noticing that a lookup service has a longer time from before the move.
+  was lost, and `earlier_ttl_seconds` as the plan has it when `move` runs. No later change, run or
+  attempt shortens a wait, and the saved state can't hold a verdict from before its end.
+- Proved: if a lookup service gives values other than the zone's own, the wait is made to outlast the
+  time that it shows before the next step is chosen.
+- Only tested: noticing that a lookup service has the right values with too long a time, and pausing
+  for one that never catches up.
 
 **Switching, and the verdict**
 - Proved: either one needs a round that began after the wait was over, and in which the poll of the
@@ -108,14 +111,15 @@ that sends a request or prints a line. They assume that the services keep to the
 - Proved: a lookup service objects unless it answers every question, with the published values
   wherever the zone itself has the answer. The questions include each moving name's addresses,
   unless its aliases go round in a circle.
-- Proved: the verdict is "can be canceled" only if no address record, outside server or clashing page
-  was found to need the old host. The report has that line exactly when the saved verdict says so,
-  and `move` exits with 0 exactly when it has ended with such a report.
+- Proved: the verdict is "can be canceled" only if no address record, outside server, clashing page
+  or missing page was found to need the old host. The report has that line exactly when the saved
+  verdict says so, and `move` exits with 0 exactly when it has ended with such a report.
 - Proved: a copy only overwrites a page that it has saved, and reads back what it stores. A sweep
-  only asks to overwrite the page that was copied.
+  only asks to overwrite the page that was copied, and only passes a page if the new host serves one
+  by that name.
 - Only tested: that the poll reaches each service and that the copy, the check and the sweep reach
-  each page; comparing addresses; finding outside servers and clashing pages; counting the new
-  site's failures; and the lines that show progress.
+  each page; comparing addresses; finding outside servers and clashing pages; keeping other names
+  where they are; refusing a plan; counting the new site's failures; and the lines that show progress.
 
 **Mail** is checked before every change of records, and a change that fails the check isn't made.
 - Proved: every change gets that check, against the zone that it replaces. The only exception is
@@ -123,12 +127,13 @@ that sends a request or prints a line. They assume that the services keep to the
 - Proved: if the check passes, any two senders try servers with the same preferences and the same
   IPv4 and IPv6 addresses, whatever mix of the records before and after the change each remembers.
   That's for the zone's own name, each name with an MX record, and `also_gets_mail`. A server outside
-  the zone is compared by its name.
+  the zone is compared by its name, and so is a name whose MX record is in someone else's zone.
 - Proved: every version that's seen to be replaced is kept until it's been forgotten. While there's
   one, a change passes only if it makes no difference to a sender that remembers any of them.
-- Only tested: that the check lets a safe move through; noticing an outside server that's an alias
-  of the site; and one step of a lookup (`Zone.hop`, with delegations and the spelling of names and
-  values), which the check shares with its claims. The tests compare it with two separate models.
+- Only tested: that the check lets a safe move through; noticing an alias or an MX record in someone
+  else's zone that points at the site; and one step of a lookup (`Zone.hop`, with delegations and the
+  spelling of names and values), which the check shares with its claims. The tests compare it with
+  two separate models.
 
 **Reverting**
 - Proved: when the journal says that a revert is over, each record that nobody else edited is exactly
@@ -150,5 +155,7 @@ which the owner edits records. test/run.sh runs the built program, with a site o
 
 **Not covered:** a computer that keeps a record past its time, unless it's one of the lookup
 services; records that were replaced before the move, which are waited for but can't be checked for
-mail; the times of records in a delegated zone, or hidden by a new delegation; databases and programs
-behind the pages; certificates; and the SPF record for mail that the site sends.
+mail; the times of records in a delegated zone, or hidden by a new delegation; the outside servers
+that an outside MX record names; names that reach the site through a DNAME, or through a record other
+than MX that's added during the move; databases and programs behind the pages; certificates and
+MTA-STS; and the SPF record for mail that the site sends.

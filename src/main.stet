@@ -138,7 +138,7 @@ fn move_site() -> Exit {
       and (result is :done) == report.says_cancel(lines)
   }
 
-  // The plan is obeyed as it is now, even if it's been changed since the move began.
+  // The plan's earlier time is waited for, even if it's been raised since the move began.
   claim if succeeds {
     last load_plan returned latest
       and last report.summary(reported) returned _
