@@ -1,34 +1,15 @@
 # Notes
 
 ## Open questions about the spec
-- **Which names get mail?** A name with no MX record gets mail at its own address, so in theory
-  `www` does too. Protecting that would keep almost every old host "needed" for ever. So the names
-  that get mail are the zone's own name, every name with an MX record, and those that the plan lists
-  under `also_gets_mail`. A wildcard's MX record is protected, but stops applying to a name that the
-  move creates, such as `mail-stays`.
 - **What if the mail server is the old host?** Mail has to keep reaching it, so the site moves, and
   the report says not to cancel. Moving mailboxes isn't part of this job.
 - **What was published before the move began?** The name service only shows today's records. If
   their times were shortened recently, the plan has to say so with `earlier_ttl_seconds`. A lookup
   service that shows a longer time is believed too. A record that someone adds and removes again
   between two looks at the zone is never seen.
-- **What if someone edits a record during the move?** Their edit is kept, even by a revert, whose
-  report then gives the original value. Overwriting it could undo a deliberate change of mail server.
-  But if only the time is edited, a step that changes that record overwrites it.
-- **What if going back would divert mail?** That takes an edit that points mail at the moved site.
-  Mail comes first, even if the new site is down. The revert is refused while the edit is published,
-  and waits while it could still be remembered.
 - **Does mail's new name need more than an address?** A sender that checks the server's certificate,
   as under MTA-STS, refuses `mail-stays` until the certificate and the policy name it. The move goes
   ahead. It could instead refuse a zone that has an `_mta-sts` record.
-- **Does the watch count while the command is stopped?** It does, so a run that's resumed late checks
-  the site only a few times. It could instead start the watch again in each run.
-- **May the new site change its own pages during the watch?** An order that's added to a copied page
-  makes it differ, so it counts as a failure, and the move is reverted. Passing any page that's served
-  would also pass an error page.
-- **What if a record never stops changing?** Each edit is waited out, even one that has nothing to do
-  with the site, so the move neither ends nor pauses. It could instead wait only for the records that
-  lead to the site or to mail.
 - **Which services?** The spec names no provider, so the name service, the hosts and the lookup
   services speak the small HTTP protocols in README.md, and demo/ has stand-ins for them.
 
@@ -41,6 +22,9 @@
 6. If the command is stopped at any point, running it again carries on, and these rules still hold.
 
 ## Other rules
+- The names that get mail are the zone's own name, every name with an MX record, and those that the
+  plan lists under `also_gets_mail`. So `www` with no MX record doesn't get mail. Nor does a name that
+  the move creates under a wildcard's MX record, such as `mail-stays`.
 - Only the listed names move. An alias of one that isn't listed gets a copy of that name's records,
   so it stays at the old host, and keeps it needed.
 - An outside name that leads to the old host keeps it needed, if a CNAME, MX, NS, SRV, HTTPS, SVCB,
@@ -56,10 +40,18 @@
 - Waits go by the name service's clock, and every lookup service has to answer and agree.
 - An outdated answer that a lookup service shows is waited out, even if its next one is current. A
   current answer with too long a time is waited out after the next change of records.
+- Every edit by someone else is waited out, even one that has nothing to do with the site. So a record
+  that never stops changing holds the move, which neither ends nor pauses.
+- Someone else's edit is kept, even by a revert, whose report then gives the original value. But an
+  edit of only a record's time may be overwritten by a step that changes that record.
+- The watch counts while the command is stopped.
+- A copied page that differs during the watch is a failed check, even if an order changed it.
 - The three failed checks needn't be in a row. The count starts again at the switch and in each run.
   Three before the switch revert the move too.
 - A revert sends visitors back at once, unless that could divert mail or the old host can't list its
   pages. It then waits before it undoes mail's records, and leaves the new host's pages where they are.
+- Mail comes first when going back would divert it, even if the new site is down. The revert is refused
+  while an edit that points mail at the moved site is published, and waits while it could be remembered.
 - If a change was never confirmed, and someone has since edited one of its records, `move` makes the
   change again and a revert undoes it.
 - `move` finishes a revert that has begun. After a finished one, it begins a new attempt.
@@ -75,3 +67,4 @@
   have removed it. It keeps the old host needed.
 - A page fails if it's sent or arrives at less than 10 kB a second, after a first ten seconds.
 - An old host that lists no pages counts as down.
+- A page whose name isn't usable, such as `blog/`, pauses the move.

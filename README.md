@@ -90,6 +90,11 @@ These are stand-in protocols, so a real provider needs an adapter. demo/stand_in
 | | `GET /addresses` | A JSON list of the addresses that it serves the site at |
 | Lookup service | `GET /lookup?name=NAME&type=TYPE` | `{"values", "via", "ttl"}`: the values, the names that aliases led to, and the seconds left |
 
+A page's name is a path such as `index.html` or `jam/café 50%.html`. It's usable unless it has a NUL,
+or a part between slashes that's empty, `.` or `..`. Those dots also count before a `;` or between
+backslashes. So `blog/`, `/blog` and `a/../b` aren't usable, and the move pauses until the old host
+stops listing them. List such a page by its file's name, as in `blog/index.html`.
+
 ## What's proved, and what isn't
 The proofs hold for every input. They begin once a service's reply has been read, and end at the call
 that sends a request or prints a line. They assume that the services keep to the protocols above.

@@ -312,6 +312,23 @@ test "a page's name can't put a line of advice in the report" with scenarios {
   })
 }
 
+test "a page whose name isn't usable pauses the move, until it's renamed" with scenarios {
+  name = each("blog/", "/blog", "a//b", "", ".", "a/../b", "..;a", "a\\..\\b", "a\u{0}b")
+  Peers.old_host.pages[name] = "News"
+  with_shop(brief_shop, brief_plan, () => {
+    result = run_checked("move")
+    expect result.exit_code == 3 and result.stderr.contains("that isn't a usable name for a page")
+    expect not Peers.was_switched
+
+    _ = Peers.old_host.pages.swap_remove(name)
+    for usable in ["blog/index.html", ".well-known/a..b", "a?b#c;d"] {
+      Peers.old_host.pages[usable] = "News"
+    }
+
+    expect run_checked("move").exit_code == 0
+  })
+}
+
 test "once the owner has moved her mail, that's waited out too" with scenarios {
   with_shop(shop_with_mail, story: () => {
     expect run_checked("move").exit_code == 4
