@@ -835,3 +835,77 @@ test "each token goes only to its own service" with scenarios {
     ])
   })
 }
+
+// An earlier release saved these. Each move had copied index.html and sale.html, and all but the
+// first had mail at the old host, with an MTA-STS policy.
+const old_moved: [u8] = embed "../test/old_journals/moved.json"
+const old_switched: [u8] = embed "../test/old_journals/switched.json"
+const old_moved_with_mail: [u8] = embed "../test/old_journals/moved_with_mail.json"
+const old_reverted: [u8] = embed "../test/old_journals/reverted.json"
+
+fn open_old_folder(journal: [u8]) {
+  write_file("plan.json", plan_text().replace(`, "2001:db8::1"`, ""))
+  write_file("progress/journal.json", journal)
+}
+
+fn expect_old_report(journal: [u8], command: Str, stdout: Text) {
+  with_shop([], story: () => {
+    open_old_folder(journal)
+    expect run_command(command) == CommandResult { stdout }
+  })
+}
+
+test "an earlier release's finished move keeps its report" with scenarios {
+  report = """
+    Moved shop.example, www.shop.example, with 2 pages.
+    Records that changed:
+      shop.example A: 192.0.2.1 -> 198.51.100.7
+    Mail goes to:
+      shop.example: mx.post.example
+    The old host can be canceled. Every earlier record was forgotten by 2027-01-15 12:37:04 UTC.
+    If your mail or your domain is on the same bill, cancel only the web hosting.
+
+    """
+  expect_old_report(old_moved, each("status", "move"), report)
+}
+
+test "an earlier release's unfinished move keeps its report" with scenarios {
+  report = """
+    The site's names now lead to the new host.
+    Records that have changed so far:
+      mail-stays.shop.example A: (none) -> 192.0.2.1
+      shop.example A: 192.0.2.1 (remembered for 4 hours) -> 198.51.100.7 (remembered for 5 minutes)
+      shop.example MX: 10 shop.example (remembered for 1 hour) -> 10 mail-stays.shop.example (remembered for 5 minutes)
+    Keep the old host. Earlier records can be remembered until 2027-01-15 12:13:03 UTC.
+
+    """
+  expect_old_report(old_switched, "status", report)
+}
+
+test "an earlier release's move that left mail behind keeps its report" with scenarios {
+  report = """
+    Moved shop.example, www.shop.example, with 2 pages.
+    Records that changed:
+      mail-stays.shop.example A: (none) -> 192.0.2.1
+      shop.example A: 192.0.2.1 -> 198.51.100.7
+      shop.example MX: 10 shop.example -> 10 mail-stays.shop.example
+    Mail goes to:
+      shop.example: mail-stays.shop.example
+    Don't cancel the old host yet:
+      Your mail server, mail-stays.shop.example, is on it.
+    When you've dealt with that, run `moving-day move` again.
+
+    """
+  expect_old_report(old_moved_with_mail, "status", report)
+}
+
+test "an earlier release's revert keeps its report" with scenarios {
+  report = """
+    The move was reverted, as you asked.
+    Every record is exactly as it was.
+    Visitors reached the new host from 2027-01-15 12:07:03 UTC, so look there for orders.
+    Keep the old host.
+
+    """
+  expect_old_report(old_reverted, "revert", report)
+}
