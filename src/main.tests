@@ -398,6 +398,51 @@ test "a name whose MX record is elsewhere only stops a move that would divert it
   })
 }
 
+const policy = "_mta-sts TXT 60 v=STSv1; id=1"
+
+test "a move that would rename a mail server with an MTA-STS policy is refused" with scenarios {
+  exchanger: List<Text> = each(["@ MX 800 10 @"], [])
+  record = each(policy, "_MTA-STS CNAME 60 policy.post.example.")
+  with_shop(brief_shop[..2] + exchanger + [record], brief_plan, () => {
+    expect run_checked(each("plan", "move")) == CommandResult {
+      exit_code: 2,
+      stderr: "moving-day: mail for shop.example has an MTA-STS policy, so first give its server a name of its own, in the MX record, the policy and the certificate\n",
+    }
+
+    expect Peers.version == 1 and Peers.new_host.pages.is_empty()
+    expect run_command("status").stderr.contains("no move has begun")
+  })
+}
+
+test "a move that renames no server with an MTA-STS policy goes ahead" with scenarios {
+  (records, exit_code): (List<Text>, Int) = each(
+    (["@ MX 800 10 mx.post.example.", policy], 0),
+    (["@ MX 800 10 mail", "mail CNAME 60 @", policy], 4),
+    (["@ MX 800 10 @", "news MX 60 10 mx.post.example.", "_mta-sts.news TXT 60 v=STSv1"], 4),
+  )
+  with_shop(brief_shop[..2] + records, brief_plan, () => {
+    expect run_checked("plan").exit_code == 0 and run_checked("move").exit_code == exit_code
+  })
+}
+
+test "an MTA-STS policy stops a new attempt, but not one that has begun or its revert"
+    with scenarios {
+  with_shop(brief_shop_with_mail, brief_plan, () => {
+    process = start_command("move")
+    wait(1m)
+    process.signal(:kill)
+    _ = finish(process)
+    edit_record(policy)
+    if each(true, false) { expect run_checked("move").exit_code == 4 }
+    expect run_checked("revert").exit_code == 0
+
+    refusal = run_checked("move")
+    expect refusal.exit_code == 2 and refusal.stderr.contains("has an MTA-STS policy")
+    expect has_records(brief_shop_with_mail + [policy])
+    expect run_command("status").stdout.starts_with("The move was reverted")
+  })
+}
+
 test "an outside alias can't hide an address that the plan doesn't list" with scenarios {
   Peers.outside = [record_of("web.oldhost.example. A 60 192.0.2.9")]
   aliases: List<Text> = ["www CNAME 60 web.oldhost.example.", "blog CNAME 60 web.oldhost.example."]
