@@ -266,6 +266,25 @@ pub fn servers(records: Zone, name: Str) -> List<Text> {
   }
 }
 
+// Whether the zone announces an MTA-STS policy for this name's mail (RFC 8461).
+pub spec fn has_policy(records: Zone, name: Text) -> Bool {
+  any key, _ in records.records {
+    key.name == "_mta-sts.".bytes + name.bytes and key.kind is "TXT" | "CNAME"
+  }
+}
+
+// Whether a change gives no new server name to mail that has a policy. A sender that obeys the
+// policy only delivers to the names that it lists, whatever their addresses are.
+pub spec fn keeps_policies(before: Zone, after: Zone, listed: [Text]) -> Bool {
+  every name: Text {
+    if gets_mail(before, listed, name) and has_policy(before, name) {
+      servers(before, name) returns _
+        and servers(after, name) returns _
+        and every server in servers(after, name) { servers(before, name).has(server) }
+    }
+  }
+}
+
 // Returns the name of every mail server, once the zone's own aliases have been followed.
 pub fn final_server_names(records: Zone, listed: [Text]) -> List<Text> {
   names(records, listed)

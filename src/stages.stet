@@ -253,6 +253,13 @@ pub fn Goal.name_left_behind(self, records: Zone) -> Text? {
 pub fn prepare(original: Zone, goal: Goal, short_ttl: Ttl) -> Stages {
   claim if succeeds { result.original == original }
 
+  // No stage renames a server that an MTA-STS policy has to match.
+  claim if succeeds {
+    every stage: Stage {
+      mail.keeps_policies(original, result.at(stage), goal.also_gets_mail)
+    }
+  }
+
   if original.crowded_aliases().first() is some(name) { fail Obstacle.crowded_alias(name) }
   for name in goal.names { check_is_at_old_host(original, goal, name) }
   check_not_flattened(original, goal)

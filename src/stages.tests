@@ -1,3 +1,4 @@
+import ./report
 import ./samples { Entry, Name, domain, generated_zone, goal_of, new_address, shop, zone_of }
 
 fn stages_of(lines: [Str]) -> Stages { prepare(zone_of(lines), goal_of(["@", "www"]), 300) }
@@ -267,4 +268,51 @@ test "a sender with any mix of two neighboring stages reaches the original serve
       expect sender.destinations(name) == expected
     }
   }
+}
+
+// Returns the names that a sender checks against this name's MTA-STS policy.
+fn server_names(records: Zone, name: Str) -> Set<Text> {
+  var sender = Sender { before: records, after: records }
+  exchanges = sender.look_up(name, "MX")
+  if exchanges.is_empty() { return Set.of<Text>([name]) }
+  Set.of(exchanges.map(exchange => Text(exchange.cut(' ').1 else exchange)))
+}
+
+table Policy | line: Str                       | counts: Bool {
+  text       | "TXT 60 v=STSv1; id=1"          | true
+  alias      | "CNAME 60 policy.post.example." | true
+  address    | "A 60 203.0.113.9"              | false
+}
+
+test "a move is refused exactly when it would rename a server that a policy has to match" (
+  entries: List<(Name, Entry, u16)>,
+  policies: List<(Name, Policy)>,
+  is_mail_listed: Bool,
+) {
+  original = generated_zone(entries)
+  listed: List<Text> = if is_mail_listed { ["mail.{domain}"] } else { [] }
+  goal = Goal { ..goal_of(["@", "www"]), also_gets_mail: listed }
+  steps = prepare(original, goal, 300) catch _ { return }
+
+  var with_policies = copy original, broken = List<Text>()
+  for owner, policy in Map.of_pairs(policies) {
+    // A policy's record would bring a name into being, and so hide it from the wildcard.
+    name = samples.full_name(owner.text)
+    if not original.has_name(name) { continue }
+
+    with_policies.put(samples.record_of("_mta-sts.{name}. {policy.line}"))
+    var sender = Sender { before: original, after: original }
+    gets_mail = name == domain or listed.has(name) or not sender.look_up(name, "MX").is_empty()
+    is_renamed =
+      Stage.all.any(stage => server_names(steps.at(stage), name) != server_names(original, name))
+    if policy.counts and gets_mail and is_renamed { broken.push(name) }
+  }
+
+  _ = prepare(with_policies, goal, 300) catch obstacle {
+    expect broken.min() is some(first)
+      and report.obstacle(obstacle).starts_with("mail for {first} has an MTA-STS policy")
+    return
+  }
+
+  expect broken.is_empty()
 }
