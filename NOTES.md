@@ -7,9 +7,11 @@
   their times were shortened recently, the plan has to say so with `earlier_ttl_seconds`. A lookup
   service that shows a longer time is believed too. A record that someone adds and removes again
   between two looks at the zone is never seen.
-- **Does mail's new name need more than an address?** A sender that checks the server's certificate,
-  as under MTA-STS, refuses `mail-stays` until the certificate and the policy name it. The move goes
-  ahead. It could instead refuse a zone that has an `_mta-sts` record.
+- **What if an MTA-STS policy appears once an attempt has begun?** The ticket says that the attempt
+  goes ahead, so it can still rename that server, which is the one exception to rule 7. It could
+  instead refuse until the server has been renamed.
+- **Does an alias's MTA-STS policy count?** An alias of a name with an MX record has no such record of
+  its own, but senders use that one. So its policy counts, even if the alias is `www`.
 - **Which services?** The spec names no provider, so the name service, the hosts and the lookup
   services speak the small HTTP protocols in README.md, and demo/ has stand-ins for them.
 
@@ -20,6 +22,7 @@
 4. Reverting puts my records back exactly as they were.
 5. Visitors aren't sent to the new host until every page is there, and are sent back if it fails.
 6. If the command is stopped at any point, running it again carries on, and these rules still hold.
+7. The move never renames a mail server whose name my MTA-STS policy has to match.
 
 ## Other rules
 - The names that get mail are the zone's own name, every name with an MX record, and those that the

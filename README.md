@@ -51,6 +51,12 @@ Keep the folder progress/, which has the original records and knows what's still
 change the names or addresses of a move that has begun, revert it and start again in the same folder.
 Don't edit the new host's pages until the move is over, since a page that differs counts as a failure.
 
+A mail server that's known by a moving name gets a new one. If that mail has an MTA-STS policy, which
+is a TXT or CNAME record at `_mta-sts.` plus its name, `plan` refuses, and so does `move` when it begins
+an attempt. First give the server a name of its own, in the MX record, the policy and the certificate.
+Senders that check the certificate without such a record can't be seen, so if `plan` shows a new name
+for your server, add it to the certificate before you move.
+
 ## The plan
 ```json
 {
@@ -135,6 +141,9 @@ that sends a request or prints a line. They assume that the services keep to the
   the zone is compared by its name, and so is a name whose MX record is in someone else's zone.
 - Proved: every version that's seen to be replaced is kept until it's been forgotten. While there's
   one, a change passes only if it makes no difference to a sender that remembers any of them.
+- Proved: the steps that are worked out for an attempt give no new server name to any of those names
+  that has an MTA-STS record at that time. Listing a name's servers, which that claim shares with the
+  code, is only tested, and so are an alias's policy and that other moves go ahead.
 - Only tested: that the check lets a safe move through; noticing an alias or an MX record in someone
   else's zone that points at the site; and one step of a lookup (`Zone.hop`, with delegations and the
   spelling of names and values), which the check shares with its claims. The tests compare it with
@@ -162,5 +171,6 @@ which the owner edits records. test/run.sh runs the built program, with a site o
 services; records that were replaced before the move, which are waited for but can't be checked for
 mail; the times of records in a delegated zone, or hidden by a new delegation; the outside servers
 that an outside MX record names; names that reach the site through a DNAME, or through a record other
-than MX that's added during the move; databases and programs behind the pages; certificates and
-MTA-STS; and the SPF record for mail that the site sends.
+than MX that's added during the move; databases and programs behind the pages; what certificates
+and MTA-STS policies say, a policy that's added during an attempt, and one whose record is in a
+delegated zone; and the SPF record for mail that the site sends.

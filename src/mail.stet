@@ -285,6 +285,25 @@ pub spec fn keeps_policies(before: Zone, after: Zone, listed: [Text]) -> Bool {
   }
 }
 
+fn announces_policy(records: Zone, name: Text) -> Bool {
+  claim result == has_policy(records, name)
+
+  label = "_mta-sts.{name}"
+  records.get(label, "TXT") is not none or records.get(label, "CNAME") is not none
+}
+
+// Returns the first name, in alphabetical order, whose policy wouldn't match a server after this
+// change.
+pub fn name_with_broken_policy(before: Zone, after: Zone, listed: [Text]) -> Text? {
+  claim if result is none { keeps_policies(before, after, listed) }
+
+  names(before, listed).sorted().first_where(name => {
+    if not announces_policy(before, name) { return false }
+    known = servers(before, name)
+    servers(after, name).any(server => not known.has(server))
+  })
+}
+
 // Returns the name of every mail server, once the zone's own aliases have been followed.
 pub fn final_server_names(records: Zone, listed: [Text]) -> List<Text> {
   names(records, listed)

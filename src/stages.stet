@@ -79,9 +79,10 @@ pub type Obstacle =
   | not_at_old_host(name: Text, address: Text)
   | crowded_alias(name: Text)
   | mail_diverted(name: Text)
-  | outside_alias(server: Text)        // It's a mail server's name, and leads back to the site.
+  | mail_policy(name: Text)  // Its server would be renamed, which its policy doesn't allow.
+  | outside_alias(server: Text)  // It's a mail server's name, and leads back to the site.
   | flattened(name: Text, kind: Text)  // The name service fills in its addresses from the site's.
-  | edited(name: Text)                 // Someone else's edit doesn't fit with the move's next step.
+  | edited(name: Text)  // Someone else's edit doesn't fit with the move's next step.
 
 fn check_is_at_old_host(original: Zone, goal: Goal, name: Str) {
   if original.source_of(name) != name { fail Obstacle.no_address(name) }
@@ -284,6 +285,12 @@ pub fn prepare(original: Zone, goal: Goal, short_ttl: Ttl) -> Stages {
     (before, after) = (stages.at(Stage.all[at - 1]), stages.at(Stage.all[at]))
     if mail.diverted_name(before, after, goal.also_gets_mail) is some(name) {
       fail Obstacle.mail_diverted(name)
+    }
+  }
+
+  for stage in Stage.all {
+    if mail.name_with_broken_policy(original, stages.at(stage), goal.also_gets_mail) is some(name) {
+      fail Obstacle.mail_policy(name)
     }
   }
 
