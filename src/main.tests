@@ -428,10 +428,7 @@ test "a move that renames no server with an MTA-STS policy goes ahead" with scen
 test "an MTA-STS policy stops a new attempt, but not one that has begun or its revert"
     with scenarios {
   with_shop(brief_shop_with_mail, brief_plan, () => {
-    process = start_command("move")
-    wait(1m)
-    process.signal(:kill)
-    _ = finish(process)
+    move_for(1m)
     edit_record(policy)
     if each(true, false) { expect run_checked("move").exit_code == 4 }
     expect run_checked("revert").exit_code == 0
@@ -632,6 +629,60 @@ test "a move's last run tells of saved pages exactly when any run overwrote one"
     expect result.exit_code == exit_code
     expect result.stdout.contains("progress/replaced/") == is_overwritten
     expect (Peers.new_host.pages[name] == "one jar") == not is_overwritten
+  })
+}
+
+const taken_down = "Taken down at the old host, but still at the new one:\n"
+
+// Starts a move, and stops it after this long.
+fn move_for(time: Duration) {
+  process = start_command("move")
+  wait(time)
+  if process.exit_code() is none { process.signal(:kill) }
+  _ = finish(process)
+}
+
+fn start_with_sale() {
+  Peers.old_host.pages = Map.of_pairs([("index.html", "Welcome"), ("sale.html", "Half price")])
+}
+
+fn take_down(name: Str) { _ = Peers.old_host.pages.swap_remove(name) }
+
+test "a page that's taken down after it was copied is told of, and left where it is"
+    with scenarios {
+  start_with_sale()
+  (records, exit_code, advice) = each(
+    (brief_shop, 0, "The old host can be canceled."),
+    (brief_shop_with_mail, 4, "Don't cancel the old host yet:"),
+  )
+  with_shop(records, brief_plan, () => {
+    move_for(1m)
+    if each(false, true) { expect run_checked("revert").exit_code == 0 }
+    take_down("sale.html")
+
+    result = run_checked("move")
+    expect result.exit_code == exit_code and result.stdout.contains("with 1 page.")
+    section = "{taken_down}  sale.html\n{advice}"
+    expect result.stdout.contains(section) and run_command("status").stdout.contains(section)
+    expect run_checked("move").stdout.contains(section)
+    expect Peers.new_host.pages["sale.html"] == "Half price"
+  })
+}
+
+test "a page that the new host doesn't serve as it was copied isn't told of" with scenarios {
+  start_with_sale()
+  Peers.new_host.pages["welcome.html"] = "Your new site"
+  with_shop(brief_shop, brief_plan, () => {
+    move_for(1m)
+    take_down("sale.html")
+    if each(true, false) {
+      _ = Peers.new_host.pages.swap_remove("sale.html")
+    } else {
+      Peers.new_host.pages["sale.html"] = "The sale is over"
+    }
+
+    result = run_checked("move")
+    expect result.exit_code == 0 and not result.stdout.contains("Taken down")
   })
 }
 
