@@ -686,6 +686,100 @@ test "a page that the new host doesn't serve as it was copied isn't told of" wit
   })
 }
 
+// Returns the pages that a report says were taken down.
+fn taken_down_in(report: Str) -> List<Text> {
+  section = report.cut_text(taken_down).1 else return []
+  var names = List<Text>()
+  for line in section.lines() { names.push(line.strip_prefix("  ") else break) }
+  expect not names.is_empty()
+  names
+}
+
+table Page | path: Str {
+  sale     | "sale.html"
+  order    | "orders/17"
+  about    | "about.html"
+}
+
+table RunTime | time: Duration {
+  first_wait  | 1m
+  watch       | 17m
+  to_the_end  | 3h
+}
+
+type PageEvent =
+  | write(Page)
+  | take_down(Page)
+  | edit_at_new_host(Page)
+  | remove_at_new_host(Page)
+  | run(RunTime)
+  | run_with_stuck_page(RunTime)  // Its copy or sweep stores other pages, but never ends.
+  | revert
+
+type PageEvents = List<PageEvent> where it.size <= 10
+
+// Returns whether the move is over for good.
+fn run_and_check_pages(time: Duration) -> Bool {
+  process = start_command("move")
+  exit_code = process.wait_for_exit(time) else {
+    process.signal(:kill)
+    _ = process.wait_for_exit(1m)
+    return false
+  }
+
+  if exit_code is 0 | 4 {
+    expect taken_down_in(process.stdout()) == Peers.revived_pages()
+  }
+
+  exit_code == 0
+}
+
+test "the report names exactly the pages that the move has brought back" (
+  events: PageEvents,
+  stays_needed: Bool,
+) with scenarios {
+  set_time_limit(240s)
+  start_with_sale()
+  Peers.old_host.pages["orders/17"] = "two jars"
+  with_shop(if stays_needed { brief_shop_with_mail } else { brief_shop }, brief_plan, () => {
+    for at, event in events + [:take_down(:sale), :run(:to_the_end), :run(:to_the_end)] {
+      match event {
+        :write(page) => Peers.old_host.pages[page.path] = "written at {at}"
+        :take_down(page) => take_down(page.path)
+        :edit_at_new_host(page) => Peers.new_host.pages[page.path] = "edited at {at}"
+        :remove_at_new_host(page) => _ = Peers.new_host.pages.swap_remove(page.path)
+        :run(length) => if run_and_check_pages(length.time) { return }
+        :run_with_stuck_page(length) => {
+          stuck = Behavior { response: :stall, path: "/pages/index.html" }
+          set_peer_behavior("old", stuck, optional: true)
+          expect not run_and_check_pages(length.time)
+          set_peer("old", :ok, optional: true)
+        }
+        :revert => _ = run_checked("revert")
+      }
+    }
+
+    expect run_command("status").stdout.starts_with("Moved")
+  })
+}
+
+test "whatever fails while a page is copied or brought across, the report can name it"
+    with scenarios {
+  set_time_limit(240s)
+  is_late = each(false, true)
+  with_shop(brief_shop_with_mail, brief_plan, () => {
+    if is_late { expect run_checked("move").exit_code == 4 }
+    Peers.old_host.pages["sale.html"] = "Half price"
+    simulate(() => move_for(1m))
+    take_down("sale.html")
+
+    // A request that's still on its way arrives before the last look.
+    wait(5m)
+    result = run_checked("move")
+    expect result.exit_code == 4 and taken_down_in(result.stdout) == Peers.revived_pages()
+  })
+}
+
 test "a second attempt waits for what the first one left behind" with scenarios {
   with_shop(["@ A 20000 OLD"] + quick_shop[1..], story: () => {
     process = start_command("move")

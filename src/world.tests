@@ -10,6 +10,9 @@ import ./zone { Record }
 pub data Host {
   pages: Map<Text, Text> = Map(),
   garbles: Bool = false,  // It serves each page with something missing.
+
+  // The name and contents of each page that the program has ever put here.
+  stored: Set<(Text, Text)> = Set(),
 }
 
 fn Host.respond(edit self, request: PeerRequest) -> FakeResponse {
@@ -30,6 +33,7 @@ fn Host.respond(edit self, request: PeerRequest) -> FakeResponse {
   if not is_expected { return FakeResponse { status: 412 } }
 
   @pages[name] = request.body
+  @stored.add((name, request.body))
   FakeResponse { status: 204 }
 }
 
@@ -81,6 +85,13 @@ fn World.internet(self) -> Internet {
 }
 
 pub fn World.remembers_the_past(self) -> Bool { @internet().remembers_the_past() }
+
+// Returns the pages that only the program's own work keeps in front of visitors, in order of name.
+pub fn World.revived_pages(self) -> List<Text> {
+  @new_host.pages.keys().sorted().filter(name => {
+    not @old_host.pages.has(name) and @new_host.stored.has((name, @new_host.pages[name]))
+  })
+}
 
 data LookupReply is Json { values: List<Text> = [], via: List<Text> = [], ttl: Int }
 
