@@ -12,6 +12,9 @@
   instead refuse until the server has been renamed.
 - **Does an alias's MTA-STS policy count?** An alias of a name with an MX record has no such record of
   its own, but senders use that one. So its policy counts, even if the alias is `www`.
+- **What if a page that was taken down can't be read at the new host?** It may not change the verdict
+  or the exit code, so the move doesn't pause. A redirect or a refusal, such as 410, counts as not
+  served. After a server error, a 408, a 429 or no answer, the page is named if the new host lists it.
 - **Which services?** The spec names no provider, so the name service, the hosts and the lookup
   services speak the small HTTP protocols in README.md, and demo/ has stand-ins for them.
 
@@ -23,6 +26,7 @@
 5. Visitors aren't sent to the new host until every page is there, and are sent back if it fails.
 6. If the command is stopped at any point, running it again carries on, and these rules still hold.
 7. The move never renames a mail server whose name my MTA-STS policy has to match.
+8. If a page that I took down is live again because of the move, the report names it.
 
 ## Other rules
 - The names that get mail are the zone's own name, every name with an MX record, and those that the
@@ -68,6 +72,8 @@
 - A page that has changed at both hosts since the copy is left for the owner to merge.
 - A copied page that has gone from the new host after the watch isn't put back, since the owner may
   have removed it. It keeps the old host needed.
+- A page counts as copied even if the new host had it already. If it was copied more than once, any of
+  those versions counts as "just as it was copied".
 - A page fails if it's sent or arrives at less than 10 kB a second, after a first ten seconds.
 - An old host that lists no pages counts as down.
 - A page whose name isn't usable, such as `blog/`, pauses the move.

@@ -32,6 +32,10 @@ The report ends like this:
     The old host can be canceled. Every earlier record was forgotten by 2027-01-07 21:02:21 UTC.
     If your mail or your domain is on the same bill, cancel only the web hosting.
 
+If you take a page down at the old host after it's been copied, it stays at the new one. The report
+then lists it under "Taken down at the old host, but still at the new one", unless it's been changed
+or removed there by the last look for late pages. That doesn't keep the old host needed.
+
 To see the other endings, start the stand-ins with `--mail-on-old-host` or `--break-new-host`.
 
 ## Commands
@@ -47,8 +51,9 @@ Give each move a folder of its own, with a plan.json, and run these there.
 The exit code is 0 when it's done, 1 if `move` ended in a revert, 2 if it refused, 3 if it paused and
 should be run again, and 4 if the site has moved but the old host is still needed.
 
-Keep the folder progress/, which has the original records and knows what's still remembered. To
-change the names or addresses of a move that has begun, revert it and start again in the same folder.
+Keep the folder progress/, which has the original records, and knows what's been copied and what's
+still remembered. To change the names or addresses of a move that has begun, revert it and start again
+in the same folder.
 Don't edit the new host's pages until the move is over, since a page that differs counts as a failure.
 
 A mail server that's known by a moving name gets a new one. If that mail has an MTA-STS policy, which
@@ -128,6 +133,8 @@ that sends a request or prints a line. They assume that the services keep to the
 - Proved: a copy only overwrites a page that it has saved, and reads back what it stores. A sweep
   only asks to overwrite the page that was copied, and only passes a page if the new host serves one
   by that name.
+- Proved: each page is added to the list of copies before it's sent, and each one that the last sweep
+  found to be taken down has a line in the report. Finding them from that list is only tested.
 - Only tested: that the poll reaches each service and that the copy, the check and the sweep reach
   each page; comparing addresses; finding outside servers and clashing pages; keeping other names
   where they are; refusing a plan; counting the new site's failures; and the lines that show progress.
@@ -165,7 +172,8 @@ the journal is saved. That a later run then finishes the job is only tested.
 **The tests** cover everything else. Whole moves and reverts run against fakes that track what could
 still be remembered and where each name's mail could go, with generated zones, kills, power cuts,
 lost replies, late changes and two runs at once. The journal also runs through generated stories in
-which the owner edits records. test/run.sh runs the built program, with a site of 2,003 pages.
+which the owner edits records, and whole moves through ones in which she edits and takes down pages.
+test/run.sh runs the built program, with a site of 2,003 pages.
 
 **Not covered:** a computer that keeps a record past its time, unless it's one of the lookup
 services; records that were replaced before the move, which are waited for but can't be checked for

@@ -15,7 +15,7 @@ pub type Reason = asked | new_host_failed(Text)
 pub Reason is Json
 
 // The old host can be canceled if nothing needs it.
-pub data Verdict is Json { at: Moment, needs: List<Need> }
+pub data Verdict is Json { at: Moment, needs: List<Need>, taken_down: List<Text> = [] }
 
 pub type Course =
   | moving
@@ -417,6 +417,7 @@ pub fn Journal.conclude(edit self, now: Moment, leads: [Lead], sweep: Sweep) {
   require now >= @memory.forgotten_at and @stage is :settled and @pending is none
   claim @course is :moved(verdict)
     and verdict.at == now
+    and verdict.taken_down == sweep.taken_down
     and if verdict.needs.is_empty() {
       needs.names_at_old_host(@memory.published, @goal.old_addresses, leads).is_empty()
         and sweep.clashes.is_empty()
@@ -424,7 +425,7 @@ pub fn Journal.conclude(edit self, now: Moment, leads: [Lead], sweep: Sweep) {
     }
 
   found = needs.find(@memory.published, @goal, leads, sweep)
-  @course = :moved(Verdict { at: now, needs: found })
+  @course = :moved(Verdict { at: now, needs: found, taken_down: sweep.taken_down })
 }
 
 // Whether the published records may send visitors to the new host.

@@ -6,6 +6,7 @@ import client
 import error
 import io
 import system
+import ./copies
 import ./journal { Journal }
 import ./name_service
 import ./pages
@@ -33,6 +34,13 @@ claim never uses Journal.confirm except [worker.Worker.read_zone, worker.Worker.
 claim never uses Journal.withdraw except [worker.Worker.read_zone, worker.Worker.publish]
 claim never uses worker.Worker.publish except [worker.Worker.round]
 claim never uses Journal.conclude except [worker.Worker.round]
+
+// No page is sent to the new host that a later run wouldn't know about.
+claim before pages.store(_, name, contents, _) {
+  any copies.note(noted, digest) returned _ {
+    noted == name and digest == pages.digest_of(contents)
+  }
+}
 
 // A report is always of the journal as it's saved, so a later run can't contradict it.
 claim before report.summary(state) {
@@ -95,6 +103,15 @@ fn begin(given: Plan, earlier: Journal? = none) -> Journal {
   Journal(given.goal, steps, live.time + given.timing.margin, given.timing.earlier_ttl, earlier)
 }
 
+// The pages that a reverted attempt copied are still at the new host.
+fn begin_again(given: Plan, take earlier: Journal) -> Journal {
+  claim if succeeds { result.memory.forgotten_at >= earlier.memory.forgotten_at }
+
+  state = begin(given, earlier)
+  copies.note_all(earlier.copied)
+  state
+}
+
 fn preview() -> Exit {
   claim never uses name_service.replace
   claim never uses saving.save
@@ -149,7 +166,7 @@ fn move_site() -> Exit {
   given = load_plan()
   _lock = lock()
   var state = saving.load() else begin(given)
-  if state.course is :reverted(_) { state = begin(given, state) }
+  if state.course is :reverted(_) { state = begin_again(given, state) }
   check_same_goal(given, state)
   state.lengthen_earlier(given.timing.earlier_ttl)
 

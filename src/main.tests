@@ -686,6 +686,61 @@ test "a page that the new host doesn't serve as it was copied isn't told of" wit
   })
 }
 
+test "trouble with a page that was taken down changes neither the verdict nor the exit code"
+    with scenarios {
+  start_with_sale()
+  with_shop(brief_shop, brief_plan, () => {
+    move_for(1m)
+    take_down("sale.html")
+    (response, may_be_live): (scenarios.PeerResponse, Bool) = each(
+      (:status(301), false),
+      (:status(403), false),
+      (:status(410), false),
+      (:status(429), true),
+      (:status(500), true),
+      (:drop, true),
+      (:stall, true),
+    )
+    set_peer_behavior("new", Behavior { response, path: "/pages/sale.html" })
+    is_listed = each(true, false)
+    if not is_listed { _ = Peers.new_host.pages.swap_remove("sale.html") }
+
+    result = run_checked("move")
+    expect result.exit_code == 0 and result.stdout.contains("The old host can be canceled.")
+    expect result.stdout.contains("{taken_down}  sale.html\n") == (may_be_live and is_listed)
+  })
+}
+
+test "a copied page is told of even if it wasn't sent, or its folder has no list of copies"
+    with scenarios {
+  start_with_sale()
+  is_old_folder = each(true, false)
+  if not is_old_folder { Peers.new_host.pages["sale.html"] = "Half price" }
+  with_shop(brief_shop, brief_plan, () => {
+    move_for(each(1m, 17m))
+    if each(false, true) { expect run_checked("revert").exit_code == 0 }
+    if is_old_folder { scenarios.remove_file("progress/copies.jsonl") }
+    take_down("sale.html")
+    expect taken_down_in(run_checked("move").stdout) == ["sale.html"]
+  })
+}
+
+test "a line that a crash cut short doesn't hide the copies around it" with scenarios {
+  start_with_sale()
+  Peers.old_host.pages["about.html"] = "Us"
+  with_shop(brief_shop_with_mail, brief_plan, () => {
+    move_for(1m)
+    listed = scenarios.read_file("progress/copies.jsonl") else panic("the copy has ended")
+    write_file("progress/copies.jsonl", concat([listed, `{"name":"caf`, [0xC3, 0]]))
+    take_down("sale.html")
+    Peers.old_host.pages["late.html"] = "New"
+    move_for(19m)
+    expect Peers.is_switched()
+    for name in ["late.html", "about.html"] { take_down(name) }
+    expect taken_down_in(run_checked("move").stdout) == ["about.html", "late.html", "sale.html"]
+  })
+}
+
 // Returns the pages that a report says were taken down.
 fn taken_down_in(report: Str) -> List<Text> {
   section = report.cut_text(taken_down).1 else return []
@@ -703,7 +758,7 @@ table Page | path: Str {
 
 table RunTime | time: Duration {
   first_wait  | 1m
-  watch       | 17m
+  watch       | 19m
   to_the_end  | 3h
 }
 

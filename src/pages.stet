@@ -7,6 +7,7 @@ import sha256
 import system
 import tasks
 import web
+import ./copies { Version }
 
 // The SHA-256 of each page that was copied, by its name.
 pub type Digests = Map<Text, Text>
@@ -22,7 +23,7 @@ fn time_allowed(size: Size) -> Duration {
   web.default_timeout + 1s * (size / slowest_bytes_per_second)
 }
 
-fn digest_of(contents: [u8]) -> Text { codec.hex(sha256.sha256(contents)) }
+pub fn digest_of(contents: [u8]) -> Text { codec.hex(sha256.sha256(contents)) }
 
 fn path_of(name: Str) -> Url {
   web.object_path("/pages/", name) else fail error.other("that isn't a usable name for a page")
@@ -34,21 +35,22 @@ pub fn list(host: web.Client) -> List<Text> {
   Set.of(names).keys()
 }
 
-fn fetch(host: web.Client, name: Str) -> List<u8>? {
-  request = web.Request { max_body: system.no_limit }
-  {
-    var call = host.open(path_of(name), request)
-    started = Clock.monotonic()
-    var contents = List<u8>(), piece = List<u8>()
-    while call.next(edit piece) {
-      contents.extend(piece)
-      if Clock.monotonic() - started > time_allowed(contents.size) {
-        fail error.other("it's arriving too slowly")
-      }
+fn download(host: web.Client, name: Str) -> List<u8> {
+  var call = host.open(path_of(name), web.Request { max_body: system.no_limit })
+  started = Clock.monotonic()
+  var contents = List<u8>(), piece = List<u8>()
+  while call.next(edit piece) {
+    contents.extend(piece)
+    if Clock.monotonic() - started > time_allowed(contents.size) {
+      fail error.other("it's arriving too slowly")
     }
+  }
 
-    return contents
-  } catch web.SendResult(result) {
+  contents
+}
+
+fn fetch(host: web.Client, name: Str) -> List<u8>? {
+  download(host, name) catch web.SendResult(result) {
     if result is :response(web.Response { status: 404, .. }) { return none }
     fail error.other("{system.unquoted_line(result.describe())}")
   }
@@ -120,6 +122,7 @@ fn copy_page(old_host: web.Client, new_host: web.Client, name: Str) -> Text {
   if existing == contents { return digest }
 
   if existing is some(replaced) { keep_replaced(name, replaced) }
+  copies.note(name, digest)
   at_new_host(name, () => {
     store(new_host, name, contents, existing.map(replaced => digest_of(replaced)))
     check_page(new_host, name, digest)
@@ -157,8 +160,9 @@ pub fn check_all(new_host: web.Client, copied: Digests) {
 // What the old host gained while some visitors were still reaching it, such as late orders.
 pub data Sweep {
   carried: Digests = Map(),
-  clashes: List<Text> = [],  // The new host has its own version of these, which is left alone.
-  missing: List<Text> = [],  // These were copied, but the new host no longer has them.
+  clashes: List<Text> = [],     // The new host has its own version of these, which is left alone.
+  missing: List<Text> = [],     // These were copied, but the new host no longer has them.
+  taken_down: List<Text> = [],  // These were copied, and now only the new host has them.
 }
 
 type Swept = unchanged | carried(digest: Text) | clash | missing
@@ -188,6 +192,7 @@ fn sweep_page(old_host: web.Client, new_host: web.Client, name: Str, copied: Dig
   if existing == digest { return :carried(digest) }
   if existing is not none and existing != copied.get(name) { return :clash }
 
+  copies.note(name, digest)
   at_new_host(name, () => {
     store(new_host, name, contents, existing)
     check_page(new_host, name, digest)
@@ -196,17 +201,46 @@ fn sweep_page(old_host: web.Client, new_host: web.Client, name: Str, copied: Dig
   :carried(digest)
 }
 
+// Returns none if the host gives no clear answer.
+fn serves_a_copy(host: web.Client, name: Str, versions: Set<Version>) -> Bool? {
+  contents = download(host, name) catch e {
+    is_refused =
+      e is web.SendResult(:response(reply)) and reply.status < 500 and reply.status is not 408 | 429
+
+    return if is_refused { false } else { none }
+  }
+
+  versions.has(Version { name, digest: digest_of(contents) })
+}
+
+// Returns the pages that the old host no longer lists, and the new one serves as they were copied.
+// These mustn't hold up the verdict, so if one can't be read, the new host's list decides.
+fn find_taken_down(new_host: web.Client, at_old: Set<Text>, at_new: Set<Text>) -> List<Text> {
+  versions = copies.load()
+  gone = Set.of(versions.map(version => copy version.name)).difference(at_old).keys().sorted()
+  answers =
+    tasks.map(gone, max_tasks: pages_at_once, name => serves_a_copy(new_host, name, versions))
+
+  var found = List<Text>()
+  for at, name in gone {
+    if answers[at] else at_new.has(name) { found.push(name) }
+  }
+
+  found
+}
+
 // Brings across every page that has appeared or changed at the old host since the copy.
 pub fn sweep(old_host: web.Client, new_host: web.Client, copied: Digests) -> Sweep {
   // Even if there's nothing to bring, the old host isn't given up while the new one is down.
-  _ = at_new_host("the list of pages", () => list(new_host))
+  new_names = at_new_host("the list of pages", () => list(new_host))
 
   names = at_old_host("the list of pages", () => list(old_host))
   results = tasks.map(names, max_tasks: pages_at_once, name => {
     sweep_page(old_host, new_host, name, copied)
   })
 
-  gather(names, results)
+  taken_down = find_taken_down(new_host, Set.of(names), Set.of(new_names))
+  Sweep { ..gather(names, results), taken_down }
 }
 
 fn gather(names: [Text], results: [Swept]) -> Sweep {

@@ -24,7 +24,8 @@ fn copy_and_check() -> u8 {
 
 fn with_hosts(program: concurrent fn() -> u8, story: fn()) {
   addresses: [Str] = ["OLD={peer_address("old")}", "NEW={peer_address("new")}"]
-  scenarios.run(program, autostart: false, settings: addresses, story)
+  folder: [(Str, [u8])] = [("progress/copies.jsonl", "")]
+  scenarios.run(program, autostart: false, settings: addresses, files: folder, story)
 }
 
 test "every page is copied, and what's overwritten is kept" with scenarios {

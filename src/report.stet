@@ -80,6 +80,13 @@ fn mail_lines(records: Zone, goal: Goal) -> List<Text> {
   })
 }
 
+fn page_lines(names: [Text]) -> List<Text> {
+  claim are_indented(result) and result.size == names.size
+  claim every at, name in names { result[at].ends_with(name) }
+
+  names.map(name => "  {name}")
+}
+
 fn section(title: Str, lines: [Text]) -> List<Text> {
   if lines.is_empty() { [] } else { [title] + lines }
 }
@@ -167,6 +174,7 @@ spec fn says_restored(lines: [Text]) -> Bool { lines.has("Every record is exactl
 fn moved(state: Journal, verdict: journal.Verdict) -> List<Text> {
   claim says_cancel(result) == verdict.needs.is_empty()
   claim not says_restored(result)
+  claim every line in page_lines(verdict.taken_down) { result.has(line) }
 
   (goal, published) = (state.goal, state.memory.published)
   advice: List<Text> = if verdict.needs.is_empty() {
@@ -182,6 +190,10 @@ fn moved(state: Journal, verdict: journal.Verdict) -> List<Text> {
   ["Moved {goal.names.join(", ")}, with {state.copied.size.with_noun("page", "pages")}."]
     + section("Records that changed:", changes(state.stages.original, published))
     + section("Mail goes to:", mail_lines(published, goal))
+    + section(
+      "Taken down at the old host, but still at the new one:",
+      page_lines(verdict.taken_down),
+    )
     + advice
 }
 

@@ -1,6 +1,7 @@
 // Carries out a move in rounds. Each reads the zone, then polls the lookup services and works on
 // the pages at the same time, and then takes the step that the journal allows.
 import tasks
+import ./copies
 import ./journal { Evidence, Journal, PageJob, Reason, TooSoon }
 import ./lookups { Survey }
 import ./mail
@@ -134,6 +135,9 @@ fn work_on_pages(given: Plan, job: PageJob, state: Journal) -> PageResult {
   if job is :copy_all | :check_all {
     pages.check_addresses(given.new_host, state.goal.new_addresses)
   }
+
+  // Either job replaces what the journal knows of the pages.
+  if job is :copy_all | :sweep { copies.note_all(state.copied) }
 
   match job {
     :nothing => :skipped
