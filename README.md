@@ -54,7 +54,9 @@ should be run again, and 4 if the site has moved but the old host is still neede
 Keep the folder progress/, which has the original records, and knows what's been copied and what's
 still remembered. To change the names or addresses of a move that has begun, revert it and start again
 in the same folder.
-Don't edit the new host's pages until the move is over, since a page that differs counts as a failure.
+
+If someone else edits any record during the move, that's waited out too, and a line of progress names
+the record. Don't edit the new host's pages until the move is over, since a page that differs counts as a failure.
 
 A mail server that's known by a moving name gets a new one. If that mail has an MTA-STS policy, which
 is a TXT or CNAME record at `_mta-sts.` plus its name, `plan` refuses, and so does `move` when it begins
@@ -117,6 +119,8 @@ that sends a request or prints a line. They assume that the services keep to the
   attempt shortens a wait, and the saved state can't hold a verdict from before its end.
 - Proved: if a lookup service gives values other than the zone's own, the wait is made to outlast the
   time that it shows before the next step is chosen.
+- Proved: a record counts as someone else's edit if it's neither as it was last seen nor as a change
+  in doubt would have it, and never if it's as that change would have it. Printing its line is only tested.
 - Only tested: noticing that a lookup service has the right values with too long a time, and pausing
   for one that never catches up.
 

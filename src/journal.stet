@@ -319,6 +319,27 @@ pub spec fn Journal.is_unedited(self, live: Snapshot, key: Key) -> Bool {
       and record == sent.zone.records.get(key))
 }
 
+// Returns the records that someone else has added, changed or removed since the zone was last seen.
+pub fn Journal.edits_in(self, live: Snapshot) -> List<Key> {
+  claim every key: Key { @is_unedited(live, key) or result.has(key) }
+  claim every key in result { @pending is not none or not @is_unedited(live, key) }
+
+  // The move's own change is never among them, even if its reply was lost.
+  claim if @pending is some(sent) and sent.version != live.version {
+    every key in result { live.zone.records.get(key) != sent.zone.records.get(key) }
+  }
+
+  changed = zone.differences(@memory.published, live.zone)
+  sent = @pending else return changed
+  if sent.version == live.version { return changed }
+
+  // A change arrives whole. So if part of it is there, and another version has followed, someone
+  // has undone the rest.
+  edits = changed.filter(key => live.zone.records.get(key) != sent.zone.records.get(key))
+  has_arrived = edits.size < changed.size and i128(live.version) - sent.version > 1
+  if has_arrived { zone.differences(sent.zone, live.zone) } else { edits }
+}
+
 // Whether any record that a change is about is no longer as it was before the change.
 fn has_any_of(live: Zone, before: Zone, sent: Zone) -> Bool {
   claim if not result {

@@ -135,6 +135,7 @@ data Story {
   version: Int = 1,
   model: Internet,
   edited: Set<Key> = Set(),
+  just_edited: List<Key> = [],  // since the last round
 }
 
 fn Story.publish(edit self, take records: Zone) {
@@ -157,14 +158,28 @@ fn Story.meddle(edit self, meddling: Meddling) {
     :remove(name) => records.records.retain((key, _) => key.name != samples.full_name(name.text))
   }
 
-  @edited.extend(zone.differences(@live, records))
+  @just_edited = zone.differences(@live, records)
+  @edited.extend(@just_edited)
   @publish(records)
+}
+
+fn Journal.is_as_before_or_after(self, live: Zone, key: Key) -> Bool {
+  record = live.records.get(key)
+  record == @memory.published.records.get(key) or record == @pending?.zone.records.get(key)
 }
 
 // Does what a round of the worker does with the zone, and checks the rules against the model.
 fn Story.round(edit self, delivery: Delivery) {
   // The command may be stopped between any two rounds.
   expect json.decode_saved<Journal>(json.encode(@journal)) == @journal
+
+  // An edit can only be missed if it makes or undoes a change in doubt.
+  edits = @journal.edits_in(@snapshot())
+  expect edits.all(key => @just_edited.has(key))
+  for key in replace(edit @just_edited, []) {
+    expect edits.has(key)
+      or (@journal.pending is not none and @journal.is_as_before_or_after(@live, key))
+  }
 
   @journal.observe(@snapshot(), 0s)
   if @journal.pending is not none {

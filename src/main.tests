@@ -881,6 +881,80 @@ fn edit_record(line: Str) {
   Peers.publish(Peers.records.filter(each => each.key() != record.key()) + [record])
 }
 
+// Returns the name and type in each line of progress that tells of an edit.
+fn edits_in(output: Str) -> List<Text> {
+  output.lines().filter_map(line => {
+    start = try line.strip_suffix(" was edited by someone else, which has to be waited out.")
+    Text(try start.cut_text(" UTC  ").1)
+  })
+}
+
+test "each edit by someone else is told of once, in order of name and type" with scenarios {
+  others: List<Text> = ["office TXT 60 hello", "office A 60 203.0.113.9"]
+  with_shop(quick_shop + others, story: () => {
+    process = start_command("move")
+    wait(1m)
+    edit_record("office A 60 203.0.113.10")
+    edit_record("Blog txt 60 hello")
+    Peers.publish(Peers.records.filter(record => record != record_of(others[0])))
+    wait(15m)
+    first: List<Text> = [
+      "blog.shop.example TXT",
+      "office.shop.example A",
+      "office.shop.example TXT",
+    ]
+    expect edits_in(process.stdout()) == first
+
+    edit_record(each("office A 60 203.0.113.11", "office A 90 203.0.113.10"))
+    result = finish(process)
+    expect result.exit_code == 0 and edits_in(result.stdout) == first + ["office.shop.example A"]
+  })
+}
+
+test "an edit while the command is stopped is told of by the next move or revert" with scenarios {
+  with_shop(brief_shop_with_mail, brief_plan, () => {
+    move_for(each(1m, 19m, 2h))
+    edit_record("blog TXT 60 hello")
+    expect edits_in(run_checked(each("move", "revert")).stdout) == ["blog.shop.example TXT"]
+    expect edits_in(run_checked("revert").stdout).is_empty()
+  })
+}
+
+test "an edit that stops the move is told of once, and so is undoing it" with scenarios {
+  with_shop(brief_shop, brief_plan, () => {
+    move_for(19m)
+    edit_record("news MX 60 10 @")
+    refusal = run_checked("revert")
+    expect refusal.exit_code == 2 and edits_in(refusal.stdout) == ["news.shop.example MX"]
+    expect edits_in(run_checked("revert").stdout).is_empty()
+
+    Peers.publish(Peers.records.filter(record => record.name != "news.shop.example"))
+    result = run_checked("revert")
+    expect result.exit_code == 0 and edits_in(result.stdout) == ["news.shop.example MX"]
+  })
+}
+
+test "the move's own change isn't taken for an edit, even if its reply is lost" with scenarios {
+  // A move makes four changes, and its revert three.
+  Peers.lost_reply = (each(1..=7), each(0, 500, 502, 503, 504))
+  with_shop(brief_shop_with_mail, brief_plan, () => {
+    (moved, reverted) = (run_checked("move"), run_checked("revert"))
+    output = moved.stdout + reverted.stdout
+    expect output.contains("can't change the name records") and edits_in(output).is_empty()
+    expect moved.exit_code == 4 and reverted.exit_code == 0
+  })
+}
+
+test "an edit just after a lost reply is told of, even if it undoes part of the change"
+    with scenarios {
+  Peers.lost_reply = (3, 0)
+  with_shop(["@ A 1000 OLD", "www A 1000 OLD", "@ MX 800 10 mx.post.example."], brief_plan, () => {
+    process = move_until_switched()
+    edit_record(each("www A 100 OLD", "www A 7 NEW"))
+    expect edits_in(finish(process).stdout) == ["www.shop.example A"]
+  })
+}
+
 test "an alias with a signature beside it doesn't keep visitors at a failing host" with scenarios {
   with_shop(quick_shop, story: () => {
     process = move_until_switched()
@@ -945,8 +1019,9 @@ test "whatever fails, a move can be finished, and keeps the rules" with scenario
   set_time_limit(240s)
   (records, exit_code) = each((brief_shop, 0), (brief_shop_with_mail, 4))
   with_shop(records, brief_plan, () => {
-    _ = simulate(() => run_checked("move"))
-    expect run_checked("move").exit_code == exit_code
+    first = simulate(() => run_checked("move"))
+    second = run_checked("move")
+    expect second.exit_code == exit_code and edits_in(first.stdout + second.stdout).is_empty()
     expect Peers.records.has(record_of("@ A 1000 NEW"))
   })
 }

@@ -14,6 +14,10 @@ pub fn print_lines(lines: [Text]) {
   for line in lines { Console.print(printf.replace_control_chars(line)) }
 }
 
+pub fn print_progress(messages: [Text]) {
+  print_lines(messages.map(message => "{time(Clock.now())}  {message}"))
+}
+
 // Rounds up to a second, as in "2027-01-07 20:34:00 UTC".
 pub fn time(moment: Moment) -> Text {
   "{"{moment.round_up(1s)}".first_bytes(19).replace("T", " ")} UTC"
@@ -58,11 +62,13 @@ spec fn are_indented(lines: [Text]) -> Bool {
   every line in lines { line.starts_with("  ") }
 }
 
+fn in_order(keys: [Key]) -> List<Key> { keys.sorted_by(key => (key.name[..], key.kind[..])) }
+
 // Returns a line for each record that differs.
 fn changes(before: Zone, after: Zone) -> List<Text> {
   claim are_indented(result) and result.is_empty() == zone.differences(before, after).is_empty()
 
-  zone.differences(before, after).sorted_by(key => (key.name[..], key.kind[..])).map(key => {
+  in_order(zone.differences(before, after)).map(key => {
     was: read Record? = before.records.get(key)
     now: read Record? = after.records.get(key)
     shows_ttl = was is some(first) and now is some(second) and first.ttl != second.ttl
@@ -146,6 +152,12 @@ pub fn progress(state: Journal) -> Text {
 pub fn waiting(until: Moment, is_watching: Bool) -> Text {
   if is_watching { return "Watching the new site until {time(until)}." }
   "Waiting until {time(until)}, for earlier records to be forgotten."
+}
+
+pub fn edited(keys: [Key]) -> List<Text> {
+  in_order(keys).map(key => {
+    "{key.name} {key.kind} was edited by someone else, which has to be waited out."
+  })
 }
 
 pub const replaced_pages: Text =

@@ -40,10 +40,7 @@ type Worker {
 
 // Prints a line of progress, unless it's the same as the one before.
 fn Worker.say(edit self, message: Str) {
-  if message != @last_said {
-    report.print_lines(["{report.time(Clock.now())}  {message}"])
-  }
-
+  if message != @last_said { report.print_progress([message]) }
   @last_said = message
 }
 
@@ -78,7 +75,15 @@ fn Worker.read_zone(edit self) -> Snapshot {
     fail Hindrance { reason: "can't read the name records: {e.operator_message()}" }
   }
 
+  edits = @journal.edits_in(live)
   @journal.observe(live, @plan.timing.margin)
+  if not edits.is_empty() {
+    report.print_progress(report.edited(edits))
+    @last_said = ""
+
+    // The round may end in a refusal, and the next run mustn't take these edits for new ones.
+    saving.save(@journal)
+  }
 
   if @journal.pending is not none {
     // Publishing the same records again raises the version, so the change in doubt will be refused.

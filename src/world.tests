@@ -64,6 +64,9 @@ pub shared type World {
   pub version_to_hold: Int? = none,
   pub held_change: PeerRequest? = none,
   pub releases_on_read: Bool = false,
+
+  // The change to this version is made, but gets this status. With 0, it gets no reply.
+  pub lost_reply: (Int, Int)? = none,
 }
 
 // The world's time can't jump, whatever happens to the program's clock.
@@ -156,6 +159,10 @@ fn World.change_zone(edit self, request: PeerRequest) -> FakeResponse {
   if @is_switched() and not was_at_new_host {
     expect @old_host.pages.all((name, page) => @new_host.pages.get(name) == page)
     @was_switched = true
+  }
+
+  if @lost_reply is some((version, status)) and version == change.version {
+    return FakeResponse { status }
   }
 
   @zone_reply()
