@@ -15,6 +15,7 @@ import ./report
 import ./saving
 import ./stages { Obstacle }
 import ./worker { Hindrance, Paused }
+import ./zone
 
 // No run, and no new attempt, saves a shorter wait than the one that it found. The original records
 // are only replaced once they've been put back.
@@ -103,12 +104,18 @@ fn begin(given: Plan, earlier: Journal? = none) -> Journal {
   Journal(given.goal, steps, live.time + given.timing.margin, given.timing.earlier_ttl, earlier)
 }
 
-// The pages that a reverted attempt copied are still at the new host.
+// Begins an attempt after one that was reverted.
 fn begin_again(given: Plan, take earlier: Journal) -> Journal {
   claim if succeeds { result.memory.forgotten_at >= earlier.memory.forgotten_at }
 
   state = begin(given, earlier)
-  copies.note_all(earlier.copied)
+  copies.note_all(earlier.copied)  // They're still at the new host.
+
+  (before, now) = (earlier.memory.published, state.memory.published)
+  if before.name == now.name {
+    report.print_progress(report.edited(zone.differences(before, now)))
+  }
+
   state
 }
 

@@ -920,6 +920,15 @@ test "an edit while the command is stopped is told of by the next move or revert
   })
 }
 
+test "an edit between two attempts is told of by the second" with scenarios {
+  with_shop(brief_shop, brief_plan, () => {
+    move_for(1m)
+    expect run_checked("revert").exit_code == 0
+    edit_record("blog TXT 60 hello")
+    expect edits_in(run_checked("move").stdout) == ["blog.shop.example TXT"]
+  })
+}
+
 test "an edit that stops the move is told of once, and so is undoing it" with scenarios {
   with_shop(brief_shop, brief_plan, () => {
     move_for(19m)
