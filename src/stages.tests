@@ -92,6 +92,15 @@ test "a move is refused if someone else decides where a moving name's mail goes"
   ) fails Obstacle.mail_diverted("www.shop.example")
 }
 
+test "a policy for www only counts if www leads to one of the zone's MX records" {
+  rest: List<Str> = ["@ A 60 OLD", "_mta-sts.www TXT 60 v=STSv1"]
+  expect stages_of(rest + ["@ MX 60 10 @", "www CNAME 60 @"]) fails Obstacle.mail_policy(
+    "www.{domain}"
+  )
+  _ = stages_of(rest + ["www CNAME 60 @"])
+  _ = stages_of(rest + ["@ MX 60 10 @", each("www A 60 OLD", "www CNAME 60 mx.post.example.")])
+}
+
 test "any zone's mail can be held, and only the listed names move" (
   entries: List<(Name, Entry, u16)>,
   names_choice: u8,
@@ -302,7 +311,8 @@ test "a move is refused exactly when it would rename a server that a policy has 
 
     with_policies.put(samples.record_of("_mta-sts.{name}. {policy.line}"))
     var sender = Sender { before: original, after: original }
-    gets_mail = name == domain or listed.has(name) or not sender.look_up(name, "MX").is_empty()
+    has_exchanger = sender.look_up(name, "MX").any(value => value[0].is_digit())
+    gets_mail = name == domain or listed.has(name) or has_exchanger
     is_renamed =
       Stage.all.any(stage => server_names(steps.at(stage), name) != server_names(original, name))
     if policy.counts and gets_mail and is_renamed { broken.push(name) }
