@@ -36,7 +36,8 @@ If you take a page down at the old host after it's been copied, it stays at the 
 then lists it under "Taken down at the old host, but still at the new one", unless it's been changed
 or removed there by the last look for late pages. That doesn't keep the old host needed.
 
-To see the other endings, start the stand-ins with `--mail-on-old-host` or `--break-new-host`.
+To see the other endings, start the stand-ins with `--mail-on-old-host`, `--break-new-host` or
+`--take-pages-down`.
 
 ## Commands
 Give each move a folder of its own, with a plan.json, and run these there.

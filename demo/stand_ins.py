@@ -28,6 +28,7 @@ class World:
     def __init__(self, options):
         self.lock = threading.Lock()
         self.breaks_after_switch = options.break_new_host
+        self.takes_pages_down = options.take_pages_down
         self.version = 1
         mail_server = DOMAIN if options.mail_on_old_host else "mx.post.example"
         self.records = [
@@ -64,6 +65,8 @@ class World:
         is_switched = any(NEW_ADDRESS in each["values"] for each in self.records)
         if host == "new" and self.breaks_after_switch and is_switched:
             return 500, {}
+        if host == "old" and self.takes_pages_down and is_switched:
+            pages = {"index.html": pages["index.html"]}
         if not name:
             return 200, list(pages)
         if method == "GET":
@@ -163,6 +166,7 @@ def main():
     parser.add_argument("--seconds", type=int, default=300, help="stop after this long")
     parser.add_argument("--mail-on-old-host", action="store_true")
     parser.add_argument("--break-new-host", action="store_true", help="fail after the switch")
+    parser.add_argument("--take-pages-down", action="store_true", help="all but one, at the switch")
     parser.add_argument("--more-pages", type=int, default=0)
     parser.add_argument("--video-megabytes", type=int, default=0)
     options = parser.parse_args()

@@ -37,6 +37,13 @@ large_site() {
   expect_text 'The old host can be canceled.'
 }
 
+large_site_taken_down() {
+  expect_exit 0 move
+  expect_exit 0 status
+  expect_text 'Taken down at the old host, but still at the new one:'
+  [ "$(grep -c '^  jams/' out)" = 2000 ] || { echo "expected 2000 pages: $(head -20 out)"; exit 1; }
+}
+
 mail_stays_and_revert() {
   expect_exit 0 plan
   expect_text 'shop.example MX: 10 shop.example -> 10 mail-stays.shop.example'
@@ -63,7 +70,9 @@ with_stand_ins mail_stays_and_revert --mail-on-old-host &
 second=$!
 with_stand_ins broken_new_host --break-new-host &
 third=$!
+with_stand_ins large_site_taken_down --more-pages 2000 --take-pages-down &
+fourth=$!
 
 status=0
-for job in $first $second $third; do wait "$job" || status=1; done
+for job in $first $second $third $fourth; do wait "$job" || status=1; done
 exit $status
