@@ -57,7 +57,8 @@ still remembered. To change the names or addresses of a move that has begun, rev
 in the same folder.
 
 If someone else edits any record during the move, that's waited out too, and a line of progress names
-the record. Don't edit the new host's pages until the move is over, since a page that differs counts as a failure.
+the record. Don't edit the new host's pages until the move is over, since a page that differs counts as
+a failure.
 
 A mail server that's known by a moving name gets a new one. If that mail has an MTA-STS policy, which
 is a TXT or CNAME record at `_mta-sts.` plus its name, `plan` refuses, and so does `move` when it begins
@@ -121,7 +122,8 @@ that sends a request or prints a line. They assume that the services keep to the
 - Proved: if a lookup service gives values other than the zone's own, the wait is made to outlast the
   time that it shows before the next step is chosen.
 - Proved: a record counts as someone else's edit if it's neither as it was last seen nor as a change
-  in doubt would have it, and never if it's as that change would have it. Printing its line is only tested.
+  that may have arrived would have it, and never if it's as that change would have it. That each edit
+  gets one line of progress, and nothing else does, is only tested.
 - Only tested: noticing that a lookup service has the right values with too long a time, and pausing
   for one that never catches up.
 
@@ -138,8 +140,9 @@ that sends a request or prints a line. They assume that the services keep to the
 - Proved: a copy only overwrites a page that it has saved, and reads back what it stores. A sweep
   only asks to overwrite the page that was copied, and only passes a page if the new host serves one
   by that name.
-- Proved: each page is added to the list of copies before it's sent, and each one that the last sweep
-  found to be taken down has a line in the report. Finding them from that list is only tested.
+- Proved: each page is handed to the list of copies before it's sent, and each one that the last sweep
+  found to be taken down has a line in the report. Keeping that list, and finding those pages from it,
+  are only tested.
 - Only tested: that the poll reaches each service and that the copy, the check and the sweep reach
   each page; comparing addresses; finding outside servers and clashing pages; keeping other names
   where they are; refusing a plan; counting the new site's failures; and the lines that show progress.
@@ -153,9 +156,9 @@ that sends a request or prints a line. They assume that the services keep to the
   the zone is compared by its name, and so is a name whose MX record is in someone else's zone.
 - Proved: every version that's seen to be replaced is kept until it's been forgotten. While there's
   one, a change passes only if it makes no difference to a sender that remembers any of them.
-- Proved: the steps that are worked out for an attempt give no new server name to any of those names
-  that has an MTA-STS record at that time. Listing a name's servers, which that claim shares with the
-  code, is only tested, and so are an alias's policy and that other moves go ahead.
+- Proved: the steps that are worked out for an attempt rename no server of a name that gets mail and
+  has an MTA-STS record at that time. Listing a name's servers, which that claim shares with the code,
+  is only tested, and so are the policy of an alias that isn't listed, and that other moves go ahead.
 - Only tested: that the check lets a safe move through; noticing an alias or an MX record in someone
   else's zone that points at the site; and one step of a lookup (`Zone.hop`, with delegations and the
   spelling of names and values), which the check shares with its claims. The tests compare it with

@@ -250,6 +250,10 @@ pub fn summary(state: Journal) -> List<Text> {
     }
   }
 
+  claim if state.course is :moved(verdict) {
+    every line in page_lines(verdict.taken_down) { result.has(line) }
+  }
+
   if state.course is :moved(verdict) { return moved(state, verdict) }
   if state.course is :reverted(reason) { return reverted(state, reason) }
   unfinished(state)
