@@ -7,14 +7,15 @@
   their times were shortened recently, the plan has to say so with `earlier_ttl_seconds`. A lookup
   service that shows a longer time is believed too. A record that someone adds and removes again
   between two looks at the zone is never seen.
-- **What if an MTA-STS policy appears once an attempt has begun?** The ticket says that the attempt
-  goes ahead, so it can still rename that server, which is the one exception to rule 7. It could
-  instead refuse until the server has been renamed.
-- **Does an alias's MTA-STS policy count?** An alias of a name with an MX record has no such record of
-  its own, but senders use that one. So its policy counts, even if the alias is `www`.
-- **What if a page that was taken down can't be read at the new host?** It may not change the verdict
-  or the exit code, so the move doesn't pause. A redirect or a refusal, such as 410, counts as not
-  served. After a server error, a 408, a 429 or no answer, the page is named if the new host lists it.
+- **What if an edit keeps one of the site's names at the new host after a revert?** Visitors can still
+  be sent there, so no order comes back, and the report says that some may be left. Once the edit is
+  undone, the next run waits it out and fetches them. Only the zone's own addresses are looked at.
+- **What about orders that a copy overwrote before they were listed?** They're in progress/replaced/,
+  as `move` says above its report, and "Orders" doesn't speak for them. That's the one exception to
+  rule 9, and it covers what the new host had before the first attempt too. A revert only looks for
+  orders if visitors may have reached the new host during its own attempt.
+- **What if a book is removed from the old host between two copies?** It wasn't there for the last one,
+  so it starts empty. If the new host adds to its earlier copy, a revert brings back all of the lines.
 - **Which services?** The spec names no provider, so the name service, the hosts and the lookup
   services speak the small HTTP protocols in README.md, and demo/ has stand-ins for them.
 
@@ -25,8 +26,13 @@
 4. Reverting puts my records back exactly as they were.
 5. Visitors aren't sent to the new host until every page is there, and are sent back if it fails.
 6. If the command is stopped at any point, running it again carries on, and these rules still hold.
-7. The move never renames a mail server whose name my MTA-STS policy has to match.
+7. The move never renames a mail server whose name my MTA-STS policy has to match, if the policy was
+   there when the attempt began.
 8. If a page that I took down is live again because of the move, the report names it.
+9. When a report says that my orders are all at one host, every order that either host took, and I
+   haven't removed, is there once, however often the command was stopped.
+10. The old host only ever gains orders. Nothing else there changes.
+11. Orders never delay or prevent putting my records back.
 
 ## Other rules
 - The names that get mail are the zone's own name, every name with an MX record, and those that the
@@ -43,6 +49,8 @@
   record in someone else's zone. Only `move` looks outside the zone, so `plan` doesn't see those.
 - A move is refused if any name has other records beside its CNAME. If that comes from a later edit,
   it only stops a change to that name.
+- An MTA-STS policy that appears once an attempt has begun doesn't stop it.
+- The policy of an alias counts if it leads to a name with an MX record, even if the alias is `www`.
 - The site loses its IPv6 address if the new host has none.
 - Waits go by the name service's clock, and every lookup service has to answer and agree.
 - An outdated answer that a lookup service shows is waited out, even if its next one is current. A
@@ -55,7 +63,7 @@
 - Someone else's edit is kept, even by a revert, whose report then gives the original value. But an
   edit of only a record's time may be overwritten by a step that changes that record.
 - The watch counts while the command is stopped.
-- A copied page that differs during the watch is a failed check, even if an order changed it.
+- A copied page that differs during the watch is a failed check, unless it's a book that has only grown.
 - The three failed checks needn't be in a row. The count starts again at the switch and in each run.
   Three before the switch revert the move too.
 - A revert sends visitors back at once, unless that could divert mail or the old host can't list its
@@ -64,19 +72,42 @@
   while an edit that points mail at the moved site is published, and waits while it could be remembered.
 - If a change was never confirmed, and someone has since edited one of its records, `move` makes the
   change again and a revert undoes it.
-- `move` finishes a revert that has begun. After a finished one, it begins a new attempt.
+- `move` finishes a revert that has begun, which includes its first look for orders. After a finished
+  one, it begins a new attempt, once no order is left at the new host.
 - Once it has said that the old host can be canceled, `move` only repeats that report, unless a
   longer `earlier_ttl_seconds` shows that it was too soon.
-- The plan's names and addresses can't change during a move, but its services and times can.
+- The plan's names and addresses can't change during a move, but its services, times and orders can.
   `earlier_ttl_seconds` counts from the start of the move, a new margin only applies to later
   changes, and a new `short_ttl_seconds` only to a new attempt.
 - A page that the copy overwrites at the new host is first saved in progress/replaced/, and `move`
   says so above its report. No page is ever removed from either host.
-- A page that has changed at both hosts since the copy is left for the owner to merge.
+- A page that has changed at both hosts since the copy is left for the owner to merge, unless it's a
+  book that has only grown at both.
 - A copied page that has gone from the new host after the watch isn't put back, since the owner may
   have removed it. It keeps the old host needed.
 - A page counts as copied even if the new host had it already. If it was copied more than once, any of
-  those versions counts as "just as it was copied".
+  those versions counts as "just as it was copied". But a book that has grown since this attempt's
+  copy has new orders, even if it now matches an earlier version.
+- A page that was taken down and can't be read at the new host doesn't pause the move. A redirect or a
+  refusal, such as 410, counts as not served. After a server error, a 408, a 429 or no answer, the page
+  is named if the new host lists it.
 - A page fails if it's sent or arrives at less than 10 kB a second, after a first ten seconds.
-- An old host that lists no pages counts as down.
+- A host that lists no pages counts as down, unless it's the new one before the copy.
 - A page whose name isn't usable, such as `blog/`, pauses the move.
+- Every command that reads the plan refuses an unusable entry in `orders`, even `revert`. An empty
+  list is the same as none.
+- A book that has only changed at the old host is brought across whole, like any other page.
+- After the watch, whatever has gone from a page at the new host counts as removed by the owner.
+- A book isn't merged again until it changes at the host that it came from, so lines that the owner
+  has since removed stay away until then.
+- A book that changes under a hundred merges in a row counts as a refusal.
+- A folder's line in the report doesn't speak for a book inside it.
+- If a switch has to be made again, the copy before it overwrites no order, as visitors may have come.
+- Orders come back after the last record has been put back. A page that can't be read or stored
+  doesn't stop the others, and isn't listed to merge by hand.
+- An order that was brought back counts as copied. So if the owner removes it from the old host, a
+  later move names it as taken down. If the command was killed just as it arrived, it can come back again.
+- After a revert, an entry that's all at the old host, or at neither, isn't looked at again. One that
+  the plan no longer lists leaves the report, and doesn't hold up a new attempt.
+- If the plan's addresses for the new host have changed, orders are only fetched from a host that
+  serves the earlier ones.
