@@ -65,6 +65,16 @@ test "a mistake in the plan is explained" with scenarios {
   })
 }
 
+test "an entry that's neither a book nor a folder is refused" with scenarios {
+  entry = each("../orders/", "/", "", "orders//", "/orders.csv")
+  with_shop(shop, "\"orders\": [\"orders.csv\", \"{entry}\"],", () => {
+    expect run_command(each("plan", "move", "revert")) == CommandResult {
+      exit_code: 2,
+      stderr: "moving-day: plan.json: {entry} isn't a usable name for orders\n",
+    }
+  })
+}
+
 test "one lookup service listed twice isn't several viewpoints" with scenarios {
   with_shop(shop, story: () => {
     write_file("plan.json", plan_text().replace(peer_address("far"), peer_address("near")))

@@ -5,6 +5,7 @@ import json { Json }
 import settings
 import system { Setting }
 import web
+import ./orders { Orders }
 import ./stages { Goal }
 import ./zone { Ttl }
 
@@ -19,6 +20,7 @@ data PlanFile is Json {
   zone: Text,
   names: Names,
   also_gets_mail: List<Text> = [],
+  orders: List<Text> = [],
   name_service: Setting,
   old_host: HostEntry,
   new_host: HostEntry,
@@ -43,6 +45,7 @@ pub data Timing {
 pub data Plan {
   goal: Goal,
   timing: Timing,
+  orders: Orders,
   name_service: web.Client,
   old_host: web.Client,
   new_host: web.Client,
@@ -124,10 +127,15 @@ pub fn load() -> Plan {
     refuse("both hosts have the same url")
   }
 
+  if file.orders.first_where(entry => not orders.is_usable(entry)) is some(entry) {
+    refuse("{entry} isn't a usable name for orders")
+  }
+
   goal = file.goal()
   Plan {
     goal,
     timing: file.timing(),
+    orders: Orders(file.orders),
     name_service: client_of(file.name_service, goal, "NAME_SERVICE_TOKEN"),
     old_host: client_of(file.old_host.url, goal, "OLD_HOST_TOKEN"),
     new_host: client_of(file.new_host.url, goal, "NEW_HOST_TOKEN"),
