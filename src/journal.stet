@@ -1,12 +1,13 @@
 // The state of a move, and the rules for what it may do next. It's saved before each change of
 // records, so that a later run can carry on.
 import json { Json }
+import ./books { Fingerprint }
 import ./lookups { Lead, Survey }
 import ./mail
 import ./memory { Memory }
 import ./name_service { Snapshot }
 import ./needs { Need }
-import ./pages { Digests, Sweep }
+import ./pages { Copied, Sweep }
 import ./patch
 import ./stages { Goal, Obstacle, Stage, Stages }
 import ./zone { Key, Ttl, Zone }
@@ -43,7 +44,9 @@ pub type Journal {
   pub readonly partly_reached: Stage = :original,
   pub readonly has_tried_to_hold_mail: Bool = false,
   pub readonly switched_at: Moment? = none,
-  pub readonly copied: Digests = Map(),
+  // The SHA-256 and the size of each page as it was last copied whole. An old journal has no sizes.
+  pub readonly copied: Map<Text, Text> = Map(),
+  pub readonly copied_sizes: Map<Text, Size> = Map(),
 }
   // There's no verdict while an earlier record could be remembered, or a change is in doubt.
   claim if @course is :moved(verdict) {
@@ -426,10 +429,23 @@ pub fn Journal.allow_for_lookups(edit self, since: Moment, survey: Survey) {
   if @course is :moving and @stage is :original { @memory.allow_for(since, survey.unexplained_ttl) }
 }
 
-pub fn Journal.note_copy(edit self, take copied: Digests) { @copied = copied }
+pub fn Journal.fingerprints(self) -> Copied {
+  Map.of_pairs(@copied.map((name, digest) => {
+    (copy name, Fingerprint { digest, size: @copied_sizes.get(name) })
+  }))
+}
 
-pub fn Journal.note_carried(edit self, carried: Digests) {
-  for name, digest in carried { @copied[name] = digest }
+pub fn Journal.note_copy(edit self, copied: Copied) {
+  @copied.clear()
+  @copied_sizes.clear()
+  @note_carried(copied)
+}
+
+pub fn Journal.note_carried(edit self, carried: Copied) {
+  for name, page in carried {
+    @copied[name] = page.digest
+    if page.size is some(size) { @copied_sizes[name] = size }
+  }
 }
 
 pub fn Journal.end_watch(edit self) { @course = :watched }

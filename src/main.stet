@@ -6,6 +6,7 @@ import client
 import error
 import io
 import system
+import ./books
 import ./copies
 import ./journal { Journal }
 import ./name_service
@@ -39,7 +40,7 @@ claim never uses Journal.conclude except [worker.Worker.round]
 // No page is sent to the new host that a later run wouldn't know about.
 claim before pages.store(_, name, contents, _) {
   any copies.note(noted, digest) returned _ {
-    noted == name and digest == pages.digest_of(contents)
+    noted == name and digest == books.digest_of(contents)
   }
 }
 

@@ -123,7 +123,10 @@ fn finish(process: HostProcess) -> CommandResult {
   exit_code = process.wait_for_exit(72h) else panic("the command didn't end")
   if process.stdout().contains("can be canceled") {
     expect not Peers.remembers_the_past() and Peers.is_switched()
-    expect Peers.old_host.pages.all((name, page) => Peers.new_host.pages.get(name) == page)
+    expect Peers.old_host.pages.all((name, page) => {
+      served = Peers.new_host.pages.get(name) else return false
+      served == page or (Peers.books.has(name) and world.has_every_line(served, page))
+    })
   }
 
   CommandResult { exit_code, stdout: process.stdout(), stderr: process.stderr() }
@@ -1247,4 +1250,45 @@ test "an earlier release's revert keeps its report" with scenarios {
 
     """
   expect_old_report(old_reverted, "revert", report)
+}
+
+const orders_plan = `"orders": ["orders.csv", "orders/"],`
+
+// The old host starts with a book that has one order, and a folder that has another.
+fn with_orders(records: [Text] = brief_shop, more_plan: Str = orders_plan, story: fn()) {
+  Peers.old_host.pages =
+    Map.of_pairs([("index.html", "Welcome"), ("orders.csv", "1,plum\n"), ("orders/1", "plum")])
+  Peers.books = ["orders.csv"]
+  with_shop(records, brief_plan + more_plan, story)
+}
+
+test "the watch passes a book that has only grown, and no other difference" with scenarios {
+  (plan, name, contents, passes) = each(
+    (orders_plan, "orders.csv", "1,plum\n2,fig\n", true),
+    (orders_plan, "orders.csv", "1,plum\n2,", true),
+    (orders_plan, "orders.csv", "2,fig\n", false),
+    (orders_plan, "orders.csv", "1,plum", false),
+    (orders_plan, "orders/1", "plum and fig", false),
+    (orders_plan, "index.html", "Welcome back", false),
+    ("", "orders.csv", "1,plum\n2,fig\n", false),
+  )
+  with_orders(more_plan: plan, story: () => {
+    process = move_until_switched()
+    Peers.new_host.pages[name] = contents
+    expect finish(process).exit_code == if passes { 0 } else { 1 }
+  })
+}
+
+test "a book that's only listed after the copy may grow too" with scenarios {
+  with_orders(more_plan: "", story: () => {
+    stop(move_until_switched())
+    Peers.new_host.pages["orders.csv"] += "2,fig\n"
+    write_file("plan.json", plan_text(brief_plan + orders_plan))
+    expect run_checked("move").exit_code == 0
+  })
+}
+
+fn stop(process: HostProcess) {
+  process.signal(:kill)
+  _ = finish(process)
 }

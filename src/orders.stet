@@ -11,6 +11,8 @@ pub fn is_usable(entry: Str) -> Bool {
 // Keeps each entry once, in order of name.
 pub fn Orders.new(entries: [Text]) -> Orders { Orders { entries: Set.of(entries).keys().sorted() } }
 
+pub fn Orders.is_book(self, page: Str) -> Bool { not page.ends_with("/") and @entries.has(page) }
+
 expect ["orders.csv", "orders/", "shop/orders 50%/"].all(entry => is_usable(entry))
 expect not ["", "/", "/orders", "orders//", "../orders/", "a/./b"].any(entry => is_usable(entry))
 expect Orders(["b/", "b.csv", "b/"]).entries == ["b.csv", "b/"]

@@ -1,16 +1,16 @@
 // Copies the site's pages from one host to the other, and checks them.
 import addr { Addr }
-import codec
 import error
 import io
-import sha256
 import system
 import tasks
 import web
+import ./books { Fingerprint, digest_of }
 import ./copies { Version }
+import ./orders { Orders }
 
-// The SHA-256 of each page that was copied, by its name.
-pub type Digests = Map<Text, Text>
+// Each page as it was last copied whole, by its name.
+pub type Copied = Map<Text, Fingerprint>
 
 pub type Trouble = old_host(Text) | new_host(Text)
 
@@ -22,8 +22,6 @@ const slowest_bytes_per_second = 10_000
 fn time_allowed(size: Size) -> Duration {
   web.default_timeout + 1s * (size / slowest_bytes_per_second)
 }
-
-pub fn digest_of(contents: [u8]) -> Text { codec.hex(sha256.sha256(contents)) }
 
 fn path_of(name: Str) -> Url {
   web.object_path("/pages/", name) else fail error.other("that isn't a usable name for a page")
@@ -85,6 +83,16 @@ fn check_page(host: web.Client, name: Str, digest: Str) {
   if digest_of(contents) != digest { fail error.other("it isn't the page that was copied") }
 }
 
+fn check_book(host: web.Client, name: Str, copied: Fingerprint) {
+  claim if succeeds {
+    any fetch_listed(_, asked) returned served { asked == name and copied.begins(served) }
+  }
+
+  if not copied.begins(fetch_listed(host, name)) {
+    fail error.other("it isn't the page that was copied")
+  }
+}
+
 fn at_old_host<T>(subject: Str, work: fn() -> T fails error.Error) -> T {
   work() catch e { fail Trouble.old_host("{subject}: {e.operator_message()}") }
 }
@@ -102,8 +110,7 @@ fn keep_replaced(name: Str, contents: [u8]) {
 
 pub fn has_replaced_any() -> Bool { io.stat("progress/replaced") is not none }
 
-// Returns the page's digest.
-fn copy_page(old_host: web.Client, new_host: web.Client, name: Str) -> Text {
+fn copy_page(old_host: web.Client, new_host: web.Client, name: Str) -> Fingerprint {
   // A page is only overwritten once it's been saved, and what's stored is always read back.
   claim before store(_, _, _, replacing) {
     if replacing is some(expected) {
@@ -112,27 +119,28 @@ fn copy_page(old_host: web.Client, new_host: web.Client, name: Str) -> Text {
   }
 
   claim if succeeds {
-    store never called
-      or any check_page(_, checked, expected) returned _ { checked == name and expected == result }
+    store never called or any check_page(_, checked, expected) returned _ {
+      checked == name and expected == result.digest
+    }
   }
 
   contents = at_old_host(name, () => fetch_listed(old_host, name))
   existing = at_new_host(name, () => fetch(new_host, name))
-  digest = digest_of(contents)
-  if existing == contents { return digest }
+  page = Fingerprint.of(contents)
+  if existing == contents { return page }
 
   if existing is some(replaced) { keep_replaced(name, replaced) }
-  copies.note(name, digest)
+  copies.note(name, page.digest)
   at_new_host(name, () => {
     store(new_host, name, contents, existing.map(replaced => digest_of(replaced)))
-    check_page(new_host, name, digest)
+    check_page(new_host, name, page.digest)
   })
 
-  digest
+  page
 }
 
 // Succeeds only once the new host has served every page back, byte for byte.
-pub fn copy_all(old_host: web.Client, new_host: web.Client) -> Digests {
+pub fn copy_all(old_host: web.Client, new_host: web.Client) -> Copied {
   names = at_old_host("the list of pages", () => list(old_host))
   Map.of_pairs(tasks.map(names, max_tasks: pages_at_once, name => {
     (copy name, copy_page(old_host, new_host, name))
@@ -150,27 +158,33 @@ pub fn check_addresses(new_host: web.Client, planned: [Text]) {
   }
 }
 
-// Fails unless the new host still serves every page that was copied.
-pub fn check_all(new_host: web.Client, copied: Digests) {
+// Fails unless the new host still serves every page that was copied. A book may have grown.
+pub fn check_all(new_host: web.Client, copied: Copied, listed: Orders = Orders([])) {
   _ = tasks.map(copied.entry_list(), max_tasks: pages_at_once, page => {
-    at_new_host(page.key, () => check_page(new_host, page.key, page.value))
+    at_new_host(page.key, () => {
+      if listed.is_book(page.key) {
+        check_book(new_host, page.key, page.value)
+      } else {
+        check_page(new_host, page.key, page.value.digest)
+      }
+    })
   })
 }
 
 // What the old host gained while some visitors were still reaching it, such as late orders.
 pub data Sweep {
-  carried: Digests = Map(),
+  carried: Copied = Map(),
   clashes: List<Text> = [],     // The new host has its own version of these, which is left alone.
   missing: List<Text> = [],     // These were copied, but the new host no longer has them.
   taken_down: List<Text> = [],  // These were copied, and now only the new host has them.
 }
 
-type Swept = unchanged | carried(digest: Text) | clash | missing
+type Swept = unchanged | carried(Fingerprint) | clash | missing
 
-fn sweep_page(old_host: web.Client, new_host: web.Client, name: Str, copied: Digests) -> Swept {
+fn sweep_page(old_host: web.Client, new_host: web.Client, name: Str, copied: Copied) -> Swept {
   // The only page that's ever overwritten is the one that was copied, so no new order is lost.
   claim before store(_, stored, _, replacing) {
-    stored == name and (replacing is none or replacing == copied.get(name))
+    stored == name and (replacing is none or replacing == copied.get(name)?.digest)
   }
 
   // The old host's page is only let go once the new host has been seen to serve one by its name.
@@ -185,12 +199,12 @@ fn sweep_page(old_host: web.Client, new_host: web.Client, name: Str, copied: Dig
   existing = at_new_host(name, () => fetch(new_host, name)).map(page => digest_of(page))
 
   // The owner may have removed it on purpose, so it isn't put back.
-  if copied.get(name) == digest {
+  if copied.get(name)?.digest == digest {
     return if existing is none { :missing } else { :unchanged }
   }
 
-  if existing == digest { return :carried(digest) }
-  if existing is not none and existing != copied.get(name) { return :clash }
+  if existing == digest { return :carried(Fingerprint.of(contents)) }
+  if existing is not none and existing != copied.get(name)?.digest { return :clash }
 
   copies.note(name, digest)
   at_new_host(name, () => {
@@ -198,7 +212,7 @@ fn sweep_page(old_host: web.Client, new_host: web.Client, name: Str, copied: Dig
     check_page(new_host, name, digest)
   })
 
-  :carried(digest)
+  :carried(Fingerprint.of(contents))
 }
 
 // Returns none if the host gives no clear answer.
@@ -230,7 +244,7 @@ fn find_taken_down(new_host: web.Client, at_old: Set<Text>, at_new: Set<Text>) -
 }
 
 // Brings across every page that has appeared or changed at the old host since the copy.
-pub fn sweep(old_host: web.Client, new_host: web.Client, copied: Digests) -> Sweep {
+pub fn sweep(old_host: web.Client, new_host: web.Client, copied: Copied) -> Sweep {
   // Even if there's nothing to bring, the old host isn't given up while the new one is down.
   new_names = at_new_host("the list of pages", () => list(new_host))
 
@@ -252,7 +266,7 @@ fn gather(names: [Text], results: [Swept]) -> Sweep {
   for at, swept in results {
     match swept {
       :unchanged => {}
-      :carried(digest) => found.carried[names[at]] = digest
+      :carried(page) => found.carried[names[at]] = page
       :clash => found.clashes.push(names[at])
       :missing => found.missing.push(names[at])
     }

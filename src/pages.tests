@@ -64,7 +64,7 @@ test "a large page may take long to arrive, if it keeps coming" with scenarios {
 }
 
 fn sweep_after_copy() -> u8 {
-  copied = Map.of(site().entry_list(), page => (page.key, digest_of(page.value)))
+  copied = Map.of(site().entry_list(), page => (page.key, Fingerprint.of(page.value)))
   found = sweep(host_at("OLD"), host_at("NEW"), copied) catch _ { return 1 }
   Console.print("{found.carried.keys().join(" ")}; {found.clashes.join(" ")}")
   0

@@ -6,7 +6,7 @@ import ./journal { Evidence, Journal, PageJob, Reason, TooSoon }
 import ./lookups { Survey }
 import ./mail
 import ./name_service { Snapshot }
-import ./pages { Digests, Sweep, Trouble }
+import ./pages { Copied, Sweep, Trouble }
 import ./plan { Plan }
 import ./report
 import ./saving
@@ -134,7 +134,7 @@ fn Worker.publish(edit self, target: Stage, version: Int) {
   @say(report.progress(@journal))
 }
 
-type PageResult = skipped | copied(Digests) | checked | swept(Sweep) | failed(Trouble)
+type PageResult = skipped | copied(Copied) | checked | swept(Sweep) | failed(Trouble)
 
 fn work_on_pages(given: Plan, job: PageJob, state: Journal) -> PageResult {
   if job is :copy_all | :check_all {
@@ -148,19 +148,19 @@ fn work_on_pages(given: Plan, job: PageJob, state: Journal) -> PageResult {
     :nothing => :skipped
     :copy_all => :copied(pages.copy_all(given.old_host, given.new_host))
     :check_all => {
-      pages.check_all(given.new_host, state.copied)
+      pages.check_all(given.new_host, state.fingerprints(), given.orders)
       :checked
     }
-    :sweep => :swept(pages.sweep(given.old_host, given.new_host, state.copied))
+    :sweep => :swept(pages.sweep(given.old_host, given.new_host, state.fingerprints()))
   }
 }
 
 fn Worker.note_pages(edit self, result: PageResult) {
   match result {
     :skipped | :checked => {}
-    :copied(digests) => {
-      @journal.note_copy(digests)
-      @say("Copied {digests.size.with_noun("page", "pages")} to the new host, and checked each.")
+    :copied(copied) => {
+      @journal.note_copy(copied)
+      @say("Copied {copied.size.with_noun("page", "pages")} to the new host, and checked each.")
     }
     :swept(sweep) => {
       @journal.note_carried(sweep.carried)

@@ -41,6 +41,16 @@ pub fn site() -> Map<Text, Text> {
   Map.of_pairs([("index.html", "Welcome"), ("jam/café 50%.html", "Quince")])
 }
 
+pub fn lines_of(book: Str) -> List<Text> {
+  if book.is_empty() { return [] }
+  (book.strip_suffix("\n") else book).split('\n').map(line => Text(line))
+}
+
+pub fn has_every_line(book: Str, other: Str) -> Bool {
+  (lines, wanted) = (lines_of(book), lines_of(other))
+  wanted.all(line => lines.count(each => each == line) >= wanted.count(each => each == line))
+}
+
 pub shared type World {
   pub records: List<Record> = [],
   pub version: Int = 1,
@@ -48,6 +58,7 @@ pub shared type World {
   pub new_host: Host = Host {},
   pub outside: List<Record> = [],  // other people's records
   pub also_gets_mail: List<Text> = [],
+  pub books: List<Text> = [],  // the pages that the shop adds orders to
 
   // If this is set, the far lookup service keeps each record for its whole time, and this much
   // more. Otherwise both are always up to date, and only the clock can make the program wait.
