@@ -1,11 +1,12 @@
 // A book is a page with one order on each line.
 import codec
+import json { Json }
 import sha256
 
 pub fn digest_of(contents: [u8]) -> Text { codec.hex(sha256.sha256(contents)) }
 
 // Enough to recognize a page, even once more has been added. An earlier release kept no size.
-pub data Fingerprint { digest: Text, size: Size? }
+pub data Fingerprint is Json { digest: Text, size: Size? }
 
 pub fn Fingerprint.of(contents: [u8]) -> Fingerprint {
   Fingerprint { digest: digest_of(contents), size: contents.size }
@@ -54,4 +55,42 @@ pub fn merge(own: [u8], other: [u8]) -> List<u8>? {
   }
 
   merged
+}
+
+// What's been done with a book during this attempt.
+pub data Book {
+  copied: Fingerprint?,              // what the journal has as last copied whole
+  last_sent: Fingerprint? = none,    // a whole copy that the journal may not have heard of
+  merged_across: Set<Text> = Set(),  // the digests of the old host's books that were merged
+}
+
+// Returns what was last copied whole, if the new host's book still begins with it. That book shows
+// whether the last one to be sent arrived. One that wasn't there to copy starts empty.
+fn Book.start_of(self, at_new: [u8]) -> Fingerprint? {
+  var candidates: List<Fingerprint> = [@copied else Fingerprint.of([])]
+  if @last_sent is some(sent) { candidates.push(sent) }
+  candidates.filter(each => each.begins(at_new)).max_by(each => each.size else at_new.size)
+}
+
+// What the end of a move does with the old host's book.
+pub type Across =
+  | unchanged  // It's as it was copied or merged.
+  | already_copied
+  | copy_whole  // The new host's has no orders of its own.
+  | already_merged
+  | merge(List<u8>)
+  | clash
+
+pub fn Book.across(self, at_old: [u8], at_new: [u8]?) -> Across {
+  digest = digest_of(at_old)
+  if @copied?.digest == digest or @merged_across.has(digest) { return :unchanged }
+
+  own = at_new else return :copy_whole
+  if own == at_old { return :already_copied }
+
+  start = @start_of(own) else return :clash
+  if start.digest == digest_of(own) { return :copy_whole }
+  if not start.begins(at_old) { return :clash }
+  if merge(own, at_old) is some(merged) { return :merge(merged) }
+  if start.digest == digest { :already_copied } else { :already_merged }
 }

@@ -37,11 +37,12 @@ claim never uses Journal.withdraw except [worker.Worker.read_zone, worker.Worker
 claim never uses worker.Worker.publish except [worker.Worker.round]
 claim never uses Journal.conclude except [worker.Worker.round]
 
-// No page is sent to the new host that a later run wouldn't know about.
+// No page is copied to the new host that a later run wouldn't know about. Adding orders to a page
+// isn't a copy, since the result has the host's own orders too.
 claim before pages.store(_, name, contents, _) {
-  any copies.note(noted, digest) returned _ {
+  (any copies.note(noted, digest) returned _ {
     noted == name and digest == books.digest_of(contents)
-  }
+  }) or pages.add_orders(_, name, _, contents, _) called
 }
 
 // A report is always of the journal as it's saved, so a later run can't contradict it.

@@ -1,11 +1,11 @@
 // These tests run the real main on a simulated machine, against the fakes in src/world.tests.
 import server/scenarios {
-  Behavior, CommandResult, HostProcess, Peers, peer_address, run_command, set_peer,
+  Behavior, CommandResult, FakeResponse, HostProcess, Peers, peer_address, run_command, set_peer,
   set_peer_behavior, start_command, wait, wait_for, write_file,
 }
 import tasks
 import ./samples { Entry, Name, domain, generated_zone, record_of, shop }
-import ./world { World, plan_text }
+import ./world { Race, World, plan_text }
 
 with Peers = World {}
 
@@ -1291,4 +1291,113 @@ test "a book that's only listed after the copy may grow too" with scenarios {
 fn stop(process: HostProcess) {
   process.signal(:kill)
   _ = finish(process)
+}
+
+// Lets the move switch, and then each host adds this to its book.
+fn move_with_orders(at_new: Str, at_old: Str) -> HostProcess {
+  process = move_until_switched()
+  Peers.new_host.take_order("orders.csv", at_new)
+  Peers.old_host.take_order("orders.csv", at_old)
+  process
+}
+
+fn new_book() -> Text { Peers.new_host.pages["orders.csv"] }
+fn old_book() -> Text { Peers.old_host.pages["orders.csv"] }
+
+test "a book that has only grown at both hosts is merged into the new host's" with scenarios {
+  (at_new, at_old, merged) = each(
+    ("2,fig\n", "2,pear\n", "2,fig\n2,pear\n"),
+    ("a\nc", "a\nb\na\na", "a\nc\nb\na\na\n"),
+    ("a\nc", "a\n", "a\nc"),
+    ("", "a", "a"),
+  )
+  with_orders(story: () => {
+    expect finish(move_with_orders(at_new, at_old)).exit_code == 0
+    expect new_book() == "1,plum\n{merged}" and old_book() == "1,plum\n{at_old}"
+  })
+}
+
+test "a book that has lost a line at the old host, and grown at the new, is left to merge by hand"
+    with scenarios {
+  with_orders(story: () => {
+    process = move_with_orders("2,fig\n", "")
+    Peers.old_host.pages["orders.csv"] = "2,pear\n"
+    result = finish(process)
+    expect result.exit_code == 4 and result.stdout.contains("orders.csv has changed at both hosts")
+    expect new_book() == "1,plum\n2,fig\n"
+  })
+}
+
+test "a book that wasn't there to copy starts empty at both hosts" with scenarios {
+  with_orders(
+    more_plan: `"orders": ["orders.csv", "orders/", "late.csv", "old.csv"],`,
+    story: () => {
+      Peers.books.push("late.csv")
+      process = move_until_switched()
+      Peers.new_host.pages["late.csv"] = "id,item\n1,fig\n"
+      Peers.old_host.pages["late.csv"] = "id,item\n1,pear\n"
+      expect finish(process).exit_code == 0
+      expect Peers.new_host.pages["late.csv"] == "id,item\n1,fig\n1,pear\n"
+    },
+  )
+}
+
+test "an order that arrives as the merged book is stored is kept" with scenarios {
+  at_new = each("2,fig\n", "")
+  (order_before, order_after, times, ending) = each(
+    ("3,kiwi\n", "", 1, "3,kiwi\n2,pear\n"),
+    ("3,kiwi\n", "", 3, "3,kiwi\n3,kiwi\n3,kiwi\n2,pear\n"),
+    ("", "3,kiwi\n", 1, "2,pear\n3,kiwi\n"),
+    ("", "", 1, "2,pear\n"),
+  )
+  reply: FakeResponse? = each(none, FakeResponse { status: 0 }, FakeResponse { status: 500 })
+  with_orders(story: () => {
+    process = move_with_orders(at_new, "2,pear\n")
+    Peers.new_host.race = Race { page: "orders.csv", times, order_before, order_after, reply }
+    result = finish(process)
+    expect result.exit_code == 0 and not result.stdout.contains("Will try again")
+    expect new_book() == "1,plum\n{at_new}{ending}"
+  })
+}
+
+// The host stores the page, but its reply is slow, so that the command can be killed before it.
+fn slow_store(page: Text, order_after: Text = "") -> Race {
+  Race { page, order_after, reply: FakeResponse { status: 204, delay_ms: 9000 } }
+}
+
+fn stop_at_slow_store(process: HostProcess) {
+  while Peers.new_host.race is not none or Peers.old_host.race is not none {
+    expect process.exit_code() is none
+    wait(5s)
+  }
+
+  stop(process)
+}
+
+test "a move that's killed as it stores a book leaves each order there once" with scenarios {
+  (at_new, at_old, expected) = each(
+    ("2,fig\n", "1,plum\n2,pear\n", "1,plum\n2,fig\n2,pear\n3,kiwi\n"),
+    ("", "1,plum\n2,pear\n", "1,plum\n2,pear\n3,kiwi\n"),
+    ("", "2,pear\n", "2,pear\n3,kiwi\n"),
+  )
+  with_orders(story: () => {
+    process = move_with_orders(at_new, "")
+    Peers.old_host.pages["orders.csv"] = at_old
+    Peers.new_host.race = slow_store("orders.csv", order_after: "3,kiwi\n")
+    stop_at_slow_store(process)
+    expect run_checked("move").exit_code == 0 and new_book() == expected
+  })
+}
+
+test "lines that were merged, and then removed from the new host, aren't merged again"
+    with scenarios {
+  with_orders(brief_shop_with_mail, story: () => {
+    expect finish(move_with_orders("2,fig\n", "2,pear\n")).exit_code == 4
+    left = each("1,plum\n2,fig\n", "1,plum\n", "")
+    Peers.new_host.pages["orders.csv"] = left
+    expect not run_checked("move").stdout.contains("  orders.csv has") and new_book() == left
+
+    _ = Peers.new_host.pages.swap_remove("orders.csv")
+    expect run_checked("move").stdout.contains("  orders.csv is missing from the new host")
+  })
 }

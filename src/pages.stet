@@ -7,6 +7,7 @@ import tasks
 import web
 import ./books { Fingerprint, digest_of }
 import ./copies { Version }
+import ./ledger
 import ./orders { Orders }
 
 // Each page as it was last copied whole, by its name.
@@ -15,6 +16,9 @@ pub type Copied = Map<Text, Fingerprint>
 pub type Trouble = old_host(Text) | new_host(Text)
 
 const pages_at_once = 8
+
+// A book that changes under every merge mustn't keep a run going for ever.
+const merges_in_a_row = 100
 
 // A page is given up on if it travels slower than this, in either direction.
 const slowest_bytes_per_second = 10_000
@@ -93,6 +97,30 @@ fn check_book(host: web.Client, name: Str, copied: Fingerprint) {
   }
 }
 
+// Stores a page in place of `had`, and reads it back. A book may have grown again by then. Returns
+// false if the page changed first, so that what to store has to be worked out again.
+fn deliver(host: web.Client, name: Str, had: [u8]?, contents: [u8], is_book: Bool) -> Bool {
+  var failure: error.Error? = none
+  store(host, name, contents, had.map(page => digest_of(page))) catch e { failure = e }
+
+  // Whatever the reply said, only the page shows what happened.
+  served = fetch(host, name)
+  if served is some(page) and (page == contents or (is_book and page.starts_with(contents))) {
+    return true
+  }
+
+  refusal = failure else fail error.other("it isn't the page that was stored")
+  if served == had { fail refusal }
+  false
+}
+
+// Delivers a page that only adds to what the host had.
+fn add_orders(host: web.Client, name: Str, had: [u8]?, contents: [u8], is_book: Bool) -> Bool {
+  require contents.starts_with(had else [])
+
+  deliver(host, name, had, contents, is_book)
+}
+
 fn at_old_host<T>(subject: Str, work: fn() -> T fails error.Error) -> T {
   work() catch e { fail Trouble.old_host("{subject}: {e.operator_message()}") }
 }
@@ -159,7 +187,7 @@ pub fn check_addresses(new_host: web.Client, planned: [Text]) {
 }
 
 // Fails unless the new host still serves every page that was copied. A book may have grown.
-pub fn check_all(new_host: web.Client, copied: Copied, listed: Orders = Orders([])) {
+pub fn check_all(new_host: web.Client, copied: Copied, listed: Orders) {
   _ = tasks.map(copied.entry_list(), max_tasks: pages_at_once, page => {
     at_new_host(page.key, () => {
       if listed.is_book(page.key) {
@@ -215,6 +243,45 @@ fn sweep_page(old_host: web.Client, new_host: web.Client, name: Str, copied: Cop
   :carried(Fingerprint.of(contents))
 }
 
+// Sweeps a book like any other page, except that it's merged if it has only grown at both hosts.
+fn sweep_book(
+  old_host: web.Client,
+  new_host: web.Client,
+  name: Str,
+  copied: Copied,
+  attempt: Moment,
+) -> Swept {
+  for _ in 0..merges_in_a_row {
+    book = ledger.load(attempt, name, copied.get(name))
+    contents = at_old_host(name, () => fetch_listed(old_host, name))
+    existing = at_new_host(name, () => fetch(new_host, name))
+    page = Fingerprint.of(contents)
+    match book.across(contents, existing) {
+      :unchanged => return if existing is none { :missing } else { :unchanged }
+      :already_copied => return :carried(page)
+      :copy_whole => {
+        copies.note(name, page.digest)
+        ledger.note(attempt, name, :sent_whole, page)
+        if at_new_host(name, () => deliver(new_host, name, existing, contents, is_book: true)) {
+          return :carried(page)
+        }
+      }
+      :already_merged => {
+        ledger.note(attempt, name, :merged_across, page)
+        return :unchanged
+      }
+      :merge(merged) => {
+        if at_new_host(name, () => add_orders(new_host, name, existing, merged, is_book: true)) {
+          ledger.note(attempt, name, :merged_across, page)
+        }
+      }
+      :clash => return :clash
+    }
+  }
+
+  fail Trouble.new_host("{name}: it keeps changing")
+}
+
 // Returns none if the host gives no clear answer.
 fn serves_a_copy(host: web.Client, name: Str, versions: Set<Version>) -> Bool? {
   contents = download(host, name) catch e {
@@ -244,13 +311,23 @@ fn find_taken_down(new_host: web.Client, at_old: Set<Text>, at_new: Set<Text>) -
 }
 
 // Brings across every page that has appeared or changed at the old host since the copy.
-pub fn sweep(old_host: web.Client, new_host: web.Client, copied: Copied) -> Sweep {
+pub fn sweep(
+  old_host: web.Client,
+  new_host: web.Client,
+  copied: Copied,
+  listed: Orders,
+  attempt: Moment,
+) -> Sweep {
   // Even if there's nothing to bring, the old host isn't given up while the new one is down.
   new_names = at_new_host("the list of pages", () => list(new_host))
 
   names = at_old_host("the list of pages", () => list(old_host))
   results = tasks.map(names, max_tasks: pages_at_once, name => {
-    sweep_page(old_host, new_host, name, copied)
+    if listed.is_book(name) {
+      sweep_book(old_host, new_host, name, copied, attempt)
+    } else {
+      sweep_page(old_host, new_host, name, copied)
+    }
   })
 
   taken_down = find_taken_down(new_host, Set.of(names), Set.of(new_names))

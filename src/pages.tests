@@ -11,7 +11,7 @@ fn host_at(variable: Literal) -> web.Client {
 }
 
 fn copy_and_check() -> u8 {
-  check_all(host_at("NEW"), copy_all(host_at("OLD"), host_at("NEW"))) catch e {
+  check_all(host_at("NEW"), copy_all(host_at("OLD"), host_at("NEW")), Orders([])) catch e {
     match e {
       Trouble(:old_host(text)) => Console.print("old host: {text}")
       Trouble(:new_host(text)) => Console.print("new host: {text}")
@@ -65,7 +65,10 @@ test "a large page may take long to arrive, if it keeps coming" with scenarios {
 
 fn sweep_after_copy() -> u8 {
   copied = Map.of(site().entry_list(), page => (page.key, Fingerprint.of(page.value)))
-  found = sweep(host_at("OLD"), host_at("NEW"), copied) catch _ { return 1 }
+  found = sweep(host_at("OLD"), host_at("NEW"), copied, Orders([]), Moment.epoch()) catch _ {
+    return 1
+  }
+
   Console.print("{found.carried.keys().join(" ")}; {found.clashes.join(" ")}")
   0
 }

@@ -151,7 +151,10 @@ fn work_on_pages(given: Plan, job: PageJob, state: Journal) -> PageResult {
       pages.check_all(given.new_host, state.fingerprints(), given.orders)
       :checked
     }
-    :sweep => :swept(pages.sweep(given.old_host, given.new_host, state.fingerprints()))
+    :sweep => {
+      copied = state.fingerprints()
+      :swept(pages.sweep(given.old_host, given.new_host, copied, given.orders, state.began_at))
+    }
   }
 }
 

@@ -7,12 +7,26 @@ import ./internet { Internet, Past, negative_ttl }
 import ./samples
 import ./zone { Record }
 
+// What happens around the next few times that the program stores a page.
+pub data Race {
+  page: Text,
+  times: Int = 1,
+  order_before: Text = "",
+  order_after: Text = "",
+  reply: FakeResponse? = none,  // sent in place of the true one
+}
+
 pub data Host {
   pages: Map<Text, Text> = Map(),
   garbles: Bool = false,  // It serves each page with something missing.
 
   // The name and contents of each page that the program has ever put here.
   stored: Set<(Text, Text)> = Set(),
+  race: Race? = none,
+}
+
+pub fn Host.take_order(edit self, page: Str, order: Str) {
+  if not order.is_empty() { @pages.get_or_insert(page, "").add(order) }
 }
 
 fn Host.respond(edit self, request: PeerRequest) -> FakeResponse {
@@ -24,6 +38,17 @@ fn Host.respond(edit self, request: PeerRequest) -> FakeResponse {
     return FakeResponse { body: if @garbles { page[1..] } else { page } }
   }
 
+  race = copy @race else return @store(name, request)
+  if race.page != name { return @store(name, request) }
+
+  @race = if race.times > 1 { Race { ..race, times: race.times - 1 } } else { none }
+  @take_order(name, race.order_before)
+  reply = @store(name, request)
+  @take_order(name, race.order_after)
+  race.reply else reply
+}
+
+fn Host.store(edit self, name: Str, request: PeerRequest) -> FakeResponse {
   is_expected = if @pages.get(name) is some(page) {
     request.header("if-match") == "\"{codec.hex(sha256.sha256(page))}\""
   } else {
