@@ -7,6 +7,7 @@ import ./mail
 import ./memory { Memory }
 import ./name_service { Snapshot }
 import ./needs { Need }
+import ./orders { Finding }
 import ./pages { Copied, Sweep }
 import ./patch
 import ./stages { Goal, Obstacle, Stage, Stages }
@@ -16,7 +17,12 @@ pub type Reason = asked | new_host_failed(Text)
 pub Reason is Json
 
 // The old host can be canceled if nothing needs it.
-pub data Verdict is Json { at: Moment, needs: List<Need>, taken_down: List<Text> = [] }
+pub data Verdict is Json {
+  at: Moment,
+  needs: List<Need>,
+  taken_down: List<Text> = [],
+  orders: List<Finding> = [],
+}
 
 pub type Course =
   | moving
@@ -455,6 +461,7 @@ pub fn Journal.conclude(edit self, now: Moment, leads: [Lead], sweep: Sweep) {
   claim @course is :moved(verdict)
     and verdict.at == now
     and verdict.taken_down == sweep.taken_down
+    and verdict.orders == sweep.orders
     and if verdict.needs.is_empty() {
       needs.names_at_old_host(@memory.published, @goal.old_addresses, leads).is_empty()
         and sweep.clashes.is_empty()
@@ -462,7 +469,8 @@ pub fn Journal.conclude(edit self, now: Moment, leads: [Lead], sweep: Sweep) {
     }
 
   found = needs.find(@memory.published, @goal, leads, sweep)
-  @course = :moved(Verdict { at: now, needs: found, taken_down: sweep.taken_down })
+  @course =
+    :moved(Verdict { at: now, needs: found, taken_down: sweep.taken_down, orders: sweep.orders })
 }
 
 // Whether the published records may send visitors to the new host.

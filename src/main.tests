@@ -1301,6 +1301,10 @@ fn move_with_orders(at_new: Str, at_old: Str) -> HostProcess {
   process
 }
 
+fn all_at(host: Str) -> Text {
+  "Orders:\n  orders.csv: all at the {host} host\n  orders/: all at the {host} host\n"
+}
+
 fn new_book() -> Text { Peers.new_host.pages["orders.csv"] }
 fn old_book() -> Text { Peers.old_host.pages["orders.csv"] }
 
@@ -1312,7 +1316,8 @@ test "a book that has only grown at both hosts is merged into the new host's" wi
     ("", "a", "a"),
   )
   with_orders(story: () => {
-    expect finish(move_with_orders(at_new, at_old)).exit_code == 0
+    result = finish(move_with_orders(at_new, at_old))
+    expect result.exit_code == 0 and result.stdout.contains(all_at("new"))
     expect new_book() == "1,plum\n{merged}" and old_book() == "1,plum\n{at_old}"
   })
 }
@@ -1324,6 +1329,7 @@ test "a book that has lost a line at the old host, and grown at the new, is left
     Peers.old_host.pages["orders.csv"] = "2,pear\n"
     result = finish(process)
     expect result.exit_code == 4 and result.stdout.contains("orders.csv has changed at both hosts")
+    expect result.stdout.contains("  orders.csv: some may be left at the old host\n")
     expect new_book() == "1,plum\n2,fig\n"
   })
 }
@@ -1336,7 +1342,8 @@ test "a book that wasn't there to copy starts empty at both hosts" with scenario
       process = move_until_switched()
       Peers.new_host.pages["late.csv"] = "id,item\n1,fig\n"
       Peers.old_host.pages["late.csv"] = "id,item\n1,pear\n"
-      expect finish(process).exit_code == 0
+      result = finish(process)
+      expect result.exit_code == 0 and result.stdout.contains("  old.csv: at neither host\n")
       expect Peers.new_host.pages["late.csv"] == "id,item\n1,fig\n1,pear\n"
     },
   )
@@ -1399,5 +1406,47 @@ test "lines that were merged, and then removed from the new host, aren't merged 
 
     _ = Peers.new_host.pages.swap_remove("orders.csv")
     expect run_checked("move").stdout.contains("  orders.csv is missing from the new host")
+  })
+}
+
+test "a move's report says where each entry's orders are, once and in order" with scenarios {
+  plan = `"orders": ["orders/", "orders.csv", "old.csv", "orders/"],`
+  with_orders(more_plan: plan, story: () => {
+    process = move_until_switched()
+    Peers.old_host.pages["orders/2"] = "pear"
+    Peers.new_host.pages["orders/2"] = "fig"
+    take_down("orders/1")
+    result = finish(process)
+    report = run_command("status").stdout
+    expect result.exit_code == 4 and result.stdout.ends_with(report)
+    expect report.ends_with("""
+      Mail goes to:
+        shop.example: mx.post.example
+      Orders:
+        old.csv: at neither host
+        orders.csv: all at the new host
+        orders/: some may be left at the old host
+      Taken down at the old host, but still at the new one:
+        orders/1
+      Don't cancel the old host yet:
+        orders/2 has changed at both hosts. Merge the two, and remove the old host's.
+      When you've dealt with that, run `moving-day move` again.
+
+      """)
+
+    take_down("orders/2")
+    write_file("plan.json", plan_text(brief_plan + orders_plan))
+    expect run_checked("move").stdout.contains(all_at("new"))
+  })
+}
+
+test "a report that says to cancel is only repeated, even if orders are listed later"
+    with scenarios {
+  with_orders(more_plan: "", story: () => {
+    first = run_checked("move")
+    write_file("plan.json", plan_text(brief_plan + orders_plan))
+    second = run_checked("move")
+    expect second.exit_code == 0 and first.stdout.ends_with(second.stdout)
+    expect not first.stdout.contains("Orders:")
   })
 }

@@ -1,4 +1,5 @@
-// Which pages hold the shop's orders.
+// Which pages hold the shop's orders, and where those were found to be.
+import json { Json }
 import web
 
 // Each entry is a book's name, or a folder's with a slash after it.
@@ -13,6 +14,39 @@ pub fn Orders.new(entries: [Text]) -> Orders { Orders { entries: Set.of(entries)
 
 pub fn Orders.is_book(self, page: Str) -> Bool { not page.ends_with("/") and @entries.has(page) }
 
+fn is_at_or_below(page: Str, entry: Str) -> Bool {
+  if entry.ends_with("/") { page.starts_with(entry) and page != entry } else { page == entry }
+}
+
+// Whether this page has some of the entry's orders. A book in a folder is an entry of its own.
+pub fn Orders.holds(self, entry: Str, page: Str) -> Bool {
+  is_at_or_below(page, entry) and (page == entry or not @is_book(page))
+}
+
+pub type Whereabouts = nowhere | gathered | some_left
+pub data Finding is Json { entry: Text, whereabouts: Whereabouts }
+
+// `present` is the pages that either host has, and `left` those whose orders couldn't be gathered.
+pub fn Orders.findings(self, present: [Text], left: [Text]) -> List<Finding> {
+  @entries.map(entry => Finding {
+    entry,
+    whereabouts: if left.any(page => @holds(entry, page)) {
+      :some_left
+    } else if present.any(page => is_at_or_below(page, entry)) {
+      :gathered
+    } else {
+      :nowhere
+    },
+  })
+}
+
 expect ["orders.csv", "orders/", "shop/orders 50%/"].all(entry => is_usable(entry))
 expect not ["", "/", "/orders", "orders//", "../orders/", "a/./b"].any(entry => is_usable(entry))
 expect Orders(["b/", "b.csv", "b/"]).entries == ["b.csv", "b/"]
+
+test "a folder holds the pages below it that aren't books" {
+  listed = Orders(["a/", "a/book", "a/b/", "ab/"])
+  found = listed.findings(["a/book", "a/b/1", "ab", "ab/"], left: ["a/book"])
+  expect found.map(each => each.whereabouts) == [:gathered, :gathered, :some_left, :nowhere]
+  expect listed.holds("a/", "a/b/1") and listed.holds("a/b/", "a/b/1")
+}

@@ -8,7 +8,7 @@ import web
 import ./books { Fingerprint, digest_of }
 import ./copies { Version }
 import ./ledger
-import ./orders { Orders }
+import ./orders { Finding, Orders }
 
 // Each page as it was last copied whole, by its name.
 pub type Copied = Map<Text, Fingerprint>
@@ -205,6 +205,7 @@ pub data Sweep {
   clashes: List<Text> = [],     // The new host has its own version of these, which is left alone.
   missing: List<Text> = [],     // These were copied, but the new host no longer has them.
   taken_down: List<Text> = [],  // These were copied, and now only the new host has them.
+  orders: List<Finding> = [],
 }
 
 type Swept = unchanged | carried(Fingerprint) | clash | missing
@@ -331,7 +332,9 @@ pub fn sweep(
   })
 
   taken_down = find_taken_down(new_host, Set.of(names), Set.of(new_names))
-  Sweep { ..gather(names, results), taken_down }
+  found = gather(names, results)
+  findings = listed.findings(names + new_names, found.clashes + found.missing)
+  Sweep { ..found, taken_down, orders: findings }
 }
 
 fn gather(names: [Text], results: [Swept]) -> Sweep {

@@ -4,6 +4,7 @@ import ./journal { Journal }
 import ./memory { Memory }
 import ./needs { Need }
 import ./mail
+import ./orders { Finding }
 import ./pages { Sweep }
 import ./plan { Timing }
 import ./stages { Goal, Obstacle, Stage, Stages }
@@ -91,6 +92,17 @@ fn page_lines(names: [Text]) -> List<Text> {
   claim every at, name in names { result[at].ends_with(name) }
 
   names.map(name => "  {name}")
+}
+
+// The orders were being gathered at the host `to`, from the other one.
+fn order_lines(findings: [Finding], from: Str, to: Str) -> List<Text> {
+  claim are_indented(result) and result.size == findings.size
+
+  findings.map(finding => match finding.whereabouts {
+    :nowhere => "  {finding.entry}: at neither host"
+    :gathered => "  {finding.entry}: all at the {to} host"
+    :some_left => "  {finding.entry}: some may be left at the {from} host"
+  })
 }
 
 fn section(title: Str, lines: [Text]) -> List<Text> {
@@ -202,6 +214,7 @@ fn moved(state: Journal, verdict: journal.Verdict) -> List<Text> {
   ["Moved {goal.names.join(", ")}, with {state.copied.size.with_noun("page", "pages")}."]
     + section("Records that changed:", changes(state.stages.original, published))
     + section("Mail goes to:", mail_lines(published, goal))
+    + section("Orders:", order_lines(verdict.orders, from: "old", to: "new"))
     + section(
       "Taken down at the old host, but still at the new one:",
       page_lines(verdict.taken_down),
