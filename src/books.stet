@@ -62,6 +62,7 @@ pub data Book {
   copied: Fingerprint?,              // what the journal has as last copied whole
   last_sent: Fingerprint? = none,    // a whole copy that the journal may not have heard of
   merged_across: Set<Text> = Set(),  // the digests of the old host's books that were merged
+  brought_back: Set<Text> = Set(),   // and of the new host's
 }
 
 // Returns what was last copied whole, if the new host's book still begins with it. That book shows
@@ -70,6 +71,19 @@ fn Book.start_of(self, at_new: [u8]) -> Fingerprint? {
   var candidates: List<Fingerprint> = [@copied else Fingerprint.of([])]
   if @last_sent is some(sent) { candidates.push(sent) }
   candidates.filter(each => each.begins(at_new)).max_by(each => each.size else at_new.size)
+}
+
+pub fn Book.has_only_grown(self, at_old: [u8], at_new: [u8]) -> Bool {
+  @start_of(at_new) is some(start) and start.begins(at_old)
+}
+
+// Whether the new host's book is just as it was copied, or has been brought back already. If it has
+// grown since this attempt's copy, it only matches an earlier version by chance.
+pub fn Book.has_nothing_new(self, at_new: [u8], is_earlier_version: Bool) -> Bool {
+  digest = digest_of(at_new)
+  if @brought_back.has(digest) { return true }
+  if @copied is not none and @start_of(at_new) is some(start) { return start.digest == digest }
+  is_earlier_version
 }
 
 // What the end of a move does with the old host's book.

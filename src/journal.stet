@@ -7,7 +7,7 @@ import ./mail
 import ./memory { Memory }
 import ./name_service { Snapshot }
 import ./needs { Need }
-import ./orders { Finding }
+import ./orders { Finding, Returned }
 import ./pages { Copied, Sweep }
 import ./patch
 import ./stages { Goal, Obstacle, Stage, Stages }
@@ -53,6 +53,7 @@ pub type Journal {
   // The SHA-256 and the size of each page as it was last copied whole. An old journal has no sizes.
   pub readonly copied: Map<Text, Text> = Map(),
   pub readonly copied_sizes: Map<Text, Size> = Map(),
+  pub readonly returned: Returned = Returned {},
 }
   // There's no verdict while an earlier record could be remembered, or a change is in doubt.
   claim if @course is :moved(verdict) {
@@ -486,6 +487,10 @@ pub fn Journal.begin_revert(edit self, take reason: Reason) {
     @course = :reverting(reason)
   }
 }
+
+pub fn Journal.note_returned(edit self, take returned: Returned) { @returned = returned }
+
+pub fn Journal.has_orders_left(self) -> Bool { not @returned.entries_left().is_empty() }
 
 pub fn Journal.finish_revert(edit self) {
   require @stage is :original and @pending is none

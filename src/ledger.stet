@@ -7,6 +7,7 @@ import ./books { Book, Fingerprint }
 pub type Event =
   | sent_whole     // This is noted first, as it may arrive even if the run gets no further.
   | merged_across  // The new host was seen to have every line of the old host's book.
+  | brought_back   // The old host was seen to have every line of the new host's.
 
 // An attempt is known by when it began.
 data Entry { attempt: Moment, name: Text, event: Event, contents: Fingerprint }
@@ -28,6 +29,7 @@ pub fn load(attempt: Moment, name: Str, take copied: Fingerprint?) -> Book {
     match entry.event {
       :sent_whole => book.last_sent = entry.contents
       :merged_across => book.merged_across.add(entry.contents.digest)
+      :brought_back => book.brought_back.add(entry.contents.digest)
     }
   }
 

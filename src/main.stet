@@ -202,7 +202,7 @@ fn revert() -> Exit {
   }
 
   report.print_lines(report.summary(state))
-  :done
+  if state.has_orders_left() { :needs_attention } else { :done }
 }
 
 fn show_status() -> Exit {

@@ -1450,3 +1450,165 @@ test "a report that says to cancel is only repeated, even if orders are listed l
     expect not first.stdout.contains("Orders:")
   })
 }
+
+const both_left = """
+  Orders:
+    orders.csv: some may be left at the new host
+    orders/: some may be left at the new host
+  Keep both hosts, and run `moving-day revert` again.
+
+  """
+
+test "a revert after a finished move brings back what the new host has taken" with scenarios {
+  last_order = each("3,lime\n", "")
+  with_orders(story: () => {
+    expect finish(move_with_orders("2,fig\n", "2,pear\n")).exit_code == 0
+    Peers.new_host.take_order("orders.csv", last_order)
+    result = run_checked("revert")
+    expect result.exit_code == 0 and result.stderr.is_empty()
+    expect result.stdout.ends_with("as it was.\n{all_at("old")}Keep the old host.\n")
+    expect old_book() == "1,plum\n2,pear\n2,fig\n{last_order}"
+  })
+}
+
+test "a book that has lost a line at the new host is left to merge by hand" with scenarios {
+  with_orders(story: () => {
+    process = move_until_switched()
+    Peers.new_host.pages["orders.csv"] = "2,fig\n"
+    result = finish(process)
+    expect result.exit_code == 1 and Peers.old_host.stored.is_empty()
+    expect result.stdout.ends_with("""
+      Orders:
+        orders.csv: some may be left at the new host
+        orders/: all at the old host
+      Merge these by hand, and remove the new host's:
+        orders.csv
+      Keep both hosts, and run `moving-day revert` again.
+
+      """)
+  })
+}
+
+// Both hosts take orders, and the new one breaks. This returns just before it's forgotten.
+fn move_until_nearly_reverted() -> HostProcess {
+  process = move_with_orders("2,fig\n", "2,pear\n")
+  for (name, contents) in [("orders/2", "fig"), ("cart.tmp", "lime"), ("index.html", "Oops")] {
+    Peers.new_host.pages[name] = contents
+  }
+
+  take_down("orders/1")
+  while Peers.is_switched() { wait(5s) }
+  wait(90s)
+  expect Peers.leads_to_new_host()
+  Peers.new_host.take_order("orders.csv", "3,lime\n")
+  process
+}
+
+// The new host fails its watch while its records still have their short time.
+const watched_plan = `"watch_seconds": 3000,`
+
+fn with_failing_move(story: fn(HostProcess)) {
+  with_orders(story: () => {
+    write_file(
+      "plan.json",
+      plan_text(brief_plan.replace(`"watch_seconds": 0,`, watched_plan) + orders_plan),
+    )
+    story(move_until_nearly_reverted())
+  })
+}
+
+fn old_host_has(book: Text) -> Bool {
+  Peers.old_host.pages
+    == Map.of_pairs([("index.html", "Welcome"), ("orders.csv", book), ("orders/2", "fig")])
+}
+
+test "a failed move brings back every order, and nothing else" with scenarios {
+  (order_before, order_after, ending) = each(
+    ("", "", "2,fig\n3,lime\n"),
+    ("4,kiwi\n", "", "4,kiwi\n2,fig\n3,lime\n"),
+    ("", "4,kiwi\n", "2,fig\n3,lime\n4,kiwi\n"),
+  )
+  reply: FakeResponse? = each(none, FakeResponse { status: 0 })
+  Peers.old_host.race = Race { page: "orders.csv", order_before, order_after, reply }
+  with_failing_move(process => {
+    result = finish(process)
+    expect result.exit_code == 1 and result.stdout.ends_with("{all_at("old")}Keep the old host.\n")
+    expect old_host_has("1,plum\n2,pear\n{ending}")
+  })
+}
+
+test "a revert that's killed as it stores an order is finished by either command" with scenarios {
+  Peers.old_host.race = slow_store(each("orders.csv", "orders/2"))
+  (command, exit_code) = each(("move", 1), ("revert", 0))
+  with_failing_move(process => {
+    stop_at_slow_store(process)
+    result = run_checked(command)
+    expect result.exit_code == exit_code and result.stdout.contains(all_at("old"))
+    expect old_host_has("1,plum\n2,pear\n2,fig\n3,lime\n")
+  })
+}
+
+test "a host that's down or refuses isn't waited for, and doesn't keep the records from going back"
+    with scenarios {
+  (peer, path) = (each("new", "old"), each("/", "/pages/"))
+  response: scenarios.PeerResponse = each(:status(403), :status(412), :status(500), :drop, :stall)
+  with_failing_move(process => {
+    for number in 3..200 { Peers.new_host.pages["orders/{number}"] = "fig" }
+    set_peer_behavior(peer, Behavior { response, path })
+    while not has_records(brief_shop) { wait(5s) }
+    if path == "/" { expect process.wait_for_exit(1m) is not none }
+
+    result = finish(process)
+    expect result.exit_code == 1 and result.stdout.ends_with(both_left)
+    expect result.stderr.starts_with("moving-day: can't bring orders back: at the {peer} host, ")
+  })
+}
+
+test "a host that stops answering partway isn't tried for every page" with scenarios {
+  Peers.old_host.race = slow_store("orders.csv")
+  with_failing_move(process => {
+    for number in 3..200 { Peers.new_host.pages["orders/{number}"] = "fig" }
+    Peers.old_host.delay_ms = 2000
+    while Peers.old_host.race is not none { wait(1s) }
+    set_peer_behavior("old", Behavior { response: :stall })
+    expect process.wait_for_exit(1m) == 1 and process.stdout().ends_with(both_left)
+  })
+}
+
+test "a page that can't be brought back doesn't stop the others" with scenarios {
+  with_failing_move(process => {
+    if each(true, false) {
+      set_peer_behavior("new", Behavior { response: :stall, path: "/pages/orders/0" })
+      Peers.new_host.pages["orders/0"] = "kiwi"
+    } else {
+      Peers.new_host.pages["orders/../index.html"] = "kiwi"
+    }
+
+    result = finish(process)
+    expect result.stdout.ends_with("""
+        orders.csv: all at the old host
+        orders/: some may be left at the new host
+      Keep both hosts, and run `moving-day revert` again.
+
+      """)
+    expect old_host_has("1,plum\n2,pear\n2,fig\n3,lime\n") and result.stderr.lines().size == 1
+  })
+}
+
+test "a book that changes under every merge can't keep a revert going for ever" with scenarios {
+  Peers.old_host.race = Race { page: "orders.csv", times: 1000, order_before: "kiwi\n" }
+  with_failing_move(process => {
+    result = finish(process)
+    expect result.stdout.contains("  orders.csv: some may be left at the new host\n")
+    expect result.stderr.contains("orders.csv: it keeps changing")
+  })
+}
+
+test "a revert from before the switch doesn't look for orders" with scenarios {
+  with_orders(story: () => {
+    move_for(1m)
+    set_peer("new", :down, optional: true)
+    result = run_checked("revert")
+    expect result.exit_code == 0 and result.stdout.ends_with("as it was.\nKeep the old host.\n")
+  })
+}

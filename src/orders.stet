@@ -40,6 +40,41 @@ pub fn Orders.findings(self, present: [Text], left: [Text]) -> List<Finding> {
   })
 }
 
+// What a revert has found of the orders. It has no findings if it didn't look for any.
+pub data Returned is Json { findings: List<Finding> = [], by_hand: List<Text> = [] }
+
+pub fn Returned.entries_left(self) -> List<Text> {
+  @findings.filter(finding => finding.whereabouts is :some_left).map(finding => copy finding.entry)
+}
+
+// Returns what's known before another look, in which an entry that's newly listed counts as left.
+// So does a folder that has taken over a book that was left.
+pub fn Orders.before_look(self, earlier: Returned) -> Returned {
+  left = earlier.entries_left()
+  Returned {
+    findings: @entries.map(entry => {
+      known = earlier.findings.first_where(finding => finding.entry == entry)
+      if known is some(finding) and not left.any(other => @holds(entry, other)) {
+        return copy finding
+      }
+
+      Finding { entry, whereabouts: :some_left }
+    }),
+  }
+}
+
+// Takes in a look at the entries that were left. `found` has every entry, in the same order.
+pub fn Returned.updated(self, found: [Finding], take by_hand: List<Text>) -> Returned {
+  require found.size == @findings.size
+
+  findings = List.filled_by(found.size, at => {
+    was_seen = @findings[at].whereabouts is :some_left or found[at].whereabouts is :some_left
+    if was_seen { copy found[at] } else { copy @findings[at] }
+  })
+
+  Returned { findings, by_hand }
+}
+
 expect ["orders.csv", "orders/", "shop/orders 50%/"].all(entry => is_usable(entry))
 expect not ["", "/", "/orders", "orders//", "../orders/", "a/./b"].any(entry => is_usable(entry))
 expect Orders(["b/", "b.csv", "b/"]).entries == ["b.csv", "b/"]

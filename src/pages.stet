@@ -1,4 +1,4 @@
-// Copies the site's pages from one host to the other, and checks them.
+// Copies the site's pages from one host to the other, merges its books, and checks them.
 import addr { Addr }
 import error
 import io
@@ -15,10 +15,17 @@ pub type Copied = Map<Text, Fingerprint>
 
 pub type Trouble = old_host(Text) | new_host(Text)
 
-const pages_at_once = 8
+pub fn Trouble.reason(self) -> Text {
+  match self {
+    :old_host(reason) => "at the old host, {reason}"
+    :new_host(reason) => "at the new host, {reason}"
+  }
+}
+
+pub const pages_at_once = 8
 
 // A book that changes under every merge mustn't keep a run going for ever.
-const merges_in_a_row = 100
+pub const merges_in_a_row = 100
 
 // A page is given up on if it travels slower than this, in either direction.
 const slowest_bytes_per_second = 10_000
@@ -51,14 +58,14 @@ fn download(host: web.Client, name: Str) -> List<u8> {
   contents
 }
 
-fn fetch(host: web.Client, name: Str) -> List<u8>? {
+pub fn fetch(host: web.Client, name: Str) -> List<u8>? {
   download(host, name) catch web.SendResult(result) {
     if result is :response(web.Response { status: 404, .. }) { return none }
     fail error.other("{system.unquoted_line(result.describe())}")
   }
 }
 
-fn fetch_listed(host: web.Client, name: Str) -> List<u8> {
+pub fn fetch_listed(host: web.Client, name: Str) -> List<u8> {
   fetch(host, name) else fail error.other("it's missing")
 }
 
@@ -115,17 +122,17 @@ fn deliver(host: web.Client, name: Str, had: [u8]?, contents: [u8], is_book: Boo
 }
 
 // Delivers a page that only adds to what the host had.
-fn add_orders(host: web.Client, name: Str, had: [u8]?, contents: [u8], is_book: Bool) -> Bool {
+pub fn add_orders(host: web.Client, name: Str, had: [u8]?, contents: [u8], is_book: Bool) -> Bool {
   require contents.starts_with(had else [])
 
   deliver(host, name, had, contents, is_book)
 }
 
-fn at_old_host<T>(subject: Str, work: fn() -> T fails error.Error) -> T {
+pub fn at_old_host<T>(subject: Str, work: fn() -> T fails error.Error) -> T {
   work() catch e { fail Trouble.old_host("{subject}: {e.operator_message()}") }
 }
 
-fn at_new_host<T>(subject: Str, work: fn() -> T fails error.Error) -> T {
+pub fn at_new_host<T>(subject: Str, work: fn() -> T fails error.Error) -> T {
   work() catch e { fail Trouble.new_host("{subject}: {e.operator_message()}") }
 }
 

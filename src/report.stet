@@ -1,4 +1,5 @@
 // What the owner reads.
+import io
 import printf
 import ./journal { Journal }
 import ./memory { Memory }
@@ -17,6 +18,10 @@ pub fn print_lines(lines: [Text]) {
 
 pub fn print_progress(messages: [Text]) {
   print_lines(messages.map(message => "{time(Clock.now())}  {message}"))
+}
+
+pub fn print_left_behind(reason: Str) {
+  io.print_error("moving-day: can't bring orders back: {printf.replace_control_chars(reason)}")
 }
 
 // Rounds up to a second, as in "2027-01-07 20:34:00 UTC".
@@ -239,11 +244,16 @@ fn reverted(state: Journal, reason: journal.Reason) -> List<Text> {
   edits = changes(state.stages.original, state.memory.published)
   if edits.is_empty() { lines.push("Every record is exactly as it was.") }
   lines.append(section("Every record is as it was, but for these edits by someone else:", edits))
-  if state.switched_at is some(since) {
+  lines.append(section("Orders:", order_lines(state.returned.findings, from: "new", to: "old")))
+  if state.returned.findings.is_empty() and state.switched_at is some(since) {
     lines.push("Visitors reached the new host from {time(since)}, so look there for orders.")
   }
 
-  lines + ["Keep the old host."]
+  if not state.has_orders_left() { return lines + ["Keep the old host."] }
+
+  lines
+    + section("Merge these by hand, and remove the new host's:", page_lines(state.returned.by_hand))
+    + ["Keep both hosts, and run `moving-day revert` again."]
 }
 
 // Says what has moved, and whether the old host can be canceled.

@@ -9,6 +9,7 @@ import ./name_service { Snapshot }
 import ./pages { Copied, Sweep, Trouble }
 import ./plan { Plan }
 import ./report
+import ./returns
 import ./saving
 import ./stages { Obstacle, Stage }
 
@@ -171,8 +172,7 @@ fn Worker.note_pages(edit self, result: PageResult) {
         @say("Brought across {name}, which changed at the old host.")
       }
     }
-    :failed(:old_host(reason)) => fail Hindrance { reason: "at the old host, {reason}" }
-    :failed(:new_host(reason)) => fail Hindrance { reason: "at the new host, {reason}" }
+    :failed(trouble) => fail Hindrance { reason: trouble.reason() }
   }
 }
 
@@ -188,6 +188,12 @@ pub fn begin_revert(given: Plan, edit state: Journal, take reason: Reason) {
 
   state.begin_revert(reason)
   saving.save(state)
+}
+
+fn fetch_orders(given: Plan, edit state: Journal) {
+  if state.switched_at is none { return }
+
+  state.note_returned(returns.bring_back(given, state, given.orders.before_look(state.returned)))
 }
 
 // Returns how long to wait before the next round.
@@ -359,7 +365,10 @@ fn Worker.round(edit self) -> Duration {
       :swept(sweep) = result else panic("once the watch is over, the only job is the sweep")
       @journal.conclude(live.time, survey.leads, sweep)
     }
-    :finish_revert => @journal.finish_revert()
+    :finish_revert => {
+      fetch_orders(@plan, edit @journal)
+      @journal.finish_revert()
+    }
   }
 
   0s

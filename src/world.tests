@@ -23,6 +23,7 @@ pub data Host {
   // The name and contents of each page that the program has ever put here.
   stored: Set<(Text, Text)> = Set(),
   race: Race? = none,
+  delay_ms: Int = 0,  // before it serves a page
 }
 
 pub fn Host.take_order(edit self, page: Str, order: Str) {
@@ -34,8 +35,8 @@ fn Host.respond(edit self, request: PeerRequest) -> FakeResponse {
 
   name = request.route[2..].join("/")
   if request.route[0] == "GET" {
-    page = @pages.get(name) else return FakeResponse { status: 404 }
-    return FakeResponse { body: if @garbles { page[1..] } else { page } }
+    page = @pages.get(name) else return FakeResponse { status: 404, delay_ms: @delay_ms }
+    return FakeResponse { body: if @garbles { page[1..] } else { page }, delay_ms: @delay_ms }
   }
 
   race = copy @race else return @store(name, request)
@@ -214,6 +215,30 @@ fn World.read_zone(edit self) -> FakeResponse {
   reply
 }
 
+// Whether some computer could still send a visitor to the new host.
+pub fn World.leads_to_new_host(self) -> Bool {
+  [samples.domain, "www.{samples.domain}"].any(name => {
+    @internet().remembered(name, "A").any(record => record.values.has(samples.new_address))
+  })
+}
+
+// The old host only ever gains orders, and only once nobody can be sent to the new one.
+fn World.store_at_old_host(edit self, request: PeerRequest) -> FakeResponse {
+  name = request.route[2..].join("/")
+  before = copy @old_host.pages.get(name)
+  response = @old_host.respond(request)
+  if @old_host.pages.get(name) != before {
+    expect not @leads_to_new_host()
+    if @books.has(name) {
+      expect @old_host.pages[name].starts_with(before else "")
+    } else {
+      expect name.starts_with("orders/") and before is none
+    }
+  }
+
+  response
+}
+
 pub World is Peers {
   fn respond(edit self, request: PeerRequest) -> FakeResponse {
     @tokens_seen.add((request.peer, request.header("authorization")))
@@ -221,6 +246,7 @@ pub World is Peers {
       ("names", ["GET", "zones", "shop.example"]) => @read_zone()
       ("names", ["PUT", "zones", "shop.example"]) => @change_zone(request)
       ("old", ["GET", "pages", ..]) => @old_host.respond(request)
+      ("old", ["PUT", "pages", ..]) => @store_at_old_host(request)
       ("new", ["GET", "addresses"]) => FakeResponse { body: "[\"{samples.new_address}\"]" }
       ("new", [_, "pages", ..]) => @new_host.respond(request)
       ("near" | "far", ["GET", "lookup"]) => @look_up(request)

@@ -1,0 +1,107 @@
+// Brings the new host's orders back to the old one, after a revert.
+import tasks
+import web
+import ./books { Fingerprint }
+import ./copies { Version }
+import ./journal { Journal }
+import ./ledger
+import ./orders { Returned }
+import ./pages { Trouble, at_new_host, at_old_host }
+import ./plan { Plan }
+import ./report
+
+type Fate = settled | by_hand | out_of_reach
+
+// What's brought back is only noted once the old host has served it, or a crash could lose it.
+fn return_order(given: Plan, name: Str, known: Set<Version>) -> Fate {
+  contents = at_new_host(name, () => pages.fetch_listed(given.new_host, name))
+  digest = books.digest_of(contents)
+  if known.has(Version { name, digest }) { return :settled }
+
+  is_there = at_old_host(name, () => {
+    if pages.fetch(given.old_host, name) is some(existing) { return existing == contents }
+    pages.add_orders(given.old_host, name, none, contents, is_book: false)
+  })
+
+  if not is_there { return :by_hand }
+
+  copies.note(name, digest)
+  :settled
+}
+
+fn return_book(given: Plan, state: Journal, name: Str, known: Set<Version>) -> Fate {
+  for _ in 0..pages.merges_in_a_row {
+    book = ledger.load(state.began_at, name, state.fingerprints().get(name))
+    contents = at_new_host(name, () => pages.fetch_listed(given.new_host, name))
+    page = Fingerprint.of(contents)
+    if book.has_nothing_new(contents, known.has(Version { name, digest: page.digest })) {
+      return :settled
+    }
+
+    existing = at_old_host(name, () => pages.fetch(given.old_host, name))
+    own: [u8] = existing else []
+    if own != contents and not book.has_only_grown(own, contents) { return :by_hand }
+
+    if books.merge(own, contents) is some(merged) {
+      is_stored = at_old_host(name, () => {
+        pages.add_orders(given.old_host, name, existing, merged, is_book: true)
+      })
+
+      if not is_stored { continue }
+    }
+
+    copies.note(name, page.digest)
+    ledger.note(state.began_at, name, :brought_back, page)
+  }
+
+  fail Trouble.old_host("{name}: it keeps changing")
+}
+
+// Returns the names of the old host's pages, and of the new one's.
+fn list_both(given: Plan) -> (List<Text>, List<Text>) {
+  at_new = at_new_host("the list of pages", () => pages.list(given.new_host))
+  (at_old_host("the list of pages", () => pages.list(given.old_host)), at_new)
+}
+
+// Trouble with one page doesn't stop the others, unless a host has stopped answering altogether.
+fn return_page(given: Plan, state: Journal, name: Str, known: Set<Version>) -> Fate {
+  started = Clock.monotonic()
+  (if given.orders.is_book(name) {
+    return_book(given, state, name, known)
+  } else {
+    return_order(given, name, known)
+  }) catch Trouble(trouble) {
+    if tasks.is_canceled() { fail trouble }
+
+    report.print_left_behind(trouble.reason())
+    if Clock.monotonic() - started >= web.default_timeout { _ = list_both(given) }
+    :out_of_reach
+  }
+}
+
+// Looks for each entry that may have orders left. No host is waited for.
+pub fn bring_back(given: Plan, state: Journal, before: Returned) -> Returned {
+  wanted = before.entries_left()
+  if wanted.is_empty() { return before }
+
+  copies.note_all(state.copied)
+  known = copies.load()
+  {
+    (at_old, at_new) = list_both(given)
+    names = at_new.filter(name => wanted.any(entry => given.orders.holds(entry, name))).sorted()
+    fates = tasks.map(names, max_tasks: pages.pages_at_once, name => {
+      return_page(given, state, name, known)
+    })
+
+    var left = List<Text>(), by_hand = List<Text>()
+    for at, fate in fates {
+      if fate is not :settled { left.push(names[at]) }
+      if fate is :by_hand { by_hand.push(names[at]) }
+    }
+
+    before.updated(given.orders.findings(at_old + at_new, left), by_hand)
+  } catch Trouble(trouble) {
+    report.print_left_behind(trouble.reason())
+    before
+  }
+}
