@@ -175,12 +175,21 @@ fn move_site() -> Exit {
   given = load_plan()
   _lock = lock()
   var state = saving.load() else begin(given)
-  if state.course is :reverted(_) { state = begin_again(given, state) }
-  check_same_goal(given, state)
-  state.lengthen_earlier(given.timing.earlier_ttl)
+  if state.course is :reverted(_) {
+    state.lengthen_earlier(given.timing.earlier_ttl)
+    state = worker.retry_orders(given, state)
 
-  // The old host may be gone by now, so a move that's complete is only reported again.
-  if not is_free_of_old_host(state) { state = worker.run(given, state) }
+    // A new attempt's copy would overwrite the orders that are left.
+    if not state.has_orders_left() { state = begin_again(given, state) }
+  }
+
+  if state.course is not :reverted(_) {
+    check_same_goal(given, state)
+    state.lengthen_earlier(given.timing.earlier_ttl)
+
+    // The old host may be gone by now, so a move that's complete is only reported again.
+    if not is_free_of_old_host(state) { state = worker.run(given, state) }
+  }
 
   if pages.has_replaced_any() { report.print_lines([report.replaced_pages]) }
   report.print_lines(report.summary(state))
@@ -196,7 +205,9 @@ fn revert() -> Exit {
   given = load_plan()
   _lock = lock()
   var state = load_journal()
-  if state.course is not :reverted(_) {
+  if state.course is :reverted(_) {
+    state = worker.retry_orders(given, state)
+  } else {
     worker.begin_revert(given, edit state, :asked)
     state = worker.run(given, state)
   }

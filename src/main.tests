@@ -1185,8 +1185,8 @@ const old_switched: [u8] = embed "../test/old_journals/switched.json"
 const old_moved_with_mail: [u8] = embed "../test/old_journals/moved_with_mail.json"
 const old_reverted: [u8] = embed "../test/old_journals/reverted.json"
 
-fn open_old_folder(journal: [u8]) {
-  write_file("plan.json", plan_text().replace(`, "2001:db8::1"`, ""))
+fn open_old_folder(journal: [u8], more_plan: Str = "") {
+  write_file("plan.json", plan_text(more_plan).replace(`, "2001:db8::1"`, ""))
   write_file("progress/journal.json", journal)
 }
 
@@ -1610,5 +1610,154 @@ test "a revert from before the switch doesn't look for orders" with scenarios {
     set_peer("new", :down, optional: true)
     result = run_checked("revert")
     expect result.exit_code == 0 and result.stdout.ends_with("as it was.\nKeep the old host.\n")
+  })
+}
+
+test "no new attempt begins until the orders that were left have come back" with scenarios {
+  with_failing_move(process => {
+    set_peer("new", :down)
+    result = finish(process)
+    expect result.exit_code == 1 and result.stdout.ends_with(both_left) and has_records(brief_shop)
+
+    version = Peers.version
+    again = run_checked("move")
+    expect again.exit_code == 1 and result.stdout.ends_with(again.stdout)
+    expect Peers.version == version
+
+    set_peer("new", :ok)
+    expect run_checked("move").exit_code == 0
+    expect new_book() == "1,plum\n2,pear\n2,fig\n3,lime\n" and old_host_has(new_book())
+  })
+}
+
+// Each host makes a different orders/2, the new one makes orders/3, and the owner reverts.
+fn revert_with_clash() -> CommandResult {
+  stop(move_until_switched())
+  Peers.old_host.pages["orders/2"] = "pear"
+  Peers.new_host.pages["orders/2"] = "fig"
+  Peers.new_host.pages["orders/3"] = "lime"
+  run_checked("revert")
+}
+
+test "an order that was brought back and shipped doesn't come back again" with scenarios {
+  with_orders(story: () => {
+    result = revert_with_clash()
+    expect result.exit_code == 4
+      and result.stdout.contains("the new host's:\n  orders/2\nKeep both")
+    expect Peers.old_host.pages["orders/2"] == "pear" and Peers.old_host.pages["orders/3"] == "lime"
+
+    _ = Peers.new_host.pages.swap_remove("orders/2")
+    take_down("orders/3")
+    expect run_checked("revert").exit_code == 0 and not Peers.old_host.pages.has("orders/3")
+    expect run_command("status").stdout.ends_with("{all_at("old")}Keep the old host.\n")
+
+    // Nor does it after another attempt, whose report names it.
+    expect taken_down_in(run_checked("move").stdout) == ["orders/3"]
+    expect run_checked("revert").exit_code == 0 and not Peers.old_host.pages.has("orders/3")
+  })
+}
+
+test "only the entries that are left or newly listed are looked for again" with scenarios {
+  with_orders(story: () => {
+    expect revert_with_clash().exit_code == 4
+    set_peer("new", :down)
+    write_file("plan.json", plan_text(`"orders": ["orders.csv", "orders/", "late.csv"],`))
+    expect run_checked("revert").stdout.ends_with("""
+      Orders:
+        late.csv: some may be left at the new host
+        orders.csv: all at the old host
+        orders/: some may be left at the new host
+      Keep both hosts, and run `moving-day revert` again.
+
+      """)
+
+    write_file("plan.json", plan_text(`"orders": ["orders.csv"],`))
+    result = run_checked("revert")
+    expect result.exit_code == 0 and result.stderr.is_empty()
+  })
+}
+
+test "a book that was left isn't forgotten when only its folder stays listed" with scenarios {
+  with_orders(more_plan: `"orders": ["orders/", "orders/1"],`, story: () => {
+    stop(move_until_switched())
+    Peers.new_host.pages["orders/1"] = "fig"
+    expect run_checked("revert").stdout.contains("  orders/: all at the old host\n")
+
+    write_file("plan.json", plan_text(`"orders": ["orders/"],`))
+    expect run_checked("revert").stdout.contains("the new host's:\n  orders/1\n")
+  })
+}
+
+test "a book's lines that were brought back and shipped don't come back again" with scenarios {
+  with_orders(story: () => {
+    stop(move_with_orders("2,fig\n", ""))
+    expect run_checked("revert").exit_code == 0 and old_book() == "1,plum\n2,fig\n"
+    left = each("1,plum\n", "")
+    Peers.old_host.pages["orders.csv"] = left
+    for plan in ["", orders_plan] {
+      write_file("plan.json", plan_text(plan))
+      expect run_checked("revert").exit_code == 0 and old_book() == left
+    }
+  })
+}
+
+test "a new order comes back even if it makes a book match an earlier attempt's" with scenarios {
+  with_orders(story: () => {
+    for _ in 0..2 {
+      stop(move_with_orders("2,fig\n", ""))
+      expect run_checked("revert").exit_code == 0 and old_book() == "1,plum\n2,fig\n"
+      Peers.old_host.pages["orders.csv"] = "1,plum\n"
+    }
+  })
+}
+
+// The last release saved these. Each move had copied the pages that `with_orders` starts with.
+const old_moved_with_orders: [u8] = embed "../test/old_journals/moved_with_orders.json"
+const old_reverted_early: [u8] = embed "../test/old_journals/reverted_early.json"
+const old_reverted_with_orders: [u8] = embed "../test/old_journals/reverted_with_orders.json"
+
+const reverted_as_asked =
+  "The move was reverted, as you asked.\nEvery record is exactly as it was.\n"
+
+test "an earlier release's folder that has no orders to fetch keeps its report" with scenarios {
+  with_orders(story: () => {
+    for peer in ["names", "old", "new"] { set_peer(peer, :down, optional: true) }
+    open_old_folder(old_moved_with_orders, orders_plan)
+    moved = run_command("move")
+    expect moved.exit_code == 0 and moved.stdout.contains("mx.post.example\nThe old host can be")
+
+    open_old_folder(old_reverted_early, orders_plan)
+    expect run_command("revert")
+      == CommandResult { stdout: "{reverted_as_asked}Keep the old host.\n" }
+  })
+}
+
+test "an earlier release's revert looks for orders for as long as they're listed" with scenarios {
+  with_orders(story: () => {
+    for peer in ["names", "old", "new"] { set_peer(peer, :down, optional: true) }
+    open_old_folder(old_reverted_with_orders, `"orders": ["orders/", "orders.csv", "orders.csv"],`)
+    for (command, exit_code) in [("revert", 4), ("status", 0), ("move", 1)] {
+      result = run_command(command)
+      expect result.exit_code == exit_code and result.stdout == reverted_as_asked + both_left
+    }
+
+    write_file("plan.json", plan_text())
+    advice = "Visitors reached the new host from 2027-01-15 12:01:02 UTC, so look there for orders."
+    for command in ["revert", "status"] {
+      expect run_command(command)
+        == CommandResult { stdout: "{reverted_as_asked}{advice}\nKeep the old host.\n" }
+    }
+  })
+}
+
+test "a book that an earlier release copied isn't taken to have started empty" with scenarios {
+  with_orders(story: () => {
+    open_old_folder(old_reverted_with_orders, orders_plan)
+    Peers.new_host.pages = Peers.old_host.pages
+    Peers.new_host.take_order("orders.csv", "2,fig\n")
+    Peers.new_host.pages["orders/2"] = "fig"
+    take_down("orders/1")
+    expect run_checked("revert").stdout.contains("the new host's:\n  orders.csv\nKeep both")
+    expect old_host_has("1,plum\n")
   })
 }

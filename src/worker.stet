@@ -374,6 +374,13 @@ fn Worker.round(edit self) -> Duration {
   0s
 }
 
+// After a revert, tries again for the orders that are left, or that the plan has newly listed.
+pub fn retry_orders(given: Plan, take state: Journal) -> Journal {
+  fetch_orders(given, edit state)
+  saving.save(state)
+  state
+}
+
 // Works until the move or its revert is over, and returns the journal as it was last saved.
 pub fn run(take given: Plan, take state: Journal) -> Journal {
   claim if succeeds {
