@@ -7,7 +7,7 @@ import ./mail
 import ./memory { Memory }
 import ./name_service { Snapshot }
 import ./needs { Need }
-import ./orders { Finding, Returned }
+import ./orders { Finding, Orders, Returned }
 import ./pages { Copied, Sweep }
 import ./patch
 import ./stages { Goal, Obstacle, Stage, Stages }
@@ -50,6 +50,8 @@ pub type Journal {
   pub readonly partly_reached: Stage = :original,
   pub readonly has_tried_to_hold_mail: Bool = false,
   pub readonly switched_at: Moment? = none,
+  // Someone else's edit may have sent visitors to the new host, or hidden a switch that did.
+  pub readonly may_have_led_to_new_host: Bool = false,
   // The SHA-256 and the size of each page as it was last copied whole. An old journal has no sizes.
   pub readonly copied: Map<Text, Text> = Map(),
   pub readonly copied_sizes: Map<Text, Size> = Map(),
@@ -387,6 +389,10 @@ pub fn Journal.observe(edit self, live: Snapshot, margin: Duration) {
   if @course is :moved(_) { @course = :watched }
   @memory.forget(live.time)
 
+  may_hide_switch =
+    @pending is some(sent) and sent.stage is :switched and i128(live.version) - sent.version > 1
+  if may_hide_switch or @goal.leads_to_new_host(live.zone) { @may_have_led_to_new_host = true }
+
   if copy @pending is some(pending) and pending.version != live.version {
     if @records_for(pending.stage, live.zone) == live.zone { return @confirm(live, margin) }
 
@@ -486,6 +492,15 @@ pub fn Journal.begin_revert(edit self, take reason: Reason) {
     @partly_reached = :original
     @course = :reverting(reason)
   }
+}
+
+pub fn Journal.may_have_had_visitors(self) -> Bool {
+  @switched_at is not none or @may_have_led_to_new_host
+}
+
+// Returns what a revert knows of these orders before it looks for them.
+pub fn Journal.orders_before_look(self, listed: Orders) -> Returned {
+  if @may_have_had_visitors() { listed.before_look(@returned) } else { Returned {} }
 }
 
 pub fn Journal.note_returned(edit self, take returned: Returned) { @returned = returned }

@@ -1761,3 +1761,24 @@ test "a book that an earlier release copied isn't taken to have started empty" w
     expect old_host_has("1,plum\n")
   })
 }
+
+const two_addresses: List<Text> = ["@ A 1000 OLD", "www A 1000 OLD", "@ MX 800 10 mx.post.example."]
+
+test "orders are kept when a switch that was never confirmed has been edited since" with scenarios {
+  undone: List<Text> = each(["www"], ["www", "@"])
+  (command, host) = each(("move", "new"), ("revert", "old"))
+  with_orders(two_addresses, story: () => {
+    process = start_command("move")
+    wait(10m)
+    Peers.version_to_hold = 3
+    while Peers.held_change is none { wait(20s) }
+    stop(process)
+    Peers.release_change()
+    Peers.new_host.take_order("orders.csv", "2,fig\n")
+    for name in undone { edit_record("{name} A 100 OLD") }
+
+    result = run_checked(command)
+    expect result.exit_code == 0 and result.stdout.contains(all_at(host))
+    expect new_book() == "1,plum\n2,fig\n" and (host == "new" or old_book() == new_book())
+  })
+}

@@ -23,6 +23,8 @@ pub fn Orders.holds(self, entry: Str, page: Str) -> Bool {
   is_at_or_below(page, entry) and (page == entry or not @is_book(page))
 }
 
+pub fn Orders.covers(self, page: Str) -> Bool { @entries.any(entry => @holds(entry, page)) }
+
 pub type Whereabouts = nowhere | gathered | some_left
 pub data Finding is Json { entry: Text, whereabouts: Whereabouts }
 

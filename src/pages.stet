@@ -145,17 +145,23 @@ fn keep_replaced(name: Str, contents: [u8]) {
 
 pub fn has_replaced_any() -> Bool { io.stat("progress/replaced") is not none }
 
-fn copy_page(old_host: web.Client, new_host: web.Client, name: Str) -> Fingerprint {
+// Returns none if the new host has a different page, which it may not overwrite.
+fn copy_page(
+  old_host: web.Client,
+  new_host: web.Client,
+  name: Str,
+  may_overwrite: Bool,
+) -> Fingerprint? {
   // A page is only overwritten once it's been saved, and what's stored is always read back.
   claim before store(_, _, _, replacing) {
     if replacing is some(expected) {
-      any keep_replaced(_, kept) returned _ { digest_of(kept) == expected }
+      may_overwrite and any keep_replaced(_, kept) returned _ { digest_of(kept) == expected }
     }
   }
 
   claim if succeeds {
     store never called or any check_page(_, checked, expected) returned _ {
-      checked == name and expected == result.digest
+      checked == name and expected == result?.digest
     }
   }
 
@@ -163,6 +169,7 @@ fn copy_page(old_host: web.Client, new_host: web.Client, name: Str) -> Fingerpri
   existing = at_new_host(name, () => fetch(new_host, name))
   page = Fingerprint.of(contents)
   if existing == contents { return page }
+  if existing is not none and not may_overwrite { return none }
 
   if existing is some(replaced) { keep_replaced(name, replaced) }
   copies.note(name, page.digest)
@@ -174,12 +181,25 @@ fn copy_page(old_host: web.Client, new_host: web.Client, name: Str) -> Fingerpri
   page
 }
 
-// Succeeds only once the new host has served every page back, byte for byte.
-pub fn copy_all(old_host: web.Client, new_host: web.Client) -> Copied {
+// Succeeds only once the new host has served every page back, byte for byte. But it keeps its own
+// version of a page that has `spared` orders, which is left to the sweep with its `earlier` copy.
+pub fn copy_all(
+  old_host: web.Client,
+  new_host: web.Client,
+  earlier: Copied,
+  spared: Orders,
+) -> Copied {
   names = at_old_host("the list of pages", () => list(old_host))
-  Map.of_pairs(tasks.map(names, max_tasks: pages_at_once, name => {
-    (copy name, copy_page(old_host, new_host, name))
-  }))
+  results = tasks.map(names, max_tasks: pages_at_once, name => {
+    copy_page(old_host, new_host, name, may_overwrite: not spared.covers(name))
+  })
+
+  var copied = Map<Text, Fingerprint>()
+  for at, name in names {
+    if (results[at] else earlier.get(name)) is some(page) { copied[name] = page }
+  }
+
+  copied
 }
 
 // Pages are checked at the host's url, but visitors are sent to its addresses. So a mistyped

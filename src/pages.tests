@@ -11,7 +11,11 @@ fn host_at(variable: Literal) -> web.Client {
 }
 
 fn copy_and_check() -> u8 {
-  check_all(host_at("NEW"), copy_all(host_at("OLD"), host_at("NEW")), Orders([])) catch e {
+  check_all(
+    host_at("NEW"),
+    copy_all(host_at("OLD"), host_at("NEW"), Map(), Orders([])),
+    Orders([]),
+  ) catch e {
     match e {
       Trouble(:old_host(text)) => Console.print("old host: {text}")
       Trouble(:new_host(text)) => Console.print("new host: {text}")

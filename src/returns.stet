@@ -80,7 +80,8 @@ fn return_page(given: Plan, state: Journal, name: Str, known: Set<Version>) -> F
 }
 
 // Looks for each entry that may have orders left. No host is waited for.
-pub fn bring_back(given: Plan, state: Journal, before: Returned) -> Returned {
+pub fn bring_back(given: Plan, state: Journal) -> Returned {
+  before = state.orders_before_look(given.orders)
   wanted = before.entries_left()
   if wanted.is_empty() { return before }
 

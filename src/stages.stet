@@ -250,6 +250,13 @@ pub fn Goal.name_left_behind(self, records: Zone) -> Text? {
   })
 }
 
+// Whether these records send any of the site's visitors to the new host.
+pub fn Goal.leads_to_new_host(self, records: Zone) -> Bool {
+  @names.any(name => address_kinds.any(kind => {
+    records.answer(name, kind) is :values(found) and found.any(each => @new_addresses.has(each))
+  }))
+}
+
 // Works out every stage of a move, or fails if one of them wouldn't be safe.
 pub fn prepare(original: Zone, goal: Goal, short_ttl: Ttl) -> Stages {
   claim if succeeds { result.original == original }

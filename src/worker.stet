@@ -6,6 +6,7 @@ import ./journal { Evidence, Journal, PageJob, Reason, TooSoon }
 import ./lookups { Survey }
 import ./mail
 import ./name_service { Snapshot }
+import ./orders { Orders }
 import ./pages { Copied, Sweep, Trouble }
 import ./plan { Plan }
 import ./report
@@ -147,7 +148,10 @@ fn work_on_pages(given: Plan, job: PageJob, state: Journal) -> PageResult {
 
   match job {
     :nothing => :skipped
-    :copy_all => :copied(pages.copy_all(given.old_host, given.new_host))
+    :copy_all => {
+      spared = if state.may_have_had_visitors() { copy given.orders } else { Orders([]) }
+      :copied(pages.copy_all(given.old_host, given.new_host, state.fingerprints(), spared))
+    }
     :check_all => {
       pages.check_all(given.new_host, state.fingerprints(), given.orders)
       :checked
@@ -191,9 +195,7 @@ pub fn begin_revert(given: Plan, edit state: Journal, take reason: Reason) {
 }
 
 fn fetch_orders(given: Plan, edit state: Journal) {
-  if state.switched_at is none { return }
-
-  state.note_returned(returns.bring_back(given, state, given.orders.before_look(state.returned)))
+  state.note_returned(returns.bring_back(given, state))
 }
 
 // Returns how long to wait before the next round.

@@ -194,7 +194,11 @@ fn World.change_zone(edit self, request: PeerRequest) -> FakeResponse {
   }
 
   if @is_switched() and not was_at_new_host {
-    expect @old_host.pages.all((name, page) => @new_host.pages.get(name) == page)
+    expect @old_host.pages.all((name, page) => {
+      served = @new_host.pages.get(name) else return false
+      served == page or (@was_switched and @books.has(name) and served.starts_with(page))
+    })
+
     @was_switched = true
   }
 
