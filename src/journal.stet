@@ -498,6 +498,11 @@ pub fn Journal.may_have_had_visitors(self) -> Bool {
   @switched_at is not none or @may_have_led_to_new_host
 }
 
+// After a revert, only someone else's edit can make this so.
+pub fn Journal.may_still_have_visitors(self) -> Bool {
+  @memory.versions().any(version => @goal.leads_to_new_host(version))
+}
+
 // Returns what a revert knows of these orders before it looks for them.
 pub fn Journal.orders_before_look(self, listed: Orders) -> Returned {
   if @may_have_had_visitors() { listed.before_look(@returned) } else { Returned {} }
@@ -506,6 +511,11 @@ pub fn Journal.orders_before_look(self, listed: Orders) -> Returned {
 pub fn Journal.note_returned(edit self, take returned: Returned) { @returned = returned }
 
 pub fn Journal.has_orders_left(self) -> Bool { not @returned.entries_left().is_empty() }
+
+// Goes back to a revert's last step, so that the zone is read and waited for again.
+pub fn Journal.reopen_revert(edit self) {
+  if @course is :reverted(reason) { @course = :reverting(reason) }
+}
 
 pub fn Journal.finish_revert(edit self) {
   require @stage is :original and @pending is none

@@ -1782,3 +1782,39 @@ test "orders are kept when a switch that was never confirmed has been edited sin
     expect new_book() == "1,plum\n2,fig\n" and (host == "new" or old_book() == new_book())
   })
 }
+
+test "orders aren't fetched while an edit keeps visitors at the new host" with scenarios {
+  with_orders(two_addresses, story: () => {
+    stop(move_with_orders("2,fig\n", ""))
+    edit_record("www A 5000 NEW, 203.0.113.9")
+    for (command, exit_code) in [("revert", 4), ("move", 1)] {
+      result = run_checked(command)
+      expect result.exit_code == exit_code and result.stdout.ends_with(both_left)
+      expect result.stderr.contains("still sends the site's visitors to the new host")
+    }
+
+    edit_record(two_addresses[1])
+    process = start_command("revert")
+    wait(4990s)
+    Peers.new_host.take_order("orders.csv", "3,lime\n")
+    expect finish(process).exit_code == 0 and old_book() == "1,plum\n2,fig\n3,lime\n"
+  })
+}
+
+test "a name of the new host's own doesn't keep orders from coming back" with scenarios {
+  with_orders(brief_shop + ["preview A 60 NEW"], story: () => {
+    move_for(19m)
+    Peers.new_host.take_order("orders.csv", "2,fig\n")
+    expect run_checked("revert").exit_code == 0 and old_book() == "1,plum\n2,fig\n"
+  })
+}
+
+test "another host in the plan isn't taken for the one that visitors reached" with scenarios {
+  (served, exit_code) = each((`["198.51.100.8"]`, 4), (`["198.51.100.7", "198.51.100.8"]`, 0))
+  with_orders(story: () => {
+    stop(move_until_switched())
+    write_file("plan.json", plan_text(brief_plan + orders_plan).replace("100.7", "100.8"))
+    set_peer_behavior("new", Behavior { path: "/addresses", body: served })
+    expect run_checked("revert").exit_code == exit_code
+  })
+}

@@ -202,12 +202,17 @@ pub fn copy_all(
   copied
 }
 
+pub fn addresses_of(new_host: web.Client) -> List<Text> {
+  served = at_new_host("its addresses", () => new_host.get_json<List<Addr>>("/addresses"))
+  served.map(address => "{address}")
+}
+
 // Pages are checked at the host's url, but visitors are sent to its addresses. So a mistyped
 // address would pass every other check.
 pub fn check_addresses(new_host: web.Client, planned: [Text]) {
-  served = at_new_host("its addresses", () => new_host.get_json<List<Addr>>("/addresses"))
+  served = addresses_of(new_host)
   for address in planned {
-    if not served.any(each => "{each}" == address) {
+    if not served.has(address) {
       fail Trouble.new_host("{address} is in the plan, but isn't one of its addresses")
     }
   }

@@ -63,6 +63,16 @@ fn list_both(given: Plan) -> (List<Text>, List<Text>) {
   (at_old_host("the list of pages", () => pages.list(given.old_host)), at_new)
 }
 
+// The plan may already be for the next attempt, and another host would seem to have no orders.
+fn check_is_same_host(given: Plan, state: Journal) {
+  earlier = state.goal.new_addresses
+  if given.goal.new_addresses == earlier { return }
+
+  if not pages.addresses_of(given.new_host).any(address => earlier.has(address)) {
+    fail Trouble.new_host("its addresses aren't the ones that visitors were sent to")
+  }
+}
+
 // Trouble with one page doesn't stop the others, unless a host has stopped answering altogether.
 fn return_page(given: Plan, state: Journal, name: Str, known: Set<Version>) -> Fate {
   started = Clock.monotonic()
@@ -85,9 +95,15 @@ pub fn bring_back(given: Plan, state: Journal) -> Returned {
   wanted = before.entries_left()
   if wanted.is_empty() { return before }
 
+  if state.may_still_have_visitors() {
+    report.print_left_behind("someone's edit still sends the site's visitors to the new host")
+    return before
+  }
+
   copies.note_all(state.copied)
   known = copies.load()
   {
+    check_is_same_host(given, state)
     (at_old, at_new) = list_both(given)
     names = at_new.filter(name => wanted.any(entry => given.orders.holds(entry, name))).sorted()
     fates = tasks.map(names, max_tasks: pages.pages_at_once, name => {

@@ -194,6 +194,12 @@ pub fn begin_revert(given: Plan, edit state: Journal, take reason: Reason) {
   saving.save(state)
 }
 
+// Whether there are orders to bring back, but visitors who could still add to them.
+fn is_too_soon_for_orders(given: Plan, state: Journal) -> Bool {
+  not state.orders_before_look(given.orders).entries_left().is_empty()
+    and state.may_still_have_visitors()
+}
+
 fn fetch_orders(given: Plan, edit state: Journal) {
   state.note_returned(returns.bring_back(given, state))
 }
@@ -368,6 +374,12 @@ fn Worker.round(edit self) -> Duration {
       @journal.conclude(live.time, survey.leads, sweep)
     }
     :finish_revert => {
+      // An edit that's been undone is waited out, but one that's still published may never end.
+      if is_too_soon_for_orders(@plan, @journal)
+          and not @journal.goal.leads_to_new_host(live.zone) {
+        return @wait(live.time, survey)
+      }
+
       fetch_orders(@plan, edit @journal)
       @journal.finish_revert()
     }
@@ -378,6 +390,11 @@ fn Worker.round(edit self) -> Duration {
 
 // After a revert, tries again for the orders that are left, or that the plan has newly listed.
 pub fn retry_orders(given: Plan, take state: Journal) -> Journal {
+  if is_too_soon_for_orders(given, state) {
+    state.reopen_revert()
+    return run(given, state)
+  }
+
   fetch_orders(given, edit state)
   saving.save(state)
   state
