@@ -1818,3 +1818,165 @@ test "another host in the plan isn't taken for the one that visitors reached" wi
     expect run_checked("revert").exit_code == exit_code
   })
 }
+
+table Side | address: Str {
+  old_host | samples.old_address
+  new_host | samples.new_address
+}
+
+table Kind | entry: Str {
+  book     | "orders.csv"
+  folder   | "orders/"
+}
+
+type OrderEvent =
+  | order(Side, Kind)
+  | ship(Side, Kind, is_latest: Bool)
+  | move(RunTime)
+  | switch  // The move is stopped just after it.
+  | revert(RunTime)
+  | revert_with_host_down(Side)
+  | merge_by_hand
+
+type OrderEvents = List<OrderEvent> where it.size <= 12
+
+fn host_at(side: Side) -> world.Host {
+  if side is :old_host { copy Peers.old_host } else { copy Peers.new_host }
+}
+
+fn edit_host(side: Side, change: fn(edit world.Host)) {
+  var host = host_at(side)
+  change(edit host)
+  if side is :old_host { Peers.old_host = host } else { Peers.new_host = host }
+}
+
+// Every order that either host took and the owner hasn't removed, and the last report.
+data Shop { owed: List<(Kind, Text)> = [(:book, "1,plum"), (:folder, "plum")], report: Text = "" }
+
+fn Shop.run(edit self, command: Str, time: Duration) {
+  earlier = run_command("status").stdout
+  process = start_command(command)
+  if process.wait_for_exit(time) is none {
+    process.signal(:kill)
+    _ = process.wait_for_exit(1m)
+  }
+
+  @report = process.stdout()
+  for (kind, order) in @owed {
+    for side in Side.all {
+      if @report.contains("  {kind.entry}: all at the {side.name.replace("_", " ")}\n") {
+        expect host_at(side).orders_in(kind.entry).count(each => each == order) == 1
+      }
+    }
+
+    // A line that's only repeated doesn't know of a first order that has come since.
+    nowhere = "  {kind.entry}: at neither host"
+    expect earlier.contains(nowhere) or not @report.contains(nowhere)
+  }
+}
+
+// Does as the last report asks.
+fn Shop.merge_by_hand(edit self) {
+  (from, to): (Side, Side) = if @report.contains("Keep both") {
+    (:new_host, :old_host)
+  } else {
+    (:old_host, :new_host)
+  }
+
+  for name, page in host_at(from).pages {
+    is_listed = if from is :new_host {
+      @report.contains("\n  {name}\n")
+    } else {
+      ["has changed", "is missing"].any(words => @report.contains("\n  {name} {words}"))
+    }
+
+    if not is_listed { continue }
+
+    entry = if name == "orders.csv" { "orders.csv" } else { "orders/" }
+    for order in world.lines_of(page) {
+      if not host_at(to).orders_in(entry).has(order) {
+        edit_host(to, (edit host) => host.add_order(entry, order))
+      } else if from is :old_host {
+        // It was copied, so a revert takes her to have removed it.
+        @owed.retain(each => each.1 != order)
+      }
+    }
+
+    edit_host(from, (edit host) => { _ = host.pages.swap_remove(name) })
+  }
+}
+
+fn Shop.act(edit self, event: OrderEvent, number: Int) {
+  match event {
+    :order(side, kind) => if Peers.leads_to(side.address) {
+      edit_host(side, (edit host) => host.add_order(kind.entry, "order {number}"))
+      @owed.push((kind, "order {number}"))
+    }
+    :ship(side, kind, is_latest) => {
+      waiting = host_at(side).orders_in(kind.entry)
+      order = (if is_latest { waiting.last() } else { waiting.first() }) else return
+      edit_host(side, (edit host) => host.remove_order(order))
+      @owed.retain(each => each.1 != order)
+    }
+    :move(length) => @run("move", length.time)
+    :switch => {
+      process = start_command("move")
+      while not Peers.is_switched() and process.exit_code() is none { wait(20s) }
+      if process.exit_code() is none { stop(process) }
+    }
+    :revert(length) => @run("revert", length.time)
+    :revert_with_host_down(side) => {
+      peer = side.name.trim_suffix("_host")
+      set_peer(peer, :down, optional: true)
+      @run("revert", 3h)
+      set_peer(peer, :ok, optional: true)
+    }
+    :merge_by_hand => @merge_by_hand()
+  }
+}
+
+test "when a report says that the orders are all at one host, each is there once" (
+  first: OrderEvents,
+  second: OrderEvents,
+  stays_needed: Bool,
+) with scenarios {
+  set_time_limit(240s)
+  switch: List<OrderEvent> = [:switch, :order(:new_host, :book), :order(:old_host, :folder)]
+  ending: List<OrderEvent> = [:revert(:to_the_end), :merge_by_hand, :revert(:to_the_end)]
+  with_orders(if stays_needed { brief_shop_with_mail } else { brief_shop }, story: () => {
+    var model = Shop {}
+    for at, event in switch + first + ending + switch + second + ending { model.act(event, at) }
+    expect model.report.ends_with("Keep the old host.\n")
+  })
+}
+
+test "whatever fails while books are merged, each order ends up there once" with scenarios {
+  set_time_limit(240s)
+  with_orders(brief_shop_with_mail, story: () => {
+    expect run_checked("move").exit_code == 4
+    Peers.old_host.take_order("orders.csv", "2,pear\n")
+    Peers.new_host.take_order("orders.csv", "2,fig\n")
+    simulate(() => move_for(1m))
+    Peers.new_host.take_order("orders.csv", "3,lime\n")
+    expect run_checked("move").stdout.contains(all_at("new"))
+    wait(5m)
+    expect world.lines_of(new_book()).sorted() == ["1,plum", "2,fig", "2,pear", "3,lime"]
+  })
+}
+
+test "whatever fails while orders come back, each ends up there once" with scenarios {
+  set_time_limit(240s)
+  with_orders(more_plan: "", story: () => {
+    stop(move_with_orders("2,fig\n", "2,pear\n"))
+    Peers.new_host.pages["orders/2"] = "fig"
+    take_down("orders/1")
+    expect run_checked("revert").exit_code == 0
+
+    write_file("plan.json", plan_text(brief_plan + orders_plan))
+    first = simulate(() => run_checked("revert"))
+    expect not first.stdout.contains(all_at("old")) or old_host_has("1,plum\n2,pear\n2,fig\n")
+    expect run_checked("revert").stdout.contains(all_at("old"))
+    wait(5m)
+    expect old_host_has("1,plum\n2,pear\n2,fig\n")
+  })
+}

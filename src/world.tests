@@ -30,6 +30,28 @@ pub fn Host.take_order(edit self, page: Str, order: Str) {
   if not order.is_empty() { @pages.get_or_insert(page, "").add(order) }
 }
 
+// Returns the orders in the book orders.csv, or in the folder orders/.
+pub fn Host.orders_in(self, entry: Str) -> List<Text> {
+  if entry == "orders.csv" { return lines_of(@pages.get(entry) else "") }
+  @pages.filter_map((name, page) => if name.starts_with(entry) { copy page } else { none })
+}
+
+// The shop gives a page the lowest number that's free, so the hosts' numbers clash.
+pub fn Host.add_order(edit self, entry: Str, order: Str) {
+  if entry == "orders.csv" { return @take_order(entry, "{order}\n") }
+
+  var number = 1
+  while @pages.has("{entry}{number}") { number += 1 }
+  @pages["{entry}{number}"] = order
+}
+
+pub fn Host.remove_order(edit self, order: Str) {
+  @pages.retain((_, page) => page != order)
+  if edit @pages.get("orders.csv") is some(book) {
+    book = lines_of(book).filter(line => line != order).map(line => "{line}\n").join("")
+  }
+}
+
 fn Host.respond(edit self, request: PeerRequest) -> FakeResponse {
   if request.route == ["GET", "pages"] { return FakeResponse { body: json.encode(@pages.keys()) } }
 
@@ -219,10 +241,12 @@ fn World.read_zone(edit self) -> FakeResponse {
   reply
 }
 
-// Whether some computer could still send a visitor to the new host.
-pub fn World.leads_to_new_host(self) -> Bool {
+pub fn World.leads_to_new_host(self) -> Bool { @leads_to(samples.new_address) }
+
+// Whether some computer could still send a visitor to this address.
+pub fn World.leads_to(self, address: Str) -> Bool {
   [samples.domain, "www.{samples.domain}"].any(name => {
-    @internet().remembered(name, "A").any(record => record.values.has(samples.new_address))
+    @internet().remembered(name, "A").any(record => record.values.has(address))
   })
 }
 
