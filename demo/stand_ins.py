@@ -24,11 +24,16 @@ def record(name, kind, value):
     return {"name": name, "type": kind, "ttl": 4, "values": [value]}
 
 
+def order_lines(item, count):
+    return "".join(f"{number},{item}\n" for number in range(count)).encode()
+
+
 class World:
     def __init__(self, options):
         self.lock = threading.Lock()
         self.breaks_after_switch = options.break_new_host
         self.takes_pages_down = options.take_pages_down
+        self.orders_to_take = options.orders
         self.version = 1
         mail_server = DOMAIN if options.mail_on_old_host else "mx.post.example"
         self.records = [
@@ -44,7 +49,19 @@ class World:
             site[f"jams/{number}.html"] = f"<h1>Jam {number}</h1>".encode() * 1000
         if options.video_megabytes:
             site["video.mp4"] = bytes(range(256)) * 4096 * options.video_megabytes
+        if options.orders:
+            site["orders.csv"] = order_lines("plum", 100 * options.orders)
         self.pages = {"old": site, "new": {}}
+
+    def is_switched(self):
+        return any(NEW_ADDRESS in each["values"] for each in self.records)
+
+    def take_orders(self):
+        count, self.orders_to_take = self.orders_to_take, 0
+        for host, item in [("old", "pear"), ("new", "fig")]:
+            self.pages[host]["orders.csv"] += order_lines(item, 100 * count)
+            for number in range(count):
+                self.pages[host][f"orders/{item}-{number}"] = item.encode()
 
     def zone(self, method, body):
         if method == "PUT":
@@ -53,6 +70,8 @@ class World:
                 return 409, {}
             self.records = change["records"]
             self.version += 1
+            if self.orders_to_take and self.is_switched():
+                self.take_orders()
         return 200, {
             "version": self.version,
             "time": datetime.now(timezone.utc).isoformat(),
@@ -62,10 +81,9 @@ class World:
 
     def page(self, host, method, name, headers, body):
         pages = self.pages[host]
-        is_switched = any(NEW_ADDRESS in each["values"] for each in self.records)
-        if host == "new" and self.breaks_after_switch and is_switched:
+        if host == "new" and self.breaks_after_switch and self.is_switched():
             return 500, {}
-        if host == "old" and self.takes_pages_down and is_switched:
+        if host == "old" and self.takes_pages_down and self.is_switched():
             pages = {"index.html": pages["index.html"]}
         if not name:
             return 200, list(pages)
@@ -145,7 +163,7 @@ class Server(ThreadingHTTPServer):
             super().handle_error(request, client_address)
 
 
-def plan(base):
+def plan(base, has_orders):
     return {
         "zone": DOMAIN,
         "names": [DOMAIN, f"www.{DOMAIN}"],
@@ -153,6 +171,7 @@ def plan(base):
         "old_host": {"url": f"{base}/old", "addresses": [OLD_ADDRESS]},
         "new_host": {"url": f"{base}/new", "addresses": [NEW_ADDRESS]},
         "lookups": [f"{base}/{service}" for service in LOOKUPS],
+        "orders": ["orders.csv", "orders/"] if has_orders else [],
         "short_ttl_seconds": 2,
         "margin_seconds": 0,
         "watch_seconds": 3,
@@ -167,6 +186,10 @@ def main():
     parser.add_argument("--mail-on-old-host", action="store_true")
     parser.add_argument("--break-new-host", action="store_true", help="fail after the switch")
     parser.add_argument("--take-pages-down", action="store_true", help="all but one, at the switch")
+    parser.add_argument(
+        "--orders", type=int, default=0,
+        help="at the switch, each host takes this many as pages, and 100 times as many in a book",
+    )
     parser.add_argument("--more-pages", type=int, default=0)
     parser.add_argument("--video-megabytes", type=int, default=0)
     options = parser.parse_args()
@@ -174,7 +197,7 @@ def main():
     server = Server(("127.0.0.1", options.port), Handler)
     server.world = World(options)
     with open("plan.json", "x") as file:  # A real plan is never overwritten.
-        json.dump(plan(f"http://127.0.0.1:{server.server_port}"), file, indent=2)
+        json.dump(plan(f"http://127.0.0.1:{server.server_port}", options.orders), file, indent=2)
     threading.Thread(target=server.serve_forever, daemon=True).start()
     time.sleep(options.seconds)
 

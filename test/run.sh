@@ -53,6 +53,28 @@ mail_stays_and_revert() {
   expect_text 'Every record is exactly as it was.'
 }
 
+# Prints how many pages are in a host's folder of orders, and how many lines its book has.
+count_orders() {
+  python3 - "$1" <<'END'
+import json, sys
+from urllib.request import ProxyHandler, build_opener
+url = json.load(open("plan.json"))[sys.argv[1]]["url"]
+get = build_opener(ProxyHandler({})).open
+lines = get(f"{url}/pages/orders.csv").read().splitlines()
+assert len(set(lines)) == len(lines)
+print(sum(name.startswith("orders/") for name in json.load(get(f"{url}/pages"))), len(lines))
+END
+}
+
+many_orders() {
+  expect_exit 0 move
+  expect_text 'orders.csv: all at the new host'
+  [ "$(count_orders new_host)" = '4000 600000' ] || { echo 'orders were lost'; exit 1; }
+  expect_exit 0 revert
+  expect_text 'orders/: all at the old host'
+  [ "$(count_orders old_host)" = '4000 600000' ] || { echo "orders didn't come back"; exit 1; }
+}
+
 broken_new_host() {
   expect_exit 1 move
   expect_text 'The move was reverted, because the new host failed'
@@ -72,7 +94,9 @@ with_stand_ins broken_new_host --break-new-host &
 third=$!
 with_stand_ins large_site_taken_down --more-pages 2000 --take-pages-down &
 fourth=$!
+with_stand_ins many_orders --orders 2000 &
+fifth=$!
 
 status=0
-for job in $first $second $third $fourth; do wait "$job" || status=1; done
+for job in $first $second $third $fourth $fifth; do wait "$job" || status=1; done
 exit $status
