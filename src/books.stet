@@ -24,12 +24,29 @@ fn lines_of(book: [u8]) -> List<[u8]> {
   (book.strip_suffix("\n") else book).split('\n').list()
 }
 
+spec fn times_in(lines: [[u8]], line: [u8]) -> Int { lines.count(each => each == line) }
+
 // Returns the lines of `other` that `own` lacks, in their order. Of a line that's repeated, those
 // are the last ones.
 fn lacking(own: [[u8]], other: [[u8]]) -> List<[u8]> {
+  // No order is lost, and none is doubled.
+  claim every line: [u8] {
+    times_in(own, line) + times_in(result, line) == max(times_in(own, line), times_in(other, line))
+  }
+
   var unmatched = Map<List<u8>, Int>(), gained = List<[u8]>()
-  for line in own { unmatched.increment(line) }
-  for line in other {
+  for at, line in own {
+    invariant every each: [u8] { (unmatched.get(each) else 0) == times_in(own[..at], each) }
+
+    unmatched.increment(line)
+  }
+
+  for at, line in other {
+    invariant every each: [u8] {
+      surplus = times_in(own, each) - times_in(other[..at], each)
+      (unmatched.get(each) else 0) == max(surplus, 0) and times_in(gained, each) == max(-surplus, 0)
+    }
+
     if (unmatched.get(line) else 0) > 0 {
       unmatched.get_or_insert(line, 0) -= 1
     } else {
@@ -96,6 +113,18 @@ pub type Across =
   | clash
 
 pub fn Book.across(self, at_old: [u8], at_new: [u8]?) -> Across {
+  // The new host's book is only replaced if it's empty, or just as it was sent.
+  claim if result is :copy_whole and at_new is some(own) {
+    digest_of(own) == digest_of([])
+      or digest_of(own) == @copied?.digest
+      or digest_of(own) == @last_sent?.digest
+  }
+
+  claim if result is :merge(merged) { at_new is some(own) and merged.starts_with(own) }
+  claim if result is :already_copied | :already_merged {
+    at_new is some(own) and (own == at_old or merge(own, at_old) is none)
+  }
+
   digest = digest_of(at_old)
   if @copied?.digest == digest or @merged_across.has(digest) { return :unchanged }
 

@@ -6,12 +6,12 @@ import client
 import error
 import io
 import system
-import ./books
 import ./copies
 import ./journal { Journal }
 import ./name_service
 import ./pages
 import ./plan { Plan }
+import ./recovery
 import ./report
 import ./saving
 import ./stages { Obstacle }
@@ -37,13 +37,20 @@ claim never uses Journal.withdraw except [worker.Worker.read_zone, worker.Worker
 claim never uses worker.Worker.publish except [worker.Worker.round]
 claim never uses Journal.conclude except [worker.Worker.round]
 
-// No page is copied to the new host that a later run wouldn't know about. Adding orders to a page
-// isn't a copy, since the result has the host's own orders too.
-claim before pages.store(_, name, contents, _) {
-  (any copies.note(noted, digest) returned _ {
-    noted == name and digest == books.digest_of(contents)
-  }) or pages.add_orders(_, name, _, contents, _) called
-}
+// Pages are only stored under these functions' claims. So none is copied to the new host that a
+// later run wouldn't know about, and any other store only adds orders.
+claim never uses pages.store except [
+  pages.copy_page,
+  pages.sweep_page,
+  pages.sweep_book,
+  pages.add_orders,
+]
+
+// Orders are only looked for once the records are back.
+claim before recovery.bring_back(_, state) { state.stage is :original and state.pending is none }
+
+// A new attempt's copy would overwrite the orders that are left.
+claim before begin_again(_, earlier) { not earlier.has_orders_left() }
 
 // A report is always of the journal as it's saved, so a later run can't contradict it.
 claim before report.summary(state) {
@@ -83,6 +90,7 @@ fn begin(given: Plan, earlier: Journal? = none) -> Journal {
   // The original records are the ones that were read, and the waits start when they were.
   claim if succeeds {
     last name_service.read returned live
+      and result.course is :moving
       and result.stages.original == live.zone
       and result.began_at == live.time + given.timing.margin
       and result.memory.forgotten_at
@@ -108,7 +116,9 @@ fn begin(given: Plan, earlier: Journal? = none) -> Journal {
 
 // Begins an attempt after one that was reverted.
 fn begin_again(given: Plan, take earlier: Journal) -> Journal {
-  claim if succeeds { result.memory.forgotten_at >= earlier.memory.forgotten_at }
+  claim if succeeds {
+    result.course is :moving and result.memory.forgotten_at >= earlier.memory.forgotten_at
+  }
 
   state = begin(given, earlier)
   copies.note_all(earlier.copied)  // They're still at the new host.
@@ -179,7 +189,6 @@ fn move_site() -> Exit {
     state.lengthen_earlier(given.timing.earlier_ttl)
     state = worker.retry_orders(given, state)
 
-    // A new attempt's copy would overwrite the orders that are left.
     if not state.has_orders_left() { state = begin_again(given, state) }
   }
 

@@ -28,8 +28,18 @@ pub fn Orders.covers(self, page: Str) -> Bool { @entries.any(entry => @holds(ent
 pub type Whereabouts = nowhere | gathered | some_left
 pub data Finding is Json { entry: Text, whereabouts: Whereabouts }
 
+// Whether each entry has a finding, which says that some may be left if any of its pages is.
+pub spec fn Orders.tells_of(self, findings: [Finding], left: [Text]) -> Bool {
+  findings.size == @entries.size and every at, entry in @entries {
+    findings[at].entry == entry
+      and (findings[at].whereabouts is :some_left) == left.any(page => @holds(entry, page))
+  }
+}
+
 // `present` is the pages that either host has, and `left` those whose orders couldn't be gathered.
 pub fn Orders.findings(self, present: [Text], left: [Text]) -> List<Finding> {
+  claim @tells_of(result, left)
+
   @entries.map(entry => Finding {
     entry,
     whereabouts: if left.any(page => @holds(entry, page)) {
@@ -68,6 +78,9 @@ pub fn Orders.before_look(self, earlier: Returned) -> Returned {
 // Takes in a look at the entries that were left. `found` has every entry, in the same order.
 pub fn Returned.updated(self, found: [Finding], take by_hand: List<Text>) -> Returned {
   require found.size == @findings.size
+  claim every finding in found {
+    finding.whereabouts is not :some_left or result.findings.has(finding)
+  }
 
   findings = List.filled_by(found.size, at => {
     was_seen = @findings[at].whereabouts is :some_left or found[at].whereabouts is :some_left

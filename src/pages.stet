@@ -107,6 +107,21 @@ fn check_book(host: web.Client, name: Str, copied: Fingerprint) {
 // Stores a page in place of `had`, and reads it back. A book may have grown again by then. Returns
 // false if the page changed first, so that what to store has to be worked out again.
 fn deliver(host: web.Client, name: Str, had: [u8]?, contents: [u8], is_book: Bool) -> Bool {
+  claim before store(to, stored, sent, replacing) {
+    identical(to, host)
+      and stored == name
+      and sent == contents
+      and replacing == had.map(page => digest_of(page))
+  }
+
+  claim if succeeds and result {
+    last fetch(from, asked) returned served
+      and identical(from, host)
+      and asked == name
+      and served is some(page)
+      and page.starts_with(contents)
+  }
+
   var failure: error.Error? = none
   store(host, name, contents, had.map(page => digest_of(page))) catch e { failure = e }
 
@@ -123,7 +138,7 @@ fn deliver(host: web.Client, name: Str, had: [u8]?, contents: [u8], is_book: Boo
 
 // Delivers a page that only adds to what the host had.
 pub fn add_orders(host: web.Client, name: Str, had: [u8]?, contents: [u8], is_book: Bool) -> Bool {
-  require contents.starts_with(had else [])
+  proved require contents.starts_with(had else [])
 
   deliver(host, name, had, contents, is_book)
 }
@@ -145,6 +160,10 @@ fn keep_replaced(name: Str, contents: [u8]) {
 
 pub fn has_replaced_any() -> Bool { io.stat("progress/replaced") is not none }
 
+spec fn is_noted(name: Str, contents: [u8]) -> Bool {
+  any copies.note(noted, digest) returned _ { noted == name and digest == digest_of(contents) }
+}
+
 // Returns none if the new host has a different page, which it may not overwrite.
 fn copy_page(
   old_host: web.Client,
@@ -152,6 +171,8 @@ fn copy_page(
   name: Str,
   may_overwrite: Bool,
 ) -> Fingerprint? {
+  claim before store(host, stored, sent, _) { identical(host, new_host) and is_noted(stored, sent) }
+
   // A page is only overwritten once it's been saved, and what's stored is always read back.
   claim before store(_, _, _, replacing) {
     if replacing is some(expected) {
@@ -243,6 +264,8 @@ pub data Sweep {
 type Swept = unchanged | carried(Fingerprint) | clash | missing
 
 fn sweep_page(old_host: web.Client, new_host: web.Client, name: Str, copied: Copied) -> Swept {
+  claim before store(host, stored, sent, _) { identical(host, new_host) and is_noted(stored, sent) }
+
   // The only page that's ever overwritten is the one that was copied, so no new order is lost.
   claim before store(_, stored, _, replacing) {
     stored == name and (replacing is none or replacing == copied.get(name)?.digest)
@@ -284,6 +307,19 @@ fn sweep_book(
   copied: Copied,
   attempt: Moment,
 ) -> Swept {
+  claim before store(host, stored, sent, _) {
+    identical(host, new_host)
+      and (is_noted(stored, sent)
+        or (last books.Book.across returned step and step is :merge(merged) and merged == sent))
+  }
+
+  // The old host's book is only let go once the new host has been seen to serve one by its name.
+  claim if succeeds and result is :unchanged | :carried(_) {
+    any fetch(host, asked) returned page {
+      identical(host, new_host) and asked == name and page is not none
+    }
+  }
+
   for _ in 0..merges_in_a_row {
     book = ledger.load(attempt, name, copied.get(name))
     contents = at_old_host(name, () => fetch_listed(old_host, name))
@@ -351,6 +387,10 @@ pub fn sweep(
   listed: Orders,
   attempt: Moment,
 ) -> Sweep {
+  claim if succeeds {
+    listed.tells_of(result.orders, result.clashes + result.missing)
+  }
+
   // Even if there's nothing to bring, the old host isn't given up while the new one is down.
   new_names = at_new_host("the list of pages", () => list(new_host))
 

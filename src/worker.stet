@@ -9,8 +9,8 @@ import ./name_service { Snapshot }
 import ./orders { Orders }
 import ./pages { Copied, Sweep, Trouble }
 import ./plan { Plan }
+import ./recovery
 import ./report
-import ./returns
 import ./saving
 import ./stages { Obstacle, Stage }
 
@@ -201,7 +201,7 @@ fn is_too_soon_for_orders(given: Plan, state: Journal) -> Bool {
 }
 
 fn fetch_orders(given: Plan, edit state: Journal) {
-  state.note_returned(returns.bring_back(given, state))
+  state.note_returned(recovery.bring_back(given, state))
 }
 
 // Returns how long to wait before the next round.
@@ -390,6 +390,11 @@ fn Worker.round(edit self) -> Duration {
 
 // After a revert, tries again for the orders that are left, or that the plan has newly listed.
 pub fn retry_orders(given: Plan, take state: Journal) -> Journal {
+  require state.course is :reverted(_)
+  claim if succeeds {
+    last saving.save(saved) returned _ and identical(saved, result)
+  }
+
   if is_too_soon_for_orders(given, state) {
     state.reopen_revert()
     return run(given, state)
@@ -404,6 +409,10 @@ pub fn retry_orders(given: Plan, take state: Journal) -> Journal {
 pub fn run(take given: Plan, take state: Journal) -> Journal {
   claim if succeeds {
     result.began_at == state.began_at and result.memory.forgotten_at >= state.memory.forgotten_at
+  }
+
+  claim if succeeds {
+    last saving.save(saved) returned _ and identical(saved, result)
   }
 
   var worker = Worker { plan: given, journal: state }

@@ -14,6 +14,8 @@ type Fate = settled | by_hand | out_of_reach
 
 // What's brought back is only noted once the old host has served it, or a crash could lose it.
 fn return_order(given: Plan, name: Str, known: Set<Version>) -> Fate {
+  claim before pages.add_orders(_, stored, had, _, _) { stored == name and had is none }
+
   contents = at_new_host(name, () => pages.fetch_listed(given.new_host, name))
   digest = books.digest_of(contents)
   if known.has(Version { name, digest }) { return :settled }
@@ -91,6 +93,10 @@ fn return_page(given: Plan, state: Journal, name: Str, known: Set<Version>) -> F
 
 // Looks for each entry that may have orders left. No host is waited for.
 pub fn bring_back(given: Plan, state: Journal) -> Returned {
+  // Nothing is stored but orders, and only once no visitor can be sent to the new host.
+  claim never uses pages.store except [pages.add_orders]
+  claim if state.may_still_have_visitors() { pages.add_orders never called }
+
   before = state.orders_before_look(given.orders)
   wanted = before.entries_left()
   if wanted.is_empty() { return before }
