@@ -12,8 +12,7 @@
   undone, the next run waits it out and fetches them. Only the zone's own addresses are looked at.
 - **What about orders that a copy overwrote before they were listed?** They're in progress/replaced/,
   as `move` says above its report, and "Orders" doesn't speak for them. That's the one exception to
-  rule 9, and it covers what the new host had before the first attempt too. A revert only looks for
-  orders if visitors may have reached the new host during its own attempt.
+  rule 9, and it covers what the new host had before the first attempt too.
 - **What if a book is removed from the old host between two copies?** It wasn't there for the last one,
   so it starts empty. If the new host adds to its earlier copy, a revert brings back all of the lines.
 - **Which services?** The spec names no provider, so the name service, the hosts and the lookup
@@ -102,7 +101,9 @@
   has since removed stay away until then.
 - A book that changes under a hundred merges in a row counts as a refusal.
 - A folder's line in the report doesn't speak for a book inside it.
-- If a switch has to be made again, the copy before it overwrites no order, as visitors may have come.
+- A copy leaves the new host's own version of a book or an order alone if visitors may have made it.
+  That's when a switch has to be made again, or an entry is listed during an attempt that follows one
+  with visitors. The end of the move, or a revert, then deals with it.
 - Orders come back after the last record has been put back. A page that can't be read or stored
   doesn't stop the others, and isn't listed to merge by hand.
 - An order that was brought back counts as copied. So if the owner removes it from the old host, a

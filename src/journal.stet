@@ -56,6 +56,9 @@ pub type Journal {
   pub readonly copied: Map<Text, Text> = Map(),
   pub readonly copied_sizes: Map<Text, Size> = Map(),
   pub readonly returned: Returned = Returned {},
+  // If visitors may have reached the new host in an earlier attempt, the entries whose orders have
+  // come back since.
+  pub readonly returned_earlier: List<Text>? = none,
 }
   // There's no verdict while an earlier record could be remembered, or a change is in doubt.
   claim if @course is :moved(verdict) {
@@ -130,7 +133,17 @@ pub fn Journal.new(
   var remembered = copy attempt?.memory else Memory(stages.original, since)
   remembered.observe(stages.original, since)
   remembered.allow_for(since, earlier_ttl)
-  Journal { goal, stages, memory: remembered, began_at: since }
+  returned_earlier = if attempt is some(earlier) { earlier.entries_returned(goal) } else { none }
+  Journal { goal, stages, memory: remembered, began_at: since, returned_earlier }
+}
+
+// Returns what an attempt at the next goal has as `returned_earlier`.
+fn Journal.entries_returned(self, next: Goal) -> List<Text>? {
+  if not next.new_addresses.any(address => @goal.new_addresses.has(address)) { return none }
+
+  settled = @returned.findings.filter(finding => finding.whereabouts is not :some_left)
+  entries = settled.map(finding => copy finding.entry)
+  if @may_have_had_visitors() { entries } else { (try @returned_earlier) + entries }
 }
 
 // What this round has found out. It all comes from after the time that's passed with it.
@@ -494,8 +507,15 @@ pub fn Journal.begin_revert(edit self, take reason: Reason) {
   }
 }
 
-pub fn Journal.may_have_had_visitors(self) -> Bool {
+fn Journal.may_have_had_visitors(self) -> Bool {
   @switched_at is not none or @may_have_led_to_new_host
+}
+
+// Whether the new host may have taken any of these orders, other than ones that came back before
+// this attempt.
+pub fn Journal.may_have_taken(self, listed: Orders) -> Bool {
+  @may_have_had_visitors()
+    or (@returned_earlier is some(entries) and listed.entries.any(entry => not entries.has(entry)))
 }
 
 // After a revert, only someone else's edit can make this so.
@@ -505,7 +525,7 @@ pub fn Journal.may_still_have_visitors(self) -> Bool {
 
 // Returns what a revert knows of these orders before it looks for them.
 pub fn Journal.orders_before_look(self, listed: Orders) -> Returned {
-  if @may_have_had_visitors() { listed.before_look(@returned) } else { Returned {} }
+  if @may_have_taken(listed) { listed.before_look(@returned) } else { Returned {} }
 }
 
 pub fn Journal.note_returned(edit self, take returned: Returned) { @returned = returned }

@@ -1980,3 +1980,32 @@ test "whatever fails while orders come back, each ends up there once" with scena
     expect old_host_has("1,plum\n2,pear\n2,fig\n")
   })
 }
+
+test "an attempt that began without orders in its plan doesn't hide an earlier one's"
+    with scenarios {
+  (command, host) = each(("move", "new"), ("revert", "old"))
+  with_orders(more_plan: "", story: () => {
+    stop(move_with_orders("2,fig\n", ""))
+    expect run_checked("revert").exit_code == 0
+    set_peer("new", :down)
+    if each(true, false) { move_for(1m) } else { expect run_checked("move").exit_code == 1 }
+
+    set_peer("new", :ok)
+    write_file("plan.json", plan_text(brief_plan + orders_plan))
+    result = run_checked(command)
+    expect result.exit_code == 0 and result.stdout.contains(all_at(host))
+    expect new_book() == "1,plum\n2,fig\n" and (host == "new" or old_book() == new_book())
+  })
+}
+
+test "orders that came back aren't looked for after a later attempt that had no visitors"
+    with scenarios {
+  with_orders(story: () => {
+    stop(move_with_orders("2,fig\n", ""))
+    expect run_checked("revert").exit_code == 0
+    set_peer("new", :down)
+    for _ in 0..2 {
+      expect run_checked("move").stdout.ends_with("as it was.\nKeep the old host.\n")
+    }
+  })
+}

@@ -164,19 +164,21 @@ spec fn is_noted(name: Str, contents: [u8]) -> Bool {
   any copies.note(noted, digest) returned _ { noted == name and digest == digest_of(contents) }
 }
 
-// Returns none if the new host has a different page, which it may not overwrite.
+// If the page `is_spared`, and the new host's has changed since the `earlier` copy, that one stays.
 fn copy_page(
   old_host: web.Client,
   new_host: web.Client,
   name: Str,
-  may_overwrite: Bool,
+  earlier: Fingerprint?,
+  is_spared: Bool,
 ) -> Fingerprint? {
   claim before store(host, stored, sent, _) { identical(host, new_host) and is_noted(stored, sent) }
 
   // A page is only overwritten once it's been saved, and what's stored is always read back.
   claim before store(_, _, _, replacing) {
     if replacing is some(expected) {
-      may_overwrite and any keep_replaced(_, kept) returned _ { digest_of(kept) == expected }
+      (not is_spared or expected == earlier?.digest)
+        and any keep_replaced(_, kept) returned _ { digest_of(kept) == expected }
     }
   }
 
@@ -190,7 +192,7 @@ fn copy_page(
   existing = at_new_host(name, () => fetch(new_host, name))
   page = Fingerprint.of(contents)
   if existing == contents { return page }
-  if existing is not none and not may_overwrite { return none }
+  if is_spared and existing is some(own) and digest_of(own) != earlier?.digest { return earlier }
 
   if existing is some(replaced) { keep_replaced(name, replaced) }
   copies.note(name, page.digest)
@@ -212,12 +214,12 @@ pub fn copy_all(
 ) -> Copied {
   names = at_old_host("the list of pages", () => list(old_host))
   results = tasks.map(names, max_tasks: pages_at_once, name => {
-    copy_page(old_host, new_host, name, may_overwrite: not spared.covers(name))
+    copy_page(old_host, new_host, name, earlier.get(name), spared.covers(name))
   })
 
   var copied = Map<Text, Fingerprint>()
   for at, name in names {
-    if (results[at] else earlier.get(name)) is some(page) { copied[name] = page }
+    if results[at] is some(page) { copied[name] = page }
   }
 
   copied

@@ -149,7 +149,7 @@ fn work_on_pages(given: Plan, job: PageJob, state: Journal) -> PageResult {
   match job {
     :nothing => :skipped
     :copy_all => {
-      spared = if state.may_have_had_visitors() { copy given.orders } else { Orders([]) }
+      spared = if state.may_have_taken(given.orders) { copy given.orders } else { Orders([]) }
       :copied(pages.copy_all(given.old_host, given.new_host, state.fingerprints(), spared))
     }
     :check_all => {
