@@ -8,7 +8,7 @@ old host can be canceled. It takes these steps:
    waits again.
 3. It copies the pages, reads each one back, and only then points the site's names at the new host.
 4. It watches the new site while it polls several lookup services. If the site fails three checks,
-   it reverts.
+   it reverts, and brings back the orders that the new host took.
 5. It restores the times, brings across any late orders from the old host, and reports.
 
 ## Try it
@@ -36,8 +36,8 @@ If you take a page down at the old host after it's been copied, it stays at the 
 then lists it under "Taken down at the old host, but still at the new one", unless it's been changed
 or removed there by the last look for late pages. That doesn't keep the old host needed.
 
-To see the other endings, start the stand-ins with `--mail-on-old-host`, `--break-new-host` or
-`--take-pages-down`.
+To see the other endings, start the stand-ins with `--mail-on-old-host`, `--break-new-host`,
+`--take-pages-down` or `--orders 3`.
 
 ## Commands
 Give each move a folder of its own, with a plan.json, and run these there.
@@ -46,11 +46,12 @@ Give each move a folder of its own, with a plan.json, and run these there.
 |-|-|
 | `plan` | Shows each change and how long the move takes. It changes nothing. |
 | `move` | Moves the site. You can stop it at any point, and run it again to carry on. The site is only watched while it runs. |
-| `revert` | Puts the original records back. Stop a running `move` first, with Ctrl-C. |
+| `revert` | Puts the original records back, and then fetches the new host's orders. Stop a running `move` first, with Ctrl-C. |
 | `status` | Says how far the move has got, without calling anything. |
 
 The exit code is 0 when it's done, 1 if `move` ended in a revert, 2 if it refused, 3 if it paused and
-should be run again, and 4 if the site has moved but the old host is still needed.
+should be run again, and 4 if the site has moved but the old host is still needed, or if `revert` may
+have left orders at the new one.
 
 Keep the folder progress/, which has the original records, and knows what's been copied and what's
 still remembered. To change the names or addresses of a move that has begun, revert it and start again
@@ -58,7 +59,7 @@ in the same folder.
 
 If someone else edits any record during the move, that's waited out too, and a line of progress names
 the record. Don't edit the new host's pages until the move is over, since a page that differs counts as
-a failure.
+a failure, unless it's a book of orders that has only grown.
 
 A mail server that's known by a moving name gets a new one. If that mail has an MTA-STS policy, which
 is a TXT or CNAME record at `_mta-sts.` plus its name, `plan` refuses, and so does `move` when it begins
@@ -83,6 +84,7 @@ moving, since that would lead to the new host after the switch. These fields are
 | Field | Default | Meaning |
 |-|-|-|
 | `also_gets_mail` | none | Names below the zone that get mail without an MX record |
+| `orders` | none | The pages that hold your orders, as described below |
 | `earlier_ttl_seconds` | 0 | If you've just changed or shortened a record, the time that it had before |
 | `short_ttl_seconds` | 300 | The shortened time |
 | `margin_seconds` | 60 | Added to each wait, for name servers that are slow to catch up |
@@ -93,6 +95,42 @@ moving, since that would lead to the new host after the switch. These fields are
 If `NAME_SERVICE_TOKEN`, `OLD_HOST_TOKEN` or `NEW_HOST_TOKEN` is set, it's sent to that service as a
 bearer token.
 
+## Orders
+While the records change, either host may take an order. To keep them all, list where the shop puts
+them, as in `"orders": ["orders.csv", "orders/"]`. You can change that list between runs. A page's name
+is a *book*, with one order on each line. A name with `/` after it is a *folder*, and each page below
+it that isn't a book is one order.
+
+A book has *only grown* if it still begins with what was last copied whole. One that wasn't there to
+copy starts empty. One that was copied by a release from before `orders` only counts if it's unchanged.
+
+Merging appends the other host's lines that a book lacks, in their order. Lines are compared byte for
+byte, and repeats count. **So the same line at both hosts is one order,** and so is a page with the
+same name and contents. Give each order something of its own, such as its time.
+
+At the end of a move, a book that has only grown at both hosts is merged into the new host's. After a
+revert, once the records are back and nobody can be sent to the new host, the first of these that fits
+is done with each of its books and orders:
+
+1. If it's just as it was copied, already brought back or the same at both hosts, nothing.
+2. A book that has only grown at both is merged into the old host's.
+3. An order that the old host lacks is copied back.
+4. Anything else is listed for you to merge by hand.
+
+Either report then says where your orders are:
+
+    Orders:
+      old.csv: at neither host
+      orders.csv: all at the old host
+      orders/: some may be left at the new host
+    Merge these by hand, and remove the new host's:
+      orders/7
+    Keep both hosts, and run `moving-day revert` again.
+
+A revert doesn't wait for a host that's down or refuses, and gives the reason on standard error. Run
+again, `revert` or `move` first tries for whatever is left or newly listed, and no new attempt begins
+until nothing is left. If the new host is gone for good, take `orders` out of the plan to go on.
+
 ## The services
 These are stand-in protocols, so a real provider needs an adapter. demo/stand_ins.py implements them all.
 
@@ -101,8 +139,8 @@ These are stand-in protocols, so a real provider needs an adapter. demo/stand_in
 | Name service | `GET /zones/ZONE` | `{"version", "time", "negative_ttl", "records"}`. The time is its own, in RFC 3339, and each record is `{"name", "type", "ttl", "values"}`. |
 | | `PUT /zones/ZONE` with `{"version", "records"}` | 409 unless the zone is at that version. Otherwise it stores exactly those records, raises the version and replies as for GET. |
 | Both hosts | `GET /pages`, `GET /pages/NAME` | A JSON list of every page's name, and a page as visitors get it |
-| New host | `PUT /pages/NAME` | 412 unless `if-match` is the present page's SHA-256 in quotes, or there's no page and `if-none-match` is `*` |
-| | `GET /addresses` | A JSON list of the addresses that it serves the site at |
+| | `PUT /pages/NAME` | 412 unless `if-match` is the present page's SHA-256 in quotes, or there's no page and `if-none-match` is `*`. The old host only gets this for orders. |
+| New host | `GET /addresses` | A JSON list of the addresses that it serves the site at |
 | Lookup service | `GET /lookup?name=NAME&type=TYPE` | `{"values", "via", "ttl"}`: the values, the names that aliases led to, and the seconds left |
 
 A page's name is a path such as `index.html` or `jam/café 50%.html`. It's usable unless it has a NUL,
@@ -137,12 +175,12 @@ that sends a request or prints a line. They assume that the services keep to the
 - Proved: the verdict is "can be canceled" only if no address record, outside server, clashing page
   or missing page was found to need the old host. The report has that line exactly when the saved
   verdict says so, and `move` exits with 0 exactly when it has ended with such a report.
-- Proved: a copy only overwrites a page that it has saved, and reads back what it stores. A sweep
-  only asks to overwrite the page that was copied, and only passes a page if the new host serves one
-  by that name.
-- Proved: each page is handed to the list of copies before it's sent, and each one that the last sweep
-  found to be taken down has a line in the report. Keeping that list, and finding those pages from it,
-  are only tested.
+- Proved: a copy only overwrites a page that it has saved, and reads back what it stores. Books
+  aside, a sweep only asks to overwrite the page that was copied. It only passes a page if the new host
+  serves one by that name.
+- Proved: each page that's copied to the new host is handed to the list of copies before it's sent, and
+  each one that the last sweep found to be taken down has a line in the report. Keeping that list, and
+  finding those pages from it, are only tested.
 - Only tested: that the poll reaches each service and that the copy, the check and the sweep reach
   each page; comparing addresses; finding outside servers and clashing pages; keeping other names
   where they are; refusing a plan; counting the new site's failures; and the lines that show progress.
@@ -174,14 +212,31 @@ that sends a request or prints a line. They assume that the services keep to the
 - Only tested: that a revert gets to its end. It's proved to choose a step back whenever its wait is
   over, no change is in doubt and the lookup services agree, but the check on mail can refuse that step.
 
+**Orders**
+- Proved: a book's lines and the ones that are picked for it from another have each line exactly as
+  often as whichever book had it more, and a merged book begins with the one that it replaces.
+  Splitting a book into lines, their order and writing them out are only tested.
+- Proved: a merged book, or an order that's brought back, only adds to the page that it's to replace,
+  and is stored on the condition that the host still has that page. Storing it only succeeds if the host
+  then serves it.
+- Proved: the end of a move only chooses to replace the new host's book if that's empty or just as it
+  was sent. Its verdict has some of an entry left exactly if one of its pages clashed or is missing.
+  Which pages are an entry's, which that claim shares with the code, is only tested.
+- Proved: orders are only looked for once the last record is back, and no new attempt begins while the
+  saved state has an entry with some left.
+- Only tested: that every order is there once when a report says so; that nothing but orders goes to
+  the old host; telling when visitors may have reached the new host, or still can; the watch's
+  allowance for books; remembering what's been merged or brought back; and the report's lines.
+
 **Stopping:** it's proved that a change is saved before it's sent, and that the lock is taken before
 the journal is saved. That a later run then finishes the job is only tested.
 
 **The tests** cover everything else. Whole moves and reverts run against fakes that track what could
 still be remembered and where each name's mail could go, with generated zones, kills, power cuts,
 lost replies, late changes and two runs at once. The journal also runs through generated stories in
-which the owner edits records, and whole moves through ones in which she edits and takes down pages.
-test/run.sh runs the built program, with a site of 2,003 pages.
+which the owner edits records, and whole moves through ones in which she edits and takes down pages,
+or both hosts take orders and she ships them. test/run.sh runs the built program, with a site of 2,003
+pages, and with 4,000 orders in a folder and 600,000 in a book.
 
 **Not covered:** a computer that keeps a record past its time, unless it's one of the lookup
 services; records that were replaced before the move, which are waited for but can't be checked for

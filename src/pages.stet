@@ -139,6 +139,11 @@ fn deliver(host: web.Client, name: Str, had: [u8]?, contents: [u8], is_book: Boo
 // Delivers a page that only adds to what the host had.
 pub fn add_orders(host: web.Client, name: Str, had: [u8]?, contents: [u8], is_book: Bool) -> Bool {
   proved require contents.starts_with(had else [])
+  claim before deliver(to, stored, replaced, sent, _) {
+    identical(to, host) and stored == name and replaced == had and sent == contents
+  }
+
+  claim if succeeds and result { deliver returned true }
 
   deliver(host, name, had, contents, is_book)
 }
