@@ -46,7 +46,7 @@ Give each move a folder of its own, with a plan.json, and run these there.
 |-|-|
 | `plan` | Shows each change and how long the move takes. It changes nothing. |
 | `move` | Moves the site. You can stop it at any point, and run it again to carry on. The site is only watched while it runs. |
-| `revert` | Puts the original records back, and then fetches the new host's orders. Stop a running `move` first, with Ctrl-C. |
+| `revert` | Puts the original records back, then fetches orders. Stop a running `move` first, with Ctrl-C. |
 | `status` | Says how far the move has got, without calling anything. |
 
 The exit code is 0 when it's done, 1 if `move` ended in a revert, 2 if it refused, 3 if it paused and
