@@ -7,29 +7,29 @@
   their times were shortened recently, the plan has to say so with `earlier_ttl_seconds`. A lookup
   service that shows a longer time is believed too. A record that someone adds and removes again
   between two looks at the zone is never seen.
-- **What if an edit keeps one of the site's names at the new host after a revert?** Visitors can still
-  be sent there, so no order comes back, and the report says that some may be left. Once the edit is
-  undone, the next run waits it out and fetches them. Only the zone's own addresses are looked at.
-- **What about orders that a copy overwrote before they were listed?** They're in progress/replaced/,
-  as `move` says above its report, and "Orders" doesn't speak for them. That's the one exception to
-  rule 9, and it covers what the new host had before the first attempt too.
-- **What if a book is removed from the old host between two copies?** It wasn't there for the last one,
-  so it starts empty. If the new host adds to its earlier copy, a revert brings back all of the lines.
+- **What if a page is in both `orders` and `leave_behind`?** It's left behind, and doesn't keep the old
+  host needed. To keep rule 9, its entry reads "some may be left at the old host" while that host lists
+  it, even in a report that says to cancel. A revert still brings back the new host's. Such a plan
+  could instead be refused, or its orders moved anyway.
 - **Which services?** The spec names no provider, so the name service, the hosts and the lookup
   services speak the small HTTP protocols in README.md, and demo/ has stand-ins for them.
 
 ## Rules that must always hold
 1. I'm never told to cancel the old host while any computer could still remember an earlier record.
-2. I'm never told to cancel the old host while my mail, another name or a page still depends on it.
+2. I'm never told to cancel the old host while my mail, another name or a page still depends on it,
+   unless I've left that page behind.
 3. My mail reaches the same server at every moment, whatever mix of records a sender remembers.
 4. Reverting puts my records back exactly as they were.
-5. Visitors aren't sent to the new host until every page is there, and are sent back if it fails.
+5. Visitors aren't sent to the new host until every page that `leave_behind` doesn't cover has been
+   copied and checked, and are sent back if it fails.
 6. If the command is stopped at any point, running it again carries on, and these rules still hold.
 7. The move never renames a mail server whose name my MTA-STS policy has to match, if the policy was
    there when the attempt began.
 8. If a page that I took down is live again because of the move, the report names it.
 9. When a report says that my orders are all at one host, every order that either host took, and I
-   haven't removed, is there once, however often the command was stopped.
+   haven't removed, is there once, however often the command was stopped. The one exception is an
+   order that a copy overwrote before it was listed, or that the new host had before the first attempt.
+   That's in progress/replaced/.
 10. The old host only ever gains orders. Nothing else there changes.
 11. Orders never delay or prevent putting my records back.
 
@@ -75,9 +75,9 @@
   one, it begins a new attempt, once no order is left at the new host.
 - Once it has said that the old host can be canceled, `move` only repeats that report, unless a
   longer `earlier_ttl_seconds` shows that it was too soon.
-- The plan's names and addresses can't change during a move, but its services, times and orders can.
-  `earlier_ttl_seconds` counts from the start of the move, a new margin only applies to later
-  changes, and a new `short_ttl_seconds` only to a new attempt.
+- The plan's names and addresses can't change during a move, but its services, times and lists of
+  pages can. `earlier_ttl_seconds` counts from the start of the move, a new margin only applies to
+  later changes, and a new `short_ttl_seconds` only to a new attempt.
 - A page that the copy overwrites at the new host is first saved in progress/replaced/, and `move`
   says so above its report. No page is ever removed from either host.
 - A page that has changed at both hosts since the copy is left for the owner to merge, unless it's a
@@ -92,9 +92,9 @@
   is named if the new host lists it.
 - A page fails if it's sent or arrives at less than 10 kB a second, after a first ten seconds.
 - A host that lists no pages counts as down, unless it's the new one before the copy.
-- A page whose name isn't usable, such as `blog/`, pauses the move.
-- Every command that reads the plan refuses an unusable entry in `orders`, even `revert`. An empty
-  list is the same as none.
+- A page whose name isn't usable, such as `blog/`, pauses the move, unless it's left behind.
+- Every command that reads the plan refuses an unusable entry in `orders` or `leave_behind`, even
+  `revert`. An empty list is the same as none.
 - A book that has only changed at the old host is brought across whole, like any other page.
 - After the watch, whatever has gone from a page at the new host counts as removed by the owner.
 - A book isn't merged again until it changes at the host that it came from, so lines that the owner
@@ -112,3 +112,16 @@
   the plan no longer lists leaves the report, and doesn't hold up a new attempt.
 - If the plan's addresses for the new host have changed, orders are only fetched from a host that
   serves the earlier ones.
+- While an edit keeps one of the site's names at the new host after a revert, no order comes back, and
+  the report says that some may be left. Once the edit is undone, the next run waits it out and fetches
+  them. Only the zone's own addresses are looked at.
+- A book that's removed from the old host between two copies starts empty. If the new host adds to its
+  earlier copy, a revert brings back all of the lines.
+- Leaving `cache/` behind also covers a page that's listed as just `cache/`. Names are compared as
+  they're spelled.
+- A page that was copied before it was left behind is still named if it's taken down. If it's taken out
+  of the list again in the same attempt, it's checked and brought across against that copy.
+- A page that's been left behind for all of an attempt's copies counts as not copied. So a book starts
+  empty, and any other page that's taken out of the list after the switch is left for the owner to
+  merge if the new host has a different one.
+- The last look for late pages pauses too, if all of the old host's pages are left behind.
