@@ -75,6 +75,26 @@ test "an entry that's neither a book nor a folder is refused" with scenarios {
   })
 }
 
+test "an entry to leave behind that's neither a page nor a folder is refused" with scenarios {
+  entry = each("../cache/", "/", "", "cache//", "/error_log")
+  with_shop(shop, "\"leave_behind\": [\"error_log\", \"{entry}\"],", () => {
+    expect run_command(each("plan", "move", "revert")) == CommandResult {
+      exit_code: 2,
+      stderr: "moving-day: plan.json: {entry} isn't a usable name to leave behind\n",
+    }
+  })
+}
+
+test "what's left behind makes no difference to what plan prints" with scenarios {
+  (state, exit_code): (scenarios.PeerResponse, Int) = each((:ok, 0), (:down, 3))
+  with_shop(shop, story: () => {
+    set_peer("names", state)
+    before = run_command("plan")
+    write_file("plan.json", plan_text(`"leave_behind": ["error_log", "cache/", "cache/"],`))
+    expect before.exit_code == exit_code and run_command("plan") == before
+  })
+}
+
 test "one lookup service listed twice isn't several viewpoints" with scenarios {
   with_shop(shop, story: () => {
     write_file("plan.json", plan_text().replace(peer_address("far"), peer_address("near")))

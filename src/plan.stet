@@ -5,6 +5,7 @@ import json { Json }
 import settings
 import system { Setting }
 import web
+import ./left_behind { LeftBehind }
 import ./orders { Orders }
 import ./stages { Goal }
 import ./zone { Ttl }
@@ -21,6 +22,7 @@ data PlanFile is Json {
   names: Names,
   also_gets_mail: List<Text> = [],
   orders: List<Text> = [],
+  leave_behind: List<Text> = [],
   name_service: Setting,
   old_host: HostEntry,
   new_host: HostEntry,
@@ -46,6 +48,7 @@ pub data Plan {
   goal: Goal,
   timing: Timing,
   orders: Orders,
+  leave_behind: LeftBehind,
   name_service: web.Client,
   old_host: web.Client,
   new_host: web.Client,
@@ -119,6 +122,11 @@ fn client_of(setting: Setting, goal: Goal, token: Literal) -> web.Client {
   web.Client { site: web.site(url), auth }
 }
 
+// Whether this is a page's name, with or without a slash after it.
+fn is_usable(entry: Str) -> Bool {
+  web.object_path("/pages/", entry.strip_suffix("/") else entry) is not none
+}
+
 pub fn load() -> Plan {
   file = settings.load(() => settings.read_json<PlanFile>("plan.json"))
   viewpoints = Set.of(file.lookups.map(lookup => lookup.trim_suffix("/").lower_ascii()))
@@ -127,8 +135,12 @@ pub fn load() -> Plan {
     refuse("both hosts have the same url")
   }
 
-  if file.orders.first_where(entry => not orders.is_usable(entry)) is some(entry) {
+  if file.orders.first_where(entry => not is_usable(entry)) is some(entry) {
     refuse("{entry} isn't a usable name for orders")
+  }
+
+  if file.leave_behind.first_where(entry => not is_usable(entry)) is some(entry) {
+    refuse("{entry} isn't a usable name to leave behind")
   }
 
   goal = file.goal()
@@ -136,9 +148,13 @@ pub fn load() -> Plan {
     goal,
     timing: file.timing(),
     orders: Orders(file.orders),
+    leave_behind: LeftBehind(file.leave_behind),
     name_service: client_of(file.name_service, goal, "NAME_SERVICE_TOKEN"),
     old_host: client_of(file.old_host.url, goal, "OLD_HOST_TOKEN"),
     new_host: client_of(file.new_host.url, goal, "NEW_HOST_TOKEN"),
     lookups: file.lookups.map(lookup => web.Client { site: web.site(url_of(lookup, goal)) }),
   }
 }
+
+expect ["orders.csv", "orders/", "shop/orders 50%/"].all(entry => is_usable(entry))
+expect not ["", "/", "/orders", "orders//", "../orders/", "a/./b"].any(entry => is_usable(entry))
