@@ -23,6 +23,20 @@ pub fn LeftBehind.covers(self, page: Str) -> Bool {
   @entries.any(entry => is_covered(page, entry))
 }
 
+// Returns the pages that are left behind.
+pub fn LeftBehind.among(self, pages: [Text]) -> List<Text> {
+  claim every page: Text { result.has(page) == (pages.has(page) and @covers(page)) }
+
+  pages.filter(page => @covers(page))
+}
+
+// Returns the pages that are still to be moved.
+pub fn LeftBehind.remaining(self, pages: [Text]) -> List<Text> {
+  claim every page: Text { result.has(page) == (pages.has(page) and not @covers(page)) }
+
+  pages.filter(page => not @covers(page))
+}
+
 expect LeftBehind(["log", "cache/", "log"]).entries == ["cache/", "log"]
 
 test "an entry covers its page, or all that's below its folder, and nothing that's only like it" {

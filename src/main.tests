@@ -1,4 +1,5 @@
 // These tests run the real main on a simulated machine, against the fakes in src/world.tests.
+import json
 import server/scenarios {
   Behavior, CommandResult, FakeResponse, HostProcess, Peers, peer_address, run_command, set_peer,
   set_peer_behavior, start_command, wait, wait_for, write_file,
@@ -143,7 +144,7 @@ fn finish(process: HostProcess) -> CommandResult {
   exit_code = process.wait_for_exit(72h) else panic("the command didn't end")
   if process.stdout().contains("can be canceled") {
     expect not Peers.remembers_the_past() and Peers.is_switched()
-    expect Peers.old_host.pages.all((name, page) => {
+    expect Peers.wanted_pages().all((name, page) => {
       served = Peers.new_host.pages.get(name) else return false
       served == page or (Peers.books.has(name) and world.has_every_line(served, page))
     })
@@ -2027,5 +2028,154 @@ test "orders that came back aren't looked for after a later attempt that had no 
     for _ in 0..2 {
       expect run_checked("move").stdout.ends_with("as it was.\nKeep the old host.\n")
     }
+  })
+}
+
+fn leave_behind(entries: [Text], more_plan: Str = "") {
+  Peers.unwanted = entries
+  listed = "\"leave_behind\": {json.encode(Peers.unwanted)},"
+  write_file("plan.json", plan_text(brief_plan + more_plan + listed))
+}
+
+const clutter: List<Text> = ["error_log", "cache/", "backup.zpi", "cache/"]
+const wanted_pages: List<Text> = ["blog/error_log", "cache.html", "index.html"]
+
+fn with_clutter(entries: [Text] = clutter, records: [Text] = brief_shop, story: fn()) {
+  names = wanted_pages + ["error_log", "cache/a", "cache/b/c"]
+  Peers.old_host.pages = Map.of(names, name => (copy name, "old {name}"))
+  with_shop(records, story: () => {
+    leave_behind(entries)
+    story()
+  })
+}
+
+test "pages that are left behind aren't moved" with scenarios {
+  with_clutter(story: () => {
+    result = run_checked("move")
+    expect result.exit_code == 0 and result.stdout.contains("Copied 3 pages")
+    expect Peers.new_host.pages.keys().sorted() == wanted_pages
+  })
+}
+
+test "trouble with a page that's left behind neither pauses nor reverts the move" with scenarios {
+  Peers.new_host.pages["error_log"] = "new"
+  response: scenarios.PeerResponse = each(:status(403), :stall)
+  with_clutter(story: () => {
+    set_peer_behavior("old", Behavior { response, path: "/pages/cache/a" }, optional: true)
+    if each(false, true) { Peers.old_host.pages["cache/"] = "unusable" }
+    process = move_until_switched()
+    Peers.new_host.pages["error_log"] += " and newer"
+    for name in ["late.html", "cache/x//y"] { Peers.old_host.pages[name] = "late" }
+
+    result = finish(process)
+    expect result.exit_code == 0 and not result.stdout.contains("progress/replaced/")
+    expect Peers.new_host.pages["late.html"] == "late"
+    expect Peers.new_host.pages["error_log"] == "new and newer"
+  })
+}
+
+test "a move that a page has paused carries on once that's left behind" with scenarios {
+  with_clutter([], story: () => {
+    set_peer_behavior("old", Behavior { response: :status(403), path: "/pages/cache/a" })
+    expect run_checked("move").exit_code == 3
+    leave_behind(clutter)
+    expect run_checked("move").exit_code == 0
+  })
+}
+
+test "pages that are only left behind after the switch are no longer checked" with scenarios {
+  with_clutter([], story: () => {
+    stop(move_until_switched())
+    leave_behind(clutter)
+    Peers.new_host.pages["error_log"] += " and new"
+    _ = Peers.new_host.pages.swap_remove("cache/a")
+
+    result = run_checked("move")
+    expect result.exit_code == 0 and taken_down_in(result.stdout).is_empty()
+    expect not Peers.new_host.pages.has("cache/a")
+  })
+}
+
+test "a page that's taken out of the list after the switch is brought across" with scenarios {
+  with_clutter(story: () => {
+    stop(move_until_switched())
+    leave_behind(clutter[1..])
+    result = run_checked("move")
+    expect result.exit_code == 0 and Peers.new_host.pages["error_log"] == "old error_log"
+  })
+}
+
+test "a page that's wanted again only replaces the move's own copy" with scenarios {
+  (addition, exit_code, contents) = each(("", 0, "late"), (" and new", 4, "old error_log and new"))
+  with_clutter([], story: () => {
+    move_for(1m)
+    leave_behind(clutter)
+    edit_record("blog A 60 OLD")
+    result = run_checked("move")
+    expect result.exit_code == 4 and result.stdout.contains("Copied 3 pages")
+
+    Peers.old_host.pages["error_log"] = "late"
+    Peers.new_host.pages["error_log"] += addition
+    edit_record("blog A 60 203.0.113.9")
+    leave_behind([])
+    expect run_checked("move").exit_code == exit_code
+    expect Peers.new_host.pages["error_log"] == contents
+  })
+}
+
+test "a move with no page to copy pauses before visitors are sent" with scenarios {
+  with_clutter(story: () => {
+    Peers.old_host.pages.retain((name, _) => name == "error_log")
+    result = run_checked("move")
+    expect result.exit_code == 3 and not Peers.was_switched
+    expect result.stderr.contains("at the old host, the list of pages: it lists no pages but those")
+  })
+}
+
+test "a list that comes to cover every page can't free the old host" with scenarios {
+  with_clutter(story: () => {
+    (time, is_switched) = each((1m, false), (17m, true))
+    move_for(time)
+    leave_behind(clutter + wanted_pages)
+    expect run_checked("move").exit_code == 3 and Peers.was_switched == is_switched
+  })
+}
+
+test "a page that was copied, left behind and then taken down is still told of" with scenarios {
+  with_clutter([], story: () => {
+    move_for(each(1m, 17m))
+    leave_behind(clutter)
+    take_down("cache/a")
+    result = run_checked("move")
+    expect result.exit_code == 0 and taken_down_in(result.stdout) == ["cache/a"]
+  })
+}
+
+test "orders that are left behind aren't said to be at the new host" with scenarios {
+  (left, gathered) = ("some may be left at the old host", "all at the new host")
+  (entry, book, folder) = each(
+    ("orders.csv", left, gathered),
+    ("orders/", gathered, left),
+    ("orders/1", gathered, left),
+    ("orders/error_log", gathered, gathered),
+  )
+  with_orders(story: () => {
+    leave_behind([entry], orders_plan)
+    result = run_checked("move")
+    expect result.exit_code == 0 and Peers.new_host.pages == Peers.wanted_pages()
+    expect result.stdout.contains("Orders:\n  orders.csv: {book}\n  orders/: {folder}\n")
+  })
+}
+
+test "a revert brings back the new host's orders, even if their pages are left behind"
+    with scenarios {
+  with_orders(story: () => {
+    if each(false, true) { move_for(1m) }
+    leave_behind(["orders.csv", "orders/"], orders_plan)
+    stop(move_with_orders("2,fig\n", "2,pear\n"))
+    Peers.new_host.pages["orders/2"] = "fig"
+    take_down("orders/1")
+    expect run_checked("revert").stdout.contains(all_at("old"))
+    expect old_host_has("1,plum\n2,pear\n2,fig\n")
   })
 }

@@ -8,6 +8,7 @@ import web
 import ./books { Fingerprint, digest_of }
 import ./copies { Version }
 import ./ledger
+import ./left_behind { LeftBehind }
 import ./orders { Finding, Orders }
 
 // Each page as it was last copied whole, by its name.
@@ -156,6 +157,18 @@ pub fn at_new_host<T>(subject: Str, work: fn() -> T fails error.Error) -> T {
   work() catch e { fail Trouble.new_host("{subject}: {e.operator_message()}") }
 }
 
+// Returns all of the old host's pages. If each is left behind, that's like listing none.
+fn list_old_host(old_host: web.Client, unwanted: LeftBehind) -> List<Text> {
+  at_old_host("the list of pages", () => {
+    names = list(old_host)
+    if names.all(name => unwanted.covers(name)) {
+      fail error.other("it lists no pages but those that are left behind")
+    }
+
+    names
+  })
+}
+
 // What's overwritten may be an order that the new host took during a move that was reverted.
 fn keep_replaced(name: Str, contents: [u8]) {
   io.make_folders("progress/replaced")
@@ -211,14 +224,17 @@ fn copy_page(
 
 // Succeeds only once the new host has served every page back, byte for byte. But it keeps its own
 // version of a page that has `spared` orders, which is left to the sweep with its `earlier` copy.
+// A page that's left behind isn't read, and keeps its `earlier` copy in case it's wanted again.
 pub fn copy_all(
   old_host: web.Client,
   new_host: web.Client,
   earlier: Copied,
   spared: Orders,
+  unwanted: LeftBehind,
 ) -> Copied {
-  names = at_old_host("the list of pages", () => list(old_host))
+  names = list_old_host(old_host, unwanted)
   results = tasks.map(names, max_tasks: pages_at_once, name => {
+    if unwanted.covers(name) { return copy earlier.get(name) }
     copy_page(old_host, new_host, name, earlier.get(name), spared.covers(name))
   })
 
@@ -246,9 +262,12 @@ pub fn check_addresses(new_host: web.Client, planned: [Text]) {
   }
 }
 
-// Fails unless the new host still serves every page that was copied. A book may have grown.
-pub fn check_all(new_host: web.Client, copied: Copied, listed: Orders) {
+// Fails unless the new host still serves every page that was copied, and isn't left behind. A book
+// may have grown.
+pub fn check_all(new_host: web.Client, copied: Copied, listed: Orders, unwanted: LeftBehind) {
   _ = tasks.map(copied.entry_list(), max_tasks: pages_at_once, page => {
+    if unwanted.covers(page.key) { return }
+
     at_new_host(page.key, () => {
       if listed.is_book(page.key) {
         check_book(new_host, page.key, page.value)
@@ -386,22 +405,26 @@ fn find_taken_down(new_host: web.Client, at_old: Set<Text>, at_new: Set<Text>) -
   found
 }
 
-// Brings across every page that has appeared or changed at the old host since the copy.
+// Brings across every page that has appeared or changed at the old host since the copy, unless it's
+// left behind.
 pub fn sweep(
   old_host: web.Client,
   new_host: web.Client,
   copied: Copied,
   listed: Orders,
+  unwanted: LeftBehind,
   attempt: Moment,
 ) -> Sweep {
   claim if succeeds {
-    listed.tells_of(result.orders, result.clashes + result.missing)
+    last list_old_host returned at_old
+      and listed.tells_of(result.orders, result.clashes + result.missing + unwanted.among(at_old))
   }
 
   // Even if there's nothing to bring, the old host isn't given up while the new one is down.
   new_names = at_new_host("the list of pages", () => list(new_host))
 
-  names = at_old_host("the list of pages", () => list(old_host))
+  old_names = list_old_host(old_host, unwanted)
+  names = unwanted.remaining(old_names)
   results = tasks.map(names, max_tasks: pages_at_once, name => {
     if listed.is_book(name) {
       sweep_book(old_host, new_host, name, copied, attempt)
@@ -410,9 +433,12 @@ pub fn sweep(
     }
   })
 
-  taken_down = find_taken_down(new_host, Set.of(names), Set.of(new_names))
+  taken_down = find_taken_down(new_host, Set.of(old_names), Set.of(new_names))
   found = gather(names, results)
-  findings = listed.findings(names + new_names, found.clashes + found.missing)
+
+  // Orders that are left behind mustn't be said to be at the new host.
+  left = found.clashes + found.missing + unwanted.among(old_names)
+  findings = listed.findings(old_names + new_names, left)
   Sweep { ..found, taken_down, orders: findings }
 }
 

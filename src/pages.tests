@@ -13,8 +13,9 @@ fn host_at(variable: Literal) -> web.Client {
 fn copy_and_check() -> u8 {
   check_all(
     host_at("NEW"),
-    copy_all(host_at("OLD"), host_at("NEW"), Map(), Orders([])),
+    copy_all(host_at("OLD"), host_at("NEW"), Map(), Orders([]), LeftBehind([])),
     Orders([]),
+    LeftBehind([]),
   ) catch e {
     match e {
       Trouble(:old_host(text)) => Console.print("old host: {text}")
@@ -69,7 +70,8 @@ test "a large page may take long to arrive, if it keeps coming" with scenarios {
 
 fn sweep_after_copy() -> u8 {
   copied = Map.of(site().entry_list(), page => (page.key, Fingerprint.of(page.value)))
-  found = sweep(host_at("OLD"), host_at("NEW"), copied, Orders([]), Moment.epoch()) catch _ {
+  (old_host, new_host) = (host_at("OLD"), host_at("NEW"))
+  found = sweep(old_host, new_host, copied, Orders([]), LeftBehind([]), Moment.epoch()) catch _ {
     return 1
   }
 

@@ -146,19 +146,20 @@ fn work_on_pages(given: Plan, job: PageJob, state: Journal) -> PageResult {
   // Either job replaces what the journal knows of the pages.
   if job is :copy_all | :sweep { copies.note_all(state.copied) }
 
+  (old_host, new_host, unwanted) = (given.old_host, given.new_host, given.leave_behind)
   match job {
     :nothing => :skipped
     :copy_all => {
       spared = if state.may_have_taken(given.orders) { copy given.orders } else { Orders([]) }
-      :copied(pages.copy_all(given.old_host, given.new_host, state.fingerprints(), spared))
+      :copied(pages.copy_all(old_host, new_host, state.fingerprints(), spared, unwanted))
     }
     :check_all => {
-      pages.check_all(given.new_host, state.fingerprints(), given.orders)
+      pages.check_all(new_host, state.fingerprints(), given.orders, unwanted)
       :checked
     }
     :sweep => {
       copied = state.fingerprints()
-      :swept(pages.sweep(given.old_host, given.new_host, copied, given.orders, state.began_at))
+      :swept(pages.sweep(old_host, new_host, copied, given.orders, unwanted, state.began_at))
     }
   }
 }
@@ -168,7 +169,8 @@ fn Worker.note_pages(edit self, result: PageResult) {
     :skipped | :checked => {}
     :copied(copied) => {
       @journal.note_copy(copied)
-      @say("Copied {copied.size.with_noun("page", "pages")} to the new host, and checked each.")
+      count = @plan.leave_behind.remaining(copied.keys()).size
+      @say("Copied {count.with_noun("page", "pages")} to the new host, and checked each.")
     }
     :swept(sweep) => {
       @journal.note_carried(sweep.carried)

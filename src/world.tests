@@ -106,7 +106,8 @@ pub shared type World {
   pub new_host: Host = Host {},
   pub outside: List<Record> = [],  // other people's records
   pub also_gets_mail: List<Text> = [],
-  pub books: List<Text> = [],  // the pages that the shop adds orders to
+  pub books: List<Text> = [],     // the pages that the shop adds orders to
+  pub unwanted: List<Text> = [],  // the pages and folders that the owner doesn't want moved
 
   // If this is set, the far lookup service keeps each record for its whole time, and this much
   // more. Otherwise both are always up to date, and only the clock can make the program wait.
@@ -147,6 +148,21 @@ fn World.internet(self) -> Internet {
 }
 
 pub fn World.remembers_the_past(self) -> Bool { @internet().remembers_the_past() }
+
+// Returns the old host's pages, but for those that the owner doesn't want moved.
+pub fn World.wanted_pages(self) -> Map<Text, Text> {
+  var wanted = copy @old_host.pages
+  wanted.retain((name, _) => not @is_unwanted(name))
+  wanted
+}
+
+pub fn World.is_unwanted(self, page: Str) -> Bool {
+  for at, byte in page.bytes {
+    if byte == '/' and @unwanted.has(page[..at + 1]) { return true }
+  }
+
+  @unwanted.has(page)
+}
 
 // Returns the pages that only the program's own work keeps in front of visitors, in order of name.
 pub fn World.revived_pages(self) -> List<Text> {
@@ -216,7 +232,7 @@ fn World.change_zone(edit self, request: PeerRequest) -> FakeResponse {
   }
 
   if @is_switched() and not was_at_new_host {
-    expect @old_host.pages.all((name, page) => {
+    expect @wanted_pages().all((name, page) => {
       served = @new_host.pages.get(name) else return false
       served == page or (@was_switched and @books.has(name) and served.starts_with(page))
     })
