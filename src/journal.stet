@@ -2,6 +2,7 @@
 // records, so that a later run can carry on.
 import json { Json }
 import ./books { Fingerprint }
+import ./left_behind { Tally }
 import ./lookups { Lead, Survey }
 import ./mail
 import ./memory { Memory }
@@ -22,6 +23,7 @@ pub data Verdict is Json {
   needs: List<Need>,
   taken_down: List<Text> = [],
   orders: List<Finding> = [],
+  left_behind: List<Tally> = [],
 }
 
 pub type Course =
@@ -482,6 +484,7 @@ pub fn Journal.conclude(edit self, now: Moment, leads: [Lead], sweep: Sweep) {
     and verdict.at == now
     and verdict.taken_down == sweep.taken_down
     and verdict.orders == sweep.orders
+    and verdict.left_behind == sweep.left_behind
     and if verdict.needs.is_empty() {
       needs.names_at_old_host(@memory.published, @goal.old_addresses, leads).is_empty()
         and sweep.clashes.is_empty()
@@ -489,8 +492,13 @@ pub fn Journal.conclude(edit self, now: Moment, leads: [Lead], sweep: Sweep) {
     }
 
   found = needs.find(@memory.published, @goal, leads, sweep)
-  @course =
-    :moved(Verdict { at: now, needs: found, taken_down: sweep.taken_down, orders: sweep.orders })
+  @course = :moved(Verdict {
+    at: now,
+    needs: found,
+    taken_down: sweep.taken_down,
+    orders: sweep.orders,
+    left_behind: sweep.left_behind,
+  })
 }
 
 // Whether the published records may send visitors to the new host.

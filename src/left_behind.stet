@@ -1,4 +1,5 @@
 // Which pages the owner doesn't want moved.
+import json { Json }
 
 // Each entry is a page's name, or a folder's with a slash after it.
 pub type LeftBehind { pub readonly entries: List<Text> }
@@ -35,6 +36,13 @@ pub fn LeftBehind.remaining(self, pages: [Text]) -> List<Text> {
   claim every page: Text { result.has(page) == (pages.has(page) and not @covers(page)) }
 
   pages.filter(page => not @covers(page))
+}
+
+pub data Tally is Json { entry: Text, page_count: Size }
+
+// A page counts for each entry that covers it.
+pub fn LeftBehind.tally(self, pages: [Text]) -> List<Tally> {
+  @entries.map(entry => Tally { entry, page_count: pages.count(page => is_covered(page, entry)) })
 }
 
 expect LeftBehind(["log", "cache/", "log"]).entries == ["cache/", "log"]

@@ -2049,11 +2049,23 @@ fn with_clutter(entries: [Text] = clutter, records: [Text] = brief_shop, story: 
   })
 }
 
+// Checks how the report begins, its last section before the advice, and that status repeats it.
+fn expect_left_behind(result: CommandResult, moved: Str, tallies: [Text]) {
+  report = run_command("status").stdout
+  expect result.stdout.ends_with(report) and report.lines()[0].ends_with(", with {moved}.")
+
+  advice = if result.exit_code == 0 { "The old host can be canceled." } else { "Don't cancel" }
+  expect report.contains("\nLeft behind, as you asked:\n  {tallies.join("\n  ")}\n{advice}")
+}
+
+const clutter_tallies: List<Text> = ["backup.zpi: 0 pages", "cache/: 2 pages", "error_log: 1 page"]
+
 test "pages that are left behind aren't moved" with scenarios {
   with_clutter(story: () => {
     result = run_checked("move")
     expect result.exit_code == 0 and result.stdout.contains("Copied 3 pages")
     expect Peers.new_host.pages.keys().sorted() == wanted_pages
+    expect_left_behind(result, "3 pages", clutter_tallies)
   })
 }
 
@@ -2064,6 +2076,7 @@ test "trouble with a page that's left behind neither pauses nor reverts the move
     set_peer_behavior("old", Behavior { response, path: "/pages/cache/a" }, optional: true)
     if each(false, true) { Peers.old_host.pages["cache/"] = "unusable" }
     process = move_until_switched()
+    take_down("cache/")
     Peers.new_host.pages["error_log"] += " and newer"
     for name in ["late.html", "cache/x//y"] { Peers.old_host.pages[name] = "late" }
 
@@ -2071,6 +2084,8 @@ test "trouble with a page that's left behind neither pauses nor reverts the move
     expect result.exit_code == 0 and not result.stdout.contains("progress/replaced/")
     expect Peers.new_host.pages["late.html"] == "late"
     expect Peers.new_host.pages["error_log"] == "new and newer"
+    tallies: List<Text> = ["backup.zpi: 0 pages", "cache/: 3 pages", "error_log: 1 page"]
+    expect_left_behind(result, "4 pages", tallies)
   })
 }
 
@@ -2093,6 +2108,7 @@ test "pages that are only left behind after the switch are no longer checked" wi
     result = run_checked("move")
     expect result.exit_code == 0 and taken_down_in(result.stdout).is_empty()
     expect not Peers.new_host.pages.has("cache/a")
+    expect_left_behind(result, "3 pages", clutter_tallies)
   })
 }
 
@@ -2102,6 +2118,7 @@ test "a page that's taken out of the list after the switch is brought across" wi
     leave_behind(clutter[1..])
     result = run_checked("move")
     expect result.exit_code == 0 and Peers.new_host.pages["error_log"] == "old error_log"
+    expect_left_behind(result, "4 pages", clutter_tallies[..2])
   })
 }
 
@@ -2148,6 +2165,8 @@ test "a page that was copied, left behind and then taken down is still told of" 
     take_down("cache/a")
     result = run_checked("move")
     expect result.exit_code == 0 and taken_down_in(result.stdout) == ["cache/a"]
+    tallies: List<Text> = ["backup.zpi: 0 pages", "cache/: 1 page", "error_log: 1 page"]
+    expect_left_behind(result, "3 pages", tallies)
   })
 }
 
@@ -2177,5 +2196,50 @@ test "a revert brings back the new host's orders, even if their pages are left b
     take_down("orders/1")
     expect run_checked("revert").stdout.contains(all_at("old"))
     expect old_host_has("1,plum\n2,pear\n2,fig\n")
+  })
+}
+
+test "a page counts for each entry that covers it" with scenarios {
+  with_clutter(["cache/", "cache/b/"], story: () => {
+    expect_left_behind(run_checked("move"), "4 pages", ["cache/: 2 pages", "cache/b/: 1 page"])
+  })
+}
+
+test "a changed list only changes a report that doesn't say to cancel" with scenarios {
+  stays_needed = each(false, true)
+  with_clutter(records: if stays_needed { brief_shop_with_mail } else { brief_shop }, story: () => {
+    first = run_checked("move")
+    leave_behind(["cache/"])
+    expect_left_behind(first, "3 pages", clutter_tallies)
+
+    if stays_needed {
+      expect_left_behind(run_checked("move"), "4 pages", ["cache/: 2 pages"])
+    } else {
+      Peers.unwanted = clutter  // A report that's repeated is about the list that it was made with.
+      expect_left_behind(run_checked("move"), "3 pages", clutter_tallies)
+    }
+  })
+}
+
+test "an empty list leaves nothing behind, and adds nothing to the report" with scenarios {
+  with_clutter([], story: () => {
+    report = run_checked("move").stdout
+    expect report.contains("with 6 pages.") and report.contains("post.example\nThe old host can be")
+  })
+}
+
+test "an earlier release's folder keeps its report, whatever is left behind" with scenarios {
+  (saved, command, entries): ([u8], Str, Str) = each(
+    (old_moved_with_orders, "move", `["error_log", "cache/"]`),
+    (old_moved_with_orders, "move", `["orders/"]`),
+    (old_reverted_early, "revert", `["error_log", "cache/"]`),
+    (old_reverted, "revert", "[]"),
+  )
+  with_shop([], story: () => {
+    for peer in ["names", "old", "new"] { set_peer(peer, :down, optional: true) }
+    open_old_folder(saved)
+    report = CommandResult { stdout: run_command("status").stdout }
+    open_old_folder(saved, "\"leave_behind\": {entries},")
+    expect run_command(command) == report and run_command("status") == report
   })
 }

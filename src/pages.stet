@@ -8,7 +8,7 @@ import web
 import ./books { Fingerprint, digest_of }
 import ./copies { Version }
 import ./ledger
-import ./left_behind { LeftBehind }
+import ./left_behind { LeftBehind, Tally }
 import ./orders { Finding, Orders }
 
 // Each page as it was last copied whole, by its name.
@@ -285,6 +285,7 @@ pub data Sweep {
   missing: List<Text> = [],     // These were copied, but the new host no longer has them.
   taken_down: List<Text> = [],  // These were copied, and now only the new host has them.
   orders: List<Finding> = [],
+  left_behind: List<Tally> = [],
 }
 
 type Swept = unchanged | carried(Fingerprint) | clash | missing
@@ -439,7 +440,7 @@ pub fn sweep(
   // Orders that are left behind mustn't be said to be at the new host.
   left = found.clashes + found.missing + unwanted.among(old_names)
   findings = listed.findings(old_names + new_names, left)
-  Sweep { ..found, taken_down, orders: findings }
+  Sweep { ..found, taken_down, orders: findings, left_behind: unwanted.tally(old_names) }
 }
 
 fn gather(names: [Text], results: [Swept]) -> Sweep {

@@ -2,6 +2,7 @@
 import io
 import printf
 import ./journal { Journal }
+import ./left_behind { LeftBehind, Tally }
 import ./memory { Memory }
 import ./needs { Need }
 import ./mail
@@ -110,6 +111,12 @@ fn order_lines(findings: [Finding], from: Str, to: Str) -> List<Text> {
   })
 }
 
+fn tally_lines(tallies: [Tally]) -> List<Text> {
+  claim are_indented(result) and result.size == tallies.size
+
+  tallies.map(tally => "  {tally.entry}: {tally.page_count.with_noun("page", "pages")}")
+}
+
 fn section(title: Str, lines: [Text]) -> List<Text> {
   if lines.is_empty() { [] } else { [title] + lines }
 }
@@ -216,7 +223,10 @@ fn moved(state: Journal, verdict: journal.Verdict) -> List<Text> {
       + ["When you've dealt with that, run `moving-day move` again."]
   }
 
-  ["Moved {goal.names.join(", ")}, with {state.copied.size.with_noun("page", "pages")}."]
+  // A page may have been copied before it was left behind.
+  unwanted = LeftBehind(verdict.left_behind.map(tally => copy tally.entry))
+  page_count = unwanted.remaining(state.copied.keys()).size
+  ["Moved {goal.names.join(", ")}, with {page_count.with_noun("page", "pages")}."]
     + section("Records that changed:", changes(state.stages.original, published))
     + section("Mail goes to:", mail_lines(published, goal))
     + section("Orders:", order_lines(verdict.orders, from: "old", to: "new"))
@@ -224,6 +234,7 @@ fn moved(state: Journal, verdict: journal.Verdict) -> List<Text> {
       "Taken down at the old host, but still at the new one:",
       page_lines(verdict.taken_down),
     )
+    + section("Left behind, as you asked:", tally_lines(verdict.left_behind))
     + advice
 }
 
