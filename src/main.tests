@@ -801,6 +801,7 @@ type PageEvent =
   | take_down(Page)
   | edit_at_new_host(Page)
   | remove_at_new_host(Page)
+  | toggle_left_behind(Page)
   | run(RunTime)
   | run_with_stuck_page(RunTime)  // Its copy or sweep stores other pages, but never ends.
   | revert
@@ -818,6 +819,11 @@ fn run_and_check_pages(time: Duration) -> Bool {
 
   if exit_code is 0 | 4 {
     expect taken_down_in(process.stdout()) == Peers.revived_pages()
+    for entry in Peers.unwanted {
+      tally = if Peers.old_host.pages.has(entry) { "1 page" } else { "0 pages" }
+      expect process.stdout().contains("\n  {entry}: {tally}\n")
+      expect not process.stdout().contains("\n  {entry} ")  // It doesn't keep the old host needed.
+    }
   }
 
   exit_code == 0
@@ -837,6 +843,7 @@ test "the report names exactly the pages that the move has brought back" (
         :take_down(page) => take_down(page.path)
         :edit_at_new_host(page) => Peers.new_host.pages[page.path] = "edited at {at}"
         :remove_at_new_host(page) => _ = Peers.new_host.pages.swap_remove(page.path)
+        :toggle_left_behind(page) => toggle_left_behind(page.path)
         :run(length) => if run_and_check_pages(length.time) { return }
         :run_with_stuck_page(length) => {
           stuck = Behavior { response: :stall, path: "/pages/index.html" }
@@ -1858,6 +1865,7 @@ type OrderEvent =
   | revert(RunTime)
   | revert_with_host_down(Side)
   | merge_by_hand
+  | toggle_left_behind(Kind)
 
 type OrderEvents = List<OrderEvent> where it.size <= 12
 
@@ -1953,6 +1961,7 @@ fn Shop.act(edit self, event: OrderEvent, number: Int) {
       set_peer(peer, :ok, optional: true)
     }
     :merge_by_hand => @merge_by_hand()
+    :toggle_left_behind(kind) => toggle_left_behind(kind.entry, orders_plan)
   }
 }
 
@@ -2035,6 +2044,11 @@ fn leave_behind(entries: [Text], more_plan: Str = "") {
   Peers.unwanted = entries
   listed = "\"leave_behind\": {json.encode(Peers.unwanted)},"
   write_file("plan.json", plan_text(brief_plan + more_plan + listed))
+}
+
+fn toggle_left_behind(entry: Str, more_plan: Str = "") {
+  others = Peers.unwanted.filter(each => each != entry)
+  leave_behind(if Peers.unwanted.has(entry) { others } else { others + [entry] }, more_plan)
 }
 
 const clutter: List<Text> = ["error_log", "cache/", "backup.zpi", "cache/"]
@@ -2241,5 +2255,55 @@ test "an earlier release's folder keeps its report, whatever is left behind" wit
     report = CommandResult { stdout: run_command("status").stdout }
     open_old_folder(saved, "\"leave_behind\": {entries},")
     expect run_command(command) == report and run_command("status") == report
+  })
+}
+
+table Clutter | entry: Str  | pages: Int {
+  log         | "error_log" | 1
+  cache       | "cache/"    | 2
+  inner_cache | "cache/b/"  | 1
+  cached_page | "cache/a"   | 1
+  no_slash    | "cache"     | 0
+  blog        | "blog/"     | 1
+}
+
+type Clutters = List<Clutter> where it.size <= 4
+type EarlierRuns = List<(Clutters, Bool)> where it.size <= 2
+
+test "however the list changes, only the pages that it covers are left out" (
+  earlier: EarlierRuns,
+  latest: Clutters,
+) with scenarios {
+  set_time_limit(240s)
+  with_clutter(records: brief_shop_with_mail, story: () => {
+    for (chosen, reaches_switch) in earlier {
+      leave_behind(chosen.map(each => Text(each.entry)))
+      move_for(if reaches_switch { 19m } else { 1m })
+    }
+
+    before = copy Peers.new_host.pages
+    leave_behind(latest.map(each => Text(each.entry)))
+    result = run_checked("move")
+    expect result.exit_code == 4
+    for name, page in Peers.old_host.pages {
+      expect Peers.new_host.pages.get(name)
+        == if Peers.is_unwanted(name) { copy before.get(name) } else { copy page }
+    }
+
+    expect result.stdout.contains(", with {Peers.wanted_pages().size} pages.")
+    for each in latest {
+      expect result.stdout.count("\n  {each.entry}: {each.pages} page") == 1
+    }
+  })
+}
+
+test "whatever fails, the same pages are left behind" with scenarios {
+  set_time_limit(240s)
+  with_clutter(story: () => {
+    stop(move_until_switched())
+    leave_behind(clutter[1..])
+    _ = simulate(() => run_checked("move"))
+    expect_left_behind(run_checked("move"), "4 pages", clutter_tallies[..2])
+    expect Peers.new_host.pages == Peers.wanted_pages()
   })
 }
