@@ -163,7 +163,7 @@ class Server(ThreadingHTTPServer):
             super().handle_error(request, client_address)
 
 
-def plan(base, has_orders):
+def plan(base, options):
     return {
         "zone": DOMAIN,
         "names": [DOMAIN, f"www.{DOMAIN}"],
@@ -171,7 +171,8 @@ def plan(base, has_orders):
         "old_host": {"url": f"{base}/old", "addresses": [OLD_ADDRESS]},
         "new_host": {"url": f"{base}/new", "addresses": [NEW_ADDRESS]},
         "lookups": [f"{base}/{service}" for service in LOOKUPS],
-        "orders": ["orders.csv", "orders/"] if has_orders else [],
+        "orders": ["orders.csv", "orders/"] if options.orders else [],
+        "leave_behind": options.leave_behind,
         "short_ttl_seconds": 2,
         "margin_seconds": 0,
         "watch_seconds": 3,
@@ -190,6 +191,7 @@ def main():
         "--orders", type=int, default=0,
         help="at the switch, each host takes this many as pages, and 100 times as many in a book",
     )
+    parser.add_argument("--leave-behind", nargs="+", default=[], metavar="ENTRY")
     parser.add_argument("--more-pages", type=int, default=0)
     parser.add_argument("--video-megabytes", type=int, default=0)
     options = parser.parse_args()
@@ -197,7 +199,7 @@ def main():
     server = Server(("127.0.0.1", options.port), Handler)
     server.world = World(options)
     with open("plan.json", "x") as file:  # A real plan is never overwritten.
-        json.dump(plan(f"http://127.0.0.1:{server.server_port}", options.orders), file, indent=2)
+        json.dump(plan(f"http://127.0.0.1:{server.server_port}", options), file, indent=2)
     threading.Thread(target=server.serve_forever, daemon=True).start()
     time.sleep(options.seconds)
 

@@ -44,6 +44,13 @@ large_site_taken_down() {
   [ "$(grep -c '^  jams/' out)" = 2000 ] || { echo "expected 2000 pages: $(head -20 out)"; exit 1; }
 }
 
+large_folder_left_behind() {
+  expect_exit 0 move
+  expect_text 'with 2 pages'
+  expect_text '  jam/: 0 pages'
+  expect_text '  jams/: 2,000 pages'
+}
+
 mail_stays_and_revert() {
   expect_exit 0 plan
   expect_text 'shop.example MX: 10 shop.example -> 10 mail-stays.shop.example'
@@ -96,7 +103,9 @@ with_stand_ins large_site_taken_down --more-pages 2000 --take-pages-down &
 fourth=$!
 with_stand_ins many_orders --orders 2000 &
 fifth=$!
+with_stand_ins large_folder_left_behind --more-pages 2000 --leave-behind jams/ jam/ &
+sixth=$!
 
 status=0
-for job in $first $second $third $fourth $fifth; do wait "$job" || status=1; done
+for job in $first $second $third $fourth $fifth $sixth; do wait "$job" || status=1; done
 exit $status
