@@ -159,6 +159,8 @@ pub fn at_new_host<T>(subject: Str, work: fn() -> T fails error.Error) -> T {
 
 // Returns all of the old host's pages. If each is left behind, that's like listing none.
 fn list_old_host(old_host: web.Client, unwanted: LeftBehind) -> List<Text> {
+  claim if succeeds { any name in result { not unwanted.covers(name) } }
+
   at_old_host("the list of pages", () => {
     names = list(old_host)
     if names.all(name => unwanted.covers(name)) {
@@ -232,6 +234,9 @@ pub fn copy_all(
   spared: Orders,
   unwanted: LeftBehind,
 ) -> Copied {
+  claim before download(_, name) { not unwanted.covers(name) }
+  claim before store(_, name, _, _) { not unwanted.covers(name) }
+
   names = list_old_host(old_host, unwanted)
   results = tasks.map(names, max_tasks: pages_at_once, name => {
     if unwanted.covers(name) { return copy earlier.get(name) }
@@ -265,6 +270,8 @@ pub fn check_addresses(new_host: web.Client, planned: [Text]) {
 // Fails unless the new host still serves every page that was copied, and isn't left behind. A book
 // may have grown.
 pub fn check_all(new_host: web.Client, copied: Copied, listed: Orders, unwanted: LeftBehind) {
+  claim before download(_, name) { not unwanted.covers(name) }
+
   _ = tasks.map(copied.entry_list(), max_tasks: pages_at_once, page => {
     if unwanted.covers(page.key) { return }
 
@@ -421,6 +428,12 @@ pub fn sweep(
       and listed.tells_of(result.orders, result.clashes + result.missing + unwanted.among(at_old))
   }
 
+  // A page that's left behind isn't brought across, and doesn't keep the old host needed.
+  claim before store(_, name, _, _) { not unwanted.covers(name) }
+  claim if succeeds {
+    every name in result.clashes + result.missing { not unwanted.covers(name) }
+  }
+
   // Even if there's nothing to bring, the old host isn't given up while the new one is down.
   new_names = at_new_host("the list of pages", () => list(new_host))
 
@@ -447,6 +460,8 @@ fn gather(names: [Text], results: [Swept]) -> Sweep {
   require names.size == results.size
   claim every at, swept in results { swept is not :clash or result.clashes.has(names[at]) }
   claim every at, swept in results { swept is not :missing or result.missing.has(names[at]) }
+  claim every name in result.clashes { names.has(name) }
+  claim every name in result.missing { names.has(name) }
 
   var found = Sweep {}
   for at, swept in results {
