@@ -159,7 +159,9 @@ pub fn at_new_host<T>(subject: Str, work: fn() -> T fails error.Error) -> T {
 
 // Returns all of the old host's pages. If each is left behind, that's like listing none.
 fn list_old_host(old_host: web.Client, unwanted: LeftBehind) -> List<Text> {
-  claim if succeeds { any name in result { not unwanted.covers(name) } }
+  claim if succeeds {
+    any name in result { not unwanted.covers(name) }
+  }
 
   at_old_host("the list of pages", () => {
     names = list(old_host)
@@ -237,6 +239,13 @@ pub fn copy_all(
   claim before download(_, name) { not unwanted.covers(name) }
   claim before store(_, name, _, _) { not unwanted.covers(name) }
 
+  // No other page is passed over.
+  claim if succeeds {
+    last list_old_host returned listed and every page in listed {
+      unwanted.covers(page) or any copy_page(_, _, name, _, _) returned _ { name == page }
+    }
+  }
+
   names = list_old_host(old_host, unwanted)
   results = tasks.map(names, max_tasks: pages_at_once, name => {
     if unwanted.covers(name) { return copy earlier.get(name) }
@@ -271,6 +280,15 @@ pub fn check_addresses(new_host: web.Client, planned: [Text]) {
 // may have grown.
 pub fn check_all(new_host: web.Client, copied: Copied, listed: Orders, unwanted: LeftBehind) {
   claim before download(_, name) { not unwanted.covers(name) }
+
+  // No other page is passed over.
+  claim if succeeds {
+    every page in copied.entry_list() {
+      unwanted.covers(page.key)
+        or (any check_page(_, name, _) returned _ { name == page.key })
+        or any check_book(_, name, _) returned _ { name == page.key }
+    }
+  }
 
   _ = tasks.map(copied.entry_list(), max_tasks: pages_at_once, page => {
     if unwanted.covers(page.key) { return }
@@ -432,6 +450,15 @@ pub fn sweep(
   claim before store(_, name, _, _) { not unwanted.covers(name) }
   claim if succeeds {
     every name in result.clashes + result.missing { not unwanted.covers(name) }
+  }
+
+  // No other page is passed over.
+  claim if succeeds {
+    last list_old_host returned at_old and every page in at_old {
+      unwanted.covers(page)
+        or (any sweep_page(_, _, name, _) returned _ { name == page })
+        or any sweep_book(_, _, name, _, _) returned _ { name == page }
+    }
   }
 
   // Even if there's nothing to bring, the old host isn't given up while the new one is down.

@@ -139,6 +139,11 @@ fn Worker.publish(edit self, target: Stage, version: Int) {
 type PageResult = skipped | copied(Copied) | checked | swept(Sweep) | failed(Trouble)
 
 fn work_on_pages(given: Plan, job: PageJob, state: Journal) -> PageResult {
+  // Every job leaves behind what the plan lists now.
+  claim before pages.copy_all(_, _, _, _, list) { identical(list, given.leave_behind) }
+  claim before pages.check_all(_, _, _, list) { identical(list, given.leave_behind) }
+  claim before pages.sweep(_, _, _, _, list, _) { identical(list, given.leave_behind) }
+
   if job is :copy_all | :check_all {
     pages.check_addresses(given.new_host, state.goal.new_addresses)
   }
