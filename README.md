@@ -37,7 +37,7 @@ then lists it under "Taken down at the old host, but still at the new one", unle
 or removed there by the last look for late pages. That doesn't keep the old host needed.
 
 To see the other endings, start the stand-ins with `--mail-on-old-host`, `--break-new-host`,
-`--take-pages-down` or `--orders 3`.
+`--take-pages-down`, `--orders 3` or `--leave-behind img/`.
 
 ## Commands
 Give each move a folder of its own, with a plan.json, and run these there.
@@ -59,7 +59,7 @@ in the same folder.
 
 If someone else edits any record during the move, that's waited out too, and a line of progress names
 the record. Don't edit the new host's pages until the move is over, since a page that differs counts as
-a failure, unless it's a book of orders that has only grown.
+a failure, unless it's left behind, or is a book of orders that has only grown.
 
 A mail server that's known by a moving name gets a new one. If that mail has an MTA-STS policy, which
 is a TXT or CNAME record at `_mta-sts.` plus its name, `plan` refuses, and so does `move` when it begins
@@ -85,6 +85,7 @@ moving, since that would lead to the new host after the switch. These fields are
 |-|-|-|
 | `also_gets_mail` | none | Names below the zone that get mail without an MX record |
 | `orders` | none | The pages that hold your orders, as described below |
+| `leave_behind` | none | The pages that you don't want moved, as described below |
 | `earlier_ttl_seconds` | 0 | If you've just changed or shortened a record, the time that it had before |
 | `short_ttl_seconds` | 300 | The shortened time |
 | `margin_seconds` | 60 | Added to each wait, for name servers that are slow to catch up |
@@ -131,6 +132,25 @@ A revert doesn't wait for a host that's down or refuses, and gives the reason on
 again, `revert` or `move` first tries for whatever is left or newly listed, and no new attempt begins
 until nothing is left. If the new host is gone for good, take `orders` out of the plan to go on.
 
+## Leaving pages behind
+List logs, caches and backups that you don't want moved, as in `"leave_behind": ["error_log", "cache/"]`.
+An entry is a page's whole name, or a name with `/` after it for every page below it. You can change
+that list between runs, until a report says that the old host can be canceled.
+
+A page that's left behind isn't copied, checked or brought across, and doesn't count in "with N pages".
+It can't pause the move or keep the old host needed. But if every page is left behind, the move pauses.
+A copy that was made before you listed its page stays at the new host.
+
+A finished move's report counts the old host's pages for each entry, so that you can spot a typo:
+
+    Left behind, as you asked:
+      backup.zpi: 0 pages
+      cache/: 2 pages
+      error_log: 1 page
+
+**Orders that the list covers are left behind too.** The report then says "some may be left at the old
+host", even if it also says that you can cancel. A revert still brings back the new host's.
+
 ## The services
 These are stand-in protocols, so a real provider needs an adapter. demo/stand_ins.py implements them all.
 
@@ -146,7 +166,7 @@ These are stand-in protocols, so a real provider needs an adapter. demo/stand_in
 A page's name is a path such as `index.html` or `jam/café 50%.html`. It's usable unless it has a NUL,
 or a part between slashes that's empty, `.` or `..`. Those dots also count before a `;` or between
 backslashes. So `blog/`, `/blog` and `a/../b` aren't usable, and the move pauses until the old host
-stops listing them. List such a page by its file's name, as in `blog/index.html`.
+stops listing them, or they're left behind. List such a page by its file's name, as in `blog/index.html`.
 
 ## What's proved, and what isn't
 The proofs hold for every input. They begin once a service's reply has been read, and end at the call
@@ -181,9 +201,19 @@ that sends a request or prints a line. They assume that the services keep to the
 - Proved: each page that's copied to the new host is handed to the list of copies before it's sent, and
   each one that the last sweep found to be taken down has a line in the report. Keeping that list, and
   finding those pages from it, are only tested.
-- Only tested: that the poll reaches each service and that the copy, the check and the sweep reach
-  each page; comparing addresses; finding outside servers and clashing pages; keeping other names
-  where they are; refusing a plan; counting the new site's failures; and the lines that show progress.
+- Only tested: that the poll reaches each service; comparing addresses; finding outside servers and
+  clashing pages; keeping other names where they are; refusing a plan; counting the new site's
+  failures; and the lines that show progress.
+
+**Leaving pages behind**
+- Proved: a page is covered exactly if an entry is its name, or ends with `/` and begins its name. The
+  copy, the watch and the sweep go by the list that the run was given.
+- Proved: the copy and the watch never read a covered page, and the copy and the sweep never send one.
+  The sweep never finds one to be clashing or missing, which is how a page keeps the old host needed.
+- Proved: a copy or a sweep only succeeds if it has dealt with every other page that the old host
+  listed, and there's at least one. The watch only passes if it has checked every other copied page.
+- Only tested: reading the plan's list and the old host's; that a covered page can't pause the move;
+  what happens when the list changes; and the report's section and counts.
 
 **Mail** is checked before every change of records, and a change that fails the check isn't made.
 - Proved: every change gets that check, against the zone that it replaces. The only exception is
@@ -220,8 +250,8 @@ that sends a request or prints a line. They assume that the services keep to the
   and is stored on the condition that the host still has that page. Storing it only succeeds if the host
   then serves it.
 - Proved: the end of a move only chooses to replace the new host's book if that's empty or just as it
-  was sent. Its verdict has some of an entry left exactly if one of its pages clashed or is missing.
-  Which pages are an entry's, which that claim shares with the code, is only tested.
+  was sent. Its verdict has some of an entry left exactly if one of its pages clashed, is missing or
+  was left behind. Which pages are an entry's, which that claim shares with the code, is only tested.
 - Proved: orders are only looked for once the last record is back, and no new attempt begins while the
   saved state has an entry with some left.
 - Only tested: that every order is there once when a report says so; that nothing but orders goes to
@@ -235,8 +265,8 @@ the journal is saved. That a later run then finishes the job is only tested.
 still be remembered and where each name's mail could go, with generated zones, kills, power cuts,
 lost replies, late changes and two runs at once. The journal also runs through generated stories in
 which the owner edits records, and whole moves through ones in which she edits and takes down pages,
-or both hosts take orders and she ships them. test/run.sh runs the built program, with a site of 2,003
-pages, and with 4,000 orders in a folder and 600,000 in a book.
+or both hosts take orders and she ships them, while she changes what's left behind. test/run.sh runs the
+built program, with a site of 2,003 pages, and with 4,000 orders in a folder and 600,000 in a book.
 
 **Not covered:** a computer that keeps a record past its time, unless it's one of the lookup
 services; records that were replaced before the move, which are waited for but can't be checked for
