@@ -170,7 +170,16 @@ stops listing them, or they're left behind. List such a page by its file's name,
 
 ## What's proved, and what isn't
 The proofs hold for every input. They begin once a service's reply has been read, and end at the call
-that sends a request or prints a line. They assume that the services keep to the protocols above.
+that sends a request, saves a file or prints a line. They assume that the services keep to the
+protocols above. Two jobs that several of the rules rest on are only tested:
+- **That the right contents reach the new host.** That's choosing which pages to send, sending the old
+  host's version, and comparing the new host's with it, in the copy, the watch and the sweep.
+- **That every lookup service is asked,** and that what each one showed is passed on.
+
+Here the *sweep* is the last look for late pages, and the *verdict* is whether the old host can be
+canceled. A page *clashes* if it's left for you to merge. The *journal* is the move's saved state, and a
+change of records is *in doubt* if it was sent but not confirmed. A *round* is one look at the zone,
+the lookup services and the pages.
 
 **Waiting**
 - Proved: each answer that's seen to change is waited for, by its full time plus the margin, whether
@@ -187,31 +196,32 @@ that sends a request or prints a line. They assume that the services keep to the
 
 **Switching, and the verdict**
 - Proved: either one needs a round that began after the wait was over, and in which the poll of the
-  lookup services raised no objection. Before a switch, that round has copied the pages and checked
-  the new host's addresses. Before a verdict, it has swept up late pages.
+  lookup services raised no objection. Before a switch, that round's copy and its check of the new
+  host's addresses have both succeeded. Before a verdict, its sweep has.
 - Proved: a lookup service objects unless it answers every question, with the published values
   wherever the zone itself has the answer. The questions include each moving name's addresses,
   unless its aliases go round in a circle.
 - Proved: the verdict is "can be canceled" only if no address record, outside server, clashing page
   or missing page was found to need the old host. The report has that line exactly when the saved
   verdict says so, and `move` exits with 0 exactly when it has ended with such a report.
-- Proved: a copy only overwrites a page that it has saved, and reads back what it stores. Books
-  aside, a sweep only asks to overwrite the page that was copied. It only passes a page if the new host
-  serves one by that name.
+- Proved: a copy only overwrites a page that it has saved. Books aside, a sweep only asks to overwrite
+  the page that was copied.
+- Proved: the sweep's check of a page only passes if the new host serves one by that name, whatever
+  is in it. That a missing or clashing page then reaches the verdict is only tested.
 - Proved: each page that's copied to the new host is handed to the list of copies before it's sent, and
   each one that the last sweep found to be taken down has a line in the report. Keeping that list, and
   finding those pages from it, are only tested.
-- Only tested: that the poll reaches each service; comparing addresses; finding outside servers and
-  clashing pages; keeping other names where they are; refusing a plan; counting the new site's
-  failures; and the lines that show progress.
+- Only tested: comparing addresses; finding outside servers and clashing pages; keeping other names
+  where they are; refusing a plan; counting the new site's failures; and the lines that show progress.
 
 **Leaving pages behind**
 - Proved: a page is covered exactly if an entry is its name, or ends with `/` and begins its name. The
   copy, the watch and the sweep go by the list that the run was given.
 - Proved: the copy and the watch never read a covered page, and the copy and the sweep never send one.
   The sweep never finds one to be clashing or missing, which is how a page keeps the old host needed.
-- Proved: a copy or a sweep only succeeds if it has dealt with every other page that the old host
-  listed, and there's at least one. The watch only passes if it has checked every other copied page.
+- Every other page is still copied and checked. The proved part is that none is skipped: a copy or a
+  sweep only succeeds if it has gone through each one that the old host listed, and there's at least one.
+  The watch only passes if it has gone through each one that was copied.
 - Only tested: reading the plan's list and the old host's; that a covered page can't pause the move;
   what happens when the list changes; and the report's section and counts.
 
@@ -241,17 +251,18 @@ that sends a request or prints a line. They assume that the services keep to the
   last seen. The saved original records are never replaced until a revert is over.
 - Only tested: that a revert gets to its end. It's proved to choose a step back whenever its wait is
   over, no change is in doubt and the lookup services agree, but the check on mail can refuse that step.
+  After the switch, a revert doesn't begin unless the old host's list of pages can be read, and has one.
 
 **Orders**
-- Proved: a book's lines and the ones that are picked for it from another have each line exactly as
-  often as whichever book had it more, and a merged book begins with the one that it replaces.
+- Proved: a merge picks just the lines that a book lacks, so that each line would be there as often as
+  in whichever book had it more. A merged book begins with the one that it replaces.
   Splitting a book into lines, their order and writing them out are only tested.
 - Proved: a merged book, or an order that's brought back, only adds to the page that it's to replace,
   and is stored on the condition that the host still has that page. Storing it only succeeds if the host
   then serves it.
 - Proved: the end of a move only chooses to replace the new host's book if that's empty or just as it
-  was sent. Its verdict has some of an entry left exactly if one of its pages clashed, is missing or
-  was left behind. Which pages are an entry's, which that claim shares with the code, is only tested.
+  was sent. The verdict says "some may be left" of an entry exactly if one of its pages was found to
+  be clashing, missing or left behind. Telling which pages belong to an entry is only tested.
 - Proved: orders are only looked for once the last record is back, and no new attempt begins while the
   saved state has an entry with some left.
 - Only tested: that every order is there once when a report says so; that nothing but orders goes to
