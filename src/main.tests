@@ -2307,3 +2307,64 @@ test "whatever fails, the same pages are left behind" with scenarios {
     expect Peers.new_host.pages == Peers.wanted_pages()
   })
 }
+
+const forgotten_store = "store A 1000 OLD"
+
+fn plan_for(names: [Str], more_plan: Str = orders_plan) -> Text {
+  listed = json.encode(names.map(name => samples.full_name(name)))
+  plan_text(brief_plan + more_plan).replace(`["shop.example", "WWW.shop.example."]`, listed)
+}
+
+fn open_new_folder(plan: Str) {
+  for file in ["journal.json", "copies.jsonl", "books.jsonl"] {
+    scenarios.remove_file("progress/{file}")
+  }
+
+  write_file("plan.json", plan)
+}
+
+fn refusal_as_live(name: Str) -> CommandResult {
+  CommandResult {
+    exit_code: 2,
+    stderr: "moving-day: {name} already leads to the new host, whose pages may be live\n",
+  }
+}
+
+test "a forgotten name isn't moved from a new folder, but can be moved by hand" with scenarios {
+  with_orders(brief_shop + [forgotten_store], story: () => {
+    expect run_checked("move").exit_code == 4
+    first_journal = scenarios.read_file("progress/journal.json") else panic("the move has ended")
+    if each(true, false) {
+      Peers.new_host.take_order("orders.csv", "2,fig\n3,lime\n")
+      Peers.new_host.pages["index.html"] = "Sale"
+    }
+
+    (version, live) = (Peers.version, copy Peers.new_host.pages)
+    open_new_folder(plan_for(["store"]))
+    for _ in 0..2 {
+      expect run_checked("move") == refusal_as_live("shop.example")
+    }
+
+    expect Peers.version == version and Peers.new_host.pages == live
+
+    write_file("plan.json", plan_for(["@", "www"]))
+    write_file("progress/journal.json", first_journal)
+    edit_record("store A 1000 NEW")
+    expect start_command("move").wait_for_exit(1h) == 0
+    expect not Peers.remembers_the_past() and Peers.new_host.pages == live
+  })
+}
+
+test "the advice about a name that's added after the move keeps a new folder for another host"
+    with scenarios {
+  with_orders(brief_shop + [forgotten_store], story: () => {
+    result = run_checked("move")
+    write_file("plan.json", plan_for(["@", "www", "store"]))
+    expect run_checked("move") == CommandResult {
+      exit_code: 2,
+      stderr: "moving-day: the plan's names or addresses have changed since the move began, so put them back, and point any other name at the new host yourself. Use a new folder only for another host\n",
+    }
+
+    expect result.stdout.ends_with(run_command("status").stdout)
+  })
+}
