@@ -2368,3 +2368,59 @@ test "the advice about a name that's added after the move keeps a new folder for
     expect result.stdout.ends_with(run_command("status").stdout)
   })
 }
+
+type NameChoice = only_forgotten | all_names
+
+// What the owner may do in a folder that knows nothing of her finished move.
+type FreshStep =
+  | move(NameChoice, RunTime)
+  | move_leaving_behind(Kind)
+  | move_with_host_down(Side)
+  | move_to_mistyped_address
+  | revert
+
+type FreshSteps = List<FreshStep> where it.size <= 4
+
+fn take_fresh_step(step: FreshStep) {
+  write_file("plan.json", match step {
+    :move(:all_names, _) => plan_for(["@", "www", "store"])
+    :move_leaving_behind(kind) => plan_for(["store"], "\"leave_behind\": [\"{kind.entry}\"],")
+    :move_to_mistyped_address => plan_for(["store"]).replace("100.7", "100.8")
+    else => plan_for(["store"])
+  })
+
+  match step {
+    :move(_, length) => move_for(length.time)
+    :move_leaving_behind(_) | :move_to_mistyped_address => move_for(3h)
+    :move_with_host_down(side) => {
+      set_peer(side.name.trim_suffix("_host"), :down, optional: true)
+      move_for(1m)
+      set_peer(side.name.trim_suffix("_host"), :ok, optional: true)
+    }
+    :revert => _ = run_checked("revert")
+  }
+}
+
+test "whatever is run in a new folder, a shop that has moved keeps its pages" (
+  steps: FreshSteps,
+  is_alias: Bool,
+  changed: Kind?,
+) with scenarios {
+  set_time_limit(240s)
+  forgotten: Text = if is_alias { "store CNAME 1000 @" } else { forgotten_store }
+  with_orders(brief_shop + [forgotten], story: () => {
+    expect run_checked("move").exit_code == 4
+    match changed {
+      some(:book) => Peers.new_host.take_order("orders.csv", "2,fig\n")
+      some(:folder) => Peers.new_host.remove_order("plum")
+      none => Peers.new_host.pages["index.html"] = "Sale"
+    }
+
+    live = copy Peers.new_host.pages
+    open_new_folder(plan_for(["store"]))
+    for step in steps + [:move(:only_forgotten, :to_the_end)] {
+      take_fresh_step(step)
+      expect Peers.new_host.pages == live
+    }
+  })
+}
