@@ -32,6 +32,7 @@
    That's in progress/replaced/.
 10. The old host only ever gains orders. Nothing else there changes.
 11. Orders never delay or prevent putting my records back.
+12. A new folder never rolls back a shop that has already moved.
 
 ## Other rules
 - The names that get mail are the zone's own name, every name with an MX record, and those that the
@@ -46,6 +47,9 @@
 - A move is refused if a listed name has no address of its own, or one that isn't the old host's, or
   if an ALIAS or ANAME record points at the site, or if mail reaches the site by an alias or an MX
   record in someone else's zone. Only `move` looks outside the zone, so `plan` doesn't see those.
+- The refusal for a shop that may be live is also made after a revert, if the plan now has none of that
+  attempt's addresses for the new host. Otherwise a mistyped address would get round it. It comes before
+  any other refusal of the zone. If a list of pages that it needs can't be read, `move` pauses at once.
 - A move is refused if any name has other records beside its CNAME. If that comes from a later edit,
   it only stops a change to that name.
 - An MTA-STS policy that appears once an attempt has begun doesn't stop it.

@@ -141,7 +141,7 @@ pub fn Journal.new(
 
 // Returns what an attempt at the next goal has as `returned_earlier`.
 fn Journal.entries_returned(self, next: Goal) -> List<Text>? {
-  if not next.new_addresses.any(address => @goal.new_addresses.has(address)) { return none }
+  if not @goal.has_same_new_host(next) { return none }
 
   settled = @returned.findings.filter(finding => finding.whereabouts is not :some_left)
   entries = settled.map(finding => copy finding.entry)

@@ -8,7 +8,7 @@ import io
 import system
 import ./copies
 import ./journal { Journal }
-import ./name_service
+import ./name_service { Snapshot }
 import ./pages
 import ./plan { Plan }
 import ./recovery
@@ -16,7 +16,7 @@ import ./report
 import ./saving
 import ./stages { Obstacle }
 import ./worker { Hindrance, Paused }
-import ./zone
+import ./zone { Zone }
 
 // No run, and no new attempt, saves a shorter wait than the one that it found. The original records
 // are only replaced once they've been put back.
@@ -85,6 +85,24 @@ fn load_plan() -> Plan {
   plan.load() catch e { fail Stop { exit: :refused, message: "{e}" } }
 }
 
+fn read_zone(given: Plan) -> Snapshot {
+  name_service.read(given.name_service, given.goal.zone) catch e {
+    fail Stop { exit: :paused, message: "can't read the name records: {e.operator_message()}" }
+  }
+}
+
+// Another folder may have moved the shop already, and a copy would then roll its pages back.
+fn check_not_live(given: Plan, records: Zone) {
+  name = given.goal.first_name_at_new_host(records) else return
+  would_overwrite = pages.have_any_in_common(
+    given.old_host, given.new_host, given.leave_behind,
+  ) catch trouble {
+    fail paused(trouble.reason())
+  }
+
+  if would_overwrite { fail Obstacle.already_live(name) }
+}
+
 // Works out a move from the zone as it is now. An earlier attempt's records are waited out too.
 fn begin(given: Plan, earlier: Journal? = none) -> Journal {
   // The original records are the ones that were read, and the waits start when they were.
@@ -106,9 +124,9 @@ fn begin(given: Plan, earlier: Journal? = none) -> Journal {
       }
   }
 
-  live = name_service.read(given.name_service, given.goal.zone) catch e {
-    fail Stop { exit: :paused, message: "can't read the name records: {e.operator_message()}" }
-  }
+  live = read_zone(given)
+  is_known_host = earlier is some(attempt) and attempt.goal.has_same_new_host(given.goal)
+  if not is_known_host { check_not_live(given, live.zone) }
 
   steps = stages.prepare(live.zone, given.goal, given.timing.short_ttl)
   Journal(given.goal, steps, live.time + given.timing.margin, given.timing.earlier_ttl, earlier)
@@ -136,7 +154,8 @@ fn preview() -> Exit {
   claim never uses saving.save
 
   given = load_plan()
-  report.print_lines(report.preview(begin(given).stages, given.goal, given.timing))
+  steps = stages.prepare(read_zone(given).zone, given.goal, given.timing.short_ttl)
+  report.print_lines(report.preview(steps, given.goal, given.timing))
   :done
 }
 
@@ -149,16 +168,16 @@ fn lock() -> io.Lock {
 fn check_same_goal(given: Plan, state: Journal) {
   if given.goal == state.goal { return }
 
-  // Until the move is over, only this folder knows what's remembered, and the original times.
+  // Only this folder knows what's remembered, the original times, and what has been copied.
   way_on: Str = if state.course is :moved(_) {
-    "use a new folder for a new move"
+    "and point any other name at the new host yourself. Use a new folder only for another host"
   } else {
-    "revert and start again in this folder"
+    "or revert and start again in this folder"
   }
 
   fail Stop {
     exit: :refused,
-    message: "the plan's names or addresses have changed since the move began, so put them back, or {way_on}",
+    message: "the plan's names or addresses have changed since the move began, so put them back, {way_on}",
   }
 }
 

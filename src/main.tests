@@ -2424,3 +2424,42 @@ test "whatever is run in a new folder, a shop that has moved keeps its pages" (
     }
   })
 }
+
+test "a name for testing the new host stops neither a first attempt nor a second" with scenarios {
+  for name in ["default.html", "error_log"] { Peers.new_host.pages[name] = "new" }
+  with_clutter(records: brief_shop + ["test A 60 NEW"], story: () => {
+    for command in ["move", "revert", "move"] { expect run_checked(command).exit_code == 0 }
+  })
+}
+
+test "a page at both hosts is refused, by the first name that has the new host's address"
+    with scenarios {
+  (records, name): (List<Text>, Str?) = each(
+    (["test A 60 NEW"], "test.shop.example"),
+    (["test A 60 NEW", "Mail a 60 203.0.113.9, NEW", "alias CNAME 60 test"], "mail.shop.example"),
+    (["test AAAA 60 2001:DB8:0::7"], "test.shop.example"),
+    (["test TXT 60 NEW"], none),
+  )
+  Peers.new_host.pages["index.html"] = "Coming soon"
+  with_shop(brief_shop + records, story: () => {
+    write_file("plan.json", plan_text(brief_plan).replace(`100.7"`, `100.7", "2001:db8::7"`))
+    expect run_checked("plan").exit_code == 0
+
+    result = run_checked("move")
+    expect (Peers.version == 1) == (name is not none)
+    if name is some(first) { expect result == refusal_as_live(first) }
+  })
+}
+
+test "a move doesn't begin while it can't tell whether the new host's pages are live"
+    with scenarios {
+  Peers.new_host.pages["index.html"] = "Sale"
+  with_shop(brief_shop + ["test A 60 NEW"], brief_plan, () => {
+    peer = each("old", "new")
+    set_peer(peer, :down)
+    expect run_checked("move").exit_code == 3 and Peers.version == 1
+
+    set_peer(peer, :ok)
+    expect run_checked("move") == refusal_as_live("test.shop.example")
+  })
+}

@@ -39,10 +39,12 @@ fn path_of(name: Str) -> Url {
   web.object_path("/pages/", name) else fail error.other("that isn't a usable name for a page")
 }
 
+fn names_at(host: web.Client) -> Set<Text> { Set.of(host.get_json<List<Text>>("/pages")) }
+
 pub fn list(host: web.Client) -> List<Text> {
-  names = host.get_json<List<Text>>("/pages")
+  names = names_at(host)
   if names.is_empty() { fail error.other("it lists no pages") }
-  Set.of(names).keys()
+  names.keys()
 }
 
 fn download(host: web.Client, name: Str) -> List<u8> {
@@ -171,6 +173,18 @@ fn list_old_host(old_host: web.Client, unwanted: LeftBehind) -> List<Text> {
 
     names
   })
+}
+
+// Whether both hosts list a page of the same name that isn't left behind.
+pub fn have_any_in_common(
+  old_host: web.Client,
+  new_host: web.Client,
+  unwanted: LeftBehind,
+) -> Bool {
+  at_new = at_new_host("the list of pages", () => names_at(new_host))
+  if at_new.is_empty() { return false }
+
+  unwanted.remaining(list_old_host(old_host, unwanted)).any(name => at_new.has(name))
 }
 
 // What's overwritten may be an order that the new host took during a move that was reverted.

@@ -55,6 +55,7 @@ pub fn obstacle(found: Obstacle) -> Text {
       "someone has edited the records of {name}, so undo that edit, or revert and start again"
     :mail_diverted(name) => "mail for {name} could reach another server, so give it an MX record that doesn't depend on the site"
     :mail_policy(name) => "mail for {name} has an MTA-STS policy, so first give its server a name of its own, in the MX record, the policy and the certificate"
+    :already_live(name) => "{name} already leads to the new host, whose pages may be live"
   }
 }
 

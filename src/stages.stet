@@ -83,6 +83,7 @@ pub type Obstacle =
   | outside_alias(server: Text)  // It's a mail server's name, and leads back to the site.
   | flattened(name: Text, kind: Text)  // The name service fills in its addresses from the site's.
   | edited(name: Text)  // Someone else's edit doesn't fit with the move's next step.
+  | already_live(name: Text)  // It leads to the new host, which has pages that would be copied.
 
 fn check_is_at_old_host(original: Zone, goal: Goal, name: Str) {
   if original.source_of(name) != name { fail Obstacle.no_address(name) }
@@ -255,6 +256,20 @@ pub fn Goal.leads_to_new_host(self, records: Zone) -> Bool {
   @names.any(name => address_kinds.any(kind => {
     records.answer(name, kind) is :values(found) and found.any(each => @new_addresses.has(each))
   }))
+}
+
+// Returns the first name, listed or not, whose own record has one of the new host's addresses.
+pub fn Goal.first_name_at_new_host(self, records: Zone) -> Text? {
+  names = records.records.filter_map((key, record) => {
+    is_there = record.plain_values().any(value => @new_addresses.has(value))
+    if address_kinds.has(key.kind) and is_there { copy key.name } else { none }
+  })
+
+  names.min()
+}
+
+pub fn Goal.has_same_new_host(self, other: Goal) -> Bool {
+  @new_addresses.any(address => other.new_addresses.has(address))
 }
 
 // Works out every stage of a move, or fails if one of them wouldn't be safe.
