@@ -2463,3 +2463,64 @@ test "a move doesn't begin while it can't tell whether the new host's pages are 
     expect run_checked("move") == refusal_as_live("test.shop.example")
   })
 }
+
+// Each of the old host's pages has the line "1".
+fn with_both_lists(names: [Text], listed: [Text], entries: [Text], story: fn()) {
+  Peers.old_host.pages = Map.of(["index.html"] + names, name => (copy name, Text("1\n")))
+  Peers.orders = listed
+  Peers.books = listed.filter(entry => not entry.ends_with("/"))
+  with_shop(brief_shop, story: () => {
+    leave_behind(entries, "\"orders\": {json.encode(Peers.orders)},")
+    story()
+  })
+}
+
+test "a book moves even if its folder is left behind" with scenarios {
+  (entry, moved, tally) = each(("data/o.csv", "2 pages", "1 page"), ("data/", "3 pages", "0 pages"))
+  with_both_lists(["data/o.csv", "data/log"], [entry], ["data/"], () => {
+    process = move_until_switched()
+    expect Peers.new_host.pages.has("data/o.csv")
+
+    result = finish(process)
+    expect result.exit_code == 0 and result.stdout.contains("  {entry}: all at the new host\n")
+    expect_left_behind(result, moved, ["data/: {tally}"])
+    expect Peers.new_host.pages.has("data/log") == (entry == "data/")
+  })
+}
+
+test "a page that's left behind in a folder of orders isn't an order, even in a revert"
+    with scenarios {
+  entries: List<Text> = ["orders/cache/", "orders/error_log"]
+  with_both_lists(["orders/1", "orders/error_log"], ["orders/"], entries, () => {
+    moved = run_checked("move")
+    expect moved.exit_code == 0 and moved.stdout.contains("  orders/: all at the new host\n")
+
+    var expected = copy Peers.old_host.pages
+    expected["orders/2"] = "2"
+    for name in ["orders/2", "orders/cache/a", "orders/error_log"] {
+      Peers.new_host.pages[name] = "2"
+    }
+
+    reverted = run_checked("revert")
+    expect reverted.exit_code == 0 and reverted.stdout.contains("  orders/: all at the old host\n")
+    expect Peers.old_host.pages == expected
+  })
+}
+
+// An earlier release left data/ behind in both. The first had data/o.csv as its book.
+const old_moved_leaving_orders: [u8] = embed "../test/old_journals/moved_leaving_orders.json"
+const old_moved_leaving_data: [u8] = embed "../test/old_journals/moved_leaving_data.json"
+
+test "a saved report that says to cancel is only repeated if it left no order" with scenarios {
+  (saved, book, exit_code): ([u8], Text, Int) =
+    each((old_moved_leaving_orders, "data/o.csv", 3), (old_moved_leaving_data, "orders.csv", 0))
+  with_both_lists([book], [book], ["data/"], () => {
+    for peer in ["names", "old", "new"] { set_peer(peer, :down, optional: true) }
+    write_file("progress/journal.json", saved)
+    report = run_command("status").stdout
+    process = start_command("move")
+    expect process.wait_for_exit(2h) == exit_code
+    expect (process.stdout() == report) == (exit_code == 0)
+    expect run_command("status").stdout.contains("can be canceled") == (exit_code == 0)
+  })
+}

@@ -108,6 +108,7 @@ pub shared type World {
   pub also_gets_mail: List<Text> = [],
   pub books: List<Text> = [],     // the pages that the shop adds orders to
   pub unwanted: List<Text> = [],  // the pages and folders that the owner doesn't want moved
+  pub orders: List<Text> = [],    // and those that she lists as orders
 
   // If this is set, the far lookup service keeps each record for its whole time, and this much
   // more. Otherwise both are always up to date, and only the clock can make the program wait.
@@ -156,12 +157,15 @@ pub fn World.wanted_pages(self) -> Map<Text, Text> {
   wanted
 }
 
+// The page's own name decides, or else the nearest folder that's in either list.
 pub fn World.is_unwanted(self, page: Str) -> Bool {
-  for at, byte in page.bytes {
-    if byte == '/' and @unwanted.has(page[..at + 1]) { return true }
+  for end in reverse 1..=page.size {
+    if end < page.size and page[end - 1] != '/' { continue }
+    if @orders.has(page[..end]) { return false }
+    if @unwanted.has(page[..end]) { return true }
   }
 
-  @unwanted.has(page)
+  false
 }
 
 // Returns the pages that only the program's own work keeps in front of visitors, in order of name.
