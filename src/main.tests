@@ -2524,3 +2524,71 @@ test "a saved report that says to cancel is only repeated if it left no order" w
     expect run_command("status").stdout.contains("can be canceled") == (exit_code == 0)
   })
 }
+
+table Nested | entry: Str {
+  outer      | "orders/"
+  outer_page | "orders/1"
+  inner      | "orders/a/"
+  inner_page | "orders/a/1"
+  innermost  | "orders/a/b/"
+}
+
+// Whether each of those entries is in each list.
+data BothLists { orders: [Bool; 5], leave_behind: [Bool; 5] }
+
+fn chosen_entries(chosen: [Bool; 5]) -> List<Text> {
+  Nested.all.filter(each => chosen[Int(each)]).map(each => Text(each.entry))
+}
+
+const nested_pages: List<Text> = [
+  "orders/1", "orders/2", "orders/a/1", "orders/a/2", "orders/a/b/1",
+]
+
+// Puts the lists in the plan, and returns the pages that they make orders.
+fn BothLists.apply(self) -> List<Text> {
+  Peers.orders = chosen_entries(@orders)
+  leave_behind(chosen_entries(@leave_behind), "\"orders\": {json.encode(Peers.orders)},")
+  nested_pages.filter(page => {
+    Peers.orders.any(entry => page.starts_with(entry)) and not Peers.is_unwanted(page)
+  })
+}
+
+test "however the lists overlap or change, no order is only at a host that can be canceled" (
+  first: BothLists,
+  second: BothLists,
+) with scenarios {
+  set_time_limit(240s)
+  with_both_lists(nested_pages, [], [], () => {
+    _ = first.apply()
+    result = run_checked("move")
+    expect result.exit_code == 0 and Peers.new_host.pages == Peers.wanted_pages()
+    expect result.stdout.contains(", with {Peers.new_host.pages.size} page")
+    for entry in Peers.unwanted {
+      count = nested_pages.count(page => page.starts_with(entry) and Peers.is_unwanted(page))
+      expect result.stdout.contains("\n  {entry}: {count} page")
+    }
+
+    listed = second.apply()
+    again = run_command("move")
+    expect again.exit_code == 0 and listed.all(page => Peers.new_host.pages.has(page))
+    expect not (result.stdout + again.stdout).contains("some may be left")
+  })
+}
+
+test "however the lists overlap or change, a revert brings back just the orders" (
+  first: BothLists,
+  second: BothLists,
+) with scenarios {
+  set_time_limit(240s)
+  with_both_lists([], [], [], () => {
+    stop(move_until_switched())
+    for page in nested_pages { Peers.new_host.pages[page] = "1\n" }
+
+    var expected = Set.of<Text>(["index.html"])
+    for lists in [first, second] {
+      expected.extend(lists.apply())
+      expect run_checked("revert").exit_code == 0
+      expect Set.of(Peers.old_host.pages.keys()) == expected
+    }
+  })
+}

@@ -460,6 +460,11 @@ pub fn sweep(
       and listed.tells_of(result.orders, result.clashes + result.missing + unwanted.among(at_old))
   }
 
+  // Orders that may be left always keep the old host needed.
+  claim if succeeds and result.clashes.is_empty() and result.missing.is_empty() {
+    every finding in result.orders { finding.whereabouts is not :some_left }
+  }
+
   // A page that's left behind isn't brought across, and doesn't keep the old host needed.
   claim before store(_, name, _, _) { not unwanted.covers(name) }
   claim if succeeds {
