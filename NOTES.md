@@ -7,17 +7,13 @@
   their times were shortened recently, the plan has to say so with `earlier_ttl_seconds`. A lookup
   service that shows a longer time is believed too. A record that someone adds and removes again
   between two looks at the zone is never seen.
-- **What if a page is in both `orders` and `leave_behind`?** It's left behind, and doesn't keep the old
-  host needed. To keep rule 9, its entry reads "some may be left at the old host" while that host lists
-  it, even in a report that says to cancel. A revert still brings back the new host's. Such a plan
-  could instead be refused, or its orders moved anyway.
 - **Which services?** The spec names no provider, so the name service, the hosts and the lookup
   services speak the small HTTP protocols in README.md, and demo/ has stand-ins for them.
 
 ## Rules that must always hold
 1. I'm never told to cancel the old host while any computer could still remember an earlier record.
 2. I'm never told to cancel the old host while my mail, another name or a page still depends on it,
-   unless I've left that page behind.
+   unless I've left that page behind. `move` never tells me to while a listed order is only there.
 3. My mail reaches the same server at every moment, whatever mix of records a sender remembers.
 4. Reverting puts my records back exactly as they were.
 5. Visitors aren't sent to the new host until every page that `leave_behind` doesn't cover has been
@@ -78,7 +74,8 @@
 - `move` finishes a revert that has begun, which includes its first look for orders. After a finished
   one, it begins a new attempt, once no order is left at the new host.
 - Once it has said that the old host can be canceled, `move` only repeats that report, unless a
-  longer `earlier_ttl_seconds` shows that it was too soon.
+  longer `earlier_ttl_seconds` shows that it was too soon, or an order may have been left behind. That's
+  if the report says so, or either list has since changed so that such a page could be an order.
 - The plan's names and addresses can't change during a move, but its services, times and lists of
   pages can. `earlier_ttl_seconds` counts from the start of the move, a new margin only applies to
   later changes, and a new `short_ttl_seconds` only to a new attempt.
@@ -112,8 +109,9 @@
   doesn't stop the others, and isn't listed to merge by hand.
 - An order that was brought back counts as copied. So if the owner removes it from the old host, a
   later move names it as taken down. If the command was killed just as it arrived, it can come back again.
-- After a revert, an entry that's all at the old host, or at neither, isn't looked at again. One that
-  the plan no longer lists leaves the report, and doesn't hold up a new attempt.
+- After a revert, an entry that's all at the old host, or at neither, isn't looked at again, unless
+  something below it is taken out of `leave_behind`. One that the plan no longer lists leaves the report,
+  and doesn't hold up a new attempt.
 - If the plan's addresses for the new host have changed, orders are only fetched from a host that
   serves the earlier ones.
 - While an edit keeps one of the site's names at the new host after a revert, no order comes back, and

@@ -2,7 +2,7 @@
 // records, so that a later run can carry on.
 import json { Json }
 import ./books { Fingerprint }
-import ./left_behind { Tally }
+import ./left_behind { LeftBehind, Tally }
 import ./lookups { Lead, Survey }
 import ./mail
 import ./memory { Memory }
@@ -25,6 +25,9 @@ pub data Verdict is Json {
   orders: List<Finding> = [],
   left_behind: List<Tally> = [],
 }
+
+// Returns the orders that the plan listed at the time.
+pub fn Verdict.listed(self) -> Orders { Orders(@orders.map(finding => copy finding.entry)) }
 
 pub type Course =
   | moving
@@ -436,6 +439,21 @@ pub fn Journal.lengthen_earlier(edit self, ttl: Ttl) {
   @memory.allow_for(@began_at, ttl)
 }
 
+// Takes back a verdict that gives up the old host, if an order may be only there. An earlier
+// release left orders behind, and the plan may since have made orders of pages that were.
+pub fn Journal.reconsider(edit self, unwanted: LeftBehind) {
+  claim @course is not :moved(_) or identical(self, old self)
+
+  :moved(verdict) = @course else return
+  if not verdict.needs.is_empty() { return }
+
+  used = verdict.left_behind.filter(tally => tally.page_count > 0).map(tally => copy tally.entry)
+  if verdict.orders.any(finding => finding.whereabouts is :some_left)
+      or unwanted.makes_orders_of(LeftBehind(used, verdict.listed())) {
+    @course = :watched
+  }
+}
+
 // Believes the times that the lookup services showed, where they're longer than the zone's.
 pub fn Journal.allow_for_lookups(edit self, since: Moment, survey: Survey) {
   require @course is not :moved(_)
@@ -532,8 +550,12 @@ pub fn Journal.may_still_have_visitors(self) -> Bool {
 }
 
 // Returns what a revert knows of these orders before it looks for them.
-pub fn Journal.orders_before_look(self, listed: Orders) -> Returned {
-  if @may_have_taken(listed) { listed.before_look(@returned) } else { Returned {} }
+pub fn Journal.orders_before_look(self, listed: Orders, unwanted: LeftBehind) -> Returned {
+  if @may_have_taken(listed) {
+    listed.before_look(@returned, unwanted.entries)
+  } else {
+    Returned {}
+  }
 }
 
 pub fn Journal.note_returned(edit self, take returned: Returned) { @returned = returned }

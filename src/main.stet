@@ -214,6 +214,7 @@ fn move_site() -> Exit {
   if state.course is not :reverted(_) {
     check_same_goal(given, state)
     state.lengthen_earlier(given.timing.earlier_ttl)
+    state.reconsider(given.leave_behind)
 
     // The old host may be gone by now, so a move that's complete is only reported again.
     if not is_free_of_old_host(state) { state = worker.run(given, state) }

@@ -1287,6 +1287,7 @@ fn with_orders(records: [Text] = brief_shop, more_plan: Str = orders_plan, story
   Peers.old_host.pages =
     Map.of_pairs([("index.html", "Welcome"), ("orders.csv", "1,plum\n"), ("orders/1", "plum")])
   Peers.books = ["orders.csv"]
+  Peers.orders = ["orders.csv", "orders/"]
   with_shop(records, brief_plan + more_plan, story)
 }
 
@@ -2184,23 +2185,23 @@ test "a page that was copied, left behind and then taken down is still told of" 
   })
 }
 
-test "orders that are left behind aren't said to be at the new host" with scenarios {
-  (left, gathered) = ("some may be left at the old host", "all at the new host")
-  (entry, book, folder) = each(
-    ("orders.csv", left, gathered),
-    ("orders/", gathered, left),
-    ("orders/1", gathered, left),
-    ("orders/error_log", gathered, gathered),
+test "only the pages that orders wins are said to be at the new host" with scenarios {
+  gathered = "all at the new host"
+  (entry, folder) = each(
+    ("orders.csv", gathered),
+    ("orders/", gathered),
+    ("orders/1", "at neither host"),
+    ("orders/error_log", gathered),
   )
   with_orders(story: () => {
     leave_behind([entry], orders_plan)
     result = run_checked("move")
     expect result.exit_code == 0 and Peers.new_host.pages == Peers.wanted_pages()
-    expect result.stdout.contains("Orders:\n  orders.csv: {book}\n  orders/: {folder}\n")
+    expect result.stdout.contains("Orders:\n  orders.csv: {gathered}\n  orders/: {folder}\n")
   })
 }
 
-test "a revert brings back the new host's orders, even if their pages are left behind"
+test "a revert brings back the new host's orders, even if leave_behind lists them too"
     with scenarios {
   with_orders(story: () => {
     if each(false, true) { move_for(1m) }
@@ -2522,6 +2523,15 @@ test "a saved report that says to cancel is only repeated if it left no order" w
     expect process.wait_for_exit(2h) == exit_code
     expect (process.stdout() == report) == (exit_code == 0)
     expect run_command("status").stdout.contains("can be canceled") == (exit_code == 0)
+  })
+}
+
+test "a book that an earlier release left behind is merged by another look" with scenarios {
+  with_both_lists(["data/o.csv", "data/log"], ["data/o.csv"], ["data/"], () => {
+    write_file("progress/journal.json", each(old_moved_leaving_orders, old_moved_leaving_data))
+    edit_record("@ A 1000 NEW")
+    Peers.new_host.pages = Map.of_pairs([("index.html", "1\n"), ("data/o.csv", "2\n")])
+    expect run_checked("move").exit_code == 0 and Peers.new_host.pages["data/o.csv"] == "2\n1\n"
   })
 }
 

@@ -20,6 +20,11 @@ pub fn Orders.holds(self, entry: Str, page: Str) -> Bool {
 
 pub fn Orders.covers(self, page: Str) -> Bool { @entries.any(entry => @holds(entry, page)) }
 
+// Whether the page has an entry here that's at least as long as this one from another list.
+pub fn Orders.outranks(self, other: Str, page: Str) -> Bool {
+  @entries.any(entry => entry.size >= other.size and is_at_or_below(page, entry))
+}
+
 pub type Whereabouts = nowhere | gathered | some_left
 pub data Finding is Json { entry: Text, whereabouts: Whereabouts }
 
@@ -48,17 +53,22 @@ pub fn Orders.findings(self, present: [Text], left: [Text]) -> List<Finding> {
 }
 
 // What a revert has found of the orders. It has no findings if it didn't look for any.
-pub data Returned is Json { findings: List<Finding> = [], by_hand: List<Text> = [] }
+pub data Returned is Json {
+  findings: List<Finding> = [],
+  by_hand: List<Text> = [],
+  left_behind: List<Text> = [],  // the entries whose pages weren't looked for
+}
 
 pub fn Returned.entries_left(self) -> List<Text> {
   @findings.filter(finding => finding.whereabouts is :some_left).map(finding => copy finding.entry)
 }
 
 // Returns what's known before another look, in which an entry that's newly listed counts as left.
-// So does a folder that has taken over a book that was left.
-pub fn Orders.before_look(self, earlier: Returned) -> Returned {
-  left = earlier.entries_left()
+// So does a folder that has taken over a book that was left, or a page that was left behind.
+pub fn Orders.before_look(self, earlier: Returned, left_behind: [Text]) -> Returned {
+  left = earlier.entries_left() + earlier.left_behind.filter(entry => not left_behind.has(entry))
   Returned {
+    left_behind,
     findings: @entries.map(entry => {
       known = earlier.findings.first_where(finding => finding.entry == entry)
       if known is some(finding) and not left.any(other => @holds(entry, other)) {
@@ -82,7 +92,7 @@ pub fn Returned.updated(self, found: [Finding], take by_hand: List<Text>) -> Ret
     if was_seen { copy found[at] } else { copy @findings[at] }
   })
 
-  Returned { findings, by_hand }
+  Returned { ..self, findings, by_hand }
 }
 
 expect Orders(["b/", "b.csv", "b/"]).entries == ["b.csv", "b/"]

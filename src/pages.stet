@@ -456,8 +456,7 @@ pub fn sweep(
   attempt: Moment,
 ) -> Sweep {
   claim if succeeds {
-    last list_old_host returned at_old
-      and listed.tells_of(result.orders, result.clashes + result.missing + unwanted.among(at_old))
+    listed.tells_of(result.orders, result.clashes + result.missing)
   }
 
   // Orders that may be left always keep the old host needed.
@@ -495,10 +494,7 @@ pub fn sweep(
 
   taken_down = find_taken_down(new_host, Set.of(old_names), Set.of(new_names))
   found = gather(names, results)
-
-  // Orders that are left behind mustn't be said to be at the new host.
-  left = found.clashes + found.missing + unwanted.among(old_names)
-  findings = listed.findings(old_names + new_names, left)
+  findings = listed.findings(names + unwanted.remaining(new_names), found.clashes + found.missing)
   Sweep { ..found, taken_down, orders: findings, left_behind: unwanted.tally(old_names) }
 }
 

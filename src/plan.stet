@@ -143,12 +143,12 @@ pub fn load() -> Plan {
     refuse("{entry} isn't a usable name to leave behind")
   }
 
-  goal = file.goal()
+  (goal, listed) = (file.goal(), Orders(file.orders))
   Plan {
     goal,
     timing: file.timing(),
-    orders: Orders(file.orders),
-    leave_behind: LeftBehind(file.leave_behind),
+    orders: listed,
+    leave_behind: LeftBehind(file.leave_behind, listed),
     name_service: client_of(file.name_service, goal, "NAME_SERVICE_TOKEN"),
     old_host: client_of(file.old_host.url, goal, "OLD_HOST_TOKEN"),
     new_host: client_of(file.new_host.url, goal, "NEW_HOST_TOKEN"),

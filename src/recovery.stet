@@ -59,10 +59,11 @@ fn return_book(given: Plan, state: Journal, name: Str, known: Set<Version>) -> F
   fail Trouble.old_host("{name}: it keeps changing")
 }
 
-// Returns the names of the old host's pages, and of the new one's.
+// Returns the names of the old host's pages, and of the new one's, but for those left behind.
 fn list_both(given: Plan) -> (List<Text>, List<Text>) {
   at_new = at_new_host("the list of pages", () => pages.list(given.new_host))
-  (at_old_host("the list of pages", () => pages.list(given.old_host)), at_new)
+  at_old = at_old_host("the list of pages", () => pages.list(given.old_host))
+  (given.leave_behind.remaining(at_old), given.leave_behind.remaining(at_new))
 }
 
 // The plan may already be for the next attempt, and another host would seem to have no orders.
@@ -97,7 +98,7 @@ pub fn bring_back(given: Plan, state: Journal) -> Returned {
   claim never uses pages.store except [pages.add_orders]
   claim if state.may_still_have_visitors() { pages.add_orders never called }
 
-  before = state.orders_before_look(given.orders)
+  before = state.orders_before_look(given.orders, given.leave_behind)
   wanted = before.entries_left()
   if wanted.is_empty() { return before }
 

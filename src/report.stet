@@ -225,7 +225,7 @@ fn moved(state: Journal, verdict: journal.Verdict) -> List<Text> {
   }
 
   // A page may have been copied before it was left behind.
-  unwanted = LeftBehind(verdict.left_behind.map(tally => copy tally.entry))
+  unwanted = LeftBehind(verdict.left_behind.map(tally => copy tally.entry), verdict.listed())
   page_count = unwanted.remaining(state.copied.keys()).size
   ["Moved {goal.names.join(", ")}, with {page_count.with_noun("page", "pages")}."]
     + section("Records that changed:", changes(state.stages.original, published))

@@ -203,7 +203,7 @@ pub fn begin_revert(given: Plan, edit state: Journal, take reason: Reason) {
 
 // Whether there are orders to bring back, but visitors who could still add to them.
 fn is_too_soon_for_orders(given: Plan, state: Journal) -> Bool {
-  not state.orders_before_look(given.orders).entries_left().is_empty()
+  not state.orders_before_look(given.orders, given.leave_behind).entries_left().is_empty()
     and state.may_still_have_visitors()
 }
 
