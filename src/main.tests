@@ -2602,3 +2602,34 @@ test "however the lists overlap or change, a revert brings back just the orders"
     }
   })
 }
+
+// Gives someone else's name this record, in place of any that it had.
+fn edit_outside(line: Str) {
+  record = record_of(line)
+  Peers.outside = Peers.outside.filter(each => each.name != record.name) + [record]
+}
+
+// The move has ended with 4, as the outside mail server has the old host's address.
+fn with_outside_mail_at_old_host(more_records: [Text] = [], story: fn()) {
+  edit_outside("mx.post.example. A 14400 OLD")
+  with_shop(quick_shop + more_records, story: () => {
+    expect run_checked("move").exit_code == 4
+    wait(24h)
+    story()
+  })
+}
+
+// Runs the move, which has to say to cancel just after this time.
+fn expect_cancel_at(time: Moment) {
+  expect run_checked("move").exit_code == 0 and time <= world.now() < time + 1m
+}
+
+test "an outside mail server that has left the old host is waited out" with scenarios {
+  (ttl, waited) = each((300, 14460s), (20000, 20060s))
+  with_outside_mail_at_old_host(story: () => {
+    edit_outside("mx.post.example. A {ttl} 203.0.113.25")
+    started = world.now()
+    if each(false, true) { move_for(2h) }
+    expect_cancel_at(started + waited)
+  })
+}
