@@ -2633,3 +2633,88 @@ test "an outside mail server that has left the old host is waited out" with scen
     expect_cancel_at(started + waited)
   })
 }
+
+table OutsideName | host: Str            | pointer: Str {
+  mail            | "mx.post.example."   | "news MX 60 10 mx.post.example."
+  blog            | "web.other.example." | "blog CNAME 60 web.other.example."
+}
+
+table OutsideTime | ttl: Int {
+  long            | 9000
+  medium          | 3000
+  short           | 30
+}
+
+type OutsideEvent =
+  | give_address(OutsideName, is_elsewhere: Bool, OutsideTime)
+  | toggle_pointer(OutsideName)
+  | move(RunTime)
+  | move_with_lookups_down
+  | revert
+
+type OutsideEvents = List<OutsideEvent> where it.size <= 8
+
+// Until when each name's address at the old host can be remembered, if the program was shown it.
+data Senders { remember_until: Map<Text, Moment> = Map() }
+
+fn Senders.give_address(edit self, name: OutsideName, is_elsewhere: Bool, time: OutsideTime) {
+  for record in copy Peers.outside {
+    if "{record.name}." == name.host
+        and record.values == [samples.old_address]
+        and Peers.shown.has(record) {
+      edit until = @remember_until.get_or_insert(record.name, world.now())
+      until = max(until, world.now() + 1s * record.ttl)
+      _ = Peers.shown.swap_remove(record)
+    }
+  }
+
+  edit_outside("{name.host} A {time.ttl} {if is_elsewhere { "203.0.113.25" } else { "OLD" }}")
+}
+
+fn Senders.act(edit self, event: OutsideEvent) {
+  match event {
+    :give_address(name, is_elsewhere, time) => @give_address(name, is_elsewhere, time)
+    :toggle_pointer(name) => {
+      pointer = record_of(name.pointer)
+      others = Peers.records.filter(record => record != pointer)
+      Peers.publish(if Peers.records.has(pointer) { others } else { others + [pointer] })
+    }
+    :move(length) => move_for(length.time)
+    :move_with_lookups_down => {
+      for peer in ["near", "far"] { set_peer(peer, :down, optional: true) }
+      move_for(1m)
+      for peer in ["near", "far"] { set_peer(peer, :ok, optional: true) }
+    }
+    :revert => _ = run_checked("revert")
+  }
+}
+
+test "it never says to cancel while an outside name that it saw at the old host can be remembered" (
+  times: (OutsideTime, OutsideTime),
+  first_run: RunTime,
+  events: OutsideEvents,
+) with scenarios {
+  set_time_limit(240s)
+  opening: List<OutsideEvent> = [
+    :give_address(:mail, false, times.0),
+    :give_address(:blog, false, times.1),
+    :move(first_run),
+  ]
+  ending: List<OutsideEvent> = [
+    :give_address(:mail, true, :short),
+    :give_address(:blog, true, :short),
+    :move(:to_the_end),
+  ]
+  with_shop(brief_shop + [OutsideName.blog.pointer], brief_plan, () => {
+    var senders = Senders {}
+    for event in opening + events + ending {
+      senders.act(event)
+      if run_command("status").stdout.contains("can be canceled") { break }
+    }
+
+    said = run_command("status").stdout.cut_text("was forgotten by ").1 else panic("it never ended")
+    for name in Peers.records.flat_map(record => record.targets()) {
+      if senders.remember_until.get(name) is some(until) { expect said >= report.time(until) }
+    }
+  })
+}

@@ -117,6 +117,7 @@ pub shared type World {
 
   // At this version, one question about an address reaches a server that still has an old answer.
   pub version_to_lag_once: Int? = none,
+  pub shown: Set<Record> = Set(),  // each record that a lookup has ended at
   pub tokens_seen: Set<(Text, Text?)> = Set(),
   pub was_switched: Bool = false,
   pub past: List<Past> = [],
@@ -197,6 +198,7 @@ fn World.look_up(edit self, request: PeerRequest) -> FakeResponse {
     }
 
     if record.kind != "CNAME" {
+      @shown.add(record)
       ttl = max(record.ttl, if request.peer == "far" { @far_least_ttl } else { 0 })
       return FakeResponse { body: json.encode(LookupReply { values: record.values, via, ttl }) }
     }
