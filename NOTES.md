@@ -11,7 +11,8 @@
   services speak the small HTTP protocols in README.md, and demo/ has stand-ins for them.
 
 ## Rules that must always hold
-1. I'm never told to cancel the old host while any computer could still remember an earlier record.
+1. I'm never told to cancel the old host while any computer could still remember an earlier record,
+   or an answer that the move saw leading there.
 2. I'm never told to cancel the old host while my mail, another name or a page still depends on it,
    unless I've left that page behind. `move` never tells me to while a listed order is only there.
 3. My mail reaches the same server at every moment, whatever mix of records a sender remembers.
@@ -38,6 +39,9 @@
   so it stays at the old host, and keeps it needed.
 - An outside name that leads to the old host keeps it needed, if a CNAME, MX, NS, SRV, HTTPS, SVCB,
   ALIAS, ANAME or DNAME record points at it.
+- The wait for an outside name that has left the old host only starts at a look in which every lookup
+  service answered. Each answer about its addresses counts toward the longest time, even "there's none",
+  and even from an earlier attempt or a refused run. Nothing but the advice to cancel waits for it.
 - A server that's known by a moving name gets the name `mail-stays`, with a number if that's taken.
   That's for MX, SRV and NS records, and for the HTTPS and SVCB records of names that aren't listed.
 - A move is refused if a listed name has no address of its own, or one that isn't the old host's, or

@@ -47,6 +47,9 @@ pub type Journal {
   pub readonly memory: Memory,
   // When a record from before the move was last handed out. An old journal doesn't say.
   pub readonly began_at: Moment = Moment.epoch(),
+  // Until when an outside name that the zone points at may be remembered as leading to the old
+  // host. That only holds up a verdict that it can be canceled.
+  pub readonly outside_until: Moment? = none,
   pub readonly course: Course = :moving,
   pub readonly stage: Stage = :original,
   pub readonly pending: Pending? = none,
@@ -69,6 +72,12 @@ pub type Journal {
   claim if @course is :moved(verdict) {
     verdict.at >= @memory.forgotten_at and @stage is :settled and @pending is none
   }
+
+  claim if @course is :moved(verdict)
+      and verdict.needs.is_empty()
+      and @outside_until is some(until) {
+        verdict.at >= until
+      }
 
   // A verdict only comes from `conclude`, and doesn't outlast the zone that it was about.
   claim every method except [conclude] {
@@ -475,6 +484,30 @@ pub fn Journal.allow_for_lookups(edit self, since: Moment, survey: Survey) {
   if @course is :moving and @stage is :original { @memory.allow_for(since, survey.unexplained_ttl) }
 }
 
+pub fn Journal.note_outside(edit self, until: Moment?) {
+  require @course is not :moved(_)
+
+  @outside_until = until
+}
+
+pub fn Journal.waits_for_outside(self, now: Moment) -> Bool {
+  @outside_until is some(until) and now < until
+}
+
+// Returns when both the zone's earlier records and the outside names' answers are forgotten.
+pub fn Journal.all_forgotten_at(self) -> Moment {
+  max(@memory.forgotten_at, @outside_until else @memory.forgotten_at)
+}
+
+// Returns the outside names that the verdict, if there's one, found at the old host.
+pub fn Journal.outside_needs(self) -> List<Text> {
+  :moved(verdict) = @course else return []
+  verdict.needs.filter_map(need => match need {
+    :mail(name) | :name(name) if @memory.published.is_outside(name) => copy name
+    else => none
+  })
+}
+
 pub fn Journal.fingerprints(self) -> Copied {
   Map.of_pairs(@copied.map((name, digest) => {
     (copy name, Fingerprint { digest, size: @copied_sizes.get(name) })
@@ -496,20 +529,28 @@ pub fn Journal.note_carried(edit self, carried: Copied) {
 
 pub fn Journal.end_watch(edit self) { @course = :watched }
 
+// Gives the verdict, unless all that needs the old host is what's remembered of an outside name.
 pub fn Journal.conclude(edit self, now: Moment, leads: [Lead], sweep: Sweep) {
-  require now >= @memory.forgotten_at and @stage is :settled and @pending is none
-  claim @course is :moved(verdict)
-    and verdict.at == now
-    and verdict.taken_down == sweep.taken_down
-    and verdict.orders == sweep.orders
-    and verdict.left_behind == sweep.left_behind
-    and if verdict.needs.is_empty() {
-      needs.names_at_old_host(@memory.published, @goal.old_addresses, leads).is_empty()
-        and sweep.clashes.is_empty()
-        and sweep.missing.is_empty()
-    }
+  require now >= @memory.forgotten_at
+    and @course is :watched
+    and @stage is :settled
+    and @pending is none
+  claim @course is :moved(_) or @waits_for_outside(now)
+  claim if @course is :moved(verdict) {
+    verdict.at == now
+      and verdict.taken_down == sweep.taken_down
+      and verdict.orders == sweep.orders
+      and verdict.left_behind == sweep.left_behind
+      and if verdict.needs.is_empty() {
+        needs.names_at_old_host(@memory.published, @goal.old_addresses, leads).is_empty()
+          and sweep.clashes.is_empty()
+          and sweep.missing.is_empty()
+      }
+  }
 
   found = needs.find(@memory.published, @goal, leads, sweep)
+  if found.is_empty() and @waits_for_outside(now) { return }
+
   @course = :moved(Verdict {
     at: now,
     needs: found,

@@ -10,17 +10,24 @@ import ./zone { Key, Ttl, Zone, address_kinds }
 data Reply is Json { values: List<Text>, via: List<Text>, ttl: Ttl }
 
 // Where a name that someone else answers for was seen to lead.
-pub data Lead { name: Text, via: List<Text>, addresses: List<Text>, mail_servers: List<Text> = [] }
+pub data Lead {
+  name: Text,
+  via: List<Text>,
+  addresses: List<Text>,
+  mail_servers: List<Text> = [],
+  ttl: Ttl = 0,
+}
 
 pub data Survey {
   objections: List<Text> = [],  // one for each service that's behind, or didn't answer
+  has_gaps: Bool = false,       // Some question wasn't answered.
   leads: List<Lead> = [],
   unexplained_ttl: Ttl = 0,  // the longest time seen that the published records don't account for
   outdated_ttl: Ttl = 0,     // the longest of those whose answer is no longer the published one
 }
 
 // Returns the names outside the zone that its records point at.
-fn outside_names(records: Zone) -> List<Text> {
+pub fn outside_names(records: Zone) -> List<Text> {
   targets = records.records.values().flat_map(record => record.targets())
   Set.of(targets.filter(name => records.is_outside(name))).keys()
 }
@@ -73,6 +80,18 @@ fn outlasts_records(published: Zone, question: Key, reply: Reply) -> Bool {
   not published.is_outside(end) and reply.ttl > allowed
 }
 
+// Returns what a reply shows of an outside name's addresses, whether the question was about that
+// name or an alias of it.
+fn address_lead(published: Zone, question: Key, reply: Reply) -> Lead? {
+  if not address_kinds.has(question.kind) { return none }
+
+  :outside(name) = published.answer(question.name, question.kind) else return none
+  path = [question.name] + reply.via.map(zone.plain_name)
+  at = try path.find(name)
+  addresses = zone.plain_values(question.kind, reply.values)
+  Lead { name, via: path[at + 1..], addresses, ttl: reply.ttl }
+}
+
 fn look_up(service: web.Client, question: Key) -> Reply {
   service.get_json<Reply>("/lookup?name={question.name}&type={question.kind}")
 }
@@ -85,6 +104,8 @@ fn ask_one(service: web.Client, published: Zone, asked: [Key]) -> Survey {
       and every look_up(_, question) returned reply { is_current(published, question, reply) }
   }
 
+  claim result.has_gaps or look_up never failed
+
   // The time that's left on an outdated answer is always reported.
   claim every look_up(_, question) returned reply {
     is_current(published, question, reply) or result.outdated_ttl >= reply.ttl
@@ -95,6 +116,7 @@ fn ask_one(service: web.Client, published: Zone, asked: [Key]) -> Survey {
     about = "the {question.kind} record of {question.name}"
     reply = look_up(service, question) catch e {
       survey.objections = ["didn't answer about {about}: {e.operator_message()}"]
+      survey.has_gaps = true
       return survey
     }
 
@@ -108,14 +130,7 @@ fn ask_one(service: web.Client, published: Zone, asked: [Key]) -> Survey {
       survey.unexplained_ttl = max(survey.unexplained_ttl, reply.ttl)
     }
 
-    if published.is_outside(question.name) and address_kinds.has(question.kind) {
-      addresses = zone.plain_values(question.kind, reply.values)
-      survey.leads.push(Lead {
-        name: question.name,
-        via: reply.via.map(zone.plain_name),
-        addresses,
-      })
-    }
+    if address_lead(published, question, reply) is some(lead) { survey.leads.push(lead) }
 
     if question.kind == "MX" and published.answer(question.name, "MX") is :outside(_) {
       mail_servers = reply.values.map(zone.target_of)
@@ -129,6 +144,7 @@ fn ask_one(service: web.Client, published: Zone, asked: [Key]) -> Survey {
 fn combine(surveys: [Survey]) -> Survey {
   // Nothing that a service reported is lost.
   claim result.objections.is_empty() == surveys.all(survey => survey.objections.is_empty())
+  claim result.has_gaps == surveys.any(survey => survey.has_gaps)
   claim result.leads == surveys.flat_map(survey => survey.leads)
   claim every survey in surveys {
     result.unexplained_ttl >= survey.unexplained_ttl and result.outdated_ttl >= survey.outdated_ttl
@@ -137,6 +153,7 @@ fn combine(surveys: [Survey]) -> Survey {
   var all = Survey {}
   for index, survey in surveys {
     all.objections.append(survey.objections.map(text => "lookup service {index + 1} {text}"))
+    if survey.has_gaps { all.has_gaps = true }
     all.leads.extend(survey.leads)
     all.unexplained_ttl = max(all.unexplained_ttl, survey.unexplained_ttl)
     all.outdated_ttl = max(all.outdated_ttl, survey.outdated_ttl)

@@ -57,5 +57,14 @@ test "an outside mail server is asked about, to learn where it is" {
     "mx.post.example AAAA",
   ]
   expect survey_of(lines, "mx.post.example", saying(old_address, 60)).leads
-    == [Lead { name: "mx.post.example", via: [], addresses: [old_address] }]
+    == [Lead { name: "mx.post.example", via: [], addresses: [old_address], ttl: 60 }]
+}
+
+test "an answer about an alias shows where its outside name leads, if it went that way" {
+  (lines, name) = (["@ A 300 OLD", "mail CNAME 60 mx.post.example."], "mail.shop.example")
+  expect survey_of(lines, name, saying(old_address, 60, via: [
+    "MX.post.example.", "box.example",
+  ])).leads
+    == [Lead { name: "mx.post.example", via: ["box.example"], addresses: [old_address], ttl: 60 }]
+  expect survey_of(lines, name, saying(old_address, 60, via: [domain])).leads.is_empty()
 }

@@ -14,6 +14,7 @@ import ./plan { Plan }
 import ./recovery
 import ./report
 import ./saving
+import ./sightings
 import ./stages { Obstacle }
 import ./worker { Hindrance, Paused }
 import ./zone { Zone }
@@ -204,6 +205,7 @@ fn move_site() -> Exit {
   given = load_plan()
   _lock = lock()
   var state = saving.load() else begin(given)
+  sightings.note_all(state.outside_needs())
   if state.course is :reverted(_) {
     state.lengthen_earlier(given.timing.earlier_ttl)
     state = worker.retry_orders(given, state)
@@ -234,6 +236,7 @@ fn revert() -> Exit {
   given = load_plan()
   _lock = lock()
   var state = load_journal()
+  sightings.note_all(state.outside_needs())
   if state.course is :reverted(_) {
     state = worker.retry_orders(given, state)
   } else {

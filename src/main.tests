@@ -2317,7 +2317,7 @@ fn plan_for(names: [Str], more_plan: Str = orders_plan) -> Text {
 }
 
 fn open_new_folder(plan: Str) {
-  for file in ["journal.json", "copies.jsonl", "books.jsonl"] {
+  for file in ["journal.json", "copies.jsonl", "books.jsonl", "sightings.jsonl"] {
     scenarios.remove_file("progress/{file}")
   }
 
@@ -2631,6 +2631,110 @@ test "an outside mail server that has left the old host is waited out" with scen
     started = world.now()
     if each(false, true) { move_for(2h) }
     expect_cancel_at(started + waited)
+  })
+}
+
+test "an outside name's wait starts when every lookup service has answered" with scenarios {
+  with_outside_mail_at_old_host(story: () => {
+    edit_outside("mx.post.example. A 300 203.0.113.25")
+    set_peer("far", :down)
+    expect run_checked("move").exit_code == 3
+
+    // The service takes 35 seconds over its seven answers.
+    set_peer_behavior("far", Behavior { delay: 5s })
+    started = world.now()
+    move_for(1m)
+    set_peer_behavior("far", Behavior {})
+
+    // A longer time that's only shown later doesn't count.
+    edit_outside("mx.post.example. A 90000 203.0.113.25")
+    expect_cancel_at(started + 35s + 14460s)
+  })
+}
+
+test "an outside name isn't waited for once the zone no longer points at it" with scenarios {
+  with_outside_mail_at_old_host(story: () => {
+    if each(false, true) {
+      edit_outside("mx.post.example. A 300 203.0.113.25")
+      move_for(1m)
+    }
+
+    edit_record("@ MX 60 10 mx.other.example.")
+    expect_cancel_at(world.now() + 2m)
+  })
+}
+
+test "an outside name holds up neither a revert nor a report that keeps the old host"
+    with scenarios {
+  (command, exit_code) = each(("move", 4), ("revert", 0))
+  with_outside_mail_at_old_host(["blog A 60 OLD"], () => {
+    edit_outside("mx.post.example. A 300 203.0.113.25")
+    expect start_command(command).wait_for_exit(1h) == exit_code
+  })
+}
+
+test "the wait for an outside name leaves the hosts alone, but notices if the name goes back"
+    with scenarios {
+  with_outside_mail_at_old_host(story: () => {
+    edit_outside("mx.post.example. A 300 203.0.113.25")
+    process = start_command("move")
+    wait(1m)
+    until = process.stdout().cut_text("Waiting until ").1 else panic("it says that it's waiting")
+    expect run_command("status").stdout.contains("can be remembered until {until.cut(',').0}.")
+
+    set_peer("old", :down, optional: true)
+    wait(2h)
+    set_peer("old", :ok)
+    edit_outside("mx.post.example. A 300 OLD")
+    expect process.wait_for_exit(20m) == 4
+  })
+}
+
+test "an outside name that only a refused move saw at the old host is waited out" with scenarios {
+  edit_outside("mx.post.example. CNAME 60 www")
+  Peers.far_least_ttl = 14400
+  with_shop(quick_shop, story: () => {
+    expect run_checked("move").exit_code == 2
+    edit_outside("mx.post.example. A 300 203.0.113.25")
+    Peers.far_least_ttl = 0
+    expect_cancel_at(world.now() + 14460s)
+  })
+}
+
+test "whatever fails, an outside name that has left the old host is waited out" with scenarios {
+  set_time_limit(240s)
+  edit_outside("mx.post.example. A 1500 OLD")
+  with_shop(brief_shop, brief_plan, () => {
+    expect run_checked("move").exit_code == 4
+    wait(24h)
+    edit_outside("mx.post.example. A 30 203.0.113.25")
+    started = world.now()
+    simulate(() => move_for(1m))
+    expect run_checked("move").exit_code == 0 and world.now() >= started + 1500s
+  })
+}
+
+const old_moved_with_outside_mail: [u8] = embed "../test/old_journals/moved_with_outside_mail.json"
+
+test "an outside name that an earlier release found at the old host is waited out" with scenarios {
+  edit_outside("mx.post.example. A 3000 203.0.113.25")
+  with_shop(["@ A 14400 NEW", "www CNAME 14400 @"], story: () => {
+    Peers.records.push(zone.Record {
+      name: domain,
+      kind: "MX",
+      ttl: 3600,
+      values: ["10 mx.post.example"],
+    })
+
+    Peers.new_host.pages = Peers.old_host.pages
+    write_file("progress/journal.json", old_moved_with_outside_mail)
+    expect run_command("status").stdout.contains("  Your mail server, mx.post.example, is on it.")
+    set_peer("names", :down)
+    expect run_checked("move").exit_code == 3
+
+    set_peer("names", :ok)
+    wait(24h)
+    expect_cancel_at(world.now() + 3060s)
   })
 }
 

@@ -276,6 +276,7 @@ pub fn summary(state: Journal) -> List<Text> {
   claim if says_cancel(result) {
     state.course is :moved(verdict)
       and verdict.at >= state.memory.forgotten_at
+      and not state.waits_for_outside(verdict.at)
       and state.pending is none
   }
 
@@ -302,14 +303,13 @@ fn unfinished(state: Journal) -> List<Text> {
     lines.push("The next change may have been made too, as the name service hasn't confirmed it.")
   }
 
+  until = state.all_forgotten_at()
   lines
     + section(
       "Records that have changed so far:",
       changes(state.stages.original, state.memory.published),
     )
-    + [
-      "Keep the old host. Earlier records can be remembered until {time(state.memory.forgotten_at)}.",
-    ]
+    + ["Keep the old host. Earlier records can be remembered until {time(until)}."]
 }
 
 expect span(1s) == "1 second" and span(119.5s) == "2 minutes"

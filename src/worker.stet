@@ -12,6 +12,7 @@ import ./plan { Plan }
 import ./recovery
 import ./report
 import ./saving
+import ./sightings
 import ./stages { Obstacle, Stage }
 
 // Something has been in the way for as long as the plan allows. A later run can carry on.
@@ -32,6 +33,7 @@ type Worker {
   failures: Int = 0,
   counted_from: Moment? = none,   // the switch that those failures came after
   catches_up_at: Moment? = none,  // when the services that are behind were first expected to agree
+  is_verdict_held: Bool = false,  // Only the journal's `outside_until` is left to wait for.
   last_said: Text = "",
 }
   claim every method {
@@ -250,8 +252,21 @@ fn Worker.check_outside_addresses(self, survey: Survey) {
   }
 }
 
+// Polls the lookup services, and notes at once what they show of outside names. Also returns until
+// when those have to be waited for.
+fn Worker.look_around(self, live: Snapshot, started: MonotonicTime) -> (Survey, Moment?) {
+  asked = lookups.questions(live.zone, @journal.stages.original, @journal.goal)
+  survey = lookups.poll(@plan.lookups, live.zone, asked)
+
+  // A name may have changed since the round `started`, and the name service told the time.
+  since = live.time + (Clock.monotonic() - started) + @plan.timing.margin
+  (survey, sightings.note(survey, live.zone, @journal.goal.old_addresses, since))
+}
+
 // A service that's stuck makes the wait longer in every round, so it's held to the first time.
-fn Worker.note_lookups(edit self, now: Moment, survey: Survey) {
+fn Worker.note_lookups(edit self, now: Moment, survey: Survey, outside_until: Moment?) {
+  if outside_until != @journal.outside_until { @is_verdict_held = false }
+  @journal.note_outside(outside_until)
   @journal.allow_for_lookups(now + @plan.timing.margin, survey)
   @catches_up_at = if survey.outdated_ttl == 0 {
     none
@@ -262,7 +277,12 @@ fn Worker.note_lookups(edit self, now: Moment, survey: Survey) {
 
 // Returns how long to wait before the next round, unless a step is overdue.
 fn Worker.wait(edit self, now: Moment, survey: Survey) -> Duration {
-  due_at = @journal.due_at(@plan.timing.watch)
+  due_at = if @is_verdict_held {
+    @journal.all_forgotten_at()
+  } else {
+    @journal.due_at(@plan.timing.watch)
+  }
+
   is_first_step = @journal.course is :moving and @journal.stage is :original
   if survey.objections.first() is some(reason)
       and (now >= (@catches_up_at else due_at) or is_first_step) {
@@ -270,7 +290,7 @@ fn Worker.wait(edit self, now: Moment, survey: Survey) -> Duration {
   }
 
   is_watching = @journal.page_job(now) is :check_all
-  @say(report.waiting(due_at, is_watching))
+  if now < due_at { @say(report.waiting(due_at, is_watching)) }
   (due_at - now).clamp(0s, if is_watching { @plan.timing.poll } else { longest_sleep })
 }
 
@@ -349,15 +369,23 @@ fn Worker.round(edit self) -> Duration {
       and any pages.sweep returned sweep { identical(sweep, swept) }
   }
 
+  // It waits for the outside names, with what this round showed of them.
+  claim before Journal.conclude(state, _, leads, _) {
+    any sightings.note(survey, _, _, _) returned until {
+      survey.leads == leads and state.outside_until == until
+    }
+  }
+
+  started = Clock.monotonic()
   live = @read_zone()
-  asked = lookups.questions(live.zone, @journal.stages.original, @journal.goal)
-  job = @journal.page_job(live.time)
-  (survey, result) = tasks.all(
-    () => lookups.poll(@plan.lookups, live.zone, asked),
+  is_idle = @is_verdict_held and @journal.waits_for_outside(live.time)
+  job = if is_idle { PageJob.nothing } else { @journal.page_job(live.time) }
+  ((survey, outside_until), result) = tasks.all(
+    () => @look_around(live, started),
     () => work_on_pages(@plan, job, @journal) catch Trouble(trouble) { :failed(trouble) },
   )
 
-  @note_lookups(live.time, survey)
+  @note_lookups(live.time, survey, outside_until)
   if @journal.course is :moving and result is :failed(:new_host(reason)) {
     return @note_failure(reason)
   }
@@ -379,6 +407,7 @@ fn Worker.round(edit self) -> Duration {
     :conclude => {
       :swept(sweep) = result else panic("once the watch is over, the only job is the sweep")
       @journal.conclude(live.time, survey.leads, sweep)
+      @is_verdict_held = @journal.course is :watched
     }
     :finish_revert => {
       // An edit that's been undone is waited out, but one that's still published may never end.

@@ -1,0 +1,91 @@
+// Keeps what the lookup services have shown of outside names, whose changes the zone doesn't show.
+// The journal can't, since it only hears of a round that gets to its end, and isn't refused.
+import io
+import json { Json }
+import ./lookups { Lead, Survey }
+import ./zone { Ttl, Zone }
+
+data Sighting {
+  name: Text,
+  longest_ttl: Ttl = 0,                       // of all the answers about it
+  is_at_old_host: Bool = false,               // as far as the looks so far could tell
+  remembered_until: Moment = Moment.epoch(),  // for an answer that led there
+}
+
+Sighting is Json { is_saved = true }
+
+// Takes in one look's answers about the name. A service that gave none may still have it there.
+fn Sighting.after(
+  self,
+  answers: [Lead],
+  has_gaps: Bool,
+  old_addresses: [Text],
+  since: Moment,
+) -> Sighting {
+  spec is_shown_there = any lead in answers { lead.addresses.any(each => old_addresses.has(each)) }
+  claim result.is_at_old_host == (is_shown_there or (@is_at_old_host and has_gaps))
+  claim result.longest_ttl >= @longest_ttl
+    and every lead in answers { result.longest_ttl >= lead.ttl }
+
+  // The wait starts again at each look, up to the first that finds it gone, and is never cut short.
+  claim if @is_at_old_host or is_shown_there {
+    result.remembered_until
+      >= max(@remembered_until, since + Duration.from_seconds(result.longest_ttl))
+  } else {
+    result.remembered_until == @remembered_until
+  }
+
+  var next = Sighting { ..self, is_at_old_host: @is_at_old_host and has_gaps }
+  for lead in answers {
+    next.longest_ttl = max(next.longest_ttl, lead.ttl)
+    if lead.addresses.any(each => old_addresses.has(each)) { next.is_at_old_host = true }
+  }
+
+  if @is_at_old_host or next.is_at_old_host {
+    next.remembered_until = max(@remembered_until, since + Duration.from_seconds(next.longest_ttl))
+  }
+
+  next
+}
+
+// A name's last line counts. One that doesn't read was cut short by a crash.
+fn load() -> Map<Text, Sighting> {
+  var known = Map<Text, Sighting>()
+  lines = io.read("progress/sightings.jsonl") catch io.Error { reason: :missing, .. } {
+    return known
+  }
+
+  for line in lines.split('\n') {
+    sighting = json.decode_saved<Sighting>(line) catch _ { continue }
+    known[sighting.name] = sighting
+  }
+
+  known
+}
+
+fn append(changed: [Sighting]) {
+  if changed.is_empty() { return }
+  io.append_lines("progress/sightings.jsonl", changed.map(each => "{json.encode(each)}\n").join(""))
+}
+
+// Notes a look that was over by `since`. Returns until when a name that the zone points at may be
+// remembered as leading to the old host.
+pub fn note(survey: Survey, published: Zone, old_addresses: [Text], since: Moment) -> Moment? {
+  var known = load(), changed = List<Sighting>()
+  for name, answers in survey.leads.group_by(lead => copy lead.name) {
+    before = copy known.get(name) else Sighting { name }
+    after = before.after(answers, survey.has_gaps, old_addresses, since)
+    if after != before { changed.push(after) }
+    known[name] = after
+  }
+
+  append(changed)
+  lookups.outside_names(published).filter_map(name => known.get(name)?.remembered_until).max()
+}
+
+// Adds the names that a verdict found at the old host, in case that was before this list was kept.
+pub fn note_all(names: [Text]) {
+  known = load()
+  unknown = names.filter(name => not known.has(name))
+  append(unknown.map(name => Sighting { name, is_at_old_host: true }))
+}
