@@ -2822,3 +2822,35 @@ test "it never says to cancel while an outside name that it saw at the old host 
     }
   })
 }
+
+// The new host takes an order under this entry, and then loses all of the entry's pages. Returns
+// the pages as they were before the loss.
+fn lose_orders(kind: Kind) -> Map<Text, Text> {
+  edit_host(:new_host, (edit host) => host.add_order(kind.entry, "fig"))
+  whole = copy Peers.new_host.pages
+  Peers.new_host.pages.retain((name, _) => not name.starts_with(kind.entry))
+  whole
+}
+
+fn says_left(result: CommandResult, kind: Kind) -> Bool {
+  result.stdout.contains("  {kind.entry}: some may be left at the new host\n")
+}
+
+test "orders that the new host lost during the watch are fetched once they're restored"
+    with scenarios {
+  kind = each(Kind.all)
+  with_orders(story: () => {
+    process = move_until_switched()
+    whole = lose_orders(kind)
+    result = finish(process)
+    expect result.exit_code == 1 and says_left(result, kind) and has_records(brief_shop)
+    for (command, exit_code) in [("revert", 4), ("move", 1)] {
+      again = run_checked(command)
+      expect again.exit_code == exit_code and says_left(again, kind)
+    }
+
+    Peers.new_host.pages = whole
+    expect run_checked("revert").exit_code == 0
+    expect Peers.old_host.pages == whole
+  })
+}
