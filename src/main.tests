@@ -2854,3 +2854,54 @@ test "orders that the new host lost during the watch are fetched once they're re
     expect Peers.old_host.pages == whole
   })
 }
+
+// What happens while the new host has lost some orders, in a move whose watch never passes.
+type LossEvent =
+  | order_at_old_host(Kind)
+  | move(RunTime)
+  | revert(RunTime)
+  | revert_with_host_down(Side)
+  | revert_with_pages_only_listed
+  | revert_without_orders
+
+type LossEvents = List<LossEvent> where it.size <= 5
+
+fn Shop.act_after_loss(edit self, event: LossEvent, number: Int, names: List<Text>) {
+  match event {
+    :order_at_old_host(kind) => @act(:order(:old_host, kind), number)
+    :move(length) => @act(:move(length), number)
+    :revert(length) => @act(:revert(length), number)
+    :revert_with_host_down(side) => @act(:revert_with_host_down(side), number)
+    :revert_with_pages_only_listed => {
+      Peers.new_host.stale_list = names
+      @run("revert", 3h)
+      Peers.new_host.stale_list = none
+    }
+    :revert_without_orders => {
+      write_file("plan.json", plan_text(brief_plan))
+      @run("revert", 3h)
+      write_file("plan.json", plan_text(brief_plan + orders_plan))
+    }
+  }
+}
+
+test "whatever the new host loses during the watch, no report gives its orders up" (
+  lost: Kind,
+  events: LossEvents,
+) with scenarios {
+  set_time_limit(240s)
+  opening: List<OrderEvent> = [:switch, :order(:new_host, :book), :order(:new_host, :folder)]
+  ending: List<OrderEvent> = [:revert(:to_the_end), :merge_by_hand, :revert(:to_the_end)]
+  with_orders(story: () => {
+    var model = Shop {}
+    for at, event in opening { model.act(event, at) }
+    whole = lose_orders(lost)
+    for at, event in events + [:revert(:to_the_end)] {
+      model.act_after_loss(event, opening.size + at, whole.keys())
+    }
+
+    Peers.new_host.pages = whole
+    for event in ending { model.act(event, 0) }
+    expect model.report.ends_with("{all_at("old")}Keep the old host.\n")
+  })
+}

@@ -18,7 +18,8 @@ pub data Race {
 
 pub data Host {
   pages: Map<Text, Text> = Map(),
-  garbles: Bool = false,  // It serves each page with something missing.
+  garbles: Bool = false,           // It serves each page with something missing.
+  stale_list: List<Text>? = none,  // It lists these, in place of the pages that it has.
 
   // The name and contents of each page that the program has ever put here.
   stored: Set<(Text, Text)> = Set(),
@@ -53,7 +54,9 @@ pub fn Host.remove_order(edit self, order: Str) {
 }
 
 fn Host.respond(edit self, request: PeerRequest) -> FakeResponse {
-  if request.route == ["GET", "pages"] { return FakeResponse { body: json.encode(@pages.keys()) } }
+  if request.route == ["GET", "pages"] {
+    return FakeResponse { body: json.encode(@stale_list else @pages.keys()) }
+  }
 
   name = request.route[2..].join("/")
   if request.route[0] == "GET" {
