@@ -24,9 +24,10 @@
    there when the attempt began.
 8. If a page that I took down is live again because of the move, the report names it.
 9. When a report says that my orders are all at one host, every order that either host took, and I
-   haven't removed, is there once, however often the command was stopped. The one exception is an
+   haven't removed, is there once, however often the command was stopped. One exception is an
    order that a copy overwrote before it was listed, or that the new host had before the first attempt.
-   That's in progress/replaced/.
+   That's in progress/replaced/. The other is an order that a host loses where that can't be noticed,
+   as README.md's limits describe.
 10. The old host only ever gains orders. Nothing else there changes.
 11. Orders never delay or prevent putting my records back.
 12. A new folder never rolls back a shop that has already moved.
@@ -111,6 +112,8 @@
   with visitors. The end of the move, or a revert, then deals with it.
 - Orders come back after the last record has been put back. A page that can't be read or stored
   doesn't stop the others, and isn't listed to merge by hand.
+- A revert has only seen a page at the new host once it has read it there, in a look that got to its
+  end. Being listed isn't enough. One that an earlier release began counts as from before the watch passed.
 - An order that was brought back counts as copied. So if the owner removes it from the old host, a
   later move names it as taken down. If the command was killed just as it arrived, it can come back again.
 - After a revert, an entry that's all at the old host, or at neither, isn't looked at again, unless

@@ -63,6 +63,7 @@ pub type Journal {
   // The SHA-256 and the size of each page as it was last copied whole. An old journal has no sizes.
   pub readonly copied: Map<Text, Text> = Map(),
   pub readonly copied_sizes: Map<Text, Size> = Map(),
+  pub readonly is_revert_after_watch: Bool = false,  // An old journal doesn't say.
   pub readonly returned: Returned = Returned {},
   // If visitors may have reached the new host in an earlier attempt, the entries whose orders have
   // come back since.
@@ -568,6 +569,7 @@ pub fn Journal.may_be_switched(self) -> Bool {
 // A revert that has already begun keeps its reason.
 pub fn Journal.begin_revert(edit self, take reason: Reason) {
   if @course is :moving | :watched | :moved(_) {
+    @is_revert_after_watch = @course is not :moving
     @stage = @furthest()
     @partly_reached = :original
     @course = :reverting(reason)
@@ -597,6 +599,12 @@ pub fn Journal.orders_before_look(self, listed: Orders, unwanted: LeftBehind) ->
   } else {
     Returned {}
   }
+}
+
+// Whether a revert has to find this page at the new host. Once it has, or the watch has passed, a
+// page that's gone counts as removed by the owner.
+pub fn Journal.expects_at_new_host(self, page: Str) -> Bool {
+  @copied.has(page) and not @is_revert_after_watch and not @returned.has_seen(page)
 }
 
 pub fn Journal.note_returned(edit self, take returned: Returned) { @returned = returned }

@@ -1866,6 +1866,7 @@ type OrderEvent =
   | revert(RunTime)
   | revert_with_host_down(Side)
   | merge_by_hand
+  | put_back
   | toggle_left_behind(Kind)
 
 type OrderEvents = List<OrderEvent> where it.size <= 12
@@ -1881,7 +1882,12 @@ fn edit_host(side: Side, change: fn(edit world.Host)) {
 }
 
 // Every order that either host took and the owner hasn't removed, and the last report.
-data Shop { owed: List<(Kind, Text)> = [(:book, "1,plum"), (:folder, "plum")], report: Text = "" }
+data Shop {
+  owed: List<(Kind, Text)> = [(:book, "1,plum"), (:folder, "plum")],
+  report: Text = "",
+  complaints: Text = "",  // what came with it on standard error
+  removed_at_new_host: List<Text> = [],
+}
 
 fn Shop.run(edit self, command: Str, time: Duration) {
   earlier = run_command("status").stdout
@@ -1892,6 +1898,7 @@ fn Shop.run(edit self, command: Str, time: Duration) {
   }
 
   @report = process.stdout()
+  @complaints = process.stderr()
   for (kind, order) in @owed {
     for side in Side.all {
       if @report.contains("  {kind.entry}: all at the {side.name.replace("_", " ")}\n") {
@@ -1903,6 +1910,19 @@ fn Shop.run(edit self, command: Str, time: Duration) {
     nowhere = "  {kind.entry}: at neither host"
     expect earlier.contains(nowhere) or not @report.contains(nowhere)
   }
+}
+
+// A copied page that she removed from the new host during the watch looks lost. If a revert has
+// missed one, she gives the new host the old one's, and reverts again.
+fn Shop.put_back(edit self) {
+  missed = @removed_at_new_host.filter(name => {
+    @complaints.contains("new host, {name}: it's missing")
+      and Peers.old_host.pages.has(name)
+      and not Peers.new_host.pages.has(name)
+  })
+
+  for name in missed { Peers.new_host.pages[name] = Peers.old_host.pages[name] }
+  if not missed.is_empty() { @run("revert", 3h) }
 }
 
 // Does as the last report asks.
@@ -1933,6 +1953,7 @@ fn Shop.merge_by_hand(edit self) {
     }
 
     edit_host(from, (edit host) => { _ = host.pages.swap_remove(name) })
+    if from is :new_host { @removed_at_new_host.push(name) }
   }
 }
 
@@ -1945,7 +1966,9 @@ fn Shop.act(edit self, event: OrderEvent, number: Int) {
     :ship(side, kind, is_latest) => {
       waiting = host_at(side).orders_in(kind.entry)
       order = (if is_latest { waiting.last() } else { waiting.first() }) else return
+      before = Peers.new_host.pages.keys()
       edit_host(side, (edit host) => host.remove_order(order))
+      @removed_at_new_host.extend(before.filter(name => not Peers.new_host.pages.has(name)))
       @owed.retain(each => each.1 != order)
     }
     :move(length) => @run("move", length.time)
@@ -1962,6 +1985,7 @@ fn Shop.act(edit self, event: OrderEvent, number: Int) {
       set_peer(peer, :ok, optional: true)
     }
     :merge_by_hand => @merge_by_hand()
+    :put_back => @put_back()
     :toggle_left_behind(kind) => toggle_left_behind(kind.entry, orders_plan)
   }
 }
@@ -1973,7 +1997,7 @@ test "when a report says that the orders are all at one host, each is there once
 ) with scenarios {
   set_time_limit(240s)
   switch: List<OrderEvent> = [:switch, :order(:new_host, :book), :order(:old_host, :folder)]
-  ending: List<OrderEvent> = [:revert(:to_the_end), :merge_by_hand, :revert(:to_the_end)]
+  ending: List<OrderEvent> = [:revert(:to_the_end), :merge_by_hand, :revert(:to_the_end), :put_back]
   with_orders(if stays_needed { brief_shop_with_mail } else { brief_shop }, story: () => {
     var model = Shop {}
     for at, event in switch + first + ending + switch + second + ending { model.act(event, at) }
@@ -2852,6 +2876,48 @@ test "orders that the new host lost during the watch are fetched once they're re
     Peers.new_host.pages = whole
     expect run_checked("revert").exit_code == 0
     expect Peers.old_host.pages == whole
+  })
+}
+
+test "a page that a revert has read at the new host may then be removed" with scenarios {
+  (name, contents) = each(("orders.csv", "2,fig\n"), ("orders/1", "fig"))
+  with_orders(story: () => {
+    process = move_until_switched()
+    Peers.new_host.pages[name] = contents
+    if each(false, true) {
+      set_peer_behavior("old", Behavior { response: :status(500), path: "/pages/{name}" })
+    }
+
+    expect finish(process).stdout.contains("some may be left")
+    set_peer("old", :ok)
+    set_peer("new", :down)
+    expect run_checked("revert").exit_code == 4
+
+    set_peer("new", :ok)
+    _ = Peers.new_host.pages.swap_remove(name)
+    result = run_checked("revert")
+    expect result.exit_code == 0 and result.stdout.contains(all_at("old"))
+  })
+}
+
+test "orders that go from the new host after the watch count as removed" with scenarios {
+  with_orders(each(brief_shop, brief_shop_with_mail), story: () => {
+    _ = run_checked("move")
+    _ = lose_orders(each(Kind.all))
+    result = run_checked("revert")
+    expect result.exit_code == 0 and result.stdout.contains(all_at("old"))
+  })
+}
+
+test "a book that's lost for good is settled by giving the new host the old one's" with scenarios {
+  with_orders(story: () => {
+    stop(move_with_orders("", "2,pear\n"))
+    _ = lose_orders(:book)
+    expect run_checked("revert").stderr
+      == "moving-day: can't bring orders back: at the new host, orders.csv: it's missing\n"
+
+    Peers.new_host.pages["orders.csv"] = old_book()
+    expect run_checked("revert").exit_code == 0 and old_book() == "1,plum\n2,pear\n"
   })
 }
 

@@ -10,7 +10,11 @@ import ./pages { Trouble, at_new_host, at_old_host }
 import ./plan { Plan }
 import ./report
 
-type Fate = settled | by_hand | out_of_reach
+type Fate =
+  | settled
+  | by_hand
+  | unread       // The new host didn't serve it.
+  | undelivered  // It did, but the old host was in the way.
 
 // What's brought back is only noted once the old host has served it, or a crash could lose it.
 fn return_order(given: Plan, name: Str, known: Set<Version>) -> Fate {
@@ -88,7 +92,7 @@ fn return_page(given: Plan, state: Journal, name: Str, known: Set<Version>) -> F
 
     report.print_left_behind(trouble.reason())
     if Clock.monotonic() - started >= web.default_timeout { _ = list_both(given) }
-    :out_of_reach
+    if trouble is :new_host(_) { :unread } else { :undelivered }
   }
 }
 
@@ -112,18 +116,22 @@ pub fn bring_back(given: Plan, state: Journal) -> Returned {
   {
     check_is_same_host(given, state)
     (at_old, at_new) = list_both(given)
-    names = at_new.filter(name => wanted.any(entry => given.orders.holds(entry, name))).sorted()
+
+    // A page that the new host has lost is looked for too, as it may have had orders.
+    candidates = Set.of(at_new + at_old.filter(name => state.expects_at_new_host(name))).keys()
+    names = candidates.filter(name => wanted.any(entry => given.orders.holds(entry, name))).sorted()
     fates = tasks.map(names, max_tasks: pages.pages_at_once, name => {
       return_page(given, state, name, known)
     })
 
-    var left = List<Text>(), by_hand = List<Text>()
+    var left = List<Text>(), by_hand = List<Text>(), seen = Set<Text>()
     for at, fate in fates {
       if fate is not :settled { left.push(names[at]) }
       if fate is :by_hand { by_hand.push(names[at]) }
+      if fate is not :unread and state.expects_at_new_host(names[at]) { seen.add(names[at]) }
     }
 
-    before.updated(given.orders.findings(at_old + at_new, left), by_hand)
+    before.updated(given.orders.findings(at_old + at_new, left), by_hand, seen)
   } catch Trouble(trouble) {
     report.print_left_behind(trouble.reason())
     before
