@@ -6,7 +6,7 @@ import server/scenarios {
 }
 import tasks
 import ./samples { Entry, Name, domain, generated_zone, record_of, shop }
-import ./world { Race, World, plan_text }
+import ./world { LateEdit, Race, World, plan_text }
 
 with Peers = World {}
 
@@ -2969,5 +2969,18 @@ test "whatever the new host loses during the watch, no report gives its orders u
     Peers.new_host.pages = whole
     for event in ending { model.act(event, 0) }
     expect model.report.ends_with("{all_at("old")}Keep the old host.\n")
+  })
+}
+
+test "mail that's pointed at the old host during the last look keeps it needed" with scenarios {
+  with_shop(quick_shop, story: () => {
+    process = move_until_switched()
+    records: List<zone.Record> = [record_of("mail A 60 OLD"), record_of("@ MX 60 10 mail")]
+    Peers.late_edit = LateEdit { records, request: "old GET pages index.html" }
+
+    result = finish(process)
+    expect result.exit_code == 4 and not Peers.remembers_the_past()
+    expect edits_in(result.stdout) == ["mail.shop.example A", "shop.example MX"]
+    expect result.stdout.contains("  Your mail server, mail.shop.example, is on it.")
   })
 }

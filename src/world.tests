@@ -102,6 +102,13 @@ pub fn has_every_line(book: Str, other: Str) -> Bool {
   wanted.all(line => lines.count(each => each == line) >= wanted.count(each => each == line))
 }
 
+// An edit that the owner makes while one of the program's requests is being answered.
+pub data LateEdit {
+  records: List<Record>,  // Each replaces any that has its name and type.
+  request: Text = "",     // how that request begins, as in "old GET pages"
+  skipped: Int = 0,       // how many such requests come first
+}
+
 pub shared type World {
   pub records: List<Record> = [],
   pub version: Int = 1,
@@ -132,6 +139,7 @@ pub shared type World {
 
   // The change to this version is made, but gets this status. With 0, it gets no reply.
   pub lost_reply: (Int, Int)? = none,
+  pub late_edit: LateEdit? = none,
 }
 
 // The world's time can't jump, whatever happens to the program's clock.
@@ -292,9 +300,21 @@ fn World.store_at_old_host(edit self, request: PeerRequest) -> FakeResponse {
   response
 }
 
+fn World.make_late_edit(edit self, request: PeerRequest) {
+  late = copy @late_edit else return
+  if not "{request.peer} {request.route.join(" ")}".starts_with(late.request) { return }
+
+  @late_edit = if late.skipped > 0 { LateEdit { ..late, skipped: late.skipped - 1 } } else { none }
+  if late.skipped == 0 {
+    kept = @records.filter(record => not late.records.any(each => each.key() == record.key()))
+    @publish(kept + late.records)
+  }
+}
+
 pub World is Peers {
   fn respond(edit self, request: PeerRequest) -> FakeResponse {
     @tokens_seen.add((request.peer, request.header("authorization")))
+    @make_late_edit(request)
     match (request.peer[..], request.route) {
       ("names", ["GET", "zones", "shop.example"]) => @read_zone()
       ("names", ["PUT", "zones", "shop.example"]) => @change_zone(request)
