@@ -2984,3 +2984,34 @@ test "mail that's pointed at the old host during the last look keeps it needed" 
     expect result.stdout.contains("  Your mail server, mail.shop.example, is on it.")
   })
 }
+
+table LateRecord | line: Str                        | exit_code: Int {
+  note           | "@ TXT 60 hello"                 | 0
+  other_mail     | "@ MX 60 10 mx.other.example."   | 0
+  outside_mail   | "@ MX 60 10 mx.oldhost.example." | 4
+  other_name     | "ftp A 60 OLD"                   | 4
+  site           | "@ A 900 OLD"                    | 4
+}
+
+test "an edit during any request of a move's last run is named, waited out and in the report"
+    with scenarios {
+  (late, skipped) = (each(LateRecord.all), each(0..30))
+  record = record_of(late.line)
+  edit_outside("mx.oldhost.example. A 60 OLD")
+  with_shop(brief_shop, brief_plan, () => {
+    process = move_until_switched()
+    Peers.old_host.pages["late.html"] = "old"
+    Peers.new_host.pages["late.html"] = "new"
+    expect finish(process).exit_code == 4
+    take_down("late.html")
+
+    Peers.late_edit = LateEdit { records: [record], skipped }
+    result = run_checked("move")
+    if Peers.late_edit is not none { return }
+
+    expect skipped < 29  // So every request has been tried.
+    named = "{record.name} {record.kind}"
+    expect result.exit_code == late.exit_code and not Peers.remembers_the_past()
+    expect edits_in(result.stdout) == [named] and result.stdout.contains("\n  {named}: ")
+  })
+}
