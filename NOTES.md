@@ -61,6 +61,8 @@
   current answer with too long a time is waited out after the next change of records.
 - Every edit by someone else is waited out, even one that has nothing to do with the site. So a record
   that never stops changing holds the move, which neither ends nor pauses.
+- The zone is read once more after the last look for late pages. If it has been edited, that look is
+  made again after the wait.
 - `move` and `revert` print a line of progress for each edit when they first see it, even an edit of
   only a time. While a change is in doubt, an edit that makes part of it, or undoes all of it, can't
   be told from the move's own doing, and gets no line.

@@ -358,13 +358,18 @@ fn Worker.round(edit self) -> Duration {
       or (last Worker.read_zone returned live and live.time >= state.memory.forgotten_at)
   }
 
-  // The verdict is about the zone that was just read, and all that this round found.
+  // The verdict is about all that this round found, and a zone that was the same before the sweep
+  // and after it.
+  claim before work_on_pages(_, _, _) { Worker.read_zone.calls.size == 1 }
   claim before Journal.conclude(state, now, leads, swept) {
-    last Worker.read_zone returned live
-      and now == live.time
-      and identical(state.memory.published, live.zone)
+    Worker.read_zone.calls.size == 2
+      and Worker.read_zone never failed
+      and (every Worker.read_zone returned live { state.memory.published == live.zone })
+      and (last Journal.next_step(_, due, _, _) returned _ and now == due)
       and (any lookups.poll(_, published, _) returned survey {
-        identical(published, live.zone) and survey.objections.is_empty() and survey.leads == leads
+        published == state.memory.published
+          and survey.objections.is_empty()
+          and survey.leads == leads
       })
       and any pages.sweep returned sweep { identical(sweep, swept) }
   }
@@ -406,6 +411,11 @@ fn Worker.round(edit self) -> Duration {
     :end_watch => @journal.end_watch()
     :conclude => {
       :swept(sweep) = result else panic("once the watch is over, the only job is the sweep")
+
+      // The sweep may have taken long, and a record that was edited meanwhile needs another round.
+      latest = @read_zone()
+      if latest.zone != live.zone { return 0s }
+
       @journal.conclude(live.time, survey.leads, sweep)
       @is_verdict_held = @journal.course is :watched
     }
