@@ -7,6 +7,10 @@
   their times were shortened recently, the plan has to say so with `earlier_ttl_seconds`. A lookup
   service that shows a longer time is believed too. A record that someone adds and removes again
   between two looks at the zone is never seen.
+- **Should `status` repeat an earlier release's report that says both "some may be left" and to cancel?**
+  It does, as it only shows what's saved, until a `move` takes that verdict back.
+- **How does a new folder know that the shop has moved?** Only from an address record, and a page at both
+  hosts that isn't left behind, as its attempt begins. Rule 12 can't be kept where those don't show it.
 - **Which services?** The spec names no provider, so the name service, the hosts and the lookup
   services speak the small HTTP protocols in README.md, and demo/ has stand-ins for them.
 
@@ -115,7 +119,8 @@
 - Orders come back after the last record has been put back. A page that can't be read or stored
   doesn't stop the others, and isn't listed to merge by hand.
 - A revert has only seen a page at the new host once it has read it there, in a look that got to its
-  end. Being listed isn't enough. One that an earlier release began counts as from before the watch passed.
+  end. Being listed isn't enough. One that an earlier release began counts as one whose watch never
+  passed.
 - An order that was brought back counts as copied. So if the owner removes it from the old host, a
   later move names it as taken down. If the command was killed just as it arrived, it can come back again.
 - After a revert, an entry that's all at the old host, or at neither, isn't looked at again, unless

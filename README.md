@@ -55,11 +55,20 @@ have left orders at the new one.
 
 Keep the folder progress/, which has the original records, and knows what's been copied and what's
 still remembered. To change the names or addresses of a move that has begun, revert it and start again
-in the same folder.
+in the same folder. If you find that a finished move forgot a name, point that name at the new host
+yourself, and run `move` again. Use a new folder only for another host.
+
+A folder's first attempt at a host is refused if an address record in your zone already has one of that
+host's addresses, and both hosts list a page of the same name that isn't left behind. Your shop may be
+live there, and the copy would roll it back.
 
 If someone else edits any record during the move, that's waited out too, and a line of progress names
 the record. Don't edit the new host's pages until the move is over, since a page that differs counts as
 a failure, unless it's left behind, or is a book of orders that has only grown.
+
+If your zone points at an outside name, such as a mail server's, that a lookup service has shown at the
+old host, `move` waits before it says to cancel. That's from the first look at which none shows it
+there, for the longest time that any has shown for the name by then, plus the margin.
 
 A mail server that's known by a moving name gets a new one. If that mail has an MTA-STS policy, which
 is a TXT or CNAME record at `_mta-sts.` plus its name, `plan` refuses, and so does `move` when it begins
@@ -132,10 +141,15 @@ A revert doesn't wait for a host that's down or refuses, and gives the reason on
 again, `revert` or `move` first tries for whatever is left or newly listed, and no new attempt begins
 until nothing is left. If the new host is gone for good, take `orders` out of the plan to go on.
 
+If the watch never passed, a copied book or order that only the old host still has also reads "some may
+be left at the new host", and standard error names it. Have it restored there. If it's gone for good, or
+you removed it, put the old host's in its place. Once a revert has read a page there, you may remove it.
+
 ## Leaving pages behind
 List logs, caches and backups that you don't want moved, as in `"leave_behind": ["error_log", "cache/"]`.
 An entry is a page's whole name, or a name with `/` after it for every page below it. You can change
-that list between runs, until a report says that the old host can be canceled.
+that list between runs, until a report says that the old host can be canceled. After that, `move` only
+looks again if a page that was left behind could now be an order.
 
 A page that's left behind isn't copied, checked or brought across, and doesn't count in "with N pages".
 It can't pause the move or keep the old host needed. But if every page is left behind, the move pauses.
@@ -148,8 +162,62 @@ A finished move's report counts the old host's pages for each entry, so that you
       cache/: 2 pages
       error_log: 1 page
 
-**Orders that the list covers are left behind too.** The report then says "some may be left at the old
-host", even if it also says that you can cancel. A revert still brings back the new host's.
+Where `orders` covers a page too, the longest entry decides, and `orders` wins a tie. So the book
+`data/o.csv` moves even if `data/` is left behind. And if `orders/error_log` is left behind, it isn't
+one of the orders in `orders/`, even in a revert.
+
+## Limits that could cost you
+Each is followed by what to do about it.
+
+**Orders and pages**
+- An order that vanishes unseen can't be noticed: one in a page that was never copied, one that a host
+  rolls back, or any that goes from the old host. Nor can one that goes from the new host after the
+  watch, or after a revert has read its page. Check the books against your payments, and keep backups.
+- Two customers' identical lines, one at each host, become one order. Put the time in each.
+- An order that reaches a host after the report isn't fetched, and a later move may overwrite it. Look
+  there before you cancel or try again, and in progress/replaced/.
+- A revert that's refused or stalls after visitors are back fetches no orders, and doesn't mention them.
+  Undo your edits to mail's records and to aliases, stop any record that keeps changing, and revert
+  again. A mistyped `earlier_ttl_seconds` can't be taken back, so then fetch the orders by hand.
+- Shipped lines, or a page that you removed from the new host, come back if the old host's page then
+  changes. Lines can also come back in a second attempt's revert. Remove nothing until the last report.
+- A page that's sent with no length over plain http, and cut short, counts as whole. Use https urls.
+- After the watch, any page by the right name will do, and one that changes twice around an unfinished
+  last look can stay outdated. Look over the new site before you cancel. A page that was taken down and
+  put up again may falsely have "changed at both hosts", so copy that one yourself.
+- A revert after a finished move brings back only orders. Copy your other changes back yourself.
+- The refusal for a live shop is only made as an attempt begins. It doesn't see pages that are then left
+  behind, or a name that reaches the new host by an outside alias. Never use two folders for one host.
+- `status` only shows what was saved, even if the plan has changed or an earlier release left orders
+  behind. Run `move` before you cancel.
+- Databases and programs behind the pages aren't moved. Move them yourself.
+
+**Mail**
+- A lookup service may show less than a record's full time, so the wait for an outside name can be too
+  short. The times that an earlier release saw are lost, and a change just before the move or during the
+  last look isn't seen. Ask whoever runs that name for its time, and keep the old host for that long
+  after its last change. Do the same for a delegated zone, and for a computer that overstays a time.
+- An edit that's made and undone between two looks isn't waited out. Wait for its time yourself. For one
+  from just before the move, set `earlier_ttl_seconds`.
+- A revert diverts mail if, since the switch, you've pointed it at an outside alias of the site. Give
+  your mail server a name with an address of its own.
+- An SRV record or an alias that you add or edit during the move may follow the site. An unlisted alias
+  that you delete or replace during the first wait may get the old host's addresses. Make such edits
+  before the move or after it.
+- Certificates, SPF records, what an MTA-STS policy says, names behind a DNAME and the servers that an
+  outside MX record names aren't checked. See to those before you move.
+
+**Visitors**
+- A name that's only for testing or mail can cause the refusal for a live shop. If you're sure that the
+  shop isn't live there, remove the new host's pages that the old one has too, or the test name.
+- The watch counts while the command is stopped. Keep it running.
+- If you edit a site's address after the switch, a revert keeps that edit, even as it says that the names
+  lead to the old host. Read its list of edits, and put that record back yourself.
+- A record that's added beside a name that used to be an alias, such as a TXT at `www`, refuses the whole
+  revert. So does pointing mail at the moved site. Undo that edit, and revert again.
+- A revert only checks that the old host lists a page, even one that's left behind. Keep that site whole.
+- A list of pages over 16 MiB, which is about 210,000 long names, pauses a move and blocks a revert, even
+  if they're left behind. Empty large caches first.
 
 ## The services
 These are stand-in protocols, so a real provider needs an adapter. demo/stand_ins.py implements them all.
@@ -191,13 +259,18 @@ the lookup services and the pages.
 - Proved: a record counts as someone else's edit if it's neither as it was last seen nor as a change
   that may have arrived would have it, and never if it's as that change would have it. That each edit
   gets one line of progress, and nothing else does, is only tested.
-- Only tested: noticing that a lookup service has the right values with too long a time, and pausing
+- Proved: a look that shows an outside name at the old host, or is the first not to, makes that name's
+  wait outlast the longest time shown so far. A verdict only says to cancel once the wait that its round
+  worked out for the outside names is over.
+- Only tested: keeping those names' waits between looks, picking the ones that the zone points at, and
+  timing the look; noticing that a lookup service has the right values with too long a time; and pausing
   for one that never catches up.
 
 **Switching, and the verdict**
 - Proved: either one needs a round that began after the wait was over, and in which the poll of the
   lookup services raised no objection. Before a switch, that round's copy and its check of the new
-  host's addresses have both succeeded. Before a verdict, its sweep has.
+  host's addresses have both succeeded. Before a verdict, its sweep has, and the zone was then read
+  again and found to be the same.
 - Proved: a lookup service objects unless it answers every question, with the published values
   wherever the zone itself has the answer. The questions include each moving name's addresses,
   unless its aliases go round in a circle.
@@ -212,18 +285,21 @@ the lookup services and the pages.
   each one that the last sweep found to be taken down has a line in the report. Keeping that list, and
   finding those pages from it, are only tested.
 - Only tested: comparing addresses; finding outside servers and clashing pages; keeping other names
-  where they are; refusing a plan; counting the new site's failures; and the lines that show progress.
+  where they are; refusing a plan, or a shop that may be live; counting the new site's failures; and the
+  lines that show progress.
 
 **Leaving pages behind**
-- Proved: a page is covered exactly if an entry is its name, or ends with `/` and begins its name. The
-  copy, the watch and the sweep go by the list that the run was given.
+- Proved: a page is covered exactly if an entry is its name, or ends with `/` and begins its name, and is
+  longer than each entry for it in `orders`. So a book never is. The copy, the watch and the sweep go by
+  the lists that the run was given.
 - Proved: the copy and the watch never read a covered page, and the copy and the sweep never send one.
   The sweep never finds one to be clashing or missing, which is how a page keeps the old host needed.
 - Every other page is still copied and checked. The proved part is that none is skipped: a copy or a
   sweep only succeeds if it has gone through each one that the old host listed, and there's at least one.
   The watch only passes if it has gone through each one that was copied.
-- Only tested: reading the plan's list and the old host's; that a covered page can't pause the move;
-  what happens when the list changes; and the report's section and counts.
+- Only tested: reading the plan's lists and the old host's; that a covered page can't pause the move,
+  and isn't brought back by a revert; what happens when the lists change; and the report's section
+  and counts.
 
 **Mail** is checked before every change of records, and a change that fails the check isn't made.
 - Proved: every change gets that check, against the zone that it replaces. The only exception is
@@ -262,12 +338,14 @@ the lookup services and the pages.
   then serves it.
 - Proved: the end of a move only chooses to replace the new host's book if that's empty or just as it
   was sent. The verdict says "some may be left" of an entry exactly if one of its pages was found to
-  be clashing, missing or left behind. Telling which pages belong to an entry is only tested.
+  be clashing or missing, which keeps the old host needed. Telling which pages belong to an entry is
+  only tested, and so is taking back a saved verdict that left orders behind.
 - Proved: orders are only looked for once the last record is back, and no new attempt begins while the
   saved state has an entry with some left.
 - Only tested: that every order is there once when a report says so; that nothing but orders goes to
   the old host; telling when visitors may have reached the new host, or still can; the watch's
-  allowance for books; remembering what's been merged or brought back; and the report's lines.
+  allowance for books; noticing a page that the new host has lost; remembering what's been merged, seen
+  or brought back; and the report's lines.
 
 **Stopping:** it's proved that a change is saved before it's sent, and that the lock is taken before
 the journal is saved. That a later run then finishes the job is only tested.
@@ -276,8 +354,9 @@ the journal is saved. That a later run then finishes the job is only tested.
 still be remembered and where each name's mail could go, with generated zones, kills, power cuts,
 lost replies, late changes and two runs at once. The journal also runs through generated stories in
 which the owner edits records, and whole moves through ones in which she edits and takes down pages,
-or both hosts take orders and she ships them, while she changes what's left behind. test/run.sh runs the
-built program, with a site of 2,003 pages, and with 4,000 orders in a folder and 600,000 in a book.
+or both hosts take orders and she ships them, while she changes what's left behind. In others, outside
+names change, the new host loses orders, or she starts a new folder. test/run.sh runs the built
+program, with a site of 2,003 pages, and with 4,000 orders in a folder and 600,000 in a book.
 
 **Not covered:** a computer that keeps a record past its time, unless it's one of the lookup
 services; records that were replaced before the move, which are waited for but can't be checked for

@@ -1,4 +1,5 @@
 # Reviews
+Bugs 1, 5, 7 and 9 have since been fixed, and so have the first review's first two points for the owner.
 
 ## 2027-01-08, at 22637d0
 I read the code, and ran the built program through about thirty stories, against the demo's stand-ins
