@@ -208,6 +208,12 @@ pub spec fn says_cancel(lines: [Text]) -> Bool {
 
 spec fn says_restored(lines: [Text]) -> Bool { lines.has("Every record is exactly as it was.") }
 
+fn headline(goal: Goal, page_count: Size) -> Text {
+  claim not is_go_ahead(result) and not says_restored([result])
+
+  "Moved {goal.names.join(", ")}, with {page_count.with_noun("page", "pages")}."
+}
+
 fn moved(state: Journal, verdict: journal.Verdict) -> List<Text> {
   claim says_cancel(result) == verdict.needs.is_empty()
   claim not says_restored(result)
@@ -226,8 +232,7 @@ fn moved(state: Journal, verdict: journal.Verdict) -> List<Text> {
 
   // A page may have been copied before it was left behind.
   unwanted = LeftBehind(verdict.left_behind.map(tally => copy tally.entry), verdict.listed())
-  page_count = unwanted.remaining(state.copied.keys()).size
-  ["Moved {goal.names.join(", ")}, with {page_count.with_noun("page", "pages")}."]
+  [headline(goal, unwanted.remaining(state.copied.keys()).size)]
     + section("Records that changed:", changes(state.stages.original, published))
     + section("Mail goes to:", mail_lines(published, goal))
     + section("Orders:", order_lines(verdict.orders, from: "old", to: "new"))
