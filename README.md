@@ -190,7 +190,7 @@ Each is followed by what to do about it.
   behind, or a name that reaches the new host by an outside alias. Never use two folders for one host.
 - `status` only shows what was saved, even if the plan has changed or an earlier release left orders
   behind. Run `move` before you cancel.
-- Databases and programs behind the pages aren't moved. Move them yourself.
+- Mailboxes, and the databases and programs behind the pages, aren't moved. Move them yourself.
 
 **Mail**
 - A lookup service may show less than a record's full time, so the wait for an outside name can be too
