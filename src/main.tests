@@ -155,6 +155,40 @@ fn finish(process: HostProcess) -> CommandResult {
 
 fn run_checked(command: Str) -> CommandResult { finish(start_command(command)) }
 
+// Kills a command that's still running.
+fn stop(process: HostProcess) {
+  process.signal(:kill)
+  _ = finish(process)
+}
+
+// Starts a move, and stops it after this long, unless it has ended.
+fn move_for(time: Duration) {
+  process = start_command("move")
+  wait(time)
+  if process.exit_code() is none { stop(process) } else { _ = finish(process) }
+}
+
+// Starts a move, and lets it run until the site's names lead to the new host.
+fn move_until_switched() -> HostProcess {
+  process = start_command("move")
+  while not Peers.is_switched() {
+    expect process.exit_code() is none
+    wait(20s)
+  }
+
+  process
+}
+
+// Starts a move, and stops it once it has sent the switch. The name service holds that change until
+// it's released.
+fn stop_with_switch_in_doubt() {
+  process = start_command("move")
+  wait(10m)
+  Peers.version_to_hold = 3
+  while Peers.held_change is none { wait(20s) }
+  stop(process)
+}
+
 test "a shop whose mail is elsewhere moves, and can then cancel the old host" with scenarios {
   with_shop(shop, story: () => {
     started = world.now()
@@ -213,17 +247,6 @@ test "a mailbox that's found by an SRV record stays at the old host, and keeps i
 
 // Shorter times than a real shop's keep these tests quick.
 const quick_shop: List<Text> = ["@ A 1800 OLD", "www CNAME 1800 @", "@ MX 60 10 mx.post.example."]
-
-// Starts a move, and lets it run until the site's names lead to the new host.
-fn move_until_switched() -> HostProcess {
-  process = start_command("move")
-  while not Peers.is_switched() {
-    expect process.exit_code() is none
-    wait(20s)
-  }
-
-  process
-}
 
 test "a lookup service that keeps records too long holds up the verdict" with scenarios {
   Peers.far_lag = 50m
@@ -287,8 +310,7 @@ test "an earlier time that's added to the plan at any point is waited out" with 
     process = start_command("move")
     started = world.now()
     wait(each(1m, 33m, 50m, 63m, 2h))
-    if process.exit_code() is none { process.signal(:kill) }
-    _ = process.wait_for_exit(1m)
+    if process.exit_code() is none { stop(process) }
 
     write_file("plan.json", plan_text(`"earlier_ttl_seconds": 20000,`))
     expect run_checked("move").exit_code == 0
@@ -511,7 +533,7 @@ test "a name only moves if the plan lists its address, however it gets it" with 
 test "a changed plan or a damaged journal is refused" with scenarios {
   with_shop(quick_shop, story: () => {
     expect run_command("status").stderr == "moving-day: no move has begun in this folder\n"
-    move_until_switched().signal(:kill)
+    stop(move_until_switched())
     write_file("plan.json", plan_text().replace("100.7", "100.8"))
     expect run_command("move").stderr.contains("have changed since the move began")
     write_file("progress/journal.json", "\{")
@@ -524,8 +546,7 @@ test "the advice about a changed plan is safe to follow at any stage" with scena
   with_shop(["@ A 20000 OLD"] + quick_shop[1..], story: () => {
     process = start_command("move")
     while Peers.version <= changes_made { wait(20s) }
-    process.signal(:kill)
-    _ = finish(process)
+    stop(process)
 
     write_file("plan.json", plan_text(`"also_gets_mail": ["news.shop.example"],`))
     advice = run_command("move").stderr
@@ -654,11 +675,7 @@ test "a move's last run tells of saved pages exactly when any run overwrote one"
   Peers.new_host.pages[name] = "one jar"
   (more_records, exit_code): (List<Text>, Int) = each(([], 0), (["blog A 60 OLD"], 4))
   with_shop(brief_shop + more_records, brief_plan, () => {
-    process = start_command("move")
-    wait(each(1m, 2h))
-    if process.exit_code() is none { process.signal(:kill) }
-    _ = finish(process)
-
+    move_for(each(1m, 2h))
     result = run_checked("move")
     expect result.exit_code == exit_code
     expect result.stdout.contains("progress/replaced/") == is_overwritten
@@ -667,14 +684,6 @@ test "a move's last run tells of saved pages exactly when any run overwrote one"
 }
 
 const taken_down = "Taken down at the old host, but still at the new one:\n"
-
-// Starts a move, and stops it after this long.
-fn move_for(time: Duration) {
-  process = start_command("move")
-  wait(time)
-  if process.exit_code() is none { process.signal(:kill) }
-  _ = finish(process)
-}
 
 fn start_with_sale() {
   Peers.old_host.pages = Map.of_pairs([("index.html", "Welcome"), ("sale.html", "Half price")])
@@ -812,8 +821,7 @@ type PageEvents = List<PageEvent> where it.size <= 10
 fn run_and_check_pages(time: Duration) -> Bool {
   process = start_command("move")
   exit_code = process.wait_for_exit(time) else {
-    process.signal(:kill)
-    _ = process.wait_for_exit(1m)
+    stop(process)
     return false
   }
 
@@ -878,10 +886,7 @@ test "whatever fails while a page is copied or brought across, the report can na
 
 test "a second attempt waits for what the first one left behind" with scenarios {
   with_shop(["@ A 20000 OLD"] + quick_shop[1..], story: () => {
-    process = start_command("move")
-    wait(1m)
-    process.signal(:kill)
-    _ = finish(process)
+    move_for(1m)
 
     // The owner shortens the time herself, so nothing that's published now shows the long one.
     shortened = (["@ A 60 OLD"] + quick_shop[1..]).map(line => record_of(line))
@@ -1116,8 +1121,7 @@ test "any zone is moved and put back, with its mail watched at every change" (
 
       expect finish(process).exit_code == if is_needed { 4 } else { 0 }
     } else if process.exit_code() is none {
-      process.signal(:kill)
-      _ = finish(process)
+      stop(process)
     }
 
     expect run_checked("revert").exit_code == 0
@@ -1127,12 +1131,7 @@ test "any zone is moved and put back, with its mail watched at every change" (
 
 test "a switch that arrives late can't undo a revert" with scenarios {
   with_shop(brief_shop, brief_plan, () => {
-    process = start_command("move")
-    wait(10m)
-    Peers.version_to_hold = 3
-    while Peers.held_change is none { wait(20s) }
-    process.signal(:kill)
-    _ = finish(process)
+    stop_with_switch_in_doubt()
 
     expect run_command("status").stdout.contains("The next change may have been made too")
 
@@ -1148,12 +1147,7 @@ test "a switch that was never confirmed, and then partly edited, is finished or 
     with scenarios {
   records: List<Text> = ["@ A 1000 OLD", "www A 1000 OLD", "@ MX 800 10 mx.post.example."]
   with_shop(records, brief_plan, () => {
-    process = start_command("move")
-    wait(10m)
-    Peers.version_to_hold = 3
-    while Peers.held_change is none { wait(20s) }
-    process.signal(:kill)
-    _ = finish(process)
+    stop_with_switch_in_doubt()
     Peers.release_change()
     edit_record(each("www A 100 OLD", "www A 7 NEW"))
 
@@ -1315,11 +1309,6 @@ test "a book that's only listed after the copy may grow too" with scenarios {
     write_file("plan.json", plan_text(brief_plan + orders_plan))
     expect run_checked("move").exit_code == 0
   })
-}
-
-fn stop(process: HostProcess) {
-  process.signal(:kill)
-  _ = finish(process)
 }
 
 // Lets the move switch, and then each host adds this to its book.
@@ -1797,11 +1786,7 @@ test "orders are kept when a switch that was never confirmed has been edited sin
   undone: List<Text> = each(["www"], ["www", "@"])
   (command, host) = each(("move", "new"), ("revert", "old"))
   with_orders(two_addresses, story: () => {
-    process = start_command("move")
-    wait(10m)
-    Peers.version_to_hold = 3
-    while Peers.held_change is none { wait(20s) }
-    stop(process)
+    stop_with_switch_in_doubt()
     Peers.release_change()
     Peers.new_host.take_order("orders.csv", "2,fig\n")
     for name in undone { edit_record("{name} A 100 OLD") }
@@ -1892,10 +1877,7 @@ data Shop {
 fn Shop.run(edit self, command: Str, time: Duration) {
   earlier = run_command("status").stdout
   process = start_command(command)
-  if process.wait_for_exit(time) is none {
-    process.signal(:kill)
-    _ = process.wait_for_exit(1m)
-  }
+  if process.wait_for_exit(time) is none { stop(process) }
 
   @report = process.stdout()
   @complaints = process.stderr()
