@@ -1,21 +1,38 @@
 // These tests run the real main on a simulated machine, against the fakes in src/world.tests.
-import json
 import server/scenarios {
-  Behavior, CommandResult, FakeResponse, HostProcess, Peers, peer_address, run_command, set_peer,
+  Behavior, CommandResult, FakeResponse, HostProcess, Peers, run_command, set_peer,
   set_peer_behavior, start_command, wait, wait_for, write_file,
 }
 import tasks
+import ./plans { TestPlan, brief_plan, mistyped_new_host, new_host_at, old_host_at }
 import ./samples { Entry, Name, domain, generated_zone, record_of, shop }
-import ./world { LateEdit, Race, World, plan_text }
+import ./world { LateEdit, Race, World }
 
 with Peers = World {}
 
 // The shop's mail is on the old host, under the site's own name.
 const shop_with_mail: List<Text> = ["@ A 7200 OLD", "www CNAME 7200 @", "@ MX 3600 10 @"]
 
-fn with_shop(records: [Text], more_plan: Str = "", story: fn()) {
+fn with_shop(records: [Text], plan: TestPlan = TestPlan {}, story: fn()) {
   Peers.start_with(records)
-  scenarios.run(main, autostart: false, files: [("plan.json", plan_text(more_plan))], story)
+  Peers.plan = plan
+  scenarios.run(main, autostart: false, files: [("plan.json", plan.file())], story)
+}
+
+// Gives this plan to both the program and the fakes that check it.
+fn write_plan(plan: TestPlan) {
+  Peers.plan = plan
+  write_file("plan.json", plan.file())
+}
+
+fn list_orders(take entries: List<Text>?) { write_plan(TestPlan { ..Peers.plan, orders: entries }) }
+
+fn leave_behind(entries: [Text]) { write_plan(TestPlan { ..Peers.plan, leave_behind: entries }) }
+
+fn toggle_left_behind(entry: Str) {
+  entries = Peers.plan.leave_behind else []
+  others = entries.filter(each => each != entry)
+  leave_behind(if entries.has(entry) { others } else { others + [entry] })
 }
 
 test "plan shows each step, and changes nothing" with scenarios {
@@ -49,18 +66,30 @@ test "plan shows each step, and changes nothing" with scenarios {
 }
 
 test "a mistake in the plan is explained" with scenarios {
-  (right, wrong, message) = each(
-    (`"198.51.100.7"`, `"192.0.2.1"`, "192.0.2.1 is listed for both hosts"),
-    (`"198.51.100.7"`, "", "needs at least one address"),
-    (`"198.51.100.7"`, `"198.51.100"`, "addresses must be an IP address"),
-    (`"192.0.2.1", `, "", "shop.example leads to 192.0.2.1, which the plan doesn't list"),
-    ("WWW.shop", "myshop", "myshop.example isn't part of shop.example"),
-    ("WWW.shop", "blog.shop", "blog.shop.example has no address record"),
-    (`"zone"`, `"poll_seconds": 0, "zone"`, "poll_seconds"),
-    (`"zone"`, `"margin": 5, "zone"`, "margin"),
+  (file, message) = each(
+    (
+      TestPlan { new_host: new_host_at(["192.0.2.1"]) }.file(),
+      "192.0.2.1 is listed for both hosts",
+    ),
+    (TestPlan { new_host: new_host_at([]) }.file(), "needs at least one address"),
+    (TestPlan { new_host: new_host_at(["198.51.100"]) }.file(), "addresses must be an IP address"),
+    (
+      TestPlan { old_host: old_host_at(["2001:db8::1"]) }.file(),
+      "shop.example leads to 192.0.2.1, which the plan doesn't list",
+    ),
+    (
+      TestPlan { names: [domain, "myshop.example."] }.file(),
+      "myshop.example isn't part of shop.example",
+    ),
+    (
+      TestPlan { names: [domain, "blog.shop.example."] }.file(),
+      "blog.shop.example has no address record",
+    ),
+    (TestPlan { poll_seconds: 0 }.file(), "poll_seconds"),
+    (TestPlan { margin_seconds: 5 }.file().replace("margin_seconds", "margin"), "margin"),
   )
   with_shop(shop, story: () => {
-    write_file("plan.json", plan_text().replace(right, wrong))
+    write_file("plan.json", file)
     refusal = run_command("plan")
     expect refusal.exit_code == 2 and refusal.stderr.contains(message)
   })
@@ -68,7 +97,7 @@ test "a mistake in the plan is explained" with scenarios {
 
 test "an entry that's neither a book nor a folder is refused" with scenarios {
   entry = each("../orders/", "/", "", "orders//", "/orders.csv")
-  with_shop(shop, "\"orders\": [\"orders.csv\", \"{entry}\"],", () => {
+  with_shop(shop, TestPlan { orders: ["orders.csv", entry] }, () => {
     expect run_command(each("plan", "move", "revert")) == CommandResult {
       exit_code: 2,
       stderr: "moving-day: plan.json: {entry} isn't a usable name for orders\n",
@@ -78,7 +107,7 @@ test "an entry that's neither a book nor a folder is refused" with scenarios {
 
 test "an entry to leave behind that's neither a page nor a folder is refused" with scenarios {
   entry = each("../cache/", "/", "", "cache//", "/error_log")
-  with_shop(shop, "\"leave_behind\": [\"error_log\", \"{entry}\"],", () => {
+  with_shop(shop, TestPlan { leave_behind: ["error_log", entry] }, () => {
     expect run_command(each("plan", "move", "revert")) == CommandResult {
       exit_code: 2,
       stderr: "moving-day: plan.json: {entry} isn't a usable name to leave behind\n",
@@ -91,21 +120,21 @@ test "what's left behind makes no difference to what plan prints" with scenarios
   with_shop(shop, story: () => {
     set_peer("names", state)
     before = run_command("plan")
-    write_file("plan.json", plan_text(`"leave_behind": ["error_log", "cache/", "cache/"],`))
+    leave_behind(["error_log", "cache/", "cache/"])
     expect before.exit_code == exit_code and run_command("plan") == before
   })
 }
 
 test "one lookup service listed twice isn't several viewpoints" with scenarios {
-  with_shop(shop, story: () => {
-    write_file("plan.json", plan_text().replace(peer_address("far"), peer_address("near")))
+  with_shop(shop, TestPlan { lookups: ["near", "near"] }, () => {
     expect run_command("plan").stderr.contains("at least two different services")
   })
 }
 
 test "an old host that's reached by the site's own name is refused" with scenarios {
-  with_shop(shop, story: () => {
-    write_file("plan.json", plan_text().replace(peer_address("old"), "https://shop.example/api"))
+  var plan = TestPlan {}
+  plan.old_host.url = "https://shop.example/api"
+  with_shop(shop, plan, () => {
     refusal = run_command("plan")
     expect refusal.exit_code == 2 and refusal.stderr.contains("is one of the names that move")
   })
@@ -120,10 +149,8 @@ test "no service may be reached by a name that moves" with scenarios {
     ("https://panel.shop.example", false),
     ("https://myshop.example/shop.example", false),
   )
-  with_shop(shop, story: () => {
-    plan = plan_text().replace(`"names": [`, `"names": ["*.stores.shop.example", `)
-    write_file("plan.json", plan.replace(peer_address(peer), url))
-
+  plan = TestPlan { names: ["*.stores.shop.example"] + TestPlan {}.names }
+  with_shop(shop, plan.map_urls(name => Text(if name == peer { url } else { name })), () => {
     // Every command loads the plan in the same way, and this one then calls nothing.
     refusal = run_command("revert")
     expect refusal.exit_code == 2 and refusal.stderr.contains("one of the names that move") == moves
@@ -144,9 +171,9 @@ fn finish(process: HostProcess) -> CommandResult {
   exit_code = process.wait_for_exit(72h) else panic("the command didn't end")
   if process.stdout().contains("can be canceled") {
     expect not Peers.remembers_the_past() and Peers.is_switched()
-    expect Peers.wanted_pages().all((name, page) => {
+    expect Peers.pages_to_move().all((name, page) => {
       served = Peers.new_host.pages.get(name) else return false
-      served == page or (Peers.books.has(name) and world.has_every_line(served, page))
+      served == page or (Peers.plan.is_book(name) and world.has_every_line(served, page))
     })
   }
 
@@ -277,8 +304,8 @@ test "times that were shortened just before the move are still waited out" with 
   // Either the plan says so, or a lookup service still has the earlier record.
   is_in_plan = each(true, false)
   Peers.far_lag = if is_in_plan { none } else { 0s }
-  more_plan = if is_in_plan { `"earlier_ttl_seconds": 20000,` } else { "" }
-  with_shop(["@ A 20000 OLD"] + quick_shop[1..], more_plan, () => {
+  plan = TestPlan { earlier_ttl_seconds: if is_in_plan { 20000 } else { none } }
+  with_shop(["@ A 20000 OLD"] + quick_shop[1..], plan, () => {
     Peers.publish(quick_shop.map(line => record_of(line)))
     expect run_checked("move").exit_code == 0
   })
@@ -312,7 +339,7 @@ test "an earlier time that's added to the plan at any point is waited out" with 
     wait(each(1m, 33m, 50m, 63m, 2h))
     if process.exit_code() is none { stop(process) }
 
-    write_file("plan.json", plan_text(`"earlier_ttl_seconds": 20000,`))
+    write_plan(TestPlan { earlier_ttl_seconds: 20000 })
     expect run_checked("move").exit_code == 0
 
     // It's counted from the start of the move, and not from when the plan was changed.
@@ -424,8 +451,7 @@ test "a mail server that's an outside alias of the site stops the move" with sce
 
 test "an MX record in someone else's zone that points at the site stops the move" with scenarios {
   Peers.outside = [record_of("lists.example. MX 60 10 @")]
-  Peers.also_gets_mail = ["news.shop.example"]
-  plan = brief_plan + `"also_gets_mail": ["news.shop.example"],`
+  plan = TestPlan { ..brief_plan, also_gets_mail: ["news.shop.example"] }
   with_shop(brief_shop + ["news CNAME 60 lists.example."], plan, () => {
     result = run_checked("move")
     expect result.exit_code == 2 and result.stderr.contains("mail for news.shop.example could")
@@ -446,9 +472,8 @@ test "a name whose MX record is elsewhere only stops a move that would divert it
     ("10 mail", 4),
   )
   Peers.outside = [record_of("lists.example. MX 60 {servers}")]
-  Peers.also_gets_mail = ["news.shop.example"]
   alias: List<Text> = if servers == "10 mail" { ["mail CNAME 60 @"] } else { [] }
-  plan = brief_plan + `"also_gets_mail": ["news.shop.example"],`
+  plan = TestPlan { ..brief_plan, also_gets_mail: ["news.shop.example"] }
   with_shop(brief_shop + route + alias, plan, () => {
     expect run_checked("move").exit_code == exit_code
   })
@@ -534,7 +559,7 @@ test "a changed plan or a damaged journal is refused" with scenarios {
   with_shop(quick_shop, story: () => {
     expect run_command("status").stderr == "moving-day: no move has begun in this folder\n"
     stop(move_until_switched())
-    write_file("plan.json", plan_text().replace("100.7", "100.8"))
+    write_plan(TestPlan { new_host: mistyped_new_host })
     expect run_command("move").stderr.contains("have changed since the move began")
     write_file("progress/journal.json", "\{")
     expect run_command("move").stderr.contains("progress/journal.json is damaged")
@@ -548,7 +573,7 @@ test "the advice about a changed plan is safe to follow at any stage" with scena
     while Peers.version <= changes_made { wait(20s) }
     stop(process)
 
-    write_file("plan.json", plan_text(`"also_gets_mail": ["news.shop.example"],`))
+    write_plan(TestPlan { also_gets_mail: ["news.shop.example"] })
     advice = run_command("move").stderr
     expect advice.contains("have changed since the move began")
     if advice.contains("new folder") { scenarios.remove_file("progress/journal.json") }
@@ -827,7 +852,7 @@ fn run_and_check_pages(time: Duration) -> Bool {
 
   if exit_code is 0 | 4 {
     expect taken_down_in(process.stdout()) == Peers.revived_pages()
-    for entry in Peers.unwanted {
+    for entry in Peers.plan.leave_behind else [] {
       tally = if Peers.old_host.pages.has(entry) { "1 page" } else { "0 pages" }
       expect process.stdout().contains("\n  {entry}: {tally}\n")
       expect not process.stdout().contains("\n  {entry} ")  // It doesn't keep the old host needed.
@@ -1063,10 +1088,7 @@ test "visitors aren't sent back to an old host that's gone" with scenarios {
   })
 }
 
-// With these, a whole move takes few enough calls for a simulation to try a fault at each.
-const brief_plan =
-  `"short_ttl_seconds": 100, "margin_seconds": 0, "watch_seconds": 0, "poll_seconds": 700,`
-
+// These go with `brief_plan`.
 const brief_shop: List<Text> = ["@ A 1000 OLD", "www CNAME 1000 @", "@ MX 800 10 mx.post.example."]
 const brief_shop_with_mail: List<Text> = ["@ A 1000 OLD", "www CNAME 1000 @", "@ MX 800 10 @"]
 
@@ -1102,10 +1124,8 @@ test "any zone is moved and put back, with its mail watched at every change" (
 ) with scenarios {
   set_time_limit(240s)
   original = generated_zone(entries.map(((name, entry, time)) => (name, entry, u16(time) * 4)))
-  Peers.records = original.records.values()
-  Peers.also_gets_mail = ["mail.shop.example"]
-  plan = plan_text(brief_plan + `"also_gets_mail": ["mail.shop.example"],`)
-  scenarios.run(main, autostart: false, files: [("plan.json", plan)], () => {
+  with_shop([], TestPlan { ..brief_plan, also_gets_mail: ["mail.shop.example"] }, () => {
+    Peers.records = original.records.values()
     if run_command("plan").exit_code == 2 {
       expect run_checked("move").exit_code == 2 and Peers.version == 1
       return
@@ -1177,8 +1197,7 @@ test "of two moves started together, one does the work and the other is refused"
 }
 
 test "a mistyped address for the new host is never published" with scenarios {
-  with_shop(quick_shop, story: () => {
-    write_file("plan.json", plan_text().replace("100.7", "100.8"))
+  with_shop(quick_shop, TestPlan { new_host: mistyped_new_host }, () => {
     result = run_checked("move")
     expect result.exit_code == 1
       and result.stdout.contains("198.51.100.8 is in the plan, but isn't")
@@ -1207,8 +1226,8 @@ const old_switched: [u8] = embed "../test/old_journals/switched.json"
 const old_moved_with_mail: [u8] = embed "../test/old_journals/moved_with_mail.json"
 const old_reverted: [u8] = embed "../test/old_journals/reverted.json"
 
-fn open_old_folder(journal: [u8], more_plan: Str = "") {
-  write_file("plan.json", plan_text(more_plan).replace(`, "2001:db8::1"`, ""))
+fn open_old_folder(journal: [u8], plan: TestPlan = TestPlan {}) {
+  write_plan(TestPlan { ..plan, old_host: old_host_at([samples.old_address]) })
   write_file("progress/journal.json", journal)
 }
 
@@ -1274,28 +1293,26 @@ test "an earlier release's revert keeps its report" with scenarios {
   expect_old_report(old_reverted, "revert", report)
 }
 
-const orders_plan = `"orders": ["orders.csv", "orders/"],`
+const book_and_folder: List<Text> = ["orders.csv", "orders/"]
 
 // The old host starts with a book that has one order, and a folder that has another.
-fn with_orders(records: [Text] = brief_shop, more_plan: Str = orders_plan, story: fn()) {
+fn with_orders(records: [Text] = brief_shop, listed: List<Text>? = book_and_folder, story: fn()) {
   Peers.old_host.pages =
     Map.of_pairs([("index.html", "Welcome"), ("orders.csv", "1,plum\n"), ("orders/1", "plum")])
-  Peers.books = ["orders.csv"]
-  Peers.orders = ["orders.csv", "orders/"]
-  with_shop(records, brief_plan + more_plan, story)
+  with_shop(records, TestPlan { ..brief_plan, orders: listed }, story)
 }
 
 test "the watch passes a book that has only grown, and no other difference" with scenarios {
-  (plan, name, contents, passes) = each(
-    (orders_plan, "orders.csv", "1,plum\n2,fig\n", true),
-    (orders_plan, "orders.csv", "1,plum\n2,", true),
-    (orders_plan, "orders.csv", "2,fig\n", false),
-    (orders_plan, "orders.csv", "1,plum", false),
-    (orders_plan, "orders/1", "plum and fig", false),
-    (orders_plan, "index.html", "Welcome back", false),
-    ("", "orders.csv", "1,plum\n2,fig\n", false),
+  (is_listed, name, contents, passes) = each(
+    (true, "orders.csv", "1,plum\n2,fig\n", true),
+    (true, "orders.csv", "1,plum\n2,", true),
+    (true, "orders.csv", "2,fig\n", false),
+    (true, "orders.csv", "1,plum", false),
+    (true, "orders/1", "plum and fig", false),
+    (true, "index.html", "Welcome back", false),
+    (false, "orders.csv", "1,plum\n2,fig\n", false),
   )
-  with_orders(more_plan: plan, story: () => {
+  with_orders(listed: if is_listed { book_and_folder } else { none }, story: () => {
     process = move_until_switched()
     Peers.new_host.pages[name] = contents
     expect finish(process).exit_code == if passes { 0 } else { 1 }
@@ -1303,10 +1320,10 @@ test "the watch passes a book that has only grown, and no other difference" with
 }
 
 test "a book that's only listed after the copy may grow too" with scenarios {
-  with_orders(more_plan: "", story: () => {
+  with_orders(listed: none, story: () => {
     stop(move_until_switched())
     Peers.new_host.pages["orders.csv"] += "2,fig\n"
-    write_file("plan.json", plan_text(brief_plan + orders_plan))
+    list_orders(book_and_folder)
     expect run_checked("move").exit_code == 0
   })
 }
@@ -1353,18 +1370,14 @@ test "a book that has lost a line at the old host, and grown at the new, is left
 }
 
 test "a book that wasn't there to copy starts empty at both hosts" with scenarios {
-  with_orders(
-    more_plan: `"orders": ["orders.csv", "orders/", "late.csv", "old.csv"],`,
-    story: () => {
-      Peers.books.push("late.csv")
-      process = move_until_switched()
-      Peers.new_host.pages["late.csv"] = "id,item\n1,fig\n"
-      Peers.old_host.pages["late.csv"] = "id,item\n1,pear\n"
-      result = finish(process)
-      expect result.exit_code == 0 and result.stdout.contains("  old.csv: at neither host\n")
-      expect Peers.new_host.pages["late.csv"] == "id,item\n1,fig\n1,pear\n"
-    },
-  )
+  with_orders(listed: book_and_folder + ["late.csv", "old.csv"], story: () => {
+    process = move_until_switched()
+    Peers.new_host.pages["late.csv"] = "id,item\n1,fig\n"
+    Peers.old_host.pages["late.csv"] = "id,item\n1,pear\n"
+    result = finish(process)
+    expect result.exit_code == 0 and result.stdout.contains("  old.csv: at neither host\n")
+    expect Peers.new_host.pages["late.csv"] == "id,item\n1,fig\n1,pear\n"
+  })
 }
 
 test "an order that arrives as the merged book is stored is kept" with scenarios {
@@ -1428,8 +1441,7 @@ test "lines that were merged, and then removed from the new host, aren't merged 
 }
 
 test "a move's report says where each entry's orders are, once and in order" with scenarios {
-  plan = `"orders": ["orders/", "orders.csv", "old.csv", "orders/"],`
-  with_orders(more_plan: plan, story: () => {
+  with_orders(listed: ["orders/", "orders.csv", "old.csv", "orders/"], story: () => {
     process = move_until_switched()
     Peers.old_host.pages["orders/2"] = "pear"
     Peers.new_host.pages["orders/2"] = "fig"
@@ -1453,16 +1465,16 @@ test "a move's report says where each entry's orders are, once and in order" wit
       """)
 
     take_down("orders/2")
-    write_file("plan.json", plan_text(brief_plan + orders_plan))
+    list_orders(book_and_folder)
     expect run_checked("move").stdout.contains(all_at("new"))
   })
 }
 
 test "a report that says to cancel is only repeated, even if orders are listed later"
     with scenarios {
-  with_orders(more_plan: "", story: () => {
+  with_orders(listed: none, story: () => {
     first = run_checked("move")
-    write_file("plan.json", plan_text(brief_plan + orders_plan))
+    list_orders(book_and_folder)
     second = run_checked("move")
     expect second.exit_code == 0 and first.stdout.ends_with(second.stdout)
     expect not first.stdout.contains("Orders:")
@@ -1523,14 +1535,9 @@ fn move_until_nearly_reverted() -> HostProcess {
 }
 
 // The new host fails its watch while its records still have their short time.
-const watched_plan = `"watch_seconds": 3000,`
-
 fn with_failing_move(story: fn(HostProcess)) {
   with_orders(story: () => {
-    write_file(
-      "plan.json",
-      plan_text(brief_plan.replace(`"watch_seconds": 0,`, watched_plan) + orders_plan),
-    )
+    write_plan(TestPlan { ..Peers.plan, watch_seconds: 3000 })
     story(move_until_nearly_reverted())
   })
 }
@@ -1679,7 +1686,7 @@ test "only the entries that are left or newly listed are looked for again" with 
   with_orders(story: () => {
     expect revert_with_clash().exit_code == 4
     set_peer("new", :down)
-    write_file("plan.json", plan_text(`"orders": ["orders.csv", "orders/", "late.csv"],`))
+    list_orders(["orders.csv", "orders/", "late.csv"])
     expect run_checked("revert").stdout.ends_with("""
       Orders:
         late.csv: some may be left at the new host
@@ -1689,20 +1696,21 @@ test "only the entries that are left or newly listed are looked for again" with 
 
       """)
 
-    write_file("plan.json", plan_text(`"orders": ["orders.csv"],`))
+    list_orders(["orders.csv"])
     result = run_checked("revert")
     expect result.exit_code == 0 and result.stderr.is_empty()
   })
 }
 
 test "a book that was left isn't forgotten when only its folder stays listed" with scenarios {
-  with_orders(more_plan: `"orders": ["orders/", "orders/1"],`, story: () => {
+  with_orders(listed: ["orders/", "orders/1"], story: () => {
     stop(move_until_switched())
     Peers.new_host.pages["orders/1"] = "fig"
     expect run_checked("revert").stdout.contains("  orders/: all at the old host\n")
 
-    write_file("plan.json", plan_text(`"orders": ["orders/"],`))
+    list_orders(["orders/"])
     expect run_checked("revert").stdout.contains("the new host's:\n  orders/1\n")
+    expect Peers.old_host.stored.is_empty()
   })
 }
 
@@ -1712,8 +1720,8 @@ test "a book's lines that were brought back and shipped don't come back again" w
     expect run_checked("revert").exit_code == 0 and old_book() == "1,plum\n2,fig\n"
     left = each("1,plum\n", "")
     Peers.old_host.pages["orders.csv"] = left
-    for plan in ["", orders_plan] {
-      write_file("plan.json", plan_text(plan))
+    for is_listed in [false, true] {
+      list_orders(if is_listed { book_and_folder } else { none })
       expect run_checked("revert").exit_code == 0 and old_book() == left
     }
   })
@@ -1740,11 +1748,11 @@ const reverted_as_asked =
 test "an earlier release's folder that has no orders to fetch keeps its report" with scenarios {
   with_orders(story: () => {
     for peer in ["names", "old", "new"] { set_peer(peer, :down, optional: true) }
-    open_old_folder(old_moved_with_orders, orders_plan)
+    open_old_folder(old_moved_with_orders, TestPlan { orders: book_and_folder })
     moved = run_command("move")
     expect moved.exit_code == 0 and moved.stdout.contains("mx.post.example\nThe old host can be")
 
-    open_old_folder(old_reverted_early, orders_plan)
+    open_old_folder(old_reverted_early, TestPlan { orders: book_and_folder })
     expect run_command("revert")
       == CommandResult { stdout: "{reverted_as_asked}Keep the old host.\n" }
   })
@@ -1753,13 +1761,16 @@ test "an earlier release's folder that has no orders to fetch keeps its report" 
 test "an earlier release's revert looks for orders for as long as they're listed" with scenarios {
   with_orders(story: () => {
     for peer in ["names", "old", "new"] { set_peer(peer, :down, optional: true) }
-    open_old_folder(old_reverted_with_orders, `"orders": ["orders/", "orders.csv", "orders.csv"],`)
+    open_old_folder(old_reverted_with_orders, TestPlan {
+      orders: ["orders/", "orders.csv", "orders.csv"],
+    })
+
     for (command, exit_code) in [("revert", 4), ("status", 0), ("move", 1)] {
       result = run_command(command)
       expect result.exit_code == exit_code and result.stdout == reverted_as_asked + both_left
     }
 
-    write_file("plan.json", plan_text())
+    write_plan(TestPlan {})
     advice = "Visitors reached the new host from 2027-01-15 12:01:02 UTC, so look there for orders."
     for command in ["revert", "status"] {
       expect run_command(command)
@@ -1770,7 +1781,7 @@ test "an earlier release's revert looks for orders for as long as they're listed
 
 test "a book that an earlier release copied isn't taken to have started empty" with scenarios {
   with_orders(story: () => {
-    open_old_folder(old_reverted_with_orders, orders_plan)
+    open_old_folder(old_reverted_with_orders, TestPlan { orders: book_and_folder })
     Peers.new_host.pages = Peers.old_host.pages
     Peers.new_host.take_order("orders.csv", "2,fig\n")
     Peers.new_host.pages["orders/2"] = "fig"
@@ -1827,7 +1838,7 @@ test "another host in the plan isn't taken for the one that visitors reached" wi
   (served, exit_code) = each((`["198.51.100.8"]`, 4), (`["198.51.100.7", "198.51.100.8"]`, 0))
   with_orders(story: () => {
     stop(move_until_switched())
-    write_file("plan.json", plan_text(brief_plan + orders_plan).replace("100.7", "100.8"))
+    write_plan(TestPlan { ..Peers.plan, new_host: mistyped_new_host })
     set_peer_behavior("new", Behavior { path: "/addresses", body: served })
     expect run_checked("revert").exit_code == exit_code
   })
@@ -1968,7 +1979,7 @@ fn Shop.act(edit self, event: OrderEvent, number: Int) {
     }
     :merge_by_hand => @merge_by_hand()
     :put_back => @put_back()
-    :toggle_left_behind(kind) => toggle_left_behind(kind.entry, orders_plan)
+    :toggle_left_behind(kind) => toggle_left_behind(kind.entry)
   }
 }
 
@@ -2003,13 +2014,13 @@ test "whatever fails while books are merged, each order ends up there once" with
 
 test "whatever fails while orders come back, each ends up there once" with scenarios {
   set_time_limit(240s)
-  with_orders(more_plan: "", story: () => {
+  with_orders(listed: none, story: () => {
     stop(move_with_orders("2,fig\n", "2,pear\n"))
     Peers.new_host.pages["orders/2"] = "fig"
     take_down("orders/1")
     expect run_checked("revert").exit_code == 0
 
-    write_file("plan.json", plan_text(brief_plan + orders_plan))
+    list_orders(book_and_folder)
     first = simulate(() => run_checked("revert"))
     expect not first.stdout.contains(all_at("old")) or old_host_has("1,plum\n2,pear\n2,fig\n")
     expect run_checked("revert").stdout.contains(all_at("old"))
@@ -2021,14 +2032,14 @@ test "whatever fails while orders come back, each ends up there once" with scena
 test "an attempt that began without orders in its plan doesn't hide an earlier one's"
     with scenarios {
   (command, host) = each(("move", "new"), ("revert", "old"))
-  with_orders(more_plan: "", story: () => {
+  with_orders(listed: none, story: () => {
     stop(move_with_orders("2,fig\n", ""))
     expect run_checked("revert").exit_code == 0
     set_peer("new", :down)
     if each(true, false) { move_for(1m) } else { expect run_checked("move").exit_code == 1 }
 
     set_peer("new", :ok)
-    write_file("plan.json", plan_text(brief_plan + orders_plan))
+    list_orders(book_and_folder)
     result = run_checked(command)
     expect result.exit_code == 0 and result.stdout.contains(all_at(host))
     expect new_book() == "1,plum\n2,fig\n" and (host == "new" or old_book() == new_book())
@@ -2047,27 +2058,13 @@ test "orders that came back aren't looked for after a later attempt that had no 
   })
 }
 
-fn leave_behind(entries: [Text], more_plan: Str = "") {
-  Peers.unwanted = entries
-  listed = "\"leave_behind\": {json.encode(Peers.unwanted)},"
-  write_file("plan.json", plan_text(brief_plan + more_plan + listed))
-}
-
-fn toggle_left_behind(entry: Str, more_plan: Str = "") {
-  others = Peers.unwanted.filter(each => each != entry)
-  leave_behind(if Peers.unwanted.has(entry) { others } else { others + [entry] }, more_plan)
-}
-
 const clutter: List<Text> = ["error_log", "cache/", "backup.zpi", "cache/"]
-const wanted_pages: List<Text> = ["blog/error_log", "cache.html", "index.html"]
+const moving_pages: List<Text> = ["blog/error_log", "cache.html", "index.html"]
 
 fn with_clutter(entries: [Text] = clutter, records: [Text] = brief_shop, story: fn()) {
-  names = wanted_pages + ["error_log", "cache/a", "cache/b/c"]
+  names = moving_pages + ["error_log", "cache/a", "cache/b/c"]
   Peers.old_host.pages = Map.of(names, name => (copy name, "old {name}"))
-  with_shop(records, story: () => {
-    leave_behind(entries)
-    story()
-  })
+  with_shop(records, TestPlan { ..brief_plan, leave_behind: entries }, story)
 }
 
 // Checks how the report begins, its last section before the advice, and that status repeats it.
@@ -2085,7 +2082,7 @@ test "pages that are left behind aren't moved" with scenarios {
   with_clutter(story: () => {
     result = run_checked("move")
     expect result.exit_code == 0 and result.stdout.contains("Copied 3 pages")
-    expect Peers.new_host.pages.keys().sorted() == wanted_pages
+    expect Peers.new_host.pages.keys().sorted() == moving_pages
     expect_left_behind(result, "3 pages", clutter_tallies)
   })
 }
@@ -2174,7 +2171,7 @@ test "a list that comes to cover every page can't free the old host" with scenar
   with_clutter(story: () => {
     (time, is_switched) = each((1m, false), (17m, true))
     move_for(time)
-    leave_behind(clutter + wanted_pages)
+    leave_behind(clutter + moving_pages)
     expect run_checked("move").exit_code == 3 and Peers.was_switched == is_switched
   })
 }
@@ -2200,9 +2197,9 @@ test "only the pages that orders wins are said to be at the new host" with scena
     ("orders/error_log", gathered),
   )
   with_orders(story: () => {
-    leave_behind([entry], orders_plan)
+    leave_behind([entry])
     result = run_checked("move")
-    expect result.exit_code == 0 and Peers.new_host.pages == Peers.wanted_pages()
+    expect result.exit_code == 0 and Peers.new_host.pages == Peers.pages_to_move()
     expect result.stdout.contains("Orders:\n  orders.csv: {gathered}\n  orders/: {folder}\n")
   })
 }
@@ -2211,7 +2208,7 @@ test "a revert brings back the new host's orders, even if leave_behind lists the
     with scenarios {
   with_orders(story: () => {
     if each(false, true) { move_for(1m) }
-    leave_behind(["orders.csv", "orders/"], orders_plan)
+    leave_behind(["orders.csv", "orders/"])
     stop(move_with_orders("2,fig\n", "2,pear\n"))
     Peers.new_host.pages["orders/2"] = "fig"
     take_down("orders/1")
@@ -2236,7 +2233,8 @@ test "a changed list only changes a report that doesn't say to cancel" with scen
     if stays_needed {
       expect_left_behind(run_checked("move"), "4 pages", ["cache/: 2 pages"])
     } else {
-      Peers.unwanted = clutter  // A report that's repeated is about the list that it was made with.
+      // A report that's repeated is checked against the list that it was made with.
+      Peers.plan.leave_behind = clutter
       expect_left_behind(run_checked("move"), "3 pages", clutter_tallies)
     }
   })
@@ -2250,17 +2248,17 @@ test "an empty list leaves nothing behind, and adds nothing to the report" with 
 }
 
 test "an earlier release's folder keeps its report, whatever is left behind" with scenarios {
-  (saved, command, entries): ([u8], Str, Str) = each(
-    (old_moved_with_orders, "move", `["error_log", "cache/"]`),
-    (old_moved_with_orders, "move", `["orders/"]`),
-    (old_reverted_early, "revert", `["error_log", "cache/"]`),
-    (old_reverted, "revert", "[]"),
+  (saved, command, entries): ([u8], Str, List<Text>) = each(
+    (old_moved_with_orders, "move", ["error_log", "cache/"]),
+    (old_moved_with_orders, "move", ["orders/"]),
+    (old_reverted_early, "revert", ["error_log", "cache/"]),
+    (old_reverted, "revert", []),
   )
   with_shop([], story: () => {
     for peer in ["names", "old", "new"] { set_peer(peer, :down, optional: true) }
     open_old_folder(saved)
     report = CommandResult { stdout: run_command("status").stdout }
-    open_old_folder(saved, "\"leave_behind\": {entries},")
+    open_old_folder(saved, TestPlan { leave_behind: entries })
     expect run_command(command) == report and run_command("status") == report
   })
 }
@@ -2294,10 +2292,10 @@ test "however the list changes, only the pages that it covers are left out" (
     expect result.exit_code == 4
     for name, page in Peers.old_host.pages {
       expect Peers.new_host.pages.get(name)
-        == if Peers.is_unwanted(name) { copy before.get(name) } else { copy page }
+        == if Peers.plan.leaves_behind(name) { copy before.get(name) } else { copy page }
     }
 
-    expect result.stdout.contains(", with {Peers.wanted_pages().size} pages.")
+    expect result.stdout.contains(", with {Peers.pages_to_move().size} pages.")
     for each in latest {
       expect result.stdout.count("\n  {each.entry}: {each.pages} page") == 1
     }
@@ -2311,23 +2309,22 @@ test "whatever fails, the same pages are left behind" with scenarios {
     leave_behind(clutter[1..])
     _ = simulate(() => run_checked("move"))
     expect_left_behind(run_checked("move"), "4 pages", clutter_tallies[..2])
-    expect Peers.new_host.pages == Peers.wanted_pages()
+    expect Peers.new_host.pages == Peers.pages_to_move()
   })
 }
 
 const forgotten_store = "store A 1000 OLD"
 
-fn plan_for(names: [Str], more_plan: Str = orders_plan) -> Text {
-  listed = json.encode(names.map(name => samples.full_name(name)))
-  plan_text(brief_plan + more_plan).replace(`["shop.example", "WWW.shop.example."]`, listed)
+fn plan_for(names: [Str]) -> TestPlan {
+  TestPlan { ..brief_plan, names: names.map(samples.full_name), orders: book_and_folder }
 }
 
-fn open_new_folder(plan: Str) {
+fn open_new_folder(plan: TestPlan) {
   for file in ["journal.json", "copies.jsonl", "books.jsonl", "sightings.jsonl"] {
     scenarios.remove_file("progress/{file}")
   }
 
-  write_file("plan.json", plan)
+  write_plan(plan)
 }
 
 fn refusal_as_live(name: Str) -> CommandResult {
@@ -2354,7 +2351,7 @@ test "a forgotten name isn't moved from a new folder, but can be moved by hand" 
 
     expect Peers.version == version and Peers.new_host.pages == live
 
-    write_file("plan.json", plan_for(["@", "www"]))
+    write_plan(plan_for(["@", "www"]))
     write_file("progress/journal.json", first_journal)
     edit_record("store A 1000 NEW")
     expect start_command("move").wait_for_exit(1h) == 0
@@ -2366,7 +2363,7 @@ test "the advice about a name that's added after the move keeps a new folder for
     with scenarios {
   with_orders(brief_shop + [forgotten_store], story: () => {
     result = run_checked("move")
-    write_file("plan.json", plan_for(["@", "www", "store"]))
+    write_plan(plan_for(["@", "www", "store"]))
     expect run_checked("move") == CommandResult {
       exit_code: 2,
       stderr: "moving-day: the plan's names or addresses have changed since the move began, so put them back, and point any other name at the new host yourself. Use a new folder only for another host\n",
@@ -2389,10 +2386,14 @@ type FreshStep =
 type FreshSteps = List<FreshStep> where it.size <= 4
 
 fn take_fresh_step(step: FreshStep) {
-  write_file("plan.json", match step {
+  write_plan(match step {
     :move(:all_names, _) => plan_for(["@", "www", "store"])
-    :move_leaving_behind(kind) => plan_for(["store"], "\"leave_behind\": [\"{kind.entry}\"],")
-    :move_to_mistyped_address => plan_for(["store"]).replace("100.7", "100.8")
+    :move_leaving_behind(kind) => TestPlan {
+      ..plan_for(["store"]),
+      orders: none,
+      leave_behind: [kind.entry],
+    }
+    :move_to_mistyped_address => TestPlan { ..plan_for(["store"]), new_host: mistyped_new_host }
     else => plan_for(["store"])
   })
 
@@ -2448,8 +2449,8 @@ test "a page at both hosts is refused, by the first name that has the new host's
     (["test TXT 60 NEW"], none),
   )
   Peers.new_host.pages["index.html"] = "Coming soon"
-  with_shop(brief_shop + records, story: () => {
-    write_file("plan.json", plan_text(brief_plan).replace(`100.7"`, `100.7", "2001:db8::7"`))
+  plan = TestPlan { ..brief_plan, new_host: new_host_at([samples.new_address, "2001:db8::7"]) }
+  with_shop(brief_shop + records, plan, () => {
     expect run_checked("plan").exit_code == 0
 
     result = run_checked("move")
@@ -2474,12 +2475,7 @@ test "a move doesn't begin while it can't tell whether the new host's pages are 
 // Each of the old host's pages has the line "1".
 fn with_both_lists(names: [Text], listed: [Text], entries: [Text], story: fn()) {
   Peers.old_host.pages = Map.of(["index.html"] + names, name => (copy name, Text("1\n")))
-  Peers.orders = listed
-  Peers.books = listed.filter(entry => not entry.ends_with("/"))
-  with_shop(brief_shop, story: () => {
-    leave_behind(entries, "\"orders\": {json.encode(Peers.orders)},")
-    story()
-  })
+  with_shop(brief_shop, TestPlan { ..brief_plan, orders: listed, leave_behind: entries }, story)
 }
 
 test "a book moves even if its folder is left behind" with scenarios {
@@ -2562,10 +2558,11 @@ const nested_pages: List<Text> = [
 
 // Puts the lists in the plan, and returns the pages that they make orders.
 fn BothLists.apply(self) -> List<Text> {
-  Peers.orders = chosen_entries(@orders)
-  leave_behind(chosen_entries(@leave_behind), "\"orders\": {json.encode(Peers.orders)},")
+  listed = chosen_entries(@orders)
+  list_orders(listed)
+  leave_behind(chosen_entries(@leave_behind))
   nested_pages.filter(page => {
-    Peers.orders.any(entry => page.starts_with(entry)) and not Peers.is_unwanted(page)
+    listed.any(entry => page.starts_with(entry)) and not Peers.plan.leaves_behind(page)
   })
 }
 
@@ -2577,10 +2574,10 @@ test "however the lists overlap or change, no order is only at a host that can b
   with_both_lists(nested_pages, [], [], () => {
     _ = first.apply()
     result = run_checked("move")
-    expect result.exit_code == 0 and Peers.new_host.pages == Peers.wanted_pages()
+    expect result.exit_code == 0 and Peers.new_host.pages == Peers.pages_to_move()
     expect result.stdout.contains(", with {Peers.new_host.pages.size} page")
-    for entry in Peers.unwanted {
-      count = nested_pages.count(page => page.starts_with(entry) and Peers.is_unwanted(page))
+    for entry in Peers.plan.leave_behind else [] {
+      count = nested_pages.count(page => page.starts_with(entry) and Peers.plan.leaves_behind(page))
       expect result.stdout.contains("\n  {entry}: {count} page")
     }
 
@@ -2605,6 +2602,7 @@ test "however the lists overlap or change, a revert brings back just the orders"
       expected.extend(lists.apply())
       expect run_checked("revert").exit_code == 0
       expect Set.of(Peers.old_host.pages.keys()) == expected
+      expect Peers.old_host.stored.all(((_, contents)) => contents == "1\n")
     }
   })
 }
@@ -2926,9 +2924,9 @@ fn Shop.act_after_loss(edit self, event: LossEvent, number: Int, names: List<Tex
       Peers.new_host.stale_list = none
     }
     :revert_without_orders => {
-      write_file("plan.json", plan_text(brief_plan))
+      list_orders(none)
       @run("revert", 3h)
-      write_file("plan.json", plan_text(brief_plan + orders_plan))
+      list_orders(book_and_folder)
     }
   }
 }

@@ -2,8 +2,9 @@
 import codec
 import json { Json }
 import sha256
-import server/scenarios { FakeResponse, PeerRequest, Peers, peer_address }
+import server/scenarios { FakeResponse, PeerRequest, Peers }
 import ./internet { Internet, Past, negative_ttl }
+import ./plans { TestPlan }
 import ./samples
 import ./zone { Record }
 
@@ -114,11 +115,8 @@ pub shared type World {
   pub version: Int = 1,
   pub old_host: Host = Host { pages: site() },
   pub new_host: Host = Host {},
-  pub outside: List<Record> = [],  // other people's records
-  pub also_gets_mail: List<Text> = [],
-  pub books: List<Text> = [],     // the pages that the shop adds orders to
-  pub unwanted: List<Text> = [],  // the pages and folders that the owner doesn't want moved
-  pub orders: List<Text> = [],    // and those that she lists as orders
+  pub outside: List<Record> = [],    // other people's records
+  pub plan: TestPlan = TestPlan {},  // what the owner has asked for, which the checks go by
 
   // If this is set, the far lookup service keeps each record for its whole time, and this much
   // more. Otherwise both are always up to date, and only the clock can make the program wait.
@@ -162,22 +160,11 @@ fn World.internet(self) -> Internet {
 
 pub fn World.remembers_the_past(self) -> Bool { @internet().remembers_the_past() }
 
-// Returns the old host's pages, but for those that the owner doesn't want moved.
-pub fn World.wanted_pages(self) -> Map<Text, Text> {
-  var wanted = copy @old_host.pages
-  wanted.retain((name, _) => not @is_unwanted(name))
-  wanted
-}
-
-// The page's own name decides, or else the nearest folder that's in either list.
-pub fn World.is_unwanted(self, page: Str) -> Bool {
-  for end in reverse 1..=page.size {
-    if end < page.size and page[end - 1] != '/' { continue }
-    if @orders.has(page[..end]) { return false }
-    if @unwanted.has(page[..end]) { return true }
-  }
-
-  false
+// Returns the old host's pages, but for those that are left behind.
+pub fn World.pages_to_move(self) -> Map<Text, Text> {
+  var pages = copy @old_host.pages
+  pages.retain((name, _) => not @plan.leaves_behind(name))
+  pages
 }
 
 // Returns the pages that only the program's own work keeps in front of visitors, in order of name.
@@ -244,14 +231,14 @@ fn World.change_zone(edit self, request: PeerRequest) -> FakeResponse {
   (before, was_at_new_host) = (@internet(), @is_switched())
   @publish(change.records)
   after = @internet()
-  for name in before.mail_names() + @also_gets_mail {
+  for name in before.mail_names() + (@plan.also_gets_mail else []) {
     expect after.routes(name) == before.routes(name)
   }
 
   if @is_switched() and not was_at_new_host {
-    expect @wanted_pages().all((name, page) => {
+    expect @pages_to_move().all((name, page) => {
       served = @new_host.pages.get(name) else return false
-      served == page or (@was_switched and @books.has(name) and served.starts_with(page))
+      served == page or (@was_switched and @plan.is_book(name) and served.starts_with(page))
     })
 
     @was_switched = true
@@ -290,7 +277,7 @@ fn World.store_at_old_host(edit self, request: PeerRequest) -> FakeResponse {
   response = @old_host.respond(request)
   if @old_host.pages.get(name) != before {
     expect not @leads_to_new_host()
-    if @books.has(name) {
+    if @plan.is_book(name) {
       expect @old_host.pages[name].starts_with(before else "")
     } else {
       expect name.starts_with("orders/") and before is none
@@ -326,19 +313,4 @@ pub World is Peers {
       else => FakeResponse { status: 404 }
     }
   }
-}
-
-// `more` is any other fields, each with a comma after it.
-pub fn plan_text(more: Str = "") -> Text {
-  """
-    \{
-      {more}
-      "zone": "shop.example",
-      "names": ["shop.example", "WWW.shop.example."],
-      "name_service": "{peer_address("names")}",
-      "old_host": \{"url": "{peer_address("old")}", "addresses": ["192.0.2.1", "2001:db8::1"]},
-      "new_host": \{"url": "{peer_address("new")}", "addresses": ["198.51.100.7"]},
-      "lookups": ["{peer_address("near")}", "{peer_address("far")}"]
-    }
-    """
 }
