@@ -1,39 +1,30 @@
 // These tests run the real main on a simulated machine, against the fakes in src/world.tests.
+import tasks
 import server/scenarios {
   Behavior, CommandResult, FakeResponse, HostProcess, Peers, run_command, set_peer,
-  set_peer_behavior, start_command, wait, wait_for, write_file,
+  set_peer_behavior, start_command, wait, write_file,
 }
-import tasks
 import ./plans { TestPlan, brief_plan, mistyped_new_host, new_host_at, old_host_at }
 import ./samples { Entry, Name, domain, generated_zone, record_of, shop }
+import ./scenes/helpers/changes {
+  edit_outside, edit_record, leave_behind, list_orders, take_down, toggle_left_behind, write_plan,
+}
+import ./scenes/helpers/customers {
+  Kind, Side, move_with_orders, new_book, old_book, old_host_has, slow_store, stop_at_slow_store,
+}
+import ./scenes/helpers/outcomes {
+  all_at, both_left, edits_in, expect_left_behind, has_records, taken_down, taken_down_in,
+}
+import ./scenes/helpers/runs {
+  RunTime, finish, move_for, move_until_switched, run_checked, stop, stop_with_switch_in_doubt,
+}
+import ./scenes/helpers/shops {
+  book_and_folder, brief_shop, brief_shop_with_mail, quick_shop, shop_with_mail, two_addresses,
+  untidy_shop, with_both_lists, with_orders, with_shop,
+}
 import ./world { LateEdit, Race, World }
 
 with Peers = World {}
-
-// The shop's mail is on the old host, under the site's own name.
-const shop_with_mail: List<Text> = ["@ A 7200 OLD", "www CNAME 7200 @", "@ MX 3600 10 @"]
-
-fn with_shop(records: [Text], plan: TestPlan = TestPlan {}, story: fn()) {
-  Peers.start_with(records)
-  Peers.plan = plan
-  scenarios.run(main, autostart: false, files: [("plan.json", plan.file())], story)
-}
-
-// Gives this plan to both the program and the fakes that check it.
-fn write_plan(plan: TestPlan) {
-  Peers.plan = plan
-  write_file("plan.json", plan.file())
-}
-
-fn list_orders(take entries: List<Text>?) { write_plan(TestPlan { ..Peers.plan, orders: entries }) }
-
-fn leave_behind(entries: [Text]) { write_plan(TestPlan { ..Peers.plan, leave_behind: entries }) }
-
-fn toggle_left_behind(entry: Str) {
-  entries = Peers.plan.leave_behind else []
-  others = entries.filter(each => each != entry)
-  leave_behind(if entries.has(entry) { others } else { others + [entry] })
-}
 
 test "plan shows each step, and changes nothing" with scenarios {
   with_shop(shop_with_mail, story: () => {
@@ -166,56 +157,6 @@ test "a name service that's down, or lists a record twice, is reported" with sce
   })
 }
 
-// Waits for a command, and checks its advice against the fakes' own account of the world.
-fn finish(process: HostProcess) -> CommandResult {
-  exit_code = process.wait_for_exit(72h) else panic("the command didn't end")
-  if process.stdout().contains("can be canceled") {
-    expect not Peers.remembers_the_past() and Peers.is_switched()
-    expect Peers.pages_to_move().all((name, page) => {
-      served = Peers.new_host.pages.get(name) else return false
-      served == page or (Peers.plan.is_book(name) and world.has_every_line(served, page))
-    })
-  }
-
-  CommandResult { exit_code, stdout: process.stdout(), stderr: process.stderr() }
-}
-
-fn run_checked(command: Str) -> CommandResult { finish(start_command(command)) }
-
-// Kills a command that's still running.
-fn stop(process: HostProcess) {
-  process.signal(:kill)
-  _ = finish(process)
-}
-
-// Starts a move, and stops it after this long, unless it has ended.
-fn move_for(time: Duration) {
-  process = start_command("move")
-  wait(time)
-  if process.exit_code() is none { stop(process) } else { _ = finish(process) }
-}
-
-// Starts a move, and lets it run until the site's names lead to the new host.
-fn move_until_switched() -> HostProcess {
-  process = start_command("move")
-  while not Peers.is_switched() {
-    expect process.exit_code() is none
-    wait(20s)
-  }
-
-  process
-}
-
-// Starts a move, and stops it once it has sent the switch. The name service holds that change until
-// it's released.
-fn stop_with_switch_in_doubt() {
-  process = start_command("move")
-  wait(10m)
-  Peers.version_to_hold = 3
-  while Peers.held_change is none { wait(20s) }
-  stop(process)
-}
-
 test "a shop whose mail is elsewhere moves, and can then cancel the old host" with scenarios {
   with_shop(shop, story: () => {
     started = world.now()
@@ -271,9 +212,6 @@ test "a mailbox that's found by an SRV record stays at the old host, and keeps i
     expect Peers.records.has(record_of("mail-stays A 1000 OLD"))
   })
 }
-
-// Shorter times than a real shop's keep these tests quick.
-const quick_shop: List<Text> = ["@ A 1800 OLD", "www CNAME 1800 @", "@ MX 60 10 mx.post.example."]
 
 test "a lookup service that keeps records too long holds up the verdict" with scenarios {
   Peers.far_lag = 50m
@@ -582,19 +520,6 @@ test "the advice about a changed plan is safe to follow at any stage" with scena
   })
 }
 
-// Its values are spelled and ordered oddly, so that tidying them would be noticed.
-const untidy_shop: List<Text> = [
-  "@ A 1800 OLD",
-  "@ AAAA 77 2001:DB8:0::1",
-  "www CNAME 1800 shop.example.",
-  "@ MX 900 20 mail, 10 shop.example.",
-  "mail CNAME 1200 www",
-]
-
-fn has_records(lines: [Text]) -> Bool {
-  Peers.records.size == lines.size and lines.all(line => Peers.records.has(record_of(line)))
-}
-
 test "a new site that fails after the switch is left within minutes" with scenarios {
   Peers.far_lag = each(none, 10m)
   with_shop(untidy_shop, story: () => {
@@ -708,13 +633,9 @@ test "a move's last run tells of saved pages exactly when any run overwrote one"
   })
 }
 
-const taken_down = "Taken down at the old host, but still at the new one:\n"
-
 fn start_with_sale() {
   Peers.old_host.pages = Map.of_pairs([("index.html", "Welcome"), ("sale.html", "Half price")])
 }
-
-fn take_down(name: Str) { _ = Peers.old_host.pages.swap_remove(name) }
 
 test "a page that's taken down after it was copied is told of, and left where it is"
     with scenarios {
@@ -809,25 +730,10 @@ test "a line that a crash cut short doesn't hide the copies around it" with scen
   })
 }
 
-// Returns the pages that a report says were taken down.
-fn taken_down_in(report: Str) -> List<Text> {
-  section = report.cut_text(taken_down).1 else return []
-  var names = List<Text>()
-  for line in section.lines() { names.push(line.strip_prefix("  ") else break) }
-  expect not names.is_empty()
-  names
-}
-
 table Page | path: Str {
   sale     | "sale.html"
   order    | "orders/17"
   about    | "about.html"
-}
-
-table RunTime | time: Duration {
-  first_wait  | 1m
-  watch       | 19m
-  to_the_end  | 3h
 }
 
 type PageEvent =
@@ -943,20 +849,6 @@ test "a revert keeps someone else's edits, and lists them" with scenarios {
     set_peer("new", :down)
     expect finish(process).stdout.contains("else:\n  shop.example TXT: (none) -> verified\n")
     expect has_records(quick_shop + ["@ TXT 60 verified"])
-  })
-}
-
-// Publishes the zone with this record in place of any that has its name and type.
-fn edit_record(line: Str) {
-  record = record_of(line)
-  Peers.publish(Peers.records.filter(each => each.key() != record.key()) + [record])
-}
-
-// Returns the name and type in each line of progress that tells of an edit.
-fn edits_in(output: Str) -> List<Text> {
-  output.lines().filter_map(line => {
-    start = try line.strip_suffix(" was edited by someone else, which has to be waited out.")
-    Text(try start.cut_text(" UTC  ").1)
   })
 }
 
@@ -1088,10 +980,6 @@ test "visitors aren't sent back to an old host that's gone" with scenarios {
   })
 }
 
-// These go with `brief_plan`.
-const brief_shop: List<Text> = ["@ A 1000 OLD", "www CNAME 1000 @", "@ MX 800 10 mx.post.example."]
-const brief_shop_with_mail: List<Text> = ["@ A 1000 OLD", "www CNAME 1000 @", "@ MX 800 10 @"]
-
 test "whatever fails, a move can be finished, and keeps the rules" with scenarios {
   set_time_limit(240s)
   (records, exit_code) = each((brief_shop, 0), (brief_shop_with_mail, 4))
@@ -1116,6 +1004,7 @@ test "whatever fails, a revert can be finished, and nothing changes afterward" w
 
 // Times of up to 17 minutes fall on both sides of the shortened time, and of an absence's.
 type ShortEntries = List<(Name, Entry, u8)> where it.size <= 8
+
 type ChangeCount = Int where 1 <= it <= 5
 
 test "any zone is moved and put back, with its mail watched at every change" (
@@ -1293,15 +1182,6 @@ test "an earlier release's revert keeps its report" with scenarios {
   expect_old_report(old_reverted, "revert", report)
 }
 
-const book_and_folder: List<Text> = ["orders.csv", "orders/"]
-
-// The old host starts with a book that has one order, and a folder that has another.
-fn with_orders(records: [Text] = brief_shop, listed: List<Text>? = book_and_folder, story: fn()) {
-  Peers.old_host.pages =
-    Map.of_pairs([("index.html", "Welcome"), ("orders.csv", "1,plum\n"), ("orders/1", "plum")])
-  with_shop(records, TestPlan { ..brief_plan, orders: listed }, story)
-}
-
 test "the watch passes a book that has only grown, and no other difference" with scenarios {
   (is_listed, name, contents, passes) = each(
     (true, "orders.csv", "1,plum\n2,fig\n", true),
@@ -1327,21 +1207,6 @@ test "a book that's only listed after the copy may grow too" with scenarios {
     expect run_checked("move").exit_code == 0
   })
 }
-
-// Lets the move switch, and then each host adds this to its book.
-fn move_with_orders(at_new: Str, at_old: Str) -> HostProcess {
-  process = move_until_switched()
-  Peers.new_host.take_order("orders.csv", at_new)
-  Peers.old_host.take_order("orders.csv", at_old)
-  process
-}
-
-fn all_at(host: Str) -> Text {
-  "Orders:\n  orders.csv: all at the {host} host\n  orders/: all at the {host} host\n"
-}
-
-fn new_book() -> Text { Peers.new_host.pages["orders.csv"] }
-fn old_book() -> Text { Peers.old_host.pages["orders.csv"] }
 
 test "a book that has only grown at both hosts is merged into the new host's" with scenarios {
   (at_new, at_old, merged) = each(
@@ -1396,20 +1261,6 @@ test "an order that arrives as the merged book is stored is kept" with scenarios
     expect result.exit_code == 0 and not result.stdout.contains("Will try again")
     expect new_book() == "1,plum\n{at_new}{ending}"
   })
-}
-
-// The host stores the page, but its reply is slow, so that the command can be killed before it.
-fn slow_store(page: Text, order_after: Text = "") -> Race {
-  Race { page, order_after, reply: FakeResponse { status: 204, delay_ms: 9000 } }
-}
-
-fn stop_at_slow_store(process: HostProcess) {
-  while Peers.new_host.race is not none or Peers.old_host.race is not none {
-    expect process.exit_code() is none
-    wait(5s)
-  }
-
-  stop(process)
 }
 
 test "a move that's killed as it stores a book leaves each order there once" with scenarios {
@@ -1481,14 +1332,6 @@ test "a report that says to cancel is only repeated, even if orders are listed l
   })
 }
 
-const both_left = """
-  Orders:
-    orders.csv: some may be left at the new host
-    orders/: some may be left at the new host
-  Keep both hosts, and run `moving-day revert` again.
-
-  """
-
 test "a revert after a finished move brings back what the new host has taken" with scenarios {
   last_order = each("3,lime\n", "")
   with_orders(story: () => {
@@ -1540,11 +1383,6 @@ fn with_failing_move(story: fn(HostProcess)) {
     write_plan(TestPlan { ..Peers.plan, watch_seconds: 3000 })
     story(move_until_nearly_reverted())
   })
-}
-
-fn old_host_has(book: Text) -> Bool {
-  Peers.old_host.pages
-    == Map.of_pairs([("index.html", "Welcome"), ("orders.csv", book), ("orders/2", "fig")])
 }
 
 test "a failed move brings back every order, and nothing else" with scenarios {
@@ -1791,8 +1629,6 @@ test "a book that an earlier release copied isn't taken to have started empty" w
   })
 }
 
-const two_addresses: List<Text> = ["@ A 1000 OLD", "www A 1000 OLD", "@ MX 800 10 mx.post.example."]
-
 test "orders are kept when a switch that was never confirmed has been edited since" with scenarios {
   undone: List<Text> = each(["www"], ["www", "@"])
   (command, host) = each(("move", "new"), ("revert", "old"))
@@ -1842,16 +1678,6 @@ test "another host in the plan isn't taken for the one that visitors reached" wi
     set_peer_behavior("new", Behavior { path: "/addresses", body: served })
     expect run_checked("revert").exit_code == exit_code
   })
-}
-
-table Side | address: Str {
-  old_host | samples.old_address
-  new_host | samples.new_address
-}
-
-table Kind | entry: Str {
-  book     | "orders.csv"
-  folder   | "orders/"
 }
 
 type OrderEvent =
@@ -2067,15 +1893,6 @@ fn with_clutter(entries: [Text] = clutter, records: [Text] = brief_shop, story: 
   with_shop(records, TestPlan { ..brief_plan, leave_behind: entries }, story)
 }
 
-// Checks how the report begins, its last section before the advice, and that status repeats it.
-fn expect_left_behind(result: CommandResult, moved: Str, tallies: [Text]) {
-  report = run_command("status").stdout
-  expect result.stdout.ends_with(report) and report.lines()[0].ends_with(", with {moved}.")
-
-  advice = if result.exit_code == 0 { "The old host can be canceled." } else { "Don't cancel" }
-  expect report.contains("\nLeft behind, as you asked:\n  {tallies.join("\n  ")}\n{advice}")
-}
-
 const clutter_tallies: List<Text> = ["backup.zpi: 0 pages", "cache/: 2 pages", "error_log: 1 page"]
 
 test "pages that are left behind aren't moved" with scenarios {
@@ -2273,6 +2090,7 @@ table Clutter | entry: Str  | pages: Int {
 }
 
 type Clutters = List<Clutter> where it.size <= 4
+
 type EarlierRuns = List<(Clutters, Bool)> where it.size <= 2
 
 test "however the list changes, only the pages that it covers are left out" (
@@ -2472,12 +2290,6 @@ test "a move doesn't begin while it can't tell whether the new host's pages are 
   })
 }
 
-// Each of the old host's pages has the line "1".
-fn with_both_lists(names: [Text], listed: [Text], entries: [Text], story: fn()) {
-  Peers.old_host.pages = Map.of(["index.html"] + names, name => (copy name, Text("1\n")))
-  with_shop(brief_shop, TestPlan { ..brief_plan, orders: listed, leave_behind: entries }, story)
-}
-
 test "a book moves even if its folder is left behind" with scenarios {
   (entry, moved, tally) = each(("data/o.csv", "2 pages", "1 page"), ("data/", "3 pages", "0 pages"))
   with_both_lists(["data/o.csv", "data/log"], [entry], ["data/"], () => {
@@ -2605,12 +2417,6 @@ test "however the lists overlap or change, a revert brings back just the orders"
       expect Peers.old_host.stored.all(((_, contents)) => contents == "1\n")
     }
   })
-}
-
-// Gives someone else's name this record, in place of any that it had.
-fn edit_outside(line: Str) {
-  record = record_of(line)
-  Peers.outside = Peers.outside.filter(each => each.name != record.name) + [record]
 }
 
 // The move has ended with 4, as the outside mail server has the old host's address.
