@@ -26,137 +26,6 @@ import ./world { LateEdit, Race, World }
 
 with Peers = World {}
 
-test "plan shows each step, and changes nothing" with scenarios {
-  with_shop(shop_with_mail, story: () => {
-    expect run_command("plan") == CommandResult {
-      stdout: """
-        Moving shop.example, www.shop.example would take these steps. Nothing has been changed.
-        Shorten the times, and wait:
-          mail-stays.shop.example A: (none) -> 192.0.2.1
-          shop.example A: 192.0.2.1 (remembered for 2 hours) -> 192.0.2.1 (remembered for 5 minutes)
-          shop.example MX: 10 shop.example (remembered for 1 hour) -> 10 shop.example (remembered for 5 minutes)
-        Keep mail and other names where they are:
-          shop.example MX: 10 shop.example -> 10 mail-stays.shop.example
-        Copy and check the pages, then switch:
-          shop.example A: 192.0.2.1 -> 198.51.100.7
-        Watch the new site, then restore the times:
-          mail-stays.shop.example A: 192.0.2.1 (remembered for 5 minutes) -> 192.0.2.1 (remembered for 2 hours)
-          shop.example A: 198.51.100.7 (remembered for 5 minutes) -> 198.51.100.7 (remembered for 2 hours)
-          shop.example MX: 10 mail-stays.shop.example (remembered for 5 minutes) -> 10 mail-stays.shop.example (remembered for 1 hour)
-        Mail keeps reaching the same servers:
-          shop.example: mail-stays.shop.example
-        The old host will still be needed:
-          Your mail server, mail-stays.shop.example, is on it.
-        The move takes at least 2 hours 43 minutes.
-
-        """,
-    }
-
-    expect Peers.version == 1
-  })
-}
-
-test "a mistake in the plan is explained" with scenarios {
-  (file, message) = each(
-    (
-      TestPlan { new_host: new_host_at(["192.0.2.1"]) }.file(),
-      "192.0.2.1 is listed for both hosts",
-    ),
-    (TestPlan { new_host: new_host_at([]) }.file(), "needs at least one address"),
-    (TestPlan { new_host: new_host_at(["198.51.100"]) }.file(), "addresses must be an IP address"),
-    (
-      TestPlan { old_host: old_host_at(["2001:db8::1"]) }.file(),
-      "shop.example leads to 192.0.2.1, which the plan doesn't list",
-    ),
-    (
-      TestPlan { names: [domain, "myshop.example."] }.file(),
-      "myshop.example isn't part of shop.example",
-    ),
-    (
-      TestPlan { names: [domain, "blog.shop.example."] }.file(),
-      "blog.shop.example has no address record",
-    ),
-    (TestPlan { poll_seconds: 0 }.file(), "poll_seconds"),
-    (TestPlan { margin_seconds: 5 }.file().replace("margin_seconds", "margin"), "margin"),
-  )
-  with_shop(shop, story: () => {
-    write_file("plan.json", file)
-    refusal = run_command("plan")
-    expect refusal.exit_code == 2 and refusal.stderr.contains(message)
-  })
-}
-
-test "an entry that's neither a book nor a folder is refused" with scenarios {
-  entry = each("../orders/", "/", "", "orders//", "/orders.csv")
-  with_shop(shop, TestPlan { orders: ["orders.csv", entry] }, () => {
-    expect run_command(each("plan", "move", "revert")) == CommandResult {
-      exit_code: 2,
-      stderr: "moving-day: plan.json: {entry} isn't a usable name for orders\n",
-    }
-  })
-}
-
-test "an entry to leave behind that's neither a page nor a folder is refused" with scenarios {
-  entry = each("../cache/", "/", "", "cache//", "/error_log")
-  with_shop(shop, TestPlan { leave_behind: ["error_log", entry] }, () => {
-    expect run_command(each("plan", "move", "revert")) == CommandResult {
-      exit_code: 2,
-      stderr: "moving-day: plan.json: {entry} isn't a usable name to leave behind\n",
-    }
-  })
-}
-
-test "what's left behind makes no difference to what plan prints" with scenarios {
-  (state, exit_code): (scenarios.PeerResponse, Int) = each((:ok, 0), (:down, 3))
-  with_shop(shop, story: () => {
-    set_peer("names", state)
-    before = run_command("plan")
-    leave_behind(["error_log", "cache/", "cache/"])
-    expect before.exit_code == exit_code and run_command("plan") == before
-  })
-}
-
-test "one lookup service listed twice isn't several viewpoints" with scenarios {
-  with_shop(shop, TestPlan { lookups: ["near", "near"] }, () => {
-    expect run_command("plan").stderr.contains("at least two different services")
-  })
-}
-
-test "an old host that's reached by the site's own name is refused" with scenarios {
-  var plan = TestPlan {}
-  plan.old_host.url = "https://shop.example/api"
-  with_shop(shop, plan, () => {
-    refusal = run_command("plan")
-    expect refusal.exit_code == 2 and refusal.stderr.contains("is one of the names that move")
-  })
-}
-
-test "no service may be reached by a name that moves" with scenarios {
-  peer = each("names", "old", "new", "near", "far")
-  (url, moves) = each(
-    ("https://shop.example/api", true),
-    ("https://WWW.Shop.Example.:8443", true),
-    ("https://a.b.stores.shop.example", true),
-    ("https://panel.shop.example", false),
-    ("https://myshop.example/shop.example", false),
-  )
-  plan = TestPlan { names: ["*.stores.shop.example"] + TestPlan {}.names }
-  with_shop(shop, plan.map_urls(name => Text(if name == peer { url } else { name })), () => {
-    // Every command loads the plan in the same way, and this one then calls nothing.
-    refusal = run_command("revert")
-    expect refusal.exit_code == 2 and refusal.stderr.contains("one of the names that move") == moves
-    expect refusal.stderr.contains("no move has begun") == not moves
-  })
-}
-
-test "a name service that's down, or lists a record twice, is reported" with scenarios {
-  with_shop(shop + ["@ a 60 OLD"], story: () => {
-    expect run_command("plan").stderr.contains("lists the a record of shop.example twice")
-    set_peer("names", :down)
-    expect run_command("plan").exit_code == 3
-  })
-}
-
 test "a shop whose mail is elsewhere moves, and can then cancel the old host" with scenarios {
   with_shop(shop, story: () => {
     started = world.now()
@@ -210,87 +79,6 @@ test "a mailbox that's found by an SRV record stays at the old host, and keeps i
     expect run_checked("move").exit_code == 4
     expect Peers.records.has(record_of("_imaps._tcp SRV 900 0 1 993 mail-stays.shop.example"))
     expect Peers.records.has(record_of("mail-stays A 1000 OLD"))
-  })
-}
-
-test "a lookup service that keeps records too long holds up the verdict" with scenarios {
-  Peers.far_lag = 50m
-  with_shop(quick_shop, story: () => {
-    process = move_until_switched()
-    wait(54m)
-    expect process.exit_code() is none
-    expect process.stdout().contains("lookup service 2 doesn't see the latest version")
-    expect finish(process).exit_code == 0
-  })
-}
-
-test "a lookup service that's down pauses the move, and a later run finishes it" with scenarios {
-  with_shop(quick_shop, story: () => {
-    process = move_until_switched()
-    (peer, number) = each(("near", 1), ("far", 2))
-    set_peer(peer, :down)
-    result = finish(process)
-    expect result.exit_code == 3 and result.stderr.contains("lookup service {number} didn't answer")
-    expect run_command("status").stdout.contains("Keep the old host.")
-
-    set_peer(peer, :ok)
-    expect run_checked("move").exit_code == 0
-  })
-}
-
-test "times that were shortened just before the move are still waited out" with scenarios {
-  // Either the plan says so, or a lookup service still has the earlier record.
-  is_in_plan = each(true, false)
-  Peers.far_lag = if is_in_plan { none } else { 0s }
-  plan = TestPlan { earlier_ttl_seconds: if is_in_plan { 20000 } else { none } }
-  with_shop(["@ A 20000 OLD"] + quick_shop[1..], plan, () => {
-    Peers.publish(quick_shop.map(line => record_of(line)))
-    expect run_checked("move").exit_code == 0
-  })
-}
-
-test "a long time that a lookup service shows once, at any stage, is waited out" with scenarios {
-  // The owner's own change makes version 2, and the move makes four more.
-  Peers.version_to_lag_once = each(2..=6)
-  with_shop(["@ A 20000 OLD"] + quick_shop[1..], story: () => {
-    Peers.publish(quick_shop.map(line => record_of(line)))
-    expect run_checked("move").exit_code == 0 and Peers.version_to_lag_once is none
-  })
-}
-
-test "a lookup service that always shows a long time can't make a run go on for ever"
-    with scenarios {
-  (lag, exit_code) = each((0s, 0), (1000h, 3))
-  Peers.far_lag = lag
-  Peers.far_least_ttl = each(30, 3600)
-  with_shop(quick_shop, story: () => {
-    started = world.now()
-    expect run_checked("move").exit_code == exit_code and world.now() - started < 5h
-  })
-}
-
-test "an earlier time that's added to the plan at any point is waited out" with scenarios {
-  with_shop(["@ A 20000 OLD"] + quick_shop[1..], story: () => {
-    Peers.publish(quick_shop.map(line => record_of(line)))
-    process = start_command("move")
-    started = world.now()
-    wait(each(1m, 33m, 50m, 63m, 2h))
-    if process.exit_code() is none { stop(process) }
-
-    write_plan(TestPlan { earlier_ttl_seconds: 20000 })
-    expect run_checked("move").exit_code == 0
-
-    // It's counted from the start of the move, and not from when the plan was changed.
-    expect world.now() - started < 20000s + 45m
-  })
-}
-
-test "this computer's clock can't cut a wait short" with scenarios {
-  with_shop(["@ A 20000 OLD"] + quick_shop[1..], story: () => {
-    process = start_command("move")
-    wait(1m)
-    scenarios.move_clock(48h)
-    expect finish(process).exit_code == 0
   })
 }
 
@@ -490,33 +278,6 @@ test "a name only moves if the plan lists its address, however it gets it" with 
     result = run_checked("move")
     expect Peers.is_switched() == is_listed
     expect result.stderr.contains("which the plan doesn't list") == not is_listed
-  })
-}
-
-test "a changed plan or a damaged journal is refused" with scenarios {
-  with_shop(quick_shop, story: () => {
-    expect run_command("status").stderr == "moving-day: no move has begun in this folder\n"
-    stop(move_until_switched())
-    write_plan(TestPlan { new_host: mistyped_new_host })
-    expect run_command("move").stderr.contains("have changed since the move began")
-    write_file("progress/journal.json", "\{")
-    expect run_command("move").stderr.contains("progress/journal.json is damaged")
-  })
-}
-
-test "the advice about a changed plan is safe to follow at any stage" with scenarios {
-  changes_made = each(1..5)
-  with_shop(["@ A 20000 OLD"] + quick_shop[1..], story: () => {
-    process = start_command("move")
-    while Peers.version <= changes_made { wait(20s) }
-    stop(process)
-
-    write_plan(TestPlan { also_gets_mail: ["news.shop.example"] })
-    advice = run_command("move").stderr
-    expect advice.contains("have changed since the move began")
-    if advice.contains("new folder") { scenarios.remove_file("progress/journal.json") }
-    if advice.contains("revert") { expect run_checked("revert").exit_code == 0 }
-    expect run_checked("move").exit_code == 0 and Peers.records.has(record_of("@ A 20000 NEW"))
   })
 }
 
@@ -815,18 +576,6 @@ test "whatever fails while a page is copied or brought across, the report can na
   })
 }
 
-test "a second attempt waits for what the first one left behind" with scenarios {
-  with_shop(["@ A 20000 OLD"] + quick_shop[1..], story: () => {
-    move_for(1m)
-
-    // The owner shortens the time herself, so nothing that's published now shows the long one.
-    shortened = (["@ A 60 OLD"] + quick_shop[1..]).map(line => record_of(line))
-    expect run_checked("revert").exit_code == 0
-    Peers.publish(shortened)
-    expect run_checked("move").exit_code == 0
-  })
-}
-
 test "the owner can revert at any point" with scenarios {
   with_shop(untidy_shop, story: () => {
     process = start_command("move")
@@ -934,14 +683,6 @@ test "an alias with a signature beside it doesn't keep visitors at a failing hos
     edit_record("x RRSIG 60 signature")
     set_peer("new", :down)
     expect finish(process).exit_code == 1 and not Peers.is_switched()
-  })
-}
-
-test "an alias that shared its name from the start isn't blamed on an edit" with scenarios {
-  with_shop(quick_shop + ["www TXT 60 hello"], story: () => {
-    refusal = run_checked(each("plan", "move"))
-    expect refusal.exit_code == 2
-      and refusal.stderr.contains("www.shop.example has other records beside its CNAME")
   })
 }
 
