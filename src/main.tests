@@ -16,11 +16,12 @@ import ./scenes/helpers/outcomes {
   all_at, both_left, edits_in, expect_left_behind, has_records, taken_down, taken_down_in,
 }
 import ./scenes/helpers/runs {
-  RunTime, finish, move_for, move_until_switched, run_checked, stop, stop_with_switch_in_doubt,
+  RunTime, expect_cancel_at, finish, move_for, move_until_switched, run_checked, stop,
+  stop_with_switch_in_doubt,
 }
 import ./scenes/helpers/shops {
-  book_and_folder, brief_shop, brief_shop_with_mail, quick_shop, shop_with_mail, two_addresses,
-  untidy_shop, with_both_lists, with_orders, with_shop,
+  book_and_folder, brief_shop, brief_shop_with_mail, quick_shop, two_addresses, untidy_shop,
+  with_both_lists, with_orders, with_shop,
 }
 import ./world { LateEdit, Race, World }
 
@@ -37,48 +38,6 @@ test "a shop whose mail is elsewhere moves, and can then cancel the old host" wi
     // The answer stays the same once the old host is gone.
     set_peer("old", :down, optional: true)
     expect result.stdout.ends_with(run_command(each("move", "status")).stdout)
-  })
-}
-
-test "mail on the old host stays there, and the old host is still needed" with scenarios {
-  mail_records: List<Text> = each(
-    ["@ MX 3600 10 @"],
-    ["@ MX 9000 10 mail", "mail CNAME 20000 www"],
-    ["@ TXT 60 there's no MX record"],
-    ["@ MX 60 10 mx.oldhost.example."],
-  )
-  Peers.outside = [record_of("mx.oldhost.example. A 60 OLD")]
-  Peers.far_lag = each(none, 20m)
-  with_shop(["@ A 1800 OLD", "www CNAME 1800 @"] + mail_records, story: () => {
-    result = run_checked("move")
-    expect result.exit_code == 4 and result.stdout.contains("  Your mail server, ")
-    expect Peers.is_switched() and not result.stdout.contains("can be canceled")
-  })
-}
-
-test "a record that names the old host, and not its address, keeps it needed" with scenarios {
-  line = each(
-    "blog CNAME 60 web.oldhost.example.",
-    "_sip._tcp SRV 60 0 5 5060 web.oldhost.example.",
-    "@ HTTPS 60 0 web.oldhost.example.",
-    "@ HTTPS 60 1 Web.OldHost.example. alpn=h2",
-    "_api SVCB 60 1 web.oldhost.example. port=8443",
-    "blog ALIAS 60 web.oldhost.example.",
-  )
-  Peers.outside = [record_of("web.oldhost.example. A 60 OLD")]
-  with_shop(brief_shop + [line], brief_plan, () => {
-    result = run_checked("move")
-    expect result.exit_code == 4
-      and result.stdout.contains("  web.oldhost.example still leads to it.")
-  })
-}
-
-test "a mailbox that's found by an SRV record stays at the old host, and keeps it needed"
-    with scenarios {
-  with_shop(brief_shop + ["_imaps._tcp SRV 900 0 1 993 shop.example."], brief_plan, () => {
-    expect run_checked("move").exit_code == 4
-    expect Peers.records.has(record_of("_imaps._tcp SRV 900 0 1 993 mail-stays.shop.example"))
-    expect Peers.records.has(record_of("mail-stays A 1000 OLD"))
   })
 }
 
@@ -138,15 +97,6 @@ test "a page whose name isn't usable pauses the move, until it's renamed" with s
   })
 }
 
-test "once the owner has moved her mail, that's waited out too" with scenarios {
-  with_shop(shop_with_mail, story: () => {
-    expect run_checked("move").exit_code == 4
-    edited = ["@ A 7200 NEW", "www CNAME 7200 @", "@ MX 60 10 mx.post.example."]
-    Peers.publish(edited.map(line => record_of(line)))
-    expect run_checked("move").exit_code == 0
-  })
-}
-
 test "a page that the new host has lost since the watch keeps the old host needed" with scenarios {
   with_shop(brief_shop + ["blog A 60 OLD"], brief_plan, () => {
     expect run_checked("move").exit_code == 4
@@ -162,122 +112,6 @@ test "a page that the new host has lost since the watch keeps the old host neede
     }
 
     expect run_checked("move").exit_code == 0
-  })
-}
-
-test "a mail server that's an outside alias of the site stops the move" with scenarios {
-  Peers.outside = [record_of("mx.post.example. CNAME 60 www")]
-  with_shop(quick_shop, story: () => {
-    result = run_checked("move")
-    expect result.exit_code == 2
-      and result.stderr.contains("mx.post.example is an alias of the site")
-    expect Peers.version == 1
-  })
-}
-
-test "an MX record in someone else's zone that points at the site stops the move" with scenarios {
-  Peers.outside = [record_of("lists.example. MX 60 10 @")]
-  plan = TestPlan { ..brief_plan, also_gets_mail: ["news.shop.example"] }
-  with_shop(brief_shop + ["news CNAME 60 lists.example."], plan, () => {
-    result = run_checked("move")
-    expect result.exit_code == 2 and result.stderr.contains("mail for news.shop.example could")
-    expect Peers.version == 1
-  })
-}
-
-test "a name whose MX record is elsewhere only stops a move that would divert its mail"
-    with scenarios {
-  route: List<Text> = each(
-    ["news CNAME 60 lists.example."],
-    ["news CNAME 60 letters", "letters CNAME 60 lists.example."],
-  )
-  (servers, exit_code) = each(
-    ("10 @", 2),
-    ("10 mx.post.example., 20 www", 2),
-    ("10 mx.post.example.", 0),
-    ("10 mail", 4),
-  )
-  Peers.outside = [record_of("lists.example. MX 60 {servers}")]
-  alias: List<Text> = if servers == "10 mail" { ["mail CNAME 60 @"] } else { [] }
-  plan = TestPlan { ..brief_plan, also_gets_mail: ["news.shop.example"] }
-  with_shop(brief_shop + route + alias, plan, () => {
-    expect run_checked("move").exit_code == exit_code
-  })
-}
-
-const policy = "_mta-sts TXT 60 v=STSv1; id=1"
-
-test "a move that would rename a mail server with an MTA-STS policy is refused" with scenarios {
-  exchanger: List<Text> = each(["@ MX 800 10 @"], [])
-  record = each(policy, "_MTA-STS CNAME 60 policy.post.example.")
-  with_shop(brief_shop[..2] + exchanger + [record], brief_plan, () => {
-    expect run_checked(each("plan", "move")) == CommandResult {
-      exit_code: 2,
-      stderr: "moving-day: mail for shop.example has an MTA-STS policy, so first give its server a name of its own, in the MX record, the policy and the certificate\n",
-    }
-
-    expect Peers.version == 1 and Peers.new_host.pages.is_empty()
-    expect run_command("status").stderr.contains("no move has begun")
-  })
-}
-
-test "a move that renames no server with an MTA-STS policy goes ahead" with scenarios {
-  (records, exit_code): (List<Text>, Int) = each(
-    (["@ MX 800 10 mx.post.example.", policy], 0),
-    (["@ MX 800 10 mail", "mail CNAME 60 @", policy], 4),
-    (["@ MX 800 10 @", "news MX 60 10 mx.post.example.", "_mta-sts.news TXT 60 v=STSv1"], 4),
-  )
-  with_shop(brief_shop[..2] + records, brief_plan, () => {
-    expect run_checked("plan").exit_code == 0 and run_checked("move").exit_code == exit_code
-  })
-}
-
-test "an MTA-STS policy stops a new attempt, but not one that has begun or its revert"
-    with scenarios {
-  with_shop(brief_shop_with_mail, brief_plan, () => {
-    move_for(1m)
-    edit_record(policy)
-    if each(true, false) { expect run_checked("move").exit_code == 4 }
-    expect run_checked("revert").exit_code == 0
-
-    refusal = run_checked("move")
-    expect refusal.exit_code == 2 and refusal.stderr.contains("has an MTA-STS policy")
-    expect has_records(brief_shop_with_mail + [policy])
-    expect run_command("status").stdout.starts_with("The move was reverted")
-  })
-}
-
-test "an outside alias can't hide an address that the plan doesn't list" with scenarios {
-  Peers.outside = [record_of("web.oldhost.example. A 60 192.0.2.9")]
-  aliases: List<Text> = ["www CNAME 60 web.oldhost.example.", "blog CNAME 60 web.oldhost.example."]
-  with_shop(["@ A 1000 OLD", "@ MX 800 10 mx.post.example."] + aliases, brief_plan, () => {
-    result = run_checked("move")
-    expect result.exit_code == 2 and result.stderr.contains("www.shop.example leads to 192.0.2.9")
-    expect Peers.version == 1
-  })
-}
-
-test "a name only moves if the plan lists its address, however it gets it" with scenarios {
-  (aliases, owner): (List<Text>, Text) = each(
-    ([], "www"),
-    (["www CNAME 60 box"], "box"),
-    (["www CNAME 60 web.oldhost.example."], "web.oldhost.example."),
-    (["www CNAME 60 box", "box CNAME 60 web.oldhost.example."], "web.oldhost.example."),
-    (["www CNAME 60 edge.example.", "edge.example. CNAME 60 web.example."], "web.example."),
-  )
-  (address, is_listed) = each(
-    ("A 60 OLD", true),
-    ("A 60 192.0.2.9", false),
-    ("AAAA 60 2001:DB8:0::1", true),
-    ("AAAA 60 2001:db8::9", false),
-  )
-  lines = brief_shop.filter(line => not line.starts_with("www")) + aliases + ["{owner} {address}"]
-  Peers.outside =
-    lines.map(line => record_of(line)).filter(record => not record.name.ends_with(domain))
-  with_shop(lines.filter(line => record_of(line).name.ends_with(domain)), brief_plan, () => {
-    result = run_checked("move")
-    expect Peers.is_switched() == is_listed
-    expect result.stderr.contains("which the plan doesn't list") == not is_listed
   })
 }
 
@@ -683,33 +517,6 @@ test "an alias with a signature beside it doesn't keep visitors at a failing hos
     edit_record("x RRSIG 60 signature")
     set_peer("new", :down)
     expect finish(process).exit_code == 1 and not Peers.is_switched()
-  })
-}
-
-test "a revert waits while a remembered MX record would carry mail along with the site"
-    with scenarios {
-  with_shop(quick_shop, story: () => {
-    process = move_until_switched()
-    wait(10m)
-    edit_record("news MX 3000 10 @")
-    wait(2m)
-    edit_record("news MX 60 10 mx.post.example.")
-    set_peer("new", :down)
-    wait(49m)
-    expect Peers.is_switched() and process.stdout().contains("mail for news.shop.example")
-    wait(5m)
-    expect not Peers.is_switched() and finish(process).exit_code == 1
-  })
-}
-
-test "a change of mail server that doesn't involve the site doesn't hold up a revert"
-    with scenarios {
-  with_shop(["@ MX 3000 10 mx.post.example."] + quick_shop[..2], story: () => {
-    process = move_until_switched()
-    edit_record("@ MX 3000 10 mx.other.example.")
-    set_peer("new", :down)
-    wait(4m)
-    expect not Peers.is_switched() and finish(process).exit_code == 1
   })
 }
 
@@ -2160,111 +1967,6 @@ test "however the lists overlap or change, a revert brings back just the orders"
   })
 }
 
-// The move has ended with 4, as the outside mail server has the old host's address.
-fn with_outside_mail_at_old_host(more_records: [Text] = [], story: fn()) {
-  edit_outside("mx.post.example. A 14400 OLD")
-  with_shop(quick_shop + more_records, story: () => {
-    expect run_checked("move").exit_code == 4
-    wait(24h)
-    story()
-  })
-}
-
-// Runs the move, which has to say to cancel just after this time.
-fn expect_cancel_at(time: Moment) {
-  expect run_checked("move").exit_code == 0 and time <= world.now() < time + 1m
-}
-
-test "an outside mail server that has left the old host is waited out" with scenarios {
-  (ttl, waited) = each((300, 14460s), (20000, 20060s))
-  with_outside_mail_at_old_host(story: () => {
-    edit_outside("mx.post.example. A {ttl} 203.0.113.25")
-    started = world.now()
-    if each(false, true) { move_for(2h) }
-    expect_cancel_at(started + waited)
-  })
-}
-
-test "an outside name's wait starts when every lookup service has answered" with scenarios {
-  with_outside_mail_at_old_host(story: () => {
-    edit_outside("mx.post.example. A 300 203.0.113.25")
-    set_peer("far", :down)
-    expect run_checked("move").exit_code == 3
-
-    // The service takes 35 seconds over its seven answers.
-    set_peer_behavior("far", Behavior { delay: 5s })
-    started = world.now()
-    move_for(1m)
-    set_peer_behavior("far", Behavior {})
-
-    // A longer time that's only shown later doesn't count.
-    edit_outside("mx.post.example. A 90000 203.0.113.25")
-    expect_cancel_at(started + 35s + 14460s)
-  })
-}
-
-test "an outside name isn't waited for once the zone no longer points at it" with scenarios {
-  with_outside_mail_at_old_host(story: () => {
-    if each(false, true) {
-      edit_outside("mx.post.example. A 300 203.0.113.25")
-      move_for(1m)
-    }
-
-    edit_record("@ MX 60 10 mx.other.example.")
-    expect_cancel_at(world.now() + 2m)
-  })
-}
-
-test "an outside name holds up neither a revert nor a report that keeps the old host"
-    with scenarios {
-  (command, exit_code) = each(("move", 4), ("revert", 0))
-  with_outside_mail_at_old_host(["blog A 60 OLD"], () => {
-    edit_outside("mx.post.example. A 300 203.0.113.25")
-    expect start_command(command).wait_for_exit(1h) == exit_code
-  })
-}
-
-test "the wait for an outside name leaves the hosts alone, but notices if the name goes back"
-    with scenarios {
-  with_outside_mail_at_old_host(story: () => {
-    edit_outside("mx.post.example. A 300 203.0.113.25")
-    process = start_command("move")
-    wait(1m)
-    until = process.stdout().cut_text("Waiting until ").1 else panic("it says that it's waiting")
-    expect run_command("status").stdout.contains("can be remembered until {until.cut(',').0}.")
-
-    set_peer("old", :down, optional: true)
-    wait(2h)
-    set_peer("old", :ok)
-    edit_outside("mx.post.example. A 300 OLD")
-    expect process.wait_for_exit(20m) == 4
-  })
-}
-
-test "an outside name that only a refused move saw at the old host is waited out" with scenarios {
-  edit_outside("mx.post.example. CNAME 60 www")
-  Peers.far_least_ttl = 14400
-  with_shop(quick_shop, story: () => {
-    expect run_checked("move").exit_code == 2
-    edit_outside("mx.post.example. A 300 203.0.113.25")
-    Peers.far_least_ttl = 0
-    expect_cancel_at(world.now() + 14460s)
-  })
-}
-
-test "whatever fails, an outside name that has left the old host is waited out" with scenarios {
-  set_time_limit(240s)
-  edit_outside("mx.post.example. A 1500 OLD")
-  with_shop(brief_shop, brief_plan, () => {
-    expect run_checked("move").exit_code == 4
-    wait(24h)
-    edit_outside("mx.post.example. A 30 203.0.113.25")
-    started = world.now()
-    simulate(() => move_for(1m))
-    expect run_checked("move").exit_code == 0 and world.now() >= started + 1500s
-  })
-}
-
 const old_moved_with_outside_mail: [u8] = embed "../test/old_journals/moved_with_outside_mail.json"
 
 test "an outside name that an earlier release found at the old host is waited out" with scenarios {
@@ -2286,91 +1988,6 @@ test "an outside name that an earlier release found at the old host is waited ou
     set_peer("names", :ok)
     wait(24h)
     expect_cancel_at(world.now() + 3060s)
-  })
-}
-
-table OutsideName | host: Str            | pointer: Str {
-  mail            | "mx.post.example."   | "news MX 60 10 mx.post.example."
-  blog            | "web.other.example." | "blog CNAME 60 web.other.example."
-}
-
-table OutsideTime | ttl: Int {
-  long            | 9000
-  medium          | 3000
-  short           | 30
-}
-
-type OutsideEvent =
-  | give_address(OutsideName, is_elsewhere: Bool, OutsideTime)
-  | toggle_pointer(OutsideName)
-  | move(RunTime)
-  | move_with_lookups_down
-  | revert
-
-type OutsideEvents = List<OutsideEvent> where it.size <= 8
-
-// Until when each name's address at the old host can be remembered, if the program was shown it.
-data Senders { remember_until: Map<Text, Moment> = Map() }
-
-fn Senders.give_address(edit self, name: OutsideName, is_elsewhere: Bool, time: OutsideTime) {
-  for record in copy Peers.outside {
-    if "{record.name}." == name.host
-        and record.values == [samples.old_address]
-        and Peers.shown.has(record) {
-      edit until = @remember_until.get_or_insert(record.name, world.now())
-      until = max(until, world.now() + 1s * record.ttl)
-      _ = Peers.shown.swap_remove(record)
-    }
-  }
-
-  edit_outside("{name.host} A {time.ttl} {if is_elsewhere { "203.0.113.25" } else { "OLD" }}")
-}
-
-fn Senders.act(edit self, event: OutsideEvent) {
-  match event {
-    :give_address(name, is_elsewhere, time) => @give_address(name, is_elsewhere, time)
-    :toggle_pointer(name) => {
-      pointer = record_of(name.pointer)
-      others = Peers.records.filter(record => record != pointer)
-      Peers.publish(if Peers.records.has(pointer) { others } else { others + [pointer] })
-    }
-    :move(length) => move_for(length.time)
-    :move_with_lookups_down => {
-      for peer in ["near", "far"] { set_peer(peer, :down, optional: true) }
-      move_for(1m)
-      for peer in ["near", "far"] { set_peer(peer, :ok, optional: true) }
-    }
-    :revert => _ = run_checked("revert")
-  }
-}
-
-test "it never says to cancel while an outside name that it saw at the old host can be remembered" (
-  times: (OutsideTime, OutsideTime),
-  first_run: RunTime,
-  events: OutsideEvents,
-) with scenarios {
-  set_time_limit(240s)
-  opening: List<OutsideEvent> = [
-    :give_address(:mail, false, times.0),
-    :give_address(:blog, false, times.1),
-    :move(first_run),
-  ]
-  ending: List<OutsideEvent> = [
-    :give_address(:mail, true, :short),
-    :give_address(:blog, true, :short),
-    :move(:to_the_end),
-  ]
-  with_shop(brief_shop + [OutsideName.blog.pointer], brief_plan, () => {
-    var senders = Senders {}
-    for event in opening + events + ending {
-      senders.act(event)
-      if run_command("status").stdout.contains("can be canceled") { break }
-    }
-
-    said = run_command("status").stdout.cut_text("was forgotten by ").1 else panic("it never ended")
-    for name in Peers.records.flat_map(record => record.targets()) {
-      if senders.remember_until.get(name) is some(until) { expect said >= report.time(until) }
-    }
   })
 }
 

@@ -54,6 +54,11 @@ pub fn stop_with_switch_in_doubt() {
   stop(process)
 }
 
+// Runs the move, which has to say to cancel just after this time.
+pub fn expect_cancel_at(time: Moment) {
+  expect run_checked("move").exit_code == 0 and time <= world.now() < time + 1m
+}
+
 pub table RunTime | time: Duration {
   first_wait      | 1m
   watch           | 19m
