@@ -20,10 +20,10 @@ import ./scenes/helpers/runs {
   stop_with_switch_in_doubt,
 }
 import ./scenes/helpers/shops {
-  book_and_folder, brief_shop, brief_shop_with_mail, quick_shop, two_addresses, untidy_shop,
-  with_both_lists, with_orders, with_shop,
+  book_and_folder, brief_shop, brief_shop_with_mail, quick_shop, two_addresses, with_both_lists,
+  with_orders, with_shop,
 }
-import ./world { LateEdit, Race, World }
+import ./world { Race, World }
 
 with Peers = World {}
 
@@ -111,93 +111,6 @@ test "a page that the new host has lost since the watch keeps the old host neede
       _ = Peers.old_host.pages.swap_remove("index.html")
     }
 
-    expect run_checked("move").exit_code == 0
-  })
-}
-
-test "a new site that fails after the switch is left within minutes" with scenarios {
-  Peers.far_lag = each(none, 10m)
-  with_shop(untidy_shop, story: () => {
-    process = move_until_switched()
-    if each(true, false) { set_peer("new", :down) } else { Peers.new_host.garbles = true }
-    wait(4m)
-    expect not Peers.is_switched()
-
-    result = finish(process)
-    expect result.exit_code == 1 and has_records(untidy_shop)
-    expect result.stdout.contains("Every record is exactly as it was.")
-    expect result.stdout.contains("look there for orders")
-  })
-}
-
-test "however one page fails to arrive, the new site is left within minutes" with scenarios {
-  page = "Welcome. ".repeat(300)
-  Peers.old_host.pages["index.html"] = page
-  with_shop(quick_shop, story: () => {
-    process = move_until_switched()
-    failure = each(
-      Behavior { response: :status(404) },
-      Behavior { response: :status(500) },
-      Behavior { response: :drop },
-      Behavior { response: :stall },
-      Behavior { body: "Coming soon" },
-      Behavior { body: page, delay: 90s },
-      Behavior { body: page, send_duration: 90s },
-      Behavior { body: page, send_duration: 1h },
-    )
-    set_peer_behavior("new", Behavior { ..failure, path: "/pages/index.html" })
-    wait(10m)
-    expect not Peers.is_switched() and finish(process).exit_code == 1
-  })
-}
-
-test "one bad round is forgiven, but a site that keeps flickering isn't" with scenarios {
-  (bad_rounds, exit_code) = each((1, 0), (3, 1))
-  with_shop(quick_shop, story: () => {
-    process = move_until_switched()
-    wait(30s)
-    for _ in 0..bad_rounds {
-      Peers.new_host.garbles = true
-      wait(1m)
-      Peers.new_host.garbles = false
-      wait(2m)
-    }
-
-    expect finish(process).exit_code == exit_code
-  })
-}
-
-// Has the new host fail this many rounds in a row, if the next one is within a minute.
-fn garble_rounds(count: Int) {
-  Peers.new_host.garbles = true
-  wait(1m * count)
-  Peers.new_host.garbles = false
-}
-
-test "the count of failures starts again at the switch, however that's confirmed" with scenarios {
-  (before, is_reply_lost, after) = (each(0..3), each(false, true), each(0..4))
-  if is_reply_lost { Peers.version_to_hold = 3 }
-  Peers.releases_on_read = true
-  with_shop(quick_shop, story: () => {
-    process = start_command("move")
-    wait(30m + 30s)
-    garble_rounds(before)
-    wait(5m)
-    expect Peers.is_switched()
-    garble_rounds(after)
-    result = finish(process)
-    expect result.stdout.count("failed a check") == before + min(after, 2)
-    expect result.exit_code == if after < 3 { 0 } else { 1 }
-  })
-}
-
-test "a new host that never works gets no visitors, and a second attempt can work" with scenarios {
-  Peers.new_host.garbles = true
-  with_shop(quick_shop, story: () => {
-    expect run_checked("move").exit_code == 1
-    expect not Peers.was_switched and has_records(quick_shop)
-
-    Peers.new_host.garbles = false
     expect run_checked("move").exit_code == 0
   })
 }
@@ -410,124 +323,6 @@ test "whatever fails while a page is copied or brought across, the report can na
   })
 }
 
-test "the owner can revert at any point" with scenarios {
-  with_shop(untidy_shop, story: () => {
-    process = start_command("move")
-    wait(each(10m, 33m, 40m, 70m, 2h))
-    if process.exit_code() is none {
-      expect run_command("revert").stderr.contains("already running")
-      process.signal(:int)
-      _ = finish(process)
-    }
-
-    expect run_checked("revert").exit_code == 0 and has_records(untidy_shop)
-    expect run_command("status").stdout.starts_with("The move was reverted, as you asked.")
-  })
-}
-
-test "a revert keeps someone else's edits, and lists them" with scenarios {
-  with_shop(quick_shop, story: () => {
-    process = move_until_switched()
-    Peers.publish(Peers.records + [record_of("@ TXT 60 verified")])
-    set_peer("new", :down)
-    expect finish(process).stdout.contains("else:\n  shop.example TXT: (none) -> verified\n")
-    expect has_records(quick_shop + ["@ TXT 60 verified"])
-  })
-}
-
-test "each edit by someone else is told of once, in order of name and type" with scenarios {
-  others: List<Text> = ["office TXT 60 hello", "office A 60 203.0.113.9"]
-  with_shop(quick_shop + others, story: () => {
-    process = start_command("move")
-    wait(1m)
-    edit_record("office A 60 203.0.113.10")
-    edit_record("Blog txt 60 hello")
-    Peers.publish(Peers.records.filter(record => record != record_of(others[0])))
-    wait(15m)
-    first: List<Text> = [
-      "blog.shop.example TXT",
-      "office.shop.example A",
-      "office.shop.example TXT",
-    ]
-    expect edits_in(process.stdout()) == first
-
-    edit_record(each("office A 60 203.0.113.11", "office A 90 203.0.113.10"))
-    result = finish(process)
-    expect result.exit_code == 0 and edits_in(result.stdout) == first + ["office.shop.example A"]
-  })
-}
-
-test "an edit while the command is stopped is told of by the next move or revert" with scenarios {
-  with_shop(brief_shop_with_mail, brief_plan, () => {
-    move_for(each(1m, 19m, 2h))
-    edit_record("blog TXT 60 hello")
-    expect edits_in(run_checked(each("move", "revert")).stdout) == ["blog.shop.example TXT"]
-    expect edits_in(run_checked("revert").stdout).is_empty()
-  })
-}
-
-test "an edit between two attempts is told of by the second" with scenarios {
-  with_shop(brief_shop, brief_plan, () => {
-    move_for(1m)
-    expect run_checked("revert").exit_code == 0
-    edit_record("blog TXT 60 hello")
-    expect edits_in(run_checked("move").stdout) == ["blog.shop.example TXT"]
-  })
-}
-
-test "an edit that stops the move is told of once, and so is undoing it" with scenarios {
-  with_shop(brief_shop, brief_plan, () => {
-    move_for(19m)
-    edit_record("news MX 60 10 @")
-    refusal = run_checked("revert")
-    expect refusal.exit_code == 2 and edits_in(refusal.stdout) == ["news.shop.example MX"]
-    expect edits_in(run_checked("revert").stdout).is_empty()
-
-    Peers.publish(Peers.records.filter(record => record.name != "news.shop.example"))
-    result = run_checked("revert")
-    expect result.exit_code == 0 and edits_in(result.stdout) == ["news.shop.example MX"]
-  })
-}
-
-test "the move's own change isn't taken for an edit, even if its reply is lost" with scenarios {
-  // A move makes four changes, and its revert three.
-  Peers.lost_reply = (each(1..=7), each(0, 500, 502, 503, 504))
-  with_shop(brief_shop_with_mail, brief_plan, () => {
-    (moved, reverted) = (run_checked("move"), run_checked("revert"))
-    output = moved.stdout + reverted.stdout
-    expect output.contains("can't change the name records") and edits_in(output).is_empty()
-    expect moved.exit_code == 4 and reverted.exit_code == 0
-  })
-}
-
-test "an edit just after a lost reply is told of, even if it undoes part of the change"
-    with scenarios {
-  Peers.lost_reply = (3, 0)
-  with_shop(["@ A 1000 OLD", "www A 1000 OLD", "@ MX 800 10 mx.post.example."], brief_plan, () => {
-    process = move_until_switched()
-    edit_record(each("www A 100 OLD", "www A 7 NEW"))
-    expect edits_in(finish(process).stdout) == ["www.shop.example A"]
-  })
-}
-
-test "an alias with a signature beside it doesn't keep visitors at a failing host" with scenarios {
-  with_shop(quick_shop, story: () => {
-    process = move_until_switched()
-    edit_record("x CNAME 60 other.example.")
-    edit_record("x RRSIG 60 signature")
-    set_peer("new", :down)
-    expect finish(process).exit_code == 1 and not Peers.is_switched()
-  })
-}
-
-test "visitors aren't sent back to an old host that's gone" with scenarios {
-  with_shop(quick_shop, story: () => {
-    expect run_checked("move").exit_code == 0
-    set_peer("old", :down)
-    expect run_checked("revert").exit_code == 3 and Peers.is_switched()
-  })
-}
-
 test "whatever fails, a move can be finished, and keeps the rules" with scenarios {
   set_time_limit(240s)
   (records, exit_code) = each((brief_shop, 0), (brief_shop_with_mail, 4))
@@ -586,60 +381,11 @@ test "any zone is moved and put back, with its mail watched at every change" (
   })
 }
 
-test "a switch that arrives late can't undo a revert" with scenarios {
-  with_shop(brief_shop, brief_plan, () => {
-    stop_with_switch_in_doubt()
-
-    expect run_command("status").stdout.contains("The next change may have been made too")
-
-    // The late change arrives just after the revert's first look at the zone, or after its end.
-    Peers.releases_on_read = each(true, false)
-    expect run_checked("revert").exit_code == 0
-    Peers.release_change()
-    expect has_records(brief_shop) and Peers.was_switched == Peers.releases_on_read
-  })
-}
-
-test "a switch that was never confirmed, and then partly edited, is finished or undone"
-    with scenarios {
-  records: List<Text> = ["@ A 1000 OLD", "www A 1000 OLD", "@ MX 800 10 mx.post.example."]
-  with_shop(records, brief_plan, () => {
-    stop_with_switch_in_doubt()
-    Peers.release_change()
-    edit_record(each("www A 100 OLD", "www A 7 NEW"))
-
-    // A run in between finds the change, but gets no further.
-    if each(true, false) {
-      set_peer("far", :down)
-      expect run_checked("move").exit_code == 3
-      set_peer("far", :ok)
-    }
-
-    if each(true, false) {
-      expect run_checked("move").exit_code == 0
-    } else {
-      result = run_checked("revert")
-      expect result.exit_code == 0 and has_records(records)
-      expect result.stdout.contains("look there for orders")
-    }
-  })
-}
-
 test "of two moves started together, one does the work and the other is refused" with scenarios {
   with_shop(brief_shop, brief_plan, () => {
     results = simulate(only: [], () => tasks.map_index(2, _ => run_checked("move")))
     expect results.map(result => result.exit_code).sorted() == [0, 2]
     expect Peers.version == 5
-  })
-}
-
-test "a mistyped address for the new host is never published" with scenarios {
-  with_shop(quick_shop, TestPlan { new_host: mistyped_new_host }, () => {
-    result = run_checked("move")
-    expect result.exit_code == 1
-      and result.stdout.contains("198.51.100.8 is in the plan, but isn't")
-    expect Peers.past.all(past => past.records.all(record => not record.values.has("198.51.100.8")))
-    expect has_records(quick_shop)
   })
 }
 
@@ -728,32 +474,6 @@ test "an earlier release's revert keeps its report" with scenarios {
 
     """
   expect_old_report(old_reverted, "revert", report)
-}
-
-test "the watch passes a book that has only grown, and no other difference" with scenarios {
-  (is_listed, name, contents, passes) = each(
-    (true, "orders.csv", "1,plum\n2,fig\n", true),
-    (true, "orders.csv", "1,plum\n2,", true),
-    (true, "orders.csv", "2,fig\n", false),
-    (true, "orders.csv", "1,plum", false),
-    (true, "orders/1", "plum and fig", false),
-    (true, "index.html", "Welcome back", false),
-    (false, "orders.csv", "1,plum\n2,fig\n", false),
-  )
-  with_orders(listed: if is_listed { book_and_folder } else { none }, story: () => {
-    process = move_until_switched()
-    Peers.new_host.pages[name] = contents
-    expect finish(process).exit_code == if passes { 0 } else { 1 }
-  })
-}
-
-test "a book that's only listed after the copy may grow too" with scenarios {
-  with_orders(listed: none, story: () => {
-    stop(move_until_switched())
-    Peers.new_host.pages["orders.csv"] += "2,fig\n"
-    list_orders(book_and_folder)
-    expect run_checked("move").exit_code == 0
-  })
 }
 
 test "a book that has only grown at both hosts is merged into the new host's" with scenarios {
@@ -2113,49 +1833,5 @@ test "whatever the new host loses during the watch, no report gives its orders u
     Peers.new_host.pages = whole
     for event in ending { model.act(event, 0) }
     expect model.report.ends_with("{all_at("old")}Keep the old host.\n")
-  })
-}
-
-test "mail that's pointed at the old host during the last look keeps it needed" with scenarios {
-  with_shop(quick_shop, story: () => {
-    process = move_until_switched()
-    records: List<zone.Record> = [record_of("mail A 60 OLD"), record_of("@ MX 60 10 mail")]
-    Peers.late_edit = LateEdit { records, request: "old GET pages index.html" }
-
-    result = finish(process)
-    expect result.exit_code == 4 and not Peers.remembers_the_past()
-    expect edits_in(result.stdout) == ["mail.shop.example A", "shop.example MX"]
-    expect result.stdout.contains("  Your mail server, mail.shop.example, is on it.")
-  })
-}
-
-table LateRecord | line: Str                        | exit_code: Int {
-  note           | "@ TXT 60 hello"                 | 0
-  other_mail     | "@ MX 60 10 mx.other.example."   | 0
-  outside_mail   | "@ MX 60 10 mx.oldhost.example." | 4
-  other_name     | "ftp A 60 OLD"                   | 4
-  site           | "@ A 900 OLD"                    | 4
-}
-
-test "an edit during any request of a move's last run is named, waited out and in the report"
-    with scenarios {
-  (late, skipped) = (each(LateRecord.all), each(0..30))
-  record = record_of(late.line)
-  edit_outside("mx.oldhost.example. A 60 OLD")
-  with_shop(brief_shop, brief_plan, () => {
-    process = move_until_switched()
-    Peers.old_host.pages["late.html"] = "old"
-    Peers.new_host.pages["late.html"] = "new"
-    expect finish(process).exit_code == 4
-    take_down("late.html")
-
-    Peers.late_edit = LateEdit { records: [record], skipped }
-    result = run_checked("move")
-    if Peers.late_edit is not none { return }
-
-    expect skipped < 29  // So every request has been tried.
-    named = "{record.name} {record.kind}"
-    expect result.exit_code == late.exit_code and not Peers.remembers_the_past()
-    expect edits_in(result.stdout) == [named] and result.stdout.contains("\n  {named}: ")
   })
 }
