@@ -7,21 +7,19 @@ import server/scenarios {
 import ./plans { TestPlan, brief_plan, mistyped_new_host, new_host_at, old_host_at }
 import ./samples { Entry, Name, domain, generated_zone, record_of, shop }
 import ./scenes/helpers/changes {
-  edit_outside, edit_record, leave_behind, list_orders, take_down, toggle_left_behind, write_plan,
+  edit_outside, edit_record, list_orders, take_down, toggle_left_behind, write_plan,
 }
 import ./scenes/helpers/customers {
   Kind, Side, move_with_orders, new_book, old_book, old_host_has, slow_store, stop_at_slow_store,
 }
-import ./scenes/helpers/outcomes {
-  all_at, both_left, edits_in, expect_left_behind, has_records, taken_down_in,
-}
+import ./scenes/helpers/outcomes { all_at, both_left, edits_in, has_records, taken_down_in }
 import ./scenes/helpers/runs {
   RunTime, expect_cancel_at, finish, move_for, move_until_switched, run_checked, stop,
   stop_with_switch_in_doubt,
 }
 import ./scenes/helpers/shops {
-  book_and_folder, brief_shop, brief_shop_with_mail, two_addresses, with_both_lists, with_orders,
-  with_shop,
+  book_and_folder, brief_shop, brief_shop_with_mail, two_addresses, with_both_lists, with_clutter,
+  with_orders, with_shop,
 }
 import ./world { Race, World }
 
@@ -870,186 +868,6 @@ test "orders that came back aren't looked for after a later attempt that had no 
   })
 }
 
-const clutter: List<Text> = ["error_log", "cache/", "backup.zpi", "cache/"]
-const moving_pages: List<Text> = ["blog/error_log", "cache.html", "index.html"]
-
-fn with_clutter(entries: [Text] = clutter, records: [Text] = brief_shop, story: fn()) {
-  names = moving_pages + ["error_log", "cache/a", "cache/b/c"]
-  Peers.old_host.pages = Map.of(names, name => (copy name, "old {name}"))
-  with_shop(records, TestPlan { ..brief_plan, leave_behind: entries }, story)
-}
-
-const clutter_tallies: List<Text> = ["backup.zpi: 0 pages", "cache/: 2 pages", "error_log: 1 page"]
-
-test "pages that are left behind aren't moved" with scenarios {
-  with_clutter(story: () => {
-    result = run_checked("move")
-    expect result.exit_code == 0 and result.stdout.contains("Copied 3 pages")
-    expect Peers.new_host.pages.keys().sorted() == moving_pages
-    expect_left_behind(result, "3 pages", clutter_tallies)
-  })
-}
-
-test "trouble with a page that's left behind neither pauses nor reverts the move" with scenarios {
-  Peers.new_host.pages["error_log"] = "new"
-  response: scenarios.PeerResponse = each(:status(403), :stall)
-  with_clutter(story: () => {
-    set_peer_behavior("old", Behavior { response, path: "/pages/cache/a" }, optional: true)
-    if each(false, true) { Peers.old_host.pages["cache/"] = "unusable" }
-    process = move_until_switched()
-    take_down("cache/")
-    Peers.new_host.pages["error_log"] += " and newer"
-    for name in ["late.html", "cache/x//y"] { Peers.old_host.pages[name] = "late" }
-
-    result = finish(process)
-    expect result.exit_code == 0 and not result.stdout.contains("progress/replaced/")
-    expect Peers.new_host.pages["late.html"] == "late"
-    expect Peers.new_host.pages["error_log"] == "new and newer"
-    tallies: List<Text> = ["backup.zpi: 0 pages", "cache/: 3 pages", "error_log: 1 page"]
-    expect_left_behind(result, "4 pages", tallies)
-  })
-}
-
-test "a move that a page has paused carries on once that's left behind" with scenarios {
-  with_clutter([], story: () => {
-    set_peer_behavior("old", Behavior { response: :status(403), path: "/pages/cache/a" })
-    expect run_checked("move").exit_code == 3
-    leave_behind(clutter)
-    expect run_checked("move").exit_code == 0
-  })
-}
-
-test "pages that are only left behind after the switch are no longer checked" with scenarios {
-  with_clutter([], story: () => {
-    stop(move_until_switched())
-    leave_behind(clutter)
-    Peers.new_host.pages["error_log"] += " and new"
-    _ = Peers.new_host.pages.swap_remove("cache/a")
-
-    result = run_checked("move")
-    expect result.exit_code == 0 and taken_down_in(result.stdout).is_empty()
-    expect not Peers.new_host.pages.has("cache/a")
-    expect_left_behind(result, "3 pages", clutter_tallies)
-  })
-}
-
-test "a page that's taken out of the list after the switch is brought across" with scenarios {
-  with_clutter(story: () => {
-    stop(move_until_switched())
-    leave_behind(clutter[1..])
-    result = run_checked("move")
-    expect result.exit_code == 0 and Peers.new_host.pages["error_log"] == "old error_log"
-    expect_left_behind(result, "4 pages", clutter_tallies[..2])
-  })
-}
-
-test "a page that's wanted again only replaces the move's own copy" with scenarios {
-  (addition, exit_code, contents) = each(("", 0, "late"), (" and new", 4, "old error_log and new"))
-  with_clutter([], story: () => {
-    move_for(1m)
-    leave_behind(clutter)
-    edit_record("blog A 60 OLD")
-    result = run_checked("move")
-    expect result.exit_code == 4 and result.stdout.contains("Copied 3 pages")
-
-    Peers.old_host.pages["error_log"] = "late"
-    Peers.new_host.pages["error_log"] += addition
-    edit_record("blog A 60 203.0.113.9")
-    leave_behind([])
-    expect run_checked("move").exit_code == exit_code
-    expect Peers.new_host.pages["error_log"] == contents
-  })
-}
-
-test "a move with no page to copy pauses before visitors are sent" with scenarios {
-  with_clutter(story: () => {
-    Peers.old_host.pages.retain((name, _) => name == "error_log")
-    result = run_checked("move")
-    expect result.exit_code == 3 and not Peers.was_switched
-    expect result.stderr.contains("at the old host, the list of pages: it lists no pages but those")
-  })
-}
-
-test "a list that comes to cover every page can't free the old host" with scenarios {
-  with_clutter(story: () => {
-    (time, is_switched) = each((1m, false), (17m, true))
-    move_for(time)
-    leave_behind(clutter + moving_pages)
-    expect run_checked("move").exit_code == 3 and Peers.was_switched == is_switched
-  })
-}
-
-test "a page that was copied, left behind and then taken down is still told of" with scenarios {
-  with_clutter([], story: () => {
-    move_for(each(1m, 17m))
-    leave_behind(clutter)
-    take_down("cache/a")
-    result = run_checked("move")
-    expect result.exit_code == 0 and taken_down_in(result.stdout) == ["cache/a"]
-    tallies: List<Text> = ["backup.zpi: 0 pages", "cache/: 1 page", "error_log: 1 page"]
-    expect_left_behind(result, "3 pages", tallies)
-  })
-}
-
-test "only the pages that orders wins are said to be at the new host" with scenarios {
-  gathered = "all at the new host"
-  (entry, folder) = each(
-    ("orders.csv", gathered),
-    ("orders/", gathered),
-    ("orders/1", "at neither host"),
-    ("orders/error_log", gathered),
-  )
-  with_orders(story: () => {
-    leave_behind([entry])
-    result = run_checked("move")
-    expect result.exit_code == 0 and Peers.new_host.pages == Peers.pages_to_move()
-    expect result.stdout.contains("Orders:\n  orders.csv: {gathered}\n  orders/: {folder}\n")
-  })
-}
-
-test "a revert brings back the new host's orders, even if leave_behind lists them too"
-    with scenarios {
-  with_orders(story: () => {
-    if each(false, true) { move_for(1m) }
-    leave_behind(["orders.csv", "orders/"])
-    stop(move_with_orders("2,fig\n", "2,pear\n"))
-    Peers.new_host.pages["orders/2"] = "fig"
-    take_down("orders/1")
-    expect run_checked("revert").stdout.contains(all_at("old"))
-    expect old_host_has("1,plum\n2,pear\n2,fig\n")
-  })
-}
-
-test "a page counts for each entry that covers it" with scenarios {
-  with_clutter(["cache/", "cache/b/"], story: () => {
-    expect_left_behind(run_checked("move"), "4 pages", ["cache/: 2 pages", "cache/b/: 1 page"])
-  })
-}
-
-test "a changed list only changes a report that doesn't say to cancel" with scenarios {
-  stays_needed = each(false, true)
-  with_clutter(records: if stays_needed { brief_shop_with_mail } else { brief_shop }, story: () => {
-    first = run_checked("move")
-    leave_behind(["cache/"])
-    expect_left_behind(first, "3 pages", clutter_tallies)
-
-    if stays_needed {
-      expect_left_behind(run_checked("move"), "4 pages", ["cache/: 2 pages"])
-    } else {
-      // A report that's repeated is checked against the list that it was made with.
-      Peers.plan.leave_behind = clutter
-      expect_left_behind(run_checked("move"), "3 pages", clutter_tallies)
-    }
-  })
-}
-
-test "an empty list leaves nothing behind, and adds nothing to the report" with scenarios {
-  with_clutter([], story: () => {
-    report = run_checked("move").stdout
-    expect report.contains("with 6 pages.") and report.contains("post.example\nThe old host can be")
-  })
-}
-
 test "an earlier release's folder keeps its report, whatever is left behind" with scenarios {
   (saved, command, entries): ([u8], Str, List<Text>) = each(
     (old_moved_with_orders, "move", ["error_log", "cache/"]),
@@ -1063,57 +881,6 @@ test "an earlier release's folder keeps its report, whatever is left behind" wit
     report = CommandResult { stdout: run_command("status").stdout }
     open_old_folder(saved, TestPlan { leave_behind: entries })
     expect run_command(command) == report and run_command("status") == report
-  })
-}
-
-table Clutter | entry: Str  | pages: Int {
-  log         | "error_log" | 1
-  cache       | "cache/"    | 2
-  inner_cache | "cache/b/"  | 1
-  cached_page | "cache/a"   | 1
-  no_slash    | "cache"     | 0
-  blog        | "blog/"     | 1
-}
-
-type Clutters = List<Clutter> where it.size <= 4
-
-type EarlierRuns = List<(Clutters, Bool)> where it.size <= 2
-
-test "however the list changes, only the pages that it covers are left out" (
-  earlier: EarlierRuns,
-  latest: Clutters,
-) with scenarios {
-  set_time_limit(240s)
-  with_clutter(records: brief_shop_with_mail, story: () => {
-    for (chosen, reaches_switch) in earlier {
-      leave_behind(chosen.map(each => Text(each.entry)))
-      move_for(if reaches_switch { 19m } else { 1m })
-    }
-
-    before = copy Peers.new_host.pages
-    leave_behind(latest.map(each => Text(each.entry)))
-    result = run_checked("move")
-    expect result.exit_code == 4
-    for name, page in Peers.old_host.pages {
-      expect Peers.new_host.pages.get(name)
-        == if Peers.plan.leaves_behind(name) { copy before.get(name) } else { copy page }
-    }
-
-    expect result.stdout.contains(", with {Peers.pages_to_move().size} pages.")
-    for each in latest {
-      expect result.stdout.count("\n  {each.entry}: {each.pages} page") == 1
-    }
-  })
-}
-
-test "whatever fails, the same pages are left behind" with scenarios {
-  set_time_limit(240s)
-  with_clutter(story: () => {
-    stop(move_until_switched())
-    leave_behind(clutter[1..])
-    _ = simulate(() => run_checked("move"))
-    expect_left_behind(run_checked("move"), "4 pages", clutter_tallies[..2])
-    expect Peers.new_host.pages == Peers.pages_to_move()
   })
 }
 
@@ -1276,38 +1043,6 @@ test "a move doesn't begin while it can't tell whether the new host's pages are 
   })
 }
 
-test "a book moves even if its folder is left behind" with scenarios {
-  (entry, moved, tally) = each(("data/o.csv", "2 pages", "1 page"), ("data/", "3 pages", "0 pages"))
-  with_both_lists(["data/o.csv", "data/log"], [entry], ["data/"], () => {
-    process = move_until_switched()
-    expect Peers.new_host.pages.has("data/o.csv")
-
-    result = finish(process)
-    expect result.exit_code == 0 and result.stdout.contains("  {entry}: all at the new host\n")
-    expect_left_behind(result, moved, ["data/: {tally}"])
-    expect Peers.new_host.pages.has("data/log") == (entry == "data/")
-  })
-}
-
-test "a page that's left behind in a folder of orders isn't an order, even in a revert"
-    with scenarios {
-  entries: List<Text> = ["orders/cache/", "orders/error_log"]
-  with_both_lists(["orders/1", "orders/error_log"], ["orders/"], entries, () => {
-    moved = run_checked("move")
-    expect moved.exit_code == 0 and moved.stdout.contains("  orders/: all at the new host\n")
-
-    var expected = copy Peers.old_host.pages
-    expected["orders/2"] = "2"
-    for name in ["orders/2", "orders/cache/a", "orders/error_log"] {
-      Peers.new_host.pages[name] = "2"
-    }
-
-    reverted = run_checked("revert")
-    expect reverted.exit_code == 0 and reverted.stdout.contains("  orders/: all at the old host\n")
-    expect Peers.old_host.pages == expected
-  })
-}
-
 // An earlier release left data/ behind in both. The first had data/o.csv as its book.
 const old_moved_leaving_orders: [u8] = embed "../test/old_journals/moved_leaving_orders.json"
 const old_moved_leaving_data: [u8] = embed "../test/old_journals/moved_leaving_data.json"
@@ -1332,76 +1067,6 @@ test "a book that an earlier release left behind is merged by another look" with
     edit_record("@ A 1000 NEW")
     Peers.new_host.pages = Map.of_pairs([("index.html", "1\n"), ("data/o.csv", "2\n")])
     expect run_checked("move").exit_code == 0 and Peers.new_host.pages["data/o.csv"] == "2\n1\n"
-  })
-}
-
-table Nested | entry: Str {
-  outer      | "orders/"
-  outer_page | "orders/1"
-  inner      | "orders/a/"
-  inner_page | "orders/a/1"
-  innermost  | "orders/a/b/"
-}
-
-// Whether each of those entries is in each list.
-data BothLists { orders: [Bool; 5], leave_behind: [Bool; 5] }
-
-fn chosen_entries(chosen: [Bool; 5]) -> List<Text> {
-  Nested.all.filter(each => chosen[Int(each)]).map(each => Text(each.entry))
-}
-
-const nested_pages: List<Text> = [
-  "orders/1", "orders/2", "orders/a/1", "orders/a/2", "orders/a/b/1",
-]
-
-// Puts the lists in the plan, and returns the pages that they make orders.
-fn BothLists.apply(self) -> List<Text> {
-  listed = chosen_entries(@orders)
-  list_orders(listed)
-  leave_behind(chosen_entries(@leave_behind))
-  nested_pages.filter(page => {
-    listed.any(entry => page.starts_with(entry)) and not Peers.plan.leaves_behind(page)
-  })
-}
-
-test "however the lists overlap or change, no order is only at a host that can be canceled" (
-  first: BothLists,
-  second: BothLists,
-) with scenarios {
-  set_time_limit(240s)
-  with_both_lists(nested_pages, [], [], () => {
-    _ = first.apply()
-    result = run_checked("move")
-    expect result.exit_code == 0 and Peers.new_host.pages == Peers.pages_to_move()
-    expect result.stdout.contains(", with {Peers.new_host.pages.size} page")
-    for entry in Peers.plan.leave_behind else [] {
-      count = nested_pages.count(page => page.starts_with(entry) and Peers.plan.leaves_behind(page))
-      expect result.stdout.contains("\n  {entry}: {count} page")
-    }
-
-    listed = second.apply()
-    again = run_command("move")
-    expect again.exit_code == 0 and listed.all(page => Peers.new_host.pages.has(page))
-    expect not (result.stdout + again.stdout).contains("some may be left")
-  })
-}
-
-test "however the lists overlap or change, a revert brings back just the orders" (
-  first: BothLists,
-  second: BothLists,
-) with scenarios {
-  set_time_limit(240s)
-  with_both_lists([], [], [], () => {
-    stop(move_until_switched())
-    for page in nested_pages { Peers.new_host.pages[page] = "1\n" }
-
-    var expected = Set.of<Text>(["index.html"])
-    for lists in [first, second] {
-      expected.extend(lists.apply())
-      expect run_checked("revert").exit_code == 0
-      expect Set.of(Peers.old_host.pages.keys()) == expected
-      expect Peers.old_host.stored.all(((_, contents)) => contents == "1\n")
-    }
   })
 }
 

@@ -60,6 +60,15 @@ pub fn with_orders(
   with_shop(records, TestPlan { ..brief_plan, orders: listed }, story)
 }
 
+pub const clutter: List<Text> = ["error_log", "cache/", "backup.zpi", "cache/"]
+pub const moving_pages: List<Text> = ["blog/error_log", "cache.html", "index.html"]
+
+pub fn with_clutter(entries: [Text] = clutter, records: [Text] = brief_shop, story: fn()) {
+  names = moving_pages + ["error_log", "cache/a", "cache/b/c"]
+  Peers.old_host.pages = Map.of(names, name => (copy name, "old {name}"))
+  with_shop(records, TestPlan { ..brief_plan, leave_behind: entries }, story)
+}
+
 // Each of the old host's pages has the line "1".
 pub fn with_both_lists(names: [Text], listed: [Text], entries: [Text], story: fn()) {
   Peers.old_host.pages = Map.of(["index.html"] + names, name => (copy name, Text("1\n")))
