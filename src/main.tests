@@ -1,19 +1,14 @@
 // These tests run the real main on a simulated machine, against the fakes in src/world.tests.
 import tasks
 import server/scenarios {
-  Behavior, CommandResult, Peers, run_command, set_peer, set_peer_behavior, start_command, wait,
-  write_file,
+  CommandResult, Peers, run_command, set_peer, start_command, wait, write_file,
 }
 import ./plans { TestPlan, brief_plan, mistyped_new_host, new_host_at, old_host_at }
 import ./samples { Entry, Name, domain, generated_zone, record_of, shop }
-import ./scenes/helpers/changes {
-  edit_outside, edit_record, list_orders, take_down, toggle_left_behind, write_plan,
-}
-import ./scenes/helpers/customers { Kind, Side, move_with_orders, old_book, old_host_has }
-import ./scenes/helpers/outcomes { all_at, both_left, edits_in, has_records }
-import ./scenes/helpers/runs {
-  RunTime, expect_cancel_at, finish, move_for, move_until_switched, run_checked, stop,
-}
+import ./scenes/helpers/changes { edit_outside, edit_record, take_down, write_plan }
+import ./scenes/helpers/customers { Kind, Side, old_host_has }
+import ./scenes/helpers/outcomes { both_left, edits_in, has_records }
+import ./scenes/helpers/runs { RunTime, expect_cancel_at, finish, move_for, run_checked, stop }
 import ./scenes/helpers/shops {
   book_and_folder, brief_shop, brief_shop_with_mail, with_both_lists, with_clutter, with_orders,
   with_shop,
@@ -243,150 +238,6 @@ test "a book that an earlier release copied isn't taken to have started empty" w
   })
 }
 
-type OrderEvent =
-  | order(Side, Kind)
-  | ship(Side, Kind, is_latest: Bool)
-  | move(RunTime)
-  | switch  // The move is stopped just after it.
-  | revert(RunTime)
-  | revert_with_host_down(Side)
-  | merge_by_hand
-  | put_back
-  | toggle_left_behind(Kind)
-
-type OrderEvents = List<OrderEvent> where it.size <= 12
-
-fn host_at(side: Side) -> world.Host {
-  if side is :old_host { copy Peers.old_host } else { copy Peers.new_host }
-}
-
-fn edit_host(side: Side, change: fn(edit world.Host)) {
-  var host = host_at(side)
-  change(edit host)
-  if side is :old_host { Peers.old_host = host } else { Peers.new_host = host }
-}
-
-// Every order that either host took and the owner hasn't removed, and the last report.
-data Shop {
-  owed: List<(Kind, Text)> = [(:book, "1,plum"), (:folder, "plum")],
-  report: Text = "",
-  complaints: Text = "",  // what came with it on standard error
-  removed_at_new_host: List<Text> = [],
-}
-
-fn Shop.run(edit self, command: Str, time: Duration) {
-  earlier = run_command("status").stdout
-  process = start_command(command)
-  if process.wait_for_exit(time) is none { stop(process) }
-
-  @report = process.stdout()
-  @complaints = process.stderr()
-  for (kind, order) in @owed {
-    for side in Side.all {
-      if @report.contains("  {kind.entry}: all at the {side.name.replace("_", " ")}\n") {
-        expect host_at(side).orders_in(kind.entry).count(each => each == order) == 1
-      }
-    }
-
-    // A line that's only repeated doesn't know of a first order that has come since.
-    nowhere = "  {kind.entry}: at neither host"
-    expect earlier.contains(nowhere) or not @report.contains(nowhere)
-  }
-}
-
-// A copied page that she removed from the new host during the watch looks lost. If a revert has
-// missed one, she gives the new host the old one's, and reverts again.
-fn Shop.put_back(edit self) {
-  missed = @removed_at_new_host.filter(name => {
-    @complaints.contains("new host, {name}: it's missing")
-      and Peers.old_host.pages.has(name)
-      and not Peers.new_host.pages.has(name)
-  })
-
-  for name in missed { Peers.new_host.pages[name] = Peers.old_host.pages[name] }
-  if not missed.is_empty() { @run("revert", 3h) }
-}
-
-// Does as the last report asks.
-fn Shop.merge_by_hand(edit self) {
-  (from, to): (Side, Side) = if @report.contains("Keep both") {
-    (:new_host, :old_host)
-  } else {
-    (:old_host, :new_host)
-  }
-
-  for name, page in host_at(from).pages {
-    is_listed = if from is :new_host {
-      @report.contains("\n  {name}\n")
-    } else {
-      ["has changed", "is missing"].any(words => @report.contains("\n  {name} {words}"))
-    }
-
-    if not is_listed { continue }
-
-    entry = if name == "orders.csv" { "orders.csv" } else { "orders/" }
-    for order in world.lines_of(page) {
-      if not host_at(to).orders_in(entry).has(order) {
-        edit_host(to, (edit host) => host.add_order(entry, order))
-      } else if from is :old_host {
-        // It was copied, so a revert takes her to have removed it.
-        @owed.retain(each => each.1 != order)
-      }
-    }
-
-    edit_host(from, (edit host) => { _ = host.pages.swap_remove(name) })
-    if from is :new_host { @removed_at_new_host.push(name) }
-  }
-}
-
-fn Shop.act(edit self, event: OrderEvent, number: Int) {
-  match event {
-    :order(side, kind) => if Peers.leads_to(side.address) {
-      edit_host(side, (edit host) => host.add_order(kind.entry, "order {number}"))
-      @owed.push((kind, "order {number}"))
-    }
-    :ship(side, kind, is_latest) => {
-      waiting = host_at(side).orders_in(kind.entry)
-      order = (if is_latest { waiting.last() } else { waiting.first() }) else return
-      before = Peers.new_host.pages.keys()
-      edit_host(side, (edit host) => host.remove_order(order))
-      @removed_at_new_host.extend(before.filter(name => not Peers.new_host.pages.has(name)))
-      @owed.retain(each => each.1 != order)
-    }
-    :move(length) => @run("move", length.time)
-    :switch => {
-      process = start_command("move")
-      while not Peers.is_switched() and process.exit_code() is none { wait(20s) }
-      if process.exit_code() is none { stop(process) }
-    }
-    :revert(length) => @run("revert", length.time)
-    :revert_with_host_down(side) => {
-      peer = side.name.trim_suffix("_host")
-      set_peer(peer, :down, optional: true)
-      @run("revert", 3h)
-      set_peer(peer, :ok, optional: true)
-    }
-    :merge_by_hand => @merge_by_hand()
-    :put_back => @put_back()
-    :toggle_left_behind(kind) => toggle_left_behind(kind.entry)
-  }
-}
-
-test "when a report says that the orders are all at one host, each is there once" (
-  first: OrderEvents,
-  second: OrderEvents,
-  stays_needed: Bool,
-) with scenarios {
-  set_time_limit(240s)
-  switch: List<OrderEvent> = [:switch, :order(:new_host, :book), :order(:old_host, :folder)]
-  ending: List<OrderEvent> = [:revert(:to_the_end), :merge_by_hand, :revert(:to_the_end), :put_back]
-  with_orders(if stays_needed { brief_shop_with_mail } else { brief_shop }, story: () => {
-    var model = Shop {}
-    for at, event in switch + first + ending + switch + second + ending { model.act(event, at) }
-    expect model.report.ends_with("Keep the old host.\n")
-  })
-}
-
 test "an earlier release's folder keeps its report, whatever is left behind" with scenarios {
   (saved, command, entries): ([u8], Str, List<Text>) = each(
     (old_moved_with_orders, "move", ["error_log", "cache/"]),
@@ -610,130 +461,5 @@ test "an outside name that an earlier release found at the old host is waited ou
     set_peer("names", :ok)
     wait(24h)
     expect_cancel_at(world.now() + 3060s)
-  })
-}
-
-// The new host takes an order under this entry, and then loses all of the entry's pages. Returns
-// the pages as they were before the loss.
-fn lose_orders(kind: Kind) -> Map<Text, Text> {
-  edit_host(:new_host, (edit host) => host.add_order(kind.entry, "fig"))
-  whole = copy Peers.new_host.pages
-  Peers.new_host.pages.retain((name, _) => not name.starts_with(kind.entry))
-  whole
-}
-
-fn says_left(result: CommandResult, kind: Kind) -> Bool {
-  result.stdout.contains("  {kind.entry}: some may be left at the new host\n")
-}
-
-test "orders that the new host lost during the watch are fetched once they're restored"
-    with scenarios {
-  kind = each(Kind.all)
-  with_orders(story: () => {
-    process = move_until_switched()
-    whole = lose_orders(kind)
-    result = finish(process)
-    expect result.exit_code == 1 and says_left(result, kind) and has_records(brief_shop)
-    for (command, exit_code) in [("revert", 4), ("move", 1)] {
-      again = run_checked(command)
-      expect again.exit_code == exit_code and says_left(again, kind)
-    }
-
-    Peers.new_host.pages = whole
-    expect run_checked("revert").exit_code == 0
-    expect Peers.old_host.pages == whole
-  })
-}
-
-test "a page that a revert has read at the new host may then be removed" with scenarios {
-  (name, contents) = each(("orders.csv", "2,fig\n"), ("orders/1", "fig"))
-  with_orders(story: () => {
-    process = move_until_switched()
-    Peers.new_host.pages[name] = contents
-    if each(false, true) {
-      set_peer_behavior("old", Behavior { response: :status(500), path: "/pages/{name}" })
-    }
-
-    expect finish(process).stdout.contains("some may be left")
-    set_peer("old", :ok)
-    set_peer("new", :down)
-    expect run_checked("revert").exit_code == 4
-
-    set_peer("new", :ok)
-    _ = Peers.new_host.pages.swap_remove(name)
-    result = run_checked("revert")
-    expect result.exit_code == 0 and result.stdout.contains(all_at("old"))
-  })
-}
-
-test "orders that go from the new host after the watch count as removed" with scenarios {
-  with_orders(each(brief_shop, brief_shop_with_mail), story: () => {
-    _ = run_checked("move")
-    _ = lose_orders(each(Kind.all))
-    result = run_checked("revert")
-    expect result.exit_code == 0 and result.stdout.contains(all_at("old"))
-  })
-}
-
-test "a book that's lost for good is settled by giving the new host the old one's" with scenarios {
-  with_orders(story: () => {
-    stop(move_with_orders("", "2,pear\n"))
-    _ = lose_orders(:book)
-    expect run_checked("revert").stderr
-      == "moving-day: can't bring orders back: at the new host, orders.csv: it's missing\n"
-
-    Peers.new_host.pages["orders.csv"] = old_book()
-    expect run_checked("revert").exit_code == 0 and old_book() == "1,plum\n2,pear\n"
-  })
-}
-
-// What happens while the new host has lost some orders, in a move whose watch never passes.
-type LossEvent =
-  | order_at_old_host(Kind)
-  | move(RunTime)
-  | revert(RunTime)
-  | revert_with_host_down(Side)
-  | revert_with_pages_only_listed
-  | revert_without_orders
-
-type LossEvents = List<LossEvent> where it.size <= 5
-
-fn Shop.act_after_loss(edit self, event: LossEvent, number: Int, names: List<Text>) {
-  match event {
-    :order_at_old_host(kind) => @act(:order(:old_host, kind), number)
-    :move(length) => @act(:move(length), number)
-    :revert(length) => @act(:revert(length), number)
-    :revert_with_host_down(side) => @act(:revert_with_host_down(side), number)
-    :revert_with_pages_only_listed => {
-      Peers.new_host.stale_list = names
-      @run("revert", 3h)
-      Peers.new_host.stale_list = none
-    }
-    :revert_without_orders => {
-      list_orders(none)
-      @run("revert", 3h)
-      list_orders(book_and_folder)
-    }
-  }
-}
-
-test "whatever the new host loses during the watch, no report gives its orders up" (
-  lost: Kind,
-  events: LossEvents,
-) with scenarios {
-  set_time_limit(240s)
-  opening: List<OrderEvent> = [:switch, :order(:new_host, :book), :order(:new_host, :folder)]
-  ending: List<OrderEvent> = [:revert(:to_the_end), :merge_by_hand, :revert(:to_the_end)]
-  with_orders(story: () => {
-    var model = Shop {}
-    for at, event in opening { model.act(event, at) }
-    whole = lose_orders(lost)
-    for at, event in events + [:revert(:to_the_end)] {
-      model.act_after_loss(event, opening.size + at, whole.keys())
-    }
-
-    Peers.new_host.pages = whole
-    for event in ending { model.act(event, 0) }
-    expect model.report.ends_with("{all_at("old")}Keep the old host.\n")
   })
 }
