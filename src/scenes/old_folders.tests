@@ -6,7 +6,7 @@ import /src/plans { TestPlan, old_host_at }
 import /src/samples { domain }
 import /src/world { World }
 import /src/zone
-import ./helpers/changes { edit_outside, edit_record, take_down, write_plan }
+import ./helpers/changes { edit_outside, edit_record, list_orders, take_down, write_plan }
 import ./helpers/customers { old_host_has }
 import ./helpers/outcomes { both_left }
 import ./helpers/runs { expect_cancel_at, run_checked }
@@ -210,5 +210,135 @@ test "an outside name that an earlier release found at the old host is waited ou
     set_peer("names", :ok)
     wait(24h)
     expect_cancel_at(world.now() + 3060s)
+  })
+}
+
+// These are whole copies of progress/, so they also pin down the files beside the journal.
+const still_needed = embed "../../test/old_folders/still_needed/"
+const waiting_for_outside_name = embed "../../test/old_folders/waiting_for_outside_name/"
+const can_cancel = embed "../../test/old_folders/can_cancel/"
+const reverted_with_clash = embed "../../test/old_folders/reverted_with_clash/"
+const switch_in_doubt = embed "../../test/old_folders/switch_in_doubt/"
+
+// Every service is down, so all that a command says comes from the files.
+fn with_saved(files: [(Str, [u8])], plan: TestPlan, story: fn()) {
+  with_shop([], plan, () => {
+    for peer in ["names", "old", "new", "near", "far"] { set_peer(peer, :down, optional: true) }
+    for (name, contents) in files { write_file("progress/{name}", contents) }
+    story()
+  })
+}
+
+test "a saved verdict keeps every section of its report" with scenarios {
+  stdout = """
+    Moved shop.example, www.shop.example, with 5 pages.
+    Records that changed:
+      shop.example A: 192.0.2.1 -> 198.51.100.7
+    Mail goes to:
+      shop.example: mx.post.example
+    Orders:
+      data/o.csv: all at the new host
+      old.csv: at neither host
+      orders.csv: all at the new host
+      orders/: some may be left at the old host
+    Taken down at the old host, but still at the new one:
+      sale.html
+    Left behind, as you asked:
+      data/: 1 page
+      orders/log: 1 page
+      stats: 1 page
+    Don't cancel the old host yet:
+      store.shop.example still leads to it.
+      orders/2 has changed at both hosts. Merge the two, and remove the old host's.
+      about.html is missing from the new host. Put it back, or remove the old host's.
+    When you've dealt with that, run `moving-day move` again.
+
+    """
+  plan = TestPlan {
+    orders: ["orders/", "orders.csv", "data/o.csv", "old.csv"],
+    leave_behind: ["stats", "data/", "orders/log"],
+  }
+
+  with_saved(still_needed, plan, () => {
+    expect run_command("status") == CommandResult { stdout }
+
+    result = run_command("revert")
+    expect result.exit_code == 3 and result.stdout.is_empty() and result.stderr.contains("serving")
+  })
+}
+
+test "a saved wait for an outside name is in the report" with scenarios {
+  stdout = """
+    The site's names lead to the new host, and their times are back to normal.
+    Records that have changed so far:
+      shop.example A: 192.0.2.1 -> 198.51.100.7
+    Keep the old host. Earlier records can be remembered until 2027-01-16 16:38:03 UTC.
+
+    """
+  with_saved(waiting_for_outside_name, TestPlan { orders: ["orders.csv"] }, () => {
+    expect run_command("status") == CommandResult { stdout }
+  })
+}
+
+test "saved advice to cancel stands until a page that was left behind could be an order"
+    with scenarios {
+  stdout = """
+    Moved shop.example, www.shop.example, with 2 pages.
+    Records that changed:
+      shop.example A: 192.0.2.1 -> 198.51.100.7
+    Mail goes to:
+      shop.example: mx.post.example
+    Orders:
+      orders.csv: all at the new host
+    Left behind, as you asked:
+      data/: 1 page
+      empty/: 0 pages
+    The old host can be canceled. Every earlier record was forgotten by 2027-01-15 12:37:04 UTC.
+    If your mail or your domain is on the same bill, cancel only the web hosting.
+
+    """
+  plan = TestPlan { orders: ["orders.csv", "empty/o.csv"], leave_behind: ["data/", "empty/"] }
+  with_saved(can_cancel, plan, () => {
+    expect run_command("move") == CommandResult { stdout }
+
+    list_orders(["orders.csv", "data/o.csv"])
+    result = run_checked("move")
+    expect result.exit_code == 3 and result.stderr.contains("paused")
+  })
+}
+
+test "a saved revert keeps its list of pages to merge by hand" with scenarios {
+  stdout = """
+    The move was reverted, because the new host failed: orders.csv: it isn't the page that was copied.
+    Every record is exactly as it was.
+    Orders:
+      orders.csv: some may be left at the new host
+      orders/: all at the old host
+    Merge these by hand, and remove the new host's:
+      orders.csv
+    Keep both hosts, and run `moving-day revert` again.
+
+    """
+  with_saved(reverted_with_clash, TestPlan { orders: book_and_folder }, () => {
+    expect run_command("status") == CommandResult { stdout }
+  })
+}
+
+test "a saved change in doubt is in the report, and a journal that's cut short is refused"
+    with scenarios {
+  stdout = """
+    Mail doesn't depend on the site's names. Visitors still go to the old host.
+    The next change may have been made too, as the name service hasn't confirmed it.
+    Records that have changed so far:
+      shop.example A: 192.0.2.1 (remembered for 4 hours) -> 192.0.2.1 (remembered for 5 minutes)
+    Keep the old host. Earlier records can be remembered until 2027-01-15 12:01:01 UTC.
+
+    """
+  with_saved(switch_in_doubt, TestPlan { orders: ["orders.csv"] }, () => {
+    expect run_command("status") == CommandResult { stdout }
+
+    write_file("progress/journal.json", `{"goal":{"zone":"shop`)
+    result = run_command("move")
+    expect result.exit_code == 2 and result.stdout.is_empty() and result.stderr.contains("damaged")
   })
 }
