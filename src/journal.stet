@@ -293,7 +293,7 @@ pub fn Journal.intend(edit self, target: Stage, version: Int) -> Zone {
     fail Obstacle.edited(name)
   }
 
-  if target is :switched and @goal.name_left_behind(records) is some(name) {
+  if target is :switched and @goal.unswitched_name(records) is some(name) {
     fail Obstacle.edited(name)
   }
 

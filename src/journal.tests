@@ -68,7 +68,7 @@ test "a change in doubt is timed from when it's seen, and blocks every step unti
   expect journal.stage == :shortened and journal.memory.forgotten_at == start + 26h
 }
 
-test "someone else's edit stops a switch that would divert mail, or leave a name behind" {
+test "someone else's edit stops a switch that would divert mail, or miss a name" {
   (line, obstacle) = each(
     ("news MX 60 10 @", Obstacle.mail_diverted("news.shop.example")),
     ("@ AAAA 60 2001:db8::1", Obstacle.edited("shop.example")),

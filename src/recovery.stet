@@ -90,7 +90,7 @@ fn return_page(given: Plan, state: Journal, name: Str, known: Set<Version>) -> F
   }) catch Trouble(trouble) {
     if tasks.is_canceled() { fail trouble }
 
-    report.print_left_behind(trouble.reason())
+    report.print_cannot_bring_back(trouble.reason())
     if Clock.monotonic() - started >= web.default_timeout { _ = list_both(given) }
     if trouble is :new_host(_) { :unread } else { :undelivered }
   }
@@ -107,7 +107,7 @@ pub fn bring_back(given: Plan, state: Journal) -> Returned {
   if wanted.is_empty() { return before }
 
   if state.may_still_have_visitors() {
-    report.print_left_behind("someone's edit still sends the site's visitors to the new host")
+    report.print_cannot_bring_back("someone's edit still sends the site's visitors to the new host")
     return before
   }
 
@@ -133,7 +133,7 @@ pub fn bring_back(given: Plan, state: Journal) -> Returned {
 
     before.updated(given.orders.findings(at_old + at_new, left), by_hand, seen)
   } catch Trouble(trouble) {
-    report.print_left_behind(trouble.reason())
+    report.print_cannot_bring_back(trouble.reason())
     before
   }
 }

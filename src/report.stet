@@ -21,7 +21,7 @@ pub fn print_progress(messages: [Text]) {
   print_lines(messages.map(message => "{time(Clock.now())}  {message}"))
 }
 
-pub fn print_left_behind(reason: Str) {
+pub fn print_cannot_bring_back(reason: Str) {
   io.print_error("moving-day: can't bring orders back: {printf.replace_control_chars(reason)}")
 }
 

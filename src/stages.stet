@@ -8,7 +8,7 @@ import ./zone { Key, Record, Ttl, Zone, address_kinds }
 pub type Stage =
   | original
   | shortened  // The records that will change have short times, and mail's new names exist.
-  | mail_held  // Nothing that's staying behind points through a name that's moving.
+  | mail_held  // Nothing that's staying points through a name that's moving.
   | switched   // The site's names lead to the new host.
   | settled    // The times are back to their usual length.
 
@@ -157,7 +157,7 @@ fn hold_server(edit records: Zone, server: Str, name: Str, ttl: Ttl) {
 }
 
 // Whether the servers that this record names aren't the site, and so have to stay where they are.
-fn Goal.leaves_behind(self, key: Key) -> Bool {
+fn Goal.holds_servers_of(self, key: Key) -> Bool {
   match key.kind {
     "MX" | "SRV" | "NS" => true
     "HTTPS" | "SVCB" => not @names.has(key.name)
@@ -191,7 +191,7 @@ fn hold_in_place(original: Zone, goal: Goal) -> (Zone, List<Text>) {
   }
 
   // This comes last, so that it covers the records that an alias was replaced by.
-  for pointer in records.records.values().filter(record => goal.leaves_behind(record.key())) {
+  for pointer in records.records.values().filter(record => goal.holds_servers_of(record.key())) {
     var values = List<Text>()
     for value in pointer.values {
       if pointer.target_in(value) is some(server) and goal.moves(original, server) {
@@ -226,8 +226,8 @@ fn Goal.new_addresses_of(self, kind: Str) -> List<Text> {
   @new_addresses.filter(address => kind_of_address(address) == kind).sorted()
 }
 
-// An address of a kind that the new host doesn't have is removed, or some visitors would stay
-// behind.
+// An address of a kind that the new host doesn't have is removed, or some visitors would stay at
+// the old one.
 fn point_at_new_host(held: Zone, goal: Goal) -> Zone {
   var records = copy held
   for name in goal.names {
@@ -245,7 +245,7 @@ fn point_at_new_host(held: Zone, goal: Goal) -> Zone {
 }
 
 // Returns one of the site's names that leads anywhere but to the new host.
-pub fn Goal.name_left_behind(self, records: Zone) -> Text? {
+pub fn Goal.unswitched_name(self, records: Zone) -> Text? {
   @names.first_where(name => {
     address_kinds.any(kind => records.answer(name, kind) != :values(@new_addresses_of(kind)))
   })

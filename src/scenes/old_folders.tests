@@ -75,7 +75,7 @@ test "an earlier release's unfinished move keeps its report" with scenarios {
   expect_old_report(old_switched, "status", report)
 }
 
-test "an earlier release's move that left mail behind keeps its report" with scenarios {
+test "an earlier release's move whose mail stayed keeps its report" with scenarios {
   report = """
     Moved shop.example, www.shop.example, with 2 pages.
     Records that changed:

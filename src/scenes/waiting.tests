@@ -90,7 +90,7 @@ test "this computer's clock can't cut a wait short" with scenarios {
   })
 }
 
-test "a second attempt waits for what the first one left behind" with scenarios {
+test "a second attempt waits for what the first one published" with scenarios {
   with_shop(["@ A 20000 OLD"] + quick_shop[1..], story: () => {
     move_for(1m)
 
