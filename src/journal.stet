@@ -2,13 +2,13 @@
 // records, so that a later run can carry on.
 import json { Json }
 import ./books { Fingerprint }
-import ./left_behind { LeftBehind, Tally }
 import ./lookups { Lead, Survey }
 import ./mail
 import ./memory { Memory }
 import ./name_service { Snapshot }
 import ./needs { Need }
 import ./orders { Finding, Orders, Returned }
+import ./page_lists { PageLists, Tally }
 import ./pages { Copied, Sweep }
 import ./patch
 import ./stages { Goal, Obstacle, Stage, Stages }
@@ -26,8 +26,18 @@ pub data Verdict is Json {
   left_behind: List<Tally> = [],
 }
 
-// Returns the orders that the plan listed at the time.
-pub fn Verdict.listed(self) -> Orders { Orders(@orders.map(finding => copy finding.entry)) }
+// Returns the lists that the plan had at the time.
+pub fn Verdict.lists(self) -> PageLists {
+  PageLists(@orders.map(finding => copy finding.entry), @left_behind.map(tally => copy tally.entry))
+}
+
+// An earlier release could leave orders behind, and the `current` lists may make orders of pages
+// that were.
+fn Verdict.may_have_missed_orders(self, current: PageLists) -> Bool {
+  unused = @left_behind.filter(tally => tally.page_count == 0).map(tally => copy tally.entry)
+  @orders.any(finding => finding.whereabouts is :some_left)
+    or current.makes_orders_of(@lists().not_leaving_behind(Set.of(unused)))
+}
 
 pub type Course =
   | moving
@@ -449,19 +459,12 @@ pub fn Journal.lengthen_earlier(edit self, ttl: Ttl) {
   @memory.allow_for(@began_at, ttl)
 }
 
-// Takes back a verdict that gives up the old host, if an order may be only there. An earlier
-// release left orders behind, and the plan may since have made orders of pages that were.
-pub fn Journal.reconsider(edit self, unwanted: LeftBehind) {
+// Takes back a verdict that gives up the old host, if an order may be only there.
+pub fn Journal.reconsider(edit self, lists: PageLists) {
   claim @course is not :moved(_) or identical(self, old self)
 
   :moved(verdict) = @course else return
-  if not verdict.needs.is_empty() { return }
-
-  used = verdict.left_behind.filter(tally => tally.page_count > 0).map(tally => copy tally.entry)
-  if verdict.orders.any(finding => finding.whereabouts is :some_left)
-      or unwanted.makes_orders_of(LeftBehind(used, verdict.listed())) {
-    @course = :watched
-  }
+  if verdict.needs.is_empty() and verdict.may_have_missed_orders(lists) { @course = :watched }
 }
 
 // Believes the times that the lookup services showed, where they're longer than the zone's.
@@ -593,9 +596,9 @@ pub fn Journal.may_still_have_visitors(self) -> Bool {
 }
 
 // Returns what a revert knows of these orders before it looks for them.
-pub fn Journal.orders_before_look(self, listed: Orders, unwanted: LeftBehind) -> Returned {
-  if @may_have_taken(listed) {
-    listed.before_look(@returned, unwanted.entries)
+pub fn Journal.orders_before_look(self, lists: PageLists) -> Returned {
+  if @may_have_taken(lists.orders) {
+    lists.orders.before_look(@returned, lists.leave_behind)
   } else {
     Returned {}
   }

@@ -96,7 +96,7 @@ fn read_zone(given: Plan) -> Snapshot {
 fn check_not_live(given: Plan, records: Zone) {
   name = given.goal.first_name_at_new_host(records) else return
   would_overwrite = pages.have_any_in_common(
-    given.old_host, given.new_host, given.leave_behind,
+    given.old_host, given.new_host, given.lists,
   ) catch trouble {
     fail paused(trouble.reason())
   }
@@ -216,7 +216,7 @@ fn move_site() -> Exit {
   if state.course is not :reverted(_) {
     check_same_goal(given, state)
     state.lengthen_earlier(given.timing.earlier_ttl)
-    state.reconsider(given.leave_behind)
+    state.reconsider(given.lists)
 
     // The old host may be gone by now, so a move that's complete is only reported again.
     if not is_free_of_old_host(state) { state = worker.run(given, state) }

@@ -1,5 +1,6 @@
 // Which pages hold the shop's orders, and where those were found to be.
 import json { Json }
+import ./page_lists { entry_covers }
 
 // Each entry is a book's name, or a folder's with a slash after it.
 pub type Orders { pub readonly entries: List<Text> = [] }
@@ -9,20 +10,21 @@ pub fn Orders.new(entries: [Text]) -> Orders { Orders { entries: Set.of(entries)
 
 pub fn Orders.is_book(self, page: Str) -> Bool { not page.ends_with("/") and @entries.has(page) }
 
-fn is_at_or_below(page: Str, entry: Str) -> Bool {
-  if entry.ends_with("/") { page.starts_with(entry) and page != entry } else { page == entry }
+// A page that's listed by a folder's own name, such as "orders/", isn't an order in that folder.
+fn is_order_under(page: Str, entry: Str) -> Bool {
+  entry_covers(entry, page) and not (page == entry and entry.ends_with("/"))
 }
 
 // Whether this page has some of the entry's orders. A book in a folder is an entry of its own.
 pub fn Orders.holds(self, entry: Str, page: Str) -> Bool {
-  is_at_or_below(page, entry) and (page == entry or not @is_book(page))
+  is_order_under(page, entry) and (page == entry or not @is_book(page))
 }
 
 pub fn Orders.covers(self, page: Str) -> Bool { @entries.any(entry => @holds(entry, page)) }
 
 // Whether the page has an entry here that's at least as long as this one from another list.
 pub fn Orders.outranks(self, other: Str, page: Str) -> Bool {
-  @entries.any(entry => entry.size >= other.size and is_at_or_below(page, entry))
+  @entries.any(entry => entry.size >= other.size and is_order_under(page, entry))
 }
 
 pub type Whereabouts = nowhere | gathered | some_left
@@ -44,7 +46,7 @@ pub fn Orders.findings(self, present: [Text], left: [Text]) -> List<Finding> {
     entry,
     whereabouts: if left.any(page => @holds(entry, page)) {
       :some_left
-    } else if present.any(page => is_at_or_below(page, entry)) {
+    } else if present.any(page => is_order_under(page, entry)) {
       :gathered
     } else {
       :nowhere

@@ -8,8 +8,8 @@ import web
 import ./books { Fingerprint, digest_of }
 import ./copies { Version }
 import ./ledger
-import ./left_behind { LeftBehind, Tally }
-import ./orders { Finding, Orders }
+import ./orders { Finding }
+import ./page_lists { PageLists, Tally }
 
 // Each page as it was last copied whole, by its name.
 pub type Copied = Map<Text, Fingerprint>
@@ -160,14 +160,14 @@ pub fn at_new_host<T>(subject: Str, work: fn() -> T fails error.Error) -> T {
 }
 
 // Returns all of the old host's pages. If each is left behind, that's like listing none.
-fn list_old_host(old_host: web.Client, unwanted: LeftBehind) -> List<Text> {
+fn list_old_host(old_host: web.Client, lists: PageLists) -> List<Text> {
   claim if succeeds {
-    any name in result { not unwanted.covers(name) }
+    any name in result { not lists.leaves_behind(name) }
   }
 
   at_old_host("the list of pages", () => {
     names = list(old_host)
-    if names.all(name => unwanted.covers(name)) {
+    if names.all(name => lists.leaves_behind(name)) {
       fail error.other("it lists no pages but those that are left behind")
     }
 
@@ -176,15 +176,11 @@ fn list_old_host(old_host: web.Client, unwanted: LeftBehind) -> List<Text> {
 }
 
 // Whether both hosts list a page of the same name that isn't left behind.
-pub fn have_any_in_common(
-  old_host: web.Client,
-  new_host: web.Client,
-  unwanted: LeftBehind,
-) -> Bool {
+pub fn have_any_in_common(old_host: web.Client, new_host: web.Client, lists: PageLists) -> Bool {
   at_new = at_new_host("the list of pages", () => names_at(new_host))
   if at_new.is_empty() { return false }
 
-  unwanted.remaining(list_old_host(old_host, unwanted)).any(name => at_new.has(name))
+  lists.to_move(list_old_host(old_host, lists)).any(name => at_new.has(name))
 }
 
 // What's overwritten may be an order that the new host took during a move that was reverted.
@@ -240,30 +236,31 @@ fn copy_page(
   page
 }
 
-// Succeeds only once the new host has served every page back, byte for byte. But it keeps its own
-// version of a page that has `spared` orders, which is left to the sweep with its `earlier` copy.
+// Succeeds only once the new host has served every page back, byte for byte. But if this
+// `spares_orders`, that host keeps its own version of one, and the `earlier` copy still counts.
 // A page that's left behind isn't read, and keeps its `earlier` copy in case it's wanted again.
 pub fn copy_all(
   old_host: web.Client,
   new_host: web.Client,
   earlier: Copied,
-  spared: Orders,
-  unwanted: LeftBehind,
+  lists: PageLists,
+  spares_orders: Bool,
 ) -> Copied {
-  claim before download(_, name) { not unwanted.covers(name) }
-  claim before store(_, name, _, _) { not unwanted.covers(name) }
+  claim before download(_, name) { not lists.leaves_behind(name) }
+  claim before store(_, name, _, _) { not lists.leaves_behind(name) }
 
   // No other page is passed over.
   claim if succeeds {
     last list_old_host returned listed and every page in listed {
-      unwanted.covers(page) or any copy_page(_, _, name, _, _) returned _ { name == page }
+      lists.leaves_behind(page) or any copy_page(_, _, name, _, _) returned _ { name == page }
     }
   }
 
-  names = list_old_host(old_host, unwanted)
+  names = list_old_host(old_host, lists)
   results = tasks.map(names, max_tasks: pages_at_once, name => {
-    if unwanted.covers(name) { return copy earlier.get(name) }
-    copy_page(old_host, new_host, name, earlier.get(name), spared.covers(name))
+    if lists.leaves_behind(name) { return copy earlier.get(name) }
+    is_spared = spares_orders and lists.orders.covers(name)
+    copy_page(old_host, new_host, name, earlier.get(name), is_spared)
   })
 
   var copied = Map<Text, Fingerprint>()
@@ -292,23 +289,23 @@ pub fn check_addresses(new_host: web.Client, planned: [Text]) {
 
 // Fails unless the new host still serves every page that was copied, and isn't left behind. A book
 // may have grown.
-pub fn check_all(new_host: web.Client, copied: Copied, listed: Orders, unwanted: LeftBehind) {
-  claim before download(_, name) { not unwanted.covers(name) }
+pub fn check_all(new_host: web.Client, copied: Copied, lists: PageLists) {
+  claim before download(_, name) { not lists.leaves_behind(name) }
 
   // No other page is passed over.
   claim if succeeds {
     every page in copied.entry_list() {
-      unwanted.covers(page.key)
+      lists.leaves_behind(page.key)
         or (any check_page(_, name, _) returned _ { name == page.key })
         or any check_book(_, name, _) returned _ { name == page.key }
     }
   }
 
   _ = tasks.map(copied.entry_list(), max_tasks: pages_at_once, page => {
-    if unwanted.covers(page.key) { return }
+    if lists.leaves_behind(page.key) { return }
 
     at_new_host(page.key, () => {
-      if listed.is_book(page.key) {
+      if lists.orders.is_book(page.key) {
         check_book(new_host, page.key, page.value)
       } else {
         check_page(new_host, page.key, page.value.digest)
@@ -451,12 +448,11 @@ pub fn sweep(
   old_host: web.Client,
   new_host: web.Client,
   copied: Copied,
-  listed: Orders,
-  unwanted: LeftBehind,
+  lists: PageLists,
   attempt: Moment,
 ) -> Sweep {
   claim if succeeds {
-    listed.tells_of(result.orders, result.clashes + result.missing)
+    lists.orders.tells_of(result.orders, result.clashes + result.missing)
   }
 
   // Orders that may be left always keep the old host needed.
@@ -465,15 +461,15 @@ pub fn sweep(
   }
 
   // A page that's left behind isn't brought across, and doesn't keep the old host needed.
-  claim before store(_, name, _, _) { not unwanted.covers(name) }
+  claim before store(_, name, _, _) { not lists.leaves_behind(name) }
   claim if succeeds {
-    every name in result.clashes + result.missing { not unwanted.covers(name) }
+    every name in result.clashes + result.missing { not lists.leaves_behind(name) }
   }
 
   // No other page is passed over.
   claim if succeeds {
     last list_old_host returned at_old and every page in at_old {
-      unwanted.covers(page)
+      lists.leaves_behind(page)
         or (any sweep_page(_, _, name, _) returned _ { name == page })
         or any sweep_book(_, _, name, _, _) returned _ { name == page }
     }
@@ -482,10 +478,10 @@ pub fn sweep(
   // Even if there's nothing to bring, the old host isn't given up while the new one is down.
   new_names = at_new_host("the list of pages", () => list(new_host))
 
-  old_names = list_old_host(old_host, unwanted)
-  names = unwanted.remaining(old_names)
+  old_names = list_old_host(old_host, lists)
+  names = lists.to_move(old_names)
   results = tasks.map(names, max_tasks: pages_at_once, name => {
-    if listed.is_book(name) {
+    if lists.orders.is_book(name) {
       sweep_book(old_host, new_host, name, copied, attempt)
     } else {
       sweep_page(old_host, new_host, name, copied)
@@ -494,8 +490,8 @@ pub fn sweep(
 
   taken_down = find_taken_down(new_host, Set.of(old_names), Set.of(new_names))
   found = gather(names, results)
-  findings = listed.findings(names + unwanted.remaining(new_names), found.clashes + found.missing)
-  Sweep { ..found, taken_down, orders: findings, left_behind: unwanted.tally(old_names) }
+  findings = lists.orders.findings(names + lists.to_move(new_names), found.clashes + found.missing)
+  Sweep { ..found, taken_down, orders: findings, left_behind: lists.tally(old_names) }
 }
 
 fn gather(names: [Text], results: [Swept]) -> Sweep {

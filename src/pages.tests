@@ -13,9 +13,8 @@ fn host_at(variable: Literal) -> web.Client {
 fn copy_and_check() -> u8 {
   check_all(
     host_at("NEW"),
-    copy_all(host_at("OLD"), host_at("NEW"), Map(), Orders([]), LeftBehind([])),
-    Orders([]),
-    LeftBehind([]),
+    copy_all(host_at("OLD"), host_at("NEW"), Map(), PageLists(), spares_orders: false),
+    PageLists(),
   ) catch e {
     match e {
       Trouble(:old_host(text)) => Console.print("old host: {text}")
@@ -71,9 +70,7 @@ test "a large page may take long to arrive, if it keeps coming" with scenarios {
 fn sweep_after_copy() -> u8 {
   copied = Map.of(site().entry_list(), page => (page.key, Fingerprint.of(page.value)))
   (old_host, new_host) = (host_at("OLD"), host_at("NEW"))
-  found = sweep(old_host, new_host, copied, Orders([]), LeftBehind([]), Moment.epoch()) catch _ {
-    return 1
-  }
+  found = sweep(old_host, new_host, copied, PageLists(), Moment.epoch()) catch _ { return 1 }
 
   Console.print("{found.carried.keys().join(" ")}; {found.clashes.join(" ")}")
   0

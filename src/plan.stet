@@ -5,8 +5,7 @@ import json { Json }
 import settings
 import system { Setting }
 import web
-import ./left_behind { LeftBehind }
-import ./orders { Orders }
+import ./page_lists { PageLists }
 import ./stages { Goal }
 import ./zone { Ttl }
 
@@ -47,8 +46,7 @@ pub data Timing {
 pub data Plan {
   goal: Goal,
   timing: Timing,
-  orders: Orders,
-  leave_behind: LeftBehind,
+  lists: PageLists,
   name_service: web.Client,
   old_host: web.Client,
   new_host: web.Client,
@@ -143,12 +141,11 @@ pub fn load() -> Plan {
     refuse("{entry} isn't a usable name to leave behind")
   }
 
-  (goal, listed) = (file.goal(), Orders(file.orders))
+  goal = file.goal()
   Plan {
     goal,
     timing: file.timing(),
-    orders: listed,
-    leave_behind: LeftBehind(file.leave_behind, listed),
+    lists: PageLists(file.orders, file.leave_behind),
     name_service: client_of(file.name_service, goal, "NAME_SERVICE_TOKEN"),
     old_host: client_of(file.old_host.url, goal, "OLD_HOST_TOKEN"),
     new_host: client_of(file.new_host.url, goal, "NEW_HOST_TOKEN"),

@@ -67,7 +67,7 @@ fn return_book(given: Plan, state: Journal, name: Str, known: Set<Version>) -> F
 fn list_both(given: Plan) -> (List<Text>, List<Text>) {
   at_new = at_new_host("the list of pages", () => pages.list(given.new_host))
   at_old = at_old_host("the list of pages", () => pages.list(given.old_host))
-  (given.leave_behind.remaining(at_old), given.leave_behind.remaining(at_new))
+  (given.lists.to_move(at_old), given.lists.to_move(at_new))
 }
 
 // The plan may already be for the next attempt, and another host would seem to have no orders.
@@ -83,7 +83,7 @@ fn check_is_same_host(given: Plan, state: Journal) {
 // Trouble with one page doesn't stop the others, unless a host has stopped answering altogether.
 fn return_page(given: Plan, state: Journal, name: Str, known: Set<Version>) -> Fate {
   started = Clock.monotonic()
-  (if given.orders.is_book(name) {
+  (if given.lists.orders.is_book(name) {
     return_book(given, state, name, known)
   } else {
     return_order(given, name, known)
@@ -102,7 +102,7 @@ pub fn bring_back(given: Plan, state: Journal) -> Returned {
   claim never uses pages.store except [pages.add_orders]
   claim if state.may_still_have_visitors() { pages.add_orders never called }
 
-  before = state.orders_before_look(given.orders, given.leave_behind)
+  before = state.orders_before_look(given.lists)
   wanted = before.entries_left()
   if wanted.is_empty() { return before }
 
@@ -119,7 +119,8 @@ pub fn bring_back(given: Plan, state: Journal) -> Returned {
 
     // A page that the new host has lost is looked for too, as it may have had orders.
     candidates = Set.of(at_new + at_old.filter(name => state.expects_at_new_host(name))).keys()
-    names = candidates.filter(name => wanted.any(entry => given.orders.holds(entry, name))).sorted()
+    names =
+      candidates.filter(name => wanted.any(entry => given.lists.orders.holds(entry, name))).sorted()
     fates = tasks.map(names, max_tasks: pages.pages_at_once, name => {
       return_page(given, state, name, known)
     })
@@ -131,7 +132,7 @@ pub fn bring_back(given: Plan, state: Journal) -> Returned {
       if fate is not :unread and state.expects_at_new_host(names[at]) { seen.add(names[at]) }
     }
 
-    before.updated(given.orders.findings(at_old + at_new, left), by_hand, seen)
+    before.updated(given.lists.orders.findings(at_old + at_new, left), by_hand, seen)
   } catch Trouble(trouble) {
     report.print_cannot_bring_back(trouble.reason())
     before

@@ -2,11 +2,11 @@
 import io
 import printf
 import ./journal { Journal }
-import ./left_behind { LeftBehind, Tally }
 import ./memory { Memory }
 import ./needs { Need }
 import ./mail
 import ./orders { Finding }
+import ./page_lists { Tally }
 import ./pages { Sweep }
 import ./plan { Timing }
 import ./stages { Goal, Obstacle, Stage, Stages }
@@ -231,8 +231,7 @@ fn moved(state: Journal, verdict: journal.Verdict) -> List<Text> {
   }
 
   // A page may have been copied before it was left behind.
-  unwanted = LeftBehind(verdict.left_behind.map(tally => copy tally.entry), verdict.listed())
-  [headline(goal, unwanted.remaining(state.copied.keys()).size)]
+  [headline(goal, verdict.lists().to_move(state.copied.keys()).size)]
     + section("Records that changed:", changes(state.stages.original, published))
     + section("Mail goes to:", mail_lines(published, goal))
     + section("Orders:", order_lines(verdict.orders, from: "old", to: "new"))

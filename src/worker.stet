@@ -6,7 +6,6 @@ import ./journal { Evidence, Journal, PageJob, Reason, TooSoon }
 import ./lookups { Survey }
 import ./mail
 import ./name_service { Snapshot }
-import ./orders { Orders }
 import ./pages { Copied, Sweep, Trouble }
 import ./plan { Plan }
 import ./recovery
@@ -141,10 +140,10 @@ fn Worker.publish(edit self, target: Stage, version: Int) {
 type PageResult = skipped | copied(Copied) | checked | swept(Sweep) | failed(Trouble)
 
 fn work_on_pages(given: Plan, job: PageJob, state: Journal) -> PageResult {
-  // Every job leaves behind what the plan lists now.
-  claim before pages.copy_all(_, _, _, _, list) { identical(list, given.leave_behind) }
-  claim before pages.check_all(_, _, _, list) { identical(list, given.leave_behind) }
-  claim before pages.sweep(_, _, _, _, list, _) { identical(list, given.leave_behind) }
+  // Every job goes by the lists that the plan has now.
+  claim before pages.copy_all(_, _, _, lists, _) { identical(lists, given.lists) }
+  claim before pages.check_all(_, _, lists) { identical(lists, given.lists) }
+  claim before pages.sweep(_, _, _, lists, _) { identical(lists, given.lists) }
 
   if job is :copy_all | :check_all {
     pages.check_addresses(given.new_host, state.goal.new_addresses)
@@ -153,20 +152,20 @@ fn work_on_pages(given: Plan, job: PageJob, state: Journal) -> PageResult {
   // Either job replaces what the journal knows of the pages.
   if job is :copy_all | :sweep { copies.note_all(state.copied) }
 
-  (old_host, new_host, unwanted) = (given.old_host, given.new_host, given.leave_behind)
+  (old_host, new_host, lists) = (given.old_host, given.new_host, given.lists)
   match job {
     :nothing => :skipped
     :copy_all => {
-      spared = if state.may_have_taken(given.orders) { copy given.orders } else { Orders([]) }
-      :copied(pages.copy_all(old_host, new_host, state.fingerprints(), spared, unwanted))
+      spares_orders = state.may_have_taken(lists.orders)
+      :copied(pages.copy_all(old_host, new_host, state.fingerprints(), lists, spares_orders))
     }
     :check_all => {
-      pages.check_all(new_host, state.fingerprints(), given.orders, unwanted)
+      pages.check_all(new_host, state.fingerprints(), lists)
       :checked
     }
     :sweep => {
       copied = state.fingerprints()
-      :swept(pages.sweep(old_host, new_host, copied, given.orders, unwanted, state.began_at))
+      :swept(pages.sweep(old_host, new_host, copied, lists, state.began_at))
     }
   }
 }
@@ -176,7 +175,7 @@ fn Worker.note_pages(edit self, result: PageResult) {
     :skipped | :checked => {}
     :copied(copied) => {
       @journal.note_copy(copied)
-      count = @plan.leave_behind.remaining(copied.keys()).size
+      count = @plan.lists.to_move(copied.keys()).size
       @say("Copied {count.with_noun("page", "pages")} to the new host, and checked each.")
     }
     :swept(sweep) => {
@@ -205,7 +204,7 @@ pub fn begin_revert(given: Plan, edit state: Journal, take reason: Reason) {
 
 // Whether there are orders to bring back, but visitors who could still add to them.
 fn is_too_soon_for_orders(given: Plan, state: Journal) -> Bool {
-  not state.orders_before_look(given.orders, given.leave_behind).entries_left().is_empty()
+  not state.orders_before_look(given.lists).entries_left().is_empty()
     and state.may_still_have_visitors()
 }
 
