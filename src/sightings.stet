@@ -1,9 +1,11 @@
-// Keeps what the lookup services have shown of outside names, whose changes the zone doesn't show.
-// The journal can't, since it only hears of a round that gets to its end, and isn't refused.
-import io
+// Keeps progress/sightings.jsonl, which has what the lookup services have shown of outside names.
+// The zone doesn't show their changes, and the journal only hears of a round that gets to its end.
 import json { Json }
+import ./json_lines
 import ./lookups { Lead, Survey }
 import ./zone { Ttl, Zone }
+
+const file: Path = "progress/sightings.jsonl"
 
 data Sighting {
   name: Text,
@@ -48,24 +50,11 @@ fn Sighting.after(
   next
 }
 
-// A name's last line counts. One that doesn't read was cut short by a crash.
+// A name's last line counts.
 fn load() -> Map<Text, Sighting> {
   var known = Map<Text, Sighting>()
-  lines = io.read("progress/sightings.jsonl") catch io.Error { reason: :missing, .. } {
-    return known
-  }
-
-  for line in lines.split('\n') {
-    sighting = json.decode_saved<Sighting>(line) catch _ { continue }
-    known[sighting.name] = sighting
-  }
-
+  json_lines.read_each<Sighting>(file, (take sighting) => { known[sighting.name] = sighting })
   known
-}
-
-fn append(changed: [Sighting]) {
-  if changed.is_empty() { return }
-  io.append_lines("progress/sightings.jsonl", changed.map(each => "{json.encode(each)}\n").join(""))
 }
 
 // Notes a look that was over by `since`. Returns until when a name that the zone points at may be
@@ -79,7 +68,7 @@ pub fn note(survey: Survey, published: Zone, old_addresses: [Text], since: Momen
     known[name] = after
   }
 
-  append(changed)
+  json_lines.append(file, changed)
   lookups.outside_names(published).filter_map(name => known.get(name)?.remembered_until).max()
 }
 
@@ -87,5 +76,5 @@ pub fn note(survey: Survey, published: Zone, old_addresses: [Text], since: Momen
 pub fn note_all(names: [Text]) {
   known = load()
   unknown = names.filter(name => not known.has(name))
-  append(unknown.map(name => Sighting { name, is_at_old_host: true }))
+  json_lines.append(file, unknown.map(name => Sighting { name, is_at_old_host: true }))
 }
