@@ -19,11 +19,14 @@ pub fn load() -> Set<Version> {
 // further.
 pub fn note(name: Str, digest: Str) { json_lines.append(file, [Version { name, digest }]) }
 
-// Adds the journal's pages. It may have some that the new host didn't need to be sent, or that were
-// copied before this list was kept.
-pub fn note_all(copied: Map<Text, Text>) {
-  known = load()
+// Adds the journal's pages, and returns the whole list. The journal may have some that the new host
+// didn't need to be sent, or that were copied before this list was kept. So this has to be called
+// before the journal forgets a page, and before the list is relied on.
+pub fn complete_from_journal(digests: Map<Text, Text>) -> Set<Version> {
+  var known = load()
   unknown =
-    copied.map((name, digest) => Version { name, digest }).filter(each => not known.has(each))
+    digests.map((name, digest) => Version { name, digest }).filter(each => not known.has(each))
   json_lines.append(file, unknown)
+  for version in take unknown { known.add(version) }
+  known
 }

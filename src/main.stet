@@ -140,7 +140,9 @@ fn begin_again(given: Plan, take earlier: Journal) -> Journal {
   }
 
   state = begin(given, earlier)
-  copies.note_all(earlier.copied)  // They're still at the new host.
+
+  // The new journal starts with no pages, though the earlier one's are still at the new host.
+  _ = copies.complete_from_journal(earlier.copied)
 
   (before, now) = (earlier.memory.published, state.memory.published)
   if before.name == now.name {
@@ -186,6 +188,16 @@ fn is_free_of_old_host(state: Journal) -> Bool {
   state.course is :moved(verdict) and verdict.needs.is_empty()
 }
 
+// Loads the journal for a run that may replace its verdict. In a folder from before sightings were
+// kept, that verdict is all that tells which outside names were at the old host.
+fn resume() -> Journal? {
+  claim if succeeds { last saving.load returned found and identical(found, result) }
+
+  saved = saving.load()
+  if saved is some(state) { sightings.assume_at_old_host(state.outside_needs()) }
+  saved
+}
+
 fn move_site() -> Exit {
   // It ends with the report, and is done exactly when that says that the old host can be canceled.
   claim if succeeds {
@@ -204,8 +216,7 @@ fn move_site() -> Exit {
 
   given = load_plan()
   _lock = lock()
-  var state = saving.load() else begin(given)
-  sightings.note_all(state.outside_needs())
+  var state = resume() else begin(given)
   if state.course is :reverted(_) {
     state.lengthen_earlier(given.timing.earlier_ttl)
     state = worker.retry_orders(given, state)
@@ -228,15 +239,14 @@ fn move_site() -> Exit {
   if is_free_of_old_host(state) { :done } else { :needs_attention }
 }
 
-fn load_journal() -> Journal {
-  saving.load() else fail Stop { exit: :refused, message: "no move has begun in this folder" }
+fn not_begun() -> Stop {
+  Stop { exit: :refused, message: "no move has begun in this folder" }
 }
 
 fn revert() -> Exit {
   given = load_plan()
   _lock = lock()
-  var state = load_journal()
-  sightings.note_all(state.outside_needs())
+  var state = resume() else fail not_begun()
   if state.course is :reverted(_) {
     state = worker.retry_orders(given, state)
   } else {
@@ -249,7 +259,8 @@ fn revert() -> Exit {
 }
 
 fn show_status() -> Exit {
-  report.print_lines(report.summary(load_journal()))
+  state = saving.load() else fail not_begun()
+  report.print_lines(report.summary(state))
   :done
 }
 

@@ -111,8 +111,7 @@ pub fn bring_back(given: Plan, state: Journal) -> Returned {
     return before
   }
 
-  copies.note_all(state.copied)
-  known = copies.load()
+  known = copies.complete_from_journal(state.copied)
   {
     check_is_same_host(given, state)
     (at_old, at_new) = list_both(given)

@@ -72,8 +72,8 @@ pub fn note(survey: Survey, published: Zone, old_addresses: [Text], since: Momen
   lookups.outside_names(published).filter_map(name => known.get(name)?.remembered_until).max()
 }
 
-// Adds the names that a verdict found at the old host, in case that was before this list was kept.
-pub fn note_all(names: [Text]) {
+// Counts each of these names as being at the old host, unless something is known of it already.
+pub fn assume_at_old_host(names: [Text]) {
   known = load()
   unknown = names.filter(name => not known.has(name))
   json_lines.append(file, unknown.map(name => Sighting { name, is_at_old_host: true }))

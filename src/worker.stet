@@ -150,7 +150,7 @@ fn work_on_pages(given: Plan, job: PageJob, state: Journal) -> PageResult {
   }
 
   // Either job replaces what the journal knows of the pages.
-  if job is :copy_all | :sweep { copies.note_all(state.copied) }
+  if job is :copy_all | :sweep { _ = copies.complete_from_journal(state.copied) }
 
   (old_host, new_host, lists) = (given.old_host, given.new_host, given.lists)
   match job {
