@@ -7,7 +7,6 @@ import tasks
 import web
 import ./books { Fingerprint, digest_of }
 import ./copies { Version }
-import ./ledger
 import ./orders { Finding }
 import ./page_lists { PageLists, Tally }
 
@@ -384,7 +383,7 @@ fn sweep_book(
   }
 
   for _ in 0..merges_in_a_row {
-    book = ledger.load(attempt, name, copied.get(name))
+    book = books.load(attempt, name, copied.get(name))
     contents = at_old_host(name, () => fetch_listed(old_host, name))
     existing = at_new_host(name, () => fetch(new_host, name))
     page = Fingerprint.of(contents)
@@ -393,18 +392,18 @@ fn sweep_book(
       :already_copied => return :carried(page)
       :copy_whole => {
         copies.note(name, page.digest)
-        ledger.note(attempt, name, :sent_whole, page)
+        books.note(attempt, name, :sent_whole, page)
         if at_new_host(name, () => deliver(new_host, name, existing, contents, is_book: true)) {
           return :carried(page)
         }
       }
       :already_merged => {
-        ledger.note(attempt, name, :merged_across, page)
+        books.note(attempt, name, :merged_across, page)
         return :unchanged
       }
       :merge(merged) => {
         if at_new_host(name, () => add_orders(new_host, name, existing, merged, is_book: true)) {
-          ledger.note(attempt, name, :merged_across, page)
+          books.note(attempt, name, :merged_across, page)
         }
       }
       :clash => return :clash

@@ -4,7 +4,6 @@ import web
 import ./books { Fingerprint }
 import ./copies { Version }
 import ./journal { Journal }
-import ./ledger
 import ./orders { Returned }
 import ./pages { Trouble, at_new_host, at_old_host }
 import ./plan { Plan }
@@ -37,7 +36,7 @@ fn return_order(given: Plan, name: Str, known: Set<Version>) -> Fate {
 
 fn return_book(given: Plan, state: Journal, name: Str, known: Set<Version>) -> Fate {
   for _ in 0..pages.merges_in_a_row {
-    book = ledger.load(state.began_at, name, state.fingerprints().get(name))
+    book = books.load(state.began_at, name, state.fingerprints().get(name))
     contents = at_new_host(name, () => pages.fetch_listed(given.new_host, name))
     page = Fingerprint.of(contents)
     if book.has_nothing_new(contents, known.has(Version { name, digest: page.digest })) {
@@ -57,7 +56,7 @@ fn return_book(given: Plan, state: Journal, name: Str, known: Set<Version>) -> F
     }
 
     copies.note(name, page.digest)
-    ledger.note(state.began_at, name, :brought_back, page)
+    books.note(state.began_at, name, :brought_back, page)
   }
 
   fail Trouble.old_host("{name}: it keeps changing")
