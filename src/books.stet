@@ -9,6 +9,8 @@ pub fn digest_of(contents: [u8]) -> Text { codec.hex(sha256.sha256(contents)) }
 // Enough to recognize a page, even once more has been added. An earlier release kept no size.
 pub data Fingerprint is Json { digest: Text, size: Size? }
 
+pub type Fingerprints = Map<Text, Fingerprint>  // by the page's name
+
 pub fn Fingerprint.of(contents: [u8]) -> Fingerprint {
   Fingerprint { digest: digest_of(contents), size: contents.size }
 }

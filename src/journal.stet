@@ -1,7 +1,7 @@
 // The state of a move, and the rules for what it may do next. It's saved before each change of
 // records, so that a later run can carry on.
 import json { Json }
-import ./books { Fingerprint }
+import ./books { Fingerprint, Fingerprints }
 import ./lookups { Lead, Survey }
 import ./mail
 import ./memory { Memory }
@@ -9,7 +9,7 @@ import ./name_service { Snapshot }
 import ./needs { Need }
 import ./orders { Finding, Orders, Returned }
 import ./page_lists { PageLists, Tally }
-import ./pages { Copied, Sweep }
+import ./pages/last_look { Sweep }
 import ./patch
 import ./stages { Goal, Obstacle, Stage, Stages }
 import ./zone { Key, Ttl, Zone }
@@ -512,19 +512,19 @@ pub fn Journal.outside_needs(self) -> List<Text> {
   })
 }
 
-pub fn Journal.fingerprints(self) -> Copied {
+pub fn Journal.fingerprints(self) -> Fingerprints {
   Map.of_pairs(@copied.map((name, digest) => {
     (copy name, Fingerprint { digest, size: @copied_sizes.get(name) })
   }))
 }
 
-pub fn Journal.note_copy(edit self, copied: Copied) {
+pub fn Journal.note_copy(edit self, copied: Fingerprints) {
   @copied.clear()
   @copied_sizes.clear()
   @note_carried(copied)
 }
 
-pub fn Journal.note_carried(edit self, carried: Copied) {
+pub fn Journal.note_carried(edit self, carried: Fingerprints) {
   for name, page in carried {
     @copied[name] = page.digest
     if page.size is some(size) { @copied_sizes[name] = size }

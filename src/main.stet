@@ -9,7 +9,9 @@ import system
 import ./copies
 import ./journal { Journal }
 import ./name_service { Snapshot }
-import ./pages
+import ./pages/copying
+import ./pages/hosts
+import ./pages/last_look
 import ./plan { Plan }
 import ./recovery
 import ./report
@@ -40,11 +42,11 @@ claim never uses Journal.conclude except [worker.Worker.round]
 
 // Pages are only stored under these functions' claims. So none is copied to the new host that a
 // later run wouldn't know about, and any other store only adds orders.
-claim never uses pages.store except [
-  pages.copy_page,
-  pages.sweep_page,
-  pages.sweep_book,
-  pages.add_orders,
+claim never uses hosts.store except [
+  copying.copy_page,
+  last_look.sweep_page,
+  last_look.sweep_book,
+  hosts.add_orders,
 ]
 
 // Orders are only looked for once the records are back.
@@ -95,7 +97,7 @@ fn read_zone(given: Plan) -> Snapshot {
 // Another folder may have moved the shop already, and a copy would then roll its pages back.
 fn check_not_live(given: Plan, records: Zone) {
   name = given.goal.first_name_at_new_host(records) else return
-  would_overwrite = pages.have_any_in_common(
+  would_overwrite = copying.have_any_in_common(
     given.old_host, given.new_host, given.lists,
   ) catch trouble {
     fail paused(trouble.reason())
@@ -233,7 +235,7 @@ fn move_site() -> Exit {
     if not is_free_of_old_host(state) { state = worker.run(given, state) }
   }
 
-  if pages.has_replaced_any() { report.print_lines([report.replaced_pages]) }
+  if copying.has_replaced_any() { report.print_lines([report.replaced_pages]) }
   report.print_lines(report.summary(state))
   if state.course is :reverted(_) { return :reverted }
   if is_free_of_old_host(state) { :done } else { :needs_attention }

@@ -2,7 +2,7 @@
 import json { Json }
 import ./lookups { Lead }
 import ./mail
-import ./pages { Sweep }
+import ./pages/last_look { Sweep }
 import ./stages { Goal }
 import ./zone { Record, Zone }
 

@@ -5,7 +5,7 @@ import ./books { Fingerprint }
 import ./copies { Version }
 import ./journal { Journal }
 import ./orders { Returned }
-import ./pages { Trouble, at_new_host, at_old_host }
+import ./pages/hosts { Trouble, at_new_host, at_old_host }
 import ./plan { Plan }
 import ./report
 
@@ -17,15 +17,15 @@ type Fate =
 
 // What's brought back is only noted once the old host has served it, or a crash could lose it.
 fn return_order(given: Plan, name: Str, known: Set<Version>) -> Fate {
-  claim before pages.add_orders(_, stored, had, _, _) { stored == name and had is none }
+  claim before hosts.add_orders(_, stored, had, _, _) { stored == name and had is none }
 
-  contents = at_new_host(name, () => pages.fetch_listed(given.new_host, name))
+  contents = at_new_host(name, () => hosts.fetch_listed(given.new_host, name))
   digest = books.digest_of(contents)
   if known.has(Version { name, digest }) { return :settled }
 
   is_there = at_old_host(name, () => {
-    if pages.fetch(given.old_host, name) is some(existing) { return existing == contents }
-    pages.add_orders(given.old_host, name, none, contents, is_book: false)
+    if hosts.fetch(given.old_host, name) is some(existing) { return existing == contents }
+    hosts.add_orders(given.old_host, name, none, contents, is_book: false)
   })
 
   if not is_there { return :by_hand }
@@ -35,21 +35,21 @@ fn return_order(given: Plan, name: Str, known: Set<Version>) -> Fate {
 }
 
 fn return_book(given: Plan, state: Journal, name: Str, known: Set<Version>) -> Fate {
-  for _ in 0..pages.merges_in_a_row {
+  for _ in 0..hosts.merges_in_a_row {
     book = books.load(state.began_at, name, state.fingerprints().get(name))
-    contents = at_new_host(name, () => pages.fetch_listed(given.new_host, name))
+    contents = at_new_host(name, () => hosts.fetch_listed(given.new_host, name))
     page = Fingerprint.of(contents)
     if book.has_nothing_new(contents, known.has(Version { name, digest: page.digest })) {
       return :settled
     }
 
-    existing = at_old_host(name, () => pages.fetch(given.old_host, name))
+    existing = at_old_host(name, () => hosts.fetch(given.old_host, name))
     own: [u8] = existing else []
     if own != contents and not book.has_only_grown(own, contents) { return :by_hand }
 
     if books.merge(own, contents) is some(merged) {
       is_stored = at_old_host(name, () => {
-        pages.add_orders(given.old_host, name, existing, merged, is_book: true)
+        hosts.add_orders(given.old_host, name, existing, merged, is_book: true)
       })
 
       if not is_stored { continue }
@@ -64,8 +64,8 @@ fn return_book(given: Plan, state: Journal, name: Str, known: Set<Version>) -> F
 
 // Returns the names of the old host's pages, and of the new one's, but for those left behind.
 fn list_both(given: Plan) -> (List<Text>, List<Text>) {
-  at_new = at_new_host("the list of pages", () => pages.list(given.new_host))
-  at_old = at_old_host("the list of pages", () => pages.list(given.old_host))
+  at_new = at_new_host("the list of pages", () => hosts.list(given.new_host))
+  at_old = at_old_host("the list of pages", () => hosts.list(given.old_host))
   (given.lists.to_move(at_old), given.lists.to_move(at_new))
 }
 
@@ -74,7 +74,7 @@ fn check_is_same_host(given: Plan, state: Journal) {
   earlier = state.goal.new_addresses
   if given.goal.new_addresses == earlier { return }
 
-  if not pages.addresses_of(given.new_host).any(address => earlier.has(address)) {
+  if not hosts.addresses_of(given.new_host).any(address => earlier.has(address)) {
     fail Trouble.new_host("its addresses aren't the ones that visitors were sent to")
   }
 }
@@ -98,8 +98,8 @@ fn return_page(given: Plan, state: Journal, name: Str, known: Set<Version>) -> F
 // Looks for each entry that may have orders left. No host is waited for.
 pub fn bring_back(given: Plan, state: Journal) -> Returned {
   // Nothing is stored but orders, and only once no visitor can be sent to the new host.
-  claim never uses pages.store except [pages.add_orders]
-  claim if state.may_still_have_visitors() { pages.add_orders never called }
+  claim never uses hosts.store except [hosts.add_orders]
+  claim if state.may_still_have_visitors() { hosts.add_orders never called }
 
   before = state.orders_before_look(given.lists)
   wanted = before.entries_left()
@@ -119,7 +119,7 @@ pub fn bring_back(given: Plan, state: Journal) -> Returned {
     candidates = Set.of(at_new + at_old.filter(name => state.expects_at_new_host(name))).keys()
     names =
       candidates.filter(name => wanted.any(entry => given.lists.orders.holds(entry, name))).sorted()
-    fates = tasks.map(names, max_tasks: pages.pages_at_once, name => {
+    fates = tasks.map(names, max_tasks: hosts.pages_at_once, name => {
       return_page(given, state, name, known)
     })
 

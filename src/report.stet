@@ -7,7 +7,7 @@ import ./needs { Need }
 import ./mail
 import ./orders { Finding }
 import ./page_lists { Tally }
-import ./pages { Sweep }
+import ./pages/last_look { Sweep }
 import ./plan { Timing }
 import ./stages { Goal, Obstacle, Stage, Stages }
 import ./zone { Key, Record, Zone }

@@ -1,12 +1,16 @@
 // Carries out a move in rounds. Each reads the zone, then polls the lookup services and works on
 // the pages at the same time, and then takes the step that the journal allows.
 import tasks
+import ./books { Fingerprints }
 import ./copies
 import ./journal { Evidence, Journal, PageJob, Reason, TooSoon }
 import ./lookups { Survey }
 import ./mail
 import ./name_service { Snapshot }
-import ./pages { Copied, Sweep, Trouble }
+import ./pages/copying
+import ./pages/hosts { Trouble }
+import ./pages/last_look { Sweep }
+import ./pages/watching
 import ./plan { Plan }
 import ./recovery
 import ./report
@@ -137,16 +141,16 @@ fn Worker.publish(edit self, target: Stage, version: Int) {
   @say(report.progress(@journal))
 }
 
-type PageResult = skipped | copied(Copied) | checked | swept(Sweep) | failed(Trouble)
+type PageResult = skipped | copied(Fingerprints) | checked | swept(Sweep) | failed(Trouble)
 
 fn work_on_pages(given: Plan, job: PageJob, state: Journal) -> PageResult {
   // Every job goes by the lists that the plan has now.
-  claim before pages.copy_all(_, _, _, lists, _) { identical(lists, given.lists) }
-  claim before pages.check_all(_, _, lists) { identical(lists, given.lists) }
-  claim before pages.sweep(_, _, _, lists, _) { identical(lists, given.lists) }
+  claim before copying.copy_all(_, _, _, lists, _) { identical(lists, given.lists) }
+  claim before watching.check_all(_, _, lists) { identical(lists, given.lists) }
+  claim before last_look.sweep(_, _, _, lists, _) { identical(lists, given.lists) }
 
   if job is :copy_all | :check_all {
-    pages.check_addresses(given.new_host, state.goal.new_addresses)
+    watching.check_addresses(given.new_host, state.goal.new_addresses)
   }
 
   // Either job replaces what the journal knows of the pages.
@@ -157,15 +161,15 @@ fn work_on_pages(given: Plan, job: PageJob, state: Journal) -> PageResult {
     :nothing => :skipped
     :copy_all => {
       spares_orders = state.may_have_taken(lists.orders)
-      :copied(pages.copy_all(old_host, new_host, state.fingerprints(), lists, spares_orders))
+      :copied(copying.copy_all(old_host, new_host, state.fingerprints(), lists, spares_orders))
     }
     :check_all => {
-      pages.check_all(new_host, state.fingerprints(), lists)
+      watching.check_all(new_host, state.fingerprints(), lists)
       :checked
     }
     :sweep => {
       copied = state.fingerprints()
-      :swept(pages.sweep(old_host, new_host, copied, lists, state.began_at))
+      :swept(last_look.sweep(old_host, new_host, copied, lists, state.began_at))
     }
   }
 }
@@ -191,7 +195,7 @@ fn Worker.note_pages(edit self, result: PageResult) {
 // Turns the move around, unless that would send visitors to an old host that's gone.
 pub fn begin_revert(given: Plan, edit state: Journal, take reason: Reason) {
   if state.may_be_switched() {
-    _ = pages.list(given.old_host) catch e {
+    _ = hosts.list(given.old_host) catch e {
       fail Hindrance {
         reason: "can't go back, as the old host isn't serving: {e.operator_message()}",
       }
@@ -316,9 +320,9 @@ fn Worker.round(edit self) -> Duration {
       and now == live.time
       and (not evidence.lookups_agree or lookups_confirmed(live))
       and (not evidence.pages_are_good
-        or pages.copy_all returned _
-        or pages.check_all returned _
-        or pages.sweep returned _)
+        or copying.copy_all returned _
+        or watching.check_all returned _
+        or last_look.sweep returned _)
   }
 
   // No step is chosen without waiting for an outdated answer that a service has just shown.
@@ -346,8 +350,8 @@ fn Worker.round(edit self) -> Duration {
       last Worker.read_zone returned live
         and live.time >= worker.journal.memory.forgotten_at
         and lookups_confirmed(live)
-        and pages.check_addresses returned _
-        and pages.copy_all returned _
+        and watching.check_addresses returned _
+        and copying.copy_all returned _
     }
   }
 
@@ -370,7 +374,7 @@ fn Worker.round(edit self) -> Duration {
           and survey.objections.is_empty()
           and survey.leads == leads
       })
-      and any pages.sweep returned sweep { identical(sweep, swept) }
+      and any last_look.sweep returned sweep { identical(sweep, swept) }
   }
 
   // It waits for the outside names, with what this round showed of them.

@@ -1,6 +1,14 @@
+// Runs the jobs in this folder by themselves, against the fake hosts.
 import settings
-import server/scenarios { CommandResult, Peers, peer_address, read_file, run_command, set_peer }
-import ./world { World, site }
+import web
+import server/scenarios { CommandResult, Peers, peer_address, read_file, run_command }
+import /src/books { Fingerprint, digest_of }
+import /src/page_lists { PageLists }
+import /src/world { World, site }
+import ./copying { copy_all }
+import ./hosts { Trouble }
+import ./last_look { sweep }
+import ./watching { check_all }
 
 with Peers = World {}
 
