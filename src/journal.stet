@@ -9,7 +9,7 @@ import ./name_service { Snapshot }
 import ./needs { Need }
 import ./orders { Finding, Orders, Returned }
 import ./page_lists { PageLists, Tally }
-import ./pages/last_look { Sweep }
+import ./pages/last_look { LastLook }
 import ./patch
 import ./stages { Goal, Obstacle, Stage, Stages }
 import ./zone { Key, Ttl, Zone }
@@ -71,7 +71,7 @@ pub type Journal {
   // Someone else's edit may have sent visitors to the new host, or hidden a switch that did.
   pub readonly may_have_led_to_new_host: Bool = false,
   // The SHA-256 and the size of each page as it was last copied whole. An old journal has no sizes.
-  pub readonly copied: Map<Text, Text> = Map(),
+  pub readonly copied_digests: Map<Text, Text> = Map(),
   pub readonly copied_sizes: Map<Text, Size> = Map(),
   pub readonly is_revert_after_watch: Bool = false,  // An old journal doesn't say.
   pub readonly returned: Returned = Returned {},
@@ -120,7 +120,10 @@ pub type Journal {
     every version in (old @memory).replaced { @memory.keeps(version) }
   }
 
-pub Journal is Json { is_saved = true }
+pub Journal is Json {
+  is_saved = true
+  copied_digests as "copied"
+}
 
 fn Journal.furthest(self) -> Stage { stages.later(@stage, @partly_reached) }
 
@@ -234,16 +237,16 @@ pub fn Journal.next_step(self, now: Moment, watch: Duration, evidence: Evidence)
   }
 }
 
-pub type PageJob = nothing | copy_all | check_all | sweep
+pub type PageJob = nothing | copy_all | check_all | last_look
 
 // The pages are copied during the long first wait, and again just before the switch.
 pub fn Journal.page_job(self, now: Moment) -> PageJob {
   is_forgotten = now >= @memory.forgotten_at
   match (@course, @stage) {
-    (:moving, :shortened) if @copied.is_empty() => :copy_all
+    (:moving, :shortened) if @copied_digests.is_empty() => :copy_all
     (:moving, :mail_held) if is_forgotten => :copy_all
     (:moving, :switched | :settled) => :check_all
-    (:watched, _) if is_forgotten => :sweep
+    (:watched, _) if is_forgotten => :last_look
     else => :nothing
   }
 }
@@ -513,20 +516,20 @@ pub fn Journal.outside_needs(self) -> List<Text> {
 }
 
 pub fn Journal.fingerprints(self) -> Fingerprints {
-  Map.of_pairs(@copied.map((name, digest) => {
+  Map.of_pairs(@copied_digests.map((name, digest) => {
     (copy name, Fingerprint { digest, size: @copied_sizes.get(name) })
   }))
 }
 
 pub fn Journal.note_copy(edit self, copied: Fingerprints) {
-  @copied.clear()
+  @copied_digests.clear()
   @copied_sizes.clear()
   @note_carried(copied)
 }
 
 pub fn Journal.note_carried(edit self, carried: Fingerprints) {
   for name, page in carried {
-    @copied[name] = page.digest
+    @copied_digests[name] = page.digest
     if page.size is some(size) { @copied_sizes[name] = size }
   }
 }
@@ -534,7 +537,7 @@ pub fn Journal.note_carried(edit self, carried: Fingerprints) {
 pub fn Journal.end_watch(edit self) { @course = :watched }
 
 // Gives the verdict, unless all that needs the old host is what's remembered of an outside name.
-pub fn Journal.conclude(edit self, now: Moment, leads: [Lead], sweep: Sweep) {
+pub fn Journal.conclude(edit self, now: Moment, leads: [Lead], look: LastLook) {
   require now >= @memory.forgotten_at
     and @course is :watched
     and @stage is :settled
@@ -542,25 +545,25 @@ pub fn Journal.conclude(edit self, now: Moment, leads: [Lead], sweep: Sweep) {
   claim @course is :moved(_) or @waits_for_outside(now)
   claim if @course is :moved(verdict) {
     verdict.at == now
-      and verdict.taken_down == sweep.taken_down
-      and verdict.orders == sweep.orders
-      and verdict.left_behind == sweep.left_behind
+      and verdict.taken_down == look.taken_down
+      and verdict.orders == look.orders
+      and verdict.left_behind == look.left_behind
       and if verdict.needs.is_empty() {
         needs.names_at_old_host(@memory.published, @goal.old_addresses, leads).is_empty()
-          and sweep.clashes.is_empty()
-          and sweep.missing.is_empty()
+          and look.clashes.is_empty()
+          and look.missing.is_empty()
       }
   }
 
-  found = needs.find(@memory.published, @goal, leads, sweep)
+  found = needs.find(@memory.published, @goal, leads, look)
   if found.is_empty() and @waits_for_outside(now) { return }
 
   @course = :moved(Verdict {
     at: now,
     needs: found,
-    taken_down: sweep.taken_down,
-    orders: sweep.orders,
-    left_behind: sweep.left_behind,
+    taken_down: look.taken_down,
+    orders: look.orders,
+    left_behind: look.left_behind,
   })
 }
 
@@ -607,7 +610,7 @@ pub fn Journal.orders_before_look(self, lists: PageLists) -> Returned {
 // Whether a revert has to find this page at the new host. Once it has, or the watch has passed, a
 // page that's gone counts as removed by the owner.
 pub fn Journal.expects_at_new_host(self, page: Str) -> Bool {
-  @copied.has(page) and not @is_revert_after_watch and not @returned.has_seen(page)
+  @copied_digests.has(page) and not @is_revert_after_watch and not @returned.has_seen(page)
 }
 
 pub fn Journal.note_returned(edit self, take returned: Returned) { @returned = returned }

@@ -19,7 +19,7 @@ fn Journal.run(edit self, from: Moment, step_count: Int) -> List<(Int, Step)> {
       :wait => now += 1m
       :publish(stage) => @confirm(Snapshot { zone: @intend(stage, 1), version: 2, time: now }, 1m)
       :end_watch => @end_watch()
-      :conclude => @conclude(now, [], Sweep {})
+      :conclude => @conclude(now, [], LastLook {})
       :finish_revert => @finish_revert()
     }
 
@@ -200,7 +200,7 @@ fn Story.round(edit self, delivery: Delivery) {
     }
     :end_watch => @journal.end_watch()
     :conclude => {
-      @journal.conclude(@model.now, [], Sweep {})
+      @journal.conclude(@model.now, [], LastLook {})
       expect not @model.remembers_the_past()
     }
     :finish_revert => {

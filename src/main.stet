@@ -44,8 +44,8 @@ claim never uses Journal.conclude except [worker.Worker.round]
 // later run wouldn't know about, and any other store only adds orders.
 claim never uses hosts.store except [
   copying.copy_page,
-  last_look.sweep_page,
-  last_look.sweep_book,
+  last_look.bring_page_across,
+  last_look.bring_book_across,
   hosts.add_orders,
 ]
 
@@ -144,7 +144,7 @@ fn begin_again(given: Plan, take earlier: Journal) -> Journal {
   state = begin(given, earlier)
 
   // The new journal starts with no pages, though the earlier one's are still at the new host.
-  _ = copies.complete_from_journal(earlier.copied)
+  _ = copies.complete_from_journal(earlier.copied_digests)
 
   (before, now) = (earlier.memory.published, state.memory.published)
   if before.name == now.name {

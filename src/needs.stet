@@ -2,7 +2,7 @@
 import json { Json }
 import ./lookups { Lead }
 import ./mail
-import ./pages/last_look { Sweep }
+import ./pages/last_look { LastLook }
 import ./stages { Goal }
 import ./zone { Record, Zone }
 
@@ -45,15 +45,15 @@ pub fn names_at_old_host(published: Zone, old_addresses: [Text], leads: [Lead]) 
   names
 }
 
-pub fn find(published: Zone, goal: Goal, leads: [Lead], sweep: Sweep) -> List<Need> {
+pub fn find(published: Zone, goal: Goal, leads: [Lead], look: LastLook) -> List<Need> {
   claim result.size
     == names_at_old_host(published, goal.old_addresses, leads).size
-      + sweep.clashes.size
-      + sweep.missing.size
+      + look.clashes.size
+      + look.missing.size
 
   servers = mail.final_server_names(published, goal.also_gets_mail)
   names = names_at_old_host(published, goal.old_addresses, leads)
   names.map(name => if servers.has(name) { Need.mail(name) } else { Need.name(name) })
-    + sweep.clashes.map(page => Need.page(page))
-    + sweep.missing.map(page => Need.missing_page(page))
+    + look.clashes.map(page => Need.page(page))
+    + look.missing.map(page => Need.missing_page(page))
 }

@@ -1,7 +1,7 @@
 import ./samples { goal_of, old_address, zone_of }
 
 fn needs_of(lines: [Str], leads: [Lead] = []) -> List<Need> {
-  find(zone_of(lines), goal_of(["@"]), leads, Sweep {})
+  find(zone_of(lines), goal_of(["@"]), leads, LastLook {})
 }
 
 test "nothing needs the old host once only a note mentions it" {

@@ -110,7 +110,7 @@ pub fn bring_back(given: Plan, state: Journal) -> Returned {
     return before
   }
 
-  known = copies.complete_from_journal(state.copied)
+  known = copies.complete_from_journal(state.copied_digests)
   {
     check_is_same_host(given, state)
     (at_old, at_new) = list_both(given)

@@ -7,7 +7,7 @@ import ./needs { Need }
 import ./mail
 import ./orders { Finding }
 import ./page_lists { Tally }
-import ./pages/last_look { Sweep }
+import ./pages/last_look { LastLook }
 import ./plan { Timing }
 import ./stages { Goal, Obstacle, Stage, Stages }
 import ./zone { Key, Record, Zone }
@@ -148,7 +148,7 @@ pub fn preview(steps: Stages, goal: Goal, timing: Timing) -> List<Text> {
     + section("Mail keeps reaching the same servers:", mail_lines(steps.settled, goal))
     + section(
       "The old host will still be needed:",
-      needs.find(steps.settled, goal, [], Sweep {}).map(need_line),
+      needs.find(steps.settled, goal, [], LastLook {}).map(need_line),
     )
     + ["The move takes at least {span(least_time(steps, timing))}."]
 }
@@ -231,7 +231,7 @@ fn moved(state: Journal, verdict: journal.Verdict) -> List<Text> {
   }
 
   // A page may have been copied before it was left behind.
-  [headline(goal, verdict.lists().to_move(state.copied.keys()).size)]
+  [headline(goal, verdict.lists().to_move(state.copied_digests.keys()).size)]
     + section("Records that changed:", changes(state.stages.original, published))
     + section("Mail goes to:", mail_lines(published, goal))
     + section("Orders:", order_lines(verdict.orders, from: "old", to: "new"))

@@ -9,7 +9,7 @@ import ./mail
 import ./name_service { Snapshot }
 import ./pages/copying
 import ./pages/hosts { Trouble }
-import ./pages/last_look { Sweep }
+import ./pages/last_look { LastLook }
 import ./pages/watching
 import ./plan { Plan }
 import ./recovery
@@ -141,20 +141,20 @@ fn Worker.publish(edit self, target: Stage, version: Int) {
   @say(report.progress(@journal))
 }
 
-type PageResult = skipped | copied(Fingerprints) | checked | swept(Sweep) | failed(Trouble)
+type PageResult = skipped | copied(Fingerprints) | checked | looked(LastLook) | failed(Trouble)
 
 fn work_on_pages(given: Plan, job: PageJob, state: Journal) -> PageResult {
   // Every job goes by the lists that the plan has now.
   claim before copying.copy_all(_, _, _, lists, _) { identical(lists, given.lists) }
   claim before watching.check_all(_, _, lists) { identical(lists, given.lists) }
-  claim before last_look.sweep(_, _, _, lists, _) { identical(lists, given.lists) }
+  claim before last_look.run(_, _, _, lists, _) { identical(lists, given.lists) }
 
   if job is :copy_all | :check_all {
     watching.check_addresses(given.new_host, state.goal.new_addresses)
   }
 
   // Either job replaces what the journal knows of the pages.
-  if job is :copy_all | :sweep { _ = copies.complete_from_journal(state.copied) }
+  if job is :copy_all | :last_look { _ = copies.complete_from_journal(state.copied_digests) }
 
   (old_host, new_host, lists) = (given.old_host, given.new_host, given.lists)
   match job {
@@ -167,9 +167,9 @@ fn work_on_pages(given: Plan, job: PageJob, state: Journal) -> PageResult {
       watching.check_all(new_host, state.fingerprints(), lists)
       :checked
     }
-    :sweep => {
+    :last_look => {
       copied = state.fingerprints()
-      :swept(last_look.sweep(old_host, new_host, copied, lists, state.began_at))
+      :looked(last_look.run(old_host, new_host, copied, lists, state.began_at))
     }
   }
 }
@@ -182,9 +182,9 @@ fn Worker.note_pages(edit self, result: PageResult) {
       count = @plan.lists.to_move(copied.keys()).size
       @say("Copied {count.with_noun("page", "pages")} to the new host, and checked each.")
     }
-    :swept(sweep) => {
-      @journal.note_carried(sweep.carried)
-      for name, _ in sweep.carried {
+    :looked(look) => {
+      @journal.note_carried(look.carried)
+      for name, _ in look.carried {
         @say("Brought across {name}, which changed at the old host.")
       }
     }
@@ -322,7 +322,7 @@ fn Worker.round(edit self) -> Duration {
       and (not evidence.pages_are_good
         or copying.copy_all returned _
         or watching.check_all returned _
-        or last_look.sweep returned _)
+        or last_look.run returned _)
   }
 
   // No step is chosen without waiting for an outdated answer that a service has just shown.
@@ -355,16 +355,16 @@ fn Worker.round(edit self) -> Duration {
     }
   }
 
-  // Late orders are swept up only once no visitor can still be sent to the old host.
+  // Late orders are brought across only once no visitor can still be sent to the old host.
   claim before work_on_pages(_, job, state) {
-    job is not :sweep
+    job is not :last_look
       or (last Worker.read_zone returned live and live.time >= state.memory.forgotten_at)
   }
 
-  // The verdict is about all that this round found, and a zone that was the same before the sweep
-  // and after it.
+  // The verdict is about all that this round found, and a zone that was the same before the last
+  // look and after it.
   claim before work_on_pages(_, _, _) { Worker.read_zone.calls.size == 1 }
-  claim before Journal.conclude(state, now, leads, swept) {
+  claim before Journal.conclude(state, now, leads, found) {
     Worker.read_zone.calls.size == 2
       and Worker.read_zone never failed
       and (every Worker.read_zone returned live { state.memory.published == live.zone })
@@ -374,7 +374,7 @@ fn Worker.round(edit self) -> Duration {
           and survey.objections.is_empty()
           and survey.leads == leads
       })
-      and any last_look.sweep returned sweep { identical(sweep, swept) }
+      and any last_look.run returned look { identical(look, found) }
   }
 
   // It waits for the outside names, with what this round showed of them.
@@ -401,7 +401,7 @@ fn Worker.round(edit self) -> Duration {
   @note_pages(result)
   evidence = Evidence {
     lookups_agree: survey.objections.is_empty(),
-    pages_are_good: result is :copied(_) | :checked | :swept(_),
+    pages_are_good: result is :copied(_) | :checked | :looked(_),
   }
 
   match @journal.next_step(live.time, @plan.timing.watch, evidence) {
@@ -413,13 +413,14 @@ fn Worker.round(edit self) -> Duration {
     }
     :end_watch => @journal.end_watch()
     :conclude => {
-      :swept(sweep) = result else panic("once the watch is over, the only job is the sweep")
+      :looked(look) = result else panic("once the watch is over, the only job is the last look")
 
-      // The sweep may have taken long, and a record that was edited meanwhile needs another round.
+      // The last look may have taken long, and a record that was edited meanwhile needs another
+      // round.
       latest = @read_zone()
       if latest.zone != live.zone { return 0s }
 
-      @journal.conclude(live.time, survey.leads, sweep)
+      @journal.conclude(live.time, survey.leads, look)
       @is_verdict_held = @journal.course is :watched
     }
     :finish_revert => {

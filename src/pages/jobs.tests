@@ -7,7 +7,7 @@ import /src/page_lists { PageLists }
 import /src/world { World, site }
 import ./copying { copy_all }
 import ./hosts { Trouble }
-import ./last_look { sweep }
+import ./last_look
 import ./watching { check_all }
 
 with Peers = World {}
@@ -75,16 +75,18 @@ test "a large page may take long to arrive, if it keeps coming" with scenarios {
   })
 }
 
-fn sweep_after_copy() -> u8 {
+fn look_after_copy() -> u8 {
   copied = Map.of(site().entry_list(), page => (page.key, Fingerprint.of(page.value)))
   (old_host, new_host) = (host_at("OLD"), host_at("NEW"))
-  found = sweep(old_host, new_host, copied, PageLists(), Moment.epoch()) catch _ { return 1 }
+  found = last_look.run(old_host, new_host, copied, PageLists(), Moment.epoch()) catch _ {
+    return 1
+  }
 
   Console.print("{found.carried.keys().join(" ")}; {found.clashes.join(" ")}")
   0
 }
 
-test "a sweep brings late changes across, but never over the new host's own" with scenarios {
+test "the last look brings late changes across, but never over the new host's own" with scenarios {
   Peers.new_host.pages = site()
   for name in ["index.html", "order-1", "order-2"] {
     Peers.old_host.pages[name] = "at the old host"
@@ -92,7 +94,7 @@ test "a sweep brings late changes across, but never over the new host's own" wit
 
   for name in ["jam/café 50%.html", "order-2"] { Peers.new_host.pages[name] = "at the new host" }
 
-  with_hosts(sweep_after_copy, () => {
+  with_hosts(look_after_copy, () => {
     expect run_command("").stdout == "index.html order-1; order-2\n"
   })
 

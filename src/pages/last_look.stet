@@ -13,7 +13,7 @@ import ./hosts {
 import ./taken_down
 
 // What the old host gained while some visitors were still reaching it, such as late orders.
-pub data Sweep {
+pub data LastLook {
   carried: Fingerprints = Map(),
   clashes: List<Text> = [],     // The new host has its own version of these, which is left alone.
   missing: List<Text> = [],     // These were copied, but the new host no longer has them.
@@ -22,14 +22,14 @@ pub data Sweep {
   left_behind: List<Tally> = [],
 }
 
-type Swept = unchanged | carried(Fingerprint) | clash | missing
+type PageOutcome = unchanged | carried(Fingerprint) | clash | missing
 
-fn sweep_page(
+fn bring_page_across(
   old_host: web.Client,
   new_host: web.Client,
   name: Str,
   copied: Fingerprints,
-) -> Swept {
+) -> PageOutcome {
   claim before store(host, stored, sent, _) { identical(host, new_host) and is_noted(stored, sent) }
 
   // The only page that's ever overwritten is the one that was copied, so no new order is lost.
@@ -66,13 +66,13 @@ fn sweep_page(
 }
 
 // Sweeps a book like any other page, except that it's merged if it has only grown at both hosts.
-fn sweep_book(
+fn bring_book_across(
   old_host: web.Client,
   new_host: web.Client,
   name: Str,
   copied: Fingerprints,
   attempt: Moment,
-) -> Swept {
+) -> PageOutcome {
   claim before store(host, stored, sent, _) {
     identical(host, new_host)
       and (is_noted(stored, sent)
@@ -119,13 +119,13 @@ fn sweep_book(
 
 // Brings across every page that has appeared or changed at the old host since the copy, unless it's
 // left behind.
-pub fn sweep(
+pub fn run(
   old_host: web.Client,
   new_host: web.Client,
   copied: Fingerprints,
   lists: PageLists,
   attempt: Moment,
-) -> Sweep {
+) -> LastLook {
   claim if succeeds {
     lists.orders.tells_of(result.orders, result.clashes + result.missing)
   }
@@ -145,8 +145,8 @@ pub fn sweep(
   claim if succeeds {
     last list_old_host returned at_old and every page in at_old {
       lists.leaves_behind(page)
-        or (any sweep_page(_, _, name, _) returned _ { name == page })
-        or any sweep_book(_, _, name, _, _) returned _ { name == page }
+        or (any bring_page_across(_, _, name, _) returned _ { name == page })
+        or any bring_book_across(_, _, name, _, _) returned _ { name == page }
     }
   }
 
@@ -157,28 +157,33 @@ pub fn sweep(
   names = lists.to_move(old_names)
   results = tasks.map(names, max_tasks: hosts.pages_at_once, name => {
     if lists.orders.is_book(name) {
-      sweep_book(old_host, new_host, name, copied, attempt)
+      bring_book_across(old_host, new_host, name, copied, attempt)
     } else {
-      sweep_page(old_host, new_host, name, copied)
+      bring_page_across(old_host, new_host, name, copied)
     }
   })
 
   still_live = taken_down.find(new_host, Set.of(old_names), Set.of(new_names))
   found = gather(names, results)
   findings = lists.orders.findings(names + lists.to_move(new_names), found.clashes + found.missing)
-  Sweep { ..found, taken_down: still_live, orders: findings, left_behind: lists.tally(old_names) }
+  LastLook {
+    ..found,
+    taken_down: still_live,
+    orders: findings,
+    left_behind: lists.tally(old_names),
+  }
 }
 
-fn gather(names: [Text], results: [Swept]) -> Sweep {
+fn gather(names: [Text], results: [PageOutcome]) -> LastLook {
   require names.size == results.size
-  claim every at, swept in results { swept is not :clash or result.clashes.has(names[at]) }
-  claim every at, swept in results { swept is not :missing or result.missing.has(names[at]) }
+  claim every at, outcome in results { outcome is not :clash or result.clashes.has(names[at]) }
+  claim every at, outcome in results { outcome is not :missing or result.missing.has(names[at]) }
   claim every name in result.clashes { names.has(name) }
   claim every name in result.missing { names.has(name) }
 
-  var found = Sweep {}
-  for at, swept in results {
-    match swept {
+  var found = LastLook {}
+  for at, outcome in results {
+    match outcome {
       :unchanged => {}
       :carried(page) => found.carried[names[at]] = page
       :clash => found.clashes.push(names[at])

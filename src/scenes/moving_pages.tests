@@ -7,7 +7,8 @@ import ./helpers/shops { brief_shop, quick_shop, with_shop }
 
 with Peers = World {}
 
-test "a page edited during the wait is copied again, and a late order is swept up" with scenarios {
+test "a page edited during the wait is copied again, and a late order is brought across"
+    with scenarios {
   with_shop(quick_shop, story: () => {
     process = start_command("move")
     wait(10m)

@@ -138,7 +138,7 @@ type PageEvent =
   | remove_at_new_host(Page)
   | toggle_left_behind(Page)
   | run(RunTime)
-  | run_with_stuck_page(RunTime)  // Its copy or sweep stores other pages, but never ends.
+  | run_with_stuck_page(RunTime)  // Its copy or look stores other pages, but never ends.
   | revert
 
 type PageEvents = List<PageEvent> where it.size <= 10
