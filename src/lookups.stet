@@ -7,16 +7,14 @@ import ./stages { Goal }
 import ./zone { Key, Ttl, Zone, address_kinds }
 
 // `via` has each name that an alias led to, in order, and `ttl` is the time that's left.
-data Reply is Json { values: List<Text>, via: List<Text>, ttl: Ttl }
+pub data Reply is Json { values: List<Text>, via: List<Text>, ttl: Ttl }
 
 // Where a name that someone else answers for was seen to lead.
-pub data Lead {
-  name: Text,
-  via: List<Text>,
-  addresses: List<Text>,
-  mail_servers: List<Text> = [],
-  ttl: Ttl = 0,
-}
+pub data Lead { name: Text, to: Destination }
+
+pub type Destination =
+  | addresses(Reply)  // the part of a reply that comes after that name, spelled plainly
+  | mail_servers(List<Text>)
 
 pub data Survey {
   objections: List<Text> = [],  // one for each service that's behind, or didn't answer
@@ -88,8 +86,8 @@ fn address_lead(published: Zone, question: Key, reply: Reply) -> Lead? {
   :outside(name) = published.answer(question.name, question.kind) else return none
   path = [question.name] + reply.via.map(zone.plain_name)
   at = try path.find(name)
-  addresses = zone.plain_values(question.kind, reply.values)
-  Lead { name, via: path[at + 1..], addresses, ttl: reply.ttl }
+  values = zone.plain_values(question.kind, reply.values)
+  Lead { name, to: :addresses(Reply { values, via: path[at + 1..], ttl: reply.ttl }) }
 }
 
 fn look_up(service: web.Client, question: Key) -> Reply {
@@ -133,8 +131,8 @@ fn ask_one(service: web.Client, published: Zone, asked: [Key]) -> Survey {
     if address_lead(published, question, reply) is some(lead) { survey.leads.push(lead) }
 
     if question.kind == "MX" and published.answer(question.name, "MX") is :outside(_) {
-      mail_servers = reply.values.map(zone.target_of)
-      survey.leads.push(Lead { name: question.name, via: [], addresses: [], mail_servers })
+      servers = reply.values.map(zone.target_of)
+      survey.leads.push(Lead { name: question.name, to: :mail_servers(servers) })
     }
   }
 

@@ -42,8 +42,12 @@ test "a delegated name's mail servers are noted" {
     service = web.Client { site: web.site("https://lookup.example") }
     asked = [Key { name: "lab.shop.example", kind: "MX" }]
     expect ask_one(service, zone_of(["lab NS 60 ns.example."]), asked).leads
-      == [Lead { name: "lab.shop.example", via: [], addresses: [], mail_servers: [domain] }]
+      == [Lead { name: "lab.shop.example", to: :mail_servers([domain]) }]
   }
+}
+
+fn old_host_by(via: [Text]) -> Destination {
+  :addresses(Reply { values: [old_address], via, ttl: 60 })
 }
 
 test "an outside mail server is asked about, to learn where it is" {
@@ -57,14 +61,13 @@ test "an outside mail server is asked about, to learn where it is" {
     "mx.post.example AAAA",
   ]
   expect survey_of(lines, "mx.post.example", saying(old_address, 60)).leads
-    == [Lead { name: "mx.post.example", via: [], addresses: [old_address], ttl: 60 }]
+    == [Lead { name: "mx.post.example", to: old_host_by([]) }]
 }
 
 test "an answer about an alias shows where its outside name leads, if it went that way" {
   (lines, name) = (["@ A 300 OLD", "mail CNAME 60 mx.post.example."], "mail.shop.example")
   expect survey_of(lines, name, saying(old_address, 60, via: [
     "MX.post.example.", "box.example",
-  ])).leads
-    == [Lead { name: "mx.post.example", via: ["box.example"], addresses: [old_address], ttl: 60 }]
+  ])).leads == [Lead { name: "mx.post.example", to: old_host_by(["box.example"]) }]
   expect survey_of(lines, name, saying(old_address, 60, via: [domain])).leads.is_empty()
 }

@@ -30,7 +30,9 @@ pub fn names_at_old_host(published: Zone, old_addresses: [Text], leads: [Lead]) 
   }
 
   claim every lead in leads {
-    if lead.addresses.any(address => old_addresses.has(address)) { result.has(lead.name) }
+    if lead.to is :addresses(reply) and reply.values.any(each => old_addresses.has(each)) {
+      result.has(lead.name)
+    }
   }
 
   var names = List<Text>()
@@ -39,7 +41,9 @@ pub fn names_at_old_host(published: Zone, old_addresses: [Text], leads: [Lead]) 
   }
 
   for lead in leads {
-    if lead.addresses.any(address => old_addresses.has(address)) { names.push_unique(lead.name) }
+    if lead.to is :addresses(reply) and reply.values.any(each => old_addresses.has(each)) {
+      names.push_unique(lead.name)
+    }
   }
 
   names

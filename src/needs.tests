@@ -19,7 +19,8 @@ test "mail, another name, an IPv6 address or a hint can each need it" {
 }
 
 test "a mail server with an outside name can be the old host" {
-  lead = Lead { name: "mx.oldhost.example", via: [], addresses: [old_address] }
+  reply = lookups.Reply { values: [old_address], via: [], ttl: 0 }
+  lead = Lead { name: "mx.oldhost.example", to: :addresses(reply) }
   expect needs_of(["@ A 60 NEW", "@ MX 60 10 mx.oldhost.example."], [lead, lead])
     == [:mail("mx.oldhost.example")]
 }

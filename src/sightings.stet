@@ -24,10 +24,14 @@ fn Sighting.after(
   old_addresses: [Text],
   since: Moment,
 ) -> Sighting {
-  spec is_shown_there = any lead in answers { lead.addresses.any(each => old_addresses.has(each)) }
+  spec is_shown_there = any lead in answers {
+    lead.to is :addresses(reply) and reply.values.any(each => old_addresses.has(each))
+  }
+
   claim result.is_at_old_host == (is_shown_there or (@is_at_old_host and has_gaps))
-  claim result.longest_ttl >= @longest_ttl
-    and every lead in answers { result.longest_ttl >= lead.ttl }
+  claim result.longest_ttl >= @longest_ttl and every lead in answers {
+    if lead.to is :addresses(reply) { result.longest_ttl >= reply.ttl }
+  }
 
   // The wait starts again at each look, up to the first that finds it gone, and is never cut short.
   claim if @is_at_old_host or is_shown_there {
@@ -39,8 +43,9 @@ fn Sighting.after(
 
   var next = Sighting { ..self, is_at_old_host: @is_at_old_host and has_gaps }
   for lead in answers {
-    next.longest_ttl = max(next.longest_ttl, lead.ttl)
-    if lead.addresses.any(each => old_addresses.has(each)) { next.is_at_old_host = true }
+    :addresses(reply) = lead.to else continue
+    next.longest_ttl = max(next.longest_ttl, reply.ttl)
+    if reply.values.any(each => old_addresses.has(each)) { next.is_at_old_host = true }
   }
 
   if @is_at_old_host or next.is_at_old_host {

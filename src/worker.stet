@@ -233,12 +233,17 @@ fn Worker.note_failure(edit self, reason: Str) -> Duration {
 
 // An alias or an MX record in someone else's zone may lead mail to the site, and can't be held.
 fn Worker.check_outside_mail(self, survey: Survey) {
-  servers = mail.final_server_names(@journal.memory.published, @journal.goal.also_gets_mail)
+  (goal, published) = (@journal.goal, @journal.memory.published)
+  servers = mail.final_server_names(published, goal.also_gets_mail)
   for lead in survey.leads {
-    leads_back = lead.via.any(name => @journal.goal.moves(@journal.memory.published, name))
-    if leads_back and servers.has(lead.name) { fail Obstacle.outside_alias(lead.name) }
-    if lead.mail_servers.any(name => @journal.goal.moves(@journal.memory.published, name)) {
-      fail Obstacle.mail_diverted(lead.name)
+    match lead.to {
+      :addresses(reply) => {
+        leads_back = reply.via.any(name => goal.moves(published, name))
+        if leads_back and servers.has(lead.name) { fail Obstacle.outside_alias(lead.name) }
+      }
+      :mail_servers(names) => if names.any(name => goal.moves(published, name)) {
+        fail Obstacle.mail_diverted(lead.name)
+      }
     }
   }
 }
@@ -247,8 +252,10 @@ fn Worker.check_outside_mail(self, survey: Survey) {
 fn Worker.check_outside_addresses(self, survey: Survey) {
   for name in @journal.goal.names {
     end = @journal.memory.published.end_of_aliases(name) else continue
-    for address in survey.leads.filter(lead => lead.name == end).flat_map(lead => lead.addresses) {
-      if not @journal.goal.old_addresses.has(address) {
+    for lead in survey.leads.filter(each => each.name == end) {
+      :addresses(reply) = lead.to else continue
+      if reply.values.first_where(each => not @journal.goal.old_addresses.has(each))
+          is some(address) {
         fail Obstacle.not_at_old_host(name, address)
       }
     }
