@@ -501,11 +501,6 @@ pub fn Journal.waits_for_outside(self, now: Moment) -> Bool {
   @outside_until is some(until) and now < until
 }
 
-// Returns when both the zone's earlier records and the outside names' answers are forgotten.
-pub fn Journal.all_forgotten_at(self) -> Moment {
-  max(@memory.forgotten_at, @outside_until else @memory.forgotten_at)
-}
-
 // Returns the outside names that the verdict, if there's one, found at the old host.
 pub fn Journal.outside_needs(self) -> List<Text> {
   :moved(verdict) = @course else return []
@@ -536,13 +531,20 @@ pub fn Journal.note_carried(edit self, carried: Fingerprints) {
 
 pub fn Journal.end_watch(edit self) { @course = :watched }
 
-// Gives the verdict, unless all that needs the old host is what's remembered of an outside name.
+// Whether all that needs the old host is what's remembered of an outside name.
+pub fn Journal.is_too_soon_to_cancel(self, now: Moment, leads: [Lead], look: LastLook) -> Bool {
+  claim if result { @waits_for_outside(now) }
+
+  @waits_for_outside(now) and needs.find(@memory.published, @goal, leads, look).is_empty()
+}
+
 pub fn Journal.conclude(edit self, now: Moment, leads: [Lead], look: LastLook) {
   require now >= @memory.forgotten_at
     and @course is :watched
     and @stage is :settled
     and @pending is none
-  claim @course is :moved(_) or @waits_for_outside(now)
+  require not @is_too_soon_to_cancel(now, leads, look)
+  claim @course is :moved(_)
   claim if @course is :moved(verdict) {
     verdict.at == now
       and verdict.taken_down == look.taken_down
@@ -555,12 +557,9 @@ pub fn Journal.conclude(edit self, now: Moment, leads: [Lead], look: LastLook) {
       }
   }
 
-  found = needs.find(@memory.published, @goal, leads, look)
-  if found.is_empty() and @waits_for_outside(now) { return }
-
   @course = :moved(Verdict {
     at: now,
-    needs: found,
+    needs: needs.find(@memory.published, @goal, leads, look),
     taken_down: look.taken_down,
     orders: look.orders,
     left_behind: look.left_behind,

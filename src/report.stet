@@ -307,7 +307,7 @@ fn unfinished(state: Journal) -> List<Text> {
     lines.push("The next change may have been made too, as the name service hasn't confirmed it.")
   }
 
-  until = state.all_forgotten_at()
+  until = max(state.memory.forgotten_at, state.outside_until else state.memory.forgotten_at)
   lines
     + section(
       "Records that have changed so far:",

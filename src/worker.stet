@@ -1,10 +1,12 @@
 // Carries out a move in rounds. Each reads the zone, then polls the lookup services and works on
 // the pages at the same time, and then takes the step that the journal allows.
+part outside_wait
+
 import tasks
 import ./books { Fingerprints }
 import ./copies
 import ./journal { Evidence, Journal, PageJob, Reason, TooSoon }
-import ./lookups { Survey }
+import ./lookups { Lead, Survey }
 import ./mail
 import ./name_service { Snapshot }
 import ./pages/copying
@@ -36,7 +38,7 @@ type Worker {
   failures: Int = 0,
   counted_from: Moment? = none,   // the switch that those failures came after
   catches_up_at: Moment? = none,  // when the services that are behind were first expected to agree
-  is_verdict_held: Bool = false,  // Only the journal's `outside_until` is left to wait for.
+  put_off_until: Moment? = none,  // when to try again for a verdict, as src/outside_wait.stet says
   last_said: Text = "",
 }
   claim every method {
@@ -273,11 +275,12 @@ fn Worker.look_around(self, live: Snapshot, started: MonotonicTime) -> (Survey, 
   (survey, sightings.note(survey, live.zone, @journal.goal.old_addresses, since))
 }
 
-// A service that's stuck makes the wait longer in every round, so it's held to the first time.
-fn Worker.note_lookups(edit self, now: Moment, survey: Survey, outside_until: Moment?) {
-  if outside_until != @journal.outside_until { @is_verdict_held = false }
-  @journal.note_outside(outside_until)
+// Waits out the times that the lookup services showed, and notes when any that are behind should
+// have caught up.
+fn Worker.allow_for_lookups(edit self, now: Moment, survey: Survey) {
   @journal.allow_for_lookups(now + @plan.timing.margin, survey)
+
+  // A service that's stuck makes the wait longer in every round, so it's held to the first time.
   @catches_up_at = if survey.outdated_ttl == 0 {
     none
   } else {
@@ -287,12 +290,7 @@ fn Worker.note_lookups(edit self, now: Moment, survey: Survey, outside_until: Mo
 
 // Returns how long to wait before the next round, unless a step is overdue.
 fn Worker.wait(edit self, now: Moment, survey: Survey) -> Duration {
-  due_at = if @is_verdict_held {
-    @journal.all_forgotten_at()
-  } else {
-    @journal.due_at(@plan.timing.watch)
-  }
-
+  due_at = @due_at()
   is_first_step = @journal.course is :moving and @journal.stage is :original
   if survey.objections.first() is some(reason)
       and (now >= (@catches_up_at else due_at) or is_first_step) {
@@ -393,14 +391,14 @@ fn Worker.round(edit self) -> Duration {
 
   started = Clock.monotonic()
   live = @read_zone()
-  is_idle = @is_verdict_held and @journal.waits_for_outside(live.time)
-  job = if is_idle { PageJob.nothing } else { @journal.page_job(live.time) }
+  job = @page_job(live.time)
   ((survey, outside_until), result) = tasks.all(
     () => @look_around(live, started),
     () => work_on_pages(@plan, job, @journal) catch Trouble(trouble) { :failed(trouble) },
   )
 
-  @note_lookups(live.time, survey, outside_until)
+  @note_outside_wait(outside_until)
+  @allow_for_lookups(live.time, survey)
   if @journal.course is :moving and result is :failed(:new_host(reason)) {
     return @note_failure(reason)
   }
@@ -422,13 +420,11 @@ fn Worker.round(edit self) -> Duration {
     :conclude => {
       :looked(look) = result else panic("once the watch is over, the only job is the last look")
 
-      // The last look may have taken long, and a record that was edited meanwhile needs another
-      // round.
+      // That may have taken long, and a record that was edited meanwhile needs another round.
       latest = @read_zone()
       if latest.zone != live.zone { return 0s }
 
-      @journal.conclude(live.time, survey.leads, look)
-      @is_verdict_held = @journal.course is :watched
+      @conclude_or_put_off(live.time, survey.leads, look)
     }
     :finish_revert => {
       // An edit that's been undone is waited out, but one that's still published may never end.
