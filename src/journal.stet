@@ -1,5 +1,7 @@
 // The state of a move, and the rules for what it may do next. It's saved before each change of
 // records, so that a later run can carry on.
+part returned_orders
+
 import json { Json }
 import ./books { Fingerprint, Fingerprints }
 import ./lookups { Lead, Survey }
@@ -7,7 +9,7 @@ import ./mail
 import ./memory { Memory }
 import ./name_service { Snapshot }
 import ./needs { Need }
-import ./orders { Finding, Orders, Returned }
+import ./orders { Finding, Orders }
 import ./page_lists { PageLists, Tally }
 import ./pages/last_look { LastLook }
 import ./patch
@@ -163,15 +165,6 @@ pub fn Journal.new(
   remembered.allow_for(since, earlier_ttl)
   returned_earlier = if attempt is some(earlier) { earlier.entries_returned(goal) } else { none }
   Journal { goal, stages, memory: remembered, began_at: since, returned_earlier }
-}
-
-// Returns what an attempt at the next goal has as `returned_earlier`.
-fn Journal.entries_returned(self, next: Goal) -> List<Text>? {
-  if not @goal.has_same_new_host(next) { return none }
-
-  settled = @returned.findings.filter(finding => finding.whereabouts is not :some_left)
-  entries = settled.map(finding => copy finding.entry)
-  if @may_have_had_visitors() { entries } else { (try @returned_earlier) + entries }
 }
 
 // What this round has found out. It all comes from after the time that's passed with it.
@@ -580,41 +573,6 @@ pub fn Journal.begin_revert(edit self, take reason: Reason) {
     @course = :reverting(reason)
   }
 }
-
-fn Journal.may_have_had_visitors(self) -> Bool {
-  @switched_at is not none or @may_have_led_to_new_host
-}
-
-// Whether the new host may have taken any of these orders, other than ones that came back before
-// this attempt.
-pub fn Journal.may_have_taken(self, listed: Orders) -> Bool {
-  @may_have_had_visitors()
-    or (@returned_earlier is some(entries) and listed.entries.any(entry => not entries.has(entry)))
-}
-
-// After a revert, only someone else's edit can make this so.
-pub fn Journal.may_still_have_visitors(self) -> Bool {
-  @memory.versions().any(version => @goal.leads_to_new_host(version))
-}
-
-// Returns what a revert knows of these orders before it looks for them.
-pub fn Journal.orders_before_look(self, lists: PageLists) -> Returned {
-  if @may_have_taken(lists.orders) {
-    lists.orders.before_look(@returned, lists.leave_behind)
-  } else {
-    Returned {}
-  }
-}
-
-// Whether a revert has to find this page at the new host. Once it has, or the watch has passed, a
-// page that's gone counts as removed by the owner.
-pub fn Journal.expects_at_new_host(self, page: Str) -> Bool {
-  @copied_digests.has(page) and not @is_revert_after_watch and not @returned.has_seen(page)
-}
-
-pub fn Journal.note_returned(edit self, take returned: Returned) { @returned = returned }
-
-pub fn Journal.has_orders_left(self) -> Bool { not @returned.entries_left().is_empty() }
 
 // Goes back to a revert's last step, so that the zone is read and waited for again.
 pub fn Journal.reopen_revert(edit self) {

@@ -54,59 +54,6 @@ pub fn Orders.findings(self, present: [Text], left: [Text]) -> List<Finding> {
   })
 }
 
-// What a revert has found of the orders. It has no findings if it didn't look for any.
-pub data Returned is Json {
-  findings: List<Finding> = [],
-  by_hand: List<Text> = [],
-  left_behind: List<Text> = [],  // the entries whose pages weren't looked for
-  seen: Set<Text> = Set(),  // the pages that it had to find at the new host, and has read there
-}
-
-// An earlier release only kept those to merge by hand.
-pub fn Returned.has_seen(self, page: Str) -> Bool { @seen.has(page) or @by_hand.has(page) }
-
-pub fn Returned.entries_left(self) -> List<Text> {
-  @findings.filter(finding => finding.whereabouts is :some_left).map(finding => copy finding.entry)
-}
-
-// Returns what's known before another look, in which an entry that's newly listed counts as left.
-// So does a folder that has taken over a book that was left, or a page that was left behind.
-pub fn Orders.before_look(self, earlier: Returned, left_behind: [Text]) -> Returned {
-  left = earlier.entries_left() + earlier.left_behind.filter(entry => not left_behind.has(entry))
-  Returned {
-    left_behind,
-    seen: earlier.seen.union(Set.of(earlier.by_hand)),
-    findings: @entries.map(entry => {
-      known = earlier.findings.first_where(finding => finding.entry == entry)
-      if known is some(finding) and not left.any(other => @holds(entry, other)) {
-        return copy finding
-      }
-
-      Finding { entry, whereabouts: :some_left }
-    }),
-  }
-}
-
-// Takes in a look at the entries that were left. `found` has every entry, in the same order.
-pub fn Returned.updated(
-  self,
-  found: [Finding],
-  take by_hand: List<Text>,
-  seen: Set<Text>,
-) -> Returned {
-  require found.size == @findings.size
-  claim every finding in found {
-    finding.whereabouts is not :some_left or result.findings.has(finding)
-  }
-
-  findings = List.filled_by(found.size, at => {
-    was_seen = @findings[at].whereabouts is :some_left or found[at].whereabouts is :some_left
-    if was_seen { copy found[at] } else { copy @findings[at] }
-  })
-
-  Returned { ..self, findings, by_hand, seen: @seen.union(seen) }
-}
-
 expect Orders(["b/", "b.csv", "b/"]).entries == ["b.csv", "b/"]
 
 test "a folder holds the pages below it that aren't books" {

@@ -1,10 +1,10 @@
-// Brings the new host's orders back to the old one, after a revert.
+// Brings the new host's orders back to the old one, after a revert. src/returned_orders.stet says
+// which ones, and when.
 import tasks
 import web
 import ./books { Fingerprint }
 import ./copies { Version }
-import ./journal { Journal }
-import ./orders { Returned }
+import ./journal { Journal, Returned }
 import ./pages/hosts { Trouble, at_new_host, at_old_host }
 import ./plan { Plan }
 import ./report
@@ -95,44 +95,51 @@ fn return_page(given: Plan, state: Journal, name: Str, known: Set<Version>) -> F
   }
 }
 
-// Looks for each entry that may have orders left. No host is waited for.
-pub fn bring_back(given: Plan, state: Journal) -> Returned {
+// Looks for each entry that was left `before`, and returns what's known afterward.
+fn fetch(given: Plan, state: Journal, before: Returned) -> Returned {
+  wanted = before.entries_left()
+  known = copies.complete_from_journal(state.copied_digests)
+  check_is_same_host(given, state)
+  (at_old, at_new) = list_both(given)
+
+  // A page that the new host has lost is looked for too, as it may have had orders.
+  candidates =
+    Set.of(at_new + at_old.filter(name => state.expects_at_new_host(name, before))).keys()
+  names =
+    candidates.filter(name => wanted.any(entry => given.lists.orders.holds(entry, name))).sorted()
+  fates = tasks.map(names, max_tasks: hosts.pages_at_once, name => {
+    return_page(given, state, name, known)
+  })
+
+  var left = List<Text>(), by_hand = List<Text>(), seen = Set<Text>()
+  for at, fate in fates {
+    if fate is not :settled { left.push(names[at]) }
+    if fate is :by_hand { by_hand.push(names[at]) }
+    if fate is not :unread and state.expects_at_new_host(names[at], before) { seen.add(names[at]) }
+  }
+
+  before.updated(given.lists.orders.findings(at_old + at_new, left), by_hand, seen)
+}
+
+// Fetches the orders that may be left, and notes what came of it. No host is waited for.
+pub fn bring_back(given: Plan, edit state: Journal) {
   // Nothing is stored but orders, and only once no visitor can be sent to the new host.
   claim never uses hosts.store except [hosts.add_orders]
-  claim if state.may_still_have_visitors() { hosts.add_orders never called }
+  claim if (old state).may_still_have_visitors() { hosts.add_orders never called }
 
-  before = state.orders_before_look(given.lists)
-  wanted = before.entries_left()
-  if wanted.is_empty() { return before }
-
-  if state.may_still_have_visitors() {
-    report.print_cannot_bring_back("someone's edit still sends the site's visitors to the new host")
-    return before
-  }
-
-  known = copies.complete_from_journal(state.copied_digests)
-  {
-    check_is_same_host(given, state)
-    (at_old, at_new) = list_both(given)
-
-    // A page that the new host has lost is looked for too, as it may have had orders.
-    candidates = Set.of(at_new + at_old.filter(name => state.expects_at_new_host(name))).keys()
-    names =
-      candidates.filter(name => wanted.any(entry => given.lists.orders.holds(entry, name))).sorted()
-    fates = tasks.map(names, max_tasks: hosts.pages_at_once, name => {
-      return_page(given, state, name, known)
-    })
-
-    var left = List<Text>(), by_hand = List<Text>(), seen = Set<Text>()
-    for at, fate in fates {
-      if fate is not :settled { left.push(names[at]) }
-      if fate is :by_hand { by_hand.push(names[at]) }
-      if fate is not :unread and state.expects_at_new_host(names[at]) { seen.add(names[at]) }
+  returned = match state.next_fetch(given.lists) {
+    :nothing_left(before) => before
+    :too_soon(before) => {
+      report.print_cannot_bring_back(
+        "someone's edit still sends the site's visitors to the new host"
+      )
+      before
     }
-
-    before.updated(given.lists.orders.findings(at_old + at_new, left), by_hand, seen)
-  } catch Trouble(trouble) {
-    report.print_cannot_bring_back(trouble.reason())
-    before
+    :due(before) => fetch(given, state, before) catch Trouble(trouble) {
+      report.print_cannot_bring_back(trouble.reason())
+      before
+    }
   }
+
+  state.note_returned(returned)
 }

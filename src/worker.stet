@@ -208,16 +208,6 @@ pub fn begin_revert(given: Plan, edit state: Journal, take reason: Reason) {
   saving.save(state)
 }
 
-// Whether there are orders to bring back, but visitors who could still add to them.
-fn is_too_soon_for_orders(given: Plan, state: Journal) -> Bool {
-  not state.orders_before_look(given.lists).entries_left().is_empty()
-    and state.may_still_have_visitors()
-}
-
-fn fetch_orders(given: Plan, edit state: Journal) {
-  state.note_returned(recovery.bring_back(given, state))
-}
-
 // Returns how long to wait before the next round.
 fn Worker.note_failure(edit self, reason: Str) -> Duration {
   if @counted_from != @journal.switched_at { @failures = 0 }
@@ -428,12 +418,12 @@ fn Worker.round(edit self) -> Duration {
     }
     :finish_revert => {
       // An edit that's been undone is waited out, but one that's still published may never end.
-      if is_too_soon_for_orders(@plan, @journal)
+      if @journal.next_fetch(@plan.lists) is :too_soon(_)
           and not @journal.goal.leads_to_new_host(live.zone) {
         return @wait(live.time, survey)
       }
 
-      fetch_orders(@plan, edit @journal)
+      recovery.bring_back(@plan, edit @journal)
       @journal.finish_revert()
     }
   }
@@ -448,12 +438,12 @@ pub fn retry_orders(given: Plan, take state: Journal) -> Journal {
     last saving.save(saved) returned _ and identical(saved, result)
   }
 
-  if is_too_soon_for_orders(given, state) {
+  if state.next_fetch(given.lists) is :too_soon(_) {
     state.reopen_revert()
     return run(given, state)
   }
 
-  fetch_orders(given, edit state)
+  recovery.bring_back(given, edit state)
   saving.save(state)
   state
 }
