@@ -324,6 +324,23 @@ test "a saved revert keeps its list of pages to merge by hand" with scenarios {
   })
 }
 
+test "a page that an earlier release listed to merge by hand may be removed from the new host"
+    with scenarios {
+  Peers.new_host.pages = Peers.old_host.pages
+  Peers.old_host.pages["orders.csv"] = "1\n2\n"
+  with_saved(reverted_with_clash, TestPlan { orders: book_and_folder }, () => {
+    saved = scenarios.read_file("progress/journal.json") else panic("it's one of the files")
+    earlier = saved.replace(`,"seen":["orders.csv","orders/1"]`, "")
+    expect earlier != saved
+    write_file("progress/journal.json", earlier)
+
+    // A revert that can't reach the hosts empties that list.
+    if each(false, true) { expect run_checked("revert").exit_code == 4 }
+    for peer in ["old", "new"] { set_peer(peer, :ok) }
+    expect run_checked("revert").exit_code == 0
+  })
+}
+
 test "a saved change in doubt is in the report, and a journal that's cut short is refused"
     with scenarios {
   stdout = """
