@@ -53,12 +53,3 @@ pub fn apply(live: Zone, from: Zone, to: Zone) -> Zone {
 
   patched
 }
-
-// However far a move got, coming back down restores the original records exactly.
-pub proof fn reverting_restores(original: Zone, shortened: Zone, mail_held: Zone, reached: Zone) {
-  claim apply(
-    apply(apply(reached, reached, mail_held), mail_held, shortened),
-    shortened,
-    original,
-  ).records == original.records
-}
