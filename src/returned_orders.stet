@@ -6,7 +6,7 @@ part of journal
 pub data Returned is Json {
   findings: List<Finding> = [],
   by_hand: List<Text> = [],
-  left_behind: List<Text> = [],  // the entries whose pages weren't looked for
+  left_behind: List<Text> = [],  // what the plan's `leave_behind` had at the time
   seen: Set<Text> = Set(),  // the pages that it had to find at the new host, and has read there
 }
 

@@ -65,7 +65,7 @@ fn bring_page_across(
   :carried(Fingerprint.of(contents))
 }
 
-// Sweeps a book like any other page, except that it's merged if it has only grown at both hosts.
+// A book is like any other page, except that it's merged if it has only grown at both hosts.
 fn bring_book_across(
   old_host: web.Client,
   new_host: web.Client,
