@@ -43,8 +43,8 @@ README.md explains the words that are used here. There are no open questions abo
   record in someone else's zone. Only `move` looks outside the zone, so `plan` doesn't see those.
 - A move is refused if any name has other records beside its CNAME. If that comes from a later edit,
   it only stops a step that changes that name.
-- An alias's MTA-STS policy counts if the alias leads to a name with an MX record, even if it's `www`.
-  A policy that appears once an attempt has begun doesn't stop it.
+- An MTA-STS policy is a TXT or CNAME record at `_mta-sts.` plus the name. An alias's counts if it leads
+  to a name with an MX record, even if it's `www`. `plan` makes that refusal too.
 - The refusal for a shop that may be live is also made after a revert, if the plan now has none of that
   attempt's addresses for the new host. Otherwise a mistyped address would get round it. It comes before
   any other refusal of the zone. If a list of pages that it needs can't be read, `move` pauses at once.
@@ -55,18 +55,19 @@ README.md explains the words that are used here. There are no open questions abo
 - Waits go by the name service's clock, and every lookup service has to answer and agree.
 - A lookup service that shows a longer time than the zone's is believed. An outdated answer is waited
   out even if the next one is current, and a current one is waited out after the next change of records.
-- The wait for an outside name that has left the old host only starts at a look in which every lookup
-  service answered. Each answer about its addresses counts toward the longest time, even "there's none",
-  and even from an earlier attempt or a refused run. Nothing but the advice to cancel waits for it.
+- The wait for an outside name starts when every lookup service first answers without showing it at the
+  old host. It lasts for the longest time shown by then, plus the margin. Each answer about its addresses
+  counts, even "there's none", and even from an earlier attempt or a refused run. Nothing but the advice
+  to cancel waits for it.
 
 ### Other people's edits
 - An edit is waited out even if it has nothing to do with the site. So a record that never stops
   changing holds the move, which neither ends nor pauses. If the edit came during the last look, that
   look is made again after the wait.
 - `move` and `revert` name each edit when they first see it, even an edit of only a time. While a change
-  is in doubt, an edit that makes part of it, or undoes all of it, can't be told from the move's own
-  doing, and isn't named. If one of that change's records was edited, `move` makes the change again and a
-  revert undoes it.
+  is sent but not confirmed, an edit that makes part of it, or undoes all of it, can't be told from the
+  move's own doing, and isn't named. If one of that change's records was edited, `move` makes the change
+  again and a revert undoes it.
 - An edit is kept, even by a revert, whose report then gives the original value. But an edit of only a
   record's time may be overwritten by a step that changes that record.
 
@@ -82,8 +83,7 @@ README.md explains the words that are used here. There are no open questions abo
 ### The copy and the watch
 - A page fails if it's sent or arrives at less than 10 kB a second, after a first ten seconds. A host
   that lists no pages counts as down, unless it's the new one before the copy.
-- A page that the copy overwrites at the new host is first saved in progress/replaced/, and `move`
-  says so above its report. No page is ever removed from either host.
+- If a copy has overwritten a page, `move` says so above its report. No page is ever removed from a host.
 - A page counts as copied even if the new host had it already. If it was copied more than once, any of
   those versions counts as "just as it was copied". But a book that has grown since this attempt's
   copy has new orders, even if it now matches an earlier version.
@@ -95,11 +95,12 @@ README.md explains the words that are used here. There are no open questions abo
   at both is left for the owner to merge, unless it's a book that has only grown at both.
 - Whatever goes from the new host after the watch counts as removed by the owner, so it isn't put back
   unless the old host's page changes. A whole page that's missing keeps the old host needed.
-- A page that was taken down and can't be read at the new host doesn't pause the move. A redirect or a
-  refusal, such as 410, counts as not served. After a server error, a 408, a 429 or no answer, the page
-  is named if the new host lists it.
+- A page that was taken down is only named if the new host still serves it as it was copied. It neither
+  keeps the old host needed nor pauses the move. A redirect or a refusal, such as 410, counts as not
+  served. After a server error, a 408, a 429 or no answer, the page is named if the new host lists it.
 
 ### Pages that are left behind
+- These don't count in "with N pages", and can't pause the move, unless the old host has no others.
 - Leaving `cache/` behind also covers a page that's listed as just `cache/`. Names are compared as
   they're spelled.
 - A page that was copied before it was left behind is still named if it's taken down. If it's taken out
@@ -109,11 +110,15 @@ README.md explains the words that are used here. There are no open questions abo
   merge if the new host has a different one.
 
 ### Books and orders
+- A book has only grown if it still begins with what was last copied whole. One that was copied by a
+  release from before `orders` only counts if it's unchanged.
+- A merge appends the lines that a book lacks, in their order. They're compared byte for byte, and
+  repeats count.
 - A book isn't merged again until it changes at the host that it came from. One that changes under a
   hundred merges in a row counts as a refusal by the host.
-- A book that's removed from the old host between two copies starts empty. If the new host adds to its
-  earlier copy, a revert brings back all of the lines.
-- A folder's line in the report doesn't speak for a book inside it.
+- A book that wasn't there for the latest copy starts empty. So if the new host adds to an earlier copy
+  of it, a revert brings back all of the lines.
+- A book inside a folder of orders is still a book, and the folder's line in the report doesn't speak for it.
 - A copy leaves the new host's own version of a book or an order alone if visitors may have made it.
   That's when a switch has to be made again, or an entry is listed during an attempt that follows one
   with visitors. The last look, or a revert, then deals with it.
@@ -127,12 +132,14 @@ README.md explains the words that are used here. There are no open questions abo
   it out and fetches them.
 - If the plan's addresses for the new host have changed, orders are only fetched from a host that
   serves the earlier ones.
-- A page of orders that can't be read or stored doesn't stop the others, and isn't listed to merge by hand.
-- A revert has only seen a page at the new host once it has read it there, in a fetch that got to its
-  end. Being listed isn't enough. A revert that an earlier release began counts as one whose watch never
-  passed.
+- A revert leaves alone a book or an order that's just as it was copied, already brought back or the same
+  at both hosts. One that can't be read or stored isn't waited for, doesn't stop the others, and isn't
+  listed to merge by hand.
+- If the watch never passed, a copied book or order that only the old host has counts as left, until a
+  revert has read it at the new host, in a fetch that got to its end. Being listed isn't enough. A revert
+  that an earlier release began counts as one whose watch never passed.
 - An order that was brought back counts as copied. So if the owner removes it from the old host, a
   later move names it as taken down. If the command was killed just as it arrived, it can come back again.
 - An entry that's all at the old host, or at neither, isn't fetched again, unless something below it is
-  taken out of `leave_behind`. One that the plan no longer lists leaves the report, and doesn't hold up a
-  new attempt.
+  taken out of `leave_behind`. One that's newly listed is fetched. One that the plan no longer lists
+  leaves the report, and doesn't hold up a new attempt.
