@@ -214,13 +214,11 @@ fn headline(goal: Goal, page_count: Size) -> Text {
   "Moved {goal.names.join(", ")}, with {page_count.with_noun("page", "pages")}."
 }
 
-fn moved(state: Journal, verdict: journal.Verdict) -> List<Text> {
+fn advice(verdict: journal.Verdict) -> List<Text> {
   claim says_cancel(result) == verdict.needs.is_empty()
   claim not says_restored(result)
-  claim every line in page_lines(verdict.taken_down) { result.has(line) }
 
-  (goal, published) = (state.goal, state.memory.published)
-  advice: List<Text> = if verdict.needs.is_empty() {
+  if verdict.needs.is_empty() {
     [
       "The old host can be canceled. Every earlier record was forgotten by {time(verdict.at)}.",
       "If your mail or your domain is on the same bill, cancel only the web hosting.",
@@ -229,6 +227,14 @@ fn moved(state: Journal, verdict: journal.Verdict) -> List<Text> {
     section("Don't cancel the old host yet:", verdict.needs.map(need_line))
       + ["When you've dealt with that, run `moving-day move` again."]
   }
+}
+
+fn moved(state: Journal, verdict: journal.Verdict) -> List<Text> {
+  claim says_cancel(result) == verdict.needs.is_empty()
+  claim not says_restored(result)
+  claim every line in page_lines(verdict.taken_down) { result.has(line) }
+
+  (goal, published) = (state.goal, state.memory.published)
 
   // A page may have been copied before it was left behind.
   [headline(goal, verdict.lists().to_move(state.copied_digests.keys()).size)]
@@ -240,7 +246,7 @@ fn moved(state: Journal, verdict: journal.Verdict) -> List<Text> {
       page_lines(verdict.taken_down),
     )
     + section("Left behind, as you asked:", tally_lines(verdict.left_behind))
-    + advice
+    + advice(verdict)
 }
 
 fn reverted(state: Journal, reason: journal.Reason) -> List<Text> {
